@@ -1,0 +1,131 @@
+// Finds the parts of a string that the game fills in or acts on, which a translation has to keep.
+
+// Only these count as tags, since "[sighs]" and "<empty>" are words to translate.
+const tag_names = [
+  "a", "b", "br", "center", "color", "em", "font", "i", "img", "link", "rainbow", "s", "shake",
+  "size", "span", "sprite", "strong", "style", "u", "url", "wave",
+]
+
+const digits = ascii_set("0123456789")
+const letters = ascii_set_where(c => c is 'a'..='z' | 'A'..='Z')
+const name_bytes = ascii_set_where(c => c is 'a'..='z' | 'A'..='Z' | '0'..='9' | '_')
+const printf_options = ascii_set("0123456789+-.")
+const printf_sizes = ascii_set("l")
+const printf_types = ascii_set("sdifuxXc@")
+
+pub data Piece { text: Text, is_placeholder: Bool = false }
+
+// Splits a text into its placeholders and the words between them.
+pub fn pieces(text: Str) -> List<Piece> {
+  var found = List<Piece>(), words_from = 0, at = 0
+  while at < text.size {
+    end = placeholder_end(text, at) else {
+      // "%%" is a percent sign, so its second half can't begin a placeholder.
+      at += if text[at] == '%' and text.get(at + 1) == '%' { 2 } else { 1 }
+      continue
+    }
+
+    if words_from < at { found.push(Piece { text: text[words_from..at] }) }
+    found.push(Piece { text: text[at..end], is_placeholder: true })
+    (words_from, at) = (end, end)
+  }
+
+  if words_from < text.size { found.push(Piece { text: text[words_from..] }) }
+  found
+}
+
+// A text's placeholders in order, with any repeats.
+pub fn find(text: Str) -> List<Text> {
+  pieces(text).filter(piece => piece.is_placeholder).map(piece => piece.text)
+}
+
+// What's left of `these` once each of `those` has crossed out one that's equal to it.
+pub fn surplus(these: [Text], those: [Text]) -> List<Text> {
+  var left = List<Text>()
+  left.extend(these)
+  for placeholder in those {
+    if left.find(placeholder) is some(at) { left.remove(at) }
+  }
+
+  left
+}
+
+pub fn are_same(source: Str, translation: Str) -> Bool {
+  claim result == is_permutation(find(source), find(translation))
+
+  find(source).sorted() == find(translation).sorted()
+}
+
+// A game fills in "%s" and "%d" from left to right. Swapping them is allowed, since any order is,
+// but it deserves a warning.
+pub fn swaps_unnumbered(source: Str, translation: Str) -> Bool {
+  are_same(source, translation) and unnumbered(source) != unnumbered(translation)
+}
+
+fn unnumbered(text: Str) -> List<Text> {
+  find(text).filter(found => found.starts_with("%") and not found.has('$') and not found.has('('))
+}
+
+// Where the placeholder that starts at `at` ends, if one does start there.
+fn placeholder_end(text: [u8], at: Int) -> Int? {
+  match text[at] {
+    '{' => braces_end(text, at)
+    '%' => printf_end(text, at)
+    '<' => tag_end(text, at, '>')
+    '[' => tag_end(text, at, ']')
+    else => none
+  }
+}
+
+// Reads {name}, {0:N2} or {{name}}.
+fn braces_end(text: [u8], at: Int) -> Int? {
+  if text.get(at + 1) != '{' { return bracket_end(text, at, '}') }
+  inner_end = try bracket_end(text, at + 1, '}')
+  if text.get(inner_end) == '}' { inner_end + 1 } else { none }
+}
+
+// Reads %s, %.2f, %1$d or %(name)s.
+fn printf_end(text: [u8], at: Int) -> Int? {
+  options_end = text.skip(printf_argument_end(text, at + 1), printf_options)
+  type_at = text.skip(options_end, printf_sizes)
+  if not printf_types.has(try text.get(type_at)) { return none }
+
+  // German's "100%ig" is a percentage with an ending.
+  follows_number = at > 0 and digits.has(text[at - 1])
+  runs_into_word = text.get(type_at + 1) is some(next) and letters.has(next)
+  if follows_number and runs_into_word { none } else { type_at + 1 }
+}
+
+// Skips the "1$" or "(name)" that says which argument is meant, if it's there.
+fn printf_argument_end(text: [u8], at: Int) -> Int {
+  (end, closer) = if text.get(at) == '(' {
+    (text.skip(at + 1, name_bytes), u8(')'))
+  } else {
+    (text.skip(at, digits), u8('$'))
+  }
+
+  if text.get(end) == closer { end + 1 } else { at }
+}
+
+// Reads <b>, </b>, <color=red> or the same in square brackets.
+fn tag_end(text: [u8], at: Int, closer: u8) -> Int? {
+  end = try bracket_end(text, at, closer)
+  name_at = if text[at + 1] == '/' { at + 2 } else { at + 1 }
+  name_end = text.skip(name_at, letters)
+  name = text[name_at..name_end]
+  if not tag_names.any(known => name.equals_no_case_ascii(known)) { return none }
+
+  // "[a long pause]" begins with a tag's name, but goes on in words.
+  rest = text[name_end..end - 1].trim()
+  if rest.is_empty() or rest == "/".bytes or rest.has('=') { end } else { none }
+}
+
+// Finds the end of the bracket at `at`, unless another opens or the line ends first.
+fn bracket_end(text: [u8], at: Int, closer: u8) -> Int? {
+  for i in at + 1..text.size {
+    if text[i] == closer { return i + 1 }
+    if text[i] == text[at] or text[i] == '\n' { break }
+  }
+
+  none
+}
