@@ -1,0 +1,90 @@
+// A card is one string's translation into one language.
+import ./source { Problem, Source, is_blank }
+
+pub table Stage | title: Str     | is_approved: Bool {
+  untranslated  | "Untranslated" | false
+  drafted       | "Drafted"      | false
+  reviewed      | "Reviewed"     | true
+  seen          | "Seen in game" | true
+}
+
+// How the source read before it was reworded, and the translation that was written for that.
+pub data Earlier { source: Text, translation: Text }
+
+// A reworded card keeps `earlier` until it's reviewed again.
+pub data Card { stage: Stage = :untranslated, text: Text = "", earlier: Earlier? = none }
+
+pub type Refusal = has_problems(List<Problem>) | not_reviewed
+
+// Whether the text is still the one that was written for an earlier wording.
+pub fn Card.is_outdated(self) -> Bool { @earlier is some(earlier) and earlier.translation == @text }
+
+// The card once someone has typed `text` in it.
+pub fn Card.with_text(self, text: Str) -> Card {
+  // A review is of one exact text.
+  claim if result.stage.is_approved { result == self }
+  claim if not is_blank(text) { result.text == text }
+  claim result.earlier == @earlier
+
+  if text == @text { return self }
+  if is_blank(text) { return Card { earlier: @earlier } }
+  Card { stage: :drafted, text, earlier: @earlier }
+}
+
+// Why the card can't move to a stage, or none if it can.
+pub fn Card.refusal(self, source: Source, to: Stage) -> Refusal? {
+  claim (result is none) == match to {
+    :untranslated => true
+    :drafted => not is_blank(@text)
+    :reviewed => source.accepts(@text)
+    :seen => source.accepts(@text) and @stage.is_approved
+  }
+
+  if to == :drafted and is_blank(@text) { return :has_problems([:blank]) }
+  if to.is_approved and not source.accepts(@text) { return :has_problems(source.problems(@text)) }
+  if to == :seen and not @stage.is_approved { :not_reviewed } else { none }
+}
+
+pub fn Card.moved(self, to: Stage) -> Card {
+  match to {
+    :untranslated => Card { earlier: @earlier }
+    :drafted => Card { ..self, stage: to }
+    :reviewed | :seen => Card { stage: to, text: @text }
+  }
+}
+
+// The card once its string has changed from `before` to `after`.
+pub fn Card.carried(self, before: Source, after: Source) -> Card {
+  claim is_carried(self, before, after, result)
+
+  if @stage == :untranslated { return self }
+  if before.text == after.text {
+    return if after.fits(@text) { self } else { Card { ..self, stage: :drafted } }
+  }
+
+  // After two rewordings, the translator needs the one that the text was written for.
+  written_for = if @earlier is some(earlier) and @is_outdated() {
+    earlier.source
+  } else {
+    before.text
+  }
+
+  Card {
+    stage: :drafted,
+    text: @text,
+    earlier: Earlier { source: written_for, translation: @text },
+  }
+}
+
+// What an update owes to a card.
+pub spec fn is_carried(was: Card, before: Source, after: Source, now: Card) -> Bool {
+  if was.stage == :untranslated {
+    now == was
+  } else if before.text != after.text {
+    now.stage == :drafted and now.text == was.text and now.earlier?.translation == was.text
+  } else if after.fits(was.text) {
+    now == was
+  } else {
+    now.stage == :drafted and now.text == was.text
+  }
+}

@@ -1,0 +1,76 @@
+// An entry is a string with its cards in every language.
+import ./card { Card, Stage, is_carried }
+import ./placeholders
+import ./source { Source }
+
+// `cards` is keyed by language code. Other files can't write these fields, so nothing can put a
+// card in Reviewed or Seen in game, or leave it there, unless it passes the checks.
+pub type Entry { pub readonly source: Source, pub readonly cards: Map<Text, Card> = Map() }
+  claim every _, card in @cards {
+    if card.stage.is_approved { @source.accepts(card.text) }
+  }
+
+pub fn Entry.new(source: Source) -> Entry { Entry { source } }
+
+pub fn Entry.card(self, language: Str) -> Card { @cards.get(language) else Card {} }
+
+pub fn Entry.has_translations(self) -> Bool { @cards.any((_, card) => card.stage != :untranslated) }
+
+pub fn Entry.write(edit self, language: Str, text: Str) {
+  claim @source == old @source
+  claim @card(language) == (old self).card(language).with_text(text)
+  claim every other: Text { other == language or @card(other) == (old self).card(other) }
+
+  @cards[language] = @card(language).with_text(text)
+}
+
+// Fails with a card.Refusal.
+pub fn Entry.move(edit self, language: Str, to: Stage) {
+  spec was = (old self).card(language)
+  claim succeeds == (was.refusal(old @source, to) is none)
+  claim if fails { identical(self, old self) } else { @card(language).stage == to }
+  claim if to != :untranslated { @card(language).text == was.text }
+  claim every other: Text { other == language or @card(other) == (old self).card(other) }
+  claim @source == old @source
+
+  if @card(language).refusal(@source, to) is some(refusal) { fail refusal }
+  @cards[language] = @card(language).moved(to)
+}
+
+// The entry once its string has become `source`.
+pub fn Entry.carried(self, source: Source) -> Entry {
+  claim result.source == source and carries(self, result)
+
+  var cards = Map<Text, Card>()
+  for language, card in @cards {
+    invariant every code: Text {
+      cards.has(code) == (@cards.has(code) and not _rest.has(code))
+    }
+
+    invariant every code, now in cards { is_carried(@card(code), @source, source, now) }
+
+    cards[language] = card.carried(@source, source)
+  }
+
+  Entry { source, cards }
+}
+
+// Whether an update has done right by the cards of `was`, in every language.
+pub spec fn carries(was: Entry, now: Entry) -> Bool {
+  every language: Text {
+    is_carried(was.card(language), was.source, now.source, now.card(language))
+  }
+}
+
+// The text that goes into the game.
+pub fn Entry.exported(self, language: Str) -> Text {
+  claim result
+    == if @card(language).stage is :reviewed | :seen { @card(language).text } else { @source.text }
+
+  // The game never gets a damaged placeholder, or a translation that's too long.
+  claim is_permutation(placeholders.find(@source.text), placeholders.find(result))
+  claim result == @source.text or @source.fits(result)
+
+  card = @card(language)
+  if card.stage.is_approved { card.text } else { @source.text }
+}

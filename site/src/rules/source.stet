@@ -1,0 +1,50 @@
+// One of the game's strings, and the checks that a translation of it has to pass.
+import unicode
+import ./placeholders
+
+// The most characters that a translation may have.
+pub type Limit = Int where it >= 1, "has to be 1 or more"
+
+pub data Source { label: Text, text: Text, limit: Limit? = none, note: Text = "" }
+
+pub type Problem =
+  | blank
+  | wrong_placeholders(missing: List<Text>, extra: List<Text>)
+  | too_long(excess: Int)
+
+// Counts characters as a reader would, so a letter and its accent are one, and so is an emoji.
+pub fn length(text: Str) -> Int { unicode.grapheme_count(text) }
+
+pub fn is_blank(text: Str) -> Bool { unicode.trim(text).is_empty() }
+
+pub fn Source.fits(self, text: Str) -> Bool {
+  if @limit is some(limit) { length(text) <= limit } else { true }
+}
+
+// Whether a translation may be marked reviewed.
+pub fn Source.accepts(self, translation: Str) -> Bool {
+  spec has_placeholders = is_permutation(placeholders.find(@text), placeholders.find(translation))
+  spec is_too_long = @limit is some(limit) and length(translation) > limit
+  claim result == (has_placeholders and not is_too_long and not is_blank(translation))
+
+  not is_blank(translation) and placeholders.are_same(@text, translation) and @fits(translation)
+}
+
+// Says why a translation isn't accepted.
+pub fn Source.problems(self, translation: Str) -> List<Problem> {
+  claim result.is_empty() == @accepts(translation)
+
+  if is_blank(translation) { return [:blank] }
+  var found = List<Problem>()
+  if not placeholders.are_same(@text, translation) {
+    (wanted, given) = (placeholders.find(@text), placeholders.find(translation))
+    (missing, extra) = (placeholders.surplus(wanted, given), placeholders.surplus(given, wanted))
+    found.push(:wrong_placeholders(missing, extra))
+  }
+
+  if @limit is some(limit) and not @fits(translation) {
+    found.push(:too_long(length(translation) - limit))
+  }
+
+  found
+}
