@@ -1,0 +1,102 @@
+// Works out which string of the old list each string of the new list used to be.
+import ./source { Source }
+
+// Text counts for more than a label, so that when numbered lines shift by one, each translation
+// follows its own line.
+pub fn closeness(a: Source, b: Source) -> Int {
+  (if a.text == b.text { 2 } else { 0 }) + (if a.label == b.label { 1 } else { 0 })
+}
+
+// `origins` has each new string's place in the old list, and `heirs` is the reverse.
+pub data Pairing { origins: List<Size?>, heirs: List<Size?> }
+
+pub fn pair(before: [Source], after: [Source]) -> Pairing {
+  claim result.is_settled(before, after, 1)
+
+  var pairing = Pairing {
+    origins: List.filled(after.size, none),
+    heirs: List.filled(before.size, none),
+  }
+
+  pairing.add_pairs(before, after, 3)
+  pairing.add_pairs(before, after, 2)
+  pairing.add_pairs(before, after, 1)
+  pairing
+}
+
+// Each string has at most one partner, whose closeness is at least `least`.
+pub spec fn Pairing.is_one_to_one(self, before: [Source], after: [Source], least: Int) -> Bool {
+  @origins.size == after.size
+    and @heirs.size == before.size
+    and (every i in 0..after.size {
+      if @origins[i] is some(j) {
+        j < before.size and @heirs[j] == i and closeness(before[j], after[i]) >= least
+      }
+    })
+    and (every j in 0..before.size {
+      if @heirs[j] is some(i) { i < after.size and @origins[i] == j }
+    })
+}
+
+// No two strings that are at least this close are closer to each other than to their partners.
+pub spec fn Pairing.is_settled(self, before: [Source], after: [Source], least: Int) -> Bool {
+  @is_one_to_one(before, after, least)
+    and every i in 0..after.size { @has_no_better_origin(before, after, i, least) }
+}
+
+spec fn Pairing.has_no_better_origin(
+  self,
+  before: [Source],
+  after: [Source],
+  i: Int,
+  least: Int,
+) -> Bool {
+  every j in 0..before.size {
+    close = closeness(before[j], after[i])
+    close < least
+      or (@origins[i] is some(k) and closeness(before[k], after[i]) >= close)
+      or (@heirs[j] is some(k) and closeness(before[j], after[k]) >= close)
+  }
+}
+
+// Pairs the strings that are still free and have this closeness.
+fn Pairing.add_pairs(edit self, before: [Source], after: [Source], wanted: Int) {
+  proved require @is_settled(before, after, wanted + 1)
+  claim @is_settled(before, after, wanted)
+
+  for i, source in after {
+    invariant @is_one_to_one(before, after, wanted)
+    invariant every k in 0..after.size { @has_no_better_origin(before, after, k, wanted + 1) }
+    invariant every k in 0..i { @has_no_better_origin(before, after, k, wanted) }
+
+    if @origins[i] is none and best_origin(before, @heirs, source, wanted) is some(j) {
+      @origins[i] = j
+      @heirs[j] = i
+    }
+  }
+}
+
+// Several strings may have the same text but different translations, as "Back" does on a button and
+// on a piece of armor. Then the one whose label is most alike is the best guess.
+fn best_origin(before: [Source], heirs: [Size?], source: Source, wanted: Int) -> Size? {
+  proved require heirs.size == before.size
+  claim if result is some(j) {
+    j < before.size and heirs[j] is none and closeness(before[j], source) == wanted
+  } else {
+    every j in 0..before.size {
+      heirs[j] is not none or closeness(before[j], source) != wanted
+    }
+  }
+
+  var best: Size? = none, best_likeness = 0
+  for j, candidate in before {
+    if heirs[j] is not none or closeness(candidate, source) != wanted { continue }
+    if candidate.label == source.label { return j }
+    likeness = label_likeness(candidate.label, source.label)
+    if best is none or likeness > best_likeness { (best, best_likeness) = (j, likeness) }
+  }
+
+  best
+}
+
+fn label_likeness(a: Str, b: Str) -> Int { a.common_prefix(b).size + a.common_suffix(b).size }

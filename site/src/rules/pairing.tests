@@ -1,0 +1,36 @@
+// Reads "a=Yes b=No".
+fn strings(text: Str) -> List<Source> {
+  text.words().list().map(word => Source { label: word.cut('=').0, text: word.cut('=').1 else "" })
+}
+
+// An added string's origin is given as -1.
+fn origins(before: Str, after: Str) -> List<Int> {
+  pair(strings(before), strings(after)).origins.map(origin => origin else -1)
+}
+
+test "unchanged, renamed, reworded and added strings are told apart" {
+  expect origins("a=Yes b=No c=Quit d=Gone", "e=New c=Exit z=No a=Yes") == [-1, 2, 1, 0]
+}
+
+test "translations follow their text when labels swap or shift" {
+  expect origins("a=Yes b=No", "a=No b=Yes") == [1, 0]
+  expect origins("1=A 2=B", "1=New 2=A 3=B") == [-1, 0, 1]
+  expect origins("1=A 2=B 3=C", "1=B 2=C") == [1, 2]
+}
+
+test "a copy of a string that's still there is new" {
+  expect origins("a=OK", "b=OK a=OK") == [-1, 0]
+}
+
+test "a string that's reworded to match one that's still there is reworded" {
+  expect origins("a=Okay b=OK", "a=OK b=OK") == [0, 1]
+}
+
+test "strings with the same text go to the most similar label" {
+  expect origins("menu.back=Back armor.back=Back", "ui.armor.back=Back ui.menu.back=Back") == [1, 0]
+}
+
+test "either list may be empty" {
+  expect origins("", "a=A") == [-1]
+  expect origins("a=A", "").is_empty()
+}
