@@ -1,7 +1,4 @@
-// Reads "a=Yes b=No".
-fn strings(text: Str) -> List<Source> {
-  text.words().list().map(word => Source { label: word.cut('=').0, text: word.cut('=').1 else "" })
-}
+import ./helpers { strings }
 
 // An added string's origin is given as -1.
 fn origins(before: Str, after: Str) -> List<Int> {

@@ -17,6 +17,19 @@ pub fn length(text: Str) -> Int { unicode.grapheme_count(text) }
 
 pub fn is_blank(text: Str) -> Bool { unicode.trim(text).is_empty() }
 
+pub fn Source.is_same_string(self, other: Source) -> Bool {
+  @label == other.label and @text == other.text
+}
+
+// A JSON file has no place for a limit or a note, so a file that gives none leaves the old ones.
+pub fn Source.filled_from(self, was: Source) -> Source {
+  Source {
+    ..self,
+    limit: if @limit is none { was.limit } else { @limit },
+    note: if @note.is_empty() { was.note } else { @note },
+  }
+}
+
 pub fn Source.fits(self, text: Str) -> Bool {
   if @limit is some(limit) { length(text) <= limit } else { true }
 }

@@ -1,0 +1,39 @@
+// All that's known about one game's translations.
+import ./card { Stage }
+import ./changes { Change }
+import ./entry { Entry }
+import ./source { Source, is_blank }
+
+pub data Language { key code: Text, name: Text }
+
+pub data Board {
+  game: Text = "",
+  languages: List<Language> = [],
+  entries: List<Entry> = [],
+  // Removed strings that had translations, which they get back if they return.
+  shelf: List<Entry> = [],
+  // How many source files have changed something, and what the latest of them changed.
+  version: Int = 0,
+  changes: List<Change> = [],
+}
+
+pub fn Board.sources(self) -> List<Source> { @entries.map(entry => entry.source) }
+
+// A blank string has nothing to translate, so it gets no card.
+pub fn Board.translatable(self) -> List<Entry> {
+  @entries.filter(entry => not is_blank(entry.source.text))
+}
+
+pub fn at_stage(entries: [Entry], language: Str, stage: Stage) -> List<Entry> {
+  entries.filter(entry => entry.card(language).stage == stage)
+}
+
+// Every string, in the source's order, as it goes into the game.
+pub fn Board.exported(self, language: Str) -> List<Source> {
+  claim result.size == @entries.size
+  claim every i in 0..result.size {
+    result[i].label == @entries[i].source.label and result[i].text == @entries[i].exported(language)
+  }
+
+  @entries.map(entry => Source { label: entry.source.label, text: entry.exported(language) })
+}

@@ -1,0 +1,108 @@
+// Brings a board up to date with a new source file.
+import ./board { Board }
+import ./changes
+import ./entry { Entry, carries }
+import ./pairing { Pairing, pair }
+import ./source { Source }
+
+pub fn updated(board: Board, file: [Source]) -> Board {
+  // The board has the file's strings, in the file's order.
+  claim result.entries.size == file.size
+  claim every i in 0..file.size { result.entries[i].source.is_same_string(file[i]) }
+
+  // An unchanged or renamed string keeps its cards, and a reworded one's go back to draft.
+  claim every i in 0..file.size {
+    every j in 0..board.entries.size {
+      if is_plainly_heir(board.entries, j, file, i) { carries(board.entries[j], result.entries[i]) }
+    }
+  }
+
+  // Whatever the file holds, nobody's work is lost.
+  claim every was in board.entries {
+    not was.has_translations()
+      or result.shelf.has(was)
+      or any now in result.entries { carries(was, now) }
+  }
+
+  // Nor does a translation ever count as reviewed for words that it wasn't reviewed for.
+  claim every now in result.entries { has_only_earned_reviews(board, now) }
+
+  before = board.sources()
+  pairing = pair(before, file)
+  entries = List.filled_by(file.size, i => next_entry(board, pairing.origins[i], file[i]))
+  shelved = board.shelf.map(entry => entry.source)
+  changed = changes.list(before, entries.map(entry => entry.source), shelved, pairing)
+
+  // Pasting the same file twice mustn't wipe out the news of what it changed.
+  Board {
+    ..board,
+    entries,
+    shelf: next_shelf(board, file, pairing),
+    version: if changed.is_empty() { board.version } else { board.version + 1 },
+    changes: if changed.is_empty() { board.changes } else { changed },
+  }
+}
+
+fn next_entry(board: Board, origin: Size?, source: Source) -> Entry {
+  claim result.source.is_same_string(source) and has_only_earned_reviews(board, result)
+  claim if origin is some(j) { j < board.entries.size and carries(board.entries[j], result) }
+
+  was = if origin is some(j) {
+    board.entries[j]
+  } else {
+    board.shelf.last_where(entry => entry.source.is_same_string(source)) else return Entry(source)
+  }
+
+  was.carried(source.filled_from(was.source))
+}
+
+fn next_shelf(board: Board, file: [Source], pairing: Pairing) -> List<Entry> {
+  proved require pairing.heirs.size == board.entries.size
+  claim every j in 0..board.entries.size {
+    if pairing.heirs[j] is none and board.entries[j].has_translations() {
+      result.has(board.entries[j])
+    }
+  }
+
+  var shelf = board.shelf
+  for i, source in file {
+    if pairing.origins[i] is none {
+      shelf.retain(entry => not entry.source.is_same_string(source))
+    }
+  }
+
+  for j, entry in board.entries {
+    if pairing.heirs[j] is none and entry.has_translations() { shelf.push(entry) }
+  }
+
+  shelf
+}
+
+// Whether anyone would say that the file's string `i` is what the old string `j` has become. This
+// leaves out only the ties among strings that have the same label or the same text.
+spec fn is_plainly_heir(entries: [Entry], j: Int, file: [Source], i: Int) -> Bool {
+  (was, now) = (entries[j].source, file[i])
+  has_own_label = (every k in 0..entries.size { k == j or entries[k].source.label != was.label })
+    and (every k in 0..file.size { k == i or file[k].label != now.label })
+  has_own_text = (every k in 0..entries.size { k == j or entries[k].source.text != now.text })
+    and (every k in 0..file.size { k == i or file[k].text != was.text })
+
+  is_unchanged = was.is_same_string(now) and has_own_label
+  is_renamed = was.text == now.text and has_own_text
+  is_reworded = was.label == now.label and has_own_label and has_own_text
+  is_unchanged or is_renamed or is_reworded
+}
+
+spec fn has_only_earned_reviews(board: Board, now: Entry) -> Bool {
+  now.cards.is_empty()
+    or (any was in board.entries { has_reviews_from(was, now) })
+    or (any was in board.shelf { has_reviews_from(was, now) })
+}
+
+spec fn has_reviews_from(was: Entry, now: Entry) -> Bool {
+  every language: Text {
+    if now.card(language).stage.is_approved {
+      was.source.text == now.source.text and was.card(language) == now.card(language)
+    }
+  }
+}

@@ -1,0 +1,76 @@
+import ./card { Card, Earlier }
+import ./helpers { strings }
+
+// Each string's French is its text in lower case, and has been seen in the game.
+fn finished(text: Str) -> Board {
+  var board = updated(Board {}, strings(text))
+  for edit entry in board.entries {
+    entry.write("fr", entry.source.text.lower_ascii())
+    entry.move("fr", :reviewed)
+    entry.move("fr", :seen)
+  }
+
+  board
+}
+
+fn news(board: Board) -> List<Text> {
+  board.changes.map(change => "{change.kind.name} {change.source.label}")
+}
+
+test "only the changed lines come back" {
+  board = updated(finished("a=Yes b=No c=Quit d=Gone"), strings("e=New c=Exit z=No a=Yes"))
+  expect news(board) == ["added e", "reworded c", "renamed z", "removed d"]
+  expect board.entries.map(entry => entry.card("fr")) == [
+    Card {},
+    Card {
+      stage: :drafted,
+      text: "quit",
+      earlier: Earlier { source: "Quit", translation: "quit" },
+    },
+    Card { stage: :seen, text: "no" },
+    Card { stage: :seen, text: "yes" },
+  ]
+  expect board.entries[1].card("de") == Card {}
+  expect board.exported("fr") == strings("e=New c=Exit z=no a=yes")
+}
+
+test "strings that were left out by mistake come back translated" {
+  whole = finished("a=Yes b=No")
+  board = updated(updated(whole, strings("a=Yes")), strings("a=Yes b=No"))
+  expect board.entries == whole.entries and board.shelf.is_empty()
+  expect news(board) == ["restored b"]
+}
+
+test "a limit and a note last until a file gives others" {
+  limited = updated(finished("a=Yes"), [Source { label: "a", text: "Yes", limit: 2, note: "Tiny" }])
+  expect news(limited) == ["limited a"] and limited.entries[0].card("fr").stage == :drafted
+  renamed = updated(limited, strings("b=Yes"))
+  expect renamed.sources() == [Source { label: "b", text: "Yes", limit: 2, note: "Tiny" }]
+}
+
+type Pick = Int where 0 <= it <= 5
+
+// With so few labels and texts, most lists have ties.
+fn crowded(picks: [(Pick, Pick)]) -> Text {
+  Map.of(picks, pick => pick).map((label, text) => "k{label}=T{text}").join(" ")
+}
+
+test "among equal texts, as many stay translated as can" (
+  first: List<(Pick, Pick)>,
+  second: List<(Pick, Pick)>,
+  pick: Pick,
+) {
+  before = finished(crowded(first))
+  after = updated(before, strings(crowded(second)))
+  had = before.entries.count(entry => entry.source.text == "T{pick}")
+  has = after.entries.filter(entry => entry.source.text == "T{pick}")
+  expect has.count(entry => entry.exported("fr") == "t{pick}") == min(had, has.size)
+}
+
+test "pasting a file again changes nothing" (
+  first: List<(Pick, Pick)>,
+  second: List<(Pick, Pick)>,
+) {
+  once = updated(finished(crowded(first)), strings(crowded(second)))
+  expect updated(once, strings(crowded(second))) == once
+}
