@@ -1,0 +1,98 @@
+// The plain format, with a string on each line:
+//
+//     # A comment just above a string is a note for its translators.
+//     menu.start [12] = Set sail
+import scan
+import ../rules/source { Source }
+import ./mistake { Mistake, read_limit }
+
+const escape_letters = "nrtu\\"
+
+// In a label, these would be taken for the syntax of this format or another.
+const label_syntax = "=[#/,;\{"
+
+pub fn comment(line: Str) -> Str? {
+  (line.trim().strip_prefix("#") else try line.trim().strip_prefix("//")).trim()
+}
+
+pub fn read(file: Str) -> List<Source> {
+  var sources = List<Source>(), notes = List<Str>()
+  for index, line in file.lines() {
+    if comment(line) is some(note) {
+      notes.push(note)
+      continue
+    }
+
+    if not line.is_blank() { sources.push(read_line(line, index + 1, notes.join(" "))) }
+    notes.clear()
+  }
+
+  sources
+}
+
+fn read_line(text: Str, line: Int, note: Str) -> Source {
+  (head, some(value)) = text.cut('=')
+    else fail Mistake { line, message: "Put “=” between the label and its text." }
+  (label, bracket) = head.trim().cut('[')
+  if label.is_blank() { fail Mistake { line, message: "This string has no label." } }
+  Source {
+    label: unescape(label.trim()),
+    text: unescape(value.trim()),
+    limit: if bracket is some(rest) { read_limit(rest.trim_suffix("]"), line) } else { none },
+    note,
+  }
+}
+
+// Any other backslash stays as it is, since engines have codes of their own, such as \C[2].
+fn unescape(written: Str) -> Text {
+  var text = "", rest = written
+  while rest.find('\\') is some(at) {
+    (char, size) = read_escape(rest[at..])
+    text.add("{rest[..at]}{char}")
+    rest = rest[at + size..]
+  }
+
+  text + rest
+}
+
+fn read_escape(text: Str) -> (Char, Int) {
+  match text.get(1) {
+    some('n') => ('\n', 2)
+    some('r') => ('\r', 2)
+    some('t') => ('\t', 2)
+    some('\\') => ('\\', 2)
+    else => scan.unicode_escape(text) else ('\\', 1)
+  }
+}
+
+pub fn write(sources: [Source]) -> Text {
+  var file = ""
+  for source in sources {
+    for line in source.note.lines() { file.add("# {line}\n") }
+    limit = if source.limit is some(most) { " [{most}]" } else { "" }
+    file.add("{escape(source.label, label_syntax)}{limit} = {escape(source.text, "")}\n")
+  }
+
+  file
+}
+
+fn escape(text: Str, syntax: Str) -> Text {
+  chars = text.char_list()
+  var parts = List<Text>()
+
+  // This goes backward, since whether a backslash needs doubling depends on what follows it.
+  for i, char in reverse chars {
+    would_be_trimmed = char.is_space() and (i == 0 or i == chars.size - 1)
+    would_escape = parts.last() is some(next) and escape_letters.has(next[0])
+    parts.push(match char {
+      '\n' => `\n`
+      '\r' => `\r`
+      '\t' => `\t`
+      '\\' if would_escape => `\\`
+      _ if would_be_trimmed or syntax.contains("{char}") => "\\u{Int(char).hex(4)}"
+      else => "{char}"
+    })
+  }
+
+  parts.reversed().join("")
+}

@@ -1,0 +1,18 @@
+test "labels, limits and notes are read" {
+  file = "# A heading\r\n\r\n# Keep it\r\n// short.\r\n go [8] =  a = b # c \r\nempty=\r\n"
+  expect read(file) == [
+    Source { label: "go", text: "a = b # c", limit: 8, note: "Keep it short." },
+    Source { label: "empty", text: "" },
+  ]
+  expect write(read(file)) == "# Keep it short.\ngo [8] = a = b # c\nempty = \n"
+}
+
+test "escapes are read, and an engine's own codes are left alone" {
+  expect read(`a = One\nCaf\u00e9\\n\u0020`)[0].text == "One\nCafé\\n "
+  expect write(read(`a = \C[2]Gold\`)) == "a = \\C[2]Gold\\\n"
+}
+
+test "a mistake names its line" {
+  line = each("no equals sign", "= no label", "a [0] = Hi", "a [ten] = Hi", "a [] = Hi")
+  expect read("ok = Fine\n\n{line}") fails Mistake { line: some(3), .. }
+}
