@@ -1,0 +1,61 @@
+// Tells what format a list of strings is in, and reads and writes each.
+import csv
+import ../rules/source { Source }
+import ./json_file
+import ./lines
+import ./mistake { Mistake }
+import ./sheet
+
+pub table Format | title: Str    | extension: Str {
+  lines          | "Lines"       | "txt"
+  json           | "JSON"        | "json"
+  nested_json    | "Nested JSON" | "json"
+  csv            | "CSV"         | "csv"
+}
+
+pub data StringFile { format: Format, sources: List<Source> }
+
+pub const byte_order_mark = "\u{feff}"
+
+pub fn read(pasted: Str) -> StringFile fails Mistake {
+  text = pasted.trim_prefix(byte_order_mark)
+  file = if text.trim().starts_with("\{") {
+    (sources, is_nested) = json_file.read(text)
+    StringFile { format: if is_nested { :nested_json } else { :json }, sources }
+  } else if cell_separator(text) is some(separator) {
+    StringFile { format: :csv, sources: sheet.read(text, separator) }
+  } else {
+    StringFile { format: :lines, sources: lines.read(text) }
+  }
+
+  if file.sources.is_empty() { fail Mistake { message: "There are no strings in this." } }
+  check_labels(file.sources)
+  file
+}
+
+// A file is in cells if its first line has a separator before any "=".
+pub fn cell_separator(text: Str) -> csv.Separator? {
+  first_line = text.trim().cut('\n').0
+  if lines.comment(first_line) is not none { return none }
+  head = first_line.cut('=').0.trim()
+  csv.Separator.of(head[try head.bytes.find_in(ascii_set("\t,;"))])
+}
+
+pub fn check_labels(sources: [Source]) {
+  var seen = Set<Text>()
+  for source in sources {
+    if source.label.is_blank() { fail Mistake { message: "“{source.text}” has no label." } }
+    if not seen.add(source.label) {
+      fail Mistake { message: "The label “{source.label}” is used twice." }
+    }
+  }
+}
+
+pub fn write(sources: [Source], format: Format) -> Text {
+  match format {
+    :lines => lines.write(sources)
+    :json => json_file.write_flat(sources)
+    :nested_json => json_file.write_nested(sources)
+    :csv => sheet.write(sources)
+  }
+}

@@ -1,0 +1,81 @@
+const menu = [Source { label: "menu.go", text: "Go, go" }, Source { label: "bye", text: "Bye" }]
+
+test "each format is recognized" {
+  (format, text) = each(
+    (Format.lines, "menu.go\t= Go, go\nbye = Bye"),
+    (Format.lines, "# One, two\n\nmenu.go = Go, go\nbye = Bye"),
+    (Format.json, ` {"menu.go": "Go, go", "bye": "Bye"}`),
+    (Format.nested_json, `{"menu": {"go": "Go, go"}, "bye": "Bye"}`),
+    (Format.csv, "\u{feff}Key,fr,English\r\nmenu.go,Va,\"Go, go\"\r\n,,\r\nbye,,Bye\r\n"),
+    (Format.csv, "menu.go\tGo, go\nbye\tBye"),
+    (Format.csv, "text;label\nGo, go;menu.go\nBye;bye"),
+  )
+  expect read(text) == StringFile { format, sources: menu }
+}
+
+test "a sheet can give limits and notes" {
+  text = each("id,text,Context,Max\na,Hi,Cheerful,9", "a\tHi\t9\tCheerful")
+  expect read(text).sources == [Source { label: "a", text: "Hi", limit: 9, note: "Cheerful" }]
+}
+
+test "cells that are copied from a spreadsheet may have bare quotes" {
+  expect read("a\tSay \"hi\" now").sources[0].text == `Say "hi" now`
+}
+
+fn complaint(text: Str) -> Text {
+  _ = read(text) catch mistake { return mistake.sentence() }
+  "none"
+}
+
+test "a file with a mistake is refused, with the reason" {
+  expect complaint("a = 1\na = 2") == "The label “a” is used twice."
+  expect complaint(`{"a": "1", "a": "2"}`) == "The label “a” is used twice."
+  expect complaint(`{"a": {"b": 3}}`) == "“a.b” has to be a text, or an object of texts."
+  expect complaint("label,text\n,Hi") == "“Hi” has no label."
+  expect complaint("# Only a comment") == "There are no strings in this."
+  expect complaint("\{\n\"a\": \"1\"\n\"b\": \"2\"}").starts_with("Line 3: This isn't valid JSON")
+  expect complaint("label,text\na,Hi, you").starts_with("Line 2: This row has more cells")
+  expect complaint("label,text\na,\"Hi\nb,Bye").starts_with("Line 2: A quotation mark")
+}
+
+fn awkward(picks: [u8]) -> Text {
+  parts = [
+    "a",
+    "n",
+    "u0041",
+    "é",
+    " ",
+    "\n",
+    "\r",
+    "\t",
+    "\\",
+    "\"",
+    "=",
+    "[",
+    "]",
+    "#",
+    "/",
+    ",",
+    ";",
+    ".",
+    `{`,
+  ]
+  picks.map(pick => parts[pick % parts.size]).join("")
+}
+
+test "what's written reads back the same" (picks: List<(List<u8>, List<u8>)>, format: Format) {
+  strings = Map.of(picks, pick => (awkward(pick.0), awkward(pick.1)))
+  sources =
+    strings.map((label, text) => Source { label, text }).filter(it => not it.label.is_blank())
+  if sources.is_empty() { return }
+
+  // Nesting gathers the strings of a group together.
+  found = read(write(sources, format)).sources
+  expect found.sorted_by(it => it.label) == sources.sorted_by(it => it.label)
+  expect format == :nested_json or found == sources
+}
+
+test "nested JSON keeps a label whole if it can't be split" {
+  sources = read("a = 1\na.b = 2\nc.d = 3").sources
+  expect write(sources, :nested_json).words().list().join("") == `{"a":"1","a.b":"2","c":{"d":"3"}}`
+}

@@ -1,0 +1,73 @@
+// Strings as a JSON object. In nested objects, the names on the way down are joined by dots.
+import json
+import scan
+import ../rules/source { Source }
+import ./mistake { Mistake }
+
+// JSON readers limit how deep a file may be, so a label with more parts than this isn't nested.
+const max_levels = 16
+
+// Returns the strings, and whether any were nested.
+pub fn read(file: Str) -> (List<Source>, Bool) {
+  // A repeated name is refused later, with a message that says which it is.
+  options = json.Options { allow_duplicates: true, allow_comments: true }
+  document = json.parse_with(file, options) catch error {
+    line = error.offset.map(offset => scan.position(file, offset).line)
+    fail Mistake {
+      line,
+      message: "This isn't valid JSON. Look for a missing quote, comma or brace.",
+    }
+  }
+
+  var sources = List<Source>()
+  collect(document.root(), "", edit sources)
+  is_nested = document.root().as_object() is some(members)
+    and members.list().any(it => it.value.as_text() is none)
+  (sources, is_nested)
+}
+
+fn collect(group: json.Node, prefix: Str, edit sources: List<Source>) fails Mistake {
+  members = group.as_object() else fail Mistake {
+    message: "“{prefix.trim_suffix(".")}” has to be a text, or an object of texts.",
+  }
+
+  for member in members {
+    label = prefix + member.name
+    if member.value.as_text() is some(text) {
+      sources.push(Source { label, text })
+    } else {
+      collect(member.value, "{label}.", edit sources)
+    }
+  }
+}
+
+pub fn write_flat(sources: [Source]) -> Text {
+  json.pretty(json.encode(Map.of(sources, source => (source.label, source.text)))) + "\n"
+}
+
+pub fn write_nested(sources: [Source]) -> Text {
+  labels = Set.of(sources.map(source => source.label))
+  json.pretty(write_group(sources.map(source => (path_of(source.label, labels), source.text))))
+    + "\n"
+}
+
+// If "menu" is a string, it can't be an object too, so "menu.start" stays in one piece.
+fn path_of(label: Str, labels: Set<Text>) -> List<Text> {
+  parts = label.split('.').list().map(part => Text(part))
+  if parts.size > max_levels or parts.any(part => part.is_empty()) { return [label] }
+  for count in 1..parts.size {
+    if labels.has(parts[..count].join(".")) { return [label] }
+  }
+
+  parts
+}
+
+fn write_group(strings: [(List<Text>, Text)]) -> Text {
+  var groups = Map<Text, List<(List<Text>, Text)>>()
+  for (path, text) in strings {
+    name = path.first() else return json.quote(text)
+    groups.get_or_insert(name, []).push((path[1..], text))
+  }
+
+  "\{{groups.map((name, group) => "{json.quote(name)}:{write_group(group)}").join(",")}}"
+}

@@ -1,0 +1,84 @@
+// Strings as CSV, or as cells that were copied from a spreadsheet.
+import csv
+import ../rules/source { Source }
+import ./mistake { Mistake, read_limit }
+
+const label_headings = ["label", "key", "keys", "id"]
+const text_headings = ["text", "source", "original", "english", "en", "value"]
+const limit_headings = ["limit", "max", "max length"]
+const note_headings = ["note", "notes", "comment", "context"]
+
+pub data Row { line: Int, cells: List<Text> }
+
+pub fn Row.cell(self, column: Int?) -> Text {
+  if column is some(at) { @cells.get(at) else "" } else { "" }
+}
+
+// Which of this row's cells is one of these headings.
+pub fn Row.column(self, headings: [Str]) -> Int? {
+  @cells.find_where(cell => headings.has(cell.trim().lower_ascii()))
+}
+
+// Leaves out blank rows.
+pub fn read_rows(file: Str, separator: csv.Separator) -> List<Row> {
+  // A spreadsheet doesn't escape the quotation marks in cells that are copied from it.
+  repaired = csv.repair(file, separator, csv.Leniency { quotes: :allow_stray })
+  var reader = csv.reader(repaired, separator), rows = List<Row>()
+  while reader.next() catch error { fail quoting_mistake(error.line) } {
+    if reader.row.all(cell => cell.is_blank()) { continue }
+    if rows.first() is some(first) and reader.row.size > first.cells.size {
+      message = "This row has more cells than the first. Does its text need quotes around it?"
+      fail Mistake { line: reader.line, message }
+    }
+
+    rows.push(Row { line: reader.line, cells: reader.row })
+  }
+
+  rows
+}
+
+fn quoting_mistake(line: Int) -> Mistake {
+  Mistake { line, message: "A quotation mark here is out of place, or is never closed." }
+}
+
+// Without headings, the columns are the label, the text, the limit and the note.
+data Columns { label: Int? = 0, text: Int? = 1, limit: Int? = 2, note: Int? = 3 }
+
+fn named_columns(header: Row) -> Columns? {
+  label = try header.column(label_headings)
+  Columns {
+    label,
+    text: header.column(text_headings) else (label + 1),
+    limit: header.column(limit_headings),
+    note: header.column(note_headings),
+  }
+}
+
+pub fn read(file: Str, separator: csv.Separator) -> List<Source> {
+  var rows = read_rows(file, separator), columns = Columns {}
+  if rows.first() is some(first) and named_columns(first) is some(named) {
+    columns = named
+    rows.remove(0)
+  }
+
+  rows.map(row => {
+    limit = row.cell(columns.limit)
+    Source {
+      label: row.cell(columns.label),
+      text: row.cell(columns.text),
+      limit: if limit.is_blank() { none } else { read_limit(limit, row.line) },
+      note: row.cell(columns.note),
+    }
+  })
+}
+
+// This is for the game to read, so no cell is altered to suit a spreadsheet.
+pub fn write(sources: [Source]) -> Text {
+  var file = ""
+  csv.add_exact_row(edit file, ["label", "text"], ',')
+  for source in sources {
+    csv.add_exact_row(edit file, [source.label, source.text], ',')
+  }
+
+  file
+}
