@@ -1,4 +1,5 @@
 // All that's known about one game's translations.
+import json { Json }
 import ./card { Stage }
 import ./changes { Change }
 import ./entry { Entry }
@@ -15,7 +16,10 @@ pub data Board {
   // How many source files have changed something, and what the latest of them changed.
   version: Int = 0,
   changes: List<Change> = [],
+  is_sample: Bool = false,
 }
+
+pub Board is Json
 
 pub fn Board.sources(self) -> List<Source> { @entries.map(entry => entry.source) }
 
@@ -27,6 +31,18 @@ pub fn Board.translatable(self) -> List<Entry> {
 pub fn at_stage(entries: [Entry], language: Str, stage: Stage) -> List<Entry> {
   entries.filter(entry => entry.card(language).stage == stage)
 }
+
+// How many of a language's cards are at each stage.
+pub type Tally { counts: List<Int> }
+
+pub fn Board.tally(self, language: Str) -> Tally {
+  stages = @translatable().map(entry => entry.card(language).stage)
+  Tally { counts: Stage.all.map(stage => stages.count(other => other == stage)) }
+}
+
+pub fn Tally.at(self, stage: Stage) -> Int { @counts[Int(stage)] }
+pub fn Tally.ready(self) -> Int { @at(:reviewed) + @at(:seen) }
+pub fn Tally.total(self) -> Int { @counts.sum() }
 
 // Every string, in the source's order, as it goes into the game.
 pub fn Board.exported(self, language: Str) -> List<Source> {

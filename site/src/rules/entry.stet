@@ -1,4 +1,5 @@
 // An entry is a string with its cards in every language.
+import json { Json }
 import ./card { Card, Stage, is_carried }
 import ./placeholders
 import ./source { Source }
@@ -9,6 +10,8 @@ pub type Entry { pub readonly source: Source, pub readonly cards: Map<Text, Card
   claim every _, card in @cards {
     if card.stage.is_approved { @source.accepts(card.text) }
   }
+
+pub Entry is Json
 
 pub fn Entry.new(source: Source) -> Entry { Entry { source } }
 

@@ -1,0 +1,12 @@
+import test_tabs { BrowserTab, css }
+import ./rules/card { Stage }
+
+// A target for something in one language's lane.
+pub fn in_lane(language: Str, selector: Str) -> Text {
+  css(".lane[aria-label='{language}'] {selector}")
+}
+
+// The labels of the cards in one column.
+pub fn column(tab: BrowserTab, language: Str, stage: Stage) -> List<Text> {
+  tab.texts(in_lane(language, ".stage[data-stage={stage.name}] .label"))
+}

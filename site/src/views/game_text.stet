@@ -1,0 +1,28 @@
+// Draws a game's text, with its placeholders picked out.
+import extra/diff_view
+import extra/prose_diff { Paragraph, Span }
+import ../rules/placeholders
+
+pub view GameText(text: Str) {
+  <span class="game-text" dir="auto">
+    for i, piece in placeholders.pieces(text) key i {
+      if piece.is_placeholder {
+        <code class="placeholder" dir="ltr">{piece.text}</code>
+      } else {
+        {piece.text}
+      }
+    }
+  </span>
+}
+
+// Shows which words of a string were changed.
+pub view Rewording(before: Str, after: Str) {
+  <diff_view.Prose
+    class="rewording"
+    before={paragraph(before)}
+    after={paragraph(after)}
+    whole_text={true}
+  />
+}
+
+fn paragraph(text: Str) -> List<Paragraph> { [Paragraph { spans: [Span { text }] }] }

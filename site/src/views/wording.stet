@@ -1,0 +1,14 @@
+// Sentences that several views use.
+import ../rules/source { Problem }
+
+pub fn describe(problem: Problem) -> Text {
+  match problem {
+    :blank => "No translation yet"
+    :too_long(excess) => "{excess.with_noun("character", "characters")} too long"
+    :wrong_placeholders(missing, extra) => {
+      if extra.is_empty() { return "Missing {missing.join(" ")}" }
+      if missing.is_empty() { return "Extra {extra.join(" ")}" }
+      "Has {extra.join(" ")} in place of {missing.join(" ")}"
+    }
+  }
+}
