@@ -48,7 +48,7 @@ body { background: var(--paper) }
 
 /* A game's text, wherever it's shown. */
 .game-text { display: block; white-space: pre-wrap; overflow-wrap: anywhere }
-.placeholder {
+.placeholder, .rewording code {
   padding: 0 0.25em;
   border: 0;
   border-radius: 4px;
@@ -59,7 +59,16 @@ body { background: var(--paper) }
 .label { font: 0.75rem var(--font-mono, monospace); overflow-wrap: anywhere }
 .length { color: var(--muted-foreground); font-size: 0.75rem; font-variant-numeric: tabular-nums }
 .length.over { color: var(--bad); font-weight: 700 }
-.problem { display: flex; gap: 0.35rem; color: var(--bad); font-size: 0.8rem; overflow-wrap: anywhere }
+.problem { display: flex; margin: 0; padding: 0; gap: 0.35rem; color: var(--bad); font-size: 0.8rem; overflow-wrap: anywhere }
 .problem svg { flex: none; margin-top: 0.15em }
 .old { padding-inline-start: 0.5rem; border-inline-start: 2px solid #eeb044 }
 .old small { display: block; color: var(--caution); font-size: 0.7rem; font-weight: 600 }
+
+/* A rewording is one line, so it needs neither the diff's summary nor its frame. */
+.rewording .prose-toolbar { display: none }
+.rewording.prose-diff, .rewording.prose-diff .prose-row {
+  margin: 0;
+  padding: 0;
+  background: none;
+  line-height: inherit;
+}

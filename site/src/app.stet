@@ -1,19 +1,18 @@
 // A board of a game's strings for its translators, which keeps their work through each update.
-import icons { Icon }
-import ./store
+import widgets/dialog
+import widgets/toasts
+import widgets/tooltips
 import ./views/lanes { Lanes }
+import ./views/top_bar { TopBar }
 
 view Page() {
   <div class="app">
-    <header class="top">
-      <span class="logo"><Icon name={icons.languages}/></span>
-      <hgroup>
-        <p>"Translation Update Board"</p>
-        <h1>{store.board.game}</h1>
-      </hgroup>
-    </header>
+    <TopBar/>
     <main>
       <Lanes/>
     </main>
+    <dialog.ConfirmDialog/>
+    <toasts.ToastList/>
+    <tooltips.Tooltips/>
   </div>
 }

@@ -1,8 +1,46 @@
-// The board, which is saved in the browser. It changes only through the functions here.
+// The board, which is saved in the browser. It changes only through the functions here, and each
+// of them is one step for Undo.
 import storage
+import extra/undo { History }
+import ./rules/board { Board, CardId }
+import ./rules/card { Stage }
 import ./sample/sample
 
-// The area :unsent outlasts a browser's crash.
-live saved = storage.slot("board", sample.sample_board(), area: :unsent)
+var history = History<Board>.new(max_steps: 50)
+
+// The area :unsent outlasts a browser's crash. Undo would erase what another tab has saved.
+live saved =
+  storage.slot("board", sample.sample_board(), area: :unsent, on.outside_change: @history.clear())
 
 pub live board = @saved.value
+pub live can_undo = @history.can_undo()
+pub live can_redo = @history.can_redo()
+
+// The board keeps this card in sight.
+pub var last_moved: CardId? = none
+
+fn change<E>(make_change: pure fn(edit Board) fails E) fails E {
+  before = @saved.change(board => {
+    was = copy board
+    make_change(edit board)
+    was
+  })
+
+  if before != @board { @history.record(before) }
+}
+
+pub fn undo() {
+  var earlier = copy @board
+  if @history.undo(edit earlier) { @saved.set(earlier) }
+}
+
+pub fn redo() {
+  var later = copy @board
+  if @history.redo(edit later) { @saved.set(later) }
+}
+
+// Fails with a card.Refusal.
+pub fn move(id: CardId, to: Stage) {
+  change(board => board.move(id, to))
+  @last_moved = id
+}

@@ -1,6 +1,6 @@
 // All that's known about one game's translations.
 import json { Json }
-import ./card { Stage }
+import ./card { Refusal, Stage }
 import ./changes { Change }
 import ./entry { Entry }
 import ./source { Source, is_blank }
@@ -22,6 +22,27 @@ pub data Board {
 pub Board is Json
 
 pub fn Board.sources(self) -> List<Source> { @entries.map(entry => entry.source) }
+
+// Names a card. It has the source's text as well as its label, so that work on one wording can't
+// land on another if the board is updated meanwhile.
+pub data CardId { language: Language, label: Text, source_text: Text }
+
+pub fn CardId.of(entry: Entry, language: Language) -> CardId {
+  CardId { language, label: entry.source.label, source_text: entry.source.text }
+}
+
+pub fn CardId.is_for(self, entry: Entry) -> Bool {
+  entry.source.label == @label and entry.source.text == @source_text
+}
+
+pub fn Board.entry(self, id: CardId) -> edit Entry? {
+  @entries.first_where(entry => id.is_for(entry))
+}
+
+pub fn Board.move(edit self, id: CardId, to: Stage) {
+  edit entry = @entry(id) else fail Refusal.string_changed
+  entry.move(id.language.code, to)
+}
 
 // A blank string has nothing to translate, so it gets no card.
 pub fn Board.translatable(self) -> List<Entry> {

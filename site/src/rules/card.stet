@@ -14,7 +14,7 @@ pub data Earlier { source: Text, translation: Text }
 // A reworded card keeps `earlier` until it's reviewed again.
 pub data Card { stage: Stage = :untranslated, text: Text = "", earlier: Earlier? = none }
 
-pub type Refusal = has_problems(List<Problem>) | not_reviewed
+pub type Refusal = has_problems(List<Problem>) | not_reviewed | string_changed
 
 // Whether the text is still the one that was written for an earlier wording.
 pub fn Card.is_outdated(self) -> Bool { @earlier is some(earlier) and earlier.translation == @text }

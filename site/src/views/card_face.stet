@@ -1,18 +1,25 @@
 // What a card shows on the board.
 import icons { Icon }
-import ../rules/board { Language }
+import ../rules/board { CardId, Language }
+import ../rules/card { Stage }
 import ../rules/entry { Entry }
 import ../rules/source { Source, length }
+import ../store
 import ./game_text { GameText, Rewording }
+import ./lanes { StageIcon }
+import ./moving
 import ./wording
 
 pub view CardFace(entry: Entry, language: Language) {
   live card = entry.card(language.code)
+  live id = CardId.of(entry, language)
 
-  <article class="string-card">
+  <article class="string-card" class.just-moved={store.last_moved == @id}>
     <header>
       <span class="label">{entry.source.label}</span>
       <Length source={entry.source} text={@card.text}/>
+      if @card.stage == :drafted { <MoveButton id={@id} to={:reviewed}/> }
+      if @card.stage == :reviewed { <MoveButton id={@id} to={:seen}/> }
     </header>
     <div class="source">
       if @card.earlier is some(earlier) {
@@ -29,6 +36,19 @@ pub view CardFace(entry: Entry, language: Language) {
       <Problems source={entry.source} text={@card.text}/>
     }
   </article>
+}
+
+view MoveButton(id: CardId, to: Stage) {
+  <button
+    class="move plain"
+    data-stage={to}
+    aria-label="Move {id.label} in {id.language.name} to {to.title}"
+    data-tip="Move to {to.title}"
+    // The next card slides under the pointer, so a double click would move that one too.
+    on.click={if event.click_count <= 1 { moving.move(id, to) }}
+  >
+    <StageIcon stage={to}/>
+  </button>
 }
 
 pub view Problems(source: Source, text: Str) {

@@ -25,4 +25,8 @@ pub view Rewording(before: Str, after: Str) {
   />
 }
 
-fn paragraph(text: Str) -> List<Paragraph> { [Paragraph { spans: [Span { text }] }] }
+fn paragraph(text: Str) -> List<Paragraph> {
+  spans = placeholders.pieces(text)
+    .map(piece => Span { text: piece.text, marks: if piece.is_placeholder { [:code] } else { [] } })
+  [Paragraph { spans }]
+}

@@ -1,6 +1,6 @@
 .lane { display: grid; grid-template-columns: minmax(0, 1fr); gap: 0.5rem; margin-bottom: 0.75rem }
 .lane > header { display: flex; flex-wrap: wrap; align-items: center; gap: 0.25rem 0.75rem }
-h2 { min-width: 7rem; font-size: 1.25rem }
+h2 { min-width: 7rem; margin: 0; font: 700 1.3rem var(--font-heading) }
 
 .progress { display: flex; flex: 0 1 14rem; height: 0.5rem; border-radius: 1rem; overflow: hidden }
 .progress span { background: var(--fill); transition: flex-grow 0.3s }
@@ -38,3 +38,15 @@ h3 {
   list-style: none;
   scrollbar-width: thin;
 }
+.cards > :global(li) {
+  flex: none;
+  align-items: start;
+  gap: 0.1rem;
+  padding: 0.5rem 0.5rem 0.55rem 0.15rem;
+  border: 1px solid transparent;
+  border-radius: 8px;
+  background: var(--sheet);
+  box-shadow: 0 1px 2px #0002;
+}
+.cards > :global(li:hover), .cards > :global(li:has(.just-moved)) { border-color: var(--tone) }
+.cards > :global(li > button) { width: 1.25rem; min-width: 0; height: 1.25rem; min-height: 0; opacity: 0.6 }

@@ -1,10 +1,15 @@
 // The board itself, which has a lane for each language and a column for each stage.
 import icons { Icon }
-import ../rules/board { Language, at_stage }
+import extra/sortable
+import ../rules/board { CardId, Language, at_stage }
 import ../rules/card { Stage }
 import ../rules/entry { Entry }
 import ../store
 import ./card_face { CardFace }
+import ./moving
+
+// A game can have thousands of strings, so a column draws its cards this many at a time.
+const batch_size = 20
 
 pub view Lanes() {
   live entries = store.board.translatable()
@@ -13,7 +18,25 @@ pub view Lanes() {
 }
 
 view Lane(language: Language, entries: List<Entry>) {
-  live columns = Stage.all.map(stage => at_stage(entries, language.code, stage))
+  var most_drawn = batch_size
+
+  live columns =
+    Stage.all.map(stage => moved_first(at_stage(entries, language.code, stage), language))
+  live drawn: List<List<Entry>> = @columns.map(column => column[..min(column.size, @most_drawn)])
+
+  // Each lane is a board of its own, so a card can't be dropped in another language.
+  live dragging = sortable.board(
+    @drawn,
+    entry => entry.source.label,
+    entry => "{entry.source.label} in {language.name}",
+    on.move: drop(value),
+  )
+
+  fn drop(move: sortable.Move<Text>) {
+    if move.from.list == move.to.list { return }
+    entry = entries.first_where(it => it.source.label == move.id) else return
+    moving.move(CardId.of(entry, language), Stage.all[move.to.list])
+  }
 
   <section class="lane" aria-label={language.name}>
     <header>
@@ -22,19 +45,35 @@ view Lane(language: Language, entries: List<Entry>) {
     </header>
     <div class="stages">
       for at, stage in Stage.all key stage {
+        size = @columns[at].size
         <div class="stage" data-stage={stage}>
-          <h3>
-            <StageIcon stage={stage}/>{stage.title}<span class="count">"{@columns[at].size}"</span>
-          </h3>
-          <ul class="cards">
-            for entry in @columns[at] key entry.source.label {
-              <li><CardFace entry={entry} language={language}/></li>
-            }
-          </ul>
+          <h3><StageIcon stage={stage}/>{stage.title}<span class="count">"{size}"</span></h3>
+          <sortable.Column
+            class="cards"
+            board={@dragging}
+            index={at}
+            label="{language.name}, {stage.title}"
+          >
+            view row(entry) { <CardFace entry={entry} language={language}/> }
+          </sortable.Column>
+          if size > @most_drawn {
+            <button class="ghost small" on.click={@most_drawn += batch_size}>
+              "Show more ({size - @most_drawn} hidden)"
+            </button>
+          }
         </div>
       }
     </div>
   </section>
+}
+
+// Cards are in the source's order, but one that has just moved mustn't be lost down a long column.
+fn moved_first(take column: List<Entry>, language: Language) -> List<Entry> {
+  if store.last_moved is some(id) and id.language == language {
+    column.sort_by(entry => not id.is_for(entry))
+  }
+
+  column
 }
 
 pub view StageIcon(stage: Stage) {

@@ -1,4 +1,5 @@
 // Sentences that several views use.
+import ../rules/card { Refusal }
 import ../rules/source { Problem }
 
 pub fn describe(problem: Problem) -> Text {
@@ -10,5 +11,13 @@ pub fn describe(problem: Problem) -> Text {
       if missing.is_empty() { return "Extra {extra.join(" ")}" }
       "Has {extra.join(" ")} in place of {missing.join(" ")}"
     }
+  }
+}
+
+pub fn explain(refusal: Refusal) -> Text {
+  match refusal {
+    :has_problems(problems) => problems.map(problem => "{describe(problem)}.").join(" ")
+    :not_reviewed => "It has to be reviewed first."
+    :string_changed => "This string has been changed or removed in another tab."
   }
 }

@@ -1,0 +1,73 @@
+import test_tabs { BrowserTab, css, open_tab }
+import ../helpers { column, in_lane }
+
+with test_tabs
+
+fn drag(tab: BrowserTab, from: Stage, language: Str, to: Stage) {
+  card = in_lane("French", ".stage[data-stage={from.name}] li:first-child .source")
+  tab.drag(card, in_lane(language, ".stage[data-stage={to.name}] .cards"))
+}
+
+test "a card's button takes it on a stage, which lasts through a reload" {
+  tab = open_tab("/")
+  tab.click("Move heron.thanks in German to Reviewed")
+  expect column(tab, "German", :reviewed).has("heron.thanks")
+  tab.click("Move heron.thanks in German to Seen in game")
+  tab.reload()
+  expect column(tab, "German", :seen) == ["menu.start", "menu.quit", "heron.thanks"]
+  expect tab.texts(css(".ready")) == ["8 of 13 ready", "6 of 13 ready", "2 of 13 ready"]
+}
+
+test "a card that's too long is refused" {
+  tab = open_tab("/")
+  tab.click("Move shop.sold in German to Reviewed")
+  expect tab.is_visible("shop.sold can't move to Reviewed. 6 characters too long.")
+  expect column(tab, "German", :drafted).has("shop.sold") and tab.is_disabled("Undo")
+}
+
+test "a dragged card with a damaged placeholder goes back" {
+  tab = open_tab("/")
+  drag(tab, :drafted, "French", :reviewed)
+  expect tab.is_visible(`heron.hello can't move to Reviewed. Has {joueur} in place of {player}.`)
+  expect column(tab, "French", :drafted).has("heron.hello")
+}
+
+test "a dragged card lands in sight, at the top of its new column" {
+  tab = open_tab("/")
+  drag(tab, :reviewed, "French", :seen)
+  expect column(tab, "French", :seen)[0] == "hud.fare"
+}
+
+test "a card can't be dragged into another language" {
+  tab = open_tab("/")
+  tab.resize(1280, 1400)
+  drag(tab, :reviewed, "German", :seen)
+  expect column(tab, "German", :seen) == ["menu.start", "menu.quit"]
+}
+
+test "dragging a card to Untranslated asks before it erases anything" {
+  tab = open_tab("/")
+  drag(tab, :reviewed, "French", :untranslated)
+  tab.click("Cancel")
+  expect column(tab, "French", :reviewed).has("hud.fare")
+  drag(tab, :reviewed, "French", :untranslated)
+  tab.click("Erase")
+  expect column(tab, "French", :untranslated).has("hud.fare")
+}
+
+test "a move can be undone and redone" {
+  tab = open_tab("/")
+  tab.click("Move heron.thanks in German to Reviewed")
+  tab.click("Undo")
+  expect column(tab, "German", :drafted).has("heron.thanks") and tab.is_disabled("Undo")
+  tab.click("Redo")
+  expect column(tab, "German", :reviewed).has("heron.thanks")
+}
+
+test "two tabs keep each other's moves, and neither can undo the other's" {
+  (first, second) = (open_tab("/"), open_tab("/"))
+  first.click("Move heron.thanks in German to Reviewed")
+  second.click("Move menu.quit in Ukrainian to Reviewed")
+  expect first.texts(css(".ready")) == ["8 of 13 ready", "6 of 13 ready", "3 of 13 ready"]
+  expect first.is_disabled("Undo")
+}

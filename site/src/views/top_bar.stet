@@ -1,0 +1,31 @@
+// The game's name, and the buttons that act on the whole board.
+import icons { Icon }
+import ../store
+
+pub view TopBar() {
+  <header class="top dark">
+    <span class="logo"><Icon name={icons.languages}/></span>
+    <hgroup>
+      <p>"Translation Update Board"</p>
+      <h1>{store.board.game}</h1>
+    </hgroup>
+    <button
+      class="ghost icon"
+      aria-label="Undo"
+      data-tip="Undo"
+      disabled={not store.can_undo}
+      on.click={store.undo()}
+    >
+      <Icon name={icons.undo_2}/>
+    </button>
+    <button
+      class="ghost icon"
+      aria-label="Redo"
+      data-tip="Redo"
+      disabled={not store.can_redo}
+      on.click={store.redo()}
+    >
+      <Icon name={icons.redo_2}/>
+    </button>
+  </header>
+}
