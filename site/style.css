@@ -72,3 +72,22 @@ body { background: var(--paper) }
   background: none;
   line-height: inherit;
 }
+
+.stage-name { display: inline-flex; align-items: center; gap: 0.35rem; color: var(--tone); font: 600 0.75rem var(--font-sans) }
+
+/* Dialogs hang from the top, so that they don't jump about as their contents grow. */
+dialog.frame {
+  display: flex;
+  flex-direction: column;
+  gap: 0.85rem;
+  width: min(42rem, 100vw - 1rem);
+  max-width: none;
+  max-height: 92dvh;
+  margin-top: 4dvh;
+}
+dialog.frame.broad { width: min(76rem, 100vw - 1rem) }
+.frame > * { flex: none; margin-block: 0 }
+.frame-title { display: flex; align-items: center; justify-content: space-between; gap: 1rem }
+.frame-title h2 { margin: 0; overflow-wrap: anywhere }
+.frame-buttons { display: flex; flex-wrap: wrap; align-items: center; justify-content: end; gap: 0.5rem }
+.frame-buttons > :is(label, p) { margin: 0 auto 0 0 }

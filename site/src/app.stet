@@ -2,6 +2,8 @@
 import widgets/dialog
 import widgets/toasts
 import widgets/tooltips
+import ./dialogs
+import ./views/editor { Editor }
 import ./views/lanes { Lanes }
 import ./views/top_bar { TopBar }
 
@@ -11,8 +13,17 @@ view Page() {
     <main>
       <Lanes/>
     </main>
+    <OpenDialog/>
     <dialog.ConfirmDialog/>
     <toasts.ToastList/>
     <tooltips.Tooltips/>
   </div>
+}
+
+view OpenDialog() {
+  current = dialogs.current else return
+
+  match current {
+    :editor(id) => <Editor key={id} id={id}/>
+  }
 }

@@ -4,6 +4,7 @@ import storage
 import extra/undo { History }
 import ./rules/board { Board, CardId }
 import ./rules/card { Stage }
+import ./rules/source { Limit }
 import ./sample/sample
 
 var history = History<Board>.new(max_steps: 50)
@@ -39,8 +40,17 @@ pub fn redo() {
   if @history.redo(edit later) { @saved.set(later) }
 }
 
-// Fails with a card.Refusal.
+// This and the next two fail with a card.Refusal.
 pub fn move(id: CardId, to: Stage) {
   change(board => board.move(id, to))
   @last_moved = id
+}
+
+pub fn save(id: CardId, text: Str, to: Stage) {
+  change(board => board.save(id, text, to))
+  @last_moved = id
+}
+
+pub fn annotate(id: CardId, limit: Limit?, note: Str) {
+  change(board => board.annotate(id, limit, note))
 }

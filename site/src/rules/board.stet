@@ -3,7 +3,7 @@ import json { Json }
 import ./card { Refusal, Stage }
 import ./changes { Change }
 import ./entry { Entry }
-import ./source { Source, is_blank }
+import ./source { Limit, Source, is_blank }
 
 pub data Language { key code: Text, name: Text }
 
@@ -42,6 +42,29 @@ pub fn Board.entry(self, id: CardId) -> edit Entry? {
 pub fn Board.move(edit self, id: CardId, to: Stage) {
   edit entry = @entry(id) else fail Refusal.string_changed
   entry.move(id.language.code, to)
+}
+
+// Writes a card's text and moves it. A blank text just leaves it untranslated.
+pub fn Board.save(edit self, id: CardId, text: Str, to: Stage) {
+  edit entry = @entry(id) else fail Refusal.string_changed
+  var written = entry
+  written.write(id.language.code, text)
+  if not is_blank(text) { written.move(id.language.code, to) }
+  entry = written
+}
+
+pub fn Board.annotate(edit self, id: CardId, limit: Limit?, note: Str) {
+  edit entry = @entry(id) else fail Refusal.string_changed
+  entry = entry.carried(Source { ..entry.source, limit, note })
+}
+
+// The next card in the lane that isn't ready, going round to the top if need be.
+pub fn Board.next_to_do(self, after: CardId) -> CardId? {
+  entries = @translatable()
+  at = try entries.find_where(entry => after.is_for(entry))
+  others = entries[at + 1..] + entries[..at]
+  next = try others.first_where(entry => not entry.card(after.language.code).stage.is_approved)
+  CardId.of(next, after.language)
 }
 
 // A blank string has nothing to translate, so it gets no card.

@@ -6,6 +6,7 @@
   min-width: 0;
   font-size: 0.875rem;
   line-height: 1.35;
+  cursor: pointer;
 }
 header { display: flex; align-items: center; gap: 0.4rem }
 .label { margin-inline-end: auto; color: var(--muted-foreground); text-align: start }

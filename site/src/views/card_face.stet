@@ -1,5 +1,6 @@
 // What a card shows on the board.
 import icons { Icon }
+import ../dialogs
 import ../rules/board { CardId, Language }
 import ../rules/card { Stage }
 import ../rules/entry { Entry }
@@ -14,9 +15,16 @@ pub view CardFace(entry: Entry, language: Language) {
   live card = entry.card(language.code)
   live id = CardId.of(entry, language)
 
-  <article class="string-card" class.just-moved={store.last_moved == @id}>
+  <article
+    class="string-card"
+    class.just-moved={store.last_moved == @id}
+    on.click={dialogs.open(:editor(@id))}
+  >
     <header>
-      <span class="label">{entry.source.label}</span>
+      // This button is for the keyboard. Its click goes up to the card.
+      <button class="label plain" aria-label="Edit {entry.source.label} in {language.name}">
+        {entry.source.label}
+      </button>
       <Length source={entry.source} text={@card.text}/>
       if @card.stage == :drafted { <MoveButton id={@id} to={:reviewed}/> }
       if @card.stage == :reviewed { <MoveButton id={@id} to={:seen}/> }
@@ -44,8 +52,10 @@ view MoveButton(id: CardId, to: Stage) {
     data-stage={to}
     aria-label="Move {id.label} in {id.language.name} to {to.title}"
     data-tip="Move to {to.title}"
-    // The next card slides under the pointer, so a double click would move that one too.
-    on.click={if event.click_count <= 1 { moving.move(id, to) }}
+    on.click={
+      event.stop_propagation()
+      moving.move(id, to)
+    }
   >
     <StageIcon stage={to}/>
   </button>

@@ -1,6 +1,7 @@
 // The board itself, which has a lane for each language and a column for each stage.
 import icons { Icon }
 import extra/sortable
+import ../dialogs
 import ../rules/board { CardId, Language, at_stage }
 import ../rules/card { Stage }
 import ../rules/entry { Entry }
@@ -35,7 +36,12 @@ view Lane(language: Language, entries: List<Entry>) {
   fn drop(move: sortable.Move<Text>) {
     if move.from.list == move.to.list { return }
     entry = entries.first_where(it => it.source.label == move.id) else return
-    moving.move(CardId.of(entry, language), Stage.all[move.to.list])
+    id = CardId.of(entry, language)
+    if entry.card(language.code).stage == :untranslated {
+      dialogs.open(:editor(id))
+    } else {
+      moving.move(id, Stage.all[move.to.list])
+    }
   }
 
   <section class="lane" aria-label={language.name}>

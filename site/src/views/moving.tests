@@ -71,3 +71,15 @@ test "two tabs keep each other's moves, and neither can undo the other's" {
   expect first.texts(css(".ready")) == ["8 of 13 ready", "6 of 13 ready", "3 of 13 ready"]
   expect first.is_disabled("Undo")
 }
+
+test "dragging an untranslated card opens it, to be written" {
+  tab = open_tab("/")
+  drag(tab, :untranslated, "French", :reviewed)
+  expect tab.is_focused("Translation") and column(tab, "French", :untranslated).has("otter.lost")
+}
+
+test "a double click moves only one card" {
+  tab = open_tab("/")
+  tab.double_click("Move hud.fare in French to Seen in game")
+  expect column(tab, "French", :reviewed) == ["hud.night", "heron.thanks", "end.summary"]
+}

@@ -1,0 +1,9 @@
+// Which dialog is open.
+import ./rules/board { CardId }
+
+pub type Dialog = editor(CardId)
+
+pub var current: Dialog? = none
+
+pub fn open(dialog: Dialog) { @current = dialog }
+pub fn close() { @current = none }

@@ -1,0 +1,15 @@
+/* The original is drawn like a line of dialogue in a game. */
+.speech {
+  display: grid;
+  gap: 0.35rem;
+  padding: 0.9rem 1.15rem 1.1rem;
+  border-radius: 12px;
+  outline: 1px solid var(--lantern);
+  outline-offset: -5px;
+  background: var(--night);
+  color: #fff;
+  font: 1.25rem/1.4 var(--font-heading);
+}
+.old small:not(:first-child) { margin-top: 0.4rem }
+summary { color: var(--muted-foreground); font-size: 0.85rem; font-weight: 400 }
+form { display: grid; grid-template-columns: 5rem minmax(0, 1fr) auto; align-items: end; gap: 0.5rem; max-width: none }

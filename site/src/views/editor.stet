@@ -1,0 +1,114 @@
+// The dialog in which one card is translated and reviewed.
+import icons { Icon }
+import widgets/toasts
+import ../dialogs
+import ../rules/board { CardId }
+import ../rules/card { Card, Stage }
+import ../rules/entry { Entry }
+import ../rules/source { Limit, Source }
+import ../store
+import ./frame { Frame }
+import ./game_text { GameText, Rewording }
+import ./lanes { StageIcon }
+import ./translation_field { TranslationField }
+import ./wording
+
+var opens_next = false
+
+pub view Editor(id: CardId) {
+  live found: Entry? = store.board.entry(id)
+
+  // If another tab takes the string away, the dialog stays, so that what was typed can be copied.
+  live entry = @found else Entry(Source { label: id.label, text: id.source_text })
+  live card = @entry.card(id.language.code)
+
+  var first_text = @card.text
+  var text = @card.text
+
+  live is_still_approved = @card.stage.is_approved and @text == @card.text
+
+  fn save(to: Stage) {
+    store.save(id, @text, to) catch refusal {
+      toasts.show(wording.explain(refusal), kind: :warning)
+      return
+    }
+
+    if @opens_next and store.board.next_to_do(id) is some(next) {
+      dialogs.open(:editor(next))
+    } else {
+      dialogs.close()
+    }
+  }
+
+  <Frame title="{id.label} in {id.language.name}" has_unsaved_work={@text != @first_text}>
+    if @found is none {
+      <p class="alert warning" role="alert">{wording.explain(:string_changed)}</p>
+    } else if @card.text != @first_text {
+      <p class="alert warning" role="alert">
+        "Another tab has saved “{@card.text}”. Saving here will replace it."
+      </p>
+    }
+    <Original source={@entry.source} card={@card}/>
+    <TranslationField source={@entry.source} text={edit @text}/>
+    <LimitAndNote id={id} source={@entry.source}/>
+    <div class="frame-buttons">
+      <label><input type="checkbox" checked={edit @opens_next}/>"Then open the next card"</label>
+      <button on.click={save(:drafted)}>
+        if @is_still_approved { "Back to draft" } else { "Save draft" }
+      </button>
+      if @is_still_approved {
+        <button class="primary" on.click={save(:seen)}>
+          <StageIcon stage={:seen}/>"Mark seen in game"
+        </button>
+      } else {
+        <button
+          class="primary"
+          disabled={not @entry.source.accepts(@text)}
+          on.click={save(:reviewed)}
+        >
+          <StageIcon stage={:reviewed}/>"Mark reviewed"
+        </button>
+      }
+    </div>
+  </Frame>
+}
+
+view Original(source: Source, card: Card) {
+  <div class="speech dark">
+    <span class="stage-name" data-stage={card.stage}>
+      <StageIcon stage={card.stage}/>{card.stage.title}
+    </span>
+    <GameText text={source.text}/>
+  </div>
+  if not source.note.is_empty() {
+    <p class="note muted"><Icon name={icons.message_square}/>" {source.note}"</p>
+  }
+  if card.earlier is some(earlier) {
+    <div class="old">
+      <small>"What was reworded"</small>
+      <Rewording before={earlier.source} after={source.text}/>
+      <small>"Old translation"</small>
+      <GameText text={earlier.translation}/>
+    </div>
+  }
+}
+
+view LimitAndNote(id: CardId, source: Source) {
+  var limit: Limit? = source.limit
+  var note = source.note
+
+  fn apply() {
+    store.annotate(id, @limit, @note.trim()) catch refusal {
+      toasts.show(wording.explain(refusal), kind: :warning)
+    }
+  }
+
+  <details>
+    <summary>"Limit and note, for every language"</summary>
+    <form on.submit={apply()}>
+      <label>"Limit" <input inputmode="numeric" placeholder="None" value={edit @limit}/></label>
+      <label>"Note" <input value={edit @note}/></label>
+      <button disabled={@limit == source.limit and @note.trim() == source.note}>"Set"</button>
+    </form>
+  </details>
+}

@@ -1,0 +1,83 @@
+import test_tabs { css, open_tab, role }
+import ../helpers { column }
+
+with test_tabs
+
+test "a damaged placeholder blocks the review until it's mended" {
+  tab = open_tab("/")
+  tab.click("Edit heron.hello in French")
+  expect tab.is_disabled("Mark reviewed")
+  expect tab.texts(css(".verdict")) == [`Has {joueur} in place of {player}`]
+  tab.type("Translation", "Hé, !")
+  tab.press("left")
+  tab.click(`Insert {player}`)
+  expect tab.value("Translation") == `Hé, {player}!` and tab.is_focused("Translation")
+  tab.click("Mark reviewed")
+  expect column(tab, "French", :reviewed).has("heron.hello")
+}
+
+test "what's over the limit is marked, and can be saved only as a draft" {
+  tab = open_tab("/")
+  tab.click("Edit shop.sold in French")
+  tab.type("Translation", "Épuisé pour ce soir")
+  expect tab.texts(css("dialog .length")) == ["19/12"] and tab.texts(css("mark")) == ["ce soir"]
+  expect tab.is_disabled("Mark reviewed")
+  tab.click("Save draft")
+  expect column(tab, "French", :drafted).has("shop.sold")
+}
+
+test "the old translation stays in sight while a new one is drafted" {
+  tab = open_tab("/")
+  tab.click("Edit tip.lantern in French")
+  tab.type("Translation", `Touchez {button}.`)
+  tab.click("Save draft")
+  tab.click("Edit tip.lantern in French")
+  expect tab.texts(css("dialog del")) == ["Hold"] and tab.texts(css("dialog ins")) == ["Tap"]
+  expect tab.has_text(css("dialog .old"), `Maintenez {button} pour allumer la lanterne.`)
+}
+
+test "closing asks before it throws typing away" {
+  tab = open_tab("/")
+  tab.click("Edit tip.fog in French")
+  tab.type("Translation", "Sonnez")
+  tab.press("escape")
+  tab.click("Keep editing")
+  expect tab.value("Translation") == "Sonnez"
+  tab.click("Close")
+  tab.click("Discard")
+  expect tab.count(role(:dialog)) == 0 and column(tab, "French", :untranslated).has("tip.fog")
+}
+
+test "the next card to do can open by itself, and a double click doesn't review it" {
+  tab = open_tab("/")
+  tab.click("Edit tip.fog in French")
+  tab.click("Then open the next card")
+  tab.click("Save draft")
+  expect tab.is_visible(role(:dialog, "heron.hello in French"))
+  tab.click("Close")
+  tab.click("Edit otter.found in French")
+  tab.type("Translation", `Merci, {player} !`)
+  tab.double_click("Mark reviewed")
+  expect column(tab, "French", :drafted) == ["heron.hello", "tip.lantern"]
+}
+
+test "a lower limit sends back what's too long in every language" {
+  tab = open_tab("/")
+  tab.click("Edit menu.start in Ukrainian")
+  tab.click("Limit and note, for every language")
+  tab.type("Limit", "10")
+  tab.click("Set")
+  expect column(tab, "French", :drafted).has("menu.start")
+  expect column(tab, "German", :seen).has("menu.start")
+}
+
+test "someone who is typing hears that another tab has saved the same card" {
+  (first, second) = (open_tab("/"), open_tab("/"))
+  first.click("Edit tip.fog in French")
+  first.type("Translation", "Sonne")
+  second.click("Edit tip.fog in French")
+  second.type("Translation", "Sonnez")
+  second.click("Save draft")
+  expect first.is_visible("Another tab has saved “Sonnez”. Saving here will replace it.")
+  expect first.value("Translation") == "Sonne"
+}
