@@ -35,6 +35,8 @@ body { background: var(--paper) }
 .top hgroup { flex: 1 1 12rem; display: grid; gap: 0; min-width: 0 }
 .top hgroup p { margin: 0; color: #c3bdf0; font-size: 0.75rem }
 .top h1 { font-size: 1.4rem; line-height: 1.2; overflow-wrap: anywhere }
+.top > .primary { background: var(--lantern); color: var(--night); font-weight: 600 }
+.top > .primary:hover { background: #ffdd94 }
 .logo {
   display: grid;
   place-items: center;
@@ -91,3 +93,31 @@ dialog.frame.broad { width: min(76rem, 100vw - 1rem) }
 .frame-title h2 { margin: 0; overflow-wrap: anywhere }
 .frame-buttons { display: flex; flex-wrap: wrap; align-items: center; justify-content: end; gap: 0.5rem }
 .frame-buttons > :is(label, p) { margin: 0 auto 0 0 }
+
+.halves { display: grid; grid-template-columns: minmax(0, 5fr) minmax(0, 6fr); gap: 1.25rem }
+.halves > .stack { max-height: 66dvh; overflow-y: auto }
+.halves > .stack > * { flex: none; margin-block: 0 }
+.paste { display: flex; flex-direction: column; gap: 0.5rem; --code-min-height: 30dvh; --code-max-height: 30dvh }
+.halves .paste { --code-min-height: 60dvh; --code-max-height: 60dvh }
+.workloads { display: flex; flex-wrap: wrap; gap: 0.25rem 1.75rem }
+.workloads dt { color: var(--muted-foreground); font-size: 0.8rem }
+.workloads dd { margin: 0; font-weight: 600 }
+
+/* Each kind of change has one color too. */
+.kind {
+  flex: none;
+  padding: 0.1em 0.55em;
+  border-radius: 1em;
+  background: light-dark(oklch(94% 0.05 var(--hue)), oklch(33% 0.06 var(--hue)));
+  color: light-dark(oklch(40% 0.12 var(--hue)), oklch(88% 0.09 var(--hue)));
+  font-size: 0.72rem;
+  font-weight: 600;
+  white-space: nowrap;
+  --hue: 300;
+}
+.kind[data-kind="added"] { --hue: 150 }
+.kind[data-kind="reworded"] { --hue: 75 }
+.kind[data-kind="renamed"] { --hue: 250 }
+.kind[data-kind="removed"] { --hue: 25 }
+.change-counts { --gap: 0.35rem }
+.change-counts .kind { font-size: 0.85rem }

@@ -5,6 +5,7 @@ import widgets/tooltips
 import ./dialogs
 import ./views/editor { Editor }
 import ./views/lanes { Lanes }
+import ./views/new_source { NewSource }
 import ./views/top_bar { TopBar }
 
 view Page() {
@@ -25,5 +26,6 @@ view OpenDialog() {
 
   match current {
     :editor(id) => <Editor key={id} id={id}/>
+    :new_source(first_text) => <NewSource first_text={first_text}/>
   }
 }

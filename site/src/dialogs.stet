@@ -1,7 +1,7 @@
 // Which dialog is open.
 import ./rules/board { CardId }
 
-pub type Dialog = editor(CardId)
+pub type Dialog = editor(CardId) | new_source(first_text: Text)
 
 pub var current: Dialog? = none
 

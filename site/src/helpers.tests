@@ -10,3 +10,9 @@ pub fn in_lane(language: Str, selector: Str) -> Text {
 pub fn column(tab: BrowserTab, language: Str, stage: Stage) -> List<Text> {
   tab.texts(in_lane(language, ".stage[data-stage={stage.name}] .label"))
 }
+
+pub fn update_source(tab: BrowserTab, text: Str) {
+  tab.click("Paste new source")
+  tab.paste("Source strings", text)
+  tab.click("Update the board")
+}

@@ -5,6 +5,8 @@ import extra/undo { History }
 import ./rules/board { Board, CardId }
 import ./rules/card { Stage }
 import ./rules/source { Limit }
+import ./formats/formats { StringFile }
+import ./rules/update { updated }
 import ./sample/sample
 
 var history = History<Board>.new(max_steps: 50)
@@ -54,3 +56,5 @@ pub fn save(id: CardId, text: Str, to: Stage) {
 pub fn annotate(id: CardId, limit: Limit?, note: Str) {
   change(board => board.annotate(id, limit, note))
 }
+
+pub fn take_source(file: StringFile) { change(board => board = updated(board, file.sources)) }

@@ -86,6 +86,7 @@ pub fn Board.tally(self, language: Str) -> Tally {
 
 pub fn Tally.at(self, stage: Stage) -> Int { @counts[Int(stage)] }
 pub fn Tally.ready(self) -> Int { @at(:reviewed) + @at(:seen) }
+pub fn Tally.to_do(self) -> Int { @at(:untranslated) + @at(:drafted) }
 pub fn Tally.total(self) -> Int { @counts.sum() }
 
 // Every string, in the source's order, as it goes into the game.

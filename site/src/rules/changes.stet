@@ -2,13 +2,13 @@
 import ./pairing { Pairing }
 import ./source { Source }
 
-pub table Kind | title: Str {
-  added        | "Added"
-  reworded     | "Reworded"
-  renamed      | "Renamed"
-  removed      | "Removed"
-  restored     | "Restored"
-  limited      | "New limit"
+pub table Kind | title: Str  | counted: Str {
+  added        | "Added"     | "added"
+  reworded     | "Reworded"  | "reworded"
+  renamed      | "Renamed"   | "renamed"
+  removed      | "Removed"   | "removed"
+  restored     | "Restored"  | "restored"
+  limited      | "New limit" | "with a new limit"
 }
 
 // For a removed string, `source` is how it last stood.

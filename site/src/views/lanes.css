@@ -49,4 +49,4 @@ h3 {
   box-shadow: 0 1px 2px #0002;
 }
 .cards > :global(li:hover), .cards > :global(li:has(.just-moved)) { border-color: var(--tone) }
-.cards > :global(li > button) { width: 1.25rem; min-width: 0; height: 1.25rem; min-height: 0; padding: 0.15rem; opacity: 0.6 }
+.cards > :global(li > button) { margin: -0.35rem -0.25rem; opacity: 0.5 }

@@ -1,5 +1,6 @@
 // The game's name, and the buttons that act on the whole board.
 import icons { Icon }
+import ../dialogs
 import ../store
 
 pub view TopBar() {
@@ -26,6 +27,9 @@ pub view TopBar() {
       on.click={store.redo()}
     >
       <Icon name={icons.redo_2}/>
+    </button>
+    <button class="primary" on.click={dialogs.open(:new_source(""))}>
+      <Icon name={icons.clipboard_paste}/>"Paste new source"
     </button>
   </header>
 }

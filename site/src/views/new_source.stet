@@ -1,0 +1,98 @@
+// The dialog that takes a new source file, and shows what it would change before it's applied.
+import ../dialogs
+import ../formats/formats { StringFile }
+import ../formats/mistake { Mistake }
+import ../rules/update { updated }
+import ../formats/lines
+import ../store
+import ./change_table { ChangeCounts, ChangeTable }
+import ./frame { Frame }
+import ./paste_field { PasteField }
+
+type Reading = nothing | refused(Mistake) | strings(StringFile)
+
+fn reading_of(text: Str) -> Reading {
+  if text.is_blank() { return :nothing }
+  :strings(formats.read(text) catch mistake { return :refused(mistake) })
+}
+
+pub view NewSource(first_text: Str) {
+  var text: Text = first_text
+
+  live reading = reading_of(@text)
+  live mistake: Mistake? = if @reading is :refused(found) { found } else { none }
+
+  fn apply() {
+    :strings(file) = @reading else return
+    store.take_source(file)
+    dialogs.close()
+  }
+
+  <Frame title="New source file" has_unsaved_work={@text != first_text} is_wide={true}>
+    <div class="halves">
+      <PasteField label="Source strings" text={edit @text} mistake={@mistake}>
+        if @text.is_blank() and not store.board.entries.is_empty() {
+          <button class="small" on.click={@text = lines.write(store.board.sources())}>
+            "Start from the current list"
+          </button>
+        }
+      </PasteField>
+      <div class="stack">
+        match @reading {
+          :nothing => <FormatHelp/>
+          :refused(found) => <p class="alert danger" role="alert">{found.sentence()}</p>
+          :strings(file) => <Preview file={file}/>
+        }
+      </div>
+    </div>
+    <div class="frame-buttons">
+      if @reading is :strings(file) {
+        <p class="muted">
+          "{file.format.title}, {file.sources.size.with_noun("string", "strings")}"
+        </p>
+      }
+      <button class="primary" disabled={@reading is not :strings(_)} on.click={apply()}>
+        "Update the board"
+      </button>
+    </div>
+  </Frame>
+}
+
+view Preview(file: StringFile) {
+  live next = updated(store.board, file.sources)
+
+  if @next.version == store.board.version {
+    <p class="empty">"No label, text or limit has changed."</p>
+  } else {
+    <ChangeCounts changes={@next.changes}/>
+    <dl class="workloads">
+      for language in @next.languages {
+        <div>
+          <dt>{language.name}</dt>
+          <dd>
+            "{store.board.tally(language.code).to_do()} → {@next.tally(language.code).to_do()} to do"
+          </dd>
+        </div>
+      }
+    </dl>
+    <ChangeTable changes={@next.changes}/>
+  }
+}
+
+const example = """
+  # A note for the translators.
+  menu.start [16] = Set sail
+  greeting = Hello, \{player}!
+  """
+
+view FormatHelp() {
+  <h3>"Paste the game's whole list of strings"</h3>
+  <p>"You'll see what was added, reworded, renamed and removed before anything changes."</p>
+  <pre>{example}</pre>
+  <p class="muted">
+    "The number in brackets is a limit on the translation's length. A string that has no limit or note here keeps the one it has on the board."
+  </p>
+  <p class="muted">
+    "JSON works too, flat or nested. So does CSV, or cells from a spreadsheet, with the columns label, text, limit and note."
+  </p>
+}

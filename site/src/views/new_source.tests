@@ -1,0 +1,69 @@
+import test_tabs { css, open_tab, role }
+import ../helpers { column, in_lane, update_source }
+import ../sample/sample { version_3 }
+
+with test_tabs
+
+test "the preview has just the changed lines, and the work that they make" {
+  tab = open_tab("/")
+  tab.click("Paste new source")
+  tab.paste("Source strings", version_3)
+  expect tab.texts(css("dialog .change-counts .kind"))
+    == ["1 added", "2 reworded", "1 renamed", "1 removed"]
+  expect tab.texts(css("td .label"))
+    == ["menu.start → menu.new_game", "menu.quit", "heron.hello", "moth.hello", "heron.thanks"]
+  expect tab.texts(css("td .kind")) == ["Renamed", "Reworded", "Reworded", "Added", "Removed"]
+  expect tab.is_visible("Its limit is now 24.") and tab.is_visible("Lines, 13 strings")
+  expect tab.texts(css(".workloads dd")) == ["5 → 7 to do", "8 → 9 to do", "11 → 11 to do"]
+  expect tab.texts(in_lane("French", ".ready")) == ["8 of 13 ready"]
+}
+
+test "a renamed card stays put, and a reworded one goes back with its old translation" {
+  tab = open_tab("/")
+  update_source(tab, version_3)
+  expect column(tab, "French", :seen) == ["menu.new_game", "menu.settings", "shop.sold"]
+  expect column(tab, "French", :drafted) == ["menu.quit", "heron.hello", "tip.lantern"]
+  expect tab.texts(in_lane("French", ".old .game-text"))[0] == "Quitter"
+  tab.click("Undo")
+  expect column(tab, "French", :seen) == ["menu.start", "menu.settings", "menu.quit", "shop.sold"]
+}
+
+test "a file with a mistake can't be applied" {
+  tab = open_tab("/")
+  tab.click("Paste new source")
+  expect tab.is_disabled("Update the board")
+  tab.paste("Source strings", "a = Fine\nOops")
+  expect tab.is_visible("Line 2: Put “=” between the label and its text.")
+  expect tab.is_disabled("Update the board")
+}
+
+test "the current list changes nothing" {
+  tab = open_tab("/")
+  tab.click("Paste new source")
+  tab.click("Start from the current list")
+  expect tab.is_visible("No label, text or limit has changed.")
+  tab.click("Update the board")
+  expect tab.is_disabled("Undo")
+}
+
+test "a file can be dropped, if it's text" {
+  tab = open_tab("/")
+  tab.add_file("old.txt", "text/plain", [0xff, 0xfe, 0xe9])
+  tab.add_file("en.json", "application/json", `{"menu": {"quit": "Quit"}}`.bytes)
+  tab.click("Paste new source")
+  tab.drop_files(css(".paste"), ["old.txt"])
+  expect tab.has_text(css(".toast"), "isn't UTF-8")
+  tab.drop_files(css(".paste"), ["en.json"])
+  expect tab.texts(css("dialog .change-counts .kind")) == ["12 removed"]
+}
+
+test "a translation can't be saved onto a string that another tab has reworded" {
+  (translator, developer) = (open_tab("/"), open_tab("/"))
+  translator.click("Edit menu.quit in French")
+  translator.type("Translation", "Sortir")
+  update_source(developer, version_3)
+  expect translator.has_text(css("dialog .alert"), "changed or removed in another tab")
+  translator.click("Mark reviewed")
+  expect translator.value("Translation") == "Sortir"
+  expect column(developer, "French", :drafted).has("menu.quit")
+}
