@@ -86,6 +86,7 @@ dialog.frame {
   max-width: none;
   max-height: 92dvh;
   margin-top: 4dvh;
+  --code-max-height: 48dvh;
 }
 dialog.frame.broad { width: min(76rem, 100vw - 1rem) }
 .frame > * { flex: none; margin-block: 0 }

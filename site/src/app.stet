@@ -4,6 +4,7 @@ import widgets/toasts
 import widgets/tooltips
 import ./dialogs
 import ./views/editor { Editor }
+import ./views/export { Export }
 import ./views/lanes { Lanes }
 import ./views/new_source { NewSource }
 import ./views/top_bar { TopBar }
@@ -26,6 +27,7 @@ view OpenDialog() {
 
   match current {
     :editor(id) => <Editor key={id} id={id}/>
+    :export(language) => <Export language={language}/>
     :new_source(first_text) => <NewSource first_text={first_text}/>
   }
 }

@@ -5,7 +5,7 @@ import extra/undo { History }
 import ./rules/board { Board, CardId }
 import ./rules/card { Stage }
 import ./rules/source { Limit }
-import ./formats/formats { StringFile }
+import ./formats/formats { Format, StringFile }
 import ./rules/update { updated }
 import ./sample/sample
 
@@ -14,6 +14,11 @@ var history = History<Board>.new(max_steps: 50)
 // The area :unsent outlasts a browser's crash. Undo would erase what another tab has saved.
 live saved =
   storage.slot("board", sample.sample_board(), area: :unsent, on.outside_change: @history.clear())
+
+live saved_format = storage.slot("format", Text(""))
+
+// The format for exports.
+pub live format = Format.from_name(@saved_format.value) else Format.lines
 
 pub live board = @saved.value
 pub live can_undo = @history.can_undo()
@@ -57,4 +62,9 @@ pub fn annotate(id: CardId, limit: Limit?, note: Str) {
   change(board => board.annotate(id, limit, note))
 }
 
-pub fn take_source(file: StringFile) { change(board => board = updated(board, file.sources)) }
+pub fn take_source(file: StringFile) {
+  change(board => board = updated(board, file.sources))
+  choose_format(file.format)
+}
+
+pub fn choose_format(choice: Format) { @saved_format.set(choice.name) }

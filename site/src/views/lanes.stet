@@ -48,6 +48,11 @@ view Lane(language: Language, entries: List<Entry>) {
     <header>
       <h2>{language.name}</h2>
       <Progress language={language}/>
+      <div class="row end">
+        <button class="ghost small" aria-label="Export {language.name}" on.click={dialogs.open(:export(language))}>
+          <Icon name={icons.download}/>"Export"
+        </button>
+      </div>
     </header>
     <div class="stages">
       for at, stage in Stage.all key stage {

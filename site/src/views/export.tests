@@ -1,0 +1,39 @@
+import test_tabs { css, open_tab }
+import ../helpers { update_source }
+
+with test_tabs
+
+test "an export has reviewed text, and the original for drafts and blanks" {
+  tab = open_tab("/")
+  tab.click("Export German")
+  expect tab.texts(css(".summary"))
+    == ["This has 5 reviewed translations. The original stands in for 8 more."]
+  tab.click("Download de.txt")
+  expect tab.downloads()[0].text().lines() == [
+    "menu.start = Leinen los",
+    "menu.settings = Optionen",
+    "menu.quit = Beenden",
+    "hud.fare = Fahrpreis: %d Münzen",
+    `hud.night = Nacht {n} von {total}`,
+    `heron.hello = Good evening, {player}. Room for one more?`,
+    "heron.thanks = Keep the change.",
+    `otter.lost = I lost my {item} near {place}.`,
+    `otter.found = You found it! Thanks, {player}!`,
+    `tip.lantern = Tap {button} to light the lantern.`,
+    "tip.fog = Ring the bell in thick fog.",
+    "shop.sold = Sold out",
+    `end.summary = You carried <b>{count}</b> passengers home.`,
+  ]
+}
+
+test "an export starts out in the source's format, and can take another" {
+  tab = open_tab("/")
+  update_source(tab, `{"ui": {"quit": "Quit"}}`)
+  tab.click("Export French")
+  tab.click("Download fr.json")
+  tab.click("CSV")
+  tab.click("Download fr.csv")
+  expect tab.downloads().map(file => file.name) == ["fr.json", "fr.csv"]
+  expect tab.downloads()[0].text().words().list().join("") == `{"ui":{"quit":"Quitter"}}`
+  expect tab.downloads()[1].text() == "label,text\r\nui.quit,Quitter\r\n"
+}
