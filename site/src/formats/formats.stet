@@ -19,7 +19,7 @@ pub const byte_order_mark = "\u{feff}"
 
 pub fn read(pasted: Str) -> StringFile fails Mistake {
   text = pasted.trim_prefix(byte_order_mark)
-  file = if text.trim().starts_with("\{") {
+  file = if is_json(text) {
     (sources, is_nested) = json_file.read(text)
     StringFile { format: if is_nested { :nested_json } else { :json }, sources }
   } else if cell_separator(text) is some(separator) {
@@ -33,10 +33,12 @@ pub fn read(pasted: Str) -> StringFile fails Mistake {
   file
 }
 
+fn is_json(text: Str) -> Bool { text.trim().starts_with("\{") }
+
 // A file is in cells if its first line has a separator before any "=".
 pub fn cell_separator(text: Str) -> csv.Separator? {
   first_line = text.trim().cut('\n').0
-  if lines.comment(first_line) is not none { return none }
+  if is_json(text) or lines.comment(first_line) is not none { return none }
   head = first_line.cut('=').0.trim()
   csv.Separator.of(head[try head.bytes.find_in(ascii_set("\t,;"))])
 }

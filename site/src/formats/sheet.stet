@@ -3,7 +3,7 @@ import csv
 import ../rules/source { Source }
 import ./mistake { Mistake, read_limit }
 
-const label_headings = ["label", "key", "keys", "id"]
+pub const label_headings = ["label", "key", "keys", "id"]
 const text_headings = ["text", "source", "original", "english", "en", "value"]
 const limit_headings = ["limit", "max", "max length"]
 const note_headings = ["note", "notes", "comment", "context"]

@@ -1,6 +1,6 @@
 // An entry is a string with its cards in every language.
 import json { Json }
-import ./card { Card, Stage, is_carried }
+import ./card { Card, Earlier, Stage, is_carried }
 import ./placeholders
 import ./source { Source }
 
@@ -25,6 +25,11 @@ pub fn Entry.write(edit self, language: Str, text: Str) {
   claim every other: Text { other == language or @card(other) == (old self).card(other) }
 
   @cards[language] = @card(language).with_text(text)
+}
+
+// Drafts a translation that was written for an earlier wording.
+pub fn Entry.write_outdated(edit self, language: Str, earlier: Earlier) {
+  @cards[language] = Card { stage: :drafted, text: earlier.translation, earlier }
 }
 
 // Fails with a card.Refusal.

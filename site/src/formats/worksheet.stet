@@ -1,0 +1,53 @@
+// A worksheet is a spreadsheet of just the lines that one language has left to do.
+import csv
+import ../rules/board { Board, Language }
+import ../rules/entry { Entry }
+import ../rules/offers { Offer }
+import ./formats { byte_order_mark }
+import ./sheet
+
+const headings: List<Text> = [
+  "label", "source", "translation", "limit", "note", "draft so far", "earlier source",
+]
+
+pub fn write(board: Board, language: Str) -> Text {
+  var writer = csv.Writer.for_people(',', columns: List.filled(headings.size, :words))
+  writer.write_row(headings)
+  for entry in board.translatable() {
+    if not entry.card(language).stage.is_approved { writer.write_row(cells(entry, language)) }
+  }
+
+  // Without this mark, Excel garbles accents.
+  byte_order_mark + writer.take_text()
+}
+
+// The translation is left blank, so that a row that comes back untouched can't undo later work.
+fn cells(entry: Entry, language: Str) -> List<Text> {
+  (source, card) = (entry.source, entry.card(language))
+  limit = if source.limit is some(most) { "{most}" } else { "" }
+  [source.label, source.text, "", limit, source.note, card.text, card.earlier?.source else ""]
+}
+
+// Reads a filled-in worksheet, or else a translated file in any of the source's formats.
+pub fn read(pasted: Str, language: Language) -> List<Offer> {
+  text = pasted.trim_prefix(byte_order_mark)
+  if formats.cell_separator(text) is some(separator)
+      and read_sheet(sheet.read_rows(text, separator), language) is some(offers) {
+    return offers
+  }
+
+  formats.read(text).sources.map(line => Offer { label: line.label, translation: line.text })
+}
+
+fn read_sheet(rows: [sheet.Row], language: Language) -> List<Offer>? {
+  header = try rows.first()
+  (code, name) = (language.code.lower_ascii(), language.name.lower_ascii())
+  label = try header.column(sheet.label_headings)
+  translation = try header.column(["translation", code, name])
+  source = header.column(["source"])
+  rows[1..].map(row => Offer {
+    label: csv.unescape_formula(row.cell(label)),
+    source: source.map(column => csv.unescape_formula(row.cell(column))),
+    translation: csv.unescape_formula(row.cell(translation)),
+  })
+}
