@@ -66,8 +66,9 @@ body { background: var(--paper) }
 .old { padding-inline-start: 0.5rem; border-inline-start: 2px solid #eeb044 }
 .old small { display: block; color: var(--caution); font-size: 0.7rem; font-weight: 600 }
 
-/* A rewording is one line, so it needs neither the diff's summary nor its frame. */
-.rewording .prose-toolbar { display: none }
+/* A rewording is one line, so it needs no frame, and no talk of paragraphs. */
+.rewording .prose-toolbar,
+.rewording .prose-row:is([data-change="added"], [data-change="removed"]) .prose-note { display: none }
 .rewording.prose-diff, .rewording.prose-diff .prose-row {
   margin: 0;
   padding: 0;

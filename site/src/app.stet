@@ -5,6 +5,7 @@ import widgets/tooltips
 import ./dialogs
 import ./views/editor { Editor }
 import ./views/export { Export }
+import ./views/handoff { Handoff }
 import ./views/lanes { Lanes }
 import ./views/new_source { NewSource }
 import ./views/top_bar { TopBar }
@@ -27,6 +28,7 @@ view OpenDialog() {
 
   match current {
     :editor(id) => <Editor key={id} id={id}/>
+    :handoff(language) => <Handoff language={language}/>
     :export(language) => <Export language={language}/>
     :new_source(first_text) => <NewSource first_text={first_text}/>
   }

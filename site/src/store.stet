@@ -4,6 +4,7 @@ import storage
 import extra/undo { History }
 import ./rules/board { Board, CardId }
 import ./rules/card { Stage }
+import ./rules/offers { Offer, take_offers }
 import ./rules/source { Limit }
 import ./formats/formats { Format, StringFile }
 import ./rules/update { updated }
@@ -68,3 +69,7 @@ pub fn take_source(file: StringFile) {
 }
 
 pub fn choose_format(choice: Format) { @saved_format.set(choice.name) }
+
+pub fn take_translations(language: Str, offers: [Offer]) {
+  change(board => _ = take_offers(edit board.entries, language, offers))
+}

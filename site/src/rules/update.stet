@@ -35,11 +35,11 @@ pub fn updated(board: Board, file: [Source]) -> Board {
 
   // Pasting the same file twice mustn't wipe out the news of what it changed.
   Board {
-    ..board,
+    ..copy board,
     entries,
     shelf: next_shelf(board, file, pairing),
     version: if changed.is_empty() { board.version } else { board.version + 1 },
-    changes: if changed.is_empty() { board.changes } else { changed },
+    changes: if changed.is_empty() { copy board.changes } else { changed },
   }
 }
 
@@ -64,7 +64,7 @@ fn next_shelf(board: Board, file: [Source], pairing: Pairing) -> List<Entry> {
     }
   }
 
-  var shelf = board.shelf
+  var shelf = copy board.shelf
   for i, source in file {
     if pairing.origins[i] is none {
       shelf.retain(entry => not entry.source.is_same_string(source))

@@ -49,6 +49,9 @@ view Lane(language: Language, entries: List<Entry>) {
       <h2>{language.name}</h2>
       <Progress language={language}/>
       <div class="row end">
+        <button class="ghost small" aria-label="{language.name} worksheet" on.click={dialogs.open(:handoff(language))}>
+          <Icon name={icons.file_spreadsheet}/>"Worksheet"
+        </button>
         <button class="ghost small" aria-label="Export {language.name}" on.click={dialogs.open(:export(language))}>
           <Icon name={icons.download}/>"Export"
         </button>

@@ -1,0 +1,42 @@
+import test_tabs { css, open_tab }
+import ../helpers { column, update_source }
+import ../sample/sample { version_3 }
+
+with test_tabs
+
+test "a worksheet goes out, and comes back after an update" {
+  tab = open_tab("/")
+  tab.click("Ukrainian worksheet")
+  tab.click("Download 11 lines")
+  tab.click("Close")
+  sent = tab.downloads()[0].text()
+  expect sent.lines().size == 12
+  filled = sent
+    .replace(",Quit,,", ",Quit,Вихід,")
+    .replace("coins,,", "coins,Плата,")
+    .replace(`more?",,`, `more?",Вітаю,`)
+    .replace("change.,,", "change.,Без решти,")
+    .replace("Sold out,,", "Sold out,Продано,")
+
+  update_source(tab, version_3)
+  tab.click("Ukrainian worksheet")
+  tab.paste("Returned translations", filled)
+  expect tab.texts(css(".outcome")) == [
+    "1 to be drafted: shop.sold",
+    "1 to be drafted, with a placeholder or length to mend: hud.fare",
+    "2 to be drafted, though written for an earlier wording: menu.quit, heron.hello",
+    "6 skipped, as blank or still the original: hud.night, otter.lost, otter.found, tip.lantern, tip.fog, end.summary",
+    "1 skipped, as not on the board: heron.thanks",
+  ]
+  tab.click("Add 4 drafts")
+  expect column(tab, "Ukrainian", :drafted)
+    == ["menu.quit", "hud.fare", "hud.night", "heron.hello", "shop.sold"]
+}
+
+test "a returned file can't replace reviewed text" {
+  tab = open_tab("/")
+  tab.click("French worksheet")
+  tab.paste("Returned translations", "menu.quit = Sortir")
+  expect tab.texts(css(".outcome")) == ["1 skipped, to keep reviewed or newer text: menu.quit"]
+  expect tab.is_disabled("Add 0 drafts")
+}
