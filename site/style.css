@@ -4,6 +4,7 @@
 
 :root {
   --radius: 8px;
+  --gutter: clamp(0.75rem, 2vw, 1.5rem);
   --font-heading: "Iowan Old Style", Charter, Georgia, serif;
   --paper: light-dark(#f7f4ee, #161519);
   --sheet: light-dark(#fff, #24232a);
@@ -21,14 +22,14 @@
 [data-stage="seen"] { --tone: var(--good); --fill: #3aa76d }
 
 body { background: var(--paper) }
-.app > main { display: grid; grid-template-columns: minmax(0, 1fr); gap: 1rem; padding: 1rem 1.5rem 5rem }
+.app > main { display: grid; grid-template-columns: minmax(0, 1fr); gap: 1rem; padding: 0.75rem var(--gutter) 5rem }
 
 .top {
   display: flex;
   flex-wrap: wrap;
   align-items: center;
   gap: 0.5rem 0.75rem;
-  padding: 0.75rem 1.5rem;
+  padding: 0.75rem var(--gutter);
   background: var(--night);
   color: #fff;
 }

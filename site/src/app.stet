@@ -3,18 +3,22 @@ import widgets/dialog
 import widgets/toasts
 import widgets/tooltips
 import ./dialogs
+import ./store
 import ./views/editor { Editor }
 import ./views/export { Export }
 import ./views/handoff { Handoff }
 import ./views/lanes { Lanes }
 import ./views/new_source { NewSource }
+import ./views/settings { Settings }
 import ./views/top_bar { TopBar }
+import ./views/welcome { NothingYet, Welcome }
 
 view Page() {
   <div class="app">
     <TopBar/>
+    if store.board.is_sample { <Welcome/> }
     <main>
-      <Lanes/>
+      if store.board.entries.is_empty() or store.board.languages.is_empty() { <NothingYet/> } else { <Lanes/> }
     </main>
     <OpenDialog/>
     <dialog.ConfirmDialog/>
@@ -31,5 +35,7 @@ view OpenDialog() {
     :handoff(language) => <Handoff language={language}/>
     :export(language) => <Export language={language}/>
     :new_source(first_text) => <NewSource first_text={first_text}/>
+    :settings => <Settings is_new={false}/>
+    :new_board => <Settings is_new={true}/>
   }
 }

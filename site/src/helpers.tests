@@ -1,4 +1,4 @@
-import test_tabs { BrowserTab, css }
+import test_tabs { BrowserTab, css, role }
 import ./rules/card { Stage }
 
 // A target for something in one language's lane.
@@ -15,4 +15,9 @@ pub fn update_source(tab: BrowserTab, text: Str) {
   tab.click("Paste new source")
   tab.paste("Source strings", text)
   tab.click("Update the board")
+}
+
+pub fn choose_from_menu(tab: BrowserTab, item: Str) {
+  tab.click("Board menu")
+  tab.click(role(:menuitem, item))
 }

@@ -2,7 +2,7 @@
 // of them is one step for Undo.
 import storage
 import extra/undo { History }
-import ./rules/board { Board, CardId }
+import ./rules/board { Board, CardId, Language }
 import ./rules/card { Stage }
 import ./rules/offers { Offer, take_offers }
 import ./rules/source { Limit }
@@ -73,3 +73,14 @@ pub fn choose_format(choice: Format) { @saved_format.set(choice.name) }
 pub fn take_translations(language: Str, offers: [Offer]) {
   change(board => _ = take_offers(edit board.entries, language, offers))
 }
+
+// A sample that's given another name has become someone's own.
+pub fn configure(game: Str, languages: List<Language>) {
+  change(board => {
+    if game != board.game { board.is_sample = false }
+    board.game = game
+    board.languages = languages
+  })
+}
+
+pub fn replace_board(other: Board) { change(board => board = other) }

@@ -1,5 +1,6 @@
 // The game's name, and the buttons that act on the whole board.
 import icons { Icon }
+import widgets/menus { Menu, MenuItem }
 import ../dialogs
 import ../store
 
@@ -28,8 +29,17 @@ pub view TopBar() {
     >
       <Icon name={icons.redo_2}/>
     </button>
+    <BoardMenu/>
     <button class="primary" on.click={dialogs.open(:new_source(""))}>
       <Icon name={icons.clipboard_paste}/>"Paste new source"
     </button>
   </header>
+}
+
+view BoardMenu() {
+  <Menu class="ghost" aria-label="Board menu">
+    view label() { "Board" <Icon name={icons.chevron_down}/> }
+    <MenuItem on.click={dialogs.open(:settings)}><Icon name={icons.languages}/>"Game and languages"</MenuItem>
+    <MenuItem on.click={dialogs.open(:new_board)}><Icon name={icons.plus}/>"New board"</MenuItem>
+  </Menu>
 }

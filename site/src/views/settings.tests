@@ -1,0 +1,49 @@
+import test_tabs { BrowserTab, css, open_tab }
+import ../helpers { choose_from_menu, column }
+
+with test_tabs
+
+fn add_language(tab: BrowserTab, typed: Str) {
+  tab.type(css("#languages"), typed)
+  tab.press("enter")
+}
+
+test "a developer starts her own board" {
+  tab = open_tab("/")
+  tab.click("Start your own")
+  expect tab.is_disabled("Create the board")
+  tab.type("Game", "Moss")
+  for typed in ["polish", "PL", "Welsh"] { add_language(tab, typed) }
+  tab.focus("Game")
+  tab.click("Create the board")
+  expect tab.is_visible("This board has no strings yet.") and tab.count(css(".welcome")) == 0
+  tab.paste("Source strings", "a = Grow\nspacer =")
+  tab.click("Update the board")
+  tab.reload()
+  expect tab.texts(css("h1, .lane h2")) == ["Moss", "Polish", "Welsh"]
+  expect column(tab, "Welsh", :untranslated) == ["a"]
+}
+
+test "a language that's taken away comes back with its translations" {
+  tab = open_tab("/")
+  choose_from_menu(tab, "Game and languages")
+  tab.press_in(css("#languages"), "backspace")
+  tab.focus("Game")
+  tab.click("Save")
+  expect tab.texts(css(".lane h2")) == ["French", "German"]
+  choose_from_menu(tab, "Game and languages")
+  add_language(tab, "Ukrainian")
+  tab.focus("Game")
+  tab.click("Save")
+  expect column(tab, "Ukrainian", :reviewed) == ["menu.start", "menu.settings"]
+}
+
+test "a board with work on it isn't replaced without asking" {
+  tab = open_tab("/")
+  tab.click("Move heron.thanks in German to Reviewed")
+  choose_from_menu(tab, "New board")
+  tab.type("Game", "Moss")
+  tab.click("Create the board")
+  tab.click("Cancel")
+  expect tab.texts(css("h1")) == ["Moonlit Ferry"]
+}
