@@ -4,6 +4,7 @@ import widgets/toasts
 import widgets/tooltips
 import ./dialogs
 import ./store
+import ./views/backups { Backups, SavingTrouble }
 import ./views/editor { Editor }
 import ./views/export { Export }
 import ./views/handoff { Handoff }
@@ -18,6 +19,7 @@ view Page() {
     <TopBar/>
     if store.board.is_sample { <Welcome/> }
     <main>
+      <SavingTrouble/>
       if store.board.entries.is_empty() or store.board.languages.is_empty() { <NothingYet/> } else { <Lanes/> }
     </main>
     <OpenDialog/>
@@ -37,5 +39,6 @@ view OpenDialog() {
     :new_source(first_text) => <NewSource first_text={first_text}/>
     :settings => <Settings is_new={false}/>
     :new_board => <Settings is_new={true}/>
+    :backup => <Backups/>
   }
 }

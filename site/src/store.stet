@@ -14,7 +14,7 @@ var history = History<Board>.new(max_steps: 50)
 
 // The area :unsent outlasts a browser's crash. Undo would erase what another tab has saved.
 live saved =
-  storage.slot("board", sample.sample_board(), area: :unsent, on.outside_change: @history.clear())
+  storage.slot("board", sample.sample_board(), area: :unsent, shows_notice: false, on.outside_change: @history.clear())
 
 live saved_format = storage.slot("format", Text(""))
 
@@ -22,6 +22,8 @@ live saved_format = storage.slot("format", Text(""))
 pub live format = Format.from_name(@saved_format.value) else Format.lines
 
 pub live board = @saved.value
+pub live has_save_failed = @saved.has_failed
+pub live is_unreadable = @saved.is_unreadable
 pub live can_undo = @history.can_undo()
 pub live can_redo = @history.can_redo()
 

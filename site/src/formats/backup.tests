@@ -1,0 +1,15 @@
+import ../sample/sample { sample_board }
+
+expect read(write(sample_board())) == sample_board()
+
+test "other files aren't backups" { expect read(each("", `{}`, `{"menu.quit": "Quit"}`)) is none }
+
+test "a backup that was edited to break a rule is refused" {
+  (good, bad) = each(
+    ("Tarif : %d", "Tarif : %s"),
+    ("Épuisé", "Épuisé pour ce soir"),
+    ("menu.quit", "menu.start"),
+    (`"code": "de"`, `"code": "fr"`),
+  )
+  expect read(write(sample_board()).replace(good, bad)) is none
+}

@@ -1,0 +1,36 @@
+import test_tabs { css, open_tab }
+import ../helpers { choose_from_menu, column }
+
+with test_tabs
+
+test "a backup rescues work that a full browser couldn't save" {
+  full = open_tab("/")
+  full.set_storage_full(true)
+  full.click("Move heron.thanks in German to Reviewed")
+  full.click("Move menu.quit in Ukrainian to Reviewed")
+  expect full.has_text(css(".alert"), "couldn't save the board")
+  choose_from_menu(full, "Backup")
+  full.click("Save a backup")
+
+  other = open_tab("/", browser: "laptop")
+  other.add_file("board.json", "application/json", full.downloads()[0].body)
+  choose_from_menu(other, "Backup")
+  other.drop_files(css(".drop-zone"), ["board.json"])
+  expect other.texts(css(".ready")) == ["8 of 13 ready", "6 of 13 ready", "3 of 13 ready"]
+}
+
+test "a file that isn't a backup leaves the board alone" {
+  tab = open_tab("/")
+  tab.add_file("en.json", "application/json", `{"a": "Hi"}`.bytes)
+  choose_from_menu(tab, "Backup")
+  tab.drop_files(css(".drop-zone"), ["en.json"])
+  expect tab.is_visible("That file isn't a board's backup, or it's damaged.")
+  expect column(tab, "German", :seen) == ["menu.start", "menu.quit"]
+}
+
+test "a saved board that can't be read is reported" {
+  tab = open_tab("/")
+  tab.store(:unsent, "board", "damaged")
+  tab.reload()
+  expect tab.has_text(css(".alert"), "couldn't be read")
+}
