@@ -124,3 +124,6 @@ dialog.frame.broad { width: min(76rem, 100vw - 1rem) }
 .kind[data-kind="removed"] { --hue: 25 }
 .change-counts { --gap: 0.35rem }
 .change-counts .kind { font-size: 0.85rem }
+
+.filters { display: flex; flex-wrap: wrap; gap: 0.5rem }
+.filters :is(input, select) { flex: 1; width: 10rem }

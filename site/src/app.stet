@@ -7,6 +7,7 @@ import ./store
 import ./views/backups { Backups, SavingTrouble }
 import ./views/editor { Editor }
 import ./views/export { Export }
+import ./views/filter
 import ./views/handoff { Handoff }
 import ./views/lanes { Lanes }
 import ./views/new_source { NewSource }
@@ -20,7 +21,10 @@ view Page() {
     if store.board.is_sample { <Welcome/> }
     <main>
       <SavingTrouble/>
-      if store.board.entries.is_empty() or store.board.languages.is_empty() { <NothingYet/> } else { <Lanes/> }
+      if store.board.entries.is_empty() or store.board.languages.is_empty() { <NothingYet/> } else {
+        <filter.Controls/>
+        <Lanes/>
+      }
     </main>
     <OpenDialog/>
     <dialog.ConfirmDialog/>

@@ -6,6 +6,8 @@ import ../rules/card { Stage }
 import ../rules/entry { Entry }
 import ../rules/source { Source, length }
 import ../store
+import ./change_table { KindBadge }
+import ./filter
 import ./game_text { GameText, Rewording }
 import ./lanes { StageIcon }
 import ./moving
@@ -25,6 +27,7 @@ pub view CardFace(entry: Entry, language: Language) {
       <button class="label plain" aria-label="Edit {entry.source.label} in {language.name}">
         {entry.source.label}
       </button>
+      if filter.news.get(entry.source.label) is some(kind) { <KindBadge kind={kind}/> }
       <Length source={entry.source} text={@card.text}/>
       if @card.stage == :drafted { <MoveButton id={@id} to={:reviewed}/> }
       if @card.stage == :reviewed { <MoveButton id={@id} to={:seen}/> }

@@ -50,3 +50,7 @@ h3 {
 }
 .cards > :global(li:hover), .cards > :global(li:has(.just-moved)) { border-color: var(--tone) }
 .cards > :global(li > button) { margin: -0.35rem -0.25rem; opacity: 0.5 }
+
+/* A lane that's shown alone has the window to itself. */
+.lane:only-of-type .cards { max-height: max(20rem, 100dvh - 19rem) }
+.stages[hidden] { display: none }

@@ -7,6 +7,7 @@ import ../rules/card { Stage }
 import ../rules/entry { Entry }
 import ../store
 import ./card_face { CardFace }
+import ./filter
 import ./moving
 
 // A game can have thousands of strings, so a column draws its cards this many at a time.
@@ -15,12 +16,15 @@ const batch_size = 20
 pub view Lanes() {
   live entries = store.board.translatable()
 
-  for language in store.board.languages { <Lane language={language} entries={@entries}/> }
+  for language in filter.languages {
+    <Lane language={language} entries={@entries.filter(entry => filter.shows(entry, language.code))}/>
+  }
 }
 
 view Lane(language: Language, entries: List<Entry>) {
   var most_drawn = batch_size
 
+  live is_filtered_out = entries.is_empty() and filter.is_narrowed
   live columns =
     Stage.all.map(stage => moved_first(at_stage(entries, language.code, stage), language))
   live drawn: List<List<Entry>> = @columns.map(column => column[..min(column.size, @most_drawn)])
@@ -57,7 +61,8 @@ view Lane(language: Language, entries: List<Entry>) {
         </button>
       </div>
     </header>
-    <div class="stages">
+    if @is_filtered_out { <p class="muted">"No {language.name} cards match."</p> }
+    <div class="stages" hidden={@is_filtered_out}>
       for at, stage in Stage.all key stage {
         size = @columns[at].size
         <div class="stage" data-stage={stage}>
