@@ -127,3 +127,6 @@ dialog.frame.broad { width: min(76rem, 100vw - 1rem) }
 
 .filters { display: flex; flex-wrap: wrap; gap: 0.5rem }
 .filters :is(input, select) { flex: 1; width: 10rem }
+.toolbar { display: flex; flex-wrap: wrap; align-items: center; justify-content: space-between; gap: 0.5rem 1rem }
+.section { display: grid; grid-template-columns: minmax(0, 1fr); gap: 0.75rem; margin: 0; padding: 0 }
+.section > .row > h2 { margin: 0 }

@@ -7,13 +7,12 @@ import ./store
 import ./views/backups { Backups, SavingTrouble }
 import ./views/editor { Editor }
 import ./views/export { Export }
-import ./views/filter
 import ./views/handoff { Handoff }
-import ./views/lanes { Lanes }
 import ./views/new_source { NewSource }
 import ./views/settings { Settings }
 import ./views/top_bar { TopBar }
 import ./views/welcome { NothingYet, Welcome }
+import ./views/workspace { Workspace }
 
 view Page() {
   <div class="app">
@@ -21,9 +20,10 @@ view Page() {
     if store.board.is_sample { <Welcome/> }
     <main>
       <SavingTrouble/>
-      if store.board.entries.is_empty() or store.board.languages.is_empty() { <NothingYet/> } else {
-        <filter.Controls/>
-        <Lanes/>
+      if store.board.entries.is_empty() or store.board.languages.is_empty() {
+        <NothingYet/>
+      } else {
+        <Workspace/>
       }
     </main>
     <OpenDialog/>

@@ -1,0 +1,31 @@
+import test_tabs { css, open_tab, role }
+
+with test_tabs
+
+test "the latest update's changes can be looked up" {
+  tab = open_tab("/")
+  tab.click("What changed")
+  expect tab.is_visible("Source version 2")
+  expect tab.texts(css(".change-counts .kind"))
+    == ["2 added", "2 reworded", "1 renamed", "1 removed"]
+  expect tab.texts(css("td .label")) == [
+    "menu.options → menu.settings",
+    "otter.lost",
+    "otter.found",
+    "tip.lantern",
+    "tip.fog",
+    "shop.bait",
+  ]
+  expect tab.has_text(css(".shelf"), "kept for 1 removed string.")
+}
+
+test "the table has a string in every language, and opens its cards" {
+  tab = open_tab("/")
+  tab.click("All strings")
+  expect tab.count(css("td .label")) == 13
+  tab.type(css("main input"), "ausverkauft")
+  expect tab.texts(css("td button"))
+    == ["Seen in game Épuisé", "Drafted Leider ausverkauft", "Untranslated"]
+  tab.click(css("td [data-stage=drafted]"))
+  expect tab.is_visible(role(:dialog, "shop.sold in German"))
+}
