@@ -13,3 +13,12 @@
 .old small:not(:first-child) { margin-top: 0.4rem }
 summary { color: var(--muted-foreground); font-size: 0.85rem; font-weight: 400 }
 form { display: grid; grid-template-columns: 5rem minmax(0, 1fr) auto; align-items: end; gap: 0.5rem; max-width: none }
+.suggestion {
+  display: flex;
+  align-items: center;
+  justify-content: space-between;
+  gap: 1rem;
+  padding: 0.45rem 0.75rem;
+  border-radius: 8px;
+  background: var(--paper);
+}

@@ -5,6 +5,7 @@ import ../dialogs
 import ../rules/board { CardId }
 import ../rules/card { Card, Stage }
 import ../rules/entry { Entry }
+import ../rules/similar
 import ../rules/source { Limit, Source }
 import ../store
 import ./frame { Frame }
@@ -50,6 +51,7 @@ pub view Editor(id: CardId) {
     }
     <Original source={@entry.source} card={@card}/>
     <TranslationField source={@entry.source} text={edit @text}/>
+    <Suggestions id={id} on.pick={@text = value}/>
     <LimitAndNote id={id} source={@entry.source}/>
     <div class="frame-buttons">
       <label><input type="checkbox" checked={edit @opens_next}/>"Then open the next card"</label>
@@ -89,6 +91,25 @@ view Original(source: Source, card: Card) {
       <Rewording before={earlier.source} after={source.text}/>
       <small>"Old translation"</small>
       <GameText text={earlier.translation}/>
+    </div>
+  }
+}
+
+view Suggestions(id: CardId, on.pick: Text) {
+  for i, entry in similar.suggestions(store.board, id) key i {
+    translation = entry.card(id.language.code).text
+    <div class="suggestion">
+      <div>
+        <small class="muted">"Similar to {entry.source.label}: {entry.source.text}"</small>
+        <GameText text={translation}/>
+      </div>
+      <button
+        class="small"
+        aria-label="Use the translation of {entry.source.label}"
+        on.click={on.pick(translation)}
+      >
+        "Use"
+      </button>
     </div>
   }
 }

@@ -1,5 +1,5 @@
 import test_tabs { css, open_tab, role }
-import ../helpers { column }
+import ../helpers { column, update_source }
 
 with test_tabs
 
@@ -80,4 +80,12 @@ test "someone who is typing hears that another tab has saved the same card" {
   second.click("Save draft")
   expect first.is_visible("Another tab has saved “Sonnez”. Saving here will replace it.")
   expect first.value("Translation") == "Sonne"
+}
+
+test "a string that's renamed and reworded at once is offered its old translation" {
+  tab = open_tab("/")
+  update_source(tab, "crane.tip = Please keep the change.")
+  tab.click("Edit crane.tip in French")
+  tab.click("Use the translation of heron.thanks")
+  expect tab.value("Translation") == "Gardez la monnaie."
 }
