@@ -4,6 +4,7 @@ import storage
 import extra/undo { History }
 import ./rules/board { Board, CardId, Language }
 import ./rules/card { Stage }
+import ./rules/entry { Entry }
 import ./rules/offers { Offer, take_offers }
 import ./rules/source { Limit }
 import ./formats/formats { Format, StringFile }
@@ -50,7 +51,7 @@ pub fn redo() {
   if @history.redo(edit later) { @saved.set(later) }
 }
 
-// This and the next two fail with a card.Refusal.
+// This and the next three fail with a card.Refusal.
 pub fn move(id: CardId, to: Stage) {
   change(board => board.move(id, to))
   @last_moved = id
@@ -60,6 +61,8 @@ pub fn save(id: CardId, text: Str, to: Stage) {
   change(board => board.save(id, text, to))
   @last_moved = id
 }
+
+pub fn review_all(language: Str, shown: [Entry]) { change(board => board.review_all(language, shown)) }
 
 pub fn annotate(id: CardId, limit: Limit?, note: Str) {
   change(board => board.annotate(id, limit, note))

@@ -53,6 +53,16 @@ pub fn Board.save(edit self, id: CardId, text: Str, to: Stage) {
   entry = written
 }
 
+// Reviews the cards of these entries, apart from any that have changed since they were shown.
+pub fn Board.review_all(edit self, language: Str, shown: [Entry]) {
+  by_label = Map.of(shown, entry => (entry.source.label, (entry.source, entry.card(language))))
+  for edit entry in @entries {
+    if by_label.get(entry.source.label) == (entry.source, entry.card(language)) {
+      entry.move(language, :reviewed)
+    }
+  }
+}
+
 pub fn Board.annotate(edit self, id: CardId, limit: Limit?, note: Str) {
   edit entry = @entry(id) else fail Refusal.string_changed
   entry = entry.carried(Source { ..entry.source, limit, note })

@@ -45,6 +45,12 @@ pub fn Entry.move(edit self, language: Str, to: Stage) {
   @cards[language] = @card(language).moved(to)
 }
 
+// A translation of an earlier wording is left out, since someone has to look at it first.
+pub fn Entry.can_be_reviewed_in_bulk(self, language: Str) -> Bool {
+  card = @card(language)
+  card.stage == :drafted and not card.is_outdated() and @source.accepts(card.text)
+}
+
 // The entry once its string has become `source`.
 pub fn Entry.carried(self, source: Source) -> Entry {
   claim result.source == source and carries(self, result)

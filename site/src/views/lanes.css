@@ -23,7 +23,8 @@ h3 {
   color: var(--tone);
   font: 600 0.8rem var(--font-sans);
 }
-.count { margin-inline-start: auto }
+.count { padding: 0 0.45em; border-radius: 1em; background: color-mix(in srgb, var(--fill) 25%, transparent) }
+.review-all { position: absolute; inset: 0.5rem 0.75rem auto auto; color: var(--tone); font-size: 0.8rem }
 
 .cards {
   flex: 1;

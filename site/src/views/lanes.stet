@@ -67,6 +67,11 @@ view Lane(language: Language, entries: List<Entry>) {
         size = @columns[at].size
         <div class="stage" data-stage={stage}>
           <h3><StageIcon stage={stage}/>{stage.title}<span class="count">"{size}"</span></h3>
+          if stage == :drafted and size > 1 {
+            <button class="review-all link" aria-label="Review all in {language.name}" on.click={moving.review_all(language, @columns[at])}>
+              "Review all"
+            </button>
+          }
           <sortable.Column
             class="cards"
             board={@dragging}

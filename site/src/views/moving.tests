@@ -83,3 +83,14 @@ test "a double click moves only one card" {
   tab.double_click("Move hud.fare in French to Seen in game")
   expect column(tab, "French", :reviewed) == ["hud.night", "heron.thanks", "end.summary"]
 }
+
+test "Review all leaves out damaged, long and outdated drafts" {
+  tab = open_tab("/")
+  tab.click("Review all in French")
+  expect tab.has_text(css(".toast"), "Each of these drafts has a problem")
+  tab.click("Review all in German")
+  expect tab.is_visible("Mark 1 draft in German as reviewed?")
+  tab.click("Mark reviewed")
+  expect column(tab, "German", :drafted) == ["otter.lost", "shop.sold"]
+  expect tab.texts(css(".ready")) == ["8 of 13 ready", "6 of 13 ready", "2 of 13 ready"]
+}
