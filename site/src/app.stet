@@ -8,6 +8,7 @@ import ./views/backups { Backups, SavingTrouble }
 import ./views/editor { Editor }
 import ./views/export { Export }
 import ./views/handoff { Handoff }
+import ./views/keys
 import ./views/new_source { NewSource }
 import ./views/settings { Settings }
 import ./views/top_bar { TopBar }
@@ -15,7 +16,7 @@ import ./views/welcome { NothingYet, Welcome }
 import ./views/workspace { Workspace }
 
 view Page() {
-  <div class="app">
+  <div class="app" on.keydown={keys.press(event)}>
     <TopBar/>
     if store.board.is_sample { <Welcome/> }
     <main>
@@ -44,5 +45,6 @@ view OpenDialog() {
     :settings => <Settings is_new={false}/>
     :new_board => <Settings is_new={true}/>
     :backup => <Backups/>
+    :shortcuts => <keys.Help/>
   }
 }

@@ -42,5 +42,6 @@ view BoardMenu() {
     <MenuItem on.click={dialogs.open(:settings)}><Icon name={icons.languages}/>"Game and languages"</MenuItem>
     <MenuItem on.click={dialogs.open(:backup)}><Icon name={icons.archive}/>"Backup"</MenuItem>
     <MenuItem on.click={dialogs.open(:new_board)}><Icon name={icons.plus}/>"New board"</MenuItem>
+    <MenuItem on.click={dialogs.open(:shortcuts)}><Icon name={icons.keyboard}/>"Shortcuts"</MenuItem>
   </Menu>
 }
