@@ -1,6 +1,6 @@
 @import "stet/look";
 
-@palette { color: #4b3fc4; gray: warm }
+@palette { color: #4b3fc4 }
 
 :root {
   --radius: 8px;
@@ -22,6 +22,7 @@
 [data-stage="seen"] { --tone: var(--good); --fill: #3aa76d }
 
 body { background: var(--paper) }
+p { margin-block: 0 }
 .app > main { display: grid; grid-template-columns: minmax(0, 1fr); gap: 1rem; padding: 0.75rem var(--gutter) 5rem }
 
 .top {
@@ -62,7 +63,7 @@ body { background: var(--paper) }
 .label { font: 0.75rem var(--font-mono, monospace); overflow-wrap: anywhere }
 .length { color: var(--muted-foreground); font-size: 0.75rem; font-variant-numeric: tabular-nums }
 .length.over { color: var(--bad); font-weight: 700 }
-.problem { display: flex; margin: 0; padding: 0; gap: 0.35rem; color: var(--bad); font-size: 0.8rem; overflow-wrap: anywhere }
+.problem { display: flex; padding: 0; gap: 0.35rem; color: var(--bad); font-size: 0.8rem; overflow-wrap: anywhere }
 .problem svg { flex: none; margin-top: 0.15em }
 .old { padding-inline-start: 0.5rem; border-inline-start: 2px solid #eeb044 }
 .old small { display: block; color: var(--caution); font-size: 0.7rem; font-weight: 600 }
@@ -92,6 +93,8 @@ dialog.frame {
 }
 dialog.frame.broad { width: min(76rem, 100vw - 1rem) }
 .frame > * { flex: none; margin-block: 0 }
+.frame > h3:not(:first-of-type) { padding-top: 1rem; border-top: 1px solid var(--border) }
+.frame > :is(h3, label[for], .outcome) { margin-bottom: -0.5rem }
 .frame-title { display: flex; align-items: center; justify-content: space-between; gap: 1rem }
 .frame-title h2 { margin: 0; overflow-wrap: anywhere }
 .frame-buttons { display: flex; flex-wrap: wrap; align-items: center; justify-content: end; gap: 0.5rem }
@@ -100,7 +103,7 @@ dialog.frame.broad { width: min(76rem, 100vw - 1rem) }
 .halves { display: grid; grid-template-columns: minmax(0, 5fr) minmax(0, 6fr); gap: 1.25rem }
 .halves > .stack { max-height: 66dvh; overflow-y: auto }
 .halves > .stack > * { flex: none; margin-block: 0 }
-.paste { display: flex; flex-direction: column; gap: 0.5rem; --code-min-height: 30dvh; --code-max-height: 30dvh }
+.paste { display: flex; flex-direction: column; gap: 0.5rem; --code-min-height: 22dvh; --code-max-height: 22dvh }
 .halves .paste { --code-min-height: 60dvh; --code-max-height: 60dvh }
 .workloads { display: flex; flex-wrap: wrap; gap: 0.25rem 1.75rem }
 .workloads dt { color: var(--muted-foreground); font-size: 0.8rem }
@@ -128,5 +131,15 @@ dialog.frame.broad { width: min(76rem, 100vw - 1rem) }
 .filters { display: flex; flex-wrap: wrap; gap: 0.5rem }
 .filters :is(input, select) { flex: 1; width: 10rem }
 .toolbar { display: flex; flex-wrap: wrap; align-items: center; justify-content: space-between; gap: 0.5rem 1rem }
-.section { display: grid; grid-template-columns: minmax(0, 1fr); gap: 0.75rem; margin: 0; padding: 0 }
+.section { --background: var(--paper); display: grid; grid-template-columns: minmax(0, 1fr); gap: 0.75rem; margin: 0; padding: 0 }
 .section > .row > h2 { margin: 0 }
+
+@media (width < 48rem) {
+  .top { gap: 0.5rem 0.25rem }
+  .top hgroup { flex-basis: 80%; padding-inline-start: 0.5rem }
+  .top > .primary { margin-inline-start: auto }
+  .top > .primary svg { display: none }
+  .halves { grid-template-columns: minmax(0, 1fr) }
+  .halves > .stack { max-height: none }
+  .halves .paste { --code-min-height: 25dvh; --code-max-height: 25dvh }
+}

@@ -8,7 +8,7 @@
   line-height: 1.35;
   cursor: pointer;
 }
-header { display: flex; align-items: center; gap: 0.4rem }
+header { display: flex; flex-wrap: wrap; align-items: center; gap: 0.4rem }
 .label { margin-inline-end: auto; color: var(--muted-foreground); text-align: start }
 .translation { font-weight: 600 }
 
@@ -25,4 +25,3 @@ header { display: flex; align-items: center; gap: 0.4rem }
   color: var(--tone);
 }
 .move:hover { background: color-mix(in srgb, var(--fill) 35%, transparent) }
-p { margin: 0 }

@@ -1,6 +1,7 @@
 button {
   display: flex;
   align-items: center;
+  justify-content: start;
   gap: 0.45rem;
   width: 100%;
   min-width: 9rem;
