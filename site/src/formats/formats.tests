@@ -22,6 +22,8 @@ test "cells that are copied from a spreadsheet may have bare quotes" {
   expect read("a\tSay \"hi\" now").sources[0].text == `Say "hi" now`
 }
 
+expect read("item.key,Key").sources == [Source { label: "item.key", text: "Key" }]
+
 fn complaint(text: Str) -> Text {
   _ = read(text) catch mistake { return mistake.sentence() }
   "none"
@@ -32,6 +34,7 @@ test "a file with a mistake is refused, with the reason" {
   expect complaint(`{"a": "1", "a": "2"}`) == "The label “a” is used twice."
   expect complaint(`{"a": {"b": 3}}`) == "“a.b” has to be a text, or an object of texts."
   expect complaint("label,text\n,Hi") == "“Hi” has no label."
+  expect complaint("a,Hi\nOops") == "Line 2: This row has no cell for its text."
   expect complaint("# Only a comment") == "There are no strings in this."
   expect complaint("\{\n\"a\": \"1\"\n\"b\": \"2\"}").starts_with("Line 3: This isn't valid JSON")
   expect complaint("label,text\na,Hi, you").starts_with("Line 2: This row has more cells")

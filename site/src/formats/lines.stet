@@ -8,9 +8,6 @@ import ./mistake { Mistake, read_limit }
 
 const escape_letters = "nrtu\\"
 
-// In a label, these would be taken for the syntax of this format or another.
-const label_syntax = "=[#/,;\{"
-
 pub fn comment(line: Str) -> Str? {
   (line.trim().strip_prefix("#") else try line.trim().strip_prefix("//")).trim()
 }
@@ -33,7 +30,9 @@ pub fn read(file: Str) -> List<Source> {
 fn read_line(text: Str, line: Int, note: Str) -> Source {
   (head, some(value)) = text.cut('=')
     else fail Mistake { line, message: "Put “=” between the label and its text." }
-  (label, bracket) = head.trim().cut('[')
+
+  // A limit has a space before it, which leaves "items[2]" free to be a label.
+  (label, bracket) = head.trim().cut_text(" [")
   if label.is_blank() { fail Mistake { line, message: "This string has no label." } }
   Source {
     label: unescape(label.trim()),
@@ -70,10 +69,19 @@ pub fn write(sources: [Source]) -> Text {
   for source in sources {
     for line in source.note.lines() { file.add("# {line}\n") }
     limit = if source.limit is some(most) { " [{most}]" } else { "" }
-    file.add("{escape(source.label, label_syntax)}{limit} = {escape(source.text, "")}\n")
+    file.add("{escape_label(source.label)}{limit} = {escape(source.text, "")}\n")
   }
 
   file
+}
+
+// A game may not read escapes in labels, so they're used only for what would be taken for the
+// syntax of this format or another.
+fn escape_label(label: Str) -> Text {
+  var syntax = "=,;"
+  if label.contains(" [") { syntax.add("[") }
+  if comment(label) is not none or label.starts_with("\{") { syntax.add("#/\{") }
+  escape(label, syntax)
 }
 
 fn escape(text: Str, syntax: Str) -> Text {

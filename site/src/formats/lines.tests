@@ -16,3 +16,9 @@ test "a mistake names its line" {
   line = each("no equals sign", "= no label", "a [0] = Hi", "a [ten] = Hi", "a [] = Hi")
   expect read("ok = Fine\n\n{line}") fails Mistake { line: some(3), .. }
 }
+
+test "labels with slashes or indexes are written as they were read" {
+  file = "menu/start = Go\nitems[0] [9] = Sword\nnpc#2 = Hi\n"
+  expect read(file).map(source => source.label) == ["menu/start", "items[0]", "npc#2"]
+  expect write(read(file)) == file
+}

@@ -46,6 +46,9 @@ data Columns { label: Int? = 0, text: Int? = 1, limit: Int? = 2, note: Int? = 3 
 
 fn named_columns(header: Row) -> Columns? {
   label = try header.column(label_headings)
+
+  // "item.key,Key" is a string, and not a row of headings.
+  if label > 0 and header.column(text_headings) is none { return none }
   Columns {
     label,
     text: header.column(text_headings) else (label + 1),
@@ -62,6 +65,10 @@ pub fn read(file: Str, separator: csv.Separator) -> List<Source> {
   }
 
   rows.map(row => {
+    if columns.text is some(column) and column >= row.cells.size {
+      fail Mistake { line: row.line, message: "This row has no cell for its text." }
+    }
+
     limit = row.cell(columns.limit)
     Source {
       label: row.cell(columns.label),
