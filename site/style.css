@@ -139,6 +139,7 @@ dialog.frame.broad { width: min(76rem, 100vw - 1rem) }
   .top hgroup { flex-basis: 80%; padding-inline-start: 0.5rem }
   .top > .primary { margin-inline-start: auto }
   .top > .primary svg { display: none }
+  .frame-buttons > label { flex-basis: 100% }
   .halves { grid-template-columns: minmax(0, 1fr) }
   .halves > .stack { max-height: none }
   .halves .paste { --code-min-height: 25dvh; --code-max-height: 25dvh }

@@ -12,7 +12,7 @@
 }
 .old small:not(:first-child) { margin-top: 0.4rem }
 summary { color: var(--muted-foreground); font-size: 0.85rem; font-weight: 400 }
-form { display: grid; grid-template-columns: 5rem minmax(0, 1fr) auto; align-items: end; gap: 0.5rem; max-width: none }
+.annotations { display: grid; grid-template-columns: 5rem minmax(0, 1fr); gap: 0.5rem }
 .suggestion {
   display: flex;
   align-items: center;

@@ -114,22 +114,27 @@ view Suggestions(id: CardId, on.pick: Text) {
   }
 }
 
+// Each field is saved as it's left, so that the dialog's own buttons can't lose it.
 view LimitAndNote(id: CardId, source: Source) {
-  var limit: Limit? = source.limit
-  var note = source.note
-
-  fn apply() {
-    store.annotate(id, @limit, @note.trim()) catch refusal {
+  fn annotate(limit: Limit?, note: Str) {
+    store.annotate(id, limit, note.trim()) catch refusal {
       toasts.show(wording.explain(refusal), kind: :warning)
     }
   }
 
   <details>
     <summary>"Limit and note, for every language"</summary>
-    <form on.submit={apply()}>
-      <label>"Limit" <input inputmode="numeric" placeholder="None" value={edit @limit}/></label>
-      <label>"Note" <input value={edit @note}/></label>
-      <button disabled={@limit == source.limit and @note.trim() == source.note}>"Set"</button>
-    </form>
+    <div class="annotations">
+      <label>
+        "Limit"
+        <input
+          inputmode="numeric"
+          placeholder="None"
+          value={source.limit}
+          on.change={annotate(value, source.note)}
+        />
+      </label>
+      <label>"Note" <input value={source.note} on.change={annotate(source.limit, value)}/></label>
+    </div>
   </details>
 }

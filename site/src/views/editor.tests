@@ -65,8 +65,16 @@ test "a lower limit sends back what's too long in every language" {
   tab = open_tab("/")
   tab.click("Edit menu.start in Ukrainian")
   tab.click("Limit and note, for every language")
+  tab.type("Limit", "ten")
+  tab.focus("Note")
+  expect tab.texts(css("dialog .length")) == ["9/16"]
+  tab.type("Limit", "")
+  tab.type("Note", "A boat")
+  expect tab.count(css("dialog .length")) == 0
   tab.type("Limit", "10")
-  tab.click("Set")
+  expect tab.texts(css(".note")) == ["A boat"]
+  tab.click("Mark seen in game")
+  expect column(tab, "Ukrainian", :seen) == ["menu.start"]
   expect column(tab, "French", :drafted).has("menu.start")
   expect column(tab, "German", :seen).has("menu.start")
 }
