@@ -1,7 +1,15 @@
 // Which dialog is open.
 import ./rules/board { CardId, Language }
 
-pub type Dialog = editor(CardId) | new_source(first_text: Text) | export(Language) | handoff(Language) | settings | new_board | backup | shortcuts
+pub type Dialog =
+  | editor(CardId)
+  | new_source(first_text: Text)
+  | export(Language)
+  | handoff(Language)
+  | settings
+  | new_board
+  | backup
+  | shortcuts
 
 pub var current: Dialog? = none
 

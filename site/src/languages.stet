@@ -15,11 +15,17 @@ const common = [
 
 pub fn matching(search: Str) -> List<Language> {
   start = text_search.fold(search.trim())
-  common.filter(language => [language.name, language.code].any(name => text_search.fold(name).starts_with(start)))
+  common.filter(
+    language => [language.name, language.code].any(
+      name => text_search.fold(name).starts_with(start)
+    )
+  )
 }
 
 // "french" and "FR" both mean French. An unknown language's name serves as its code.
 pub fn named(typed: Str) -> Language {
-  known = common.first_where(language => [language.code, language.name].any(name => text_search.equals_no_case(name, typed)))
+  known = common.first_where(
+    language => [language.code, language.name].any(name => text_search.equals_no_case(name, typed))
+  )
   known else Language { code: text_search.fold(typed), name: typed }
 }

@@ -2,20 +2,25 @@
 // of them is one step for Undo.
 import storage
 import extra/undo { History }
+import ./formats/formats { Format, StringFile }
 import ./rules/board { Board, CardId, Language }
 import ./rules/card { Stage }
 import ./rules/entry { Entry }
 import ./rules/offers { Offer, take_offers }
 import ./rules/source { Limit }
-import ./formats/formats { Format, StringFile }
 import ./rules/update { updated }
 import ./sample/sample
 
 var history = History<Board>.new(max_steps: 50)
 
 // The area :unsent outlasts a browser's crash. Undo would erase what another tab has saved.
-live saved =
-  storage.slot("board", sample.sample_board(), area: :unsent, shows_notice: false, on.outside_change: @history.clear())
+live saved = storage.slot(
+  "board",
+  sample.sample_board(),
+  area: :unsent,
+  shows_notice: false,
+  on.outside_change: @history.clear(),
+)
 
 live saved_format = storage.slot("format", Text(""))
 
@@ -62,7 +67,9 @@ pub fn save(id: CardId, text: Str, to: Stage) {
   @last_moved = id
 }
 
-pub fn review_all(language: Str, shown: [Entry]) { change(board => board.review_all(language, shown)) }
+pub fn review_all(language: Str, shown: [Entry]) {
+  change(board => board.review_all(language, shown))
+}
 
 pub fn annotate(id: CardId, limit: Limit?, note: Str) {
   change(board => board.annotate(id, limit, note))

@@ -17,7 +17,11 @@ pub fn Entry.new(source: Source) -> Entry { Entry { source } }
 
 pub fn Entry.card(self, language: Str) -> Card { @cards.get(language) else Card {} }
 
-pub fn Entry.has_translations(self) -> Bool { @cards.any((_, card) => card.stage != :untranslated) }
+pub fn Entry.has_translations(self) -> Bool {
+  claim result or every language: Text { @card(language).stage == :untranslated }
+
+  @cards.any((_, card) => card.stage != :untranslated)
+}
 
 pub fn Entry.write(edit self, language: Str, text: Str) {
   claim @source == old @source

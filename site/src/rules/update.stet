@@ -8,7 +8,10 @@ import ./source { Source }
 pub fn updated(board: Board, file: [Source]) -> Board {
   // The board has the file's strings, in the file's order.
   claim result.entries.size == file.size
-  claim every i in 0..file.size { result.entries[i].source.is_same_string(file[i]) }
+  claim every i in 0..file.size {
+    result.entries[i].source.label == file[i].label
+      and result.entries[i].source.text == file[i].text
+  }
 
   // An unchanged or renamed string keeps its cards, and a reworded one's go back to draft.
   claim every i in 0..file.size {

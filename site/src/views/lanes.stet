@@ -17,7 +17,10 @@ pub view Lanes() {
   live entries = store.board.translatable()
 
   for language in filter.languages {
-    <Lane language={language} entries={@entries.filter(entry => filter.shows(entry, language.code))}/>
+    <Lane
+      language={language}
+      entries={@entries.filter(entry => filter.shows(entry, language.code))}
+    />
   }
 }
 
@@ -53,10 +56,18 @@ view Lane(language: Language, entries: List<Entry>) {
       <h2>{language.name}</h2>
       <Progress language={language}/>
       <div class="row end">
-        <button class="ghost small" aria-label="{language.name} worksheet" on.click={dialogs.open(:handoff(language))}>
+        <button
+          class="ghost small"
+          aria-label="{language.name} worksheet"
+          on.click={dialogs.open(:handoff(language))}
+        >
           <Icon name={icons.file_spreadsheet}/>"Worksheet"
         </button>
-        <button class="ghost small" aria-label="Export {language.name}" on.click={dialogs.open(:export(language))}>
+        <button
+          class="ghost small"
+          aria-label="Export {language.name}"
+          on.click={dialogs.open(:export(language))}
+        >
           <Icon name={icons.download}/>"Export"
         </button>
       </div>
@@ -68,7 +79,11 @@ view Lane(language: Language, entries: List<Entry>) {
         <div class="stage" data-stage={stage}>
           <h3><StageIcon stage={stage}/>{stage.title}<span class="count">"{size}"</span></h3>
           if stage == :drafted and size > 1 {
-            <button class="review-all link" aria-label="Review all in {language.name}" on.click={moving.review_all(language, @columns[at])}>
+            <button
+              class="review-all link"
+              aria-label="Review all in {language.name}"
+              on.click={moving.review_all(language, @columns[at])}
+            >
               "Review all"
             </button>
           }

@@ -1,5 +1,5 @@
 import test_tabs { css, open_tab }
-import ../helpers { column, in_lane }
+import ../helpers { column, in_lane, update_source }
 
 with test_tabs
 
@@ -27,4 +27,14 @@ test "the progress bar gives each stage its share" {
   whole = tab.bounding_box(in_lane("German", ".progress")).width
   parts = tab.bounding_boxes(in_lane("German", ".progress span"))
   expect parts.map(part => (part.width / whole * 13.0).round()) == [2.0, 3.0, 3.0, 5.0]
+}
+
+test "a large game's cards are all counted, and drawn a batch at a time" {
+  set_time_limit(120s)
+  tab = open_tab("/")
+  update_source(tab, List.filled_by(2000, i => "line{i} = Line {i}").join("\n"))
+  tab.type("Lanes", "French")
+  expect tab.texts(css(".count")) == ["2000", "0", "0", "0"]
+  tab.click("Show more (1980 hidden)")
+  expect column(tab, "French", :untranslated) == List.filled_by(40, i => "line{i}")
 }

@@ -1,6 +1,6 @@
 // Every string beside its translations.
-import extra/data_table { DataTable }
 import fields
+import extra/data_table { DataTable }
 import ../dialogs
 import ../rules/board { CardId, Language }
 import ../rules/entry { Entry }
@@ -26,7 +26,15 @@ pub view StringTable() {
   live columns = [
     data_table.column("label", "Label"),
     data_table.column("source", "Source", cell_class: "wrap", also_shows: ["translations"]),
-  ] + @languages.map(language => data_table.column(field_for(language), language.name, cell_class: "wrap", has_data: false))
+  ]
+    + @languages.map(
+      language => data_table.column(
+        field_for(language),
+        language.name,
+        cell_class: "wrap",
+        has_data: false,
+      )
+    )
 
   live table = data_table.table(@rows, row => row.label, @columns)
 
@@ -47,8 +55,15 @@ pub view StringTable() {
 view Translation(entry: Entry, language: Language) {
   live card = entry.card(language.code)
 
-  <button class="plain" data-stage={@card.stage} data-tip={@card.stage.title} on.click={dialogs.open(:editor(CardId.of(entry, language)))}>
-    <span class="stage-name"><StageIcon stage={@card.stage}/><span class="sr-only">"{@card.stage.title} "</span></span>
+  <button
+    class="plain"
+    data-stage={@card.stage}
+    data-tip={@card.stage.title}
+    on.click={dialogs.open(:editor(CardId.of(entry, language)))}
+  >
+    <span class="stage-name">
+      <StageIcon stage={@card.stage}/><span class="sr-only">"{@card.stage.title} "</span>
+    </span>
     <GameText text={@card.text}/>
   </button>
 }

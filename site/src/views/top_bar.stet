@@ -39,9 +39,13 @@ pub view TopBar() {
 view BoardMenu() {
   <Menu class="ghost" aria-label="Board menu">
     view label() { "Board" <Icon name={icons.chevron_down}/> }
-    <MenuItem on.click={dialogs.open(:settings)}><Icon name={icons.languages}/>"Game and languages"</MenuItem>
+    <MenuItem on.click={dialogs.open(:settings)}>
+      <Icon name={icons.languages}/>"Game and languages"
+    </MenuItem>
     <MenuItem on.click={dialogs.open(:backup)}><Icon name={icons.archive}/>"Backup"</MenuItem>
     <MenuItem on.click={dialogs.open(:new_board)}><Icon name={icons.plus}/>"New board"</MenuItem>
-    <MenuItem on.click={dialogs.open(:shortcuts)}><Icon name={icons.keyboard}/>"Shortcuts"</MenuItem>
+    <MenuItem on.click={dialogs.open(:shortcuts)}>
+      <Icon name={icons.keyboard}/>"Shortcuts"
+    </MenuItem>
   </Menu>
 }

@@ -9,7 +9,9 @@ pub view Welcome() {
       <strong>"Update your game, and keep its translations. "</strong>
       "Paste the new strings, and only the changed lines go back. This board is a sample."
     </p>
-    <button class="small" on.click={dialogs.open(:new_source(sample.version_3))}>"Try an update"</button>
+    <button class="small" on.click={dialogs.open(:new_source(sample.version_3))}>
+      "Try an update"
+    </button>
     <button class="small" on.click={dialogs.open(:new_board)}>"Start your own"</button>
   </aside>
 }
