@@ -97,3 +97,14 @@ test "a string that's renamed and reworded at once is offered its old translatio
   tab.click("Use the translation of heron.thanks")
   expect tab.value("Translation") == "Gardez la monnaie."
 }
+
+test "a reviewed card can be sent back, and one that's emptied is untranslated" {
+  tab = open_tab("/")
+  tab.click("Edit hud.fare in French")
+  tab.click("Back to draft")
+  expect column(tab, "French", :drafted).has("hud.fare")
+  tab.click("Edit hud.fare in French")
+  tab.type("Translation", "")
+  tab.click("Save draft")
+  expect column(tab, "French", :untranslated).has("hud.fare")
+}

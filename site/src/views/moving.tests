@@ -94,3 +94,14 @@ test "Review all leaves out damaged, long and outdated drafts" {
   expect column(tab, "German", :drafted) == ["otter.lost", "shop.sold"]
   expect tab.texts(css(".ready")) == ["8 of 13 ready", "6 of 13 ready", "2 of 13 ready"]
 }
+
+test "Review all leaves a draft that another tab rewrote while it was asking" {
+  set_time_limit(120s)
+  (reviewer, translator) = (open_tab("/"), open_tab("/"))
+  reviewer.click("Review all in Ukrainian")
+  translator.click("Edit menu.quit in Ukrainian")
+  translator.type("Translation", "Вихід")
+  translator.click("Save draft")
+  reviewer.click("Mark reviewed")
+  expect column(reviewer, "Ukrainian", :drafted) == ["menu.quit"]
+}
