@@ -7,7 +7,7 @@
   --gutter: clamp(0.75rem, 2vw, 1.5rem);
   --font-heading: "Iowan Old Style", Charter, Georgia, serif;
   --paper: light-dark(#f7f4ee, #161519);
-  --sheet: light-dark(#fff, #24232a);
+  --sheet: light-dark(#fff, #32313a);
   --night: #201b4a;
   --lantern: #ffcf6b;
   --bad: light-dark(#b3261e, #ff9d94);
@@ -21,7 +21,7 @@
 [data-stage="reviewed"] { --tone: light-dark(#2559b8, #8fb6ff); --fill: #5b8fe8 }
 [data-stage="seen"] { --tone: var(--good); --fill: #3aa76d }
 
-body { background: var(--paper) }
+html, body { background: var(--paper) }
 p { margin-block: 0 }
 .app > main { display: grid; grid-template-columns: minmax(0, 1fr); gap: 1rem; padding: 0.75rem var(--gutter) 5rem }
 
