@@ -11,3 +11,21 @@ test "an accent or an emoji counts as it looks" {
   expect length("Cafe\u{301}") == 4
   expect length("\u{1f1eb}\u{1f1f7}") == 1
 }
+
+fn passes(text: Str, translation: Str) -> Bool { Source { label: "a", text }.accepts(translation) }
+
+test passes {
+  "%d%% done", "%d% fait"           => false
+  "%d%% done", "%d % fait"          => false
+  "%d%% done", "%d %% fait"         => true
+  "%d%% done", "%%%d bitti"         => true
+  "%d%% done", "%d pour cent"       => true
+  "Half price", "50 % de remise"    => true
+  `{n} percent done`, `{n} % fait`  => true
+  "%d% done", "%d % fait"           => true
+  "%d% done", "%d % fait à 100 %"   => false
+  `Hi {name}`, `Salut {name}}`      => false
+  `Hi {name}`, `Salut {name} {`     => false
+  `Hi {name} :}`, `Salut {name} :}` => true
+  "Hi", `Salut :}`                  => true
+}

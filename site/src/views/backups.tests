@@ -1,5 +1,5 @@
 import test_tabs { css, open_tab }
-import ../helpers { choose_from_menu, column }
+import ../helpers { choose_from_menu, column, update_source }
 
 with test_tabs
 
@@ -33,4 +33,38 @@ test "a saved board that can't be read is reported" {
   tab.store(:unsent, "board", "damaged")
   tab.reload()
   expect tab.has_text(css(".alert"), "couldn't be read")
+}
+
+// The page saved this before it checked for stray signs. The string "hi" had been removed.
+const old_board = `{"game":"Ferry","languages":[{"code":"fr","name":"French"}],"entries":[`
+  + `{"source":{"label":"done","text":"%d%% done","note":""},`
+  + `"cards":{"fr":{"stage":"seen","text":"%d% fait"}}},`
+  + `{"source":{"label":"quit","text":"Quit","note":""},`
+  + `"cards":{"fr":{"stage":"reviewed","text":"Quitter"}}}],`
+  + `"shelf":[{"source":{"label":"hi","text":"Hi {name}","note":""},`
+  + `"cards":{"fr":{"stage":"reviewed","text":"Salut {name}}"}}}],"version":2,`
+  + `"changes":[{"kind":"removed","source":{"label":"hi","text":"Hi {name}","note":""}}],`
+  + `"is_sample":false}`
+
+test "an old board or backup opens with its broken codes back in Drafted" {
+  set_time_limit(120s)
+  tab = open_tab("/")
+  if each("board", "backup") == "board" {
+    tab.store(:unsent, "board", old_board)
+    tab.reload()
+  } else {
+    file = "\{\"translation_update_board\":{old_board}}"
+    tab.add_file("board.json", "application/json", file.bytes)
+    choose_from_menu(tab, "Backup")
+    tab.drop_files(css(".drop-zone"), ["board.json"])
+  }
+
+  expect column(tab, "French", :drafted) == ["done"]
+  expect column(tab, "French", :reviewed) == ["quit"]
+  expect tab.texts(css(".problem")) == ["Stray % (write %% for a percent sign)"]
+
+  update_source(tab, "done = %d%% done\nquit = Quit\nhi = Hi \{name}")
+  tab.reload()
+  expect column(tab, "French", :drafted) == ["done", "hi"]
+  expect tab.texts(css(".translation")) == ["%d% fait", `Salut {name}}`, "Quitter"]
 }

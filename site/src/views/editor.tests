@@ -108,3 +108,32 @@ test "a reviewed card can be sent back, and one that's emptied is untranslated" 
   tab.click("Save draft")
   expect column(tab, "French", :untranslated).has("hud.fare")
 }
+
+test "a broken code can be drafted, but doesn't reach the game" {
+  set_time_limit(120s)
+  tab = open_tab("/")
+  update_source(tab, "done = %d%% done\nhi = Hi \{name}\nhalf = Half price")
+  (percent, brace) = ("Stray % (write %% for a percent sign)", `Stray }`)
+  for (label, text, verdict) in [
+    ("done", "%d% fait", percent),
+    ("hi", `Salut {name}}`, brace),
+    ("half", "50 % de remise", "Passes the checks"),
+  ] {
+    tab.click("Edit {label} in French")
+    tab.type("Translation", text)
+    expect tab.texts(css(".verdict")) == [verdict]
+    expect tab.is_disabled("Mark reviewed") == (label != "half")
+    tab.click("Save draft")
+  }
+
+  tab.click("Move done in French to Reviewed")
+  expect tab.is_visible("done can't move to Reviewed. {percent}.")
+  tab.click("Review all in French")
+  tab.click("Mark reviewed")
+  tab.click("Problems")
+  expect column(tab, "French", :drafted) == ["done", "hi"]
+  expect tab.texts(css(".problem")) == [percent, brace]
+  tab.click("Export French")
+  tab.click("Download fr.txt")
+  expect tab.downloads()[0].text() == "done = %d%% done\nhi = Hi \{name}\nhalf = 50 % de remise\n"
+}
