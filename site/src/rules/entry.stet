@@ -1,7 +1,7 @@
 // An entry is a string with its cards in every language.
 import json { Json }
 import ./card { Card, Earlier, Stage, is_carried }
-import ./placeholders
+import ./placeholders { Sign, reserves, stray_count }
 import ./source { Source }
 
 // `cards` is keyed by language code. Other files can't write these fields, so nothing can put a
@@ -88,6 +88,11 @@ pub fn Entry.exported(self, language: Str) -> Text {
   // The game never gets a damaged placeholder, or a translation that's too long.
   claim is_permutation(placeholders.find(@source.text), placeholders.find(result))
   claim result == @source.text or @source.fits(result)
+
+  // Nor does a translator add a sign that the game would take for a broken code.
+  claim every sign: Sign {
+    if reserves(@source.text, sign) { stray_count(result, sign) <= stray_count(@source.text, sign) }
+  }
 
   card = @card(language)
   if card.stage.is_approved { card.text } else { @source.text }

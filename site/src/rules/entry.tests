@@ -53,3 +53,60 @@ test "the old translation stays beside the wording it was for, until the next re
   entry.move("fr", :reviewed)
   expect entry.card("fr").earlier is none
 }
+
+// Words to build lines from. Each has the code that it shows the game to fill in, and its stray
+// signs, both worked out by hand.
+table Word      | text: Str     | placeholder: Str | shows: Str | strays: Str {
+  plain         | "été"         | ""               | ""         | ""
+  percent       | "50%"         | ""               | ""         | "%"
+  doubled       | "%%"          | ""               | "%"        | ""
+  tripled       | "%%%"         | ""               | "%"        | "%"
+  printf        | "%d"          | "%d"             | "%"        | ""
+  doubled_first | "%%%d"        | "%d"             | "%"        | ""
+  halved        | "%1$s%"       | "%1$s"           | "%"        | "%"
+  opening       | `{`           | ""               | ""         | `{`
+  closing       | `:}`          | ""               | ""         | `}`
+  braces        | `{n}`         | `{n}`            | `{`        | ""
+  double_braces | `{{n}}`       | `{{n}}`          | `{`        | ""
+  opened_twice  | `{{n}`        | `{n}`            | `{`        | `{`
+  closed_twice  | `{n}}`        | `{n}`            | `{`        | `}`
+  parted        | `%{n}%`       | `{n}`            | `{`        | "%%"
+  date          | `{day:%d}`    | `{day:%d}`       | `{`        | ""
+  tag           | "<size=50%>"  | "<size=50%>"     | ""         | ""
+  braces_tag    | `<color={0}>` | `<color={0}>`    | `{`        | ""
+  printf_tag    | "[color=%s]"  | "[color=%s]"     | "%"        | ""
+}
+
+type Swaps = List<(Word, u8)> where it.size <= 4
+type Words = List<Word> where it.size <= 4
+
+// No placeholder runs over the end of a line, so these words can't join up into a new one.
+fn line(words: [Word]) -> Text { "Oh\n" + words.map(word => word.text).join("\n") }
+
+fn strays(words: [Word], sign: u8) -> Int {
+  words.sum(word => word.strays.bytes.count(byte => byte == sign))
+}
+
+test "a translation reaches the game unless it adds a sign that would break a code" (
+  pairs: Swaps,
+  added: Words,
+) {
+  original = pairs.map(pair => pair.0)
+
+  // The translation has the right placeholders, so only its stray signs can keep it out.
+  swapped = pairs.map(((word, pick)) => {
+    alike = Word.all.filter(other => other.placeholder == word.placeholder)
+    alike[pick % alike.size]
+  })
+
+  translated = added.filter(word => word.placeholder.is_empty()) + swapped.reversed()
+
+  is_broken = [("%", u8('%')), (`{`, u8('{')), (`{`, u8('}'))].any(((code, sign)) => {
+    original.any(word => word.shows == code) and strays(translated, sign) > strays(original, sign)
+  })
+
+  var entry = Entry(Source { label: "a", text: line(original) })
+  entry.write("fr", line(translated))
+  entry.move("fr", :reviewed) catch _ {}
+  expect entry.exported("fr") == line(if is_broken { original } else { translated })
+}

@@ -56,6 +56,37 @@ pub fn are_same(source: Str, translation: Str) -> Bool {
   find(source).sorted() == find(translation).sorted()
 }
 
+// The signs that a game's codes are made of.
+pub table Sign  | text: Str {
+  percent       | "%"
+  opening_brace | `{`
+  closing_brace | `}`
+}
+
+// How often a sign is outside every placeholder, and isn't half of a "%%".
+pub fn stray_count(text: Str, sign: Sign) -> Int {
+  if not text.contains(sign.text) { return 0 }
+  pieces(text)
+    .filter(piece => not piece.is_placeholder)
+    .sum(piece => piece.text.replace("%%", "").bytes.count(byte => byte == sign.text[0]))
+}
+
+// Whether a source shows that the game will take this sign for part of a code.
+pub fn reserves(source: Str, sign: Sign) -> Bool {
+  match sign {
+    :percent => has_code(source, "%") or source.contains("%%")
+    :opening_brace | :closing_brace => has_code(source, `{`)
+  }
+}
+
+// A game also fills in a code that's inside a tag, as in <color={0}>.
+fn has_code(text: Str, opener: Str) -> Bool {
+  find(text).any(found => {
+    codes = if found[0] is '<' | '[' { find(found[1..]) } else { [found] }
+    codes.any(code => code.starts_with(opener))
+  })
+}
+
 // A game fills in "%s" and "%d" from left to right. Swapping them is allowed, since any order is,
 // but it deserves a warning.
 pub fn swaps_unnumbered(source: Str, translation: Str) -> Bool {
