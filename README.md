@@ -30,6 +30,12 @@ Placeholders are anything in braces (`{name}`, `{{name}}`), the common printf co
 `%.2f`, `%(name)s`), and common formatting tags (`<b>`, `[color=red]`). `$name` and `[name]` aren't
 recognized, and ICU plurals aren't understood: each of their branches counts as a placeholder.
 
+A `%`, `{` or `}` is *stray* if it's outside every placeholder and isn't half of a `%%`. A translation
+can't be reviewed if it has more stray `%` than a source that has a printf code or a `%%`, or more
+stray `{` or `}` than a source that has a placeholder in braces. A code inside a tag, as in
+`<color={0}>`, counts for that. A board or a backup from before this check opens with all of its
+translations, and any reviewed one that has a problem goes back to Drafted.
+
 ## Where the brief was silent
 
 - **Text counts for more than a label.** If a label takes over the text of a string that has gone or
@@ -49,10 +55,12 @@ recognized, and ICU plurals aren't understood: each of their branches counts as 
 These hold for every input. The claims are in site/src/rules.
 
 - A card in Reviewed or Seen in game has exactly its source's placeholders, each as many times, in
-  any order. It isn't blank, and is within its limit. Any draft that meets those can be reviewed.
-  Only a reviewed card can be moved to Seen in game.
+  any order. It isn't blank, is within its limit, and passes the check on stray signs. Any draft
+  that meets those can be reviewed. Only a reviewed card can be moved to Seen in game.
 - An export has every string in order, with its reviewed text or else the original. So it always has
-  the source's placeholders.
+  the source's placeholders, and passes the check on stray signs.
+- A string that's read from an older board or backup keeps every card and its text. The only cards
+  that move are those in Reviewed or Seen in game that have a problem, which go to Drafted.
 - After an update, the board has the new file's strings. An unchanged or renamed string keeps its
   translations, and their stages too if they still fit. A reworded one's translations are drafts,
   with the old text kept. This leaves out renames and rewordings whose text another string shares.
@@ -63,10 +71,11 @@ These hold for every input. The claims are in site/src/rules.
 
 ## What's only tested
 
-Finding the placeholders in a text, and counting its characters; reading and writing every kind of
-file; the list of changes and the counts; restoring removed strings; which card a worksheet's row
-goes to; suggestions; saving, Undo and two tabs at once; and all that the page draws, including that
-an old translation is visible and that each control calls the right rule.
+Finding a text's placeholders, telling which kinds it has, and counting its stray signs and its
+characters; reading and writing every kind of file, including older boards and backups; the list of
+changes and the counts; restoring removed strings; which card a worksheet's row goes to;
+suggestions; saving, Undo and two tabs at once; and all that the page draws, including that an old
+translation is visible and that each control calls the right rule.
 
 ## Limits
 

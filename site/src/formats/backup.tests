@@ -2,6 +2,11 @@ import ../sample/sample { sample_board }
 
 expect read(write(sample_board())) == sample_board()
 
+test "an older backup that has no problems opens as it was" {
+  (file, version) = (write(sample_board()), `"stet_version": 2,`)
+  expect file.contains(version) and read(file.replace(version, "")) == sample_board()
+}
+
 test "other files aren't backups" { expect read(each("", `{}`, `{"menu.quit": "Quit"}`)) is none }
 
 test "a backup that was edited to break a rule is refused" {

@@ -19,7 +19,7 @@ pub data Board {
   is_sample: Bool = false,
 }
 
-pub Board is Json
+pub Board is Json { is_saved = true }
 
 pub fn Board.sources(self) -> List<Source> { @entries.map(entry => entry.source) }
 

@@ -11,7 +11,38 @@ pub type Entry { pub readonly source: Source, pub readonly cards: Map<Text, Card
     if card.stage.is_approved { @source.accepts(card.text) }
   }
 
-pub Entry is Json
+pub Entry is Json {
+  version = 2
+  fn upgrade(take old: EntryV1) -> Entry { old.rechecked() }
+}
+
+// An entry in an older board or backup, whose reviews weren't checked for stray signs.
+data EntryV1 { source: Source, cards: Map<Text, Card> = Map() }
+pub EntryV1 is Json
+
+fn EntryV1.rechecked(self) -> Entry {
+  // Every old entry opens.
+  claim never panics
+  claim terminates
+
+  // No translation is lost, and the only cards that move are approved ones that have a problem.
+  claim result.source == @source
+  claim every language: Text { result.cards.has(language) == @cards.has(language) }
+  claim every language, was in @cards {
+    if was.stage.is_approved and not @source.accepts(was.text) {
+      result.card(language) == Card { ..was, stage: :drafted }
+    } else {
+      result.card(language) == was
+    }
+  }
+
+  var cards = copy @cards
+  for _, edit card in cards {
+    if card.stage.is_approved and not @source.accepts(card.text) { card.stage = :drafted }
+  }
+
+  Entry { source: @source, cards }
+}
 
 pub fn Entry.new(source: Source) -> Entry { Entry { source } }
 

@@ -66,9 +66,9 @@ pub table Sign  | text: Str {
 // How often a sign is outside every placeholder, and isn't half of a "%%".
 pub fn stray_count(text: Str, sign: Sign) -> Int {
   if not text.contains(sign.text) { return 0 }
-  pieces(text)
-    .filter(piece => not piece.is_placeholder)
-    .sum(piece => piece.text.replace("%%", "").bytes.count(byte => byte == sign.text[0]))
+  words = pieces(text).filter(piece => not piece.is_placeholder)
+  rest = words.map(piece => piece.text.replace("%%", "")).join("")
+  rest.bytes.count(byte => sign.text.has(byte))
 }
 
 // Whether a source shows that the game will take this sign for part of a code.
@@ -82,8 +82,22 @@ pub fn reserves(source: Str, sign: Sign) -> Bool {
 // A game also fills in a code that's inside a tag, as in <color={0}>.
 fn has_code(text: Str, opener: Str) -> Bool {
   find(text).any(found => {
-    codes = if found[0] is '<' | '[' { find(found[1..]) } else { [found] }
+    codes = find(found.trim_prefix("<").trim_prefix("["))
     codes.any(code => code.starts_with(opener))
+  })
+}
+
+// The reserved signs that are stray more often in a translation than in its source.
+pub fn added_strays(source: Str, translation: Str) -> List<Sign> {
+  claim every sign: Sign {
+    result.has(sign)
+      == (reserves(source, sign) and stray_count(translation, sign) > stray_count(source, sign))
+  }
+
+  Sign.all.filter(sign => {
+    // Nearly every translation has none, and then the source needn't be read.
+    count = stray_count(translation, sign)
+    count > 0 and count > stray_count(source, sign) and reserves(source, sign)
   })
 }
 

@@ -1,6 +1,6 @@
 // One of the game's strings, and the checks that a translation of it has to pass.
 import unicode
-import ./placeholders
+import ./placeholders { Sign, added_strays }
 
 // The most characters that a translation may have.
 pub type Limit = Int where it >= 1, "has to be 1 or more"
@@ -10,6 +10,7 @@ pub data Source { label: Text, text: Text, limit: Limit? = none, note: Text = ""
 pub type Problem =
   | blank
   | wrong_placeholders(missing: List<Text>, extra: List<Text>)
+  | stray(Sign)
   | too_long(excess: Int)
 
 // Counts characters as a reader would, so a letter and its accent are one, and so is an emoji.
@@ -38,9 +39,14 @@ pub fn Source.fits(self, text: Str) -> Bool {
 pub fn Source.accepts(self, translation: Str) -> Bool {
   spec has_placeholders = is_permutation(placeholders.find(@text), placeholders.find(translation))
   spec is_too_long = @limit is some(limit) and length(translation) > limit
-  claim result == (has_placeholders and not is_too_long and not is_blank(translation))
+  spec has_stray = not added_strays(@text, translation).is_empty()
+  claim result
+    == (has_placeholders and not has_stray and not is_too_long and not is_blank(translation))
 
-  not is_blank(translation) and placeholders.are_same(@text, translation) and @fits(translation)
+  not is_blank(translation)
+    and placeholders.are_same(@text, translation)
+    and added_strays(@text, translation).is_empty()
+    and @fits(translation)
 }
 
 // Says why a translation isn't accepted.
@@ -54,6 +60,8 @@ pub fn Source.problems(self, translation: Str) -> List<Problem> {
     (missing, extra) = (placeholders.surplus(wanted, given), placeholders.surplus(given, wanted))
     found.push(:wrong_placeholders(missing, extra))
   }
+
+  for sign in added_strays(@text, translation) { found.push(:stray(sign)) }
 
   if @limit is some(limit) and not @fits(translation) {
     found.push(:too_long(length(translation) - limit))

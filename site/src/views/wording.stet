@@ -6,6 +6,8 @@ pub fn describe(problem: Problem) -> Text {
   match problem {
     :blank => "No translation yet"
     :too_long(excess) => "{excess.with_noun("character", "characters")} too long"
+    :stray(:percent) => "Stray % (write %% for a percent sign)"
+    :stray(sign) => "Stray {sign.text}"
     :wrong_placeholders(missing, extra) => {
       if extra.is_empty() { return "Missing {missing.join(" ")}" }
       if missing.is_empty() { return "Extra {extra.join(" ")}" }
