@@ -82,3 +82,14 @@ test "nested JSON keeps a label whole if it can't be split" {
   sources = read("a = 1\na.b = 2\nc.d = 3").sources
   expect write(sources, :nested_json).words().list().join("") == `{"a":"1","a.b":"2","c":{"d":"3"}}`
 }
+
+test "the text is in the column that a heading names, or else in the only one left" {
+  expect read("Key,Id,English(en),French(fr)\nmenu.quit,1001,Quit,Quitter").sources
+    == [Source { label: "menu.quit", text: "Quit" }]
+  expect read("key,context,en_US\ngreet,A greeting,Hello").sources
+    == [Source { label: "greet", text: "Hello", note: "A greeting" }]
+  expect read("keys,de\ngreet,Hallo").sources == [Source { label: "greet", text: "Hallo" }]
+}
+
+expect complaint("keys,de,es\ngreet,Hallo,Hola")
+  == "Line 1: It isn't clear which column to read. Head the right one “text”."

@@ -29,3 +29,6 @@ test "a game's own translated file can be read too" {
   expect read(file, french)
     == [Offer { label: "a", translation: "Oui" }, Offer { label: "b", translation: "Non" }]
 }
+
+expect read("Key,Id,English(en),French(fr)\nmenu.quit,1001,Quit,Quitter", french)
+  == [Offer { label: "menu.quit", translation: "Quitter" }]

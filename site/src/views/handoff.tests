@@ -40,3 +40,28 @@ test "a returned file can't replace reviewed text" {
   expect tab.texts(css(".outcome")) == ["1 skipped, to keep reviewed or newer text: menu.quit"]
   expect tab.is_disabled("Add 0 drafts")
 }
+
+test "each lane takes its own column of a sheet, or else refuses it" {
+  set_time_limit(120s)
+  tab = open_tab("/")
+  update_source(tab, "leave = Leave\ngreet = Hello")
+  (coded, plain) =
+    ("Key,Id,English(en),French(fr)\nleave,1001,Leave,Quitter", "keys,de,es\ngreet,Hallo,Hola")
+
+  tab.click("French worksheet")
+  tab.paste("Returned translations", plain)
+  expect tab.is_visible(
+    "Line 1: It isn't clear which column to read. Head the right one “translation”."
+  )
+  expect tab.is_disabled("Add 0 drafts")
+  tab.click("Close")
+  tab.click("Discard")
+
+  for (language, sheet) in [("French", coded), ("German", plain)] {
+    tab.click("{language} worksheet")
+    tab.paste("Returned translations", sheet)
+    tab.click("Add 1 draft")
+  }
+
+  expect tab.texts(css(".translation")) == ["Quitter", "Hallo"]
+}

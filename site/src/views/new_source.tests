@@ -37,6 +37,14 @@ test "a file with a mistake can't be applied" {
   expect tab.is_disabled("Update the board")
 }
 
+test "a sheet whose text could be in either of two columns can't be applied" {
+  tab = open_tab("/")
+  tab.click("Paste new source")
+  tab.paste("Source strings", "keys,de,es\ngreet,Hallo,Hola")
+  expect tab.is_disabled("Update the board")
+  expect tab.has_text(css("dialog .alert"), "Head the right one “text”.")
+}
+
 test "the current list changes nothing" {
   tab = open_tab("/")
   tab.click("Paste new source")
