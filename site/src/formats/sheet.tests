@@ -1,0 +1,106 @@
+import ../rules/board { Language }
+import ../rules/offers { Offer }
+import ./formats
+import ./worksheet
+
+type Content = label | limit | note | original | french | other
+
+// Each heading says what its column holds.
+table Heading | text: Str            | content: Content {
+  id          | "Id"                 | :label
+  label       | "label"              | :label
+  limit       | "Max length"         | :limit
+  max         | "max"                | :limit
+  context     | "context"            | :note
+  comment     | " Comment "          | :note
+  plain       | "text"               | :original
+  en          | "EN"                 | :original
+  english     | "English(en)"        | :original
+  spaced      | "English (US) (En) " | :original
+  translation | "Translation"        | :french
+  fr          | "fr"                 | :french
+  french      | "French"             | :french
+  coded       | "Français (FR)"      | :french
+  german      | "German(de)"         | :other
+  indonesian  | "Indonesian(id)"     | :other
+  locale      | "en_US"              | :other
+  remarks     | "French(fr) remarks" | :other
+  voice       | "Voice (English)"    | :other
+}
+
+type Headings = List<Heading> where it.size <= 5
+
+test "a sheet's text comes from the right column, or the sheet is refused" (
+  headings: Headings,
+  place: u8,
+  is_returned: Bool,
+) {
+  // Of two columns the label's goes first, since "item.key,Key" is a string.
+  var columns = headings.map(heading => (Text(heading.text), heading.content))
+  columns.insert(
+    if columns.size < 2 { 0 } else { place % (columns.size + 1) },
+    ("Key", Content.label),
+  )
+  if columns.size == 1 { columns.push(("", Content.other)) }
+
+  // Each cell holds its column's number.
+  numbers = List.filled_by(columns.size, at => at + 1)
+  file = columns.map(column => column.0).join(",") + "\n" + numbers.map(n => "{n}").join(",")
+
+  wanted: Content = if is_returned { :french } else { :original }
+  named = numbers.filter(n => columns[n - 1].1 == wanted)
+  left = numbers.filter(n => columns[n - 1].1 is not :label | :limit | :note)
+  found = if is_returned { translation_in(file, "fr", "French") } else { text_in(file) }
+  if not named.is_empty() {
+    expect named.any(n => found == "{n}")
+  } else if left is [only] {
+    expect found == "{only}"
+  } else {
+    expect found == refusal(if is_returned { "translation" } else { "text" })
+  }
+}
+
+fn refusal(heading: Str) -> Text {
+  "It isn't clear which column to read. Head the right one “{heading}”."
+}
+
+fn text_in(file: Str) -> Text {
+  (formats.read(file) catch mistake { return mistake.message }).sources[0].text
+}
+
+fn translation_in(file: Str, code: Str, name: Str) -> Text {
+  offers = worksheet.read(file, Language { code, name }) catch mistake { return mistake.message }
+  offers[0].translation
+}
+
+test "a plain heading wins over one with a code in brackets" {
+  expect text_in("key,Context (en),text\na,A button,Quit") == "Quit"
+  expect translation_in("key,Source (en),translation\na,Quit,Exit", "en", "English") == "Exit"
+}
+
+test "a language's own name may end in brackets" {
+  heading = each("Portuguese (Brazil)", "Portuguese (Brazil)(pt-br)")
+  file = "key,Portuguese (Portugal),{heading}\na,Ecrã,Tela"
+  expect translation_in(file, "pt-BR", "Portuguese (Brazil)") == "Tela"
+}
+
+test "Indonesian, whose code is id, isn't mixed up with a column of ids" {
+  file = each(
+    "Key,Id,English(en),Indonesian(id)\nquit,1001,Quit,Keluar",
+    "Key,Id,translation\nquit,1001,Keluar",
+    "Indonesian (ID),Key\nKeluar,quit",
+    "id,text\nquit,Keluar",
+    "keys,en,id\nquit,Quit,Keluar",
+    "id,en,id\nquit,Quit,Keluar",
+  )
+  expect worksheet.read(file, Language { code: "id", name: "Indonesian" })
+    == [Offer { label: "quit", translation: "Keluar" }]
+}
+
+expect translation_in("Key,Id,English(en),French(fr)\nquit,1001,Quit,Quitter", "id", "Indonesian")
+  == refusal("translation")
+
+test "a first row that could be a string still is one" {
+  expect text_in(each("item.key,Key", "note,Key", "item.key,Key,9,note", "item.key,Key,,Brass"))
+    == "Key"
+}
