@@ -36,6 +36,27 @@ stray `{` or `}` than a source that has a placeholder in braces. A code inside a
 `<color={0}>`, counts for that. A board or a backup from before this check opens with all of its
 translations, and any reviewed one that has a problem goes back to Drafted.
 
+### A sheet's headings
+
+| Column | Headings, in any letter case |
+|-|-|
+| Label | `label`, `key`, `keys`, `id` |
+| Text, in a source | `text`, `source`, `original`, `english`, `en`, `value` |
+| Text, in a returned sheet | `translation`, or the lane's name or code, such as `French` or `fr` |
+| The wording that was translated, beside one of those | `source` |
+| Limit | `limit`, `max`, `max length` |
+| Note | `note`, `notes`, `comment`, `context` |
+
+- A heading that ends in a language's code in round brackets, such as `English(en)` or
+  `French (fr)`, counts as that code. If several headings name the same thing, the first one is
+  read, and those in the table come before those with a code in brackets.
+- If no heading names the text, every column with a label's, a limit's or a note's heading is set
+  aside. If just one is left, it's the text, and otherwise the sheet is refused.
+- `Indonesian(id)` is a language, and never a label. A plain `id` is the Indonesian lane's text only
+  if it isn't the label's column, nothing else names the text, and no heading has a code in brackets.
+- The first row is headings if it has a label's heading, and either that comes first, or another
+  names the text, or the third cell is a word, where a string would have its limit.
+
 ## Where the brief was silent
 
 - **Text counts for more than a label.** If a label takes over the text of a string that has gone or
@@ -73,9 +94,9 @@ These hold for every input. The claims are in site/src/rules.
 
 Finding a text's placeholders, telling which kinds it has, and counting its stray signs and its
 characters; reading and writing every kind of file, including older boards and backups; the list of
-changes and the counts; restoring removed strings; which card a worksheet's row goes to;
-suggestions; saving, Undo and two tabs at once; and all that the page draws, including that an old
-translation is visible and that each control calls the right rule.
+changes and the counts; restoring removed strings; which column of a sheet is read, and which card a
+row goes to; suggestions; saving, Undo and two tabs at once; and all that the page draws, including
+that an old translation is visible and that each control calls the right rule.
 
 ## Limits
 

@@ -16,7 +16,44 @@ pub fn Row.cell(self, column: Int?) -> Text {
 
 // Which of this row's cells is one of these headings.
 pub fn Row.column(self, headings: [Str]) -> Int? {
-  @cells.find_where(cell => headings.has(cell.trim().lower_ascii()))
+  @cells.find_where(cell => is_among(cell, headings))
+}
+
+fn is_among(cell: Str, headings: [Str]) -> Bool { headings.has(cell.trim().lower_ascii()) }
+
+// Which of this row's cells ends in this code in round brackets, as "French (fr)" does.
+pub fn Row.coded_column(self, code: Str) -> Int? {
+  @cells.find_where(cell => code_in(cell) == code)
+}
+
+pub fn Row.has_codes(self) -> Bool { @cells.any(cell => code_in(cell) is not none) }
+
+fn code_in(heading: Str) -> Text? {
+  (_, code) = (try heading.trim().strip_suffix(")")).cut_last('(')
+  (try code).trim().lower_ascii()
+}
+
+fn Row.text_column(self) -> Int? { @column(text_headings) else @coded_column("en") }
+
+// Where the text is if no heading names it. A refusal asks for the heading `wanted`.
+pub fn Row.only_column_left(self, wanted: Str) -> Int {
+  set_aside = label_headings[..] + limit_headings + note_headings
+  left = List.filled_by(@cells.size, at => at).filter(at => not is_among(@cells[at], set_aside))
+  [only] = left else fail Mistake {
+    line: @line,
+    message: "It isn't clear which column to read. Head the right one “{wanted}”.",
+  }
+
+  only
+}
+
+pub fn Row.is_header(self) -> Bool {
+  label = @column(label_headings) else return false
+
+  // "item.key,Key" is a string. "context,key,de" can't be, as it has a word where the limit goes.
+  limit = @cell(Columns {}.limit).trim()
+  could_be_string = limit.is_empty() or limit.to_int() is not none
+  label == 0 or @text_column() is not none or not could_be_string
 }
 
 // Leaves out blank rows.
@@ -44,14 +81,10 @@ fn quoting_mistake(line: Int) -> Mistake {
 // Without headings, the columns are the label, the text, the limit and the note.
 data Columns { label: Int? = 0, text: Int? = 1, limit: Int? = 2, note: Int? = 3 }
 
-fn named_columns(header: Row) -> Columns? {
-  label = try header.column(label_headings)
-
-  // "item.key,Key" is a string, and not a row of headings.
-  if label > 0 and header.column(text_headings) is none { return none }
+fn named_columns(header: Row) -> Columns {
   Columns {
-    label,
-    text: header.column(text_headings) else (label + 1),
+    label: header.column(label_headings),
+    text: header.text_column() else header.only_column_left("text"),
     limit: header.column(limit_headings),
     note: header.column(note_headings),
   }
@@ -59,8 +92,8 @@ fn named_columns(header: Row) -> Columns? {
 
 pub fn read(file: Str, separator: csv.Separator) -> List<Source> {
   var rows = read_rows(file, separator), columns = Columns {}
-  if rows.first() is some(first) and named_columns(first) is some(named) {
-    columns = named
+  if rows.first() is some(first) and first.is_header() {
+    columns = named_columns(first)
     rows.remove(0)
   }
 

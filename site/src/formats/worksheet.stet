@@ -41,13 +41,31 @@ pub fn read(pasted: Str, language: Language) -> List<Offer> {
 
 fn read_sheet(rows: [sheet.Row], language: Language) -> List<Offer>? {
   header = try rows.first()
-  (code, name) = (language.code.lower_ascii(), language.name.lower_ascii())
   label = try header.column(sheet.label_headings)
-  translation = try header.column(["translation", code, name])
+  translation = translation_column(header, label, language) else {
+    // Read as a source, a sheet with a choice of columns would give its English.
+    if header.is_header() { _ = header.only_column_left("translation") }
+    return none
+  }
+
   source = header.column(["source"])
   rows[1..].map(row => Offer {
     label: csv.unescape_formula(row.cell(label)),
     source: source.map(column => csv.unescape_formula(row.cell(column))),
     translation: csv.unescape_formula(row.cell(translation)),
   })
+}
+
+fn translation_column(header: sheet.Row, label: Int, language: Language) -> Int? {
+  (code, name) = (language.code.lower_ascii(), language.name.lower_ascii())
+  if not sheet.label_headings.has(code) {
+    return header.column(["translation", code, name]) else header.coded_column(code)
+  }
+
+  // Indonesian's code is "id", which more often heads the labels, or a column of numbers.
+  named = header.column(["translation", name]) else header.coded_column(code)
+  if named is not none or header.has_codes() { return named }
+  var others = copy header
+  others.cells[label].clear()
+  others.column([code])
 }
