@@ -23,6 +23,31 @@ test "the page and its dialogs fit a phone" {
   }
 }
 
+// "All languages" takes about 105 pixels on a phone, and a field's icon and padding 45 more.
+const least_field_width = 150.0
+const least_margin = 8.0
+
+test "the search box and the language picker have room for their words" {
+  set_time_limit(120s)
+  tab = open_tab("/")
+  tab.type("Search the cards", "lantern")
+  tab.resize(390, 800)
+  expect tab.bounding_box("Search the cards").width >= least_field_width
+  expect tab.bounding_box("Lanes").width >= least_field_width
+  expect not tab.overflows_horizontally(css("html"))
+}
+
+test "a table's first and last columns keep clear of its edges" {
+  set_time_limit(120s)
+  tab = open_tab("/")
+  tab.click("All strings")
+  edges = tab.bounding_box(css("table"))
+  for box in tab.bounding_boxes(css("td :is(.label, button)")) {
+    expect box.x >= edges.x + least_margin
+    expect box.x + box.width <= edges.x + edges.width - least_margin
+  }
+}
+
 test "random use doesn't break the page" {
   set_time_limit(120s)
   open_tab("/").run_random_steps(60)
