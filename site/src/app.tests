@@ -31,20 +31,29 @@ test "the search box and the language picker have room for their words" {
   set_time_limit(120s)
   tab = open_tab("/")
   tab.type("Search the cards", "lantern")
-  tab.resize(390, 800)
-  expect tab.bounding_box("Search the cards").width >= least_field_width
-  expect tab.bounding_box("Lanes").width >= least_field_width
-  expect not tab.overflows_horizontally(css("html"))
+  for width in [390, 320, 360, 430, 480, 540, 600, 769, 1280] {
+    tab.resize(width, 800)
+    for field in tab.bounding_boxes(css("main :is(input, select)")) {
+      expect field.width >= least_field_width
+    }
+
+    expect not tab.overflows_horizontally(css("html"))
+  }
 }
 
 test "a table's first and last columns keep clear of its edges" {
   set_time_limit(120s)
   tab = open_tab("/")
-  tab.click("All strings")
-  edges = tab.bounding_box(css("table"))
-  for box in tab.bounding_boxes(css("td :is(.label, button)")) {
-    expect box.x >= edges.x + least_margin
-    expect box.x + box.width <= edges.x + edges.width - least_margin
+  tab.click(each("What changed", "All strings"))
+
+  // In any narrower window the rows are cards, which have no edges.
+  for width in [769, 1280] {
+    tab.resize(width, 800)
+    edges = tab.bounding_box(css("table"))
+    for box in tab.bounding_boxes(css("td :is(.label, .game-text, button)")) {
+      expect box.x >= edges.x + least_margin
+      expect box.x + box.width <= edges.x + edges.width - least_margin
+    }
   }
 }
 
