@@ -129,10 +129,16 @@ dialog.frame.broad { width: min(76rem, 100vw - 1rem) }
 .change-counts .kind { font-size: 0.85rem }
 
 .filters { display: flex; flex-wrap: wrap; gap: 0.5rem }
-.filters :is(input, select) { flex: 1; width: 10rem }
+.filters :is(input, select) { flex: auto; width: 10rem }
 .toolbar { display: flex; flex-wrap: wrap; align-items: center; justify-content: space-between; gap: 0.5rem 1rem }
 .section { --background: var(--paper); display: grid; grid-template-columns: minmax(0, 1fr); gap: 0.75rem; margin: 0; padding: 0 }
 .section > .row > h2 { margin: 0 }
+
+/* In a narrower window a table's rows are cards, which have no edges to keep clear of. */
+@media (width > 48rem) {
+  .section :is(th, td):first-child { padding-inline-start: 1rem }
+  .section :is(th, td):last-child { padding-inline-end: 1rem }
+}
 
 @media (width < 48rem) {
   .top { gap: 0.5rem 0.25rem }
