@@ -102,7 +102,8 @@ that an old translation is visible and that each control calls the right rule.
 
 A browser keeps one board, of about 5 MB at most, and the page says if it can't be saved. With 3,000
 strings in six languages, a move took about half a second and an update about a second and a half.
-Two people's boards aren't merged, so share work by worksheets.
+Two people's boards aren't merged, so share work by worksheets. A copy of the page from before the
+check on stray signs can't open a board or a backup that this one has saved.
 
 ## The code
 
