@@ -53,6 +53,14 @@ pub fn Card.moved(self, to: Stage) -> Card {
   }
 }
 
+// What a move owes to a card. Only Untranslated erases its text, and the old translation stays
+// beside it until it's reviewed.
+pub spec fn is_moved(was: Card, to: Stage, now: Card) -> Bool {
+  now.stage == to
+    and (if to == :untranslated { now.text.is_empty() } else { now.text == was.text })
+    and (if to is :reviewed | :seen { now.earlier is none } else { now.earlier == was.earlier })
+}
+
 // The card once its string has changed from `before` to `after`.
 pub fn Card.carried(self, before: Source, after: Source) -> Card {
   claim is_carried(self, before, after, result)
@@ -81,10 +89,32 @@ pub spec fn is_carried(was: Card, before: Source, after: Source, now: Card) -> B
   if was.stage == :untranslated {
     now == was
   } else if before.text != after.text {
-    now.stage == :drafted and now.text == was.text and now.earlier?.translation == was.text
+    now.stage == :drafted
+      and now.text == was.text
+      and now.earlier?.translation == was.text
+      and now.earlier?.source == was.written_for(before)
   } else if after.fits(was.text) {
     now == was
   } else {
-    now.stage == :drafted and now.text == was.text
+    now == Card { ..was, stage: :drafted }
   }
+}
+
+// The wording that a card's text translates, while its string is `source`.
+spec fn Card.written_for(self, source: Source) -> Text {
+  if @earlier is some(earlier) and earlier.translation == @text {
+    earlier.source
+  } else {
+    source.text
+  }
+}
+
+// An old translation is never shown beside a wording that its translator didn't see. Once it has
+// been reworded, no later update changes what's beside it.
+pub proof fn keeps_first_wording(card: Card, first: Source, second: Source, third: Source) {
+  require card.stage != :untranslated and card.earlier is none and first.text != second.text
+
+  spec once = card.carried(first, second)
+  claim once.earlier == Earlier { source: first.text, translation: card.text }
+  claim once.carried(second, third) == once
 }

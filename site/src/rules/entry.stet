@@ -1,6 +1,6 @@
 // An entry is a string with its cards in every language.
 import json { Json }
-import ./card { Card, Earlier, Stage, is_carried }
+import ./card { Card, Earlier, Stage, is_carried, is_moved }
 import ./placeholders { Sign, reserves, stray_count }
 import ./source { Source }
 
@@ -73,6 +73,7 @@ pub fn Entry.move(edit self, language: Str, to: Stage) {
   claim succeeds == (was.refusal(old @source, to) is none)
   claim if fails { identical(self, old self) } else { @card(language).stage == to }
   claim if to != :untranslated { @card(language).text == was.text }
+  claim if succeeds { is_moved(was, to, @card(language)) }
   claim every other: Text { other == language or @card(other) == (old self).card(other) }
   claim @source == old @source
 
