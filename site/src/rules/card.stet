@@ -26,8 +26,8 @@ pub fn Card.with_text(self, text: Str) -> Card {
   claim if not is_blank(text) { result.text == text }
   claim result.earlier == @earlier
 
-  if text == @text { return self }
   if is_blank(text) { return Card { earlier: @earlier } }
+  if text == @text { return self }
   Card { stage: :drafted, text, earlier: @earlier }
 }
 

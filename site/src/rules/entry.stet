@@ -81,6 +81,12 @@ pub fn Entry.move(edit self, language: Str, to: Stage) {
   @cards[language] = @card(language).moved(to)
 }
 
+// Whether the string is as it was, and so are its cards in every language but this one.
+pub spec fn keeps_other_lanes(was: Entry, now: Entry, language: Str) -> Bool {
+  now.source == was.source
+    and every other: Text { other == language or now.card(other) == was.card(other) }
+}
+
 // A translation of an earlier wording is left out, since someone has to look at it first.
 pub fn Entry.can_be_reviewed_in_bulk(self, language: Str) -> Bool {
   card = @card(language)

@@ -37,6 +37,9 @@ test "an edit undoes a review, unless nothing changed" {
   expect entry.card("fr") == Card {}
 }
 
+// A backup that was edited by hand can hold a draft with no text.
+expect Card { stage: :drafted }.with_text("") == Card {}
+
 test "a lower limit sends back only what no longer fits" {
   expect reviewed().carried(Source { ..greeting, limit: 12 }).card("fr").stage == :reviewed
   expect reviewed().carried(Source { ..greeting, limit: 11 }).card("fr").stage == :drafted
