@@ -24,7 +24,7 @@ pub fn take_offers(edit entries: List<Entry>, language: Str, offers: [Offer]) ->
   var outcomes = List<Outcome>()
   for offer in offers {
     outcomes.push(
-      if position_for(entries, offer) is some(at) {
+      if position_for(entries, offers, offer) is some(at) {
         take_offer(edit entries[at], language, offer)
       } else {
         :unknown
@@ -49,12 +49,17 @@ spec fn keeps_reviews(was: Entry, now: Entry) -> Bool {
 }
 
 // As in an update, the text counts for more than the label, unless several strings have that text.
-fn position_for(entries: [Entry], offer: Offer) -> Int? {
+fn position_for(entries: [Entry], offers: [Offer], offer: Offer) -> Int? {
   by_label = entries.find_where(entry => entry.source.label == offer.label)
   source = offer.source else return by_label
   if by_label is some(at) and entries[at].source.text == source { return at }
   if entries.count(entry => entry.source.text == source) != 1 { return by_label }
-  entries.find_where(entry => entry.source.text == source)
+  by_text = try entries.find_where(entry => entry.source.text == source)
+
+  // A string that has a row of its own is a twin of this row's string, and not a rename of it.
+  label = entries[by_text].source.label
+  is_twin = offers.any(other => other.label == label and other.source == source)
+  if is_twin { by_label } else { by_text }
 }
 
 fn take_offer(edit entry: Entry, language: Str, offer: Offer) -> Outcome {

@@ -33,3 +33,25 @@ test "the original is a translation on a worksheet, but a fallback in a game's f
   offers = [Offer { label: "a", translation: "OK" }, offer("a", "OK", "OK")]
   expect take_offers(edit entries, "fr", offers) == [:untranslated, :drafted]
 }
+
+test "a row for a string that has changed doesn't land on another that had the same text" {
+  (menu, armor) = (offer("menu", "Back", "Retour"), offer("armor", "Back", "Dos"))
+  offers = each([menu, armor], [armor, menu])
+
+  var reworded = entries_of("menu=Back armor=Rear")
+  _ = take_offers(edit reworded, "fr", offers)
+  expect reworded.map(entry => entry.card("fr").text) == ["Retour", "Dos"]
+  expect reworded[1].card("fr").earlier == Earlier { source: "Back", translation: "Dos" }
+
+  var removed = entries_of("menu=Back")
+  _ = take_offers(edit removed, "fr", offers)
+  expect removed[0].card("fr").text == "Retour"
+}
+
+test "a draft whose row was left blank isn't replaced by another string's row" {
+  var entries = entries_of("menu=Back")
+  entries[0].write("fr", "Retour")
+  offers = [offer("menu", "Back", ""), offer("armor", "Back", "Dos")]
+  expect take_offers(edit entries, "fr", offers) == [:untranslated, :unknown]
+  expect entries[0].card("fr").text == "Retour"
+}
