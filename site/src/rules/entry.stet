@@ -64,6 +64,9 @@ pub fn Entry.write(edit self, language: Str, text: Str) {
 
 // Drafts a translation that was written for an earlier wording.
 pub fn Entry.write_outdated(edit self, language: Str, earlier: Earlier) {
+  claim keeps_other_lanes(old self, self, language)
+  claim @card(language) == Card { stage: :drafted, text: earlier.translation, earlier }
+
   @cards[language] = Card { stage: :drafted, text: earlier.translation, earlier }
 }
 

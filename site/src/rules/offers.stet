@@ -1,8 +1,8 @@
 // Takes in the translations that a volunteer sends back, which may have been written before the
 // latest update.
-import ./card { Earlier }
-import ./entry { Entry }
-import ./source { is_blank }
+import ./card { Card, Earlier }
+import ./entry { Entry, keeps_other_lanes }
+import ./source { Source, is_blank }
 
 // `source` is the wording that the translator saw, if their file says.
 pub data Offer { label: Text, source: Text? = none, translation: Text }
@@ -20,6 +20,30 @@ pub table Outcome | is_taken: Bool | explanation: Str {
 // Returns what became of each offer.
 pub fn take_offers(edit entries: List<Entry>, language: Str, offers: [Offer]) -> List<Outcome> {
   claim has_same_reviews(old entries, entries)
+  claim every i in 0..entries.size { keeps_other_lanes((old entries)[i], entries[i], language) }
+
+  // A card changes only to a draft from a row that's meant for it, so none is ever wiped.
+  claim every i in 0..entries.size {
+    takes_only_its_own((old entries)[i], entries[i], language, offers)
+  }
+
+  // A draft of today's wording is safe from rows that were written for another.
+  claim every i in 0..entries.size {
+    keeps_newer_draft((old entries)[i], entries[i], language, offers)
+  }
+
+  // A row that's filled in for a string as it stands does reach its card, unless that's reviewed.
+  claim every i in 0..entries.size {
+    every k in 0..offers.size {
+      if is_plainly_for(offers, k, old entries, i) {
+        has_taken(entries[i].card(language), offers[k])
+      }
+    }
+  }
+
+  // Each row gets an outcome, and if they all say that it's skipped, nothing has changed.
+  claim result.size == offers.size
+  claim identical(entries, old entries) or any outcome in result { outcome.is_taken }
 
   var outcomes = List<Outcome>()
   for offer in offers {
@@ -46,6 +70,56 @@ spec fn keeps_reviews(was: Entry, now: Entry) -> Bool {
       now.card(code) == was.card(code)
     }
   }
+}
+
+spec fn takes_only_its_own(was: Entry, now: Entry, language: Str, offers: [Offer]) -> Bool {
+  now.card(language) == was.card(language) or any offer in offers {
+    is_meant_for(offer, was.source, offers) and is_draft_of(now.card(language), offer, was.source)
+  }
+}
+
+// A row is meant for the string with its label, or for one with its text that has no row of its
+// own.
+spec fn is_meant_for(offer: Offer, source: Source, offers: [Offer]) -> Bool {
+  has_own_row = any other in offers { other.label == source.label and other.source == source.text }
+  offer.label == source.label or (offer.source == source.text and not has_own_row)
+}
+
+spec fn is_draft_of(card: Card, offer: Offer, source: Source) -> Bool {
+  card.stage == :drafted
+    and card.text == offer.translation
+    and not is_blank(card.text)
+    and if is_stale(offer, source) {
+      card.earlier?.source == offer.source and card.earlier?.translation == card.text
+    }
+}
+
+spec fn is_stale(offer: Offer, source: Source) -> Bool {
+  offer.source is some(wording) and wording != source.text
+}
+
+spec fn keeps_newer_draft(was: Entry, now: Entry, language: Str, offers: [Offer]) -> Bool {
+  if was.card(language).stage == :drafted and not was.card(language).is_outdated() {
+    now.card(language) == was.card(language) or any offer in offers {
+      is_meant_for(offer, was.source, offers) and not is_stale(offer, was.source)
+    }
+  }
+}
+
+// Whether row `k` is filled in for string `i` as it stands, and no other row or string has its
+// label.
+spec fn is_plainly_for(offers: [Offer], k: Int, entries: [Entry], i: Int) -> Bool {
+  (offer, source) = (offers[k], entries[i].source)
+  is_game_file = every other in offers { other.source is none }
+  not is_blank(offer.translation)
+    and offer.label == source.label
+    and (offer.source == source.text or (is_game_file and offer.translation != source.text))
+    and (every j in 0..offers.size { j == k or offers[j].label != offer.label })
+    and (every j in 0..entries.size { j == i or entries[j].source.label != source.label })
+}
+
+spec fn has_taken(card: Card, offer: Offer) -> Bool {
+  card.stage.is_approved or card.text == offer.translation
 }
 
 // As in an update, the text counts for more than the label, unless several strings have that text.
