@@ -13,9 +13,7 @@ const headings: List<Text> = [
 pub fn write(board: Board, language: Str) -> Text {
   var writer = csv.Writer.for_people(',', columns: List.filled(headings.size, :words))
   writer.write_row(headings)
-  for entry in board.translatable() {
-    if not entry.card(language).stage.is_approved { writer.write_row(cells(entry, language)) }
-  }
+  for entry in board.left_to_do(language) { writer.write_row(cells(entry, language)) }
 
   // Without this mark, Excel garbles accents.
   byte_order_mark + writer.take_text()

@@ -1,3 +1,5 @@
+import ../rules/card { Earlier, Stage }
+import ../rules/offers { take_offers }
 import ../rules/source { Source }
 import ../rules/update { updated }
 import ../sample/sample { sample_board }
@@ -32,3 +34,72 @@ test "a game's own translated file can be read too" {
 
 expect read("Key,Id,English(en),French(fr)\nmenu.quit,1001,Quit,Quitter", french)
   == [Offer { label: "menu.quit", translation: "Quitter" }]
+
+// The first two are blank, and most of the rest need quotes or a mark in a spreadsheet.
+const wordings = [
+  "", " \n", "OK", "a,b", "\"Hi\"", "One\r\ntwo", "=1+1", "x;-y", "007", " é\t", "'",
+]
+
+type Wording = Int where 0 <= it < wordings.size
+data Line { wording: Wording, french: Stage, german: Stage, is_reworded: Bool, is_filled_in: Bool }
+type Lines = List<Line> where it.size <= 8
+
+fn Line.is_left(self) -> Bool { @wording >= 2 and @french is :untranslated | :drafted }
+
+fn board_of(lines: [Line]) -> Board {
+  var board = Board {}
+  for i, line in lines {
+    var entry = Entry(Source { label: "{i}", text: wordings[line.wording], limit: 9, note: "n{i}" })
+    for (language, stage) in [("fr", line.french), ("de", line.german)] {
+      translation = "{language}{i}"
+      entry.write(language, translation)
+      if line.is_reworded {
+        entry.write_outdated(language, Earlier { source: "was{i}", translation })
+      }
+
+      if stage == :seen { entry.move(language, :reviewed) }
+      entry.move(language, stage)
+    }
+
+    board.entries.push(entry)
+  }
+
+  board
+}
+
+test "any board's worksheet has the lines that are left, as many as its button says" (
+  lines: Lines,
+) {
+  var expected = List<List<Text>>()
+  for i, line in lines {
+    if not line.is_left() { continue }
+    draft = if line.french == :drafted { "fr{i}" } else { "" }
+    earlier = if line.is_reworded { "was{i}" } else { "" }
+    expected.push(["{i}", wordings[line.wording], "", "9", "n{i}", draft, earlier])
+  }
+
+  board = board_of(lines)
+  rows = csv.rows(write(board, "fr"), ',')
+  expect rows[1..].map(row => row.map(cell => csv.unescape_formula(cell))) == expected
+  expect board.tally("fr").to_do() == expected.size
+}
+
+test "a worksheet that comes back drafts the lines that were filled in, and no others" (
+  lines: Lines,
+) {
+  sent = board_of(lines)
+  var returned = "", expected = copy sent
+  for row in csv.rows(write(sent, "fr"), ',') {
+    var cells = copy row
+    if row[0].to_int() is some(i) and lines[i].is_filled_in { cells[2] = "new{i}" }
+    csv.add_exact_row(edit returned, cells, ',')
+  }
+
+  for i, line in lines {
+    if line.is_left() and line.is_filled_in { expected.entries[i].write("fr", "new{i}") }
+  }
+
+  var entries = copy sent.entries
+  _ = take_offers(edit entries, "fr", read(returned, french))
+  expect entries == expected.entries
+}
