@@ -64,7 +64,9 @@ translations, and any reviewed one that has a problem goes back to Drafted.
   Among several strings with the same text, the most similar label is guessed.
 - A string whose label and text both change is one removed and one added. The editor suggests the
   old translation if the words are similar.
-- A removed string's translations are kept, and return if its label and text do.
+- A removed string's translations are kept, and return if its label and text do. If it returns as a
+  rename or a rewording of a string on the board, that string's translations come first, as the brief
+  asks. The removed ones fill its other lanes, and any that are left over are suggested in the editor.
 - A draft may have problems. Only Reviewed and Seen in game are refused, and editing a card's text or
   lowering its limit below its length sends it back to Drafted, even during a rename.
 - A limit counts characters as a reader would, with placeholders as they're written. A file that

@@ -121,6 +121,42 @@ pub spec fn carries(was: Entry, now: Entry) -> Bool {
   }
 }
 
+// Takes the translations of `other` in the languages where this entry has none.
+pub fn Entry.fill_from(edit self, other: Entry) {
+  claim @source == old @source
+  claim every language: Text {
+    if (old self).card(language).stage == :untranslated
+        and other.card(language).stage != :untranslated {
+      is_carried(other.card(language), other.source, @source, @card(language))
+    } else {
+      @card(language) == (old self).card(language)
+    }
+  }
+
+  for language, card in other.cards {
+    if @card(language).stage == :untranslated and card.stage != :untranslated {
+      @cards[language] = card.carried(other.source, @source)
+    }
+  }
+}
+
+// Whether this is the same string as `other`, with the text of each of its translations.
+pub fn Entry.has_all_of(self, other: Entry) -> Bool {
+  claim if result {
+    @source.label == other.source.label
+      and @source.text == other.source.text
+      and every language: Text {
+        other.card(language).stage == :untranslated
+          or @card(language).text == other.card(language).text
+      }
+  }
+
+  @source.is_same_string(other.source)
+    and other.cards.all(
+      (language, card) => card.stage == :untranslated or @card(language).text == card.text
+    )
+}
+
 // The text that goes into the game.
 pub fn Entry.exported(self, language: Str) -> Text {
   claim result

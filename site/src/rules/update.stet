@@ -1,7 +1,8 @@
 // Brings a board up to date with a new source file.
 import ./board { Board }
+import ./card { is_carried }
 import ./changes
-import ./entry { Entry, carries }
+import ./entry { Entry }
 import ./pairing { Pairing, pair }
 import ./source { Source }
 
@@ -16,7 +17,9 @@ pub fn updated(board: Board, file: [Source]) -> Board {
   // An unchanged or renamed string keeps its cards, and a reworded one's go back to draft.
   claim every i in 0..file.size {
     every j in 0..board.entries.size {
-      if is_plainly_heir(board.entries, j, file, i) { carries(board.entries[j], result.entries[i]) }
+      if is_plainly_heir(board.entries, j, file, i) {
+        inherits(board, board.entries[j], result.entries[i])
+      }
     }
   }
 
@@ -24,7 +27,11 @@ pub fn updated(board: Board, file: [Source]) -> Board {
   claim every was in board.entries {
     not was.has_translations()
       or result.shelf.has(was)
-      or any now in result.entries { carries(was, now) }
+      or any now in result.entries { inherits(board, was, now) }
+  }
+
+  claim every was in board.shelf {
+    result.shelf.has(was) or any now in result.entries { now.has_all_of(was) }
   }
 
   // Nor does a translation ever count as reviewed for words that it wasn't reviewed for.
@@ -39,8 +46,8 @@ pub fn updated(board: Board, file: [Source]) -> Board {
   // Pasting the same file twice mustn't wipe out the news of what it changed.
   Board {
     ..copy board,
+    shelf: next_shelf(board, entries, pairing),
     entries,
-    shelf: next_shelf(board, file, pairing),
     version: if changed.is_empty() { board.version } else { board.version + 1 },
     changes: if changed.is_empty() { copy board.changes } else { changed },
   }
@@ -48,18 +55,32 @@ pub fn updated(board: Board, file: [Source]) -> Board {
 
 fn next_entry(board: Board, origin: Size?, source: Source) -> Entry {
   claim result.source.is_same_string(source) and has_only_earned_reviews(board, result)
-  claim if origin is some(j) { j < board.entries.size and carries(board.entries[j], result) }
+  claim if origin is some(j) {
+    j < board.entries.size and inherits(board, board.entries[j], result)
+  }
 
   was = if origin is some(j) {
     board.entries[j]
   } else {
-    board.shelf.last_where(entry => entry.source.is_same_string(source)) else return Entry(source)
+    last_shelved(board, source) else return Entry(source)
   }
 
-  was.carried(source.filled_from(was.source))
+  var entry = was.carried(source.filled_from(was.source))
+
+  // A removed string can also return as a rename or a rewording of one that's on the board.
+  if not was.source.is_same_string(source) and last_shelved(board, source) is some(shelved) {
+    entry.fill_from(shelved)
+  }
+
+  entry
 }
 
-fn next_shelf(board: Board, file: [Source], pairing: Pairing) -> List<Entry> {
+// This string as it was when it was last removed.
+fn last_shelved(board: Board, source: Source) -> read Entry? {
+  board.shelf.last_where(entry => entry.source.is_same_string(source))
+}
+
+fn next_shelf(board: Board, entries: [Entry], pairing: Pairing) -> List<Entry> {
   proved require pairing.heirs.size == board.entries.size
   claim every j in 0..board.entries.size {
     if pairing.heirs[j] is none and board.entries[j].has_translations() {
@@ -67,18 +88,32 @@ fn next_shelf(board: Board, file: [Source], pairing: Pairing) -> List<Entry> {
     }
   }
 
-  var shelf = copy board.shelf
-  for i, source in file {
-    if pairing.origins[i] is none {
-      shelf.retain(entry => not entry.source.is_same_string(source))
-    }
+  claim every was in board.shelf {
+    result.has(was) or any now in entries { now.has_all_of(was) }
   }
 
+  var shelf = board.shelf.filter(was => not entries.any(now => now.has_all_of(was)))
   for j, entry in board.entries {
     if pairing.heirs[j] is none and entry.has_translations() { shelf.push(entry) }
   }
 
   shelf
+}
+
+// Every card of `was` is carried, except that the shelf may fill the ones that had no translation.
+spec fn inherits(board: Board, was: Entry, now: Entry) -> Bool {
+  every language: Text {
+    can_be_filled =
+      was.card(language).stage == :untranslated and not was.source.is_same_string(now.source)
+    carries_card(was, now, language)
+      or (can_be_filled and any shelved in board.shelf {
+        shelved.source.is_same_string(now.source) and carries_card(shelved, now, language)
+      })
+  }
+}
+
+spec fn carries_card(was: Entry, now: Entry, language: Str) -> Bool {
+  is_carried(was.card(language), was.source, now.source, now.card(language))
 }
 
 // Whether anyone would say that the file's string `i` is what the old string `j` has become. This
@@ -97,15 +132,13 @@ spec fn is_plainly_heir(entries: [Entry], j: Int, file: [Source], i: Int) -> Boo
 }
 
 spec fn has_only_earned_reviews(board: Board, now: Entry) -> Bool {
-  now.cards.is_empty()
-    or (any was in board.entries { has_reviews_from(was, now) })
-    or (any was in board.shelf { has_reviews_from(was, now) })
+  every language: Text {
+    not now.card(language).stage.is_approved
+      or (any was in board.entries { has_review_from(was, now, language) })
+      or (any was in board.shelf { has_review_from(was, now, language) })
+  }
 }
 
-spec fn has_reviews_from(was: Entry, now: Entry) -> Bool {
-  every language: Text {
-    if now.card(language).stage.is_approved {
-      was.source.text == now.source.text and was.card(language) == now.card(language)
-    }
-  }
+spec fn has_review_from(was: Entry, now: Entry, language: Str) -> Bool {
+  was.source.text == now.source.text and was.card(language) == now.card(language)
 }

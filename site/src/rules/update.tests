@@ -41,6 +41,28 @@ test "strings that were left out by mistake come back translated" {
   expect news(board) == ["restored b"]
 }
 
+test "a string that returns as a rewording or a rename gets its translations back too" {
+  var board =
+    updated(updated(finished("a=Yes"), strings("z=Bye")), strings(each("a=Other", "b=Yes")))
+  board.entries[0].write("de", "Ja")
+  back = updated(board, strings("a=Yes"))
+  expect back.entries[0].card("fr") == Card { stage: :seen, text: "yes" }
+  expect back.entries[0].card("de").text == "Ja"
+  expect back.shelf.is_empty()
+}
+
+test "a removed translation stays on the shelf while another has its place" {
+  var board = updated(updated(finished("a=Yes"), strings("z=Bye")), strings("a=Other"))
+  board.entries[0].write("fr", "Autre")
+  for file in ["a=Yes", "z=Bye", "a=Yes"] { board = updated(board, strings(file)) }
+  expect board.entries[0].card("fr").earlier == Earlier { source: "Other", translation: "Autre" }
+  expect board.shelf.map(entry => entry.card("fr").text) == ["yes"]
+
+  // It doesn't slip in later, when someone has erased that other on purpose.
+  board.entries[0].move("fr", :untranslated)
+  expect updated(board, strings("a=Yes")) == board
+}
+
 test "a limit and a note last until a file gives others" {
   limited = updated(finished("a=Yes"), [Source { label: "a", text: "Yes", limit: 2, note: "Tiny" }])
   expect news(limited) == ["limited a"] and limited.entries[0].card("fr").stage == :drafted
