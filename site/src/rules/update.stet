@@ -14,12 +14,29 @@ pub fn updated(board: Board, file: [Source]) -> Board {
       and result.entries[i].source.text == file[i].text
   }
 
+  // A limit or a note in the file is the one that counts, and the game keeps its name and its
+  // lanes.
+  claim every i in 0..file.size {
+    source = result.entries[i].source
+    (file[i].limit is none or source.limit == file[i].limit)
+      and (file[i].note.is_empty() or source.note == file[i].note)
+  }
+
+  claim result.game == board.game and result.languages == board.languages
+
   // An unchanged or renamed string keeps its cards, and a reworded one's go back to draft.
   claim every i in 0..file.size {
     every j in 0..board.entries.size {
       if is_plainly_heir(board.entries, j, file, i) {
         inherits(board, board.entries[j], result.entries[i])
       }
+    }
+  }
+
+  // A removed string's translations return with it.
+  claim every i in 0..file.size {
+    every k in 0..board.shelf.size {
+      if is_return_of(board, k, file[i]) { is_restored(board, k, file, i, result.entries[i]) }
     }
   }
 
@@ -129,6 +146,35 @@ spec fn is_plainly_heir(entries: [Entry], j: Int, file: [Source], i: Int) -> Boo
   is_renamed = was.text == now.text and has_own_text
   is_reworded = was.label == now.label and has_own_label and has_own_text
   is_unchanged or is_renamed or is_reworded
+}
+
+// Whether `source` isn't on the board, and the shelf's entry `k` is how it last left.
+spec fn is_return_of(board: Board, k: Int, source: Source) -> Bool {
+  board.shelf[k].source.is_same_string(source)
+    and (every later in k + 1..board.shelf.size {
+      not board.shelf[later].source.is_same_string(source)
+    })
+    and (every entry in board.entries { not entry.source.is_same_string(source) })
+}
+
+// Each translation is back, unless a renamed or reworded string has brought its own to that lane.
+spec fn is_restored(board: Board, k: Int, file: [Source], i: Int, now: Entry) -> Bool {
+  shelved = board.shelf[k]
+  every language: Text {
+    shelved.card(language).stage == :untranslated
+      or carries_card(shelved, now, language)
+      or any j in 0..board.entries.size {
+        could_be_heir(board.entries, j, file, i)
+          and board.entries[j].card(language).stage != :untranslated
+          and carries_card(board.entries[j], now, language)
+      }
+  }
+}
+
+// The two share a label or a text, and the old one hasn't plainly become some other string.
+spec fn could_be_heir(entries: [Entry], j: Int, file: [Source], i: Int) -> Bool {
+  (entries[j].source.label == file[i].label or entries[j].source.text == file[i].text)
+    and every k in 0..file.size { k == i or not is_plainly_heir(entries, j, file, k) }
 }
 
 spec fn has_only_earned_reviews(board: Board, now: Entry) -> Bool {
