@@ -1,7 +1,7 @@
 // Brings a board up to date with a new source file.
 import ./board { Board }
 import ./card { is_carried }
-import ./changes
+import ./changes { is_listed }
 import ./entry { Entry }
 import ./pairing { Pairing, pair }
 import ./source { Source }
@@ -53,6 +53,29 @@ pub fn updated(board: Board, file: [Source]) -> Board {
 
   // Nor does a translation ever count as reviewed for words that it wasn't reviewed for.
   claim every now in result.entries { has_only_earned_reviews(board, now) }
+
+  // The news compares the old board with the new one. If there's none, the last news stays.
+  spec news = if result.version == board.version { [] } else { result.changes }
+  claim news == changes.list(
+    board.sources(),
+    result.sources(),
+    board.shelf.map(entry => entry.source),
+    pair(board.sources(), file),
+  )
+  claim if news.is_empty() {
+    result.version == board.version and result.changes == board.changes
+  } else {
+    result.version == board.version + 1
+  }
+
+  // A rename or a rewording is listed as one, and not as a removal and an addition.
+  claim every i in 0..file.size {
+    every j in 0..board.entries.size {
+      if is_plainly_heir(board.entries, j, file, i) {
+        is_listed(board.entries[j].source, result.entries[i].source, news)
+      }
+    }
+  }
 
   before = board.sources()
   pairing = pair(before, file)
