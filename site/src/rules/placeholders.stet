@@ -1,4 +1,5 @@
 // Finds the parts of a string that the game fills in or acts on, which a translation has to keep.
+import ./grammar
 
 // Only these count as tags, since "[sighs]" and "<empty>" are words to translate.
 const tag_names = [
@@ -113,6 +114,9 @@ fn unnumbered(text: Str) -> List<Text> {
 
 // Where the placeholder that starts at `at` ends, if one does start there.
 fn placeholder_end(text: [u8], at: Int) -> Int? {
+  proved require 0 <= at < text.size
+  claim every end: Int { (result == end) == grammar.is_placeholder(text, at, end) }
+
   match text[at] {
     '{' => braces_end(text, at)
     '%' => printf_end(text, at)
@@ -124,6 +128,9 @@ fn placeholder_end(text: [u8], at: Int) -> Int? {
 
 // Reads {name}, {0:N2} or {{name}}.
 fn braces_end(text: [u8], at: Int) -> Int? {
+  proved require text.get(at) == '{'
+  claim every end: Int { (result == end) == grammar.is_braces(text, at, end) }
+
   if text.get(at + 1) != '{' { return bracket_end(text, at, '}') }
   inner_end = try bracket_end(text, at + 1, '}')
   if text.get(inner_end) == '}' { inner_end + 1 } else { none }
@@ -131,6 +138,9 @@ fn braces_end(text: [u8], at: Int) -> Int? {
 
 // Reads %s, %.2f, %1$d or %(name)s.
 fn printf_end(text: [u8], at: Int) -> Int? {
+  proved require text.get(at) == '%'
+  claim every end: Int { (result == end) == grammar.is_printf(text, at, end) }
+
   options_end = text.skip(printf_argument_end(text, at + 1), printf_options)
   type_at = text.skip(options_end, printf_sizes)
   if not printf_types.has(try text.get(type_at)) { return none }
@@ -154,6 +164,11 @@ fn printf_argument_end(text: [u8], at: Int) -> Int {
 
 // Reads <b>, </b>, <color=red> or the same in square brackets.
 fn tag_end(text: [u8], at: Int, closer: u8) -> Int? {
+  proved require 0 <= at < text.size and closer is '>' | ']'
+  claim every end: Int {
+    (result == end) == grammar.is_tag(text, at, end, text[at], closer)
+  }
+
   end = try bracket_end(text, at, closer)
   name_at = if text[at + 1] == '/' { at + 2 } else { at + 1 }
   name_end = text.skip(name_at, letters)
@@ -167,6 +182,11 @@ fn tag_end(text: [u8], at: Int, closer: u8) -> Int? {
 
 // Finds the end of the bracket at `at`, unless another opens or the line ends first.
 fn bracket_end(text: [u8], at: Int, closer: u8) -> Int? {
+  proved require 0 <= at < text.size
+  claim every end: Int {
+    (result == end) == grammar.is_bracket(text, at, end, text[at], closer)
+  }
+
   for i in at + 1..text.size {
     if text[i] == closer { return i + 1 }
     if text[i] == text[at] or text[i] == '\n' { break }

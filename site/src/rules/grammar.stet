@@ -1,0 +1,83 @@
+// Says what a placeholder is, for the claims in placeholders.stet. It shares no code and no list
+// with that file, so that one slip can't change both.
+
+// Whether the bytes from `at` up to `end` are one placeholder.
+pub spec fn is_placeholder(text: [u8], at: Int, end: Int) -> Bool {
+  is_braces(text, at, end)
+    or is_printf(text, at, end)
+    or is_tag(text, at, end, '<', '>')
+    or is_tag(text, at, end, '[', ']')
+}
+
+// A pair of brackets on one line, with no other of its kind inside.
+pub spec fn is_bracket(text: [u8], at: Int, end: Int, opener: u8, closer: u8) -> Bool {
+  0 <= at
+    and at + 2 <= end <= text.size
+    and text[at] == opener
+    and text[end - 1] == closer
+    and every i in at + 1..end - 1 { text[i] != opener and text[i] != closer and text[i] != '\n' }
+}
+
+// Anything in single or double braces.
+pub spec fn is_braces(text: [u8], at: Int, end: Int) -> Bool {
+  is_bracket(text, at, end, '{', '}')
+    or (text.get(at) == '{'
+      and is_bracket(text, at + 1, end - 1, '{', '}')
+      and text.get(end - 1) == '}')
+}
+
+// A "%", which argument is meant, and how it's shown. "100%ig" is a word.
+pub spec fn is_printf(text: [u8], at: Int, end: Int) -> Bool {
+  0 <= at
+    and at + 2 <= end <= text.size
+    and text[at] == '%'
+    and (any middle in at + 1..end {
+      is_argument(text, at + 1, middle) and is_format(text, middle, end)
+    })
+    and not (at > 0 and text[at - 1] is '0'..='9' and end < text.size and is_letter(text[end]))
+}
+
+// Nothing, "1$" or "(name)".
+pub spec fn is_argument(text: [u8], at: Int, end: Int) -> Bool {
+  if not (0 <= at < end <= text.size) { return at == end }
+  is_numbered = text[end - 1] == '$' and every i in at..end - 1 { text[i] is '0'..='9' }
+  is_named = text[at] == '('
+    and text[end - 1] == ')'
+    and every i in at + 1..end - 1 { is_letter(text[i]) or text[i] is '0'..='9' | '_' }
+  is_numbered or is_named
+}
+
+// Options, sizes and a type, as in "-8.2lf".
+spec fn is_format(text: [u8], at: Int, end: Int) -> Bool {
+  0 <= at < end <= text.size
+    and text[end - 1] is 's' | 'd' | 'i' | 'f' | 'u' | 'x' | 'X' | 'c' | '@'
+    and any middle in at..end {
+      (every i in at..middle { text[i] is '0'..='9' | '+' | '-' | '.' })
+        and (every i in middle..end - 1 { text[i] == 'l' })
+    }
+}
+
+const tags = [
+  "a", "b", "br", "center", "color", "em", "font", "i", "img", "link", "rainbow", "s", "shake",
+  "size", "span", "sprite", "strong", "style", "u", "url", "wave",
+]
+
+// A known name in brackets, perhaps after a "/".
+pub spec fn is_tag(text: [u8], at: Int, end: Int, opener: u8, closer: u8) -> Bool {
+  if not is_bracket(text, at, end, opener, closer) { return false }
+  name_at = if text[at + 1] == '/' { at + 2 } else { at + 1 }
+  any name_end in name_at..end {
+    (every i in name_at..name_end { is_letter(text[i]) })
+      and not is_letter(text[name_end])
+      and is_tag_name(text[name_at..name_end])
+      and may_follow_name(text[name_end..end - 1].trim())
+  }
+}
+
+spec fn is_tag_name(name: [u8]) -> Bool {
+  any tag in tags { name.equals_no_case_ascii(tag) }
+}
+
+spec fn may_follow_name(rest: [u8]) -> Bool { rest.size == 0 or rest == "/".bytes or rest.has('=') }
+
+spec fn is_letter(byte: u8) -> Bool { byte is 'a'..='z' | 'A'..='Z' }
