@@ -1,8 +1,53 @@
 // Says what a placeholder is, for the claims in placeholders.stet. It shares no code and no list
 // with that file, so that one slip can't change both.
 
+// The placeholders that a reader meets from `at` on.
+pub spec fn placeholders_from(text: [u8], at: Int) -> List<[u8]> {
+  decreases text.size - at
+
+  if not (0 <= at < text.size) { return [] }
+  end = step_end(text, at)
+  (if is_placeholder(text, at, end) { [text[at..end]] } else { [] }) + placeholders_from(text, end)
+}
+
+// How often a reader meets this sign by itself from `at` on.
+pub spec fn strays_from(text: [u8], at: Int, sign: u8) -> Int {
+  decreases text.size - at
+  claim result >= 0 and (result == 0 or text.has(sign))
+
+  if not (0 <= at < text.size) { return 0 }
+  end = step_end(text, at)
+  (if end == at + 1 and text[at] == sign { 1 } else { 0 }) + strays_from(text, end, sign)
+}
+
+// A text is read from left to right. Each step takes a placeholder, or else a "%%", or else a byte.
+pub spec fn step_end(text: [u8], at: Int) -> Int {
+  opaque
+
+  require 0 <= at < text.size
+  claim at < result <= text.size
+  claim if not is_placeholder(text, at, result) {
+    result == at + (if is_doubled_percent(text, at) { 2 } else { 1 })
+      and every end in at..=text.size { not is_placeholder(text, at, end) }
+  }
+
+  for end in at..=text.size {
+    if is_placeholder(text, at, end) { return end }
+  }
+
+  if is_doubled_percent(text, at) { at + 2 } else { at + 1 }
+}
+
+spec fn is_doubled_percent(text: [u8], at: Int) -> Bool {
+  text.get(at) == '%' and text.get(at + 1) == '%'
+}
+
 // Whether the bytes from `at` up to `end` are one placeholder.
 pub spec fn is_placeholder(text: [u8], at: Int, end: Int) -> Bool {
+  opaque
+
+  claim if result { 0 <= at and at + 2 <= end <= text.size }
+
   is_braces(text, at, end)
     or is_printf(text, at, end)
     or is_tag(text, at, end, '<', '>')

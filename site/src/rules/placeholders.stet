@@ -1,6 +1,8 @@
 // Finds the parts of a string that the game fills in or acts on, which a translation has to keep.
 import ./grammar
 
+part proofs/placeholders
+
 // Only these count as tags, since "[sighs]" and "<empty>" are words to translate.
 const tag_names = [
   "a", "b", "br", "center", "color", "em", "font", "i", "img", "link", "rainbow", "s", "shake",
@@ -18,25 +20,58 @@ pub data Piece { text: Text, is_placeholder: Bool = false }
 
 // Splits a text into its placeholders and the words between them.
 pub fn pieces(text: Str) -> List<Piece> {
+  claim result.flat_map(piece => piece.text.bytes) == text.bytes
+  claim placeholders_among(result) == grammar.placeholders_from(text, 0)
+  claim every sign: u8 {
+    strays_among(result, sign) == grammar.strays_from(text, 0, sign)
+  }
+
   var found = List<Piece>(), words_from = 0, at = 0
   while at < text.size {
+    invariant accounts_for(found, text, words_from) and is_words(text, words_from, at)
+
     end = placeholder_end(text, at) else {
+      proof words_go_on(text, words_from, at)
+
       // "%%" is a percent sign, so its second half can't begin a placeholder.
       at += if text[at] == '%' and text.get(at + 1) == '%' { 2 } else { 1 }
       continue
     }
 
-    if words_from < at { found.push(Piece { text: text[words_from..at] }) }
+    if words_from < at {
+      found.push(Piece { text: text[words_from..at] })
+      proof added_words(found, text, words_from, at)
+    }
+
     found.push(Piece { text: text[at..end], is_placeholder: true })
+    proof added_placeholder(found, text, at, end)
     (words_from, at) = (end, end)
   }
 
-  if words_from < text.size { found.push(Piece { text: text[words_from..] }) }
+  if words_from < text.size {
+    found.push(Piece { text: text[words_from..] })
+    proof added_words(found, text, words_from, text.size)
+  }
+
   found
+}
+
+spec fn strays_among(found: [Piece], sign: u8) -> Int {
+  found.filter(piece => not piece.is_placeholder).sum(piece => strays_in(piece.text, sign))
+}
+
+spec fn strays_in(words: [u8], sign: u8) -> Int {
+  words.replace("%%", "").count(byte => byte == sign)
+}
+
+spec fn placeholders_among(found: [Piece]) -> List<[u8]> {
+  found.filter(piece => piece.is_placeholder).map(piece => piece.text.bytes)
 }
 
 // A text's placeholders in order, with any repeats.
 pub fn find(text: Str) -> List<Text> {
+  claim result.map(found => found.bytes) == grammar.placeholders_from(text, 0)
+
   pieces(text).filter(piece => piece.is_placeholder).map(piece => piece.text)
 }
 
@@ -66,10 +101,23 @@ pub table Sign  | text: Str {
 
 // How often a sign is outside every placeholder, and isn't half of a "%%".
 pub fn stray_count(text: Str, sign: Sign) -> Int {
+  claim result == grammar.strays_from(text, 0, byte_of(sign))
+
   if not text.contains(sign.text) { return 0 }
   words = pieces(text).filter(piece => not piece.is_placeholder)
   rest = words.map(piece => piece.text.replace("%%", "")).join("")
+  proof counts_joined(words, byte_of(sign))
+  prove rest.bytes == without_pairs(words)
+  proof count_same(rest.bytes, byte => sign.text.has(byte), byte => byte == byte_of(sign))
   rest.bytes.count(byte => sign.text.has(byte))
+}
+
+spec fn byte_of(sign: Sign) -> u8 {
+  match sign {
+    :percent => '%'
+    :opening_brace => '{'
+    :closing_brace => '}'
+  }
 }
 
 // Whether a source shows that the game will take this sign for part of a code.

@@ -1,0 +1,94 @@
+// Lemmas that tie the pieces of a text to the steps of the grammar's reader.
+part of placeholders
+
+// Whether `found` has all that a reader meets before `end`.
+spec fn accounts_for(found: [Piece], text: [u8], end: Int) -> Bool {
+  0 <= end <= text.size
+    and found.flat_map(piece => piece.text.bytes) == text[..end]
+    and placeholders_among(found) + grammar.placeholders_from(text, end)
+      == grammar.placeholders_from(text, 0)
+    and every sign: u8 {
+      strays_among(found, sign) + grammar.strays_from(text, end, sign)
+        == grammar.strays_from(text, 0, sign)
+    }
+}
+
+// Whether a reader's steps lead from `at` to `end`, and take no placeholder.
+spec fn is_words(text: [u8], at: Int, end: Int) -> Bool {
+  decreases text.size - at
+  claim if result { 0 <= at <= end <= text.size }
+
+  if not (0 <= at < end <= text.size) { return 0 <= at <= text.size and at == end }
+  next = grammar.step_end(text, at)
+  not grammar.is_placeholder(text, at, next) and is_words(text, next, end)
+}
+
+proof fn words_go_on(text: [u8], at: Int, end: Int) {
+  require is_words(text, at, end) and end < text.size
+  require not grammar.is_placeholder(text, end, grammar.step_end(text, end))
+  decreases text.size - at
+  claim is_words(text, at, grammar.step_end(text, end))
+
+  if at < end { words_go_on(text, grammar.step_end(text, at), end) }
+}
+
+proof fn reads_words(text: [u8], at: Int, end: Int) {
+  require is_words(text, at, end)
+  decreases text.size - at
+  claim grammar.placeholders_from(text, at) == grammar.placeholders_from(text, end)
+  claim every sign: u8 {
+    grammar.strays_from(text, at, sign)
+      == strays_in(text[at..end], sign) + grammar.strays_from(text, end, sign)
+  }
+
+  if at < end {
+    drops_one_pair(text[at..end])
+    reads_words(text, grammar.step_end(text, at), end)
+  }
+}
+
+proof fn drops_one_pair(words: [u8]) {
+  require words.size > 0
+  claim words.replace("%%", "")
+    == if words[0] == '%' and words.get(1) == '%' {
+      words[2..].replace("%%", "")
+    } else {
+      [words[0]] + words[1..].replace("%%", "")
+    }
+}
+
+proof fn added_words(found: [Piece], text: [u8], at: Int, end: Int) {
+  require has_just_added(found, text, at, end) and not found[found.size - 1].is_placeholder
+  require is_words(text, at, end)
+  claim accounts_for(found, text, end)
+
+  prove identical(found, found[..found.size - 1] + [found[found.size - 1]])
+
+  reads_words(text, at, end)
+}
+
+proof fn added_placeholder(found: [Piece], text: [u8], at: Int, end: Int) {
+  require has_just_added(found, text, at, end) and found[found.size - 1].is_placeholder
+  require grammar.is_placeholder(text, at, end) and end == grammar.step_end(text, at)
+  claim accounts_for(found, text, end)
+
+  prove identical(found, found[..found.size - 1] + [found[found.size - 1]])
+}
+
+spec fn has_just_added(found: [Piece], text: [u8], at: Int, end: Int) -> Bool {
+  found.size > 0
+    and accounts_for(found[..found.size - 1], text, at)
+    and at < end <= text.size
+    and found[found.size - 1].text.bytes == text[at..end]
+}
+
+spec fn without_pairs(words: [Piece]) -> [u8] {
+  words.map(piece => piece.text.replace("%%", "")).join("")
+}
+
+proof fn counts_joined(words: [Piece], sign: u8) {
+  claim without_pairs(words).count(byte => byte == sign)
+    == words.sum(piece => strays_in(piece.text, sign))
+
+  if words.size > 0 { counts_joined(words[..words.size - 1], sign) }
+}
