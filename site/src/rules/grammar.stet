@@ -4,9 +4,11 @@
 // The placeholders that a reader meets from `at` on.
 pub spec fn placeholders_from(text: [u8], at: Int) -> List<[u8]> {
   decreases text.size - at
+  claim every found in result { is_placeholder(found, 0, found.size) }
 
   if not (0 <= at < text.size) { return [] }
   end = step_end(text, at)
+  proof stands_alone(text, at, end)
   (if is_placeholder(text, at, end) { [text[at..end]] } else { [] }) + placeholders_from(text, end)
 }
 
@@ -18,6 +20,20 @@ pub spec fn strays_from(text: [u8], at: Int, sign: u8) -> Int {
   if not (0 <= at < text.size) { return 0 }
   end = step_end(text, at)
   (if end == at + 1 and text[at] == sign { 1 } else { 0 }) + strays_from(text, end, sign)
+}
+
+// Whether a text has a placeholder that begins with `opener`, by itself or inside a tag.
+pub spec fn has_code(text: [u8], opener: u8) -> Bool {
+  any found in placeholders_from(text, 0) { is_or_holds_code(found, opener) }
+}
+
+pub spec fn is_or_holds_code(found: [u8], opener: u8) -> Bool {
+  first = found.first() else return false
+  if first is '<' | '[' { has_opener(found[1..], opener) } else { first == opener }
+}
+
+pub spec fn has_opener(text: [u8], opener: u8) -> Bool {
+  any found in placeholders_from(text, 0) { found.first() == opener }
 }
 
 // A text is read from left to right. Each step takes a placeholder, or else a "%%", or else a byte.
@@ -126,3 +142,12 @@ spec fn is_tag_name(name: [u8]) -> Bool {
 spec fn may_follow_name(rest: [u8]) -> Bool { rest.size == 0 or rest == "/".bytes or rest.has('=') }
 
 spec fn is_letter(byte: u8) -> Bool { byte is 'a'..='z' | 'A'..='Z' }
+
+proof fn stands_alone(text: [u8], at: Int, end: Int) {
+  claim if is_placeholder(text, at, end) { is_placeholder(text[at..end], 0, end - at) }
+
+  prove if is_braces(text, at, end) { is_braces(text[at..end], 0, end - at) }
+  prove if is_printf(text, at, end) { is_printf(text[at..end], 0, end - at) }
+  prove if is_tag(text, at, end, '<', '>') { is_tag(text[at..end], 0, end - at, '<', '>') }
+  prove if is_tag(text, at, end, '[', ']') { is_tag(text[at..end], 0, end - at, '[', ']') }
+}

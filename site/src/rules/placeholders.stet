@@ -122,6 +122,13 @@ spec fn byte_of(sign: Sign) -> u8 {
 
 // Whether a source shows that the game will take this sign for part of a code.
 pub fn reserves(source: Str, sign: Sign) -> Bool {
+  claim result
+    == if sign == :percent {
+      grammar.has_code(source, '%') or source.contains("%%")
+    } else {
+      grammar.has_code(source, '{')
+    }
+
   match sign {
     :percent => has_code(source, "%") or source.contains("%%")
     :opening_brace | :closing_brace => has_code(source, `{`)
@@ -130,6 +137,15 @@ pub fn reserves(source: Str, sign: Sign) -> Bool {
 
 // A game also fills in a code that's inside a tag, as in <color={0}>.
 fn has_code(text: Str, opener: Str) -> Bool {
+  proved require opener == "%" or opener == `{`
+  claim result == grammar.has_code(text, opener[0])
+
+  prove every found in grammar.placeholders_from(text, 0) {
+    grammar.is_or_holds_code(found, opener[0]) == grammar.has_opener(unwrapped(found), opener[0])
+  } by {
+    unwrapping_shows_code(found, opener[0])
+  }
+
   find(text).any(found => {
     codes = find(found.trim_prefix("<").trim_prefix("["))
     codes.any(code => code.starts_with(opener))

@@ -92,3 +92,14 @@ proof fn counts_joined(words: [Piece], sign: u8) {
 
   if words.size > 0 { counts_joined(words[..words.size - 1], sign) }
 }
+
+spec fn unwrapped(found: [u8]) -> [u8] {
+  if found.first() is some('<' | '[') { found[1..] } else { found }
+}
+
+proof fn unwrapping_shows_code(found: [u8], opener: u8) {
+  require grammar.is_placeholder(found, 0, found.size)
+  claim grammar.is_or_holds_code(found, opener) == grammar.has_opener(unwrapped(found), opener)
+
+  prove grammar.step_end(found, 0) == found.size
+}
