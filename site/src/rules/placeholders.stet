@@ -92,6 +92,28 @@ pub fn are_same(source: Str, translation: Str) -> Bool {
   find(source).sorted() == find(translation).sorted()
 }
 
+// Whatever signs are around it, a plain {name} in a source can't be missing from a translation that
+// passes. This would catch a hole in the grammar too, since it doesn't mention it.
+pub proof fn keeps_every_name(source: Str, translation: Str, name: [u8]) {
+  require is_name_in_braces(name) and source.bytes.contains(name)
+  claim if are_same(source, translation) { translation.bytes.contains(name) }
+
+  prove every at in 0..=source.size {
+    if appears_at(source, name, at) { is_in_a_placeholder(source, 0, name) }
+  } by {
+    meets_name(source, 0, name, at)
+  }
+
+  quotes_the_text(translation, 0, name)
+}
+
+spec fn is_name_in_braces(name: [u8]) -> Bool {
+  name.size >= 2
+    and name[0] == '{'
+    and name[name.size - 1] == '}'
+    and every i in 1..name.size - 1 { name[i] is 'a'..='z' | 'A'..='Z' | '0'..='9' | '_' }
+}
+
 // The signs that a game's codes are made of.
 pub table Sign  | text: Str {
   percent       | "%"

@@ -53,3 +53,36 @@ test "the pieces of any text join up to make it again" (picks: List<u8>) {
   text = picks.map(pick => parts[pick % parts.size]).join("")
   expect pieces(text).map(piece => piece.text).join("") == text
 }
+
+// A text's placeholders, then its stray signs, and then the signs that it reserves.
+fn reading(text: Str) -> (List<Text>, Text, Text) {
+  strays = Sign.all.map(sign => sign.text.repeat(stray_count(text, sign)))
+  reserved = Sign.all.filter(sign => reserves(text, sign)).map(sign => sign.text)
+  (find(text), strays.join(""), reserved.join(""))
+}
+
+// Codes and signs that touch. These were worked out by hand, so they check the grammar as well.
+test reading {
+  "%%%s%"        => (["%s"], "%", "%")
+  "%s%%d"        => (["%s"], "", "%")
+  "%%%%%"        => ([], "%", "%")
+  "%1$%d"        => (["%d"], "%", "%")
+  "%(a%s)d"      => (["%s"], "%", "%")
+  "5%d5%dx"      => (["%d"], "%", "%")
+  `%{a}%`        => ([`{a}`], "%%", `{}`)
+  `%({a})s`      => ([`{a}`], "%", `{}`)
+  `{%s}`         => ([`{%s}`], "", `{}`)
+  `{%s`          => (["%s"], `{`, "%")
+  `{{{a}}}`      => ([`{{a}}`], `{}`, `{}`)
+  `{{a}{b}}`     => ([`{a}`, `{b}`], `{}`, `{}`)
+  `{a{b}c}`      => ([`{b}`], `{}`, `{}`)
+  `}{`           => ([], `{}`, "")
+  "\{a\nb}"      => ([], `{}`, "")
+  "%<b>%"        => (["<b>"], "%%", "")
+  `<<b>{a}</B>>` => (["<b>", `{a}`, "</B>"], "", `{}`)
+  `<{a}>[%d]`    => ([`{a}`, "%d"], "", `%{}`)
+  `<b={a>}`      => ([`<b={a>`], `}`, "")
+  `{<b=}>`       => ([`{<b=}`], "", `{}`)
+  `[url={a}%s]`  => ([`[url={a}%s]`], "", `%{}`)
+  "<size=50%>d"  => (["<size=50%>"], "", "")
+}

@@ -103,3 +103,31 @@ proof fn unwrapping_shows_code(found: [u8], opener: u8) {
 
   prove grammar.step_end(found, 0) == found.size
 }
+
+spec fn is_in_a_placeholder(text: [u8], at: Int, name: [u8]) -> Bool {
+  any found in grammar.placeholders_from(text, at) { found.contains(name) }
+}
+
+proof fn meets_name(text: [u8], at: Int, name: [u8], name_at: Int) {
+  require is_name_in_braces(name) and appears_at(text, name, name_at) and 0 <= at <= name_at
+  decreases text.size - at
+  claim is_in_a_placeholder(text, at, name)
+
+  end = grammar.step_end(text, at)
+  if end <= name_at {
+    meets_name(text, end, name, name_at)
+  } else {
+    prove every i in name_at..name_at + name.size { text[i] == name[i - name_at] }
+    prove grammar.is_placeholder(text, name_at, name_at + name.size)
+    prove grammar.is_placeholder(text, at, end)
+    prove end >= name_at + name.size
+    prove appears_at(text[at..end], name, name_at - at)
+  }
+}
+
+proof fn quotes_the_text(text: [u8], at: Int, name: [u8]) {
+  decreases text.size - at
+  claim if is_in_a_placeholder(text, at, name) { text.contains(name) }
+
+  if 0 <= at < text.size { quotes_the_text(text, grammar.step_end(text, at), name) }
+}
