@@ -14,8 +14,7 @@ pub fn updated(board: Board, file: [Source]) -> Board {
       and result.entries[i].source.text == file[i].text
   }
 
-  // A limit or a note in the file is the one that counts, and the game keeps its name and its
-  // lanes.
+  // The file's limits and notes are taken, and the game keeps its name and its lanes.
   claim every i in 0..file.size {
     source = result.entries[i].source
     (file[i].limit is none or source.limit == file[i].limit)
@@ -132,7 +131,15 @@ fn next_shelf(board: Board, entries: [Entry], pairing: Pairing) -> List<Entry> {
     result.has(was) or any now in entries { now.has_all_of(was) }
   }
 
-  var shelf = board.shelf.filter(was => not entries.any(now => now.has_all_of(was)))
+  var shelf = copy board.shelf
+  for i, now in entries {
+    if pairing.origins[i] is some(j) and board.entries[j].source.is_same_string(now.source) {
+      continue
+    }
+
+    shelf.retain(was => not now.has_all_of(was))
+  }
+
   for j, entry in board.entries {
     if pairing.heirs[j] is none and entry.has_translations() { shelf.push(entry) }
   }
