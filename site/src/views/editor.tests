@@ -1,5 +1,5 @@
 import test_tabs { css, open_tab, role }
-import ../helpers { column, update_source }
+import ../helpers { column, in_lane, update_source }
 
 with test_tabs
 
@@ -34,6 +34,15 @@ test "the old translation stays in sight while a new one is drafted" {
   tab.click("Edit tip.lantern in French")
   expect tab.texts(css("dialog del")) == ["Hold"] and tab.texts(css("dialog ins")) == ["Tap"]
   expect tab.has_text(css("dialog .old"), `Maintenez {button} pour allumer la lanterne.`)
+}
+
+test "after a second rewording, the old translation is still beside its own wording" {
+  set_time_limit(120s)
+  tab = open_tab("/")
+  update_source(tab, `tip.lantern = Press {button} to light the lantern.`)
+  expect tab.texts(in_lane("French", "del")) == ["Hold"]
+  tab.click("Edit tip.lantern in French")
+  expect tab.texts(css("dialog del")) == ["Hold"] and tab.texts(css("dialog ins")) == ["Press"]
 }
 
 test "closing asks before it throws typing away" {
@@ -96,6 +105,23 @@ test "a string that's renamed and reworded at once is offered its old translatio
   tab.click("Edit crane.tip in French")
   tab.click("Use the translation of heron.thanks")
   expect tab.value("Translation") == "Gardez la monnaie."
+}
+
+test "a string that returns as a rewording has its translations back, or else suggested" {
+  set_time_limit(120s)
+  tab = open_tab("/")
+  update_source(tab, "bye = Farewell")
+  update_source(tab, "menu.quit = Leave")
+  tab.click("Edit menu.quit in French")
+  tab.type("Translation", "Partir")
+  tab.click("Save draft")
+
+  update_source(tab, "menu.quit = Quit")
+  expect column(tab, "German", :seen) == ["menu.quit"]
+  expect tab.has_text(in_lane("French", ".old"), "Partir")
+  tab.click("Edit menu.quit in French")
+  tab.click("Use the translation of menu.quit")
+  expect tab.value("Translation") == "Quitter"
 }
 
 test "a reviewed card can be sent back, and one that's emptied is untranslated" {
