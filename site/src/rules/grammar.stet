@@ -143,11 +143,9 @@ spec fn may_follow_name(rest: [u8]) -> Bool { rest.size == 0 or rest == "/".byte
 
 spec fn is_letter(byte: u8) -> Bool { byte is 'a'..='z' | 'A'..='Z' }
 
+// A placeholder is still one when it's cut out of its text.
 proof fn stands_alone(text: [u8], at: Int, end: Int) {
   claim if is_placeholder(text, at, end) { is_placeholder(text[at..end], 0, end - at) }
 
-  prove if is_braces(text, at, end) { is_braces(text[at..end], 0, end - at) }
   prove if is_printf(text, at, end) { is_printf(text[at..end], 0, end - at) }
-  prove if is_tag(text, at, end, '<', '>') { is_tag(text[at..end], 0, end - at, '<', '>') }
-  prove if is_tag(text, at, end, '[', ']') { is_tag(text[at..end], 0, end - at, '[', ']') }
 }

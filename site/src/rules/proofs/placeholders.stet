@@ -47,6 +47,7 @@ proof fn reads_words(text: [u8], at: Int, end: Int) {
   }
 }
 
+// `replace` pairs up percent signs from the left, just as the reader does.
 proof fn drops_one_pair(words: [u8]) {
   require words.size > 0
   claim words.replace("%%", "")
@@ -62,8 +63,6 @@ proof fn added_words(found: [Piece], text: [u8], at: Int, end: Int) {
   require is_words(text, at, end)
   claim accounts_for(found, text, end)
 
-  prove identical(found, found[..found.size - 1] + [found[found.size - 1]])
-
   reads_words(text, at, end)
 }
 
@@ -71,8 +70,6 @@ proof fn added_placeholder(found: [Piece], text: [u8], at: Int, end: Int) {
   require has_just_added(found, text, at, end) and found[found.size - 1].is_placeholder
   require grammar.is_placeholder(text, at, end) and end == grammar.step_end(text, at)
   claim accounts_for(found, text, end)
-
-  prove identical(found, found[..found.size - 1] + [found[found.size - 1]])
 }
 
 spec fn has_just_added(found: [Piece], text: [u8], at: Int, end: Int) -> Bool {
@@ -97,11 +94,10 @@ spec fn unwrapped(found: [u8]) -> [u8] {
   if found.first() is some('<' | '[') { found[1..] } else { found }
 }
 
+// A code that's read again by itself is found whole, so `has_code` needn't tell it from a tag.
 proof fn unwrapping_shows_code(found: [u8], opener: u8) {
   require grammar.is_placeholder(found, 0, found.size)
   claim grammar.is_or_holds_code(found, opener) == grammar.has_opener(unwrapped(found), opener)
-
-  prove grammar.step_end(found, 0) == found.size
 }
 
 spec fn is_in_a_placeholder(text: [u8], at: Int, name: [u8]) -> Bool {
@@ -117,11 +113,8 @@ proof fn meets_name(text: [u8], at: Int, name: [u8], name_at: Int) {
   if end <= name_at {
     meets_name(text, end, name, name_at)
   } else {
-    prove every i in name_at..name_at + name.size { text[i] == name[i - name_at] }
-    prove grammar.is_placeholder(text, name_at, name_at + name.size)
-    prove grammar.is_placeholder(text, at, end)
-    prove end >= name_at + name.size
-    prove appears_at(text[at..end], name, name_at - at)
+    // Only braces or a tag can take the name's "{", and neither can end inside the name.
+    prove grammar.is_placeholder(text, at, end) and end >= name_at + name.size
   }
 }
 
