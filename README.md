@@ -33,8 +33,9 @@ recognized, and ICU plurals aren't understood: each of their branches counts as 
 A `%`, `{` or `}` is *stray* if it's outside every placeholder and isn't half of a `%%`. A translation
 can't be reviewed if it has more stray `%` than a source that has a printf code or a `%%`, or more
 stray `{` or `}` than a source that has a placeholder in braces. A code inside a tag, as in
-`<color={0}>`, counts for that. A board or a backup from before this check opens with all of its
-translations, and any reviewed one that has a problem goes back to Drafted.
+`<color={0}>`, counts for that, unless the tag is inside another's brackets. A board or a backup from
+before this check opens with all of its translations, and any reviewed one that has a problem goes
+back to Drafted.
 
 ### A sheet's headings
 
@@ -67,6 +68,8 @@ translations, and any reviewed one that has a problem goes back to Drafted.
 - A removed string's translations are kept, and return if its label and text do. If it returns as a
   rename or a rewording of a string on the board, that string's translations come first, as the brief
   asks. The removed ones fill its other lanes, and any that are left over are suggested in the editor.
+- A returned row follows its wording to a renamed string, if just one string has that wording and it
+  has no row of its own. Otherwise the row goes by its label.
 - A draft may have problems. Only Reviewed and Seen in game are refused, and editing a card's text or
   lowering its limit below its length sends it back to Drafted, even during a rename.
 - A limit counts characters as a reader would, with placeholders as they're written. A file that
@@ -75,30 +78,77 @@ translations, and any reviewed one that has a problem goes back to Drafted.
 
 ## What's proved
 
-These hold for every input. The claims are in site/src/rules.
+These hold for every input. The claims are in site/src/rules. They say what a call does if it
+returns, and only converting an old string is also proved to end without a panic.
+
+**Reviews and exports**
 
 - A card in Reviewed or Seen in game has exactly its source's placeholders, each as many times, in
   any order. It isn't blank, is within its limit, and passes the check on stray signs. Any draft
   that meets those can be reviewed. Only a reviewed card can be moved to Seen in game.
+- A text's placeholders, its stray signs and the kinds of code that it has are just those that
+  grammar.stet describes, however they touch. A plain `{name}` anywhere in a source is in every
+  translation that passes.
 - An export has every string in order, with its reviewed text or else the original. So it always has
   the source's placeholders, and passes the check on stray signs.
 - A string that's read from an older board or backup keeps every card and its text. The only cards
   that move are those in Reviewed or Seen in game that have a problem, which go to Drafted.
-- After an update, the board has the new file's strings. An unchanged or renamed string keeps its
-  translations, and their stages too if they still fit. A reworded one's translations are drafts,
-  with the old text kept. This leaves out renames and rewordings whose text another string shares.
-  For those, it's proved that no two strings match each other better than what each was paired with.
-- An update loses no translation of a string that was on the board, and never leaves one reviewed
-  for a wording that it wasn't reviewed for.
-- A returned worksheet never gives, changes or takes away a review.
+
+**Working on cards**
+
+- Moving or saving a card gives it the stage and the text that were asked for, and changes nothing
+  else. It's refused just when the checks forbid it or its string has changed, and then nothing changes.
+- A new limit or note changes only its own string, and sends back only the cards that no longer fit.
+- Review all reviews the cards that it's given, apart from any that have changed since, and touches
+  no other. That it leaves none out is proved where they all pass the checks, and their labels differ.
+- A lane's progress counts each stage's cards, and leaves out blank strings.
+
+**Updates**
+
+- After an update, the board has the file's strings, with any limits and notes that it gives.
+- An unchanged or renamed string keeps its translations, and their stages too if they still fit. A
+  reworded one's translations are drafts, with the old text kept. Each rename and rewording is listed
+  as one. This leaves out renames and rewordings whose text another string shares. For those, it's
+  proved that no two strings match each other better than what each was paired with.
+- An old translation is kept with the wording that it was written for, through any later updates,
+  moves and saves, until its card is reviewed. A newer draft takes its place at the next rewording.
+- The list of changes has each string whose label, text or limit changed, once and in the file's
+  order, and then the removed ones. Each change is of the kind that it says. While labels are unique,
+  a string that's in both files is listed only for a new limit.
+- A removed string that returns gets back the translations that it last left with, except in a lane
+  where a renamed or reworded string brings its own.
+- An update loses no translation, even of a string that was removed earlier, and never leaves one
+  reviewed for a wording that it wasn't reviewed for.
+
+**Worksheets**
+
+- The strings that are chosen for a worksheet are exactly the lane's untranslated and drafted ones,
+  in order, and the lane's count of what's left to do is their number.
+- A returned sheet never gives, changes or takes away a review, and changes nothing in another lane.
+- It wipes no draft. A card changes only to the text of a filled-in row that has its label, or that
+  has its wording if it has no row of its own.
+- A row for an earlier wording is marked as that, and such rows alone never replace a draft of today's.
+- A filled-in row with a card's label and wording does reach that card, unless the card is reviewed
+  or the label is repeated. If every row is reported as skipped, nothing has changed.
 
 ## What's only tested
 
-Finding a text's placeholders, telling which kinds it has, and counting its stray signs and its
-characters; reading and writing every kind of file, including older boards and backups; the list of
-changes and the counts; restoring removed strings; which column of a sheet is read, and which card a
-row goes to; suggestions; saving, Undo and two tabs at once; and all that the page draws, including
-that an old translation is visible and that each control calls the right rule.
+- That grammar.stet describes the codes that games use, counting a text's characters, and telling
+  whether it's blank.
+- Reading and writing every kind of file, including a worksheet's cells, older boards and backups,
+  and which column of a sheet is read.
+- The guess among strings with the same text, and that a file with no limit or note leaves the old one.
+- That a returned row finds a string that has since been renamed or reworded, and which outcome
+  each row is reported to have.
+- Which drafts Review all is given, and suggestions.
+- Saving, Undo and two tabs at once.
+- All that the page draws, including that an old translation is visible and that each control calls
+  the right rule.
+
+## What's checked as it runs
+
+A source file or a backup is refused if a label is blank or repeated. A board or a backup in today's
+format isn't opened if one of its reviewed cards has a problem.
 
 ## Limits
 
