@@ -27,6 +27,15 @@ test "strings with the same text go to the most similar label" {
   expect origins("menu.back=Back armor.back=Back", "ui.armor.back=Back ui.menu.back=Back") == [1, 0]
 }
 
+test "a copy doesn't take a renamed string's place by coming first in the file" {
+  expect origins("menu.back=Back", "armor.back=Back ui.menu.back=Back") == [-1, 0]
+}
+
+test "of two strings with the same text, one can be reworded while the other is renamed" {
+  expect origins("armor=Back menu=Back", "armor=Rear nav=Back") == [0, 1]
+  expect origins("armor=Rear menu=Back", "armor=Back nav=Back") == [0, 1]
+}
+
 test "either list may be empty" {
   expect origins("", "a=A") == [-1]
   expect origins("a=A", "").is_empty()
