@@ -12,6 +12,9 @@ pub data Pairing { origins: List<Size?>, heirs: List<Size?> }
 
 pub fn pair(before: [Source], after: [Source]) -> Pairing {
   claim result.is_settled(before, after, 1)
+  claim every i in 0..after.size {
+    every j in 0..before.size { not result.misses_rewording(before, after, j, i) }
+  }
 
   var pairing = Pairing {
     origins: List.filled(after.size, none),
@@ -57,6 +60,17 @@ spec fn Pairing.has_no_better_origin(
       or (@origins[i] is some(k) and closeness(before[k], after[i]) >= close)
       or (@heirs[j] is some(k) and closeness(before[j], after[k]) >= close)
   }
+}
+
+// Whether a label's text changed and that wasn't taken as a rewording, though a string with its old
+// text is left as removed and one with its new text as added.
+spec fn Pairing.misses_rewording(self, before: [Source], after: [Source], j: Int, i: Int) -> Bool {
+  (was, now) = (before[j], after[i])
+  was.label == now.label
+    and not (@origins[i] is some(k) and before[k].label == now.label)
+    and not (@heirs[j] is some(k) and after[k].label == was.label)
+    and (any k in 0..before.size { @heirs[k] is none and before[k].text == was.text })
+    and (any k in 0..after.size { @origins[k] is none and after[k].text == now.text })
 }
 
 // Pairs the strings that are still free and have this closeness.

@@ -40,3 +40,24 @@ test "either list may be empty" {
   expect origins("", "a=A") == [-1]
   expect origins("a=A", "").is_empty()
 }
+
+type Place = armor | chest | map | shop | title
+data Line { place: Place, says_back: Bool }
+type Lines = List<Line> where it.size <= 6
+
+test "strings that move into a group keep their own places, among any copies and in any order" (
+  first: Lines,
+  second: Lines,
+) {
+  texts = Map.of(first + second, line => (line.place, if line.says_back { "Back" } else { "OK" }))
+  (had, has) = (places_in(first), places_in(second))
+  found = origins(
+    had.map(place => "{place.name}.button={texts[place]}").join(" "),
+    has.map(place => "ui.{place.name}.button={texts[place]}").join(" "),
+  )
+  for i, place in has {
+    if had.find(place) is some(j) { expect found[i] == j }
+  }
+}
+
+fn places_in(lines: [Line]) -> List<Place> { Set.of(lines.map(line => line.place)).keys() }
