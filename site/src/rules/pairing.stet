@@ -22,8 +22,9 @@ pub fn pair(before: [Source], after: [Source]) -> Pairing {
   }
 
   pairing.add_pairs(before, after, 3)
+  pairing.add_clear_renames(before, after)
   pairing.add_pairs(before, after, 2)
-  pairing.add_pairs(before, after, 1)
+  pairing.add_rewordings(before, after)
   pairing
 }
 
@@ -43,8 +44,11 @@ pub spec fn Pairing.is_one_to_one(self, before: [Source], after: [Source], least
 
 // No two strings that are at least this close are closer to each other than to their partners.
 pub spec fn Pairing.is_settled(self, before: [Source], after: [Source], least: Int) -> Bool {
-  @is_one_to_one(before, after, least)
-    and every i in 0..after.size { @has_no_better_origin(before, after, i, least) }
+  @is_one_to_one(before, after, least) and @has_no_better_pair(before, after, least)
+}
+
+spec fn Pairing.has_no_better_pair(self, before: [Source], after: [Source], least: Int) -> Bool {
+  every i in 0..after.size { @has_no_better_origin(before, after, i, least) }
 }
 
 spec fn Pairing.has_no_better_origin(
@@ -75,36 +79,106 @@ spec fn Pairing.misses_rewording(self, before: [Source], after: [Source], j: Int
 
 // Pairs the strings that are still free and have this closeness.
 fn Pairing.add_pairs(edit self, before: [Source], after: [Source], wanted: Int) {
-  proved require @is_settled(before, after, wanted + 1)
+  proved require @is_one_to_one(before, after, wanted)
+  proved require @has_no_better_pair(before, after, wanted + 1)
   claim @is_settled(before, after, wanted)
 
   for i, source in after {
     invariant @is_one_to_one(before, after, wanted)
-    invariant every k in 0..after.size { @has_no_better_origin(before, after, k, wanted + 1) }
+    invariant @has_no_better_pair(before, after, wanted + 1)
     invariant every k in 0..i { @has_no_better_origin(before, after, k, wanted) }
 
-    if @origins[i] is none and best_origin(before, @heirs, source, wanted) is some(j) {
+    if @origins[i] is none and best_match(before, @heirs, source, wanted) is some(j) {
       @origins[i] = j
       @heirs[j] = i
     }
   }
 }
 
+// Pairs the renames that are each other's best guess, so that a worse one can't get there first.
+fn Pairing.add_clear_renames(edit self, before: [Source], after: [Source]) {
+  proved require @is_settled(before, after, 3)
+  claim @is_one_to_one(before, after, 2) and @has_no_better_pair(before, after, 3)
+
+  for i, source in after {
+    if @origins[i] is none
+        and best_match(before, @heirs, source, 2) is some(j)
+        and best_match(after, @origins, before[j], 2) == i {
+      @origins[i] = j
+      @heirs[j] = i
+    }
+  }
+}
+
+fn Pairing.add_rewordings(edit self, before: [Source], after: [Source]) {
+  proved require @is_settled(before, after, 2)
+  claim @is_settled(before, after, 1)
+  claim every i in 0..after.size {
+    every j in 0..before.size { not @misses_rewording(before, after, j, i) }
+  }
+
+  for i, now in after {
+    invariant @is_one_to_one(before, after, 1) and @has_no_better_pair(before, after, 2)
+    invariant every k in 0..i {
+      every j in 0..before.size { not @misses_rewording(before, after, j, k) }
+    }
+
+    if @origins[i] is some(k) and before[k].label == now.label { continue }
+    for j, was in before {
+      if was.label == now.label { @try_rewording(before, after, j, i) }
+    }
+  }
+}
+
+// Pairs two strings that have the same label. If either has been taken for a rename, a free string
+// with its text has to be there to take its place.
+fn Pairing.try_rewording(edit self, before: [Source], after: [Source], j: Size, i: Size) {
+  proved require j < before.size and i < after.size and before[j].label == after[i].label
+  proved require @is_one_to_one(before, after, 1) and @has_no_better_pair(before, after, 2)
+  claim @is_one_to_one(before, after, 1) and @has_no_better_pair(before, after, 2)
+  claim not @misses_rewording(before, after, j, i)
+  claim every new in 0..after.size {
+    every k in 0..before.size {
+      (old self).misses_rewording(before, after, k, new)
+        or not @misses_rewording(before, after, k, new)
+    }
+  }
+
+  (heir, origin) = (@heirs[j], @origins[i])
+  var old_twin = j, new_twin = i
+  if heir is some(k) {
+    if after[k].label == before[j].label { return }
+    old_twin = best_match(before, @heirs, after[k], 2) else return
+  }
+
+  if origin is some(k) {
+    if before[k].label == after[i].label { return }
+    new_twin = best_match(after, @origins, before[k], 2) else return
+  }
+
+  @heirs[old_twin] = heir
+  @origins[new_twin] = origin
+  if heir is some(k) { @origins[k] = old_twin }
+  if origin is some(k) { @heirs[k] = new_twin }
+  @origins[i] = j
+  @heirs[j] = i
+}
+
 // Several strings may have the same text but different translations, as "Back" does on a button and
 // on a piece of armor. Then the one whose label is most alike is the best guess.
-fn best_origin(before: [Source], heirs: [Size?], source: Source, wanted: Int) -> Size? {
-  proved require heirs.size == before.size
+fn best_match(others: [Source], partners: [Size?], source: Source, wanted: Int) -> Size? {
+  proved require partners.size == others.size
   claim if result is some(j) {
-    j < before.size and heirs[j] is none and closeness(before[j], source) == wanted
+    j < others.size and partners[j] is none and closeness(others[j], source) == wanted
   } else {
-    every j in 0..before.size {
-      heirs[j] is not none or closeness(before[j], source) != wanted
+    every j in 0..others.size {
+      partners[j] is not none or closeness(others[j], source) != wanted
     }
   }
 
   var best: Size? = none, best_likeness = 0
-  for j, candidate in before {
-    if heirs[j] is not none or closeness(candidate, source) != wanted { continue }
+  for j, candidate in others {
+    if partners[j] is not none or closeness(candidate, source) != wanted { continue }
     if candidate.label == source.label { return j }
     likeness = label_likeness(candidate.label, source.label)
     if best is none or likeness > best_likeness { (best, best_likeness) = (j, likeness) }
