@@ -13,6 +13,7 @@ test "translations follow their text when labels swap or shift" {
   expect origins("a=Yes b=No", "a=No b=Yes") == [1, 0]
   expect origins("1=A 2=B", "1=New 2=A 3=B") == [-1, 0, 1]
   expect origins("1=A 2=B 3=C", "1=B 2=C") == [1, 2]
+  expect origins("9=Ready 10=Go 11=Ready", "10=Ready 11=Go 12=Ready") == [0, 1, 2]
 }
 
 test "a copy of a string that's still there is new" {
