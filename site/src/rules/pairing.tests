@@ -62,3 +62,19 @@ test "strings that move into a group keep their own places, among any copies and
 }
 
 fn places_in(lines: [Line]) -> List<Place> { Set.of(lines.map(line => line.place)).keys() }
+
+type Shift = Int where -3 <= it <= 3
+
+test "numbered lines keep their order when they shift, though their texts repeat" (
+  start: u8,
+  shift: Shift,
+  has_ending: Bool,
+) {
+  // The texts repeat at a distance that's greater than the shift, or nothing would seem to move.
+  ending = if has_ending { ".text" } else { "" }
+  lists = [0, shift].map(by => {
+    List.filled_by(24, i => "line{Int(start) + 3 + i + by}{ending}=T{i % 4}").join(" ")
+  })
+
+  expect origins(lists[0], lists[1]) == List.filled_by(24, i => i)
+}
