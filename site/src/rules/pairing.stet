@@ -187,4 +187,21 @@ fn best_match(others: [Source], partners: [Size?], source: Source, wanted: Int) 
   best
 }
 
-fn label_likeness(a: Str, b: Str) -> Int { a.common_prefix(b).size + a.common_suffix(b).size }
+const digits = ascii_set("0123456789")
+
+// How much two labels share at their ends. Part of a number doesn't count, or line 10 would be more
+// like line 11 than like line 9.
+fn label_likeness(a: Str, b: Str) -> Int {
+  var start = a.common_prefix(b), end = a.common_suffix(b)
+  if is_digit_at(a, start.size) or is_digit_at(b, start.size) {
+    start = start.trim_end_chars(digits)
+  }
+
+  if is_digit_at(a, a.size - end.size - 1) or is_digit_at(b, b.size - end.size - 1) {
+    end = end.trim_start_chars(digits)
+  }
+
+  start.size + end.size
+}
+
+fn is_digit_at(label: Str, at: Int) -> Bool { label.get(at) is some(byte) and digits.has(byte) }
