@@ -37,3 +37,13 @@ test "an export starts out in the source's format, and can take another" {
   expect tab.downloads()[0].text().words().list().join("") == `{"ui":{"quit":"Quitter"}}`
   expect tab.downloads()[1].text() == "label,text\r\nui.quit,Quitter\r\n"
 }
+
+test "a nested file's names come out as they went in, even with dots in them" {
+  tab = open_tab("/")
+  update_source(tab, `{"ui": {"Quit...": "Quit", "v1.2": "News"}, "app.name": "Ferry"}`)
+  tab.reload()
+  tab.click("Export French")
+  tab.click("Download fr.json")
+  expect tab.downloads()[0].text().words().list().join("")
+    == `{"ui":{"Quit...":"Quitter","v1.2":"News"},"app.name":"Ferry"}`
+}
