@@ -5,12 +5,20 @@ test "each format is recognized" {
     (Format.lines, "menu.go\t= Go, go\nbye = Bye"),
     (Format.lines, "# One, two\n\nmenu.go = Go, go\nbye = Bye"),
     (Format.json, ` {"menu.go": "Go, go", "bye": "Bye"}`),
-    (Format.nested_json, `{"menu": {"go": "Go, go"}, "bye": "Bye"}`),
     (Format.csv, "\u{feff}Key,fr,English\r\nmenu.go,Va,\"Go, go\"\r\n,,\r\nbye,,Bye\r\n"),
     (Format.csv, "menu.go\tGo, go\nbye\tBye"),
     (Format.csv, "text;label\nGo, go;menu.go\nBye;bye"),
   )
   expect read(text) == StringFile { format, sources: menu }
+}
+
+test "nested JSON is recognized, and its strings know their paths" {
+  sources: List<Source> = [
+    Source { ..menu[0], path: ["menu", "go"] },
+    Source { ..menu[1], path: ["bye"] },
+  ]
+  expect read(`{"menu": {"go": "Go, go"}, "bye": "Bye"}`)
+    == StringFile { format: :nested_json, sources }
 }
 
 test "a sheet can give limits and notes" {
@@ -72,9 +80,10 @@ test "what's written reads back the same" (picks: List<(List<u8>, List<u8>)>, fo
     strings.map((label, text) => Source { label, text }).filter(it => not it.label.is_blank())
   if sources.is_empty() { return }
 
-  // Nesting gathers the strings of a group together.
+  // Nesting gathers the strings of a group together, and gives each a path.
   found = read(write(sources, format)).sources
-  expect found.sorted_by(it => it.label) == sources.sorted_by(it => it.label)
+  expect found.map(it => Source { ..it, path: none }).sorted_by(it => it.label)
+    == sources.sorted_by(it => it.label)
   expect format == :nested_json or found == sources
 }
 

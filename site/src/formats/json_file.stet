@@ -20,23 +20,26 @@ pub fn read(file: Str) -> (List<Source>, Bool) {
   }
 
   var sources = List<Source>()
-  collect(document.root(), "", edit sources)
+  collect(document.root(), [], edit sources)
   is_nested = document.root().as_object() is some(members)
     and members.list().any(it => it.value.as_text() is none)
+  if not is_nested {
+    for edit source in sources { source.path = none }
+  }
+
   (sources, is_nested)
 }
 
-fn collect(group: json.Node, prefix: Str, edit sources: List<Source>) fails Mistake {
-  members = group.as_object() else fail Mistake {
-    message: "“{prefix.trim_suffix(".")}” has to be a text, or an object of texts.",
-  }
+fn collect(group: json.Node, outer: [Text], edit sources: List<Source>) fails Mistake {
+  members = group.as_object()
+    else fail Mistake { message: "“{outer.join(".")}” has to be a text, or an object of texts." }
 
   for member in members {
-    label = prefix + member.name
+    path: List<Text> = outer + [Text(member.name)]
     if member.value.as_text() is some(text) {
-      sources.push(Source { label, text })
+      sources.push(Source { label: path.join("."), text, path })
     } else {
-      collect(member.value, "{label}.", edit sources)
+      collect(member.value, path, edit sources)
     }
   }
 }
@@ -46,21 +49,32 @@ pub fn write_flat(sources: [Source]) -> Text {
 }
 
 pub fn write_nested(sources: [Source]) -> Text {
-  labels = Set.of(sources.map(source => source.label))
-  json.pretty(write_group(sources.map(source => (path_of(source.label, labels), source.text))))
-    + "\n"
+  // Only a string with a shorter label can be in another's way.
+  var text_paths = Set<List<Text>>()
+  for source in sources.sorted_by(it => it.label.size) {
+    text_paths.add(path_of(source, text_paths))
+  }
+
+  json.pretty(write_group(sources.map(source => (path_of(source, text_paths), source.text)))) + "\n"
 }
 
 // If "menu" is a string, it can't be an object too, so "menu.start" stays in one piece.
-fn path_of(label: Str, labels: Set<Text>) -> List<Text> {
-  parts = label.split('.').list().map(part => Text(part))
-  if parts.size > max_levels or parts.any(part => part.is_empty()) { return [label] }
-  for count in 1..parts.size {
-    if labels.has(parts[..count].join(".")) { return [label] }
+fn path_of(source: Source, text_paths: Set<List<Text>>) -> List<Text> {
+  path = wanted_path(source)
+  for count in 1..path.size {
+    if text_paths.has(path[..count]) { return whole_path(source) }
   }
 
-  parts
+  path
 }
+
+fn wanted_path(source: Source) -> List<Text> {
+  if source.path is some(path) { return path }
+  parts = source.label.split('.').list().map(part => Text(part))
+  if parts.size > max_levels or parts.has("") { whole_path(source) } else { parts }
+}
+
+fn whole_path(source: Source) -> List<Text> { [source.label] }
 
 fn write_group(strings: [(List<Text>, Text)]) -> Text {
   var groups = Map<Text, List<(List<Text>, Text)>>()

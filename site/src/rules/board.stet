@@ -240,8 +240,9 @@ proof fn to_do_is_two_stages(entries: [Entry], language: Str) {
 pub fn Board.exported(self, language: Str) -> List<Source> {
   claim result.size == @entries.size
   claim every i in 0..result.size {
-    result[i].label == @entries[i].source.label and result[i].text == @entries[i].exported(language)
+    (result[i].label, result[i].path) == (@entries[i].source.label, @entries[i].source.path)
+      and result[i].text == @entries[i].exported(language)
   }
 
-  @entries.map(entry => Source { label: entry.source.label, text: entry.exported(language) })
+  @entries.map(entry => Source { label: entry.source.label, text: entry.exported(language), path: entry.source.path })
 }

@@ -5,7 +5,14 @@ import ./placeholders { Sign, added_strays }
 // The most characters that a translation may have.
 pub type Limit = Int where it >= 1, "has to be 1 or more"
 
-pub data Source { label: Text, text: Text, limit: Limit? = none, note: Text = "" }
+pub data Source {
+  label: Text,
+  text: Text,
+  limit: Limit? = none,
+  note: Text = "",
+  // The names that lead to it in a nested file. The label can't tell, since a name may have a dot.
+  path: List<Text>? = none,
+}
 
 pub type Problem =
   | blank
@@ -26,11 +33,13 @@ pub fn Source.is_same_string(self, other: Source) -> Bool {
 }
 
 // A JSON file has no place for a limit or a note, so a file that gives none leaves the old ones.
+// A label keeps its path in the same way.
 pub fn Source.filled_from(self, was: Source) -> Source {
   Source {
     ..self,
     limit: if @limit is none { was.limit } else { @limit },
     note: if @note.is_empty() { was.note } else { @note },
+    path: if @path is none and @label == was.label { was.path } else { @path },
   }
 }
 
