@@ -55,3 +55,18 @@ test "a draft whose row was left blank isn't replaced by another string's row" {
   expect take_offers(edit entries, "fr", offers) == [:untranslated, :unknown]
   expect entries[0].card("fr").text == "Retour"
 }
+
+test "a row reaches its reworded string, though a twin that wasn't on the sheet has its wording" {
+  var entries = entries_of("menu=Back armor=Rear")
+  entries[0].write("fr", "Retour")
+  entries[0].move("fr", each(:drafted, :reviewed))
+  expect take_offers(edit entries, "fr", [offer("armor", "Back", "Dos")]) == [:outdated]
+  expect entries.map(entry => entry.card("fr").text) == ["Retour", "Dos"]
+}
+
+test "rows follow numbered lines that have shifted, though some have the same text" {
+  var entries = entries_of("1=New 2=Yes 3=No 4=Yes")
+  offers = [offer("1", "Yes", "Oui"), offer("2", "No", "Non"), offer("3", "Yes", "Si")]
+  _ = take_offers(edit entries, "fr", offers)
+  expect entries.map(entry => entry.card("fr").text) == ["", "Oui", "Non", "Si"]
+}
