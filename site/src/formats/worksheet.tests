@@ -103,3 +103,49 @@ test "a worksheet that comes back drafts the lines that were filled in, and no o
   _ = take_offers(edit entries, "fr", read(returned, french))
   expect entries == expected.entries
 }
+
+// With so few labels and texts, most updates have twins, and labels that pass to other strings.
+type Pick = Int where 0 <= it <= 3
+type Strings = List<(Pick, Pick)> where it.size <= 5
+type Twins = List<(Pick, Bool)> where it.size <= 2
+
+fn sources_of(strings: [(Pick, Pick)]) -> List<Source> {
+  Map.of(strings, it => it).map((label, text) => Source { label: "k{label}", text: "T{text}" })
+}
+
+fn filled_in(sheet: Str) -> Text {
+  var returned = ""
+  for i, row in csv.rows(sheet, ',') {
+    var cells = copy row
+    if i > 0 { cells[2] = "new {row[0]}" }
+    csv.add_exact_row(edit returned, cells, ',')
+  }
+
+  returned
+}
+
+test "a sheet's rows reach the same strings whether it comes back before an update or after" (
+  first: Strings,
+  second: Strings,
+  twins: Twins,
+  drafted: Pick,
+) {
+  // These are reviewed when the sheet goes out, so they have no rows. Some are sent back later.
+  finished = List.filled_by(twins.size, i => Source { label: "twin{i}", text: "T{twins[i].0}" })
+  var board = updated(Board {}, finished + sources_of(first))
+  for i, edit entry in board.entries {
+    if i < twins.size + drafted { entry.write("fr", "old {entry.source.label}") }
+    if i < twins.size { entry.move("fr", :reviewed) }
+  }
+
+  offers = read(filled_in(write(board, "fr")), french)
+  for i, (_, is_sent_back) in twins {
+    if is_sent_back { board.entries[i].move("fr", :drafted) }
+  }
+
+  file = finished + sources_of(second)
+  var late = updated(board, file)
+  _ = take_offers(edit late.entries, "fr", offers)
+  _ = take_offers(edit board.entries, "fr", offers)
+  expect late.entries == updated(board, file).entries
+}
