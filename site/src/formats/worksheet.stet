@@ -46,11 +46,12 @@ fn read_sheet(rows: [sheet.Row], language: Language) -> List<Offer>? {
     return none
   }
 
-  source = header.column(["source"])
+  (source, draft) = (header.column(["source"]), header.column(["draft so far"]))
   rows[1..].map(row => Offer {
     label: csv.unescape_formula(row.cell(label)),
     source: source.map(column => csv.unescape_formula(row.cell(column))),
     translation: csv.unescape_formula(row.cell(translation)),
+    draft: csv.unescape_formula(row.cell(draft)),
   })
 }
 

@@ -165,7 +165,7 @@ pub fn Board.annotate(edit self, id: CardId, limit: Limit?, note: Str) {
   }
 
   edit entry = @entry(id) else fail Refusal.string_changed
-  entry = entry.carried(Source { ..entry.source, limit, note })
+  entry = entry.carried(Source { ..copy entry.source, limit, note })
 }
 
 // The next card in the lane that isn't ready, going round to the top if need be.
@@ -244,5 +244,9 @@ pub fn Board.exported(self, language: Str) -> List<Source> {
       and result[i].text == @entries[i].exported(language)
   }
 
-  @entries.map(entry => Source { label: entry.source.label, text: entry.exported(language), path: entry.source.path })
+  @entries.map(entry => Source {
+    label: entry.source.label,
+    text: entry.exported(language),
+    path: entry.source.path,
+  })
 }

@@ -2,10 +2,15 @@
 // latest update.
 import ./card { Card, Earlier }
 import ./entry { Entry, keeps_other_lanes }
+import ./pairing { pair }
 import ./source { Source, is_blank }
 
-// `source` is the wording that the translator saw, if their file says.
-pub data Offer { label: Text, source: Text? = none, translation: Text }
+// `source` and `draft` are the wording and the translation that the translator saw, if their file
+// says.
+pub data Offer { label: Text, source: Text? = none, translation: Text, draft: Text = "" }
+
+// The string as it was when the row was sent out.
+fn Offer.string(self) -> Source? { Source { label: @label, text: try @source } }
 
 pub table Outcome | is_taken: Bool | explanation: Str {
   drafted         | true           | "to be drafted"
@@ -45,10 +50,11 @@ pub fn take_offers(edit entries: List<Entry>, language: Str, offers: [Offer]) ->
   claim result.size == offers.size
   claim identical(entries, old entries) or any outcome in result { outcome.is_taken }
 
+  positions = positions_for(entries, language, offers)
   var outcomes = List<Outcome>()
-  for offer in offers {
+  for k, offer in offers {
     outcomes.push(
-      if position_for(entries, offers, offer) is some(at) {
+      if positions[k] is some(at) {
         take_offer(edit entries[at], language, offer)
       } else {
         :unknown
@@ -122,18 +128,36 @@ spec fn has_taken(card: Card, offer: Offer) -> Bool {
   card.stage.is_approved or card.text == offer.translation
 }
 
-// As in an update, the text counts for more than the label, unless several strings have that text.
-fn position_for(entries: [Entry], offers: [Offer], offer: Offer) -> Int? {
-  by_label = entries.find_where(entry => entry.source.label == offer.label)
-  source = offer.source else return by_label
-  if by_label is some(at) and entries[at].source.text == source { return at }
-  if entries.count(entry => entry.source.text == source) != 1 { return by_label }
-  by_text = try entries.find_where(entry => entry.source.text == source)
+// Which string each row is for. Rows whose strings have changed are paired just as in an update.
+fn positions_for(entries: [Entry], language: Str, offers: [Offer]) -> List<Int?> {
+  sent = Set.of(offers.filter_map(offer => offer.string())).keys()
+  gone = sent.filter(source => not entries.any(entry => entry.source.is_same_string(source)))
+  open = List
+    .filled_by(entries.size, at => at)
+    .filter(at => may_have_changed(entries[at], language, offers))
+  heirs = pair(gone, open.map(at => entries[at].source)).heirs
 
-  // A string that has a row of its own is a twin of this row's string, and not a rename of it.
-  label = entries[by_text].source.label
-  is_twin = offers.any(other => other.label == label and other.source == source)
-  if is_twin { by_label } else { by_text }
+  offers.map(offer => {
+    by_label = entries.find_where(entry => entry.source.label == offer.label)
+    if offer.string() is some(source) and gone.find(source) is some(j) {
+      if heirs[j] is some(heir) { return open[heir] }
+
+      // Its string was removed, and the label has passed to another row's.
+      if open.has(try by_label) { return none }
+    }
+
+    by_label
+  })
+}
+
+// Whether a string could be what some row's has become. It isn't if it has a row of its own, or if
+// the sheet knows neither its label nor its translation, as when it was reviewed at the time.
+fn may_have_changed(entry: Entry, language: Str, offers: [Offer]) -> Bool {
+  (source, text) = (entry.source, entry.card(language).text)
+  labeled = offers.filter(offer => offer.label == source.label)
+  if not labeled.is_empty() { return labeled.all(offer => offer.source != source.text) }
+  text.is_empty()
+    or offers.any(it => it.source == source.text and (it.draft == text or it.translation == text))
 }
 
 fn take_offer(edit entry: Entry, language: Str, offer: Offer) -> Outcome {
