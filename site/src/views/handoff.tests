@@ -65,3 +65,11 @@ test "each lane takes its own column of a sheet, or else refuses it" {
 
   expect tab.texts(css(".translation")) == ["Quitter", "Hallo"]
 }
+
+test "an old sheet doesn't erase a reworded string's old translation" {
+  tab = open_tab("/")
+  update_source(tab, "menu.quit = Save and quit")
+  tab.click("French worksheet")
+  tab.paste("Returned translations", "label,source,translation\nmenu.quit,Quit,Sortir")
+  expect tab.texts(css(".outcome")) == ["1 skipped, to keep reviewed or newer text: menu.quit"]
+}
