@@ -32,7 +32,8 @@ pub fn take_offers(edit entries: List<Entry>, language: Str, offers: [Offer]) ->
     takes_only_its_own((old entries)[i], entries[i], language, offers)
   }
 
-  // A draft of today's wording is safe from rows that were written for another.
+  // A draft of today's wording is safe from rows that were written for another. So is an old
+  // translation, unless the row was written to improve on it.
   claim every i in 0..entries.size {
     keeps_newer_draft((old entries)[i], entries[i], language, offers)
   }
@@ -105,9 +106,12 @@ spec fn is_stale(offer: Offer, source: Source) -> Bool {
 }
 
 spec fn keeps_newer_draft(was: Entry, now: Entry, language: Str, offers: [Offer]) -> Bool {
-  if was.card(language).stage == :drafted and not was.card(language).is_outdated() {
-    now.card(language) == was.card(language) or any offer in offers {
-      is_meant_for(offer, was.source, offers) and not is_stale(offer, was.source)
+  card = was.card(language)
+  if card.stage == :drafted {
+    now.card(language) == card or any offer in offers {
+      improves_on_it = card.is_outdated() and offer.draft == card.text
+      is_meant_for(offer, was.source, offers)
+        and (improves_on_it or not is_stale(offer, was.source))
     }
   }
 }
