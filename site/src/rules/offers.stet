@@ -134,6 +134,17 @@ spec fn has_taken(card: Card, offer: Offer) -> Bool {
 
 // Which string each row is for. Rows whose strings have changed are paired just as in an update.
 fn positions_for(entries: [Entry], language: Str, offers: [Offer]) -> List<Int?> {
+  claim result.size == offers.size
+  claim every k in 0..offers.size {
+    if result[k] is some(i) {
+      0 <= i < entries.size and is_meant_for(offers[k], entries[i].source, offers)
+    }
+  }
+
+  claim every k in 0..offers.size {
+    every i in 0..entries.size { result[k] == i or not is_plainly_for(offers, k, entries, i) }
+  }
+
   sent = Set.of(offers.filter_map(offer => offer.string())).keys()
   gone = sent.filter(source => not entries.any(entry => entry.source.is_same_string(source)))
   open = List
@@ -176,7 +187,8 @@ fn take_offer(edit entry: Entry, language: Str, offer: Offer) -> Outcome {
   if card.stage.is_approved { return :protected }
 
   if offer.source is some(source) and source != entry.source.text {
-    if card.stage == :drafted and not card.is_outdated() { return :protected }
+    improves_on_it = card.is_outdated() and offer.draft == card.text
+    if card.stage == :drafted and not improves_on_it { return :protected }
     entry.write_outdated(language, Earlier { source, translation: text })
     return :outdated
   }
