@@ -1,5 +1,5 @@
 import test_tabs { BrowserTab, css, open_tab }
-import ../helpers { column, in_lane }
+import ../helpers { column, in_lane, update_source }
 
 with test_tabs
 
@@ -104,4 +104,13 @@ test "Review all leaves a draft that another tab rewrote while it was asking" {
   translator.click("Save draft")
   reviewer.click("Mark reviewed")
   expect column(reviewer, "Ukrainian", :drafted) == ["menu.quit"]
+}
+
+test "once a wording is put back, its translations can be reviewed together" {
+  tab = open_tab("/")
+  update_source(tab, "menu.start = Sail\nmenu.quit = Leave")
+  update_source(tab, "menu.start = Sail\nmenu.quit = Quit")
+  tab.click("Review all in French")
+  tab.click("Mark reviewed")
+  expect column(tab, "French", :reviewed) == ["menu.quit"]
 }
