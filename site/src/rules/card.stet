@@ -101,7 +101,7 @@ pub spec fn is_carried(was: Card, before: Source, after: Source, now: Card) -> B
 }
 
 // The wording that a card's text translates, while its string is `source`.
-spec fn Card.written_for(self, source: Source) -> Text {
+pub spec fn Card.written_for(self, source: Source) -> Text {
   if @earlier is some(earlier) and earlier.translation == @text {
     earlier.source
   } else {

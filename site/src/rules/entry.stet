@@ -92,6 +92,11 @@ pub spec fn keeps_other_lanes(was: Entry, now: Entry, language: Str) -> Bool {
 
 // A translation of an earlier wording is left out, since someone has to look at it first.
 pub fn Entry.can_be_reviewed_in_bulk(self, language: Str) -> Bool {
+  claim result
+    == (@card(language).stage == :drafted
+      and @card(language).written_for(@source) == @source.text
+      and @source.accepts(@card(language).text))
+
   card = @card(language)
   card.stage == :drafted and not card.is_outdated() and @source.accepts(card.text)
 }

@@ -109,7 +109,7 @@ spec fn keeps_newer_draft(was: Entry, now: Entry, language: Str, offers: [Offer]
   card = was.card(language)
   if card.stage == :drafted {
     now.card(language) == card or any offer in offers {
-      improves_on_it = card.is_outdated() and offer.draft == card.text
+      improves_on_it = card.written_for(was.source) != was.source.text and offer.draft == card.text
       is_meant_for(offer, was.source, offers)
         and (improves_on_it or not is_stale(offer, was.source))
     }
