@@ -16,8 +16,10 @@ pub data Card { stage: Stage = :untranslated, text: Text = "", earlier: Earlier?
 
 pub type Refusal = has_problems(List<Problem>) | not_reviewed | string_changed
 
-// Whether the text is still the one that was written for an earlier wording.
-pub fn Card.is_outdated(self) -> Bool { @earlier is some(earlier) and earlier.translation == @text }
+// Whether the text is still the one from before the latest rewording.
+pub fn Card.has_old_text(self) -> Bool {
+  @earlier is some(earlier) and earlier.translation == @text
+}
 
 // The card once someone has typed `text` in it.
 pub fn Card.with_text(self, text: Str) -> Card {
@@ -71,7 +73,7 @@ pub fn Card.carried(self, before: Source, after: Source) -> Card {
   }
 
   // After two rewordings, the translator needs the one that the text was written for.
-  written_for = if @earlier is some(earlier) and @is_outdated() {
+  written_for = if @earlier is some(earlier) and @has_old_text() {
     earlier.source
   } else {
     before.text

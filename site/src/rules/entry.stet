@@ -90,6 +90,12 @@ pub spec fn keeps_other_lanes(was: Entry, now: Entry, language: Str) -> Bool {
     and every other: Text { other == language or now.card(other) == was.card(other) }
 }
 
+// Whether a card's text was written for another wording. It wasn't if that has since been put back.
+pub fn Entry.is_outdated(self, language: Str) -> Bool {
+  card = @card(language)
+  card.has_old_text() and card.earlier?.source != @source.text
+}
+
 // A translation of an earlier wording is left out, since someone has to look at it first.
 pub fn Entry.can_be_reviewed_in_bulk(self, language: Str) -> Bool {
   claim result
@@ -98,7 +104,7 @@ pub fn Entry.can_be_reviewed_in_bulk(self, language: Str) -> Bool {
       and @source.accepts(@card(language).text))
 
   card = @card(language)
-  card.stage == :drafted and not card.is_outdated() and @source.accepts(card.text)
+  card.stage == :drafted and not @is_outdated(language) and @source.accepts(card.text)
 }
 
 // The entry once its string has become `source`.

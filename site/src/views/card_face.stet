@@ -43,7 +43,7 @@ pub view CardFace(entry: Entry, language: Language) {
       <p class="old"><small>"Old translation"</small><GameText text={earlier.translation}/></p>
     }
     if @card.stage != :untranslated {
-      if not @card.is_outdated() { <p class="translation"><GameText text={@card.text}/></p> }
+      if not @card.has_old_text() { <p class="translation"><GameText text={@card.text}/></p> }
       <Problems source={entry.source} text={@card.text}/>
     }
   </article>
