@@ -116,21 +116,20 @@ spec fn is_saved(was: Card, text: Str, to: Stage, now: Card) -> Bool {
 pub fn Board.review_all(edit self, language: Str, shown: [Entry]) {
   claim keeps_all_but_entries(old self, self)
 
-  // Nothing changes but a card that was shown just as it stands, and that's only reviewed.
+  // Nothing changes but a ready draft that was shown just as it stands, and that's only reviewed.
   claim every i in 0..@entries.size {
     (was, now) = ((old @entries)[i], @entries[i])
-    identical(now, was) or (is_shown(was, language, shown) and is_reviewed(was, now, language))
+    identical(now, was) or (is_chosen(was, language, shown) and is_reviewed(was, now, language))
   }
 
-  // None of those is left out, and none is refused if they all pass the checks.
-  claim if succeeds and shown.all_distinct(entry => entry.source.label) {
+  // None of those is left out.
+  claim succeeds
+  claim if shown.all_distinct(entry => entry.source.label) {
     every i in 0..@entries.size {
       (was, now) = ((old @entries)[i], @entries[i])
-      if is_shown(was, language, shown) { is_reviewed(was, now, language) }
+      if is_chosen(was, language, shown) { is_reviewed(was, now, language) }
     }
   }
-
-  claim succeeds or any entry in shown { not entry.source.accepts(entry.card(language).text) }
 
   by_label = Map.of(shown, entry => (entry.source.label, (entry.source, entry.card(language))))
   for edit entry in @entries {
@@ -140,8 +139,8 @@ pub fn Board.review_all(edit self, language: Str, shown: [Entry]) {
   }
 }
 
-spec fn is_shown(entry: Entry, language: Str, shown: [Entry]) -> Bool {
-  any other in shown {
+spec fn is_chosen(entry: Entry, language: Str, shown: [Entry]) -> Bool {
+  entry.can_be_reviewed_in_bulk(language) and any other in shown {
     other.source == entry.source and other.card(language) == entry.card(language)
   }
 }
