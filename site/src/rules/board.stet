@@ -112,7 +112,7 @@ spec fn is_saved(was: Card, text: Str, to: Stage, now: Card) -> Bool {
   }
 }
 
-// Reviews the cards of these entries, apart from any that have changed since they were shown.
+// Reviews the drafts of these entries that are ready, unless they've changed since they were shown.
 pub fn Board.review_all(edit self, language: Str, shown: [Entry]) {
   claim keeps_all_but_entries(old self, self)
 
@@ -133,7 +133,8 @@ pub fn Board.review_all(edit self, language: Str, shown: [Entry]) {
 
   by_label = Map.of(shown, entry => (entry.source.label, (entry.source, entry.card(language))))
   for edit entry in @entries {
-    if by_label.get(entry.source.label) == (entry.source, entry.card(language)) {
+    if by_label.get(entry.source.label) == (entry.source, entry.card(language))
+        and entry.can_be_reviewed_in_bulk(language) {
       entry.move(language, :reviewed)
     }
   }
