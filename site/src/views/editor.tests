@@ -163,3 +163,21 @@ test "a broken code can be drafted, but doesn't reach the game" {
   tab.click("Download fr.txt")
   expect tab.downloads()[0].text() == "done = %d%% done\nhi = Hi \{name}\nhalf = 50 % de remise\n"
 }
+
+test "a note that's being typed outlasts Escape" {
+  tab = open_tab("/")
+  tab.click("Edit menu.quit in French")
+  tab.click("Limit and note, for every language")
+  tab.type("Note", "Keep it short")
+  tab.press("escape")
+  tab.click("Edit menu.quit in German")
+  expect tab.texts(css(".note")) == ["Keep it short"]
+}
+
+test "a reload asks before it throws typing away" {
+  tab = open_tab("/")
+  tab.click("Edit tip.fog in French")
+  tab.type("Translation", "Sonnez")
+  tab.reload()
+  expect tab.browser_messages() == ["Leave site?"]
+}
