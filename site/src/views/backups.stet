@@ -5,6 +5,7 @@ import ../dialogs
 import ../formats/backup
 import ../store
 import ./frame { Frame }
+import ./leaving { AskBeforeLeaving }
 import ./settings { confirm_replacing }
 
 pub view Backups() {
@@ -50,6 +51,7 @@ pub view SavingTrouble() {
     <p class="alert danger" role="alert">
       "This browser couldn't save the board. Save a backup from the Board menu before you leave."
     </p>
+    <AskBeforeLeaving/>
   } else if store.is_unreadable {
     <p class="alert danger" role="alert">
       "The saved board couldn't be read, so this is the sample. You can open a backup from the Board menu."

@@ -11,6 +11,7 @@ import ../store
 import ./frame { Frame }
 import ./game_text { GameText, Rewording }
 import ./lanes { StageIcon }
+import ./leaving { AskBeforeLeaving }
 import ./translation_field { TranslationField }
 import ./wording
 
@@ -116,6 +117,8 @@ view Suggestions(id: CardId, on.pick: Text) {
 
 // Each field is saved as it's left, so that the dialog's own buttons can't lose it.
 view LimitAndNote(id: CardId, source: Source) {
+  var is_typing = false
+
   fn annotate(limit: Limit?, note: Str) {
     store.annotate(id, limit, note.trim()) catch refusal {
       toasts.show(wording.explain(refusal), kind: :warning)
@@ -124,7 +127,7 @@ view LimitAndNote(id: CardId, source: Source) {
 
   <details>
     <summary>"Limit and note, for every language"</summary>
-    <div class="annotations">
+    <div class="annotations" on.input={@is_typing = true} on.focusout={@is_typing = false}>
       <label>
         "Limit"
         <input
@@ -136,5 +139,6 @@ view LimitAndNote(id: CardId, source: Source) {
       </label>
       <label>"Note" <input value={source.note} on.change={annotate(source.limit, value)}/></label>
     </div>
+    if @is_typing { <AskBeforeLeaving/> }
   </details>
 }

@@ -2,6 +2,7 @@
 import icons { Icon }
 import widgets/dialog
 import ../dialogs
+import ./leaving { AskBeforeLeaving }
 
 // With `has_unsaved_work`, it asks before it closes.
 pub view Frame(
@@ -14,6 +15,11 @@ pub view Frame(
     skip if running
 
     if has_unsaved_work and not await confirm_discard() { return }
+
+    // A field that's saved as it's left wouldn't hear of it if it were removed with the focus in
+    // it.
+    Window.focus("close-frame")
+    await next_draw()
     dialogs.close()
   }
 
@@ -24,11 +30,12 @@ pub view Frame(
   >
     <div class="frame-title">
       <h2>{title}</h2>
-      <button class="ghost icon" aria-label="Close" on.click={dismiss()}>
+      <button id="close-frame" class="ghost icon" aria-label="Close" on.click={dismiss()}>
         <Icon name={icons.x}/>
       </button>
     </div>
     children()
+    if has_unsaved_work { <AskBeforeLeaving/> }
   </dialog.Dialog>
 }
 

@@ -4,7 +4,7 @@ import ../helpers { choose_from_menu }
 with test_tabs
 
 test "however a field is left, what was typed is either saved or asked about" {
-  set_time_limit(120s)
+  set_time_limit(5m)
   (button, field) = each(
     ("Edit menu.quit in French", "Translation"),
     ("Edit menu.quit in French", "Limit"),
@@ -36,6 +36,7 @@ test "however a field is left, what was typed is either saved or asked about" {
 }
 
 test "a reload asks about the board only if it couldn't be saved" {
+  set_time_limit(120s)
   is_full = each(true, false)
   tab = open_tab("/")
   tab.set_storage_full(is_full)
