@@ -73,3 +73,13 @@ test "an old sheet doesn't erase a reworded string's old translation" {
   tab.paste("Returned translations", "label,source,translation\nmenu.quit,Quit,Sortir")
   expect tab.texts(css(".outcome")) == ["1 skipped, to keep reviewed or newer text: menu.quit"]
 }
+
+test "a pasted row is for today's wording, whatever pasting did to its line ends" {
+  set_time_limit(120s)
+  tab = open_tab("/")
+  update_source(tab, "sign = Keep" + each(`\r\n`, `\r`, `\n`) + "out")
+  tab.click("French worksheet")
+  tab.click("Download 1 line")
+  tab.paste("Returned translations", tab.downloads()[0].text().replace(`out",`, `out",Interdit`))
+  expect tab.texts(css(".outcome")) == ["1 to be drafted: sign"]
+}
