@@ -37,6 +37,25 @@ pub fn read(pasted: Str, language: Language) -> List<Offer> {
   formats.read(text).sources.map(line => Offer { label: line.label, translation: line.text })
 }
 
+// Pasting turns every line end into "\n". This puts back the board's own in what the rows quote.
+pub fn restore_line_ends(take offers: List<Offer>, board: Board, language: Str) -> List<Offer> {
+  sent = Set.of(board.entries.flat_map(entry => [entry.source.text, entry.card(language).text]))
+  originals = Map.of(sent.keys(), text => (with_plain_line_ends(text), text))
+  for edit offer in offers {
+    if offer.source is some(source) and not sent.has(source) {
+      offer.source = originals.get(with_plain_line_ends(source)) else source
+    }
+
+    if not sent.has(offer.draft) {
+      offer.draft = originals.get(with_plain_line_ends(offer.draft)) else offer.draft
+    }
+  }
+
+  offers
+}
+
+fn with_plain_line_ends(text: Str) -> Text { text.replace("\r\n", "\n").replace("\r", "\n") }
+
 fn read_sheet(rows: [sheet.Row], language: Language) -> List<Offer>? {
   header = try rows.first()
   label = try header.column(sheet.label_headings)

@@ -3,7 +3,7 @@ import icons { Icon }
 import ../dialogs
 import ../formats/mistake { Mistake }
 import ../formats/worksheet
-import ../rules/board { Language }
+import ../rules/board { Board, Language }
 import ../rules/offers { Offer, Outcome, take_offers }
 import ../store
 import ./frame { Frame }
@@ -13,7 +13,7 @@ pub view Handoff(language: Language) {
   var text = ""
 
   live to_do = store.board.tally(language.code).to_do()
-  live reading = reading_of(@text, language)
+  live reading = reading_of(@text, store.board, language)
   live outcomes = rehearse(@reading.offers)
   live taken = @outcomes.count(outcome => outcome.is_taken)
 
@@ -61,9 +61,10 @@ pub view Handoff(language: Language) {
 
 data Reading { offers: List<Offer> = [], mistake: Mistake? = none }
 
-fn reading_of(text: Str, language: Language) -> Reading {
+fn reading_of(text: Str, board: Board, language: Language) -> Reading {
   if text.is_blank() { return Reading {} }
-  Reading { offers: worksheet.read(text, language) catch mistake { return Reading { mistake } } }
+  offers = worksheet.read(text, language) catch mistake { return Reading { mistake } }
+  Reading { offers: worksheet.restore_line_ends(offers, board, language.code) }
 }
 
 const most_named = 6
