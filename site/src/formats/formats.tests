@@ -102,3 +102,6 @@ test "the text is in the column that a heading names, or else in the only one le
 
 expect complaint("keys,de,es\ngreet,Hallo,Hola")
   == "Line 1: It isn't clear which column to read. Head the right one “text”."
+
+expect read("a = Hi\ngo\t[16] = Go").sources[1] == Source { label: "go", text: "Go", limit: 16 }
+expect read("spacer\t\ngo\tGo").sources.map(source => source.text) == ["", "Go"]
