@@ -105,3 +105,23 @@ expect complaint("keys,de,es\ngreet,Hallo,Hola")
 
 expect read("a = Hi\ngo\t[16] = Go").sources[1] == Source { label: "go", text: "Go", limit: 16 }
 expect read("spacer\t\ngo\tGo").sources.map(source => source.text) == ["", "Go"]
+
+type Gap = List<Bool> where 1 <= it.size <= 3
+data Typed { is_blank: Bool, has_limit: Bool, gap: Gap }
+type TypedFile = List<Typed> where 1 <= it.size <= 4
+
+test "strings read the same as copied cells, and as lines with any spacing" (strings: TypedFile) {
+  // The lines begin with a comment, since a first line with a tab before its limit is also cells.
+  var sources = List<Source>(), as_cells = "", as_lines = "# Ferry\n\n"
+  for i, string in strings {
+    text = if string.is_blank { "" } else { "Go" }
+    (cell, bracket) = if string.has_limit { ("9", "[9]") } else { ("", "") }
+    gap = string.gap.map(is_tab => if is_tab { "\t" } else { " " }).join("")
+    sources.push(Source { label: "k{i}", text, limit: if string.has_limit { 9 } else { none } })
+    as_lines.add(["k{i}", bracket, "=", text, "\n"].join(gap))
+    as_cells.add("k{i}\t{text}" + if strings.any(it => it.has_limit) { "\t{cell}\n" } else { "\n" })
+  }
+
+  expect read(as_lines).sources == sources
+  expect read(as_cells).sources == sources
+}
