@@ -37,9 +37,9 @@ fn is_json(text: Str) -> Bool { text.trim().starts_with("\{") }
 
 // A file is in cells if its first line has a separator before any "=".
 pub fn cell_separator(text: Str) -> csv.Separator? {
-  first_line = text.trim().cut('\n').0
+  first_line = text.trim_start().cut('\n').0
   if is_json(text) or lines.comment(first_line) is not none { return none }
-  head = first_line.cut('=').0.trim()
+  head = if first_line.has('=') { first_line.cut('=').0.trim() } else { first_line }
   csv.Separator.of(head[try head.bytes.find_in(ascii_set("\t,;"))])
 }
 

@@ -31,8 +31,8 @@ fn read_line(text: Str, line: Int, note: Str) -> Source {
   (head, some(value)) = text.cut('=')
     else fail Mistake { line, message: "Put “=” between the label and its text." }
 
-  // A limit has a space before it, which leaves "items[2]" free to be a label.
-  (label, bracket) = head.trim().cut_text(" [")
+  // A limit has a space or a tab before it, which leaves "items[2]" free to be a label.
+  (label, bracket) = head.trim().replace("\t[", " [").cut_text(" [")
   if label.is_blank() { fail Mistake { line, message: "This string has no label." } }
   Source {
     label: unescape(label.trim()),
