@@ -26,3 +26,7 @@ fn suggested_on_return(text: Str, twins: Int) -> List<Text> {
 }
 
 expect suggested_on_return("Back", 3).has("For a")
+
+test "a string's own removed translation comes first, whatever its text and its twins" {
+  expect suggested_on_return(each("Back", "Go-back", "?!", `{}`), each(0..6)).first() == "For a"
+}
