@@ -7,17 +7,18 @@ import ./entry { Entry }
 const most_suggested = 3
 const least_percent_shared = 50
 
-// Translated strings whose words are like this card's, with the closest first.
+// Translated strings whose words are like this card's, with the closest first. Ahead of those goes
+// any translation that this very string has on the shelf, since there's no other way to reach it.
 pub fn suggestions(board: Board, id: CardId) -> List<Entry> {
   wanted = words(id.source_text)
   var found = List<(Int, Entry)>()
   for entry in board.entries.filter(it => not id.is_for(it)) + board.shelf {
     if entry.card(id.language.code).stage == :untranslated { continue }
     percent = percent_shared(wanted, words(entry.source.text))
-    if percent >= least_percent_shared { found.push((percent, entry)) }
+    if id.is_for(entry) or percent >= least_percent_shared { found.push((percent, entry)) }
   }
 
-  found.sort_by(((percent, _)) => -percent)
+  found.sort_by(((percent, entry)) => (not id.is_for(entry), -percent))
   found.truncate(most_suggested)
   found.map(((_, entry)) => entry)
 }
