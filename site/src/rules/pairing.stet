@@ -118,6 +118,7 @@ fn Pairing.add_rewordings(edit self, before: [Source], after: [Source]) {
   }
 
   for i, now in after {
+    // No rewording is made at the cost of a rename.
     invariant @is_one_to_one(before, after, 1) and @has_no_better_pair(before, after, 2)
     invariant every k in 0..i {
       every j in 0..before.size { not @misses_rewording(before, after, j, k) }
