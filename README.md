@@ -9,6 +9,34 @@ It runs in the browser with no server. It's written in Stet, whose pages are exp
     stet test           # runs the tests, which need Node 22.15 and Chromium
     stet release        # writes the site to site/dist
 
+## Open questions for the owner
+
+The brief doesn't settle these. Each says what the page does today.
+
+1. **Should more codes be checked?** A translation passes though it drops `%g`, `%zu`, `%,d`, `%1`,
+   `$name`, `[name]`, `\V[1]` or `<sup>`, or the first sign of `%{name}` or `${name}`. So does one
+   that adds a stray `}` to `[url=<a={0}>]`. An ICU plural passes only if its branches are left
+   untranslated. Checking more would send some reviewed cards back, so it's best done all at once.
+2. **Should a guessed rename go back to Drafted?** It keeps its review, so a wrong guess reaches the
+   game. If lines 1 and 2 have the same text and become 2 and 3, line 2 seems unchanged, and their
+   translations change places.
+3. **Should a card keep more than one old translation?** If a reworded string gets half a new draft
+   and is reworded again, that takes the place of the last reviewed text. An old translation is also
+   dropped if its string is removed while all of its cards are untranslated.
+4. **Should a returned row replace a draft that was edited after the sheet went out?** It does, if
+   it's for today's wording, and the preview doesn't say that anything is replaced.
+5. **Should a returned file with no `source` column be trusted?** It's taken to be for today's
+   wording, even if it has an `English(en)` column. So an export from before an update drafts old
+   translations, and the old English where that stood in, and Review all accepts them.
+6. **If a removed string returns as a rename or a rewording, whose translation wins?** The one on the
+   board does, and the removed one is suggested.
+7. **Should a removed string with no translations keep its limit and note?** They're forgotten, even
+   if they were typed in the editor.
+8. **Are quotes around a whole copied cell part of its text?** They're read as CSV's own, so `"Run!"`
+   loses them, and a quotation that opens in one row and closes in the next joins the two.
+9. **Should a saved board that can't be read be offered as a file?** The page shows the sample and a
+   warning, which goes at the next change, and has no way to get the old one out.
+
 ## Using it
 
 A first visit shows a sample game. Press **Try an update** to see the idea, or **Start your own**.
@@ -25,6 +53,10 @@ A source can be flat or nested JSON, CSV or spreadsheet cells (label, text, limi
     # A note for the translators.
     menu.start [16] = Set sail
     greeting = Hello, {player}!\nWelcome aboard.
+
+A file is read as cells if its first line has a tab, a comma or a semicolon anywhere from its label
+to its limit. A nested export has each string where the nested source had it, and splits any other
+label at its dots.
 
 Placeholders are anything in braces (`{name}`, `{{name}}`), the common printf codes (`%s`, `%1$d`,
 `%.2f`, `%(name)s`), and common formatting tags (`<b>`, `[color=red]`). `$name` and `[name]` aren't
@@ -62,19 +94,22 @@ back to Drafted.
 
 - **Text counts for more than a label.** If a label takes over the text of a string that has gone or
   changed, that's a rename and not a rewording. So translations follow numbered lines that shift.
-  Among several strings with the same text, the most similar label is guessed.
+  Among several strings with the same text, the most similar label is guessed, with numbers compared
+  whole and ties taken in order. But a label that's in both files is taken as reworded if a string
+  that's left over can be the renamed one.
 - A string whose label and text both change is one removed and one added. The editor suggests the
   old translation if the words are similar.
 - A removed string's translations are kept, and return if its label and text do. If it returns as a
   rename or a rewording of a string on the board, that string's translations come first, as the brief
   asks. The removed ones fill its other lanes, and any that are left over are suggested in the editor.
-- A returned row follows its wording to a renamed string, if just one string has that wording and it
-  has no row of its own. Otherwise the row goes by its label.
+- If a returned row's string has changed, it's found as in an update. That leaves out any string that
+  has a row of its own, and any translated one whose label and translation are both new to the sheet.
 - A draft may have problems. Only Reviewed and Seen in game are refused, and editing a card's text or
   lowering its limit below its length sends it back to Drafted, even during a rename.
 - A limit counts characters as a reader would, with placeholders as they're written. A file that
   gives no limit or note leaves the old one, which can be cleared in the editor.
 - A blank source string gets no card, and is exported as it is.
+- The browser asks before a reload while a dialog has unsaved typing, or the board couldn't be saved.
 
 ## What's proved
 
@@ -99,8 +134,8 @@ returns, and only converting an old string is also proved to end without a panic
 - Moving or saving a card gives it the stage and the text that were asked for, and changes nothing
   else. It's refused just when the checks forbid it or its string has changed, and then nothing changes.
 - A new limit or note changes only its own string, and sends back only the cards that no longer fit.
-- Review all reviews the cards that it's given, apart from any that have changed since, and touches
-  no other. That it leaves none out is proved where they all pass the checks, and their labels differ.
+- Of the cards that it's given, Review all reviews just the drafts that pass the checks, were written
+  for today's wording and haven't changed since. That it leaves none out is proved where labels differ.
 - A lane's progress counts each stage's cards, and leaves out blank strings.
 
 **Updates**
@@ -109,16 +144,18 @@ returns, and only converting an old string is also proved to end without a panic
 - An unchanged or renamed string keeps its translations, and their stages too if they still fit. A
   reworded one's translations are drafts, with the old text kept. Each rename and rewording is listed
   as one. This leaves out renames and rewordings whose text another string shares. For those, it's
-  proved that no two strings match each other better than what each was paired with.
+  proved that no two strings match each other better than what each was paired with, and that no
+  label's rewording is missed while its old text is left as removed and its new one as added.
 - An old translation is kept with the wording that it was written for, through any later updates,
   moves and saves, until its card is reviewed. A newer draft takes its place at the next rewording.
+  This leaves out a string that's removed while all of its cards are untranslated.
 - The list of changes has each string whose label, text or limit changed, once and in the file's
   order, and then the removed ones. Each change is of the kind that it says. While labels are unique,
   a string that's in both files is listed only for a new limit.
 - A removed string that returns gets back the translations that it last left with, except in a lane
   where a renamed or reworded string brings its own.
-- An update loses no translation, even of a string that was removed earlier, and never leaves one
-  reviewed for a wording that it wasn't reviewed for.
+- An update loses no card's current text, even of a string that was removed earlier, and never leaves
+  one reviewed for a wording that it wasn't reviewed for.
 
 **Worksheets**
 
@@ -128,6 +165,7 @@ returns, and only converting an old string is also proved to end without a panic
 - It wipes no draft. A card changes only to the text of a filled-in row that has its label, or that
   has its wording if it has no row of its own.
 - A row for an earlier wording is marked as that, and such rows alone never replace a draft of today's.
+  They replace a draft of an earlier wording only if one of them has it as its "draft so far".
 - A filled-in row with a card's label and wording does reach that card, unless the card is reviewed
   or the label is repeated. If every row is reported as skipped, nothing has changed.
 
@@ -140,8 +178,8 @@ returns, and only converting an old string is also proved to end without a panic
 - The guess among strings with the same text, and that a file with no limit or note leaves the old one.
 - That a returned row finds a string that has since been renamed or reworded, and which outcome
   each row is reported to have.
-- Which drafts Review all is given, and suggestions.
-- Saving, Undo and two tabs at once.
+- Which cards Review all is given, and suggestions.
+- Saving, Undo, two tabs at once, and asking before typing is lost.
 - All that the page draws, including that an old translation is visible and that each control calls
   the right rule.
 
