@@ -29,3 +29,14 @@ test passes {
   `Hi {name} :}`, `Salut {name} :}` => true
   "Hi", `Salut :}`                  => true
 }
+
+test "a translation has to keep %g, %,d, %zu, %#x and <sup>, and can't add one" {
+  expect passes("%g m", "%g mètres") and not passes("%g m", each("m", "%e m"))
+  expect passes("%,d gold", "%,d or") and not passes("%,d gold", "%d or")
+  expect passes("%zu left", "%zu restant") and not passes("%zu left", "restant")
+  expect passes("%#x", "%#x") and not passes("%#x", "%x")
+  expect passes("m<sup>2</sup>", "m<sup>2</sup>") and not passes("m<sup>2</sup>", "m<sup>2")
+  expect not passes("m<sup>2</sup>", "m2</sup>")
+  expect not passes("Half price", "%g moitié")
+  expect passes("50%gain", "+50 %")
+}

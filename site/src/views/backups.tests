@@ -1,4 +1,4 @@
-import test_tabs { css, open_tab }
+import test_tabs { BrowserTab, css, open_tab }
 import ../helpers { choose_from_menu, column, update_source }
 
 with test_tabs
@@ -35,6 +35,21 @@ test "a saved board that can't be read is reported" {
   expect tab.has_text(css(".alert"), "couldn't be read")
 }
 
+fn open_saved(board: Str, is_backup: Bool) -> BrowserTab {
+  tab = open_tab("/")
+  if is_backup {
+    file = "\{\"translation_update_board\":{board}}"
+    tab.add_file("board.json", "application/json", file.bytes)
+    choose_from_menu(tab, "Backup")
+    tab.drop_files(css(".drop-zone"), ["board.json"])
+  } else {
+    tab.store(:unsent, "board", board)
+    tab.reload()
+  }
+
+  tab
+}
+
 // The page saved this before it checked for stray signs. The string "hi" had been removed.
 const old_board = `{"game":"Ferry","languages":[{"code":"fr","name":"French"}],"entries":[`
   + `{"source":{"label":"done","text":"%d%% done","note":""},`
@@ -48,17 +63,7 @@ const old_board = `{"game":"Ferry","languages":[{"code":"fr","name":"French"}],"
 
 test "an old board or backup opens with its broken codes back in Drafted" {
   set_time_limit(120s)
-  tab = open_tab("/")
-  if each("board", "backup") == "board" {
-    tab.store(:unsent, "board", old_board)
-    tab.reload()
-  } else {
-    file = "\{\"translation_update_board\":{old_board}}"
-    tab.add_file("board.json", "application/json", file.bytes)
-    choose_from_menu(tab, "Backup")
-    tab.drop_files(css(".drop-zone"), ["board.json"])
-  }
-
+  tab = open_saved(old_board, each(true, false))
   expect column(tab, "French", :drafted) == ["done"]
   expect column(tab, "French", :reviewed) == ["quit"]
   expect tab.texts(css(".problem")) == ["Stray % (write %% for a percent sign)"]
@@ -67,4 +72,31 @@ test "an old board or backup opens with its broken codes back in Drafted" {
   tab.reload()
   expect column(tab, "French", :drafted) == ["done", "hi"]
   expect tab.texts(css(".translation")) == ["%d% fait", `Salut {name}}`, "Quitter"]
+}
+
+// The page saved this before it knew %g and %zu. The string "left" had been removed.
+const board_with_fewer_codes = `{"game":"Ferry","languages":[{"code":"fr","name":"French"}],`
+  + `"entries":[{"stet_version":2,"source":{"label":"far","text":"%g m","note":""},`
+  + `"cards":{"fr":{"stage":"seen","text":"m"}}},`
+  + `{"stet_version":2,"source":{"label":"quit","text":"Quit","note":""},`
+  + `"cards":{"fr":{"stage":"reviewed","text":"Quitter"}}}],`
+  + `"shelf":[{"stet_version":2,"source":{"label":"left","text":"%zu left","note":""},`
+  + `"cards":{"fr":{"stage":"reviewed","text":"restant"}}}],"version":2,`
+  + `"changes":[{"kind":"removed","source":{"label":"left","text":"%zu left","note":""}}],`
+  + `"is_sample":false}`
+
+test "an old board or backup opens with its dropped codes back in Drafted" {
+  set_time_limit(120s)
+
+  // Before the check on stray signs, a string had no version.
+  board = board_with_fewer_codes.replace(`"stet_version":2,`, each(`"stet_version":2,`, ""))
+  tab = open_saved(board, each(true, false))
+  expect column(tab, "French", :drafted) == ["far"]
+  expect column(tab, "French", :reviewed) == ["quit"]
+  expect tab.texts(css(".problem")) == ["Missing %g"]
+
+  update_source(tab, "far = %g m\nquit = Quit\nleft = %zu left")
+  tab.reload()
+  expect column(tab, "French", :drafted) == ["far", "left"]
+  expect tab.texts(css(".translation")) == ["m", "restant", "Quitter"]
 }
