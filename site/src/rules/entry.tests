@@ -113,3 +113,37 @@ test "a translation reaches the game unless it adds a sign that would break a co
   entry.move("fr", :reviewed) catch _ {}
   expect entry.exported("fr") == line(if is_broken { original } else { translated })
 }
+
+const printf_parts: List<List<Text>> = [
+  ["", "2$", "(n)"],
+  ["", "#", ",", "-8.2", "+#010,.3"],
+  ["", "l", "ll", "h", "hh", "z"],
+  ["s", "d", "i", "f", "g", "G", "e", "E", "u", "x", "X", "c", "@"],
+]
+
+fn printf_code(picks: [u8]) -> Text {
+  "%" + List.filled_by(4, i => printf_parts[i][picks[i] % printf_parts[i].size]).join("")
+}
+
+fn reaches_the_game(text: Str, translation: Str) -> Bool {
+  var entry = Entry(Source { label: "a", text })
+  entry.write("fr", translation)
+  entry.move("fr", :reviewed) catch _ {}
+  entry.exported("fr") == translation
+}
+
+type Picks = List<u8> where it.size == 4
+
+test "no export drops, adds or changes a code" (first: Picks, second: Picks, is_tag: Bool) {
+  (code, other) = if is_tag {
+    tags = ["<sup>", "</sup>", "<sub>", "</sub>", "[sup]", "[/sub]", "<b>"]
+    (Text(tags[first[0] % tags.size]), Text(tags[second[0] % tags.size]))
+  } else {
+    (printf_code(first), printf_code(second))
+  }
+
+  expect reaches_the_game("{code} left", "reste {other}") == (code == other)
+  expect reaches_the_game("{code} left", "reste {code}")
+  expect not reaches_the_game("{code} left", "reste")
+  expect not reaches_the_game("left", "reste {code}")
+}

@@ -111,16 +111,23 @@ pub spec fn is_argument(text: [u8], at: Int, end: Int) -> Bool {
 // Options, sizes and a type, as in "-8.2lf".
 spec fn is_format(text: [u8], at: Int, end: Int) -> Bool {
   0 <= at < end <= text.size
-    and text[end - 1] is 's' | 'd' | 'i' | 'f' | 'u' | 'x' | 'X' | 'c' | '@'
+    and text[end - 1] is 's' | 'd' | 'i' | 'f' | 'g' | 'G' | 'e' | 'E' | 'u' | 'x' | 'X' | 'c' | '@'
     and any middle in at..end {
-      (every i in at..middle { text[i] is '0'..='9' | '+' | '-' | '.' })
-        and (every i in middle..end - 1 { text[i] == 'l' })
+      (every i in at..middle { text[i] is '0'..='9' | '+' | '-' | '.' | '#' | ',' })
+        and is_size(text, middle, end - 1)
     }
+}
+
+// Any number of "l", or else "h", "hh" or "z".
+spec fn is_size(text: [u8], at: Int, end: Int) -> Bool {
+  (every i in at..end { text.get(i) == 'l' })
+    or (end <= at + 2 and every i in at..end { text.get(i) == 'h' })
+    or (end == at + 1 and text.get(at) == 'z')
 }
 
 const tags = [
   "a", "b", "br", "center", "color", "em", "font", "i", "img", "link", "rainbow", "s", "shake",
-  "size", "span", "sprite", "strong", "style", "u", "url", "wave",
+  "size", "span", "sprite", "strong", "style", "sub", "sup", "u", "url", "wave",
 ]
 
 // A known name in brackets, perhaps after a "/".
