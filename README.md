@@ -13,10 +13,6 @@ It runs in the browser with no server. It's written in Stet, whose pages are exp
 
 The brief doesn't settle these. Each says what the page does today.
 
-1. **Should more codes be checked?** A translation passes though it drops `%g`, `%zu`, `%,d`, `%1`,
-   `$name`, `[name]`, `\V[1]` or `<sup>`, or the first sign of `%{name}` or `${name}`. So does one
-   that adds a stray `}` to `[url=<a={0}>]`. An ICU plural passes only if its branches are left
-   untranslated. Checking more would send some reviewed cards back, so it's best done all at once.
 2. **Should a guessed rename go back to Drafted?** It keeps its review, so a wrong guess reaches the
    game. If lines 1 and 2 have the same text and become 2 and 3, line 2 seems unchanged, and their
    translations change places.
@@ -58,16 +54,17 @@ A file is read as cells if its first line has a tab, a comma or a semicolon anyw
 to its limit. A nested export has each string where the nested source had it, and splits any other
 label at its dots.
 
-Placeholders are anything in braces (`{name}`, `{{name}}`), the common printf codes (`%s`, `%1$d`,
-`%.2f`, `%(name)s`), and common formatting tags (`<b>`, `[color=red]`). `$name` and `[name]` aren't
-recognized, and ICU plurals aren't understood: each of their branches counts as a placeholder.
+Placeholders are anything in braces (`{name}`, `{{name}}`), printf codes (`%s`, `%1$d`, `%.2f`,
+`%(name)s`, `%,d`, `%zu`), and common formatting tags (`<b>`, `<sup>`, `[color=red]`). A printf code
+may have the options `+ - . # ,` and digits, and the size `l`, `ll`, `h`, `hh` or `z`. Its type is one
+of `s d i f g G e E u x X c @`. Between a digit and a letter it's part of a word, as in `50%gain`.
 
 A `%`, `{` or `}` is *stray* if it's outside every placeholder and isn't half of a `%%`. A translation
 can't be reviewed if it has more stray `%` than a source that has a printf code or a `%%`, or more
 stray `{` or `}` than a source that has a placeholder in braces. A code inside a tag, as in
 `<color={0}>`, counts for that, unless the tag is inside another's brackets. A board or a backup from
-before this check opens with all of its translations, and any reviewed one that has a problem goes
-back to Drafted.
+before any of these checks opens with all of its translations, and any reviewed one that has a problem
+goes back to Drafted, even if it's kept for a removed string or the backup was edited by hand.
 
 ### A sheet's headings
 
@@ -193,7 +190,13 @@ format isn't opened if one of its reviewed cards has a problem.
 A browser keeps one board, of about 5 MB at most, and the page says if it can't be saved. With 3,000
 strings in six languages, a move took about half a second and an update about a second and a half.
 Two people's boards aren't merged, so share work by worksheets. A copy of the page from before the
-check on stray signs can't open a board or a backup that this one has saved.
+check on `%g` can't open a board or a backup that this one has saved.
+
+- **Codes that depend on the engine aren't checked.** A translation passes though it drops `%1`,
+  `$name`, `[name]` or `\V[1]`, or the sign before the braces of `%{name}` or `${name}`. Each branch
+  of an ICU plural counts as a placeholder, so it passes only if its branches are left untranslated.
+- **A code in a tag that's inside another's brackets doesn't count** for stray signs. So a translation
+  passes though it adds a stray `}` to `[url=<a={0}>]`.
 
 ## The code
 

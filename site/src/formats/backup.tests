@@ -3,8 +3,9 @@ import ../sample/sample { sample_board }
 expect read(write(sample_board())) == sample_board()
 
 test "an older backup that has no problems opens as it was" {
-  (file, version) = (write(sample_board()), `"stet_version": 2,`)
-  expect file.contains(version) and read(file.replace(version, "")) == sample_board()
+  (file, version) = (write(sample_board()), `"stet_version": 3,`)
+  older = file.replace(version, each("", `"stet_version": 2,`))
+  expect file.contains(version) and read(older) == sample_board()
 }
 
 test "other files aren't backups" { expect read(each("", `{}`, `{"menu.quit": "Quit"}`)) is none }

@@ -12,15 +12,23 @@ pub type Entry { pub readonly source: Source, pub readonly cards: Map<Text, Card
   }
 
 pub Entry is Json {
-  version = 2
-  fn upgrade(take old: EntryV1) -> Entry { old.rechecked() }
+  version = 3
+  fn upgrade(take old: EntryV2) -> Entry { old.rechecked() }
 }
 
-// An entry in an older board or backup, whose reviews weren't checked for stray signs.
+// An entry in an older board or backup, whose reviews were checked for fewer codes.
+data EntryV2 { source: Source, cards: Map<Text, Card> = Map() }
+
+pub EntryV2 is Json {
+  version = 2
+  fn upgrade(take old: EntryV1) -> EntryV2 { EntryV2 { source: old.source, cards: old.cards } }
+}
+
+// An older one still, whose reviews weren't checked for stray signs either.
 data EntryV1 { source: Source, cards: Map<Text, Card> = Map() }
 pub EntryV1 is Json
 
-fn EntryV1.rechecked(self) -> Entry {
+fn EntryV2.rechecked(self) -> Entry {
   // Every old entry opens.
   claim never panics
   claim terminates

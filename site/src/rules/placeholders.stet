@@ -6,15 +6,15 @@ part proofs/placeholders
 // Only these count as tags, since "[sighs]" and "<empty>" are words to translate.
 const tag_names = [
   "a", "b", "br", "center", "color", "em", "font", "i", "img", "link", "rainbow", "s", "shake",
-  "size", "span", "sprite", "strong", "style", "u", "url", "wave",
+  "size", "span", "sprite", "strong", "style", "sub", "sup", "u", "url", "wave",
 ]
 
 const digits = ascii_set("0123456789")
 const letters = ascii_set_where(c => c is 'a'..='z' | 'A'..='Z')
 const name_bytes = ascii_set_where(c => c is 'a'..='z' | 'A'..='Z' | '0'..='9' | '_')
-const printf_options = ascii_set("0123456789+-.")
-const printf_sizes = ascii_set("l")
-const printf_types = ascii_set("sdifuxXc@")
+const printf_options = ascii_set("0123456789+-.#,")
+const long_sizes = ascii_set("l")
+const printf_types = ascii_set("sdifgGeEuxXc@")
 
 pub data Piece { text: Text, is_placeholder: Bool = false }
 
@@ -228,7 +228,7 @@ fn printf_end(text: [u8], at: Int) -> Int? {
   claim every end: Int { (result == end) == grammar.is_printf(text, at, end) }
 
   options_end = text.skip(printf_argument_end(text, at + 1), printf_options)
-  type_at = text.skip(options_end, printf_sizes)
+  type_at = printf_size_end(text, options_end)
   if not printf_types.has(try text.get(type_at)) { return none }
 
   // German's "100%ig" is a percentage with an ending.
@@ -246,6 +246,15 @@ fn printf_argument_end(text: [u8], at: Int) -> Int {
   }
 
   if text.get(end) == closer { end + 1 } else { at }
+}
+
+// Skips the "l", "ll", "h", "hh" or "z" that says how large a number is, if it's there.
+fn printf_size_end(text: [u8], at: Int) -> Int {
+  match text.get(at) {
+    some('h') => if text.get(at + 1) == 'h' { at + 2 } else { at + 1 }
+    some('z') => at + 1
+    else => text.skip(at, long_sizes)
+  }
 }
 
 // Reads <b>, </b>, <color=red> or the same in square brackets.
