@@ -83,3 +83,27 @@ test "a pasted row is for today's wording, whatever pasting did to its line ends
   tab.paste("Returned translations", tab.downloads()[0].text().replace(`out",`, `out",Interdit`))
   expect tab.texts(css(".outcome")) == ["1 to be drafted: sign"]
 }
+
+test "a game's old sheet doesn't pass for today's" {
+  set_time_limit(120s)
+  tab = open_tab("/")
+  update_source(tab, "quit = Save and quit\nhi = Hello there\ngo = Go")
+  tab.click("French worksheet")
+  tab.paste(
+    "Returned translations",
+    each(
+      "Key,Id,English(en),French(fr)\nquit,1,Quit,Quitter\nhi,2,Hello,Hello\ngo,3,Go,Partir",
+      "keys,en,fr\nquit,Quit,Quitter\nhi,Hello,Hello\ngo,Go,Partir",
+    ),
+  )
+  expect tab.texts(css(".outcome")) == [
+    "1 to be drafted: go",
+    "1 to be drafted, though written for an earlier wording: quit",
+    "1 skipped, as blank or still the original: hi",
+  ]
+  tab.click("Add 2 drafts")
+  tab.click("Review all in French")
+  tab.click("Mark reviewed")
+  expect column(tab, "French", :reviewed) == ["go"]
+  expect column(tab, "French", :drafted) == ["quit"]
+}
