@@ -1,5 +1,6 @@
 import ../rules/board { Language }
-import ../rules/offers { Offer }
+import ../rules/entry { Entry }
+import ../rules/offers { Offer, take_offers }
 import ./formats
 import ./worksheet
 
@@ -14,6 +15,8 @@ table Heading | text: Str            | content: Content {
   context     | "context"            | :note
   comment     | " Comment "          | :note
   plain       | "text"               | :original
+  original    | "Original"           | :original
+  value       | "value"              | :original
   en          | "EN"                 | :original
   english     | "English(en)"        | :original
   spaced      | "English (US) (En) " | :original
@@ -71,6 +74,34 @@ fn text_in(file: Str) -> Text {
 fn translation_in(file: Str, code: Str, name: Str) -> Text {
   offers = worksheet.read(file, Language { code, name }) catch mistake { return mistake.message }
   offers[0].translation
+}
+
+test "a row counts as today's only if its sheet shows no other wording, and it's translated" (
+  headings: Headings,
+  place: u8,
+  has_source: Bool,
+  is_old: Bool,
+  is_translated: Bool,
+) {
+  wording = if is_old { "Quit" } else { "Save and quit" }
+  translation = if is_translated { "Quitter" } else { wording }
+  var columns = headings.map(heading => (Text(heading.text), heading.content))
+  columns.insert(place % (columns.size + 1), ("fr", Content.french))
+  if has_source { columns.push(("source", Content.original)) }
+  cells = columns.map(column => Text(match column.1 {
+    :original => wording
+    :french => translation
+    else => "7"
+  }))
+
+  file = "key,{columns.map(column => column.0).join(",")}\nquit,{cells.join(",")}"
+  var entries: List<Entry> = [Entry(Source { label: "quit", text: "Save and quit" })]
+  _ = take_offers(edit entries, "fr", worksheet.read(file, Language { code: "fr", name: "French" }))
+
+  shows_wording = columns.any(column => column.1 == :original)
+  is_drafted = is_translated or has_source or (is_old and not shows_wording)
+  expect entries[0].card("fr").text == if is_drafted { translation } else { "" }
+  expect entries[0].can_be_reviewed_in_bulk("fr") == (is_drafted and not (is_old and shows_wording))
 }
 
 test "a plain heading wins over one with a code in brackets" {
