@@ -21,9 +21,6 @@ The brief doesn't settle these. Each says what the page does today.
    dropped if its string is removed while all of its cards are untranslated.
 4. **Should a returned row replace a draft that was edited after the sheet went out?** It does, if
    it's for today's wording, and the preview doesn't say that anything is replaced.
-5. **Should a returned file with no `source` column be trusted?** It's taken to be for today's
-   wording, even if it has an `English(en)` column. So an export from before an update drafts old
-   translations, and the old English where that stood in, and Review all accepts them.
 6. **If a removed string returns as a rename or a rewording, whose translation wins?** The one on the
    board does, and the removed one is suggested.
 7. **Should a removed string with no translations keep its limit and note?** They're forgotten, even
@@ -73,7 +70,7 @@ goes back to Drafted, even if it's kept for a removed string or the backup was e
 | Label | `label`, `key`, `keys`, `id` |
 | Text, in a source | `text`, `source`, `original`, `english`, `en`, `value` |
 | Text, in a returned sheet | `translation`, or the lane's name or code, such as `French` or `fr` |
-| The wording that was translated, beside one of those | `source` |
+| The wording that was translated, beside one of those | `source`, or else any other column that would be a source's text |
 | Limit | `limit`, `max`, `max length` |
 | Note | `note`, `notes`, `comment`, `context` |
 
@@ -82,6 +79,8 @@ goes back to Drafted, even if it's kept for a removed string or the backup was e
   read, and those in the table come before those with a code in brackets.
 - If no heading names the text, every column with a label's, a limit's or a note's heading is set
   aside. If just one is left, it's the text, and otherwise the sheet is refused.
+- A row whose translation equals its wording is skipped as still the original, unless that wording is
+  under `source`.
 - `Indonesian(id)` is a language, and never a label. A plain `id` is the Indonesian lane's text only
   if it isn't the label's column, nothing else names the text, and no heading has a code in brackets.
 - The first row is headings if it has a label's heading, and either that comes first, or another
@@ -192,6 +191,10 @@ strings in six languages, a move took about half a second and an update about a 
 Two people's boards aren't merged, so share work by worksheets. A copy of the page from before the
 check on `%g` can't open a board or a backup that this one has saved.
 
+- **A returned file that gives no wording is trusted** to be for today's. That's any file in lines or
+  JSON, and a sheet that doesn't name both its translation's column and a wording's. So an export from
+  before an update drafts old translations, and the old original where that stood in, and Review all
+  accepts them.
 - **Codes that depend on the engine aren't checked.** A translation passes though it drops `%1`,
   `$name`, `[name]` or `\V[1]`, or the sign before the braces of `%{name}` or `${name}`. Each branch
   of an ICU plural counts as a placeholder, so it passes only if its branches are left untranslated.

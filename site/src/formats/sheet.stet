@@ -33,7 +33,14 @@ fn code_in(heading: Str) -> Text? {
   (try code).trim().lower_ascii()
 }
 
-fn Row.text_column(self) -> Int? { @column(text_headings) else @coded_column("en") }
+pub fn Row.text_column(self) -> Int? { @column(text_headings) else @coded_column("en") }
+
+// These headings with one left blank, so that a search finds only the others.
+pub fn Row.without(self, column: Int) -> Row {
+  var others = copy self
+  others.cells[column].clear()
+  others
+}
 
 // Where the text is if no heading names it. A refusal asks for the heading `wanted`.
 pub fn Row.only_column_left(self, wanted: Str) -> Int {

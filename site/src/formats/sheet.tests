@@ -124,8 +124,9 @@ test "Indonesian, whose code is id, isn't mixed up with a column of ids" {
     "keys,en,id\nquit,Quit,Keluar",
     "id,en,id\nquit,Quit,Keluar",
   )
+  source: Text? = if file.contains(",Quit,") { "Quit" } else { none }
   expect worksheet.read(file, Language { code: "id", name: "Indonesian" })
-    == [Offer { label: "quit", translation: "Keluar" }]
+    == [Offer { label: "quit", source, translation: "Keluar" }]
 }
 
 expect translation_in("Key,Id,English(en),French(fr)\nquit,1001,Quit,Quitter", "id", "Indonesian")

@@ -66,11 +66,16 @@ fn read_sheet(rows: [sheet.Row], language: Language) -> List<Offer>? {
   }
 
   (source, draft) = (header.column(["source"]), header.column(["draft so far"]))
+
+  // A game's own sheet has the wording under some other heading, such as "English(en)".
+  original = if source is none { header.without(translation).text_column() } else { none }
+  wording = if source is none { original } else { source }
   rows[1..].map(row => Offer {
     label: csv.unescape_formula(row.cell(label)),
-    source: source.map(column => csv.unescape_formula(row.cell(column))),
+    source: wording.map(column => csv.unescape_formula(row.cell(column))),
     translation: csv.unescape_formula(row.cell(translation)),
     draft: csv.unescape_formula(row.cell(draft)),
+    is_still_original: original is not none and row.cell(translation) == row.cell(original),
   })
 }
 
@@ -83,7 +88,5 @@ fn translation_column(header: sheet.Row, label: Int, language: Language) -> Int?
   // Indonesian's code is "id", which more often heads the labels, or a column of numbers.
   named = header.column(["translation", name]) else header.coded_column(code)
   if named is not none or header.has_codes() { return named }
-  var others = copy header
-  others.cells[label].clear()
-  others.column([code])
+  header.without(label).column([code])
 }

@@ -23,17 +23,29 @@ test "a source that looks like a formula comes back as it went" {
 }
 
 test "a game's own translated file can be read too" {
-  file = each(
-    "a = Oui\nb = Non",
-    `{"a": "Oui", "b": "Non"}`,
-    "keys,en,de,fr\na,Yes,Ja,Oui\nb,No,Nein,Non",
-  )
+  file = each("a = Oui\nb = Non", `{"a": "Oui", "b": "Non"}`, "keys,de,fr\na,Ja,Oui\nb,Nein,Non")
   expect read(file, french)
     == [Offer { label: "a", translation: "Oui" }, Offer { label: "b", translation: "Non" }]
 }
 
 expect read("Key,Id,English(en),French(fr)\nmenu.quit,1001,Quit,Quitter", french)
-  == [Offer { label: "menu.quit", translation: "Quitter" }]
+  == [Offer { label: "menu.quit", source: "Quit", translation: "Quitter" }]
+
+expect read("keys,en,de,fr\na,Yes,Ja,Oui\nb,No,Nein,No", french) == [
+  Offer { label: "a", source: "Yes", translation: "Oui" },
+  Offer { label: "b", source: "No", translation: "No", is_still_original: true },
+]
+
+expect read("label,source,translation\ngo,Go,Go", french)
+  == [Offer { label: "go", source: "Go", translation: "Go" }]
+
+test "the English lane's own column isn't taken for the wording" {
+  english = Language { code: "en", name: "English" }
+  expect read("key,{each("en", "English", "English(en)")}\na,Exit", english)
+    == [Offer { label: "a", translation: "Exit" }]
+  expect read("key,en,original\na,Exit,Sortie", english)
+    == [Offer { label: "a", source: "Sortie", translation: "Exit" }]
+}
 
 // The first two are blank, and most of the rest need quotes or a mark in a spreadsheet.
 const wordings = [

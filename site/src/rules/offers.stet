@@ -7,7 +7,14 @@ import ./source { Source, is_blank }
 
 // `source` and `draft` are the wording and the translation that the translator saw, if their file
 // says.
-pub data Offer { label: Text, source: Text? = none, translation: Text, draft: Text = "" }
+pub data Offer {
+  label: Text,
+  source: Text? = none,
+  translation: Text,
+  draft: Text = "",
+  // Whether it's from a game's own sheet, and just repeats the wording there.
+  is_still_original: Bool = false,
+}
 
 // The string as it was when the row was sent out.
 fn Offer.string(self) -> Source? { Source { label: @label, text: try @source } }
@@ -96,6 +103,7 @@ spec fn is_draft_of(card: Card, offer: Offer, source: Source) -> Bool {
   card.stage == :drafted
     and card.text == offer.translation
     and not is_blank(card.text)
+    and not offer.is_still_original
     and if is_stale(offer, source) {
       card.earlier?.source == offer.source and card.earlier?.translation == card.text
     }
@@ -122,6 +130,7 @@ spec fn is_plainly_for(offers: [Offer], k: Int, entries: [Entry], i: Int) -> Boo
   (offer, source) = (offers[k], entries[i].source)
   is_game_file = every other in offers { other.source is none }
   not is_blank(offer.translation)
+    and not offer.is_still_original
     and offer.label == source.label
     and (offer.source == source.text or (is_game_file and offer.translation != source.text))
     and (every j in 0..offers.size { j == k or offers[j].label != offer.label })
@@ -181,7 +190,7 @@ fn take_offer(edit entry: Entry, language: Str, offer: Offer) -> Outcome {
   (card, text) = (entry.card(language), offer.translation)
 
   // A game's own file has the original wherever there was no translation.
-  is_fallback = offer.source is none and text == entry.source.text
+  is_fallback = offer.is_still_original or (offer.source is none and text == entry.source.text)
   if is_blank(text) or is_fallback { return :untranslated }
   if text == card.text { return :unchanged }
   if card.stage.is_approved { return :protected }
