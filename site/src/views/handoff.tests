@@ -1,4 +1,4 @@
-import test_tabs { css, open_tab }
+import test_tabs { BrowserTab, css, open_tab }
 import ../helpers { column, update_source }
 import ../sample/sample { version_3 }
 
@@ -106,4 +106,52 @@ test "a game's old sheet doesn't pass for today's" {
   tab.click("Mark reviewed")
   expect column(tab, "French", :reviewed) == ["go"]
   expect column(tab, "French", :drafted) == ["quit"]
+}
+
+fn write_draft(tab: BrowserTab, label: Str, text: Str) {
+  tab.click("Edit {label} in French")
+  tab.type("Translation", text)
+  tab.click("Save draft")
+}
+
+// Each replaced draft's label, text and replacement.
+fn replaced_by(tab: BrowserTab, file: Str) -> List<Text> {
+  tab.type("Returned translations", file)
+  tab.texts(css("dialog td :is(.label, .game-text)"))
+}
+
+const headings = "label,source,translation,draft so far\n"
+
+test "the preview shows a draft that a row would replace without having seen it" {
+  set_time_limit(120s)
+  tab = open_tab("/")
+  update_source(tab, "quit = Quit\ngo = Go")
+  write_draft(tab, "quit", "Quitter le jeu")
+  tab.click("French worksheet")
+  for file in ["{headings}quit,Quit,Sortir,Quitter le jeu", "go = Partir"] {
+    expect replaced_by(tab, file).is_empty() and tab.count(css("dialog .alert")) == 0
+    expect not tab.is_disabled("Add 1 draft")
+  }
+
+  for file in ["quit = Sortir", "{headings}quit,Quit,Sortir,"] {
+    expect replaced_by(tab, file) == ["quit", "Quitter le jeu", "Sortir"]
+    expect tab.texts(css("dialog .alert"))
+      == ["This replaces 1 draft that the translator may not have seen."]
+  }
+
+  tab.click("Add 1 draft")
+  expect tab.texts(css(".translation")) == ["Sortir"]
+}
+
+test "each of ten replaced drafts can be read" {
+  set_time_limit(120s)
+  numbers = List.filled_by(10, i => i)
+  tab = open_tab("/")
+  update_source(tab, numbers.map(i => "k{i} = Line {i}").join("\n"))
+  tab.click("French worksheet")
+  tab.paste("Returned translations", numbers.map(i => "k{i} = Mine {i}").join("\n"))
+  tab.click("Add 10 drafts")
+  tab.click("French worksheet")
+  expect replaced_by(tab, numbers.map(i => "k{i} = Theirs {i}").join("\n"))
+    == numbers.flat_map(i => ["k{i}", "Mine {i}", "Theirs {i}"])
 }
