@@ -29,8 +29,13 @@ pub table Outcome | is_taken: Bool | explanation: Str {
   unknown         | false          | "skipped, as not on the board"
 }
 
-// Returns what became of each offer.
-pub fn take_offers(edit entries: List<Entry>, language: Str, offers: [Offer]) -> List<Outcome> {
+// The draft of the string with this label gives way to a row that didn't show it.
+pub data Replacement { label: Text, draft: Text, row: Offer }
+
+// What became of each row, and the drafts that someone has to be warned about.
+pub data Report { outcomes: List<Outcome>, replaced: List<Replacement> }
+
+pub fn take_offers(edit entries: List<Entry>, language: Str, offers: [Offer]) -> Report {
   claim has_same_reviews(old entries, entries)
   claim every i in 0..entries.size { keeps_other_lanes((old entries)[i], entries[i], language) }
 
@@ -45,6 +50,16 @@ pub fn take_offers(edit entries: List<Entry>, language: Str, offers: [Offer]) ->
     keeps_newer_draft((old entries)[i], entries[i], language, offers)
   }
 
+  // A draft is replaced only by a row that showed it, or else both are reported.
+  claim every i in 0..entries.size {
+    loses_no_draft_unseen((old entries)[i], entries[i], language, offers, result.replaced)
+  }
+
+  // Nothing is reported but a draft that's on the board, and a row for it that didn't show it.
+  claim every replaced in result.replaced {
+    any was in old entries { is_unseen_draft(replaced, was, language, offers) }
+  }
+
   // A row that's filled in for a string as it stands does reach its card, unless that's reviewed.
   claim every i in 0..entries.size {
     every k in 0..offers.size {
@@ -55,8 +70,8 @@ pub fn take_offers(edit entries: List<Entry>, language: Str, offers: [Offer]) ->
   }
 
   // Each row gets an outcome, and if they all say that it's skipped, nothing has changed.
-  claim result.size == offers.size
-  claim identical(entries, old entries) or any outcome in result { outcome.is_taken }
+  claim result.outcomes.size == offers.size
+  claim identical(entries, old entries) or any outcome in result.outcomes { outcome.is_taken }
 
   positions = positions_for(entries, language, offers)
   var outcomes = List<Outcome>()
@@ -70,7 +85,7 @@ pub fn take_offers(edit entries: List<Entry>, language: Str, offers: [Offer]) ->
     )
   }
 
-  outcomes
+  Report { outcomes, replaced: [] }
 }
 
 // No review has been given, changed or taken away, in any language.
@@ -122,6 +137,32 @@ spec fn keeps_newer_draft(was: Entry, now: Entry, language: Str, offers: [Offer]
         and (improves_on_it or not is_stale(offer, was.source))
     }
   }
+}
+
+spec fn loses_no_draft_unseen(
+  was: Entry,
+  now: Entry,
+  language: Str,
+  offers: [Offer],
+  shown: [Replacement],
+) -> Bool {
+  (draft, text) = (was.card(language).text, now.card(language).text)
+  was.card(language).stage != :drafted or text == draft or any row in offers {
+    is_meant_for(row, was.source, offers)
+      and row.translation == text
+      and (row.draft == draft or shown.has(Replacement { label: was.source.label, draft, row }))
+  }
+}
+
+spec fn is_unseen_draft(replaced: Replacement, was: Entry, language: Str, offers: [Offer]) -> Bool {
+  Replacement { label, draft, row } = replaced
+  label == was.source.label
+    and was.card(language).stage == :drafted
+    and draft == was.card(language).text
+    and offers.has(row)
+    and is_meant_for(row, was.source, offers)
+    and row.draft != draft
+    and row.translation != draft
 }
 
 // Whether row `k` is filled in for string `i` as it stands, and no other row or string has its

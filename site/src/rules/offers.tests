@@ -12,10 +12,12 @@ test "work on an old worksheet follows renames, and is flagged after rewordings"
     offer("a", "%s", "s"), offer("b", "No", "Non"), offer("c", "Quit", "Quitter"),
     offer("d", "Gone", "Parti"),
   ]
-  expect take_offers(edit entries, "fr", offers) == [:flawed, :drafted, :outdated, :unknown]
+  expect take_offers(edit entries, "fr", offers).outcomes
+    == [:flawed, :drafted, :outdated, :unknown]
   expect entries.map(entry => entry.card("fr").text) == ["s", "Non", "Quitter"]
   expect entries[2].card("fr").earlier == Earlier { source: "Quit", translation: "Quitter" }
-  expect take_offers(edit entries, "fr", offers[..3]) == [:unchanged, :unchanged, :unchanged]
+  expect take_offers(edit entries, "fr", offers[..3]).outcomes
+    == [:unchanged, :unchanged, :unchanged]
 }
 
 test "reviewed text and newer drafts are kept" {
@@ -24,14 +26,14 @@ test "reviewed text and newer drafts are kept" {
   entries[0].move("fr", :reviewed)
   entries[1].write("fr", "Sortir")
   offers = [offer("a", "Yes", "Ouais"), offer("c", "Quit", "Quitter"), offer("c", "Exit", "")]
-  expect take_offers(edit entries, "fr", offers) == [:protected, :protected, :untranslated]
+  expect take_offers(edit entries, "fr", offers).outcomes == [:protected, :protected, :untranslated]
   expect entries.map(entry => entry.card("fr").text) == ["Oui", "Sortir"]
 }
 
 test "the original is a translation on a worksheet, but a fallback in a game's file" {
   var entries = entries_of("a=OK")
   offers = [Offer { label: "a", translation: "OK" }, offer("a", "OK", "OK")]
-  expect take_offers(edit entries, "fr", offers) == [:untranslated, :drafted]
+  expect take_offers(edit entries, "fr", offers).outcomes == [:untranslated, :drafted]
 }
 
 test "a row for a string that has changed doesn't land on another that had the same text" {
@@ -52,7 +54,7 @@ test "a draft whose row was left blank isn't replaced by another string's row" {
   var entries = entries_of("menu=Back")
   entries[0].write("fr", "Retour")
   offers = [offer("menu", "Back", ""), offer("armor", "Back", "Dos")]
-  expect take_offers(edit entries, "fr", offers) == [:untranslated, :unknown]
+  expect take_offers(edit entries, "fr", offers).outcomes == [:untranslated, :unknown]
   expect entries[0].card("fr").text == "Retour"
 }
 
@@ -60,7 +62,7 @@ test "a row reaches its reworded string, though a twin that wasn't on the sheet 
   var entries = entries_of("menu=Back armor=Rear")
   entries[0].write("fr", "Retour")
   entries[0].move("fr", each(:drafted, :reviewed))
-  expect take_offers(edit entries, "fr", [offer("armor", "Back", "Dos")]) == [:outdated]
+  expect take_offers(edit entries, "fr", [offer("armor", "Back", "Dos")]).outcomes == [:outdated]
   expect entries.map(entry => entry.card("fr").text) == ["Retour", "Dos"]
 }
 

@@ -19,7 +19,7 @@ pub view Handoff(language: Language) {
 
   fn rehearse(offers: [Offer]) -> List<Outcome> {
     var entries = copy store.board.entries
-    take_offers(edit entries, language.code, offers)
+    take_offers(edit entries, language.code, offers).outcomes
   }
 
   fn download() {
