@@ -19,8 +19,6 @@ The brief doesn't settle these. Each says what the page does today.
 3. **Should a card keep more than one old translation?** If a reworded string gets half a new draft
    and is reworded again, that takes the place of the last reviewed text. An old translation is also
    dropped if its string is removed while all of its cards are untranslated.
-4. **Should a returned row replace a draft that was edited after the sheet went out?** It does, if
-   it's for today's wording, and the preview doesn't say that anything is replaced.
 6. **If a removed string returns as a rename or a rewording, whose translation wins?** The one on the
    board does, and the removed one is suggested.
 7. **Should a removed string with no translations keep its limit and note?** They're forgotten, even
@@ -100,6 +98,9 @@ goes back to Drafted, even if it's kept for a removed string or the backup was e
   asks. The removed ones fill its other lanes, and any that are left over are suggested in the editor.
 - If a returned row's string has changed, it's found as in an update. That leaves out any string that
   has a row of its own, and any translated one whose label and translation are both new to the sheet.
+- A returned row for today's wording replaces a draft. Unless that draft is the row's "draft so far",
+  the preview says so and shows both texts. If another tab changes such a draft at the last moment,
+  nothing is added.
 - A draft may have problems. Only Reviewed and Seen in game are refused, and editing a card's text or
   lowering its limit below its length sends it back to Drafted, even during a rename.
 - A limit counts characters as a reader would, with placeholders as they're written. A file that
@@ -162,8 +163,10 @@ returns, and only converting an old string is also proved to end without a panic
   has its wording if it has no row of its own.
 - A row for an earlier wording is marked as that, and such rows alone never replace a draft of today's.
   They replace a draft of an earlier wording only if one of them has it as its "draft so far".
-- A filled-in row with a card's label and wording does reach that card, unless the card is reviewed
-  or the label is repeated. If every row is reported as skipped, nothing has changed.
+- A draft is replaced only by a row that has it as its "draft so far", or else both texts are in the
+  list that the preview draws. That list has only the board's own drafts, with rows that didn't show them.
+- A filled-in row with a card's label and wording does reach that card, unless the card is reviewed,
+  the label is repeated or the row is still the original. If every row is reported as skipped, nothing has changed.
 
 ## What's only tested
 

@@ -6,7 +6,7 @@ import ./formats/formats { Format, StringFile }
 import ./rules/board { Board, CardId, Language }
 import ./rules/card { Stage }
 import ./rules/entry { Entry }
-import ./rules/offers { Offer, take_offers }
+import ./rules/offers { Offer, Replacement, take_as_previewed }
 import ./rules/source { Limit }
 import ./rules/update { updated }
 import ./sample/sample
@@ -82,8 +82,9 @@ pub fn take_source(file: StringFile) {
 
 pub fn choose_format(choice: Format) { @saved_format.set(choice.name) }
 
-pub fn take_translations(language: Str, offers: [Offer]) {
-  change(board => _ = take_offers(edit board.entries, language, offers))
+// Fails if another tab has saved a draft that the preview hadn't yet heard of.
+pub fn take_translations(language: Str, offers: [Offer], shown: [Replacement]) {
+  change(board => take_as_previewed(edit board.entries, language, offers, shown))
 }
 
 // A sample that's given another name has become someone's own.

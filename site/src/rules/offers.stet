@@ -74,18 +74,63 @@ pub fn take_offers(edit entries: List<Entry>, language: Str, offers: [Offer]) ->
   claim identical(entries, old entries) or any outcome in result.outcomes { outcome.is_taken }
 
   positions = positions_for(entries, language, offers)
-  var outcomes = List<Outcome>()
-  for k, offer in offers {
-    outcomes.push(
-      if positions[k] is some(at) {
-        take_offer(edit entries[at], language, offer)
-      } else {
-        :unknown
-      }
-    )
+  cards = entries.map(entry => entry.card(language))
+  var outcomes = List<Outcome>(), replaced = List<Replacement>()
+  for k, row in offers {
+    at = positions[k] else {
+      outcomes.push(:unknown)
+      continue
+    }
+
+    outcome = take_offer(edit entries[at], language, row)
+    outcomes.push(outcome)
+
+    // This goes by the card as it was, since an earlier row may have had the same label.
+    draft = cards[at].text
+    is_unseen = cards[at].stage == :drafted and draft != row.draft and draft != row.translation
+    if outcome.is_taken and is_unseen {
+      replaced.push(Replacement { label: entries[at].source.label, draft, row })
+    }
   }
 
-  Report { outcomes, replaced: [] }
+  Report { outcomes, replaced }
+}
+
+// What taking the offers would do.
+pub fn preview(entries: List<Entry>, language: Str, offers: [Offer]) -> Report {
+  var rehearsed = copy entries
+  take_offers(edit rehearsed, language, offers)
+}
+
+pub data PreviewOutdated {}
+
+// Takes the offers, unless the drafts that they replace have changed since `shown` was previewed.
+pub fn take_as_previewed(
+  edit entries: List<Entry>,
+  language: Str,
+  offers: [Offer],
+  shown: [Replacement],
+) {
+  claim succeeds == (preview(old entries, language, offers).replaced == shown)
+  claim if fails { identical(entries, old entries) }
+
+  // No draft is replaced that neither its row nor the preview showed.
+  claim entries.size == (old entries).size
+  claim every i in 0..entries.size {
+    loses_no_draft_unseen((old entries)[i], entries[i], language, offers, shown)
+  }
+
+  claim every i in 0..entries.size {
+    every k in 0..offers.size {
+      if succeeds and is_plainly_for(offers, k, old entries, i) {
+        has_taken(entries[i].card(language), offers[k])
+      }
+    }
+  }
+
+  var taken = copy entries
+  if take_offers(edit taken, language, offers).replaced != shown { fail PreviewOutdated {} }
+  entries = taken
 }
 
 // No review has been given, changed or taken away, in any language.

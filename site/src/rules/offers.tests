@@ -72,3 +72,32 @@ test "rows follow numbered lines that have shifted, though some have the same te
   _ = take_offers(edit entries, "fr", offers)
   expect entries.map(entry => entry.card("fr").text) == ["", "Oui", "Non", "Si"]
 }
+
+test "each row that replaces a draft it didn't show is reported, with the board's own draft" {
+  var entries = entries_of("a=Yes z=No c=Quit d=Go")
+  for edit entry in entries[..3] { entry.write("fr", "Mine") }
+  rows = [
+    Offer { ..offer("a", "Yes", "Oui"), draft: "Mine" },
+    offer("a", "Yes", "Si"),
+    Offer { ..offer("b", "No", "Non"), draft: "Older" },
+    Offer { ..offer("b", "No", "Nan"), draft: "Mine" },
+    offer("c", "Exit", "Sortir"),
+    offer("d", "Go", "Va"),
+    offer("d", "Go", "Allez"),
+  ]
+  expect take_offers(edit entries, "fr", rows).replaced == [
+    Replacement { label: "a", draft: "Mine", row: rows[1] },
+    Replacement { label: "z", draft: "Mine", row: rows[2] },
+  ]
+}
+
+test "a draft that's saved between the preview and the press isn't replaced" {
+  var entries = entries_of("a=Yes")
+  entries[0].write("fr", each("", "Ouais"))
+  offers = [offer("a", "Yes", "Oui")]
+  shown = preview(entries, "fr", offers).replaced
+
+  entries[0].write("fr", "Si")
+  expect take_as_previewed(edit entries, "fr", offers, shown) fails PreviewOutdated {}
+  expect entries[0].card("fr").text == "Si"
+}

@@ -1,26 +1,23 @@
 // The dialog in which work goes out to a volunteer as a file, and comes back as one.
 import icons { Icon }
+import widgets/toasts
 import ../dialogs
 import ../formats/mistake { Mistake }
 import ../formats/worksheet
 import ../rules/board { Board, Language }
-import ../rules/offers { Offer, Outcome, take_offers }
+import ../rules/offers { Offer, Outcome, preview }
 import ../store
 import ./frame { Frame }
 import ./paste_field { PasteField }
+import ./replaced_drafts { ReplacedDrafts }
 
 pub view Handoff(language: Language) {
   var text = ""
 
   live to_do = store.board.tally(language.code).to_do()
   live reading = reading_of(@text, store.board, language)
-  live outcomes = rehearse(@reading.offers)
-  live taken = @outcomes.count(outcome => outcome.is_taken)
-
-  fn rehearse(offers: [Offer]) -> List<Outcome> {
-    var entries = copy store.board.entries
-    take_offers(edit entries, language.code, offers).outcomes
-  }
+  live report = preview(store.board.entries, language.code, @reading.offers)
+  live taken = @report.outcomes.count(outcome => outcome.is_taken)
 
   fn download() {
     sheet = worksheet.write(store.board, language.code)
@@ -28,7 +25,11 @@ pub view Handoff(language: Language) {
   }
 
   fn apply() {
-    store.take_translations(language.code, @reading.offers)
+    store.take_translations(language.code, @reading.offers, @report.replaced) catch _ {
+      toasts.show("Another tab has just changed a draft. Check the preview again.", kind: :warning)
+      return
+    }
+
     dialogs.close()
   }
 
@@ -50,7 +51,8 @@ pub view Handoff(language: Language) {
     if @reading.mistake is some(mistake) {
       <p class="alert danger" role="alert">{mistake.sentence()}</p>
     }
-    <Outcomes offers={@reading.offers} outcomes={@outcomes}/>
+    <Outcomes offers={@reading.offers} outcomes={@report.outcomes}/>
+    if not @report.replaced.is_empty() { <ReplacedDrafts replaced={@report.replaced}/> }
     <div class="frame-buttons">
       <button class="primary" disabled={@taken == 0} on.click={apply()}>
         "Add {@taken.with_noun("draft", "drafts")}"

@@ -1,5 +1,5 @@
 import test_tabs { BrowserTab, css, open_tab }
-import ../helpers { column, update_source }
+import ../helpers { column, in_lane, update_source }
 import ../sample/sample { version_3 }
 
 with test_tabs
@@ -140,7 +140,7 @@ test "the preview shows a draft that a row would replace without having seen it"
   }
 
   tab.click("Add 1 draft")
-  expect tab.texts(css(".translation")) == ["Sortir"]
+  expect tab.texts(in_lane("French", ".translation")) == ["Sortir"]
 }
 
 test "each of ten replaced drafts can be read" {
@@ -154,4 +154,15 @@ test "each of ten replaced drafts can be read" {
   tab.click("French worksheet")
   expect replaced_by(tab, numbers.map(i => "k{i} = Theirs {i}").join("\n"))
     == numbers.flat_map(i => ["k{i}", "Mine {i}", "Theirs {i}"])
+}
+
+test "the preview shows a draft that another tab saves while it's open" {
+  set_time_limit(120s)
+  (developer, translator) = (open_tab("/"), open_tab("/"))
+  developer.click("French worksheet")
+  expect replaced_by(developer, "tip.fog = Sonnez").is_empty()
+  write_draft(translator, "tip.fog", "La cloche")
+  expect developer.texts(css("dialog td .game-text")) == ["La cloche", "Sonnez"]
+  developer.click("Add 1 draft")
+  expect translator.texts(css(".translation")).has("Sonnez")
 }
