@@ -125,3 +125,11 @@ test "strings read the same as copied cells, and as lines with any spacing" (str
   expect read(as_lines).sources == sources
   expect read(as_cells).sources == sources
 }
+
+fn texts_in(file: Str) -> List<Text> { read(file).sources.map(source => source.text) }
+
+test "a copied cell keeps its outer quotes, unless a spreadsheet would have added them" {
+  expect texts_in("a\t\"Run!\"\nb\t\"Say \"\"hi\"\"\"\nc\t\"One\nTwo\"")
+    == [`"Run!"`, `Say "hi"`, "One\nTwo"]
+  expect texts_in(each("\"a\"\t\"Run!\"", `a,"Run!"`, `a;"Run!"`)) == ["Run!"]
+}

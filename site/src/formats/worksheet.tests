@@ -161,3 +161,6 @@ test "a sheet's rows reach the same strings whether it comes back before an upda
   _ = take_offers(edit board.entries, "fr", offers)
   expect late.entries == updated(board, file).entries
 }
+
+expect read("label\tsource\ttranslation\na\t\"Run!\"\t\"Cours !\"", french)
+  == [Offer { label: "a", source: `"Run!"`, translation: `"Cours !"` }]
