@@ -133,3 +133,45 @@ test "a copied cell keeps its outer quotes, unless a spreadsheet would have adde
     == [`"Run!"`, `Say "hi"`, "One\nTwo"]
   expect texts_in(each("\"a\"\t\"Run!\"", `a,"Run!"`, `a;"Run!"`)) == ["Run!"]
 }
+
+table Cell    | text: Str        | is_quoted_when_copied: Bool {
+  plain       | "Run"            | false
+  blank       | ""               | false
+  speech      | `"Run, é!"`      | false
+  silence     | `""`             | false
+  quote_first | `"Run!" he said` | false
+  quote_last  | `He said "Run!"` | false
+  two_quotes  | `"Run!" "Why?"`  | false
+  escaped     | `Say "hi"`       | true
+  tabbed      | "One\ttwo"       | true
+  two_lines   | "One\ntwo"       | true
+  long_speech | "\"One\r\ntwo\"" | true
+}
+
+type Rows = List<(Cell, Cell)> where 1 <= it.size <= 4
+
+fn in_quotes(text: Str) -> Text { `"` + text.replace(`"`, `""`) + `"` }
+
+test "cells read as they were in the spreadsheet, whether it quotes all of them or only some" (
+  rows: Rows,
+  quotes_all: Bool,
+  label_has_quotes: Bool,
+  ends_in_cr_lf: Bool,
+  has_blank_line: Bool,
+) {
+  ending = if ends_in_cr_lf { "\r\n" } else { "\n" }
+  var sources = List<Source>(), file: Text = if has_blank_line { ending } else { "" }
+  for i, (text, note) in rows {
+    label: Text = if label_has_quotes { "\"k\" {i}" } else { "k{i}" }
+    sources.push(Source { label, text: text.text, note: note.text })
+    copied = [text, Cell.blank, note].map(cell => if quotes_all or cell.is_quoted_when_copied {
+      in_quotes(cell.text)
+    } else {
+      cell.text
+    })
+
+    file.add("{if quotes_all { in_quotes(label) } else { label }}\t{copied.join("\t")}{ending}")
+  }
+
+  expect read(file).sources == sources
+}
