@@ -23,8 +23,6 @@ The brief doesn't settle these. Each says what the page does today.
    board does, and the removed one is suggested.
 7. **Should a removed string with no translations keep its limit and note?** They're forgotten, even
    if they were typed in the editor.
-8. **Are quotes around a whole copied cell part of its text?** They're read as CSV's own, so `"Run!"`
-   loses them, and a quotation that opens in one row and closes in the next joins the two.
 9. **Should a saved board that can't be read be offered as a file?** The page shows the sample and a
    warning, which goes at the next change, and has no way to get the old one out.
 
@@ -48,6 +46,10 @@ A source can be flat or nested JSON, CSV or spreadsheet cells (label, text, limi
 A file is read as cells if its first line has a tab, a comma or a semicolon anywhere from its label
 to its limit. A nested export has each string where the nested source had it, and splits any other
 label at its dots.
+
+In cells with tabs between them, a cell keeps its outer quotes unless there's a tab, a line break or a
+doubled quote between them. If the file's very first cell is in quotes, or it has commas or semicolons
+between its cells, outer quotes are always dropped, as in any CSV.
 
 Placeholders are anything in braces (`{name}`, `{{name}}`), printf codes (`%s`, `%1$d`, `%.2f`,
 `%(name)s`, `%,d`, `%zu`), and common formatting tags (`<b>`, `<sup>`, `[color=red]`). A printf code
@@ -198,6 +200,9 @@ check on `%g` can't open a board or a backup that this one has saved.
   JSON, and a sheet that doesn't name both its translation's column and a wording's. So an export from
   before an update drafts old translations, and the old original where that stood in, and Review all
   accepts them.
+- **Quotes in copied cells can be misread.** A quotation that opens in one cell and closes at the end of
+  a later one joins them, even across rows. A program that quotes only some plain cells, and not the
+  first, has those quotes taken as text. CSV with commas has neither problem.
 - **Codes that depend on the engine aren't checked.** A translation passes though it drops `%1`,
   `$name`, `[name]` or `\V[1]`, or the sign before the braces of `%{name}` or `${name}`. Each branch
   of an ICU plural counts as a placeholder, so it passes only if its branches are left untranslated.
