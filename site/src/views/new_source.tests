@@ -75,3 +75,25 @@ test "a translation can't be saved onto a string that another tab has reworded" 
   expect translator.value("Translation") == "Sortir"
   expect column(developer, "French", :drafted).has("menu.quit")
 }
+
+test "a rename is marked as a guess if another string had its text, and keeps its reviews" {
+  set_time_limit(120s)
+  tab = open_tab("/")
+  update_source(tab, "l1 = Ready\nl2 = Ready\nquit = Quit")
+  tab.click("Edit l1 in French")
+  tab.type("Translation", "Prête")
+  tab.click("Mark reviewed")
+
+  tab.click("Paste new source")
+  tab.type("Source strings", "l1 = Ready\nl2 = Ready\nexit = Quit")
+  expect tab.texts(css("td .label")) == ["quit → exit"]
+  expect not tab.has_text(css("dialog"), "guess")
+
+  tab.type("Source strings", "l1 = Hi\nl2 = Ready\nl3 = Ready\nexit = Quit")
+  expect tab.texts(css("tr:has(.guess) .label")) == ["l1 → l3"]
+  expect tab.texts(css("dialog .alert"))
+    == ["1 rename is a guess. Check that the translations go to the right label."]
+  tab.click("Update the board")
+  expect column(tab, "French", :reviewed) == ["l3"]
+  expect tab.texts(in_lane("French", ".translation")) == ["Prête", "Quitter"]
+}
