@@ -64,6 +64,24 @@ pub fn list(
   changes
 }
 
+// The renames that someone should check, since another string had the same text before.
+pub fn guesses(changes: [Change], before: [Source]) -> List<Change> {
+  // A rename that isn't among them could have come from no other string.
+  claim every change in changes {
+    change.kind != :renamed or result.has(change) or not has_rival(change, before)
+  }
+
+  claim every change in result {
+    changes.has(change) and change.kind == :renamed and has_rival(change, before)
+  }
+
+  []
+}
+
+spec fn has_rival(change: Change, before: [Source]) -> Bool {
+  any other in before { other.text == change.source.text and change.was?.label != other.label }
+}
+
 fn kind_of_change(was: Source, now: Source) -> Kind? {
   if was.text != now.text { return :reworded }
   if was.label != now.label { return :renamed }
