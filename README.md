@@ -13,9 +13,6 @@ It runs in the browser with no server. It's written in Stet, whose pages are exp
 
 The brief doesn't settle these. Each says what the page does today.
 
-2. **Should a guessed rename go back to Drafted?** It keeps its review, so a wrong guess reaches the
-   game. If lines 1 and 2 have the same text and become 2 and 3, line 2 seems unchanged, and their
-   translations change places.
 3. **Should a card keep more than one old translation?** If a reworded string gets half a new draft
    and is reworded again, that takes the place of the last reviewed text. An old translation is also
    dropped if its string is removed while all of its cards are untranslated.
@@ -92,7 +89,8 @@ goes back to Drafted, even if it's kept for a removed string or the backup was e
   changed, that's a rename and not a rewording. So translations follow numbered lines that shift.
   Among several strings with the same text, the most similar label is guessed, with numbers compared
   whole and ties taken in order. But a label that's in both files is taken as reworded if a string
-  that's left over can be the renamed one.
+  that's left over can be the renamed one. The preview marks a rename as a guess if another string
+  on the board had the same text.
 - A string whose label and text both change is one removed and one added. The editor suggests the
   old translation if the words are similar.
 - A removed string's translations are kept, and return if its label and text do. If it returns as a
@@ -151,6 +149,7 @@ returns, and only converting an old string is also proved to end without a panic
 - The list of changes has each string whose label, text or limit changed, once and in the file's
   order, and then the removed ones. Each change is of the kind that it says. While labels are unique,
   a string that's in both files is listed only for a new limit.
+- The renames that are listed as guesses are just those whose text another string on the board had.
 - A removed string that returns gets back the translations that it last left with, except in a lane
   where a renamed or reworded string brings its own.
 - An update loses no card's current text, even of a string that was removed earlier, and never leaves
@@ -200,6 +199,9 @@ check on `%g` can't open a board or a backup that this one has saved.
   JSON, and a sheet that doesn't name both its translation's column and a wording's. So an export from
   before an update drafts old translations, and the old original where that stood in, and Review all
   accepts them.
+- **A guessed rename keeps its translations and reviews,** so a wrong guess reaches the game unless
+  someone checks it. Only the preview has the mark, and only on renames. If lines 1 and 2 have the same
+  text and become 2 and 3, line 2 seems unchanged and isn't listed, and their translations change places.
 - **Quotes in copied cells can be misread.** A quotation that opens in one cell and closes at the end of
   a later one joins them, even across rows. A program that quotes only some plain cells, and not the
   first, has those quotes taken as text. CSV with commas has neither problem.

@@ -125,6 +125,7 @@ dialog.frame.broad { width: min(76rem, 100vw - 1rem) }
 .kind[data-kind="reworded"] { --hue: 75 }
 .kind[data-kind="renamed"] { --hue: 250 }
 .kind[data-kind="removed"] { --hue: 25 }
+.guess { display: block; color: var(--caution); font-weight: 600 }
 .change-counts { --gap: 0.35rem }
 .change-counts .kind { font-size: 0.85rem }
 

@@ -75,7 +75,11 @@ pub fn guesses(changes: [Change], before: [Source]) -> List<Change> {
     changes.has(change) and change.kind == :renamed and has_rival(change, before)
   }
 
-  []
+  by_text = before.group_by(source => source.text)
+  changes.filter(change => {
+    twins = by_text.get(change.source.text) else return false
+    change.kind == :renamed and twins.any(twin => change.was?.label != twin.label)
+  })
 }
 
 spec fn has_rival(change: Change, before: [Source]) -> Bool {

@@ -22,7 +22,7 @@ pub view ChangeCounts(changes: List<Change>) {
   </div>
 }
 
-pub view ChangeTable(changes: List<Change>) {
+pub view ChangeTable(changes: List<Change>, guesses: List<Change> = []) {
   live rows = List.filled_by(changes.size, position => {
     change = changes[position]
     Row { position, kind: change.kind, label: change.source.label, text: change.source.text }
@@ -42,7 +42,7 @@ pub view ChangeTable(changes: List<Change>) {
       match field {
         "label" => <Label change={change}/>
         "kind" => <KindBadge kind={change.kind}/>
-        else => <Wording change={change}/>
+        else => <Wording change={change} is_guess={guesses.has(change)}/>
       }
     }
   </data_table.Table>
@@ -58,7 +58,7 @@ view Label(change: Change) {
   </span>
 }
 
-view Wording(change: Change) {
+view Wording(change: Change, is_guess: Bool) {
   if change.kind == :reworded and change.was is some(was) {
     <Rewording before={was.text} after={change.source.text}/>
   } else {
@@ -67,4 +67,5 @@ view Wording(change: Change) {
   if change.was is some(was) and change.source.limit is some(limit) and was.limit != limit {
     <small class="muted">"Its limit is now {limit}."</small>
   }
+  if is_guess { <small class="guess">"A guess, since another string had this text."</small> }
 }

@@ -2,6 +2,7 @@
 import ../dialogs
 import ../formats/formats { StringFile }
 import ../formats/mistake { Mistake }
+import ../rules/changes
 import ../rules/update { updated }
 import ../formats/lines
 import ../store
@@ -60,6 +61,7 @@ pub view NewSource(first_text: Str) {
 
 view Preview(file: StringFile) {
   live next = updated(store.board, file.sources)
+  live guesses = changes.guesses(@next.changes, store.board.sources())
 
   if @next.version == store.board.version {
     <p class="empty">"No label, text or limit has changed."</p>
@@ -75,7 +77,12 @@ view Preview(file: StringFile) {
         </div>
       }
     </dl>
-    <ChangeTable changes={@next.changes}/>
+    if not @guesses.is_empty() {
+      <p class="alert warning" role="alert">
+        "{@guesses.size.with_noun("rename is a guess", "renames are guesses")}. Check that the translations go to the right label."
+      </p>
+    }
+    <ChangeTable changes={@next.changes} guesses={@guesses}/>
   }
 }
 
