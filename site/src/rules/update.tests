@@ -70,6 +70,26 @@ test "a limit and a note last until a file gives others" {
   expect renamed.sources() == [Source { label: "b", text: "Yes", limit: 2, note: "Tiny" }]
 }
 
+test "a removed string's limit and note return with it, even as a rename or a rewording" {
+  tiny = Source { label: "a", text: "Quit", limit: 4, note: "Tiny button" }
+  var board = updated(Board {}, [tiny])
+  board.entries[0].write("fr", each("", "Fin"))
+  for file in ["z=Bye", each("z=Bye", "b=Quit", "a=Other"), "a=Quit"] {
+    board = updated(board, strings(file))
+  }
+
+  expect board.sources() == [tiny] and board.shelf.is_empty()
+}
+
+test "a limit that's kept by itself doesn't hide a translation that was kept earlier" {
+  var board = updated(updated(finished("a=Yes"), strings("z=Bye")), strings("a=Other"))
+  board.entries[0].write("fr", "Autre")
+  board = updated(board, [Source { label: "a", text: "Yes", limit: 9 }])
+  board.entries[0].move("fr", :untranslated)
+  for file in ["z=Bye", "a=Yes"] { board = updated(board, strings(file)) }
+  expect board.entries[0].card("fr").text == "yes" and board.entries[0].source.limit == 9
+}
+
 type Pick = Int where 0 <= it <= 5
 
 // With so few labels and texts, most lists have ties.

@@ -97,3 +97,26 @@ test "a rename is marked as a guess if another string had its text, and keeps it
   expect column(tab, "French", :reviewed) == ["l3"]
   expect tab.texts(in_lane("French", ".translation")) == ["Prête", "Quitter"]
 }
+
+test "a removed string with no translations returns with its limit and note" {
+  set_time_limit(120s)
+  tab = open_tab("/")
+  update_source(tab, "a = Leave\nb = Go")
+  tab.click("Edit a in French")
+  tab.click("Limit and note, for every language")
+  tab.type("Limit", "4")
+  tab.type("Note", "Tiny button")
+  tab.click("Close")
+  update_source(tab, "b = Go")
+
+  // These are the sample's strings. No translation is being kept for "a".
+  tab.click("What changed")
+  expect tab.has_text(css(".shelf"), "kept for 12 removed strings.")
+  tab.click("Cards")
+
+  update_source(tab, `{"a": "Leave", "b": "Go"}`)
+  tab.click("Edit a in French")
+  tab.type("Translation", "Quitter")
+  expect tab.texts(css(".note")) == ["Tiny button"] and tab.texts(css("dialog .length")) == ["7/4"]
+  expect tab.is_disabled("Mark reviewed")
+}
