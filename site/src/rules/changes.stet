@@ -83,7 +83,9 @@ pub fn guesses(changes: [Change], before: [Source]) -> List<Change> {
 }
 
 spec fn has_rival(change: Change, before: [Source]) -> Bool {
-  any other in before { other.text == change.source.text and change.was?.label != other.label }
+  any other in before {
+    other.text == change.source.text and change.was?.label != other.label
+  }
 }
 
 fn kind_of_change(was: Source, now: Source) -> Kind? {

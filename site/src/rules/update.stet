@@ -39,6 +39,26 @@ pub fn updated(board: Board, file: [Source]) -> Board {
     }
   }
 
+  // A string that has plainly gone leaves its limit and note on the shelf.
+  claim every was in board.entries {
+    is_gone = every now in file {
+      now.label != was.source.label and now.text != was.source.text
+    }
+
+    if is_gone and (was.source.limit is not none or not was.source.note.is_empty()) {
+      result.shelf.has(was)
+    }
+  }
+
+  // They return with it too.
+  claim every i in 0..file.size {
+    every k in 0..board.shelf.size {
+      if is_last_left_as(board, k, file[i]) {
+        has_limit_and_note_back(board, board.shelf[k].source, file[i], result.entries[i].source)
+      }
+    }
+  }
+
   // Whatever the file holds, nobody's work is lost.
   claim every was in board.entries {
     not was.has_translations()
@@ -179,12 +199,30 @@ spec fn is_plainly_heir(entries: [Entry], j: Int, file: [Source], i: Int) -> Boo
 }
 
 // Whether `source` isn't on the board, and the shelf's entry `k` is how it last left.
-spec fn is_return_of(board: Board, k: Int, source: Source) -> Bool {
+spec fn is_last_left_as(board: Board, k: Int, source: Source) -> Bool {
   board.shelf[k].source.is_same_string(source)
     and (every later in k + 1..board.shelf.size {
       not board.shelf[later].source.is_same_string(source)
     })
     and (every entry in board.entries { not entry.source.is_same_string(source) })
+}
+
+// The same, among the times that it left with translations.
+spec fn is_return_of(board: Board, k: Int, source: Source) -> Bool {
+  board.shelf[k].source.is_same_string(source)
+    and (every later in k + 1..board.shelf.size {
+      not board.shelf[later].source.is_same_string(source)
+        or not board.shelf[later].has_translations()
+    })
+    and (every entry in board.entries { not entry.source.is_same_string(source) })
+}
+
+// Each is as it was, unless the file or a renamed or reworded string has brought its own.
+spec fn has_limit_and_note_back(board: Board, was: Source, given: Source, now: Source) -> Bool {
+  others = board.sources().filter(it => it.label == given.label or it.text == given.text) + [given]
+  (now.limit == was.limit or (now.limit is not none and others.any(it => it.limit == now.limit)))
+    and (now.note == was.note
+      or (not now.note.is_empty() and others.any(it => it.note == now.note)))
 }
 
 // Each translation is back, unless a renamed or reworded string has brought its own to that lane.
