@@ -16,10 +16,6 @@ The brief doesn't settle these. Each says what the page does today.
 3. **Should a card keep more than one old translation?** If a reworded string gets half a new draft
    and is reworded again, that takes the place of the last reviewed text. An old translation is also
    dropped if its string is removed while all of its cards are untranslated.
-6. **If a removed string returns as a rename or a rewording, whose translation wins?** The one on the
-   board does, and the removed one is suggested.
-7. **Should a removed string with no translations keep its limit and note?** They're forgotten, even
-   if they were typed in the editor.
 9. **Should a saved board that can't be read be offered as a file?** The page shows the sample and a
    warning, which goes at the next change, and has no way to get the old one out.
 
@@ -93,9 +89,9 @@ goes back to Drafted, even if it's kept for a removed string or the backup was e
   on the board had the same text.
 - A string whose label and text both change is one removed and one added. The editor suggests the
   old translation if the words are similar.
-- A removed string's translations are kept, and return if its label and text do. If it returns as a
-  rename or a rewording of a string on the board, that string's translations come first, as the brief
-  asks. The removed ones fill its other lanes, and any that are left over are suggested in the editor.
+- A removed string's translations, limit and note are kept, and return if its label and text do. If it
+  returns as a rename or a rewording of a string on the board, that string's own come first, as the brief
+  asks. The removed ones fill the gaps, and any translations that are left over are suggested in the editor.
 - If a returned row's string has changed, it's found as in an update. That leaves out any string that
   has a row of its own, and any translated one whose label and translation are both new to the sheet.
 - A returned row for today's wording replaces a draft. Unless that draft is the row's "draft so far",
@@ -150,8 +146,9 @@ returns, and only converting an old string is also proved to end without a panic
   order, and then the removed ones. Each change is of the kind that it says. While labels are unique,
   a string that's in both files is listed only for a new limit.
 - The renames that are listed as guesses are just those whose text another string on the board had.
-- A removed string that returns gets back the translations that it last left with, except in a lane
-  where a renamed or reworded string brings its own.
+- A removed string that returns gets back the translations that were last kept for it, except in a lane
+  where a renamed or reworded string brings its own. So it does its limit and note, unless the file or a
+  string with its label or text gives others. That those are kept is proved if its label and text both go.
 - An update loses no card's current text, even of a string that was removed earlier, and never leaves
   one reviewed for a wording that it wasn't reviewed for.
 

@@ -11,7 +11,7 @@ pub data Board {
   game: Text = "",
   languages: List<Language> = [],
   entries: List<Entry> = [],
-  // Removed strings that had translations, which they get back if they return.
+  // Removed strings that had translations, a limit or a note, which they get back if they return.
   shelf: List<Entry> = [],
   // How many source files have changed something, and what the latest of them changed.
   version: Int = 0,

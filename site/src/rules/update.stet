@@ -118,31 +118,52 @@ fn next_entry(board: Board, origin: Size?, source: Source) -> Entry {
     j < board.entries.size and inherits(board, board.entries[j], result)
   }
 
-  was = if origin is some(j) {
-    board.entries[j]
-  } else {
-    last_shelved(board, source) else return Entry(source)
+  claim every k in 0..board.shelf.size {
+    if is_return_of(board, k, source) {
+      every language: Text {
+        board.shelf[k].card(language).stage == :untranslated
+          or carries_card(board.shelf[k], result, language)
+          or (origin is some(j)
+            and board.entries[j].card(language).stage != :untranslated
+            and carries_card(board.entries[j], result, language))
+      }
+    }
   }
 
-  var entry = was.carried(source.filled_from(was.source))
+  j = origin else {
+    filled = filled_from_shelf(board, source)
+    return (last_translated(board, source) else return Entry(filled)).carried(filled)
+  }
+
+  was = board.entries[j]
+  filled = source.filled_from(was.source)
+  if was.source.is_same_string(source) { return was.carried(filled) }
 
   // A removed string can also return as a rename or a rewording of one that's on the board.
-  if not was.source.is_same_string(source) and last_shelved(board, source) is some(shelved) {
-    entry.fill_from(shelved)
-  }
-
+  var entry = was.carried(filled_from_shelf(board, filled))
+  if last_translated(board, source) is some(shelved) { entry.fill_from(shelved) }
   entry
 }
 
-// This string as it was when it was last removed.
-fn last_shelved(board: Board, source: Source) -> read Entry? {
-  board.shelf.last_where(entry => entry.source.is_same_string(source))
+// Fills in the limit and note that this string had when it was last removed.
+fn filled_from_shelf(board: Board, source: Source) -> Source {
+  last = board.shelf.last_where(entry => entry.source.is_same_string(source)) else return source
+  source.filled_from(last.source)
+}
+
+// This string as it was when it was last removed with translations.
+fn last_translated(board: Board, source: Source) -> read Entry? {
+  board.shelf.last_where(entry => entry.source.is_same_string(source) and entry.has_translations())
+}
+
+fn is_worth_keeping(entry: Entry) -> Bool {
+  entry.has_translations() or entry.source.limit is not none or not entry.source.note.is_empty()
 }
 
 fn next_shelf(board: Board, entries: [Entry], pairing: Pairing) -> List<Entry> {
   proved require pairing.heirs.size == board.entries.size
   claim every j in 0..board.entries.size {
-    if pairing.heirs[j] is none and board.entries[j].has_translations() {
+    if pairing.heirs[j] is none and is_worth_keeping(board.entries[j]) {
       result.has(board.entries[j])
     }
   }
@@ -161,7 +182,7 @@ fn next_shelf(board: Board, entries: [Entry], pairing: Pairing) -> List<Entry> {
   }
 
   for j, entry in board.entries {
-    if pairing.heirs[j] is none and entry.has_translations() { shelf.push(entry) }
+    if pairing.heirs[j] is none and is_worth_keeping(entry) { shelf.push(entry) }
   }
 
   shelf

@@ -37,14 +37,16 @@ pub view Workspace() {
 }
 
 view LatestChanges() {
+  live kept = store.board.shelf.count(entry => entry.has_translations())
+
   <div class="row">
     <h2>"Source version {store.board.version}"</h2>
     <ChangeCounts changes={store.board.changes}/>
   </div>
   <ChangeTable changes={store.board.changes}/>
-  if not store.board.shelf.is_empty() {
+  if @kept > 0 {
     <p class="shelf muted">
-      "Translations are being kept for {store.board.shelf.size.with_noun("removed string", "removed strings")}. A string that returns with the same label and text gets its own back."
+      "Translations are being kept for {@kept.with_noun("removed string", "removed strings")}. A string that returns with the same label and text gets its own back."
     </p>
   }
 }
