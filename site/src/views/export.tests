@@ -1,4 +1,4 @@
-import test_tabs { css, open_tab }
+import test_tabs { BrowserTab, css, open_tab }
 import ../helpers { update_source }
 
 with test_tabs
@@ -46,4 +46,22 @@ test "a nested file's names come out as they went in, even with dots in them" {
   tab.click("Download fr.json")
   expect tab.downloads()[0].text().words().list().join("")
     == `{"ui":{"Quit...":"Quitter","v1.2":"News"},"app.name":"Ferry"}`
+}
+
+fn offered_format(tab: BrowserTab) -> Text {
+  tab.click("Export French")
+  pressed = tab.texts(css("dialog .segmented [aria-pressed=true]"))
+  tab.click("Close")
+  pressed.join(" ")
+}
+
+test "Undo and Redo of an update restore the format" {
+  set_time_limit(120s)
+  tab = open_tab("/")
+  update_source(tab, `{"ui": {"quit": "Quit"}}`)
+  update_source(tab, "label,text\ngo,Go")
+  tab.click("Undo")
+  expect offered_format(tab) == "Nested JSON"
+  tab.click("Redo")
+  expect offered_format(tab) == "CSV"
 }
