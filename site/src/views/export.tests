@@ -1,5 +1,5 @@
 import test_tabs { BrowserTab, css, open_tab }
-import ../helpers { update_source }
+import ../helpers { column, update_source }
 
 with test_tabs
 
@@ -64,4 +64,38 @@ test "Undo and Redo of an update restore the format" {
   expect offered_format(tab) == "Nested JSON"
   tab.click("Redo")
   expect offered_format(tab) == "CSV"
+}
+
+test "Undo and Redo retrace each update, whether it changed the strings, the format or both" {
+  set_time_limit(5m)
+  updates = [
+    (`{"ui": {"go": "Go"}}`, "Nested JSON", "ui.go"),
+    ("ui.go,Go", "CSV", "ui.go"),
+    ("stop,Stop", "CSV", "stop"),
+    (`{"wait": "Wait"}`, "JSON", "wait"),
+    ("wait = Wait", "Lines", "wait"),
+  ]
+  tab = open_tab("/")
+  for (file, _, _) in updates { update_source(tab, file) }
+  for (button, visited) in [("Undo", [3, 2, 1, 0]), ("Redo", [1, 2, 3, 4])] {
+    for at in visited {
+      (_, format, label) = updates[at]
+      tab.click(button)
+      expect offered_format(tab) == format and column(tab, "French", :untranslated) == [label]
+    }
+  }
+}
+
+test "Undo and Redo of anything else leave a format that was chosen since" {
+  set_time_limit(120s)
+  tab = open_tab("/")
+  update_source(tab, `{"menu.quit": "Save and quit"}`)
+  tab.click("Move menu.quit in French to Reviewed")
+  for (button, format) in [("Undo", "CSV"), ("Redo", "Lines")] {
+    tab.click("Export French")
+    tab.click(format)
+    tab.click("Close")
+    tab.click(button)
+    expect offered_format(tab) == format
+  }
 }
