@@ -25,7 +25,8 @@ A first visit shows a sample game. Press **Try an update** to see the idea, or *
 
 1. **Paste new source** takes the game's whole list, and previews the changes.
 2. Click a card to translate it. Drag it, or press its button, to move it through Untranslated,
-   Drafted, Reviewed and Seen in game. Undo takes back the last 50 changes of this visit.
+   Drafted, Reviewed and Seen in game. Undo takes back the last 50 changes of this visit. An update
+   also sets the format for exports, and its Undo and Redo restore that.
 3. A lane's **Worksheet** is a spreadsheet of what's left, to send to a volunteer. Paste it back
    when it's filled in, even if the game has been updated since. Existing translations come in there too.
 4. **Export** gives a language's file for the game. **Board › Backup** saves the whole board.

@@ -11,7 +11,11 @@ import ./rules/source { Limit }
 import ./rules/update { updated }
 import ./sample/sample
 
-var history = History<Board>.new(max_steps: 50)
+// How things stood, and how many of this visit's updates had led to that.
+data Step { board: Board, format: Format, updates: Int }
+
+var history = History<Step>.new(max_steps: 50)
+var updates = 0
 
 // The area :unsent outlasts a browser's crash. Undo would erase what another tab has saved.
 live saved = storage.slot(
@@ -36,24 +40,37 @@ pub live can_redo = @history.can_redo()
 // The board keeps this card in sight.
 pub var last_moved: CardId? = none
 
-fn change<E>(make_change: pure fn(edit Board) fails E) fails E {
-  before = @saved.change(board => {
+fn step_with(take board: Board) -> Step { Step { board, format: @format, updates: @updates } }
+
+// Returns how things stood before.
+fn save_change<E>(make_change: pure fn(edit Board) fails E) -> Step fails E {
+  step_with(@saved.change(board => {
     was = copy board
     make_change(edit board)
     was
-  })
+  }))
+}
 
-  if before != @board { @history.record(before) }
+fn change<E>(make_change: pure fn(edit Board) fails E) fails E {
+  before = save_change(make_change)
+  if before.board != @board { @history.record(before) }
 }
 
 pub fn undo() {
-  var earlier = copy @board
-  if @history.undo(edit earlier) { @saved.set(earlier) }
+  var earlier = step_with(@board)
+  if @history.undo(edit earlier) { go_to(earlier) }
 }
 
 pub fn redo() {
-  var later = copy @board
-  if @history.redo(edit later) { @saved.set(later) }
+  var later = step_with(@board)
+  if @history.redo(edit later) { go_to(later) }
+}
+
+// Choosing a format isn't a step, so only going past an update changes it.
+fn go_to(step: Step) {
+  @saved.set(step.board)
+  if step.updates != @updates { choose_format(step.format) }
+  @updates = step.updates
 }
 
 // This and the next three fail with a card.Refusal.
@@ -76,7 +93,10 @@ pub fn annotate(id: CardId, limit: Limit?, note: Str) {
 }
 
 pub fn take_source(file: StringFile) {
-  change(board => board = updated(board, file.sources))
+  before = save_change(board => board = updated(board, file.sources))
+  if before.board == @board and before.format == file.format { return }
+  @history.record(before)
+  @updates += 1
   choose_format(file.format)
 }
 
