@@ -47,3 +47,18 @@ test "a board with work on it isn't replaced without asking" {
   tab.click("Cancel")
   expect tab.texts(css("h1")) == ["Moonlit Ferry"]
 }
+
+test "saving a new name keeps a lane that another tab has just added" {
+  set_time_limit(120s)
+  (naming, adding) = (open_tab("/"), open_tab("/"))
+  choose_from_menu(naming, "Game and languages")
+  choose_from_menu(adding, "Game and languages")
+  add_language(adding, "Polish")
+  adding.focus("Game")
+  adding.click("Save")
+  naming.type("Game", "Moss")
+  naming.click("Save")
+  for tab in [naming, adding] {
+    expect tab.texts(css("h1, .lane h2")) == ["Moss", "French", "German", "Ukrainian", "Polish"]
+  }
+}
