@@ -3,7 +3,7 @@
 import storage
 import extra/undo { History }
 import ./formats/formats { Format, StringFile }
-import ./rules/board { Board, CardId, Language }
+import ./rules/board { Board, CardId, Setup }
 import ./rules/card { Stage }
 import ./rules/entry { Entry }
 import ./rules/offers { Offer, Replacement, take_as_previewed }
@@ -107,13 +107,6 @@ pub fn take_translations(language: Str, offers: [Offer], shown: [Replacement]) {
   change(board => take_as_previewed(edit board.entries, language, offers, shown))
 }
 
-// A sample that's given another name has become someone's own.
-pub fn configure(game: Str, languages: List<Language>) {
-  change(board => {
-    if game != board.game { board.is_sample = false }
-    board.game = game
-    board.languages = languages
-  })
-}
+pub fn configure(shown: Setup, edited: Setup) { change(board => board.configure(shown, edited)) }
 
 pub fn replace_board(other: Board) { change(board => board = other) }

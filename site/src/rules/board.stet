@@ -23,6 +23,42 @@ pub Board is Json { is_saved = true }
 
 pub fn Board.sources(self) -> List<Source> { @entries.map(entry => entry.source) }
 
+pub data Setup { game: Text = "", languages: List<Language> = [] }
+
+pub fn Board.setup(self) -> Setup { Setup { game: @game, languages: @languages } }
+
+// Makes the edits that turned `shown` into `edited`, though the board may have changed meanwhile.
+pub fn Board.configure(edit self, shown: Setup, edited: Setup) {
+  // What wasn't edited stays as it is.
+  claim identical(self, Board {
+    ..old self,
+    game: @game,
+    languages: @languages,
+    is_sample: @is_sample,
+  })
+
+  claim @game == if edited.game == shown.game { old @game } else { edited.game }
+  claim if edited.languages == shown.languages { @languages == old @languages }
+
+  // A lane goes just if it was taken away, and comes just if it was added.
+  claim every lane in old @languages {
+    @languages.has(lane) == (edited.languages.has(lane) or not shown.languages.has(lane))
+  }
+
+  claim every lane in @languages {
+    (old @languages).has(lane) or (edited.languages.has(lane) and not shown.languages.has(lane))
+  }
+
+  claim every lane in edited.languages {
+    shown.languages.has(lane) or any now in @languages { now.code == lane.code }
+  }
+
+  // A sample that's given another name has become someone's own.
+  if edited.game != @game { @is_sample = false }
+  @game = edited.game
+  @languages = edited.languages
+}
+
 // Names a card. It has the source's text as well as its label, so that work on one wording can't
 // land on another if the board is updated meanwhile.
 pub data CardId { language: Language, label: Text, source_text: Text }

@@ -67,5 +67,7 @@ view Wording(change: Change, is_guess: Bool) {
   if change.was is some(was) and change.source.limit is some(limit) and was.limit != limit {
     <small class="muted">"Its limit is now {limit}."</small>
   }
-  if is_guess { <small class="guess">"A guess, since another string had this text."</small> }
+  if is_guess {
+    <small class="guess">"A guess, since another string had this text."</small>
+  }
 }

@@ -3,17 +3,16 @@ import widgets/combobox { MultiSelect, Option }
 import widgets/dialog
 import ../dialogs
 import ../languages
-import ../rules/board { Board, Language }
+import ../rules/board { Board, Language, Setup }
 import ../sample/sample
 import ../store
 import ./frame { Frame }
 
 pub view Settings(is_new: Bool) {
-  live first_game: Text = if is_new { "" } else { store.board.game }
-  live first_languages: List<Language> = if is_new { [] } else { store.board.languages }
-
-  var game = @first_game
-  var chosen = @first_languages
+  // This is the board as it was when the dialog opened, whatever another tab has done since.
+  var shown = if is_new { Setup {} } else { store.board.setup() }
+  var game = @shown.game
+  var chosen = @shown.languages
   var search = ""
 
   fn choose(options: [Option]) {
@@ -25,7 +24,7 @@ pub view Settings(is_new: Bool) {
     skip if running
 
     if not is_new {
-      store.configure(@game.trim(), @chosen)
+      store.configure(@shown, Setup { game: @game.trim(), languages: @chosen })
       dialogs.close()
     } else if await confirm_replacing() {
       store.replace_board(Board { game: @game.trim(), languages: @chosen })
@@ -35,7 +34,7 @@ pub view Settings(is_new: Bool) {
 
   <Frame
     title={if is_new { "New board" } else { "Game and languages" }}
-    has_unsaved_work={@game != @first_game or @chosen != @first_languages}
+    has_unsaved_work={@game != @shown.game or @chosen != @shown.languages}
   >
     <label>"Game" <input autofocus value={edit @game}/></label>
     <label for="languages">"Languages"</label>
