@@ -130,6 +130,8 @@ returns, and only converting an old string is also proved to end without a panic
 - A new limit or note changes only its own string, and sends back only the cards that no longer fit.
 - Of the cards that it's given, Review all reviews just the drafts that pass the checks, were written
   for today's wording and haven't changed since. That it leaves none out is proved where labels differ.
+- Saving Game and languages changes the name only if it was edited, and adds or takes away just the
+  lanes that were added or taken away in that dialog.
 - A lane's progress counts each stage's cards, and leaves out blank strings.
 
 **Updates**
@@ -176,7 +178,7 @@ returns, and only converting an old string is also proved to end without a panic
 - The guess among strings with the same text, and that a file with no limit or note leaves the old one.
 - That a returned row finds a string that has since been renamed or reworded, and which outcome
   each row is reported to have.
-- Which cards Review all is given, and suggestions.
+- Which cards Review all is given, suggestions, and the order of lanes after an edit.
 - Saving, Undo, two tabs at once, and asking before typing is lost.
 - All that the page draws, including that an old translation is visible and that each control calls
   the right rule.

@@ -53,10 +53,24 @@ pub fn Board.configure(edit self, shown: Setup, edited: Setup) {
     shown.languages.has(lane) or any now in @languages { now.code == lane.code }
   }
 
-  // A sample that's given another name has become someone's own.
-  if edited.game != @game { @is_sample = false }
-  @game = edited.game
-  @languages = edited.languages
+  if edited.game != shown.game and edited.game != @game {
+    @game = edited.game
+
+    // A sample that's given another name has become someone's own.
+    @is_sample = false
+  }
+
+  kept = shown.languages.filter(lane => edited.languages.has(lane))
+  added = edited.languages.filter(lane => not shown.languages.has(lane))
+  @languages.retain(lane => edited.languages.has(lane) or not shown.languages.has(lane))
+  for lane in added {
+    if not @languages.any(other => other.code == lane.code) { @languages.push(lane) }
+  }
+
+  // Taking a lane away and adding it again changes the order.
+  if edited.languages != kept + added {
+    @languages.sort_by(lane => edited.languages.find(lane) else edited.languages.size)
+  }
 }
 
 // Names a card. It has the source's text as well as its label, so that work on one wording can't
