@@ -120,3 +120,24 @@ test "a removed string with no translations returns with its limit and note" {
   expect tab.texts(css(".note")) == ["Tiny button"] and tab.texts(css("dialog .length")) == ["7/4"]
   expect tab.is_disabled("Mark reviewed")
 }
+
+test "a note keeps its two lines through the current list, and through the editor" {
+  set_time_limit(120s)
+  tab = open_tab("/")
+  update_source(tab, "label,text,note\nb,Go,\"One\nTwo\"")
+  tab.click("Paste new source")
+  tab.click("Start from the current list")
+  tab.click("Update the board")
+  tab.click("French worksheet")
+  tab.click("Download 1 line")
+  tab.click("Close")
+  expect tab.downloads()[0].text().contains("\"One\nTwo\"")
+
+  tab.click("Edit b in French")
+  tab.click("Limit and note, for every language")
+  tab.type("Note", tab.value("Note") + "!")
+  tab.press("escape")
+  tab.click("French worksheet")
+  tab.click("Download 1 line")
+  expect tab.downloads()[1].text().contains("\"One\nTwo!\"")
+}
