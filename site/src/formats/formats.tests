@@ -87,6 +87,17 @@ test "what's written reads back the same" (picks: List<(List<u8>, List<u8>)>, fo
   expect format == :nested_json or found == sources
 }
 
+type Notes = List<List<u8>> where 1 <= it.size <= 3
+
+test "the current list reads back with every note as it was" (notes: Notes, has_bars: Bool) {
+  sources = List.filled_by(notes.size, i => {
+    note = awkward(notes[i]).replace("a", if has_bars { "|" } else { "a" })
+    Source { label: "k{i}", text: "Go", note }
+  })
+
+  expect read(write(sources, :lines)).sources == sources
+}
+
 test "nested JSON keeps a label whole if it can't be split" {
   sources = read("a = 1\na.b = 2\nc.d = 3").sources
   expect write(sources, :nested_json).words().list().join("") == `{"a":"1","a.b":"2","c":{"d":"3"}}`
