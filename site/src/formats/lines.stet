@@ -2,29 +2,37 @@
 //
 //     # A comment just above a string is a note for its translators.
 //     menu.start [12] = Set sail
+//
+// Several comments run together as one paragraph, but each that begins "#|" is a line of its own.
 import scan
-import ../rules/source { Source }
+import ../rules/source { Source, has_line_break }
 import ./mistake { Mistake, read_limit }
 
 const escape_letters = "nrtu\\"
+const own_line_mark = "#|"
 
 pub fn comment(line: Str) -> Str? {
   (line.trim().strip_prefix("#") else try line.trim().strip_prefix("//")).trim()
 }
 
 pub fn read(file: Str) -> List<Source> {
-  var sources = List<Source>(), notes = List<Str>()
+  var sources = List<Source>(), note: Text? = none
   for index, line in file.lines() {
-    if comment(line) is some(note) {
-      notes.push(note)
-      continue
+    if line.trim().strip_prefix(own_line_mark) is some(more) {
+      add_to_note(edit note, "\n", unescape(more.trim()))
+    } else if comment(line) is some(more) {
+      add_to_note(edit note, " ", more)
+    } else {
+      if not line.is_blank() { sources.push(read_line(line, index + 1, note else "")) }
+      note = none
     }
-
-    if not line.is_blank() { sources.push(read_line(line, index + 1, notes.join(" "))) }
-    notes.clear()
   }
 
   sources
+}
+
+fn add_to_note(edit note: Text?, gap: Str, more: Str) {
+  if edit note is some(so_far) { so_far.add("{gap}{more}") } else { note = more }
 }
 
 fn read_line(text: Str, line: Int, note: Str) -> Source {
@@ -67,12 +75,17 @@ fn read_escape(text: Str) -> (Char, Int) {
 pub fn write(sources: [Source]) -> Text {
   var file = ""
   for source in sources {
-    for line in source.note.lines() { file.add("# {line}\n") }
+    if not source.note.is_empty() { file.add(write_note(source.note)) }
     limit = if source.limit is some(most) { " [{most}]" } else { "" }
     file.add("{escape_label(source.label)}{limit} = {escape(source.text, "")}\n")
   }
 
   file
+}
+
+fn write_note(note: Str) -> Text {
+  if not has_line_break(note) and note == note.trim() { return "# {note}\n" }
+  note.split('\n').list().map(line => "{own_line_mark} {escape(line, "")}\n").join("")
 }
 
 // A game may not read escapes in labels, so they're used only for what would be taken for the

@@ -7,6 +7,11 @@ test "labels, limits and notes are read" {
   expect write(read(file)) == "# Keep it short.\ngo [8] = a = b # c\nempty = \n"
 }
 
+test "a note of several lines has a mark on each" {
+  file = "#| One\n#| \n#| Two\ngo = Go\n"
+  expect read(file)[0].note == "One\n\nTwo" and write(read(file)) == file
+}
+
 test "escapes are read, and an engine's own codes are left alone" {
   expect read(`a = One\nCaf\u00e9\\n\u0020`)[0].text == "One\nCafé\\n "
   expect write(read(`a = \C[2]Gold\`)) == "a = \\C[2]Gold\\\n"

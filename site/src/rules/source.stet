@@ -25,6 +25,8 @@ pub fn length(text: Str) -> Int { unicode.grapheme_count(text) }
 
 pub fn is_blank(text: Str) -> Bool { unicode.trim(text).is_empty() }
 
+pub fn has_line_break(text: Str) -> Bool { text.has('\n') or text.has('\r') }
+
 pub fn Source.is_same_string(self, other: Source) -> Bool {
   // The claims on updates call this, so a slip here would change them too.
   claim result == ((@label, @text) == (other.label, other.text))

@@ -12,7 +12,8 @@
 }
 .old small:not(:first-child) { margin-top: 0.4rem }
 summary { color: var(--muted-foreground); font-size: 0.85rem; font-weight: 400 }
-.annotations { display: grid; grid-template-columns: 5rem minmax(0, 1fr); gap: 0.5rem }
+.note { white-space: pre-line }
+.annotations { display: grid; align-items: start; grid-template-columns: 5rem minmax(0, 1fr); gap: 0.5rem }
 .suggestion {
   display: flex;
   align-items: center;

@@ -6,7 +6,7 @@ import ../rules/board { CardId }
 import ../rules/card { Card, Stage }
 import ../rules/entry { Entry }
 import ../rules/similar
-import ../rules/source { Limit, Source }
+import ../rules/source { Limit, Source, has_line_break }
 import ../store
 import ./frame { Frame }
 import ./game_text { GameText, Rewording }
@@ -137,7 +137,15 @@ view LimitAndNote(id: CardId, source: Source) {
           on.change={annotate(value, source.note)}
         />
       </label>
-      <label>"Note" <input value={source.note} on.change={annotate(source.limit, value)}/></label>
+      <label>
+        "Note"
+        // A field of one line would run a note's lines together.
+        if has_line_break(source.note) {
+          <textarea value={source.note} on.change={annotate(source.limit, value)}></textarea>
+        } else {
+          <input value={source.note} on.change={annotate(source.limit, value)}/>
+        }
+      </label>
     </div>
     if @is_typing { <AskBeforeLeaving/> }
   </details>
