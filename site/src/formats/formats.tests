@@ -186,3 +186,16 @@ test "cells read as they were in the spreadsheet, whether it quotes all of them 
 
   expect read(file).sources == sources
 }
+
+const list_refusal =
+  "This is a JSON list. An object of labels and texts is needed, such as " + `{"quit": "Quit"}.`
+
+test "a JSON list is refused, on one line or several" {
+  file = each(
+    `["Quit", "Go"]`,
+    `[{"key":"a","text":"Quit"}]`,
+    "[\n  \"Quit\",\n  \"Go\"\n]\n",
+    "[\n  \{\"key\": \"a\", \"text\": \"Quit\"}\n]\n",
+  )
+  expect complaint(file) == list_refusal
+}
