@@ -1,3 +1,6 @@
+import ../rules/board { Language }
+import ./worksheet
+
 const menu = [Source { label: "menu.go", text: "Go, go" }, Source { label: "bye", text: "Bye" }]
 
 test "each format is recognized" {
@@ -198,4 +201,36 @@ test "a JSON list is refused, on one line or several" {
     "[\n  \{\"key\": \"a\", \"text\": \"Quit\"}\n]\n",
   )
   expect complaint(file) == list_refusal
+}
+
+const list_items = [`"Quit"`, `"a = b"`, `"a;b"`, "16", "null", "[]", `["key","fr"]`, `{"a":"Go"}`]
+const json_gaps = ["", " ", "\t", "\n", "\r\n  ", " /* Menu */ "]
+
+type Items = List<u8> where it.size <= 4
+
+test "any JSON list is refused, as a source or as translations" (
+  items: Items,
+  spacing: u8,
+  has_mark: Bool,
+) {
+  gap = json_gaps[spacing % json_gaps.size]
+  list = items.map(pick => list_items[pick % list_items.size]).join(",{gap}")
+  file = "{if has_mark { byte_order_mark } else { "\n" }}[{gap}{list}{gap}]\n"
+  expect complaint(file) == list_refusal
+  expect worksheet.read(file, Language { code: "fr", name: "French" }) fails Mistake {
+    line: none,
+    ..,
+  }
+}
+
+test "a label may still begin with a bracket" {
+  label = each("[intro]", "[1]", `["a"]`)
+  sources = [Source { label, text: "Go" }]
+  expect write(sources, :lines) == "{label} = Go\n"
+  expect read("{label}{each(" = ", "\t")}Go").sources == sources
+}
+
+test "lines that would look like a JSON list are written so that they don't" {
+  sources = [Source { label: `["a`, text: `b"]` }]
+  expect read(write(sources, :lines)).sources == sources
 }
