@@ -40,6 +40,8 @@ A source can be flat or nested JSON, CSV or spreadsheet cells (label, text, limi
 Comments above a string run together as one note. Each that begins `#|` is a line of its own, with the
 same escapes as a text, which is how **Start from the current list** writes a note of several lines.
 
+A file that's a valid JSON list is refused, since an object of labels and texts is needed.
+
 A file is read as cells if its first line has a tab, a comma or a semicolon anywhere from its label
 to its limit. A nested export has each string where the nested source had it, and splits any other
 label at its dots.

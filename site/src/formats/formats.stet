@@ -33,7 +33,7 @@ pub fn read(pasted: Str) -> StringFile fails Mistake {
   file
 }
 
-fn is_json(text: Str) -> Bool { text.trim().starts_with("\{") }
+fn is_json(text: Str) -> Bool { text.trim().starts_with("\{") or json_file.is_list(text) }
 
 // A file is in cells if its first line has a separator before any "=".
 pub fn cell_separator(text: Str) -> csv.Separator? {

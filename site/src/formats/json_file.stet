@@ -7,10 +7,24 @@ import ./mistake { Mistake }
 // JSON readers limit how deep a file may be, so a label with more parts than this isn't nested.
 const max_levels = 16
 
+// A repeated name is refused later, with a message that says which it is.
+const options = json.Options { allow_duplicates: true, allow_comments: true }
+
+// It has to be valid JSON, since a label may begin with a bracket too.
+pub fn is_list(file: Str) -> Bool {
+  if not file.trim_start().starts_with("[") { return false }
+  _ = json.parse_with(file, options) catch _ { return false }
+  true
+}
+
 // Returns the strings, and whether any were nested.
 pub fn read(file: Str) -> (List<Source>, Bool) {
-  // A repeated name is refused later, with a message that says which it is.
-  options = json.Options { allow_duplicates: true, allow_comments: true }
+  if is_list(file) {
+    fail Mistake {
+      message: `This is a JSON list. An object of labels and texts is needed, such as {"quit": "Quit"}.`,
+    }
+  }
+
   document = json.parse_with(file, options) catch error {
     line = error.offset.map(offset => scan.position(file, offset).line)
     fail Mistake {

@@ -6,6 +6,7 @@
 // Several comments run together as one paragraph, but each that begins "#|" is a line of its own.
 import scan
 import ../rules/source { Source, has_line_break }
+import ./json_file
 import ./mistake { Mistake, read_limit }
 
 const escape_letters = "nrtu\\"
@@ -80,7 +81,8 @@ pub fn write(sources: [Source]) -> Text {
     file.add("{escape_label(source.label)}{limit} = {escape(source.text, "")}\n")
   }
 
-  file
+  // A label and a text can add up to a JSON list, as in ["a = b"].
+  if json_file.is_list(file) { `\u005b` + file[1..] } else { file }
 }
 
 fn write_note(note: Str) -> Text {
