@@ -118,6 +118,12 @@ expect complaint("keys,de,es\ngreet,Hallo,Hola")
   == "Line 1: It isn't clear which column to read. Head the right one “text”."
 
 expect read("a = Hi\ngo\t[16] = Go").sources[1] == Source { label: "go", text: "Go", limit: 16 }
+
+expect read("menu.start\t[16] = Set sail") == StringFile {
+  format: :lines,
+  sources: [Source { label: "menu.start", text: "Set sail", limit: 16 }],
+}
+
 expect read("spacer\t\ngo\tGo").sources.map(source => source.text) == ["", "Go"]
 
 type Gap = List<Bool> where 1 <= it.size <= 3
