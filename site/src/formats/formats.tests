@@ -131,8 +131,7 @@ data Typed { is_blank: Bool, has_limit: Bool, gap: Gap }
 type TypedFile = List<Typed> where 1 <= it.size <= 4
 
 test "strings read the same as copied cells, and as lines with any spacing" (strings: TypedFile) {
-  // The lines begin with a comment, since a first line with a tab before its limit is also cells.
-  var sources = List<Source>(), as_cells = "", as_lines = "# Ferry\n\n"
+  var sources = List<Source>(), as_cells = "", as_lines = ""
   for i, string in strings {
     text = if string.is_blank { "" } else { "Go" }
     (cell, bracket) = if string.has_limit { ("9", "[9]") } else { ("", "") }
@@ -142,8 +141,13 @@ test "strings read the same as copied cells, and as lines with any spacing" (str
     as_cells.add("k{i}\t{text}" + if strings.any(it => it.has_limit) { "\t{cell}\n" } else { "\n" })
   }
 
-  expect read(as_lines).sources == sources
+  expect read(as_lines).sources == sources and read("# Ferry\n\n{as_lines}").sources == sources
   expect read(as_cells).sources == sources
+}
+
+test "a first cell's text may still have brackets or an equals sign" {
+  text = each("[16]", "[16] coins = 1 gem", "[color=red]Go", "[x] = done", "Go [16] = Sail")
+  expect read("a\t{text}").sources == [Source { label: "a", text }]
 }
 
 fn texts_in(file: Str) -> List<Text> { read(file).sources.map(source => source.text) }
