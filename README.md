@@ -43,7 +43,8 @@ same escapes as a text, which is how **Start from the current list** writes a no
 A file that's a valid JSON list is refused, since an object of labels and texts is needed.
 
 A file is read as cells if its first line has a tab, a comma or a semicolon anywhere from its label
-to its limit. A nested export has each string where the nested source had it, and splits any other
+to its limit. But if that line's first tab is followed by a bracketed number and `=`, it's lines.
+A nested export has each string where the nested source had it, and splits any other
 label at its dots.
 
 In cells with tabs between them, a cell keeps its outer quotes unless there's a tab, a line break or a

@@ -35,12 +35,18 @@ pub fn read(pasted: Str) -> StringFile fails Mistake {
 
 fn is_json(text: Str) -> Bool { text.trim().starts_with("\{") or json_file.is_list(text) }
 
-// A file is in cells if its first line has a separator before any "=".
+// A file is in cells if its first line has a separator before any "=", other than a tab before a
+// limit.
 pub fn cell_separator(text: Str) -> csv.Separator? {
   first_line = text.trim_start().cut('\n').0
   if is_json(text) or lines.comment(first_line) is not none { return none }
   head = if first_line.has('=') { first_line.cut('=').0.trim() } else { first_line }
+  if first_line.has('=') and bracketed_number(head.cut('\t').1 else "") is not none { return none }
   csv.Separator.of(head[try head.bytes.find_in(ascii_set("\t,;"))])
+}
+
+fn bracketed_number(text: Str) -> Int? {
+  (try (try text.trim().strip_prefix("[")).strip_suffix("]")).trim().to_int()
 }
 
 pub fn check_labels(sources: [Source]) {
