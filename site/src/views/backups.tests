@@ -28,11 +28,13 @@ test "a file that isn't a backup leaves the board alone" {
   expect column(tab, "German", :seen) == ["menu.start", "menu.quit"]
 }
 
-test "a saved board that can't be read is reported" {
+test "a saved board that can't be read is reported, and offered as a file" {
   tab = open_tab("/")
   tab.store(:unsent, "board", "damaged")
   tab.reload()
   expect tab.has_text(css(".alert"), "couldn't be read")
+  tab.click("Download the unreadable board")
+  expect tab.downloads().map(file => file.text()) == ["damaged"]
 }
 
 fn open_saved(board: Str, is_backup: Bool) -> BrowserTab {
