@@ -102,3 +102,25 @@ test "an old board or backup opens with its dropped codes back in Drafted" {
   expect column(tab, "French", :drafted) == ["far", "left"]
   expect tab.texts(css(".translation")) == ["m", "restant", "Quitter"]
 }
+
+test "whatever keeps a board from being read, its file has just what was saved" {
+  set_time_limit(120s)
+  saved = each(
+    Text(old_board[..old_board.size - 9]),
+    board_with_fewer_codes.replace(`"stet_version":2`, `"stet_version":99`),
+    board_with_fewer_codes.replace(`"stet_version":2`, `"stet_version":3`),
+    "\u{feff} Épuisé \u{1f6a2}\r\n\\n\"\n",
+  )
+  tab = open_tab("/")
+  tab.store(:unsent, "board", saved)
+  tab.reload()
+
+  // A change that can't be saved leaves the old data there, so it's still offered.
+  if each(false, true) {
+    tab.set_storage_full(true)
+    tab.click("Move heron.thanks in German to Reviewed")
+  }
+
+  tab.click("Download the unreadable board")
+  expect tab.downloads()[0].body == saved.bytes and tab.stored(:unsent, "board") == saved
+}
