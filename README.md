@@ -16,8 +16,6 @@ The brief doesn't settle these. Each says what the page does today.
 3. **Should a card keep more than one old translation?** If a reworded string gets half a new draft
    and is reworded again, that takes the place of the last reviewed text. An old translation is also
    dropped if its string is removed while all of its cards are untranslated.
-9. **Should a saved board that can't be read be offered as a file?** The page shows the sample and a
-   warning, which goes at the next change, and has no way to get the old one out.
 
 ## Using it
 
@@ -109,6 +107,8 @@ goes back to Drafted, even if it's kept for a removed string or the backup was e
 - A limit counts characters as a reader would, with placeholders as they're written. A file that
   gives no limit or note leaves the old one, which can be cleared in the editor.
 - A blank source string gets no card, and is exported as it is.
+- If the saved board can't be read, the page shows the sample, and a warning that offers the saved
+  data as a file, unchanged. The warning goes at the next change that's saved.
 - The browser asks before a reload while a dialog has unsaved typing, or the board couldn't be saved.
 
 ## What's proved

@@ -17,9 +17,11 @@ data Step { board: Board, format: Format, updates: Int }
 var history = History<Step>.new(max_steps: 50)
 var updates = 0
 
+const board_key = "board"
+
 // The area :unsent outlasts a browser's crash. Undo would erase what another tab has saved.
 live saved = storage.slot(
-  "board",
+  board_key,
   sample.sample_board(),
   area: :unsent,
   shows_notice: false,
@@ -36,6 +38,9 @@ pub live has_save_failed = @saved.has_failed
 pub live is_unreadable = @saved.is_unreadable
 pub live can_undo = @history.can_undo()
 pub live can_redo = @history.can_redo()
+
+// What the browser holds, whether or not it can be read as a board.
+pub fn saved_text() -> Text? { Storage.get(:unsent, board_key) }
 
 // The board keeps this card in sight.
 pub var last_moved: CardId? = none

@@ -47,14 +47,27 @@ pub view Backups() {
 }
 
 pub view SavingTrouble() {
+  fn download_unreadable() {
+    saved = store.saved_text() else return
+    Files.download(Files.from_bytes("unreadable board.txt", "text/plain", saved))
+  }
+
   if store.has_save_failed {
     <p class="alert danger" role="alert">
       "This browser couldn't save the board. Save a backup from the Board menu before you leave."
     </p>
     <AskBeforeLeaving/>
-  } else if store.is_unreadable {
-    <p class="alert danger" role="alert">
-      "The saved board couldn't be read, so this is the sample. You can open a backup from the Board menu."
-    </p>
+  }
+  if store.is_unreadable {
+    <div class="alert danger" role="alert">
+      <p>
+        "The saved board couldn't be read, so this is the sample. Download it before you change anything, or open a backup from the Board menu."
+      </p>
+      <p>
+        <button class="small" on.click={download_unreadable()}>
+          <Icon name={icons.download}/>"Download the unreadable board"
+        </button>
+      </p>
+    </div>
   }
 }
