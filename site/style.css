@@ -129,6 +129,8 @@ dialog.frame.broad { width: min(76rem, 100vw - 1rem) }
 .change-counts { --gap: 0.35rem }
 .change-counts .kind { font-size: 0.85rem }
 
+.alert.unreadable { flex-wrap: wrap; align-items: center }
+
 .filters { display: flex; flex-wrap: wrap; gap: 0.5rem }
 .filters :is(input, select) { flex: auto; width: 10rem }
 .toolbar { display: flex; flex-wrap: wrap; align-items: center; justify-content: space-between; gap: 0.5rem 1rem }

@@ -59,15 +59,13 @@ pub view SavingTrouble() {
     <AskBeforeLeaving/>
   }
   if store.is_unreadable {
-    <div class="alert danger" role="alert">
+    <div class="alert danger unreadable" role="alert">
       <p>
-        "The saved board couldn't be read, so this is the sample. Download it before you change anything, or open a backup from the Board menu."
+        "The saved board couldn't be read, so this is the sample. Download the saved one before you change anything. You can open a backup from the Board menu."
       </p>
-      <p>
-        <button class="small" on.click={download_unreadable()}>
-          <Icon name={icons.download}/>"Download the unreadable board"
-        </button>
-      </p>
+      <button class="small" on.click={download_unreadable()}>
+        <Icon name={icons.download}/>"Download the unreadable board"
+      </button>
     </div>
   }
 }
