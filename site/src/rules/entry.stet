@@ -21,7 +21,15 @@ data EntryV2 { source: Source, cards: Map<Text, Card> = Map() }
 
 pub EntryV2 is Json {
   version = 2
-  fn upgrade(take old: EntryV1) -> EntryV2 { EntryV2 { source: old.source, cards: old.cards } }
+
+  // Its reviews are checked once, by the next upgrade.
+  fn upgrade(take old: EntryV1) -> EntryV2 {
+    claim never panics
+    claim terminates
+    claim result.source == old.source and result.cards == old.cards
+
+    EntryV2 { source: old.source, cards: old.cards }
+  }
 }
 
 // An older one still, whose reviews weren't checked for stray signs either.

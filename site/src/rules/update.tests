@@ -81,6 +81,13 @@ test "a removed string's limit and note return with it, even as a rename or a re
   expect board.sources() == [tiny] and board.shelf.is_empty()
 }
 
+test "a reworded string's own limit comes before the one that was kept" {
+  var board = updated(Board {}, [Source { label: "a", text: "Quit", limit: 4, note: "Tiny" }])
+  board = updated(updated(board, strings("z=Bye")), [Source { label: "a", text: "Go", limit: 9 }])
+  expect updated(board, strings("a=Quit")).sources()
+    == [Source { label: "a", text: "Quit", limit: 9, note: "Tiny" }]
+}
+
 test "a limit that's kept by itself doesn't hide a translation that was kept earlier" {
   var board = updated(updated(finished("a=Yes"), strings("z=Bye")), strings("a=Other"))
   board.entries[0].write("fr", "Autre")

@@ -166,3 +166,18 @@ test "the preview shows a draft that another tab saves while it's open" {
   developer.click("Add 1 draft")
   expect translator.texts(css(".translation")).has("Sonnez")
 }
+
+test "replaced drafts that don't fit on one page are on the next" {
+  set_time_limit(120s)
+  numbers = List.filled_by(27, i => i)
+  tab = open_tab("/")
+  update_source(tab, numbers.map(i => "k{i} = Line {i}").join("\n"))
+  tab.click("French worksheet")
+  tab.paste("Returned translations", numbers.map(i => "k{i} = Mine {i}").join("\n"))
+  tab.click("Add 27 drafts")
+  tab.click("French worksheet")
+  tab.paste("Returned translations", numbers.map(i => "k{i} = Theirs {i}").join("\n"))
+  first_page = tab.texts(css("dialog td .label"))
+  tab.click("Next page")
+  expect first_page + tab.texts(css("dialog td .label")) == numbers.map(i => "k{i}")
+}
