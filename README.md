@@ -9,14 +9,6 @@ It runs in the browser with no server. It's written in Stet, whose pages are exp
     stet test           # runs the tests, which need Node 22.15 and Chromium
     stet release        # writes the site to site/dist
 
-## Open questions for the owner
-
-The brief doesn't settle these. Each says what the page does today.
-
-3. **Should a card keep more than one old translation?** If a reworded string gets half a new draft
-   and is reworded again, that takes the place of the last reviewed text. An old translation is also
-   dropped if its string is removed while all of its cards are untranslated.
-
 ## Using it
 
 A first visit shows a sample game. Press **Try an update** to see the idea, or **Start your own**.
@@ -38,12 +30,10 @@ A source can be flat or nested JSON, CSV or spreadsheet cells (label, text, limi
 Comments above a string run together as one note. Each that begins `#|` is a line of its own, with the
 same escapes as a text, which is how **Start from the current list** writes a note of several lines.
 
-A file that's a valid JSON list is refused, since an object of labels and texts is needed.
-
 A file is read as cells if its first line has a tab, a comma or a semicolon anywhere from its label
 to its limit. But if that line's first tab is followed by a bracketed number and `=`, it's lines.
-A nested export has each string where the nested source had it, and splits any other
-label at its dots.
+A JSON list is refused, since an object of labels and texts is needed. A nested export has each string
+where the nested source had it, and splits any other label at its dots.
 
 In cells with tabs between them, a cell keeps its outer quotes unless there's a tab, a line break or a
 doubled quote between them. If the file's very first cell is in quotes, or it has commas or semicolons
@@ -84,7 +74,7 @@ goes back to Drafted, even if it's kept for a removed string or the backup was e
 - The first row is headings if it has a label's heading, and either that comes first, or another
   names the text, or the third cell is a word, where a string would have its limit.
 
-## Where the brief was silent
+## Rules beyond the brief
 
 - **Text counts for more than a label.** If a label takes over the text of a string that has gone or
   changed, that's a rename and not a rewording. So translations follow numbered lines that shift.
@@ -156,8 +146,9 @@ returns, and only converting an old string is also proved to end without a panic
   a string that's in both files is listed only for a new limit.
 - The renames that are listed as guesses are just those whose text another string on the board had.
 - A removed string that returns gets back the translations that were last kept for it, except in a lane
-  where a renamed or reworded string brings its own. So it does its limit and note, unless the file or a
-  string with its label or text gives others. That those are kept is proved if its label and text both go.
+  where a renamed or reworded string brings its own. It also gets back the limit and note that were last
+  kept, unless the file or a string with its label or text gives others.
+- A removed string's limit and note are kept. This leaves out one whose label or text is still in the file.
 - An update loses no card's current text, even of a string that was removed earlier, and never leaves
   one reviewed for a wording that it wasn't reviewed for.
 
@@ -171,23 +162,26 @@ returns, and only converting an old string is also proved to end without a panic
 - A row for an earlier wording is marked as that, and such rows alone never replace a draft of today's.
   They replace a draft of an earlier wording only if one of them has it as its "draft so far".
 - A draft is replaced only by a row that has it as its "draft so far", or else both texts are in the
-  list that the preview draws. That list has only the board's own drafts, with rows that didn't show them.
+  list that the preview is given. That list has only the board's own drafts, with rows that didn't show
+  them. The sheet is refused, and nothing changes, just if that list has changed since the preview.
 - A filled-in row with a card's label and wording does reach that card, unless the card is reviewed,
-  the label is repeated or the row is still the original. If every row is reported as skipped, nothing has changed.
+  the label is repeated or the row is still the original. If every row is reported as skipped, nothing
+  has changed.
 
 ## What's only tested
 
 - That grammar.stet describes the codes that games use, counting a text's characters, and telling
   whether it's blank.
 - Reading and writing every kind of file, including a worksheet's cells, older boards and backups,
-  and which column of a sheet is read.
-- The guess among strings with the same text, and that a file with no limit or note leaves the old one.
+  which columns of a sheet are read, and which of its rows are still the original.
+- The guess among strings with the same text, that a file with no limit or note leaves the old one,
+  and that a renamed or reworded string's own come before those that were kept.
 - That a returned row finds a string that has since been renamed or reworded, and which outcome
   each row is reported to have.
 - Which cards Review all is given, suggestions, and the order of lanes after an edit.
 - Saving, Undo, two tabs at once, and asking before typing is lost.
-- All that the page draws, including that an old translation is visible and that each control calls
-  the right rule.
+- All that the page draws, including that old translations, replaced drafts and guesses are visible,
+  and that each control calls the right rule.
 
 ## What's checked as it runs
 
@@ -211,6 +205,9 @@ check on `%g` can't open a board or a backup that this one has saved.
 - **Quotes in copied cells can be misread.** A quotation that opens in one cell and closes at the end of
   a later one joins them, even across rows. A program that quotes only some plain cells, and not the
   first, has those quotes taken as text. CSV with commas has neither problem.
+- **A card keeps just one old translation.** If a reworded string gets half a new draft and is reworded
+  again, that takes the place of the last reviewed text. An old translation doesn't return if its string
+  is removed while all of its cards are untranslated.
 - **Codes that depend on the engine aren't checked.** A translation passes though it drops `%1`,
   `$name`, `[name]` or `\V[1]`, or the sign before the braces of `%{name}` or `${name}`. Each branch
   of an ICU plural counts as a placeholder, so it passes only if its branches are left untranslated.
