@@ -39,17 +39,53 @@ In cells with tabs between them, a cell keeps its outer quotes unless there's a 
 doubled quote between them. If the file's very first cell is in quotes, or it has commas or semicolons
 between its cells, outer quotes are always dropped, as in any CSV.
 
-Placeholders are anything in braces (`{name}`, `{{name}}`), printf codes (`%s`, `%1$d`, `%.2f`,
-`%(name)s`, `%,d`, `%zu`), and common formatting tags (`<b>`, `<sup>`, `[color=red]`). A printf code
-may have the options `+ - . # ,` and digits, and the size `l`, `ll`, `h`, `hh` or `z`. Its type is one
-of `s d i f g G e E u x X c @`. Between a digit and a letter it's part of a word, as in `50%gain`.
+### Placeholders
 
-A `%`, `{` or `}` is *stray* if it's outside every placeholder and isn't half of a `%%`. A translation
-can't be reviewed if it has more stray `%` than a source that has a printf code or a `%%`, or more
-stray `{` or `}` than a source that has a placeholder in braces. A code inside a tag, as in
-`<color={0}>`, counts for that, unless the tag is inside another's brackets. A board or a backup from
-before any of these checks opens with all of its translations, and any reviewed one that has a problem
-goes back to Drafted, even if it's kept for a removed string or the backup was edited by hand.
+**Board › Placeholders** says what this game's placeholders look like. The choice is saved with the board
+and in its backup. A new board has the first three styles on, and so does an older board or backup.
+
+| Style | Examples | What it takes |
+|-|-|-|
+| Braces | `{name}`, `{{name}}` | Anything in single or double braces, on one line |
+| Printf | `%s`, `%1$d`, `%.2f`, `%(name)s`, `%,d`, `%zu` | A printf code. While this is on, `%%` is plain text |
+| Tags | `<b>`, `<sup>`, `[color=red]` | A common formatting tag |
+| Square brackets | `[player]` | One or more characters between them, with no white space or square bracket. While this is on, `[[` is plain text |
+| Dollar names | `$hero.name` | `$` and a name |
+| Percent names | `%count%` | A name between two `%`. While Printf is on, a printf code and a `%`, as in `%d%%`, isn't one |
+| Numbered | `%1` | `%` and all the digits that follow, of which there's at least one |
+| Signed braces | `${name}`, `%{name}` | `$` or `%`, and then what Braces would take, even if that's off |
+| Backslash codes | `\C[2]`, `\G` | A backslash, all the letters that follow, of which there's at least one, and any digits in square brackets just after |
+
+Letters and digits are ASCII, and white space is any of Unicode's. A name is a letter or `_`, and then all
+the letters, digits and `_` that follow. Names joined by single dots are one. A printf code may have the
+options `+ - . # ,` and digits, and the size `l`, `ll`, `h`, `hh` or `z`. Its type is one of
+`s d i f g G e E u x X c @`. Between a digit and a letter it's part of a word, as in `50%gain`.
+
+You can also list up to 20 codes of your own, such as `@hero`, which match exactly, even inside a word.
+Each has 1 to 30 characters, counted as a limit counts them, and no white space.
+
+A text is read from left to right, and the longest placeholder that starts at a place wins. Highlighting,
+insert buttons, problems, Review all and returned sheets all follow the choice. The warning that codes
+have changed places is only for unnumbered printf codes.
+
+A `%`, `{` or `}` is *stray* if it's outside every placeholder and isn't half of a `%%`. While Printf is on,
+a translation can't be reviewed if it has more stray `%` than a source that has a printf code or a `%%`.
+Nor can it if it has more stray `{` or `}` than a source that has a placeholder in braces, signed or not.
+A code inside a tag or square brackets, as in `<color={0}>`, counts for that, unless those are inside
+other brackets. A board or a backup from before any of these checks opens with all of its translations,
+and any reviewed one that has a problem goes back to Drafted, even if it's kept for a removed string or
+the backup was edited by hand.
+
+- Beside each switch is the number of the board's strings that would have other placeholders if just
+  that switch were flipped, with the rest as the dialog shows them.
+- Saving sends each Reviewed or Seen in game card that now has a problem back to Drafted, with its text,
+  and moves no other. That includes cards that are kept for removed strings and for lanes that were taken
+  away. The dialog says how many that is in each lane. Switching back doesn't review them again, but
+  the save is one step for Undo.
+- Saving changes only the switches and codes that were edited, and the rest follow other tabs while the
+  dialog is open. If that would make more than 20 codes, it's refused until some are taken away.
+- An update's preview names each style that's off but would change the placeholders of a string that's
+  listed as Added or Reworded, with an example from the file. It switches nothing on.
 
 ### A sheet's headings
 
@@ -208,9 +244,17 @@ check on `%g` can't open a board or a backup that this one has saved.
 - **A card keeps just one old translation.** If a reworded string gets half a new draft and is reworded
   again, that takes the place of the last reviewed text. An old translation doesn't return if its string
   is removed while all of its cards are untranslated.
-- **Codes that depend on the engine aren't checked.** A translation passes though it drops `%1`,
-  `$name`, `[name]` or `\V[1]`, or the sign before the braces of `%{name}` or `${name}`. Each branch
-  of an ICU plural counts as a placeholder, so it passes only if its branches are left untranslated.
+- **Each branch of an ICU plural counts as a placeholder,** so it passes only if its branches are left
+  untranslated.
+- **A style can't tell a code from words that look like one.** With Square brackets on, `[sighs]` has to
+  stay as it is, and with Numbered on, `%50 indirim` has the placeholder `%50`.
+- **Mixed styles compete for the same signs.** With Printf on, `%1st` has `%1s` and not Numbered's `%1`,
+  `%s%` and `%ld%` aren't Percent names, and `%%1` has no placeholder. A source such as `%a%%b%` counts
+  as having a `%%`. With Square brackets on, `[[b]` has no tag, and `[{name}]` is one placeholder,
+  brackets and all. A code of your own isn't found by itself inside another placeholder, or if it begins
+  at the second half of a `%%` or a `[[` that's plain text.
+- **In a file of lines, `\n`, `\r` and `\t` are escapes,** so write a backslash code such as `\n[1]` as
+  `\\n[1]` there.
 - **A code in a tag that's inside another's brackets doesn't count** for stray signs. So a translation
   passes though it adds a stray `}` to `[url=<a={0}>]`.
 
