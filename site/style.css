@@ -89,6 +89,9 @@ dialog.frame {
   max-width: none;
   max-height: 92dvh;
   margin-top: 4dvh;
+  padding: var(--frame-padding);
+  scroll-padding-bottom: 6rem;
+  --frame-padding: 1.5rem;
   --code-max-height: 48dvh;
 }
 dialog.frame.broad { width: min(76rem, 100vw - 1rem) }
@@ -97,7 +100,22 @@ dialog.frame.broad { width: min(76rem, 100vw - 1rem) }
 .frame > :is(h3, label[for], .outcome) { margin-bottom: -0.5rem }
 .frame-title { display: flex; align-items: center; justify-content: space-between; gap: 1rem }
 .frame-title h2 { margin: 0; overflow-wrap: anywhere }
-.frame-buttons { display: flex; flex-wrap: wrap; align-items: center; justify-content: end; gap: 0.5rem }
+
+/* The buttons stay in sight, and the rest of a long dialog scrolls under them. */
+.frame-buttons {
+  position: sticky;
+  bottom: calc(-1 * var(--frame-padding));
+  z-index: 5;
+  display: flex;
+  flex-wrap: wrap;
+  align-items: center;
+  justify-content: end;
+  gap: 0.5rem;
+  margin: 0 calc(-1 * var(--frame-padding)) calc(-1 * var(--frame-padding));
+  padding: 0.75rem var(--frame-padding);
+  border-top: 1px solid var(--border);
+  background: inherit;
+}
 .frame-buttons > :is(label, p) { margin: 0 auto 0 0 }
 
 .halves { display: grid; grid-template-columns: minmax(0, 5fr) minmax(0, 6fr); gap: 1.25rem }

@@ -1,4 +1,5 @@
-import test_tabs { css, open_tab }
+import test_tabs { BrowserTab, css, open_tab }
+import ./helpers { choose_from_menu }
 
 with test_tabs
 
@@ -60,4 +61,41 @@ test "a table's first and last columns keep clear of its edges" {
 test "random use doesn't break the page" {
   set_time_limit(120s)
   open_tab("/").run_random_steps(60)
+}
+
+// Whether the dialog's main button is within its edges, and so within the window.
+fn shows_main_button(tab: BrowserTab) -> Bool {
+  (frame, button) = (tab.bounding_box(css("dialog")), tab.bounding_box(css("dialog .primary")))
+  button.y >= frame.y and button.y + button.height <= frame.y + frame.height
+}
+
+test "the worksheet's button is in sight under two replaced drafts" {
+  set_time_limit(120s)
+  tab = open_tab("/")
+  tab.resize(1280, 800)
+  tab.click("German worksheet")
+  tab.paste("Returned translations", "heron.thanks = Danke\nshop.sold = Leer")
+  expect tab.count(css("dialog tbody tr")) == 2 and shows_main_button(tab)
+}
+
+test "each dialog's main button is in sight in a low window" {
+  set_time_limit(120s)
+  tab = open_tab("/")
+  tab.resize(each(1280, 390), 360)
+  for button in [
+    "Try an update",
+    "Edit otter.lost in French",
+    "Export French",
+    "French worksheet",
+  ] {
+    tab.click(button)
+    expect shows_main_button(tab)
+    tab.click("Close")
+  }
+
+  for item in ["Game and languages", "Backup", "New board"] {
+    choose_from_menu(tab, item)
+    expect shows_main_button(tab)
+    tab.click("Close")
+  }
 }
