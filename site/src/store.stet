@@ -6,7 +6,7 @@ import ./formats/formats { Format, StringFile }
 import ./rules/board { Board, CardId, Setup }
 import ./rules/card { Stage }
 import ./rules/entry { Entry }
-import ./rules/offers { Offer, Replacement, take_as_previewed }
+import ./rules/offers { Offer, Replacement }
 import ./rules/source { Limit }
 import ./rules/update { updated }
 import ./sample/sample
@@ -34,6 +34,7 @@ live saved_format = storage.slot("format", Text(""))
 pub live format = Format.from_name(@saved_format.value) else Format.lines
 
 pub live board = @saved.value
+pub live choice = @board.choice
 pub live has_save_failed = @saved.has_failed
 pub live is_unreadable = @saved.is_unreadable
 pub live can_undo = @history.can_undo()
@@ -109,7 +110,7 @@ pub fn choose_format(choice: Format) { @saved_format.set(choice.name) }
 
 // Fails if another tab has saved a draft that the preview hadn't yet heard of.
 pub fn take_translations(language: Str, offers: [Offer], shown: [Replacement]) {
-  change(board => take_as_previewed(edit board.entries, language, offers, shown))
+  change(board => board.take_translations(language, offers, shown))
 }
 
 pub fn configure(shown: Setup, edited: Setup) { change(board => board.configure(shown, edited)) }

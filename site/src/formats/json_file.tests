@@ -25,7 +25,7 @@ fn object_of(paths: [List<Name>], text: Str) -> Text {
 fn board_from(file: Str) -> Board? {
   sources = read(file).0
   formats.check_labels(sources) catch _ { return none }
-  updated(Board {}, sources)
+  updated(Board(), sources)
 }
 
 fn export_of(board: Board) -> Text { write_nested(board.exported("fr")).words().list().join("") }

@@ -3,6 +3,7 @@ import ../rules/entry { Entry }
 import ../rules/offers { Offer, take_offers }
 import ./formats
 import ./worksheet
+import ../rules/styles { first_three }
 
 type Content = label | limit | note | original | french | other
 
@@ -96,12 +97,18 @@ test "a row counts as today's only if its sheet shows no other wording, and it's
 
   file = "key,{columns.map(column => column.0).join(",")}\nquit,{cells.join(",")}"
   var entries: List<Entry> = [Entry(Source { label: "quit", text: "Save and quit" })]
-  _ = take_offers(edit entries, "fr", worksheet.read(file, Language { code: "fr", name: "French" }))
+  _ = take_offers(
+    edit entries,
+    "fr",
+    worksheet.read(file, Language { code: "fr", name: "French" }),
+    first_three,
+  )
 
   shows_wording = columns.any(column => column.1 == :original)
   is_drafted = is_translated or has_source or (is_old and not shows_wording)
   expect entries[0].card("fr").text == if is_drafted { translation } else { "" }
-  expect entries[0].can_be_reviewed_in_bulk("fr") == (is_drafted and not (is_old and shows_wording))
+  expect entries[0].can_be_reviewed_in_bulk("fr", first_three)
+    == (is_drafted and not (is_old and shows_wording))
 }
 
 test "a plain heading wins over one with a code in brackets" {

@@ -1,8 +1,10 @@
+import ../rules/board { editable }
 import ../rules/card { Earlier, Stage }
 import ../rules/offers { take_offers }
 import ../rules/source { Source }
 import ../rules/update { updated }
 import ../sample/sample { sample_board }
+import ../rules/styles { first_three }
 
 const french = Language { code: "fr", name: "French" }
 
@@ -17,7 +19,7 @@ test "a worksheet has only what's left to do" {
 
 test "a source that looks like a formula comes back as it went" {
   text = each("=1+1", "+5 health", "-Hi, @you", "'Tis", "'=x", "007", "One\n\"two\"")
-  worksheet = write(updated(Board {}, [Source { label: "a", text }]), "fr")
+  worksheet = write(updated(Board(), [Source { label: "a", text }]), "fr")
   expect not worksheet.contains(",=")
   expect read(worksheet, french) == [Offer { label: "a", source: text, translation: "" }]
 }
@@ -59,7 +61,7 @@ type Lines = List<Line> where it.size <= 8
 fn Line.is_left(self) -> Bool { @wording >= 2 and @french is :untranslated | :drafted }
 
 fn board_of(lines: [Line]) -> Board {
-  var board = Board {}
+  var board = Board()
   for i, line in lines {
     var entry = Entry(Source { label: "{i}", text: wordings[line.wording], limit: 9, note: "n{i}" })
     for (language, stage) in [("fr", line.french), ("de", line.german)] {
@@ -69,11 +71,11 @@ fn board_of(lines: [Line]) -> Board {
         entry.write_outdated(language, Earlier { source: "was{i}", translation })
       }
 
-      if stage == :seen { entry.move(language, :reviewed) }
-      entry.move(language, stage)
+      if stage == :seen { entry.move(language, :reviewed, first_three) }
+      entry.move(language, stage, first_three)
     }
 
-    board.entries.push(entry)
+    editable(edit board).push(entry)
   }
 
   board
@@ -108,11 +110,11 @@ test "a worksheet that comes back drafts the lines that were filled in, and no o
   }
 
   for i, line in lines {
-    if line.is_left() and line.is_filled_in { expected.entries[i].write("fr", "new{i}") }
+    if line.is_left() and line.is_filled_in { editable(edit expected)[i].write("fr", "new{i}") }
   }
 
   var entries = copy sent.entries
-  _ = take_offers(edit entries, "fr", read(returned, french))
+  _ = take_offers(edit entries, "fr", read(returned, french), first_three)
   expect entries == expected.entries
 }
 
@@ -144,21 +146,21 @@ test "a sheet's rows reach the same strings whether it comes back before an upda
 ) {
   // These are reviewed when the sheet goes out, so they have no rows. Some are sent back later.
   finished = List.filled_by(twins.size, i => Source { label: "twin{i}", text: "T{twins[i].0}" })
-  var board = updated(Board {}, finished + sources_of(first))
-  for i, edit entry in board.entries {
+  var board = updated(Board(), finished + sources_of(first))
+  for i, edit entry in editable(edit board) {
     if i < twins.size + drafted { entry.write("fr", "old {entry.source.label}") }
-    if i < twins.size { entry.move("fr", :reviewed) }
+    if i < twins.size { entry.move("fr", :reviewed, first_three) }
   }
 
   offers = read(filled_in(write(board, "fr")), french)
   for i, (_, is_sent_back) in twins {
-    if is_sent_back { board.entries[i].move("fr", :drafted) }
+    if is_sent_back { editable(edit board)[i].move("fr", :drafted, first_three) }
   }
 
   file = finished + sources_of(second)
   var late = updated(board, file)
-  _ = take_offers(edit late.entries, "fr", offers)
-  _ = take_offers(edit board.entries, "fr", offers)
+  _ = take_offers(edit editable(edit late), "fr", offers, first_three)
+  _ = take_offers(edit editable(edit board), "fr", offers, first_three)
   expect late.entries == updated(board, file).entries
 }
 

@@ -3,23 +3,42 @@ import json { Json }
 import ./card { Card, Refusal, Stage, is_moved }
 import ./changes { Change }
 import ./entry { Entry, carries, keeps_other_lanes }
+import ./offers { Offer, Replacement, take_as_previewed }
+import ./placeholders { Sign, reserves, stray_count }
 import ./source { Limit, Source, is_blank }
+import ./styles { Choice }
 
 pub data Language { key code: Text, name: Text }
 
-pub data Board {
-  game: Text = "",
-  languages: List<Language> = [],
-  entries: List<Entry> = [],
+pub type Board {
+  pub game: Text = "",
+  pub languages: List<Language> = [],
+  pub readonly entries: List<Entry> = [],
   // Removed strings that had translations, a limit or a note, which they get back if they return.
-  shelf: List<Entry> = [],
+  pub readonly shelf: List<Entry> = [],
   // How many source files have changed something, and what the latest of them changed.
-  version: Int = 0,
-  changes: List<Change> = [],
-  is_sample: Bool = false,
+  pub version: Int = 0,
+  pub changes: List<Change> = [],
+  pub is_sample: Bool = false,
+  pub readonly choice: Choice = Choice {},
 }
+  // Nothing can put a card in Reviewed or Seen in game, or leave it there, unless it passes the
+  // checks with the placeholders that the game has now.
+  claim every entry in @entries { entry.is_sound(@choice) }
+  claim every entry in @shelf { entry.is_sound(@choice) }
 
 pub Board is Json { is_saved = true }
+
+pub fn Board.new(game: Str = "", languages: List<Language> = []) -> Board {
+  Board { game, languages }
+}
+
+pub fn Board.with_strings(self, take entries: List<Entry>, take shelf: List<Entry>) -> Board {
+  proved require every entry in entries { entry.is_sound(@choice) }
+  proved require every entry in shelf { entry.is_sound(@choice) }
+
+  Board { ..copy self, entries, shelf }
+}
 
 pub fn Board.sources(self) -> List<Source> { @entries.map(entry => entry.source) }
 
@@ -112,7 +131,7 @@ pub fn Board.move(edit self, id: CardId, to: Stage) {
     (entry, language) = ((old @entries)[at], id.language.code)
     keeps_all_but_entry(old self, self, at)
       and keeps_other_lanes(entry, @entries[at], language)
-      and succeeds == (entry.card(language).refusal(entry.source, to) is none)
+      and succeeds == (entry.card(language).refusal(entry.source, to, @choice) is none)
       and (fails or is_moved(entry.card(language), to, @entries[at].card(language)))
   } else {
     fails :string_changed
@@ -121,7 +140,7 @@ pub fn Board.move(edit self, id: CardId, to: Stage) {
   claim if fails { identical(self, old self) }
 
   edit entry = @entry(id) else fail Refusal.string_changed
-  entry.move(id.language.code, to)
+  entry.move(id.language.code, to, @choice)
 }
 
 // Writes a card's text and moves it. A blank text just leaves it untranslated.
@@ -131,7 +150,7 @@ pub fn Board.save(edit self, id: CardId, text: Str, to: Stage) {
     (entry, language) = ((old @entries)[at], id.language.code)
     keeps_all_but_entry(old self, self, at)
       and keeps_other_lanes(entry, @entries[at], language)
-      and succeeds == can_save(entry.card(language), entry.source, text, to)
+      and succeeds == can_save(entry.card(language), entry.source, text, to, @choice)
       and (fails or is_saved(entry.card(language), text, to, @entries[at].card(language)))
   } else {
     fails :string_changed
@@ -142,14 +161,14 @@ pub fn Board.save(edit self, id: CardId, text: Str, to: Stage) {
   edit entry = @entry(id) else fail Refusal.string_changed
   var written = entry
   written.write(id.language.code, text)
-  if not is_blank(text) { written.move(id.language.code, to) }
+  if not is_blank(text) { written.move(id.language.code, to, @choice) }
   entry = written
 }
 
-spec fn can_save(was: Card, source: Source, text: Str, to: Stage) -> Bool {
+spec fn can_save(was: Card, source: Source, text: Str, to: Stage, choice: Choice) -> Bool {
   is_blank(text) or match to {
     :untranslated | :drafted => true
-    :reviewed => source.accepts(text)
+    :reviewed => source.accepts(text, choice)
     :seen => was.stage.is_approved and text == was.text
   }
 }
@@ -169,7 +188,8 @@ pub fn Board.review_all(edit self, language: Str, shown: [Entry]) {
   // Nothing changes but a ready draft that was shown just as it stands, and that's only reviewed.
   claim every i in 0..@entries.size {
     (was, now) = ((old @entries)[i], @entries[i])
-    identical(now, was) or (is_chosen(was, language, shown) and is_reviewed(was, now, language))
+    identical(now, was)
+      or (is_chosen(was, language, shown, @choice) and is_reviewed(was, now, language))
   }
 
   // None of those is left out.
@@ -177,21 +197,21 @@ pub fn Board.review_all(edit self, language: Str, shown: [Entry]) {
   claim if shown.all_distinct(entry => entry.source.label) {
     every i in 0..@entries.size {
       (was, now) = ((old @entries)[i], @entries[i])
-      if is_chosen(was, language, shown) { is_reviewed(was, now, language) }
+      if is_chosen(was, language, shown, @choice) { is_reviewed(was, now, language) }
     }
   }
 
   by_label = Map.of(shown, entry => (entry.source.label, (entry.source, entry.card(language))))
   for edit entry in @entries {
     if by_label.get(entry.source.label) == (entry.source, entry.card(language))
-        and entry.can_be_reviewed_in_bulk(language) {
-      entry.move(language, :reviewed)
+        and entry.can_be_reviewed_in_bulk(language, @choice) {
+      entry.move(language, :reviewed, @choice)
     }
   }
 }
 
-spec fn is_chosen(entry: Entry, language: Str, shown: [Entry]) -> Bool {
-  entry.can_be_reviewed_in_bulk(language) and any other in shown {
+spec fn is_chosen(entry: Entry, language: Str, shown: [Entry], choice: Choice) -> Bool {
+  entry.can_be_reviewed_in_bulk(language, choice) and any other in shown {
     other.source == entry.source and other.card(language) == entry.card(language)
   }
 }
@@ -216,6 +236,10 @@ pub fn Board.annotate(edit self, id: CardId, limit: Limit?, note: Str) {
 
   edit entry = @entry(id) else fail Refusal.string_changed
   entry = entry.carried(Source { ..copy entry.source, limit, note })
+}
+
+pub fn Board.take_translations(edit self, language: Str, offers: [Offer], shown: [Replacement]) {
+  take_as_previewed(edit @entries, language, offers, shown, @choice)
 }
 
 // The next card in the lane that isn't ready, going round to the top if need be.
@@ -294,9 +318,25 @@ pub fn Board.exported(self, language: Str) -> List<Source> {
       and result[i].text == @entries[i].exported(language)
   }
 
+  claim every i in 0..result.size {
+    is_safe_for_game(@entries[i].source, result[i].text, @choice)
+  }
+
   @entries.map(entry => Source {
     label: entry.source.label,
     text: entry.exported(language),
     path: entry.source.path,
   })
+}
+
+// The game never gets a damaged placeholder, or a translation that's too long. Nor does a
+// translator add a sign that the game would take for a broken code.
+spec fn is_safe_for_game(source: Source, text: Str, choice: Choice) -> Bool {
+  is_permutation(placeholders.find(source.text, choice), placeholders.find(text, choice))
+    and (text == source.text or source.fits(text))
+    and every sign: Sign {
+      if reserves(source.text, sign, choice) {
+        stray_count(text, sign, choice) <= stray_count(source.text, sign, choice)
+      }
+    }
 }

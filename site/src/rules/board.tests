@@ -1,5 +1,8 @@
 import ./helpers { strings }
 
+// Lets the tests of other files set cards up directly.
+pub fn editable(board: Board) -> edit List<Entry> { board.entries }
+
 test "Review all goes on past a draft that has a problem" {
   var board = Board { entries: strings("a=Yes b=%s c=No").map(source => Entry(source)) }
   for edit entry in board.entries { entry.write("fr", "Texte") }

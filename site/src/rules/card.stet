@@ -1,5 +1,6 @@
 // A card is one string's translation into one language.
 import ./source { Problem, Source, is_blank }
+import ./styles { Choice }
 
 pub table Stage | title: Str     | is_approved: Bool {
   untranslated  | "Untranslated" | false
@@ -34,16 +35,19 @@ pub fn Card.with_text(self, text: Str) -> Card {
 }
 
 // Why the card can't move to a stage, or none if it can.
-pub fn Card.refusal(self, source: Source, to: Stage) -> Refusal? {
+pub fn Card.refusal(self, source: Source, to: Stage, choice: Choice) -> Refusal? {
   claim (result is none) == match to {
     :untranslated => true
     :drafted => not is_blank(@text)
-    :reviewed => source.accepts(@text)
-    :seen => source.accepts(@text) and @stage.is_approved
+    :reviewed => source.accepts(@text, choice)
+    :seen => source.accepts(@text, choice) and @stage.is_approved
   }
 
   if to == :drafted and is_blank(@text) { return :has_problems([:blank]) }
-  if to.is_approved and not source.accepts(@text) { return :has_problems(source.problems(@text)) }
+  if to.is_approved and not source.accepts(@text, choice) {
+    return :has_problems(source.problems(@text, choice))
+  }
+
   if to == :seen and not @stage.is_approved { :not_reviewed } else { none }
 }
 

@@ -1,15 +1,11 @@
 // An entry is a string with its cards in every language.
 import json { Json }
 import ./card { Card, Earlier, Stage, is_carried, is_moved }
-import ./placeholders { Sign, reserves, stray_count }
 import ./source { Source }
+import ./styles { Choice, first_three }
 
-// `cards` is keyed by language code. Other files can't write these fields, so nothing can put a
-// card in Reviewed or Seen in game, or leave it there, unless it passes the checks.
+// `cards` is keyed by language code. Other files can't write these fields.
 pub type Entry { pub readonly source: Source, pub readonly cards: Map<Text, Card> = Map() }
-  claim every _, card in @cards {
-    if card.stage.is_approved { @source.accepts(card.text) }
-  }
 
 pub Entry is Json {
   version = 3
@@ -45,7 +41,7 @@ fn EntryV2.rechecked(self) -> Entry {
   claim result.source == @source
   claim every language: Text { result.cards.has(language) == @cards.has(language) }
   claim every language, was in @cards {
-    if was.stage.is_approved and not @source.accepts(was.text) {
+    if was.stage.is_approved and not @source.accepts(was.text, first_three) {
       result.card(language) == Card { ..was, stage: :drafted }
     } else {
       result.card(language) == was
@@ -54,7 +50,9 @@ fn EntryV2.rechecked(self) -> Entry {
 
   var cards = copy @cards
   for _, edit card in cards {
-    if card.stage.is_approved and not @source.accepts(card.text) { card.stage = :drafted }
+    if card.stage.is_approved and not @source.accepts(card.text, first_three) {
+      card.stage = :drafted
+    }
   }
 
   Entry { source: @source, cards }
@@ -63,6 +61,15 @@ fn EntryV2.rechecked(self) -> Entry {
 pub fn Entry.new(source: Source) -> Entry { Entry { source } }
 
 pub fn Entry.card(self, language: Str) -> Card { @cards.get(language) else Card {} }
+
+// Whether each card that's in Reviewed or Seen in game passes the checks.
+pub fn Entry.is_sound(self, choice: Choice) -> Bool {
+  claim result == every _, card in @cards {
+    if card.stage.is_approved { @source.accepts(card.text, choice) }
+  }
+
+  @cards.all((_, card) => not card.stage.is_approved or @source.accepts(card.text, choice))
+}
 
 pub fn Entry.has_translations(self) -> Bool {
   claim result or every language: Text { @card(language).stage == :untranslated }
@@ -87,16 +94,16 @@ pub fn Entry.write_outdated(edit self, language: Str, earlier: Earlier) {
 }
 
 // Fails with a card.Refusal.
-pub fn Entry.move(edit self, language: Str, to: Stage) {
+pub fn Entry.move(edit self, language: Str, to: Stage, choice: Choice) {
   spec was = (old self).card(language)
-  claim succeeds == (was.refusal(old @source, to) is none)
+  claim succeeds == (was.refusal(old @source, to, choice) is none)
   claim if fails { identical(self, old self) } else { @card(language).stage == to }
   claim if to != :untranslated { @card(language).text == was.text }
   claim if succeeds { is_moved(was, to, @card(language)) }
   claim every other: Text { other == language or @card(other) == (old self).card(other) }
   claim @source == old @source
 
-  if @card(language).refusal(@source, to) is some(refusal) { fail refusal }
+  if @card(language).refusal(@source, to, choice) is some(refusal) { fail refusal }
   @cards[language] = @card(language).moved(to)
 }
 
@@ -113,14 +120,14 @@ pub fn Entry.is_outdated(self, language: Str) -> Bool {
 }
 
 // A translation of an earlier wording is left out, since someone has to look at it first.
-pub fn Entry.can_be_reviewed_in_bulk(self, language: Str) -> Bool {
+pub fn Entry.can_be_reviewed_in_bulk(self, language: Str, choice: Choice) -> Bool {
   claim result
     == (@card(language).stage == :drafted
       and @card(language).written_for(@source) == @source.text
-      and @source.accepts(@card(language).text))
+      and @source.accepts(@card(language).text, choice))
 
   card = @card(language)
-  card.stage == :drafted and not @is_outdated(language) and @source.accepts(card.text)
+  card.stage == :drafted and not @is_outdated(language) and @source.accepts(card.text, choice)
 }
 
 // The entry once its string has become `source`.
@@ -188,15 +195,6 @@ pub fn Entry.has_all_of(self, other: Entry) -> Bool {
 pub fn Entry.exported(self, language: Str) -> Text {
   claim result
     == if @card(language).stage is :reviewed | :seen { @card(language).text } else { @source.text }
-
-  // The game never gets a damaged placeholder, or a translation that's too long.
-  claim is_permutation(placeholders.find(@source.text), placeholders.find(result))
-  claim result == @source.text or @source.fits(result)
-
-  // Nor does a translator add a sign that the game would take for a broken code.
-  claim every sign: Sign {
-    if reserves(@source.text, sign) { stray_count(result, sign) <= stray_count(@source.text, sign) }
-  }
 
   card = @card(language)
   if card.stage.is_approved { card.text } else { @source.text }

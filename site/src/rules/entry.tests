@@ -5,25 +5,25 @@ const greeting = Source { label: "hello", text: `Hi {name}`, limit: 15 }
 fn reviewed() -> Entry {
   var entry = Entry(greeting)
   entry.write("fr", `Salut {name}`)
-  entry.move("fr", :reviewed)
+  entry.move("fr", :reviewed, first_three)
   entry
 }
 
 test "a card is written, reviewed and seen in that order" {
   var entry = Entry(greeting)
-  expect entry.move("fr", :drafted) fails :has_problems([:blank])
+  expect entry.move("fr", :drafted, first_three) fails :has_problems([:blank])
   entry.write("fr", `Salut {name}`)
   expect entry.exported("fr") == `Hi {name}`
-  expect entry.move("fr", :seen) fails :not_reviewed
-  entry.move("fr", :reviewed)
-  entry.move("fr", :seen)
+  expect entry.move("fr", :seen, first_three) fails :not_reviewed
+  entry.move("fr", :reviewed, first_three)
+  entry.move("fr", :seen, first_three)
   expect entry.exported("fr") == `Salut {name}` and entry.exported("de") == `Hi {name}`
 }
 
 test "a damaged or long draft can't be reviewed" {
   var entry = Entry(greeting)
   entry.write("fr", each("Salut", `Salut {nom}`, `{name} {name}`, `Bien le bonjour {name}`))
-  expect entry.move("fr", :reviewed) fails :has_problems(_)
+  expect entry.move("fr", :reviewed, first_three) fails :has_problems(_)
   expect entry.card("fr").stage == :drafted
 }
 
@@ -53,7 +53,7 @@ test "the old translation stays beside the wording it was for, until the next re
   entry.write("fr", `Adieu {name}`)
   expect not entry.is_outdated("fr")
   expect entry.card("fr").earlier == Earlier { source: `Hi {name}`, translation: `Salut {name}` }
-  entry.move("fr", :reviewed)
+  entry.move("fr", :reviewed, first_three)
   expect entry.card("fr").earlier is none
 }
 
@@ -110,7 +110,7 @@ test "a translation reaches the game unless it adds a sign that would break a co
 
   var entry = Entry(Source { label: "a", text: line(original) })
   entry.write("fr", line(translated))
-  entry.move("fr", :reviewed) catch _ {}
+  entry.move("fr", :reviewed, first_three) catch _ {}
   expect entry.exported("fr") == line(if is_broken { original } else { translated })
 }
 
@@ -128,7 +128,7 @@ fn printf_code(picks: [u8]) -> Text {
 fn reaches_the_game(text: Str, translation: Str) -> Bool {
   var entry = Entry(Source { label: "a", text })
   entry.write("fr", translation)
-  entry.move("fr", :reviewed) catch _ {}
+  entry.move("fr", :reviewed, first_three) catch _ {}
   entry.exported("fr") == translation
 }
 

@@ -1,73 +1,83 @@
 // Says what a placeholder is, for the claims in placeholders.stet. It shares no code and no list
 // with that file, so that one slip can't change both.
+import ./styles { Choice, Style }
 
 // The placeholders that a reader meets from `at` on.
-pub spec fn placeholders_from(text: [u8], at: Int) -> List<[u8]> {
+pub spec fn placeholders_from(text: [u8], at: Int, choice: Choice) -> List<[u8]> {
   decreases text.size - at
-  claim every found in result { is_placeholder(found, 0, found.size) }
 
   if not (0 <= at < text.size) { return [] }
-  end = step_end(text, at)
-  proof stands_alone(text, at, end)
-  (if is_placeholder(text, at, end) { [text[at..end]] } else { [] }) + placeholders_from(text, end)
+  end = step_end(text, at, choice)
+  (if is_placeholder(text, at, end, choice) { [text[at..end]] } else { [] })
+    + placeholders_from(text, end, choice)
 }
 
 // How often a reader meets this sign by itself from `at` on.
-pub spec fn strays_from(text: [u8], at: Int, sign: u8) -> Int {
+pub spec fn strays_from(text: [u8], at: Int, sign: u8, choice: Choice) -> Int {
   decreases text.size - at
   claim result >= 0 and (result == 0 or text.has(sign))
 
   if not (0 <= at < text.size) { return 0 }
-  end = step_end(text, at)
-  (if end == at + 1 and text[at] == sign { 1 } else { 0 }) + strays_from(text, end, sign)
+  end = step_end(text, at, choice)
+  is_stray = end == at + 1 and text[at] == sign and not is_placeholder(text, at, end, choice)
+  (if is_stray { 1 } else { 0 }) + strays_from(text, end, sign, choice)
 }
 
-// Whether a text has a placeholder that begins with `opener`, by itself or inside a tag.
-pub spec fn has_code(text: [u8], opener: u8) -> Bool {
-  any found in placeholders_from(text, 0) { is_or_holds_code(found, opener) }
+// Whether a text has a placeholder of this style, by itself or inside a tag.
+pub spec fn has_code(text: [u8], style: Style, choice: Choice) -> Bool {
+  any found in placeholders_from(text, 0, choice) { is_or_holds_code(found, style, choice) }
 }
 
-pub spec fn is_or_holds_code(found: [u8], opener: u8) -> Bool {
-  first = found.first() else return false
-  if first is '<' | '[' { has_opener(found[1..], opener) } else { first == opener }
+pub spec fn is_or_holds_code(found: [u8], style: Style, choice: Choice) -> Bool {
+  is_code(found, 0, found.size, style, choice)
+    or (found.first() is some('<' | '[') and has_plain_code(found[1..], style, choice))
 }
 
-pub spec fn has_opener(text: [u8], opener: u8) -> Bool {
-  any found in placeholders_from(text, 0) { found.first() == opener }
+pub spec fn has_plain_code(text: [u8], style: Style, choice: Choice) -> Bool {
+  any found in placeholders_from(text, 0, choice) { is_code(found, 0, found.size, style, choice) }
 }
 
-// A text is read from left to right. Each step takes a placeholder, or else a "%%", or else a byte.
-pub spec fn step_end(text: [u8], at: Int) -> Int {
+// A text is read from left to right. Each step takes the longest placeholder, or else an escape, or
+// else a byte.
+pub spec fn step_end(text: [u8], at: Int, choice: Choice) -> Int {
   opaque
 
   require 0 <= at < text.size
   claim at < result <= text.size
-  claim if not is_placeholder(text, at, result) {
-    result == at + (if is_doubled_percent(text, at) { 2 } else { 1 })
-      and every end in at..=text.size { not is_placeholder(text, at, end) }
+  claim every end in result + 1..=text.size { not is_placeholder(text, at, end, choice) }
+  claim if not is_placeholder(text, at, result, choice) {
+    result == at + (if is_escape(text, at, choice) { 2 } else { 1 })
+      and every end in at..=text.size { not is_placeholder(text, at, end, choice) }
   }
 
-  for end in at..=text.size {
-    if is_placeholder(text, at, end) { return end }
+  for end in reverse at..text.size + 1 {
+    if is_placeholder(text, at, end, choice) { return end }
   }
 
-  if is_doubled_percent(text, at) { at + 2 } else { at + 1 }
+  if is_escape(text, at, choice) { at + 2 } else { at + 1 }
 }
 
-spec fn is_doubled_percent(text: [u8], at: Int) -> Bool {
-  text.get(at) == '%' and text.get(at + 1) == '%'
+// A sign that's written twice, to stand for itself.
+pub spec fn is_escape(text: [u8], at: Int, choice: Choice) -> Bool {
+  choice.styles.has(:printf) and text.get(at) == '%' and text.get(at + 1) == '%'
 }
 
 // Whether the bytes from `at` up to `end` are one placeholder.
-pub spec fn is_placeholder(text: [u8], at: Int, end: Int) -> Bool {
+pub spec fn is_placeholder(text: [u8], at: Int, end: Int, choice: Choice) -> Bool {
   opaque
 
-  claim if result { 0 <= at and at + 2 <= end <= text.size }
+  claim if result { 0 <= at < end <= text.size }
 
-  is_braces(text, at, end)
-    or is_printf(text, at, end)
-    or is_tag(text, at, end, '<', '>')
-    or is_tag(text, at, end, '[', ']')
+  any style: Style { is_code(text, at, end, style, choice) }
+}
+
+// Whether this style is on, and takes those bytes.
+pub spec fn is_code(text: [u8], at: Int, end: Int, style: Style, choice: Choice) -> Bool {
+  choice.styles.has(style) and match style {
+    :braces => is_braces(text, at, end)
+    :printf => is_printf(text, at, end)
+    :tags => is_tag(text, at, end, '<', '>') or is_tag(text, at, end, '[', ']')
+  }
 }
 
 // A pair of brackets on one line, with no other of its kind inside.
@@ -149,10 +159,3 @@ spec fn is_tag_name(name: [u8]) -> Bool {
 spec fn may_follow_name(rest: [u8]) -> Bool { rest.size == 0 or rest == "/".bytes or rest.has('=') }
 
 spec fn is_letter(byte: u8) -> Bool { byte is 'a'..='z' | 'A'..='Z' }
-
-// A placeholder is still one when it's cut out of its text.
-proof fn stands_alone(text: [u8], at: Int, end: Int) {
-  claim if is_placeholder(text, at, end) { is_placeholder(text[at..end], 0, end - at) }
-
-  prove if is_printf(text, at, end) { is_printf(text[at..end], 0, end - at) }
-}

@@ -4,6 +4,7 @@ import ./card { Card, Earlier }
 import ./entry { Entry, keeps_other_lanes }
 import ./pairing { pair }
 import ./source { Source, is_blank }
+import ./styles { Choice }
 
 // `source` and `draft` are the wording and the translation that the translator saw, if their file
 // says.
@@ -35,7 +36,12 @@ pub data Replacement { label: Text, draft: Text, row: Offer }
 // What became of each row, and the drafts that someone has to be warned about.
 pub data Report { outcomes: List<Outcome>, replaced: List<Replacement> }
 
-pub fn take_offers(edit entries: List<Entry>, language: Str, offers: [Offer]) -> Report {
+pub fn take_offers(
+  edit entries: List<Entry>,
+  language: Str,
+  offers: [Offer],
+  choice: Choice,
+) -> Report {
   claim has_same_reviews(old entries, entries)
   claim every i in 0..entries.size { keeps_other_lanes((old entries)[i], entries[i], language) }
 
@@ -82,7 +88,7 @@ pub fn take_offers(edit entries: List<Entry>, language: Str, offers: [Offer]) ->
       continue
     }
 
-    outcome = take_offer(edit entries[at], language, row)
+    outcome = take_offer(edit entries[at], language, row, choice)
     outcomes.push(outcome)
 
     // This goes by the card as it was, since an earlier row may have had the same label.
@@ -97,9 +103,9 @@ pub fn take_offers(edit entries: List<Entry>, language: Str, offers: [Offer]) ->
 }
 
 // What taking the offers would do.
-pub fn preview(entries: List<Entry>, language: Str, offers: [Offer]) -> Report {
+pub fn preview(entries: List<Entry>, language: Str, offers: [Offer], choice: Choice) -> Report {
   var rehearsed = copy entries
-  take_offers(edit rehearsed, language, offers)
+  take_offers(edit rehearsed, language, offers, choice)
 }
 
 pub data PreviewOutdated {}
@@ -110,8 +116,9 @@ pub fn take_as_previewed(
   language: Str,
   offers: [Offer],
   shown: [Replacement],
+  choice: Choice,
 ) {
-  claim succeeds == (preview(old entries, language, offers).replaced == shown)
+  claim succeeds == (preview(old entries, language, offers, choice).replaced == shown)
   claim if fails { identical(entries, old entries) }
 
   // No draft is replaced that neither its row nor the preview showed.
@@ -129,7 +136,7 @@ pub fn take_as_previewed(
   }
 
   var taken = copy entries
-  if take_offers(edit taken, language, offers).replaced != shown { fail PreviewOutdated {} }
+  if take_offers(edit taken, language, offers, choice).replaced != shown { fail PreviewOutdated {} }
   entries = taken
 }
 
@@ -270,7 +277,7 @@ fn may_have_changed(entry: Entry, language: Str, offers: [Offer]) -> Bool {
     or offers.any(it => it.source == source.text and (it.draft == text or it.translation == text))
 }
 
-fn take_offer(edit entry: Entry, language: Str, offer: Offer) -> Outcome {
+fn take_offer(edit entry: Entry, language: Str, offer: Offer, choice: Choice) -> Outcome {
   claim keeps_reviews(old entry, entry)
 
   (card, text) = (entry.card(language), offer.translation)
@@ -289,5 +296,5 @@ fn take_offer(edit entry: Entry, language: Str, offer: Offer) -> Outcome {
   }
 
   entry.write(language, text)
-  if entry.source.accepts(text) { :drafted } else { :flawed }
+  if entry.source.accepts(text, choice) { :drafted } else { :flawed }
 }

@@ -1,5 +1,6 @@
 // Finds the parts of a string that the game fills in or acts on, which a translation has to keep.
 import ./grammar
+import ./styles { Choice, Style }
 
 part proofs/placeholders
 
@@ -9,6 +10,7 @@ const tag_names = [
   "size", "span", "sprite", "strong", "style", "sub", "sup", "u", "url", "wave",
 ]
 
+const openers = ascii_set(`{%<[`)
 const digits = ascii_set("0123456789")
 const letters = ascii_set_where(c => c is 'a'..='z' | 'A'..='Z')
 const name_bytes = ascii_set_where(c => c is 'a'..='z' | 'A'..='Z' | '0'..='9' | '_')
@@ -19,49 +21,29 @@ const printf_types = ascii_set("sdifgGeEuxXc@")
 pub data Piece { text: Text, is_placeholder: Bool = false }
 
 // Splits a text into its placeholders and the words between them.
-pub fn pieces(text: Str) -> List<Piece> {
+pub fn pieces(text: Str, choice: Choice) -> List<Piece> {
   claim result.flat_map(piece => piece.text.bytes) == text.bytes
-  claim placeholders_among(result) == grammar.placeholders_from(text, 0)
-  claim every sign: u8 {
-    strays_among(result, sign) == grammar.strays_from(text, 0, sign)
-  }
+  claim placeholders_among(result) == grammar.placeholders_from(text, 0, choice)
 
   var found = List<Piece>(), words_from = 0, at = 0
   while at < text.size {
-    invariant accounts_for(found, text, words_from) and is_words(text, words_from, at)
+    invariant 0 <= words_from <= at <= text.size
+    invariant found.flat_map(piece => piece.text.bytes) == text.bytes[..words_from]
+    invariant placeholders_among(found) + grammar.placeholders_from(text, at, choice)
+      == grammar.placeholders_from(text, 0, choice)
 
-    end = placeholder_end(text, at) else {
-      proof words_go_on(text, words_from, at)
-
-      // "%%" is a percent sign, so its second half can't begin a placeholder.
-      at += if text[at] == '%' and text.get(at + 1) == '%' { 2 } else { 1 }
+    end = placeholder_end(text, at, choice) else {
+      at += if is_escape(text, at, choice) { 2 } else { 1 }
       continue
     }
 
-    if words_from < at {
-      found.push(Piece { text: text[words_from..at] })
-      proof added_words(found, text, words_from, at)
-    }
-
+    if words_from < at { found.push(Piece { text: text[words_from..at] }) }
     found.push(Piece { text: text[at..end], is_placeholder: true })
-    proof added_placeholder(found, text, at, end)
     (words_from, at) = (end, end)
   }
 
-  if words_from < text.size {
-    found.push(Piece { text: text[words_from..] })
-    proof added_words(found, text, words_from, text.size)
-  }
-
+  if words_from < text.size { found.push(Piece { text: text[words_from..] }) }
   found
-}
-
-spec fn strays_among(found: [Piece], sign: u8) -> Int {
-  found.filter(piece => not piece.is_placeholder).sum(piece => strays_in(piece.text, sign))
-}
-
-spec fn strays_in(words: [u8], sign: u8) -> Int {
-  words.replace("%%", "").count(byte => byte == sign)
 }
 
 spec fn placeholders_among(found: [Piece]) -> List<[u8]> {
@@ -69,10 +51,10 @@ spec fn placeholders_among(found: [Piece]) -> List<[u8]> {
 }
 
 // A text's placeholders in order, with any repeats.
-pub fn find(text: Str) -> List<Text> {
-  claim result.map(found => found.bytes) == grammar.placeholders_from(text, 0)
+pub fn find(text: Str, choice: Choice) -> List<Text> {
+  claim result.map(found => found.bytes) == grammar.placeholders_from(text, 0, choice)
 
-  pieces(text).filter(piece => piece.is_placeholder).map(piece => piece.text)
+  pieces(text, choice).filter(piece => piece.is_placeholder).map(piece => piece.text)
 }
 
 // What's left of `these` once each of `those` has crossed out one that's equal to it.
@@ -86,25 +68,26 @@ pub fn surplus(these: [Text], those: [Text]) -> List<Text> {
   left
 }
 
-pub fn are_same(source: Str, translation: Str) -> Bool {
-  claim result == is_permutation(find(source), find(translation))
+pub fn are_same(source: Str, translation: Str, choice: Choice) -> Bool {
+  claim result == is_permutation(find(source, choice), find(translation, choice))
 
-  find(source).sorted() == find(translation).sorted()
+  find(source, choice).sorted() == find(translation, choice).sorted()
 }
 
 // Whatever signs are around it, a plain {name} in a source can't be missing from a translation that
 // passes. This would catch a hole in the grammar too, since it doesn't mention it.
-pub proof fn keeps_every_name(source: Str, translation: Str, name: [u8]) {
+pub proof fn keeps_every_name(source: Str, translation: Str, name: [u8], choice: Choice) {
+  require choice.has(:braces)
   require is_name_in_braces(name) and source.bytes.contains(name)
-  claim if are_same(source, translation) { translation.bytes.contains(name) }
+  claim if are_same(source, translation, choice) { translation.bytes.contains(name) }
 
   prove every at in 0..=source.size {
-    if appears_at(source, name, at) { is_in_a_placeholder(source, 0, name) }
+    if appears_at(source, name, at) { is_in_a_placeholder(source, 0, name, choice) }
   } by {
-    meets_name(source, 0, name, at)
+    meets_name(source, 0, name, at, choice)
   }
 
-  quotes_the_text(translation, 0, name)
+  quotes_the_text(translation, 0, name, choice)
 }
 
 spec fn is_name_in_braces(name: [u8]) -> Bool {
@@ -122,16 +105,27 @@ pub table Sign  | text: Str {
 }
 
 // How often a sign is outside every placeholder, and isn't half of a "%%".
-pub fn stray_count(text: Str, sign: Sign) -> Int {
-  claim result == grammar.strays_from(text, 0, byte_of(sign))
+pub fn stray_count(text: Str, sign: Sign, choice: Choice) -> Int {
+  claim result == grammar.strays_from(text, 0, byte_of(sign), choice)
 
   if not text.contains(sign.text) { return 0 }
-  words = pieces(text).filter(piece => not piece.is_placeholder)
-  rest = words.map(piece => piece.text.replace("%%", "")).join("")
-  proof counts_joined(words, byte_of(sign))
-  prove rest.bytes == without_pairs(words)
-  proof count_same(rest.bytes, byte => sign.text.has(byte), byte => byte == byte_of(sign))
-  rest.bytes.count(byte => sign.text.has(byte))
+  var count = 0, at = 0
+  while at < text.size {
+    invariant 0 <= count <= at <= text.size
+    invariant count + grammar.strays_from(text, at, byte_of(sign), choice)
+      == grammar.strays_from(text, 0, byte_of(sign), choice)
+
+    if placeholder_end(text, at, choice) is some(end) {
+      at = end
+    } else if is_escape(text, at, choice) {
+      at += 2
+    } else {
+      if sign.text.has(text[at]) { count += 1 }
+      at += 1
+    }
+  }
+
+  count
 }
 
 spec fn byte_of(sign: Sign) -> u8 {
@@ -143,73 +137,106 @@ spec fn byte_of(sign: Sign) -> u8 {
 }
 
 // Whether a source shows that the game will take this sign for part of a code.
-pub fn reserves(source: Str, sign: Sign) -> Bool {
+pub fn reserves(source: Str, sign: Sign, choice: Choice) -> Bool {
   claim result
     == if sign == :percent {
-      grammar.has_code(source, '%') or source.contains("%%")
+      choice.has(:printf) and (grammar.has_code(source, :printf, choice) or source.contains("%%"))
     } else {
-      grammar.has_code(source, '{')
+      grammar.has_code(source, :braces, choice)
     }
 
   match sign {
-    :percent => has_code(source, "%") or source.contains("%%")
-    :opening_brace | :closing_brace => has_code(source, `{`)
+    :percent => choice.has(:printf) and (has_code(source, :printf, choice) or source.contains("%%"))
+    :opening_brace | :closing_brace => has_code(source, :braces, choice)
   }
 }
 
 // A game also fills in a code that's inside a tag, as in <color={0}>.
-fn has_code(text: Str, opener: Str) -> Bool {
-  proved require opener == "%" or opener == `{`
-  claim result == grammar.has_code(text, opener[0])
+fn has_code(text: Str, style: Style, choice: Choice) -> Bool {
+  claim result == grammar.has_code(text, style, choice)
 
-  prove every found in grammar.placeholders_from(text, 0) {
-    grammar.is_or_holds_code(found, opener[0]) == grammar.has_opener(unwrapped(found), opener[0])
-  } by {
-    unwrapping_shows_code(found, opener[0])
-  }
-
-  find(text).any(found => {
-    codes = find(found.trim_prefix("<").trim_prefix("["))
-    codes.any(code => code.starts_with(opener))
+  find(text, choice).any(found => {
+    if is_code(found, style, choice) { return true }
+    found.get(0) is some('<' | '[')
+      and find(found[1..], choice).any(inner => is_code(inner, style, choice))
   })
 }
 
+// Whether a placeholder is of this style. Its first sign can't tell, since styles share those.
+fn is_code(found: [u8], style: Style, choice: Choice) -> Bool {
+  claim result == grammar.is_code(found, 0, found.size, style, choice)
+
+  not found.is_empty() and code_end(found, 0, style, choice) == found.size
+}
+
 // The reserved signs that are stray more often in a translation than in its source.
-pub fn added_strays(source: Str, translation: Str) -> List<Sign> {
+pub fn added_strays(source: Str, translation: Str, choice: Choice) -> List<Sign> {
   claim every sign: Sign {
     result.has(sign)
-      == (reserves(source, sign) and stray_count(translation, sign) > stray_count(source, sign))
+      == (reserves(source, sign, choice)
+        and stray_count(translation, sign, choice) > stray_count(source, sign, choice))
   }
 
   Sign.all.filter(sign => {
     // Nearly every translation has none, and then the source needn't be read.
-    count = stray_count(translation, sign)
-    count > 0 and count > stray_count(source, sign) and reserves(source, sign)
+    count = stray_count(translation, sign, choice)
+    count > 0 and count > stray_count(source, sign, choice) and reserves(source, sign, choice)
   })
 }
 
 // A game fills in "%s" and "%d" from left to right. Swapping them is allowed, since any order is,
 // but it deserves a warning.
-pub fn swaps_unnumbered(source: Str, translation: Str) -> Bool {
-  are_same(source, translation) and unnumbered(source) != unnumbered(translation)
+pub fn swaps_unnumbered(source: Str, translation: Str, choice: Choice) -> Bool {
+  are_same(source, translation, choice)
+    and unnumbered(source, choice) != unnumbered(translation, choice)
 }
 
-fn unnumbered(text: Str) -> List<Text> {
-  find(text).filter(found => found.starts_with("%") and not found.has('$') and not found.has('('))
+fn unnumbered(text: Str, choice: Choice) -> List<Text> {
+  find(text, choice)
+    .filter(found => is_code(found, :printf, choice) and not found.has('$') and not found.has('('))
 }
 
-// Where the placeholder that starts at `at` ends, if one does start there.
-fn placeholder_end(text: [u8], at: Int) -> Int? {
+// "%%" is a percent sign, so its second half can't begin a placeholder.
+fn is_escape(text: [u8], at: Int, choice: Choice) -> Bool {
   proved require 0 <= at < text.size
-  claim every end: Int { (result == end) == grammar.is_placeholder(text, at, end) }
+  claim result == grammar.is_escape(text, at, choice)
 
-  match text[at] {
-    '{' => braces_end(text, at)
-    '%' => printf_end(text, at)
-    '<' => tag_end(text, at, '>')
-    '[' => tag_end(text, at, ']')
+  text[at] == '%' and text.get(at + 1) == '%' and choice.has(:printf)
+}
+
+// Where the longest placeholder that starts at `at` ends, if any does start there.
+fn placeholder_end(text: [u8], at: Int, choice: Choice) -> Int? {
+  proved require 0 <= at < text.size
+  claim if result is some(end) { grammar.is_placeholder(text, at, end, choice) }
+  claim every end: Int {
+    if grammar.is_placeholder(text, at, end, choice) { result is some(longest) and end <= longest }
+  }
+
+  if not openers.has(text[at]) { return none }
+  var longest = at
+  for style in choice.styles {
+    if code_end(text, at, style, choice) is some(end) { longest = max(longest, end) }
+  }
+
+  if longest > at { longest } else { none }
+}
+
+// Where this style's placeholder ends, if the style is on and one starts at `at`.
+fn code_end(text: [u8], at: Int, style: Style, choice: Choice) -> Int? {
+  proved require 0 <= at < text.size
+  claim every end: Int {
+    (result == end) == grammar.is_code(text, at, end, style, choice)
+  }
+
+  end = try match (style, text[at]) {
+    (:braces, '{') => braces_end(text, at)
+    (:printf, '%') => printf_end(text, at)
+    (:tags, '<') => tag_end(text, at, '>')
+    (:tags, '[') => tag_end(text, at, ']')
     else => none
   }
+
+  if choice.has(style) { end } else { none }
 }
 
 // Reads {name}, {0:N2} or {{name}}.

@@ -1,4 +1,4 @@
-import ./board { Language }
+import ./board { Language, editable }
 import ./helpers { strings }
 import ./update { updated }
 
@@ -6,10 +6,10 @@ const french = Language { code: "fr", name: "French" }
 
 test "the closest translated strings are suggested, but never the card itself" {
   var board = updated(
-    Board {},
+    Board(),
     strings("a=Open-the-door b=Shut-the-door c=OPEN-the-door! d=The-end e=Open-the-door"),
   )
-  for edit entry in board.entries[..4] { entry.write("fr", "Texte") }
+  for edit entry in editable(edit board)[..4] { entry.write("fr", "Texte") }
   id = CardId.of(board.entries[0], french)
   expect suggestions(board, id).map(entry => entry.source.label) == ["c", "b"]
 }
@@ -17,10 +17,10 @@ test "the closest translated strings are suggested, but never the card itself" {
 // What's suggested for a string that was removed, and has come back as another's rewording.
 fn suggested_on_return(text: Str, twins: Int) -> List<Text> {
   others = List.filled_by(twins, i => "twin{i}={text}").join(" ")
-  var board = updated(Board {}, strings("a={text} {others}"))
-  for edit entry in board.entries { entry.write("fr", "For {entry.source.label}") }
+  var board = updated(Board(), strings("a={text} {others}"))
+  for edit entry in editable(edit board) { entry.write("fr", "For {entry.source.label}") }
   board = updated(updated(board, strings(others)), strings("a=Other {others}"))
-  board.entries[0].write("fr", "Autre")
+  editable(edit board)[0].write("fr", "Autre")
   board = updated(board, strings("a={text} {others}"))
   suggestions(board, CardId.of(board.entries[0], french)).map(entry => entry.card("fr").text)
 }

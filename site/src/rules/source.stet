@@ -1,6 +1,7 @@
 // One of the game's strings, and the checks that a translation of it has to pass.
 import unicode
 import ./placeholders { Sign, added_strays }
+import ./styles { Choice }
 
 // The most characters that a translation may have.
 pub type Limit = Int where it >= 1, "has to be 1 or more"
@@ -50,32 +51,33 @@ pub fn Source.fits(self, text: Str) -> Bool {
 }
 
 // Whether a translation may be marked reviewed.
-pub fn Source.accepts(self, translation: Str) -> Bool {
-  spec has_placeholders = is_permutation(placeholders.find(@text), placeholders.find(translation))
+pub fn Source.accepts(self, translation: Str, choice: Choice) -> Bool {
+  spec has_placeholders =
+    is_permutation(placeholders.find(@text, choice), placeholders.find(translation, choice))
   spec is_too_long = @limit is some(limit) and length(translation) > limit
-  spec has_stray = not added_strays(@text, translation).is_empty()
+  spec has_stray = not added_strays(@text, translation, choice).is_empty()
   claim result
     == (has_placeholders and not has_stray and not is_too_long and not is_blank(translation))
 
   not is_blank(translation)
-    and placeholders.are_same(@text, translation)
-    and added_strays(@text, translation).is_empty()
+    and placeholders.are_same(@text, translation, choice)
+    and added_strays(@text, translation, choice).is_empty()
     and @fits(translation)
 }
 
 // Says why a translation isn't accepted.
-pub fn Source.problems(self, translation: Str) -> List<Problem> {
-  claim result.is_empty() == @accepts(translation)
+pub fn Source.problems(self, translation: Str, choice: Choice) -> List<Problem> {
+  claim result.is_empty() == @accepts(translation, choice)
 
   if is_blank(translation) { return [:blank] }
   var found = List<Problem>()
-  if not placeholders.are_same(@text, translation) {
-    (wanted, given) = (placeholders.find(@text), placeholders.find(translation))
+  if not placeholders.are_same(@text, translation, choice) {
+    (wanted, given) = (placeholders.find(@text, choice), placeholders.find(translation, choice))
     (missing, extra) = (placeholders.surplus(wanted, given), placeholders.surplus(given, wanted))
     found.push(:wrong_placeholders(missing, extra))
   }
 
-  for sign in added_strays(@text, translation) { found.push(:stray(sign)) }
+  for sign in added_strays(@text, translation, choice) { found.push(:stray(sign)) }
 
   if @limit is some(limit) and not @fits(translation) {
     found.push(:too_long(length(translation) - limit))

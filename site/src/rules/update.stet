@@ -14,7 +14,8 @@ pub fn updated(board: Board, file: [Source]) -> Board {
       and result.entries[i].source.text == file[i].text
   }
 
-  // The file's limits and notes are taken, and the game keeps its name and its lanes.
+  // The file's limits and notes are taken, and the game keeps its name, its lanes and its
+  // placeholders.
   claim every i in 0..file.size {
     source = result.entries[i].source
     (file[i].limit is none or source.limit == file[i].limit)
@@ -22,6 +23,7 @@ pub fn updated(board: Board, file: [Source]) -> Board {
   }
 
   claim result.game == board.game and result.languages == board.languages
+  claim result.choice == board.choice
 
   // An unchanged or renamed string keeps its cards, and a reworded one's go back to draft.
   claim every i in 0..file.size {
@@ -102,14 +104,16 @@ pub fn updated(board: Board, file: [Source]) -> Board {
   shelved = board.shelf.map(entry => entry.source)
   changed = changes.list(before, entries.map(entry => entry.source), shelved, pairing)
 
+  shelf = next_shelf(board, entries, pairing)
+  var next = board.with_strings(entries, shelf)
+
   // Pasting the same file twice mustn't wipe out the news of what it changed.
-  Board {
-    ..copy board,
-    shelf: next_shelf(board, entries, pairing),
-    entries,
-    version: if changed.is_empty() { board.version } else { board.version + 1 },
-    changes: if changed.is_empty() { copy board.changes } else { changed },
+  if not changed.is_empty() {
+    next.version += 1
+    next.changes = changed
   }
+
+  next
 }
 
 fn next_entry(board: Board, origin: Size?, source: Source) -> Entry {

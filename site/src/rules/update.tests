@@ -1,13 +1,15 @@
+import ./board { editable }
 import ./card { Card, Earlier }
 import ./helpers { strings }
+import ./styles { first_three }
 
 // Each string's French is its text in lower case, and has been seen in the game.
 fn finished(text: Str) -> Board {
-  var board = updated(Board {}, strings(text))
-  for edit entry in board.entries {
+  var board = updated(Board(), strings(text))
+  for edit entry in editable(edit board) {
     entry.write("fr", entry.source.text.lower_ascii())
-    entry.move("fr", :reviewed)
-    entry.move("fr", :seen)
+    entry.move("fr", :reviewed, first_three)
+    entry.move("fr", :seen, first_three)
   }
 
   board
@@ -44,7 +46,7 @@ test "strings that were left out by mistake come back translated" {
 test "a string that returns as a rewording or a rename gets its translations back too" {
   var board =
     updated(updated(finished("a=Yes"), strings("z=Bye")), strings(each("a=Other", "b=Yes")))
-  board.entries[0].write("de", "Ja")
+  editable(edit board)[0].write("de", "Ja")
   back = updated(board, strings("a=Yes"))
   expect back.entries[0].card("fr") == Card { stage: :seen, text: "yes" }
   expect back.entries[0].card("de").text == "Ja"
@@ -53,13 +55,13 @@ test "a string that returns as a rewording or a rename gets its translations bac
 
 test "a removed translation stays on the shelf while another has its place" {
   var board = updated(updated(finished("a=Yes"), strings("z=Bye")), strings("a=Other"))
-  board.entries[0].write("fr", "Autre")
+  editable(edit board)[0].write("fr", "Autre")
   for file in ["a=Yes", "z=Bye", "a=Yes"] { board = updated(board, strings(file)) }
   expect board.entries[0].card("fr").earlier == Earlier { source: "Other", translation: "Autre" }
   expect board.shelf.map(entry => entry.card("fr").text) == ["yes"]
 
   // It doesn't slip in later, when someone has erased that other on purpose.
-  board.entries[0].move("fr", :untranslated)
+  editable(edit board)[0].move("fr", :untranslated, first_three)
   expect updated(board, strings("a=Yes")) == board
 }
 
@@ -72,8 +74,8 @@ test "a limit and a note last until a file gives others" {
 
 test "a removed string's limit and note return with it, even as a rename or a rewording" {
   tiny = Source { label: "a", text: "Quit", limit: 4, note: "Tiny button" }
-  var board = updated(Board {}, [tiny])
-  board.entries[0].write("fr", each("", "Fin"))
+  var board = updated(Board(), [tiny])
+  editable(edit board)[0].write("fr", each("", "Fin"))
   for file in ["z=Bye", each("z=Bye", "b=Quit", "a=Other"), "a=Quit"] {
     board = updated(board, strings(file))
   }
@@ -82,7 +84,7 @@ test "a removed string's limit and note return with it, even as a rename or a re
 }
 
 test "a reworded string's own limit comes before the one that was kept" {
-  var board = updated(Board {}, [Source { label: "a", text: "Quit", limit: 4, note: "Tiny" }])
+  var board = updated(Board(), [Source { label: "a", text: "Quit", limit: 4, note: "Tiny" }])
   board = updated(updated(board, strings("z=Bye")), [Source { label: "a", text: "Go", limit: 9 }])
   expect updated(board, strings("a=Quit")).sources()
     == [Source { label: "a", text: "Quit", limit: 9, note: "Tiny" }]
@@ -90,9 +92,9 @@ test "a reworded string's own limit comes before the one that was kept" {
 
 test "a limit that's kept by itself doesn't hide a translation that was kept earlier" {
   var board = updated(updated(finished("a=Yes"), strings("z=Bye")), strings("a=Other"))
-  board.entries[0].write("fr", "Autre")
+  editable(edit board)[0].write("fr", "Autre")
   board = updated(board, [Source { label: "a", text: "Yes", limit: 9 }])
-  board.entries[0].move("fr", :untranslated)
+  editable(edit board)[0].move("fr", :untranslated, first_three)
   for file in ["z=Bye", "a=Yes"] { board = updated(board, strings(file)) }
   expect board.entries[0].card("fr").text == "yes" and board.entries[0].source.limit == 9
 }

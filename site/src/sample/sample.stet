@@ -1,6 +1,6 @@
 // The board that a first visit shows. It's a small game that has just had its first update.
 import ../formats/lines
-import ../rules/board { Board, Language }
+import ../rules/board { Board, CardId, Language }
 import ../rules/card { Stage }
 import ../rules/update { updated }
 
@@ -50,7 +50,8 @@ pub fn sample_board() -> Board {
 }
 
 fn build() -> Board {
-  var first = updated(Board { game: "Moonlit Ferry", is_sample: true }, lines.read(version_1))
+  var first = updated(Board(game: "Moonlit Ferry"), lines.read(version_1))
+  first.is_sample = true
   add_lane(edit first, Language { code: "fr", name: "French" }, french)
   add_lane(edit first, Language { code: "de", name: "German" }, german)
   add_lane(edit first, Language { code: "uk", name: "Ukrainian" }, ukrainian)
@@ -60,10 +61,10 @@ fn build() -> Board {
 fn add_lane(edit board: Board, language: Language, work: Work) {
   board.languages.push(language)
   for (label, stage, text) in work {
-    edit entry = board.entries.first_where(it => it.source.label == label)
+    entry = board.entries.first_where(it => it.source.label == label)
       else panic("the sample has no such label")
-    entry.write(language.code, text)
-    if stage == :seen { entry.move(language.code, :reviewed) }
-    entry.move(language.code, stage)
+    id = CardId.of(entry, language)
+    if stage == :seen { board.save(id, text, :reviewed) }
+    board.save(id, text, stage)
   }
 }

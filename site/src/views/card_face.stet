@@ -65,7 +65,7 @@ view MoveButton(id: CardId, to: Stage) {
 }
 
 pub view Problems(source: Source, text: Str) {
-  for i, problem in source.problems(text) key i {
+  for i, problem in source.problems(text, store.choice) key i {
     <p class="problem"><Icon name={icons.triangle_alert}/>{wording.describe(problem)}</p>
   }
 }

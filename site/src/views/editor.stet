@@ -66,7 +66,7 @@ pub view Editor(id: CardId) {
       } else {
         <button
           class="primary"
-          disabled={not @entry.source.accepts(@text)}
+          disabled={not @entry.source.accepts(@text, store.choice)}
           on.click={save(:reviewed)}
         >
           <StageIcon stage={:reviewed}/>"Mark reviewed"

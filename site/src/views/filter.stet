@@ -36,7 +36,7 @@ pub fn shows(entry: Entry, language: Str) -> Bool {
   is_in_scope = match @scope {
     :everything => true
     :changed => @news.has(entry.source.label)
-    :problems => card.stage == :drafted and not entry.source.accepts(card.text)
+    :problems => card.stage == :drafted and not entry.source.accepts(card.text, store.choice)
   }
 
   if @search.is_blank() { return is_in_scope }

@@ -2,10 +2,11 @@
 import extra/diff_view
 import extra/prose_diff { Paragraph, Span }
 import ../rules/placeholders
+import ../store
 
 pub view GameText(text: Str) {
   <span class="game-text" dir="auto">
-    for i, piece in placeholders.pieces(text) key i {
+    for i, piece in placeholders.pieces(text, store.choice) key i {
       if piece.is_placeholder {
         <code class="placeholder" dir="ltr">{piece.text}</code>
       } else {
@@ -26,7 +27,7 @@ pub view Rewording(before: Str, after: Str) {
 }
 
 fn paragraph(text: Str) -> List<Paragraph> {
-  spans = placeholders.pieces(text)
+  spans = placeholders.pieces(text, store.choice)
     .map(piece => Span { text: piece.text, marks: if piece.is_placeholder { [:code] } else { [] } })
   [Paragraph { spans }]
 }

@@ -16,7 +16,7 @@ pub view Handoff(language: Language) {
 
   live to_do = store.board.tally(language.code).to_do()
   live reading = reading_of(@text, store.board, language)
-  live report = preview(store.board.entries, language.code, @reading.offers)
+  live report = preview(store.board.entries, language.code, @reading.offers, store.choice)
   live taken = @report.outcomes.count(outcome => outcome.is_taken)
 
   fn download() {

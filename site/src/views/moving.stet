@@ -27,7 +27,7 @@ pub action move(id: CardId, to: Stage) {
 pub action review_all(language: Language, drafts: List<Entry>) {
   skip if running
 
-  passing = drafts.filter(entry => entry.can_be_reviewed_in_bulk(language.code))
+  passing = drafts.filter(entry => entry.can_be_reviewed_in_bulk(language.code, store.choice))
   if passing.is_empty() {
     toasts.show("Each of these drafts has a problem, or was written for an earlier wording.")
     return

@@ -27,7 +27,7 @@ pub view Settings(is_new: Bool) {
       store.configure(@shown, Setup { game: @game.trim(), languages: @chosen })
       dialogs.close()
     } else if await confirm_replacing() {
-      store.replace_board(Board { game: @game.trim(), languages: @chosen })
+      store.replace_board(Board(game: @game.trim(), languages: @chosen))
       dialogs.open(:new_source(""))
     }
   }

@@ -4,11 +4,12 @@ import icons { Icon }
 import unicode
 import ../rules/placeholders
 import ../rules/source { Source, is_blank }
+import ../store
 import ./card_face { Length, Problems }
 
 pub view TranslationField(source: Source, edit text: Text) {
-  live wanted = placeholders.find(source.text)
-  live missing = placeholders.surplus(@wanted, placeholders.find(@text))
+  live wanted = placeholders.find(source.text, store.choice)
+  live missing = placeholders.surplus(@wanted, placeholders.find(@text, store.choice))
 
   fn insert(placeholder: Str) {
     field = document.get_element_by_id("translation")?.as<HTMLTextAreaElement>() else return
@@ -57,10 +58,10 @@ view Verdict(source: Source, text: Str) {
     fitting = unicode.first_graphemes(text, limit)
     <p class="game-text" dir="auto">{fitting}<mark>{text[fitting.size..]}</mark></p>
   }
-  if source.accepts(text) {
+  if source.accepts(text, store.choice) {
     <p class="success"><Icon name={icons.check}/>" Passes the checks"</p>
   }
-  if placeholders.swaps_unnumbered(source.text, text) {
+  if placeholders.swaps_unnumbered(source.text, text, store.choice) {
     <p class="warning">
       "The % codes have changed places. That's allowed, but most games fill them in from left to right."
     </p>
