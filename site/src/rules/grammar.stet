@@ -23,7 +23,7 @@ pub spec fn strays_from(text: [u8], at: Int, sign: u8, choice: Choice) -> Int {
   (if is_stray { 1 } else { 0 }) + strays_from(text, end, sign, choice)
 }
 
-// Whether a text has a placeholder of this style, by itself or inside a tag.
+// Whether a text has a placeholder of this style, by itself or inside a tag or square brackets.
 pub spec fn has_code(text: [u8], style: Style, choice: Choice) -> Bool {
   any found in placeholders_from(text, 0, choice) { is_or_holds_code(found, style, choice) }
 }
@@ -59,7 +59,8 @@ pub spec fn step_end(text: [u8], at: Int, choice: Choice) -> Int {
 
 // A sign that's written twice, to stand for itself.
 pub spec fn is_escape(text: [u8], at: Int, choice: Choice) -> Bool {
-  choice.styles.has(:printf) and text.get(at) == '%' and text.get(at + 1) == '%'
+  (choice.styles.has(:printf) and text.get(at) == '%' and text.get(at + 1) == '%')
+    or (choice.styles.has(:square_brackets) and text.get(at) == '[' and text.get(at + 1) == '[')
 }
 
 // Whether the bytes from `at` up to `end` are one placeholder.
@@ -77,6 +78,13 @@ pub spec fn is_code(text: [u8], at: Int, end: Int, style: Style, choice: Choice)
     :braces => is_braces(text, at, end)
     :printf => is_printf(text, at, end)
     :tags => is_tag(text, at, end, '<', '>') or is_tag(text, at, end, '[', ']')
+    :square_brackets => is_square(text, at, end)
+    :dollar_names => text.get(at) == '$' and is_name(text, at + 1, end)
+    :percent_names => is_percent_name(text, at, end)
+      and not (choice.styles.has(:printf) and is_printf(text, at, end - 1))
+    :numbered => text.get(at) == '%' and is_number(text, at + 1, end)
+    :signed_braces => text.get(at) is some('$' | '%') and is_braces(text, at + 1, end)
+    :backslash_codes => is_backslash_code(text, at, end)
   }
 }
 
@@ -157,5 +165,56 @@ spec fn is_tag_name(name: [u8]) -> Bool {
 }
 
 spec fn may_follow_name(rest: [u8]) -> Bool { rest.size == 0 or rest == "/".bytes or rest.has('=') }
+
+// One or more characters in square brackets, with no white space.
+pub spec fn is_square(text: [u8], at: Int, end: Int) -> Bool {
+  is_bracket(text, at, end, '[', ']')
+    and end > at + 2
+    and not text[at + 1..end - 1].utf8_lossy().chars.any(char => char.is_space())
+}
+
+pub spec fn is_percent_name(text: [u8], at: Int, end: Int) -> Bool {
+  text.get(at) == '%' and is_name(text, at + 1, end - 1) and text.get(end - 1) == '%'
+}
+
+// The whole of a name, or of several that are joined by single dots.
+pub spec fn is_name(text: [u8], at: Int, end: Int) -> Bool {
+  at < end
+    and begins_name(text, at)
+    and (every i in at..end { continues_name(text, i) })
+    and not continues_name(text, end)
+}
+
+spec fn begins_name(text: [u8], at: Int) -> Bool {
+  text.get(at) is some('a'..='z' | 'A'..='Z' | '_')
+}
+
+pub spec fn continues_name(text: [u8], at: Int) -> Bool {
+  begins_name(text, at)
+    or text.get(at) is some('0'..='9')
+    or (text.get(at) == '.' and begins_name(text, at + 1))
+}
+
+// All the digits from `at` on, of which there's at least one.
+pub spec fn is_number(text: [u8], at: Int, end: Int) -> Bool {
+  0 <= at < end <= text.size
+    and (every i in at..end { text[i] is '0'..='9' })
+    and text.get(end) is not some('0'..='9')
+}
+
+// A backslash, all the letters that follow, and the number in square brackets if there is one.
+pub spec fn is_backslash_code(text: [u8], at: Int, end: Int) -> Bool {
+  text.get(at) == '\\' and any middle in at + 2..=text.size {
+    (every i in at + 1..middle { is_letter(text[i]) })
+      and text.get(middle) is not some('a'..='z' | 'A'..='Z')
+      and (is_index(text, middle, end)
+        or (end == middle
+          and every other in middle..=text.size { not is_index(text, middle, other) }))
+  }
+}
+
+spec fn is_index(text: [u8], at: Int, end: Int) -> Bool {
+  text.get(at) == '[' and is_number(text, at + 1, end - 1) and text.get(end - 1) == ']'
+}
 
 spec fn is_letter(byte: u8) -> Bool { byte is 'a'..='z' | 'A'..='Z' }

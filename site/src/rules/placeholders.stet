@@ -1,6 +1,6 @@
 // Finds the parts of a string that the game fills in or acts on, which a translation has to keep.
 import ./grammar
-import ./styles { Choice, Style }
+import ./styles { Choice, Style, has_white_space }
 
 part proofs/placeholders
 
@@ -10,9 +10,10 @@ const tag_names = [
   "size", "span", "sprite", "strong", "style", "sub", "sup", "u", "url", "wave",
 ]
 
-const openers = ascii_set(`{%<[`)
+const openers = ascii_set(`{%<[$\`)
 const digits = ascii_set("0123456789")
 const letters = ascii_set_where(c => c is 'a'..='z' | 'A'..='Z')
+const name_starts = ascii_set_where(c => c is 'a'..='z' | 'A'..='Z' | '_')
 const name_bytes = ascii_set_where(c => c is 'a'..='z' | 'A'..='Z' | '0'..='9' | '_')
 const printf_options = ascii_set("0123456789+-.#,")
 const long_sizes = ascii_set("l")
@@ -142,12 +143,13 @@ pub fn reserves(source: Str, sign: Sign, choice: Choice) -> Bool {
     == if sign == :percent {
       choice.has(:printf) and (grammar.has_code(source, :printf, choice) or source.contains("%%"))
     } else {
-      grammar.has_code(source, :braces, choice)
+      grammar.has_code(source, :braces, choice) or grammar.has_code(source, :signed_braces, choice)
     }
 
   match sign {
     :percent => choice.has(:printf) and (has_code(source, :printf, choice) or source.contains("%%"))
-    :opening_brace | :closing_brace => has_code(source, :braces, choice)
+    :opening_brace | :closing_brace =>
+      has_code(source, :braces, choice) or has_code(source, :signed_braces, choice)
   }
 }
 
@@ -196,12 +198,16 @@ fn unnumbered(text: Str, choice: Choice) -> List<Text> {
     .filter(found => is_code(found, :printf, choice) and not found.has('$') and not found.has('('))
 }
 
-// "%%" is a percent sign, so its second half can't begin a placeholder.
+// "%%" and "[[" can each stand for one sign, and then the second half can't begin a placeholder.
 fn is_escape(text: [u8], at: Int, choice: Choice) -> Bool {
   proved require 0 <= at < text.size
   claim result == grammar.is_escape(text, at, choice)
 
-  text[at] == '%' and text.get(at + 1) == '%' and choice.has(:printf)
+  match text[at] {
+    '%' => text.get(at + 1) == '%' and choice.has(:printf)
+    '[' => text.get(at + 1) == '[' and choice.has(:square_brackets)
+    else => false
+  }
 }
 
 // Where the longest placeholder that starts at `at` ends, if any does start there.
@@ -233,6 +239,12 @@ fn code_end(text: [u8], at: Int, style: Style, choice: Choice) -> Int? {
     (:printf, '%') => printf_end(text, at)
     (:tags, '<') => tag_end(text, at, '>')
     (:tags, '[') => tag_end(text, at, ']')
+    (:square_brackets, '[') => square_end(text, at)
+    (:dollar_names, '$') => dotted_name_end(text, at + 1)
+    (:percent_names, '%') => percent_name_end(text, at, choice)
+    (:numbered, '%') => number_end(text, at + 1)
+    (:signed_braces, '$' | '%') if text.get(at + 1) == '{' => braces_end(text, at + 1)
+    (:backslash_codes, '\\') => backslash_end(text, at)
     else => none
   }
 
@@ -300,6 +312,65 @@ fn tag_end(text: [u8], at: Int, closer: u8) -> Int? {
   // "[a long pause]" begins with a tag's name, but goes on in words.
   rest = text[name_end..end - 1].trim()
   if rest.is_empty() or rest == "/".bytes or rest.has('=') { end } else { none }
+}
+
+// Reads [player].
+fn square_end(text: [u8], at: Int) -> Int? {
+  proved require text.get(at) == '['
+  claim every end: Int { (result == end) == grammar.is_square(text, at, end) }
+
+  end = try bracket_end(text, at, ']')
+  inside = text[at + 1..end - 1]
+  if inside.is_empty() or has_white_space(inside.utf8_lossy()) { none } else { end }
+}
+
+// Reads %count%.
+fn percent_name_end(text: [u8], at: Int, choice: Choice) -> Int? {
+  proved require text.get(at) == '%'
+
+  end = try dotted_name_end(text, at + 1)
+  if text.get(end) != '%' { return none }
+
+  // "%d%%" is a number and a percent sign.
+  if choice.has(:printf) and printf_end(text, at) == end { none } else { end + 1 }
+}
+
+// Reads the "hero" or "hero.name" that follows a sign.
+fn dotted_name_end(text: [u8], at: Int) -> Int? {
+  proved require 0 <= at <= text.size
+  claim every end: Int { (result == end) == grammar.is_name(text, at, end) }
+
+  if not name_starts.has(try text.get(at)) { return none }
+  for i in at..text.size {
+    joins_names = text[i] == '.' and text.get(i + 1) is some(next) and name_starts.has(next)
+    if not name_bytes.has(text[i]) and not joins_names { return i }
+  }
+
+  text.size
+}
+
+fn number_end(text: [u8], at: Int) -> Int? {
+  proved require 0 <= at <= text.size
+  claim every end: Int { (result == end) == grammar.is_number(text, at, end) }
+
+  end = text.skip(at, digits)
+  if end > at { end } else { none }
+}
+
+// Reads \G or \C[2].
+fn backslash_end(text: [u8], at: Int) -> Int? {
+  proved require text.get(at) == '\\'
+  claim every end: Int { (result == end) == grammar.is_backslash_code(text, at, end) }
+
+  letters_end = text.skip(at + 1, letters)
+  if letters_end == at + 1 { return none }
+  if text.get(letters_end) == '['
+      and number_end(text, letters_end + 1) is some(end)
+      and text.get(end) == ']' {
+    return end + 1
+  }
+
+  letters_end
 }
 
 // Finds the end of the bracket at `at`, unless another opens or the line ends first.

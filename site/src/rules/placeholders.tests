@@ -1,3 +1,4 @@
+import ./helpers { flipping }
 import ./styles { first_three }
 
 test "braces, printf codes and tags are placeholders" {
@@ -89,4 +90,41 @@ test reading {
   `{<b=}>`       => ([`{<b=}`], "", `{}`)
   `[url={a}%s]`  => ([`[url={a}%s]`], "", `%{}`)
   "<size=50%>d"  => (["<size=50%>"], "", "")
+}
+
+fn found_with(flipped: [Style], text: Str) -> Text { find(text, flipping(flipped)).join(" ") }
+
+test found_with {
+  [:square_brackets], "Hi [player]"                           => "[player]"
+  [:square_brackets], "[[Locked] [a long pause] []"           => ""
+  [:square_brackets], "[[[a]] [b[c] [é!] [[b]"                => "[a] [c] [é!]"
+  [:square_brackets], "[a\tb] [a\nb] [a\u{a0}b] [a\u{3000}b]" => ""
+  [:square_brackets], `[wave amp=5][{name}]`                  => `[wave amp=5] [{name}]`
+  [], "[[b] [player]"                                         => "[b]"
+  [:square_brackets, :backslash_codes], `\C[2]Hi \N[1], 5\G`  => `\C[2] \N[1] \G`
+  [:square_brackets, :backslash_codes], `\Ab[x] \[1]`         => `\Ab [x] [1]`
+  [:backslash_codes], `\ \. \é \C[] \C[2 \FS[12][3] \V[\V[1]]` => `\C \C \FS[12] \V \V[1]`
+  [:dollar_names, :signed_braces], "$hero.name owes $5 to $foe." => "$hero.name $foe"
+  [:dollar_names, :signed_braces], "$heroさん"                => "$hero"
+  [:dollar_names], "$_a1.b_.c $a..b $a.1 $$x $é $"            => "$_a1.b_.c $a $a $x"
+  [:signed_braces], `${a} %{b} ${{c}} ${{d} %%{e} ${`         => `${a} %{b} ${{c}} {d} {e}`
+  [:signed_braces, :braces], `${a} {b}`                       => `${a}`
+  [:percent_names, :numbered], "%count% of %1, %2$d and %d%%" => "%count% %1 %2$d %d"
+  [:percent_names], "%a.b%%c_1% %s%d %ld% %a b% %1a%"         => "%a.b% %c_1% %s %d %ld"
+  [:percent_names, :printf], "%d%% %%a%"                      => "%d% %a%"
+  [:numbered], "%12 %1st %%1 % 50%"                           => "%12 %1s"
+  [:numbered, :printf], "%1st %%1 %2$d"                       => "%1 %1 %2"
+}
+
+test "each style finds its own example, and no other style finds all of it" {
+  (style, other) = (each(Style.all), each(Style.all))
+  found = find(style.example, Choice { styles: Set.of([other]) })
+  expect (found == [style.example]) == (other == style)
+}
+
+test "only printf codes get the warning about changed places" {
+  choice = flipping([:percent_names, :numbered, :signed_braces])
+  expect not swaps_unnumbered("%1 hits %2", "%2 est frappé par %1", choice)
+  expect not swaps_unnumbered(`%a% %{b} %s`, `%s %{b} %a%`, choice)
+  expect swaps_unnumbered("%1 %s %d", "%1 %d %s", choice)
 }

@@ -1,3 +1,4 @@
+import ./helpers { flipping }
 import ./styles { Style, first_three }
 
 test "every problem is reported" {
@@ -45,19 +46,53 @@ test "a translation has to keep %g, %,d, %zu, %#x and <sup>, and can't add one" 
   expect passes("50%gain", "+50 %")
 }
 
-fn passes_with(styles: [Style], text: Str, translation: Str) -> Bool {
-  Source { label: "a", text }.accepts(translation, Choice { styles: Set.of(styles) })
+fn passes_with(flipped: [Style], text: Str, translation: Str) -> Bool {
+  Source { label: "a", text }.accepts(translation, flipping(flipped))
 }
 
-test "a style that's off is plain words" {
-  expect passes_with([:braces, :tags], "10% more gold", "+10%d'or")
-  expect not passes("10% more gold", "+10%d'or")
-  expect passes_with([:printf, :tags], `{sighs}`, `{soupire}`)
-  expect not passes(`{sighs}`, `{soupire}`)
-  expect passes_with([:braces, :printf], "<b>Go</b>", "Va") and not passes("<b>Go</b>", "Va")
+test passes_with {
+  [:printf], "10% more gold", "+10%d'or"                        => true
+  [], "10% more gold", "+10%d'or"                               => false
+  [:braces], `{sighs}`, `{soupire}`                             => true
+  [], `{sighs}`, `{soupire}`                                    => false
+  [:tags], "<b>Go</b>", "Va"                                    => true
+  [], "<b>Go</b>", "Va"                                         => false
+  [:square_brackets], "Hi [player]", "[player], salut"          => true
+  [:square_brackets], "Hi [player]", "Salut [joueur]"           => false
+  [:square_brackets], "Hi [player]", "Salut [[player]"          => false
+  [], "Hi [player]", "Salut [joueur]"                           => true
+  [:dollar_names, :signed_braces], `Hi ${name}`, `Salut ${name}` => true
+  [:dollar_names, :signed_braces], `Hi ${name}`, `Salut {name}` => false
+  [:dollar_names], `Costs ${0}`, `Coûte {0} $`                  => true
+  [:percent_names, :numbered], "Got %count% coins", "%count% pièces" => true
+  [:percent_names, :numbered], "Got %count% coins", "%compte% pièces" => false
+  [:percent_names, :numbered], "%1 hits %2", "%2 est frappé par %1" => true
+  [:percent_names, :numbered], "%1 took %2 damage", "Aïe"       => false
+  [:numbered, :printf], "%1% done", "%%1 tamam"                 => true
+  [:numbered], "%1% done", "%%1 tamam"                          => false
 }
 
 test "a style that's off has no stray signs" {
-  expect passes_with([:braces, :tags], "%d%% done", "%d % fait")
-  expect passes_with([:printf, :tags], `Hi {name}`, `Salut {name}}`)
+  expect passes_with([:printf], "%d%% done", "%d % fait")
+  expect passes_with([:braces], `Hi {name}`, `Salut {name}}`)
+}
+
+test "a signed placeholder counts as one in braces, even inside brackets" {
+  flipped: List<Style> = each(
+    [:signed_braces, :dollar_names],
+    [:signed_braces, :braces],
+    [:signed_braces, :square_brackets],
+  )
+  code = each(`${name}`, `%{name}`, `<color=${name}>`, `[${name}]`)
+  expect passes_with(flipped, "Hi {code}", "Salut {code}")
+  expect not passes_with(flipped, "Hi {code}", "Salut {code}}")
+}
+
+test "a percent sign in another style's placeholder isn't a printf code" {
+  code = each("%1", "%count%", `%{name}`)
+  expect passes_with(
+    [:numbered, :percent_names, :signed_braces],
+    "{code} off",
+    "{code} : 5 % de remise",
+  )
 }
