@@ -6,7 +6,7 @@ import ./entry { Entry, carries, keeps_other_lanes }
 import ./offers { Offer, Replacement, take_as_previewed }
 import ./placeholders { Sign, reserves, stray_count }
 import ./source { Limit, Source, is_blank }
-import ./styles { Choice }
+import ./styles { Choice, most_codes }
 
 pub data Language { key code: Text, name: Text }
 
@@ -26,6 +26,7 @@ pub type Board {
   // checks with the placeholders that the game has now.
   claim every entry in @entries { entry.is_sound(@choice) }
   claim every entry in @shelf { entry.is_sound(@choice) }
+  claim @choice.codes.size <= most_codes
 
 pub Board is Json { is_saved = true }
 

@@ -69,7 +69,11 @@ pub spec fn is_placeholder(text: [u8], at: Int, end: Int, choice: Choice) -> Boo
 
   claim if result { 0 <= at < end <= text.size }
 
-  any style: Style { is_code(text, at, end, style, choice) }
+  (any style: Style { is_code(text, at, end, style, choice) }) or is_own_code(text, at, end, choice)
+}
+
+pub spec fn is_own_code(text: [u8], at: Int, end: Int, choice: Choice) -> Bool {
+  any code in choice.codes { end == at + code.size and appears_at(text, code, at) }
 }
 
 // Whether this style is on, and takes those bytes.

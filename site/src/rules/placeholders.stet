@@ -78,7 +78,7 @@ pub fn are_same(source: Str, translation: Str, choice: Choice) -> Bool {
 // Whatever signs are around it, a plain {name} in a source can't be missing from a translation that
 // passes. This would catch a hole in the grammar too, since it doesn't mention it.
 pub proof fn keeps_every_name(source: Str, translation: Str, name: [u8], choice: Choice) {
-  require choice.has(:braces)
+  require keeps_braces_whole(choice)
   require is_name_in_braces(name) and source.bytes.contains(name)
   claim if are_same(source, translation, choice) { translation.bytes.contains(name) }
 
@@ -89,6 +89,11 @@ pub proof fn keeps_every_name(source: Str, translation: Str, name: [u8], choice:
   }
 
   quotes_the_text(translation, 0, name, choice)
+}
+
+// A code of the game's own could take a name's opening brace for itself.
+spec fn keeps_braces_whole(choice: Choice) -> Bool {
+  choice.has(:braces) and every code in choice.codes { not code.has('{') }
 }
 
 spec fn is_name_in_braces(name: [u8]) -> Bool {
@@ -218,10 +223,17 @@ fn placeholder_end(text: [u8], at: Int, choice: Choice) -> Int? {
     if grammar.is_placeholder(text, at, end, choice) { result is some(longest) and end <= longest }
   }
 
-  if not openers.has(text[at]) { return none }
   var longest = at
-  for style in choice.styles {
-    if code_end(text, at, style, choice) is some(end) { longest = max(longest, end) }
+  if openers.has(text[at]) {
+    for style in choice.styles {
+      if code_end(text, at, style, choice) is some(end) { longest = max(longest, end) }
+    }
+  }
+
+  for code in choice.codes {
+    if code[0] == text[at] and text[at..].starts_with(code) {
+      longest = max(longest, at + code.size)
+    }
   }
 
   if longest > at { longest } else { none }

@@ -1,5 +1,5 @@
 import ./helpers { flipping }
-import ./styles { first_three }
+import ./styles { Code, first_three }
 
 test "braces, printf codes and tags are placeholders" {
   expect find(`{name} has {0:N2} of {{thing}}{}`, first_three)
@@ -53,10 +53,37 @@ test "only a swap of unnumbered codes gets a warning" {
   expect not swaps_unnumbered("%1$s has %2$d", "%2$d pour %1$s", first_three)
 }
 
-test "the pieces of any text join up to make it again" (picks: List<u8>) {
-  parts = [`{`, `}`, "%", "<", ">", "[", "]", "/", "b", "s", "1", "$", "(", ")", "é", " ", "="]
-  text = picks.map(pick => parts[pick % parts.size]).join("")
-  expect pieces(text, first_three).map(piece => piece.text).join("") == text
+test "the pieces of any text join up to make it again" (
+  picks: List<u8>,
+  flipped: List<Style>,
+  codes: List<Code>,
+) {
+  parts: List<Text> = [
+    `{`,
+    `}`,
+    "%",
+    "<",
+    ">",
+    "[",
+    "]",
+    "/",
+    "b",
+    "s",
+    "1",
+    "$",
+    "(",
+    ")",
+    "é",
+    " ",
+    "=",
+    ".",
+    `\`,
+  ]
+  all_parts = parts + codes.map(code => Text(code))
+  text = picks.map(pick => all_parts[pick % all_parts.size]).join("")
+  for choice in [first_three, Choice { ..flipping(flipped), codes }] {
+    expect pieces(text, choice).map(piece => piece.text).join("") == text
+  }
 }
 
 // A text's placeholders, then its stray signs, and then the signs that it reserves.
@@ -127,4 +154,24 @@ test "only printf codes get the warning about changed places" {
   expect not swaps_unnumbered("%1 hits %2", "%2 est frappé par %1", choice)
   expect not swaps_unnumbered(`%a% %{b} %s`, `%s %{b} %a%`, choice)
   expect swaps_unnumbered("%1 %s %d", "%1 %d %s", choice)
+}
+
+fn found_among(codes: List<Code>, text: Str) -> Text { find(text, Choice { codes }).join(" ") }
+
+test found_among {
+  ["@hero", "@hero2"], "@hero2 meets @hero and @Hero" => "@hero2 @hero"
+  ["@hero2", "@hero"], "a@heroine @hero2"             => "@hero @hero2"
+  ["♥", "é"], "♥♥ è é"                                => "♥ ♥ é"
+  ["aa"], "aaa"                                       => "aa"
+  ["%d!", "%"], "%d! %d %%"                           => "%d! %d % %"
+  ["name"], `{name} name`                             => `{name} name`
+}
+
+test "a code of your own is no stray sign, and isn't taken for a style that it resembles" {
+  choice = Choice { codes: ["%", `{me`, "%you"] }
+  for sign in Sign.all {
+    expect stray_count(`% {me %you`, sign, choice) == 0 and not reserves(`% {me %you`, sign, choice)
+  }
+
+  expect not swaps_unnumbered("% %you", "%you %", choice)
 }

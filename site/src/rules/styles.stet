@@ -1,4 +1,5 @@
 // What a game says that its placeholders look like.
+import ./source { length }
 
 pub table Style   | title: Str        | example: Str {
   braces          | "Braces"          | `{name}`
@@ -12,7 +13,14 @@ pub table Style   | title: Str        | example: Str {
   backslash_codes | "Backslash codes" | `\C[2]`
 }
 
-pub data Choice { styles: Set<Style> = Set.of([:braces, :printf, :tags]) }
+pub const most_codes = 20
+pub const most_code_characters = 30
+
+// A placeholder of the game's own, such as "@hero".
+pub type Code = Text
+  where not it.is_empty() and not has_white_space(it) and length(it) <= most_code_characters
+
+pub data Choice { styles: Set<Style> = Set.of([:braces, :printf, :tags]), codes: List<Code> = [] }
 
 // What a new board has, and what every board had before there was a choice.
 pub const first_three = Choice {}

@@ -6,7 +6,7 @@ spec fn is_in_a_placeholder(text: [u8], at: Int, name: [u8], choice: Choice) -> 
 }
 
 proof fn meets_name(text: [u8], at: Int, name: [u8], name_at: Int, choice: Choice) {
-  require choice.has(:braces)
+  require keeps_braces_whole(choice)
   require is_name_in_braces(name) and appears_at(text, name, name_at) and 0 <= at <= name_at
   decreases text.size - at
   claim is_in_a_placeholder(text, at, name, choice)
