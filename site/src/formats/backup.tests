@@ -1,3 +1,4 @@
+import ../rules/styles { Edits, Style }
 import ../sample/sample { sample_board }
 
 expect read(write(sample_board())) == sample_board()
@@ -18,4 +19,18 @@ test "a backup that was edited to break a rule is refused" {
     (`"code": "de"`, `"code": "fr"`),
   )
   expect read(write(sample_board()).replace(good, bad)) is none
+}
+
+test "a backup has the choice of placeholders" (switched: Map<Style, Bool>) {
+  var board = sample_board()
+  board.choose(Edits { switched, added: ["@hero", `"\é`] })
+  expect read(write(board)) == board
+}
+
+test "a backup whose choice was edited to break a rule is refused" {
+  var board = sample_board()
+  board.choose(Edits { added: ["@hero"] })
+  too_many = List.filled_by(21, i => "\"@{i}\"").join(",")
+  bad = each(Text(`""`), `"@ hero"`, "\"{"x".repeat(31)}\"", too_many, `"Tarif"`)
+  expect read(write(board).replace(`"@hero"`, bad)) is none
 }

@@ -9,7 +9,9 @@ pub type Entry { pub readonly source: Source, pub readonly cards: Map<Text, Card
 
 pub Entry is Json {
   version = 3
-  fn upgrade(take old: EntryV2) -> Entry { old.rechecked() }
+  fn upgrade(take old: EntryV2) -> Entry {
+    Entry { source: old.source, cards: old.cards }.rechecked(first_three)
+  }
 }
 
 // An entry in an older board or backup, whose reviews were checked for fewer codes.
@@ -32,30 +34,33 @@ pub EntryV2 is Json {
 data EntryV1 { source: Source, cards: Map<Text, Card> = Map() }
 pub EntryV1 is Json
 
-fn EntryV2.rechecked(self) -> Entry {
+// The entry once its reviews have been checked for other placeholders.
+pub fn Entry.rechecked(self, choice: Choice) -> Entry {
   // Every old entry opens.
   claim never panics
   claim terminates
 
-  // No translation is lost, and the only cards that move are approved ones that have a problem.
-  claim result.source == @source
-  claim every language: Text { result.cards.has(language) == @cards.has(language) }
-  claim every language, was in @cards {
-    if was.stage.is_approved and not @source.accepts(was.text, first_three) {
-      result.card(language) == Card { ..was, stage: :drafted }
-    } else {
-      result.card(language) == was
-    }
-  }
+  claim is_rechecked(self, choice, result) and result.is_sound(choice)
 
   var cards = copy @cards
   for _, edit card in cards {
-    if card.stage.is_approved and not @source.accepts(card.text, first_three) {
-      card.stage = :drafted
-    }
+    if card.stage.is_approved and not @source.accepts(card.text, choice) { card.stage = :drafted }
   }
 
   Entry { source: @source, cards }
+}
+
+// No translation is lost, and the only cards that move are approved ones that have a problem.
+pub spec fn is_rechecked(was: Entry, choice: Choice, now: Entry) -> Bool {
+  now.source == was.source and every language: Text {
+    card = was.card(language)
+    now.cards.has(language) == was.cards.has(language)
+      and if card.stage.is_approved and not was.source.accepts(card.text, choice) {
+        now.card(language) == Card { ..card, stage: :drafted }
+      } else {
+        now.card(language) == card
+      }
+  }
 }
 
 pub fn Entry.new(source: Source) -> Entry { Entry { source } }
