@@ -10,6 +10,7 @@ import ./views/export { Export }
 import ./views/handoff { Handoff }
 import ./views/keys
 import ./views/new_source { NewSource }
+import ./views/placeholder_choice { PlaceholderChoice }
 import ./views/settings { Settings }
 import ./views/top_bar { TopBar }
 import ./views/welcome { NothingYet, Welcome }
@@ -43,6 +44,7 @@ view OpenDialog() {
     :export(language) => <Export language={language}/>
     :new_source(first_text) => <NewSource first_text={first_text}/>
     :settings => <Settings is_new={false}/>
+    :placeholders => <PlaceholderChoice/>
     :new_board => <Settings is_new={true}/>
     :backup => <Backups/>
     :shortcuts => <keys.Help/>

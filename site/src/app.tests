@@ -93,7 +93,7 @@ test "each dialog's main button is in sight in a low window" {
     tab.click("Close")
   }
 
-  for item in ["Game and languages", "Backup", "New board"] {
+  for item in ["Game and languages", "Placeholders", "Backup", "New board"] {
     choose_from_menu(tab, item)
     expect shows_main_button(tab)
     tab.click("Close")

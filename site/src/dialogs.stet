@@ -7,6 +7,7 @@ pub type Dialog =
   | export(Language)
   | handoff(Language)
   | settings
+  | placeholders
   | new_board
   | backup
   | shortcuts

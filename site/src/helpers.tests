@@ -21,3 +21,10 @@ pub fn choose_from_menu(tab: BrowserTab, item: Str) {
   tab.click("Board menu")
   tab.click(role(:menuitem, item))
 }
+
+// Flips these switches in Placeholders, and saves.
+pub fn switch_styles(tab: BrowserTab, titles: [Str]) {
+  choose_from_menu(tab, "Placeholders")
+  for title in titles { tab.click(title) }
+  tab.click("Save")
+}

@@ -8,6 +8,7 @@ import ./rules/card { Stage }
 import ./rules/entry { Entry }
 import ./rules/offers { Offer, Replacement }
 import ./rules/source { Limit }
+import ./rules/styles { Edits }
 import ./rules/update { updated }
 import ./sample/sample
 
@@ -114,5 +115,8 @@ pub fn take_translations(language: Str, offers: [Offer], shown: [Replacement]) {
 }
 
 pub fn configure(shown: Setup, edited: Setup) { change(board => board.configure(shown, edited)) }
+
+// Fails if another tab has added codes meanwhile, and there would be too many.
+pub fn choose(edits: Edits) { change(board => board.choose(edits)) }
 
 pub fn replace_board(other: Board) { change(board => board = other) }

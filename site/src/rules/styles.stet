@@ -27,6 +27,15 @@ pub const first_three = Choice {}
 
 pub fn Choice.has(self, style: Style) -> Bool { @styles.has(style) }
 
+pub fn Choice.flipped(self, style: Style) -> Choice {
+  claim every other: Style { result.has(other) == (@has(other) != (other == style)) }
+  claim result.codes == @codes
+
+  var next = copy self
+  if @has(style) { next.styles.swap_remove(style) } else { next.styles.add(style) }
+  next
+}
+
 pub fn has_white_space(text: Str) -> Bool { text.chars.any(char => char.is_space()) }
 
 // What someone has changed in a choice. The rest is left to follow the board.

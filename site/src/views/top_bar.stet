@@ -42,6 +42,9 @@ view BoardMenu() {
     <MenuItem on.click={dialogs.open(:settings)}>
       <Icon name={icons.languages}/>"Game and languages"
     </MenuItem>
+    <MenuItem on.click={dialogs.open(:placeholders)}>
+      <Icon name={icons.braces}/>"Placeholders"
+    </MenuItem>
     <MenuItem on.click={dialogs.open(:backup)}><Icon name={icons.archive}/>"Backup"</MenuItem>
     <MenuItem on.click={dialogs.open(:new_board)}><Icon name={icons.plus}/>"New board"</MenuItem>
     <MenuItem on.click={dialogs.open(:shortcuts)}>
