@@ -22,6 +22,11 @@ test "the page and its dialogs fit a phone" {
     expect not tab.overflows_horizontally(css("dialog"))
     tab.click("Close")
   }
+
+  choose_from_menu(tab, "Placeholders")
+  tab.type("Your own codes", "W".repeat(30))
+  tab.click("Add code")
+  expect not tab.overflows_horizontally(css("dialog"))
 }
 
 // "All languages" takes about 105 pixels on a phone, and a field's icon and padding 45 more.

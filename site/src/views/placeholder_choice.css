@@ -1,18 +1,6 @@
-.styles { display: grid; grid-template-columns: auto auto auto 1fr; gap: 0 0.75rem }
-label.style {
-  display: grid;
-  grid-column: 1 / -1;
-  grid-template-columns: subgrid;
-  align-items: center;
-  justify-items: start;
-  gap: inherit;
-  margin: 0;
-  padding-block: 0.35rem;
-}
+.styles { display: grid; grid-template-columns: auto auto 1fr; place-items: center start; gap: 0.5rem clamp(0.5rem, 3vw, 2rem) }
+.styles > label { margin: 0 }
 .affected { justify-self: end; font-size: 0.8rem; text-align: end }
-.affected.muted { font-weight: 400 }
-
-@media (width < 30rem) {
-  .styles { grid-template-columns: auto 1fr auto }
-  .affected { grid-column: 2 / -1; justify-self: start }
-}
+.own-code { display: flex; flex-direction: row; gap: 0.5rem; max-width: none }
+.own-code input { flex: 1; min-width: 0 }
+.own-codes button { max-width: 100%; height: auto; white-space: normal; overflow-wrap: anywhere }

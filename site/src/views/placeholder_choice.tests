@@ -1,4 +1,4 @@
-import test_tabs { BrowserTab, css, open_tab, role }
+import test_tabs { BrowserTab, css, open_tab }
 import ../helpers { choose_from_menu, column, in_lane, switch_styles, update_source }
 
 with test_tabs
@@ -30,8 +30,8 @@ test "switching a style on sends back what it breaks, as the dialog said, in one
   for language in ["French", "German"] { tab.click("Move a in {language} to Seen in game") }
 
   choose_from_menu(tab, "Placeholders")
-  expect tab.texts(css("#affected-square_brackets")) == ["Changes 1 string"]
-  expect tab.count(css(".affected", text: "Changes 0 strings")) == 8
+  expect tab.texts(css("#affected-square_brackets")) == ["Affects 1 string"]
+  expect tab.count(css(".affected", text: "Affects 0 strings")) == 8
   tab.click("Square brackets")
   expect setbacks(tab) == ["French", "1 card", "German", "0 cards", "Ukrainian", "0 cards"]
   expect tab.is_visible("1 card would go back.")
@@ -58,9 +58,9 @@ test "a switch's count goes by the other switches as they're shown" {
   tab = open_tab("/")
   update_source(tab, "a = %d%% done\nb = %d%% left\nc = %n% more")
   choose_from_menu(tab, "Placeholders")
-  expect tab.texts(css("#affected-percent_names")) == ["Changes 1 string"]
+  expect tab.texts(css("#affected-percent_names")) == ["Affects 1 string"]
   tab.click("Printf")
-  expect tab.texts(css("#affected-percent_names")) == ["Changes 3 strings"]
+  expect tab.texts(css("#affected-percent_names")) == ["Affects 3 strings"]
   tab.click("Close")
   tab.click("Discard")
   expect switched_on(tab) == first_titles
@@ -161,4 +161,124 @@ test "returned sheets, Problems and Review all follow the choice" {
   expect tab.is_visible("Mark 1 draft in French as reviewed?")
   tab.click("Mark reviewed")
   expect column(tab, "French", :drafted) == ["a"] and column(tab, "French", :reviewed) == ["b"]
+}
+
+fn add_code(tab: BrowserTab, code: Str) {
+  tab.type("Your own codes", code)
+  tab.press("enter")
+}
+
+fn listed_codes(tab: BrowserTab) -> List<Text> { tab.texts(css(".own-codes code")) }
+
+test "a code of your own is counted, checked and can be taken away again" {
+  set_time_limit(120s)
+  tab = open_tab("/")
+  update_source(tab, "a = @hero2 meets @hero and @Hero")
+  review(tab, "a", "French", "@hero2 rencontre @héros")
+  choose_from_menu(tab, "Placeholders")
+  add_code(tab, "@hero2")
+  tab.type("Your own codes", "@hero")
+  expect tab.is_disabled("Save") and tab.is_visible("Add your code, or clear it.")
+  tab.click("Add code")
+  expect tab.is_visible("1 card would go back.")
+  tab.click("Save")
+  expect tab.texts(in_lane("French", ".source .placeholder")) == ["@hero2", "@hero"]
+  expect tab.texts(css(".problem")) == ["Missing @hero"]
+
+  choose_from_menu(tab, "Placeholders")
+  tab.click("Remove @hero")
+  tab.click("Save")
+  expect tab.texts(in_lane("French", ".source .placeholder")) == ["@hero2"]
+}
+
+test "a code that's refused says why" {
+  set_time_limit(120s)
+  tab = open_tab("/")
+  choose_from_menu(tab, "Placeholders")
+  add_code(tab, "@ hero")
+  expect tab.texts(css("dialog .alert")) == ["A code can't have white space in it."]
+  add_code(tab, "x".repeat(31))
+  expect tab.texts(css("dialog .alert")) == ["A code can't have more than 30 characters."]
+
+  codes = List.filled_by(20, i => "&a,{i};")
+  for code in codes + ["@hero"] { add_code(tab, code) }
+  expect tab.texts(css("dialog .alert")) == [too_many] and listed_codes(tab) == codes
+}
+
+const too_many = "A game can't have more than 20 codes of its own. Remove one first."
+
+test "two tabs' codes are both kept, but not past 20" {
+  set_time_limit(120s)
+  (here, there) = (open_tab("/"), open_tab("/"))
+  for tab in [here, there] { choose_from_menu(tab, "Placeholders") }
+  add_code(here, "@hero")
+  codes = List.filled_by(20, i => "@{i}")
+  for code in codes { add_code(there, code) }
+  there.click("Save")
+  here.click("Save")
+  expect here.has_text(css(".toast"), too_many)
+  here.click("Remove @0")
+  here.click("Save")
+  choose_from_menu(there, "Placeholders")
+  expect listed_codes(there) == codes[1..] + ["@hero"]
+}
+
+fn open_backup(tab: BrowserTab, name: Str, file: [u8]) {
+  tab.add_file(name, "application/json", file)
+  choose_from_menu(tab, "Backup")
+  tab.drop_files(css(".drop-zone"), [name])
+}
+
+fn saved_choice(tab: BrowserTab) -> List<Text> {
+  choose_from_menu(tab, "Placeholders")
+  codes = listed_codes(tab)
+  tab.click("Close")
+  switched_on(tab) + codes
+}
+
+// The page saved this before there was a choice.
+const older_backup = `{"translation_update_board":{"game":"Ferry",`
+  + `"languages":[{"code":"fr","name":"French"}],"entries":[`
+  + `{"stet_version":3,"source":{"label":"a","text":"Hi $name","note":""},`
+  + `"cards":{"fr":{"stage":"seen","text":"Salut"}}},`
+  + `{"stet_version":3,"source":{"label":"b","text":"@hero wins","note":""},`
+  + `"cards":{"fr":{"stage":"reviewed","text":"Gagné"}}}],`
+  + `"shelf":[],"version":1,"changes":[],"is_sample":false}}`
+
+test "a reload and a backup keep the choice, and an older backup or a new board has the first three" {
+  set_time_limit(120s)
+  tab = open_tab("/")
+  choose_from_menu(tab, "Placeholders")
+  for title in ["Tags", "Dollar names"] { tab.click(title) }
+  add_code(tab, "@hero")
+  tab.click("Save")
+  tab.reload()
+  chosen: List<Text> = ["Braces", "Printf", "Dollar names", "@hero"]
+  expect saved_choice(tab) == chosen
+  choose_from_menu(tab, "Backup")
+  tab.click("Save a backup")
+  tab.click("Close")
+
+  other = open_tab("/", browser: "laptop")
+  open_backup(other, "board.json", tab.downloads()[0].body)
+  expect saved_choice(other) == chosen
+  open_backup(other, "older.json", older_backup)
+  other.click("Replace")
+  expect saved_choice(other) == first_titles
+  expect column(other, "French", :seen) == ["a"] and column(other, "French", :reviewed) == ["b"]
+
+  choose_from_menu(tab, "New board")
+  tab.type("Game", "Moss")
+  tab.click("Create the board")
+  tab.click("Replace")
+  tab.click("Close")
+  expect saved_choice(tab) == first_titles
+}
+
+test "a code that's only typed is asked about before it's lost" {
+  tab = open_tab("/")
+  choose_from_menu(tab, "Placeholders")
+  tab.type("Your own codes", "@hero")
+  tab.click("Close")
+  expect tab.is_visible("Keep editing")
 }
