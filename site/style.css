@@ -147,6 +147,8 @@ dialog.frame.broad { width: min(76rem, 100vw - 1rem) }
 .change-counts { --gap: 0.35rem }
 .change-counts .kind { font-size: 0.85rem }
 
+.alert.style-hints { display: block; overflow-wrap: anywhere }
+.style-hints ul { margin-block: 0.25rem 0 }
 .alert.unreadable { flex-wrap: wrap; align-items: center }
 
 .filters { display: flex; flex-wrap: wrap; gap: 0.5rem }

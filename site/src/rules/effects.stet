@@ -1,14 +1,18 @@
 // What another choice of placeholders would do, to tell someone before they make it.
 import ./board { Board }
+import ./changes { Change }
 import ./entry { Entry, is_rechecked }
-import ./placeholders { find }
-import ./source { Source }
+import ./placeholders { find, surplus }
 import ./styles { Choice, Style }
 
 // How many strings would have other placeholders if just this switch were flipped.
 pub fn count_affected(entries: [Entry], choice: Choice, style: Style) -> Int {
   flipped = choice.flipped(style)
-  entries.count(entry => find(entry.source.text, flipped) != find(entry.source.text, choice))
+  entries.count(entry => reads_differently(entry.source.text, choice, flipped))
+}
+
+fn reads_differently(text: Str, choice: Choice, other: Choice) -> Bool {
+  find(text, choice) != find(text, other)
 }
 
 // How many of a language's cards would go back to Drafted.
@@ -34,4 +38,25 @@ pub fn codes_taken_away(board: Board) -> List<Text> {
     entries => entries.flat_map(entry => entry.cards.keys())
   )
   Set.of(codes).keys().filter(code => not board.languages.any(lane => lane.code == code))
+}
+
+// A style that the game may need, and what in the string with this label suggests it.
+pub data Hint { key style: Style, label: Text, example: Text }
+
+// The styles that are off, but would change the placeholders of an added or reworded string.
+pub fn hints(changes: [Change], choice: Choice) -> List<Hint> {
+  Style.all.filter_map(style => hint_for(style, changes, choice))
+}
+
+fn hint_for(style: Style, changes: [Change], choice: Choice) -> Hint? {
+  if choice.has(style) { return none }
+  flipped = choice.flipped(style)
+  source = (try changes.first_where(
+    change => change.kind is :added | :reworded
+      and reads_differently(change.source.text, choice, flipped)
+  )).source
+
+  // A style may only take a placeholder away, as Square brackets does in "[[b]".
+  gained = surplus(find(source.text, flipped), find(source.text, choice))
+  Hint { style, label: source.label, example: gained.first() else source.text }
 }

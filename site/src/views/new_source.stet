@@ -3,6 +3,7 @@ import ../dialogs
 import ../formats/formats { StringFile }
 import ../formats/mistake { Mistake }
 import ../rules/changes
+import ../rules/effects { Hint, hints }
 import ../rules/update { updated }
 import ../formats/lines
 import ../store
@@ -82,8 +83,28 @@ view Preview(file: StringFile) {
         "{@guesses.size.with_noun("rename is a guess", "renames are guesses")}. Check that the translations go to the right label."
       </p>
     }
+    <StyleHints found={hints(@next.changes, store.choice)}/>
     <ChangeTable changes={@next.changes} guesses={@guesses}/>
   }
+}
+
+view StyleHints(found: List<Hint>) {
+  if found.is_empty() { return }
+
+  <div class="alert warning style-hints" role="alert">
+    <p>
+      "These may be placeholders, but their style is off. If your game uses it, switch it on in Board › Placeholders."
+    </p>
+    <ul>
+      for hint in found {
+        <li>
+          "{hint.style.title}: "
+          <code class="placeholder" dir="ltr">{hint.example}</code>
+          " in {hint.label}"
+        </li>
+      }
+    </ul>
+  </div>
 }
 
 const example = """

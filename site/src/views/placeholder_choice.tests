@@ -282,3 +282,23 @@ test "a code that's only typed is asked about before it's lost" {
   tab.click("Close")
   expect tab.is_visible("Keep editing")
 }
+
+test "an update's preview names a style that's off, and switches nothing on" {
+  set_time_limit(120s)
+  file = "d = Hi $name\ne = %d%% done\nf = [b]Go[/b]"
+  tab = open_tab("/")
+  tab.click("Paste new source")
+  tab.paste("Source strings", file)
+  expect tab.texts(css(".style-hints li")) == ["Dollar names: $name in d"]
+  expect tab.has_text(css(".style-hints"), "Board › Placeholders")
+  tab.click("Update the board")
+  expect switched_on(tab) == first_titles
+
+  tab.click("Paste new source")
+  for later in [file, "{file}\ng = Go on"] {
+    tab.type("Source strings", later)
+    expect tab.count(css(".style-hints")) == 0
+  }
+
+  expect tab.is_visible("1 added")
+}
