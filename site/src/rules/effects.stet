@@ -5,14 +5,13 @@ import ./entry { Entry, is_rechecked }
 import ./placeholders { find, surplus }
 import ./styles { Choice, Style }
 
-// How many strings would have other placeholders if just this switch were flipped.
-pub fn count_affected(entries: [Entry], choice: Choice, style: Style) -> Int {
-  flipped = choice.flipped(style)
-  entries.count(entry => reads_differently(entry.source.text, choice, flipped))
-}
-
-fn reads_differently(text: Str, choice: Choice, other: Choice) -> Bool {
-  find(text, choice) != find(text, other)
+// For each switch, how many strings would have other placeholders if just that one were flipped.
+pub fn count_affected(entries: [Entry], choice: Choice) -> Map<Style, Int> {
+  readings = entries.map(entry => (entry.source.text[..], find(entry.source.text, choice)))
+  Map.of(Style.all, style => {
+    flipped = choice.flipped(style)
+    (style, readings.count(((text, found)) => find(text, flipped) != found))
+  })
 }
 
 // How many of a language's cards would go back to Drafted.
@@ -59,4 +58,8 @@ fn hint_for(style: Style, changes: [Change], choice: Choice) -> Hint? {
   // A style may only take a placeholder away, as Square brackets does in "[[b]".
   gained = surplus(find(source.text, flipped), find(source.text, choice))
   Hint { style, label: source.label, example: gained.first() else source.text }
+}
+
+fn reads_differently(text: Str, choice: Choice, other: Choice) -> Bool {
+  find(text, choice) != find(text, other)
 }

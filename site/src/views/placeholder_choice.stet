@@ -15,6 +15,7 @@ pub view PlaceholderChoice() {
 
   // What hasn't been edited follows the board, even if another tab changes it.
   live choice = store.choice.edited(@edits)
+  live affected = count_affected(store.board.entries, @choice)
   live setbacks = setbacks_of(store.board, @choice)
   live total = @setbacks.sum(setback => setback.cards)
 
@@ -32,10 +33,11 @@ pub view PlaceholderChoice() {
       "A translation has to keep every placeholder that's in its source. Switch on the styles that your game uses. Beside each is how many strings would have other placeholders if you flipped it."
     </p>
     <div class="styles">
-      for style in Style.all {
+      for style, strings in @affected {
         <Switch
           style={style}
-          choice={@choice}
+          is_on={@choice.has(style)}
+          affected={strings}
           on.change={@edits.switch(store.choice, style, value)}
         />
       }
@@ -69,22 +71,20 @@ pub view PlaceholderChoice() {
   </Frame>
 }
 
-view Switch(style: Style, choice: Choice, on.change: Bool) {
-  live affected = count_affected(store.board.entries, choice, style)
-
+view Switch(style: Style, is_on: Bool, affected: Int, on.change: Bool) {
   <label>
     <input
       type="checkbox"
       role="switch"
       aria-describedby="example-{style.name} affected-{style.name}"
-      checked={choice.has(style)}
+      checked={is_on}
       on.change={on.change(checked)}
     />
     {style.title}
   </label>
   <code id="example-{style.name}" class="placeholder">{style.example}</code>
-  <span id="affected-{style.name}" class="affected" class.muted={@affected == 0}>
-    "Affects {@affected.with_noun("string", "strings")}"
+  <span id="affected-{style.name}" class="affected" class.muted={affected == 0}>
+    "Affects {affected.with_noun("string", "strings")}"
   </span>
 }
 
