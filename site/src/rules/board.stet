@@ -139,7 +139,12 @@ pub fn CardId.is_for(self, entry: Entry) -> Bool {
   entry.source.label == @label and entry.source.text == @source_text
 }
 
-pub fn Board.entry(self, id: CardId) -> edit Entry? {
+pub fn Board.entry(self, id: CardId) -> read Entry? {
+  @entries.first_where(entry => id.is_for(entry))
+}
+
+// Another module could put an unchecked review there, so this one is private.
+fn Board.entry_to_edit(self, id: CardId) -> edit Entry? {
   @entries.first_where(entry => id.is_for(entry))
 }
 
@@ -174,7 +179,7 @@ pub fn Board.move(edit self, id: CardId, to: Stage) {
 
   claim if fails { identical(self, old self) }
 
-  edit entry = @entry(id) else fail Refusal.string_changed
+  edit entry = @entry_to_edit(id) else fail Refusal.string_changed
   entry.move(id.language.code, to, @choice)
 }
 
@@ -193,7 +198,7 @@ pub fn Board.save(edit self, id: CardId, text: Str, to: Stage) {
 
   claim if fails { identical(self, old self) }
 
-  edit entry = @entry(id) else fail Refusal.string_changed
+  edit entry = @entry_to_edit(id) else fail Refusal.string_changed
   var written = entry
   written.write(id.language.code, text)
   if not is_blank(text) { written.move(id.language.code, to, @choice) }
@@ -269,7 +274,7 @@ pub fn Board.annotate(edit self, id: CardId, limit: Limit?, note: Str) {
     fails :string_changed and identical(self, old self)
   }
 
-  edit entry = @entry(id) else fail Refusal.string_changed
+  edit entry = @entry_to_edit(id) else fail Refusal.string_changed
   entry = entry.carried(Source { ..copy entry.source, limit, note })
 }
 

@@ -68,12 +68,10 @@ pub fn Entry.new(source: Source) -> Entry { Entry { source } }
 pub fn Entry.card(self, language: Str) -> Card { @cards.get(language) else Card {} }
 
 // Whether each card that's in Reviewed or Seen in game passes the checks.
-pub fn Entry.is_sound(self, choice: Choice) -> Bool {
-  claim result == every _, card in @cards {
+pub spec fn Entry.is_sound(self, choice: Choice) -> Bool {
+  every _, card in @cards {
     if card.stage.is_approved { @source.accepts(card.text, choice) }
   }
-
-  @cards.all((_, card) => not card.stage.is_approved or @source.accepts(card.text, choice))
 }
 
 pub fn Entry.has_translations(self) -> Bool {
@@ -138,6 +136,9 @@ pub fn Entry.can_be_reviewed_in_bulk(self, language: Str, choice: Choice) -> Boo
 // The entry once its string has become `source`.
 pub fn Entry.carried(self, source: Source) -> Entry {
   claim result.source == source and carries(self, result)
+  claim every choice: Choice {
+    if @is_sound(choice) { result.is_sound(choice) }
+  }
 
   var cards = Map<Text, Card>()
   for language, card in @cards {
@@ -170,6 +171,10 @@ pub fn Entry.fill_from(edit self, other: Entry) {
     } else {
       @card(language) == (old self).card(language)
     }
+  }
+
+  claim every choice: Choice {
+    if (old self).is_sound(choice) and other.is_sound(choice) { @is_sound(choice) }
   }
 
   for language, card in other.cards {

@@ -174,7 +174,13 @@ spec fn may_follow_name(rest: [u8]) -> Bool { rest.size == 0 or rest == "/".byte
 pub spec fn is_square(text: [u8], at: Int, end: Int) -> Bool {
   is_bracket(text, at, end, '[', ']')
     and end > at + 2
-    and not text[at + 1..end - 1].utf8_lossy().chars.any(char => char.is_space())
+    and is_utf8(text[at + 1..end - 1])
+    and every char in utf8_chars(text[at + 1..end - 1]) { not is_white_space(char) }
+}
+
+pub spec fn is_white_space(char: Int) -> Bool {
+  char is 0x9..=0xd | 0x20 | 0x85 | 0xa0 | 0x1680 | 0x2000..=0x200a | 0x2028 | 0x2029 | 0x202f
+    | 0x205f | 0x3000
 }
 
 pub spec fn is_percent_name(text: [u8], at: Int, end: Int) -> Bool {

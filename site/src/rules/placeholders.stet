@@ -23,12 +23,13 @@ pub data Piece { text: Text, is_placeholder: Bool = false }
 
 // Splits a text into its placeholders and the words between them.
 pub fn pieces(text: Str, choice: Choice) -> List<Piece> {
+  claim never panics
   claim result.flat_map(piece => piece.text.bytes) == text.bytes
   claim placeholders_among(result) == grammar.placeholders_from(text, 0, choice)
 
   var found = List<Piece>(), words_from = 0, at = 0
   while at < text.size {
-    invariant 0 <= words_from <= at <= text.size
+    invariant 0 <= words_from <= at <= text.size and text.is_boundary(words_from)
     invariant found.flat_map(piece => piece.text.bytes) == text.bytes[..words_from]
     invariant placeholders_among(found) + grammar.placeholders_from(text, at, choice)
       == grammar.placeholders_from(text, 0, choice)
@@ -38,6 +39,7 @@ pub fn pieces(text: Str, choice: Choice) -> List<Piece> {
       continue
     }
 
+    proof is_whole_characters(text, at, end, choice)
     if words_from < at { found.push(Piece { text: text[words_from..at] }) }
     found.push(Piece { text: text[at..end], is_placeholder: true })
     (words_from, at) = (end, end)
@@ -226,11 +228,25 @@ fn placeholder_end(text: [u8], at: Int, choice: Choice) -> Int? {
   var longest = at
   if openers.has(text[at]) {
     for style in choice.styles {
+      invariant longest == at or grammar.is_placeholder(text, at, longest, choice)
+      invariant every done: Style {
+        _rest.has(done) or every end: Int {
+          end <= longest or not grammar.is_code(text, at, end, done, choice)
+        }
+      }
+
       if code_end(text, at, style, choice) is some(end) { longest = max(longest, end) }
     }
   }
 
-  for code in choice.codes {
+  spec styled = longest
+  for i, code in choice.codes {
+    invariant longest >= styled
+      and (longest == at or grammar.is_placeholder(text, at, longest, choice))
+    invariant every done in choice.codes[..i] {
+      at + done.size <= longest or not appears_at(text, done, at)
+    }
+
     if code[0] == text[at] and text[at..].starts_with(code) {
       longest = max(longest, at + code.size)
     }
@@ -332,8 +348,8 @@ fn square_end(text: [u8], at: Int) -> Int? {
   claim every end: Int { (result == end) == grammar.is_square(text, at, end) }
 
   end = try bracket_end(text, at, ']')
-  inside = text[at + 1..end - 1]
-  if inside.is_empty() or has_white_space(inside.utf8_lossy()) { none } else { end }
+  inside = try text[at + 1..end - 1].utf8()
+  if inside.is_empty() or has_white_space(inside) { none } else { end }
 }
 
 // Reads %count%.

@@ -1,4 +1,5 @@
 // What a game says that its placeholders look like.
+import ./grammar
 import ./source { length }
 
 pub table Style   | title: Str        | example: Str {
@@ -36,7 +37,11 @@ pub fn Choice.flipped(self, style: Style) -> Choice {
   next
 }
 
-pub fn has_white_space(text: Str) -> Bool { text.chars.any(char => char.is_space()) }
+pub fn has_white_space(text: Str) -> Bool {
+  claim result == any char in utf8_chars(text) { grammar.is_white_space(char) }
+
+  text.char_list().any(char => char.is_space())
+}
 
 // What someone has changed in a choice. The rest is left to follow the board.
 pub data Edits {

@@ -118,6 +118,7 @@ pub fn updated(board: Board, file: [Source]) -> Board {
 
 fn next_entry(board: Board, origin: Size?, source: Source) -> Entry {
   claim result.source.is_same_string(source) and has_only_earned_reviews(board, result)
+  claim result.is_sound(board.choice)
   claim if origin is some(j) {
     j < board.entries.size and inherits(board, board.entries[j], result)
   }
@@ -172,6 +173,7 @@ fn next_shelf(board: Board, entries: [Entry], pairing: Pairing) -> List<Entry> {
     }
   }
 
+  claim every entry in result { entry.is_sound(board.choice) }
   claim every was in board.shelf {
     result.has(was) or any now in entries { now.has_all_of(was) }
   }

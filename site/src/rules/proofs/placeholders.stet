@@ -1,5 +1,16 @@
-// Lemmas that follow a name in braces through the steps of the grammar's reader.
+// Lemmas about the steps of the grammar's reader.
 part of placeholders
+
+proof fn is_whole_characters(text: Str, at: Int, end: Int, choice: Choice) {
+  require grammar.is_placeholder(text, at, end, choice)
+  claim text.is_boundary(at) and text.is_boundary(end)
+
+  prove every code in choice.codes {
+    if appears_at(text, code, at) { text.is_boundary(at) and text.is_boundary(at + code.size) }
+  } by {
+    utf8_match(text, code, at)
+  }
+}
 
 spec fn is_in_a_placeholder(text: [u8], at: Int, name: [u8], choice: Choice) -> Bool {
   any found in grammar.placeholders_from(text, at, choice) { found.contains(name) }
