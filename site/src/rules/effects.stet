@@ -1,7 +1,7 @@
 // What another choice of placeholders would do, to tell someone before they make it.
 import ./board { Board }
 import ./changes { Change }
-import ./entry { Entry, is_rechecked }
+import ./entry { Entry }
 import ./placeholders { find, surplus }
 import ./styles { Choice, Style }
 
@@ -16,19 +16,14 @@ pub fn count_affected(entries: [Entry], choice: Choice) -> Map<Style, Int> {
 
 // How many of a language's cards would go back to Drafted.
 pub fn count_sent_back(entries: [Entry], language: Str, choice: Choice) -> Int {
-  claim result == entries.count(entry => goes_back(entry, language, choice))
-
-  entries.count(entry => goes_back(entry, language, choice))
-}
-
-fn goes_back(entry: Entry, language: Str, choice: Choice) -> Bool {
   // It's just the cards that saving would change.
-  claim every now: Entry {
-    if is_rechecked(entry, choice, now) { result == (now.card(language) != entry.card(language)) }
-  }
+  claim result
+    == entries.count(entry => entry.rechecked(choice).card(language) != entry.card(language))
 
-  card = entry.card(language)
-  card.stage.is_approved and not entry.source.accepts(card.text, choice)
+  entries.count(entry => {
+    card = entry.card(language)
+    card.stage.is_approved and not entry.source.accepts(card.text, choice)
+  })
 }
 
 // The languages that have cards but no lane.

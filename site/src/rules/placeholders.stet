@@ -136,7 +136,7 @@ pub fn stray_count(text: Str, sign: Sign, choice: Choice) -> Int {
   count
 }
 
-spec fn byte_of(sign: Sign) -> u8 {
+pub spec fn byte_of(sign: Sign) -> u8 {
   match sign {
     :percent => '%'
     :opening_brace => '{'
