@@ -140,20 +140,32 @@ the backup was edited by hand.
 ## What's proved
 
 These hold for every input. The claims are in site/src/rules. They say what a call does if it
-returns, and only converting an old string is also proved to end without a panic.
+returns, and only checking a string's reviews again is also proved to end without a panic.
 
 **Reviews and exports**
 
 - A card in Reviewed or Seen in game has exactly its source's placeholders, each as many times, in
-  any order. It isn't blank, is within its limit, and passes the check on stray signs. Any draft
+  any order, as the board's present choice finds them. So does one that's kept for a removed string or
+  lane. It isn't blank, is within its limit, and passes the check on stray signs. Any draft
   that meets those can be reviewed. Only a reviewed card can be moved to Seen in game.
 - A text's placeholders, its stray signs and the kinds of code that it has are just those that
-  grammar.stet describes, however they touch. A plain `{name}` anywhere in a source is in every
-  translation that passes.
+  grammar.stet describes, for any choice and however they touch. While Braces is on, and none of your
+  own codes has a `{`, a plain `{name}` anywhere in a source is in every translation that passes.
+- With just the first three styles and no codes of your own, those are all as they were before there
+  was a choice. What each of the three takes is described once, for both.
 - An export has every string in order, with its reviewed text or else the original. So it always has
-  the source's placeholders, and passes the check on stray signs.
+  the source's placeholders, as the present choice finds them, and passes the check on stray signs.
 - A string that's read from an older board or backup keeps every card and its text. The only cards
   that move are those in Reviewed or Seen in game that have a problem, which go to Drafted.
+
+**Choosing placeholders**
+
+- Saving a choice changes just the switches and codes that it's told were edited. It's refused just if
+  that would make more than 20 codes, and then nothing changes.
+- It loses and alters no translation, and reviews no card. The only cards that move are those in
+  Reviewed or Seen in game that now have a problem, and they all go to Drafted, kept ones included.
+- The count of a language's cards that would go back is the number that saving moves.
+- An update leaves the choice as it is, and so does any work on cards.
 
 **Working on cards**
 
@@ -214,6 +226,9 @@ returns, and only converting an old string is also proved to end without a panic
   and that a renamed or reworded string's own come before those that were kept.
 - That a returned row finds a string that has since been renamed or reworded, and which outcome
   each row is reported to have.
+- Which switches and codes count as edited, why a code is refused, the number beside each switch,
+  which lanes' counts are shown, and the styles that an update's preview names.
+- The warning that codes have changed places.
 - Which cards Review all is given, suggestions, and the order of lanes after an edit.
 - Saving, Undo, two tabs at once, and asking before typing is lost.
 - All that the page draws, including that old translations, replaced drafts and guesses are visible,
@@ -222,14 +237,16 @@ returns, and only converting an old string is also proved to end without a panic
 ## What's checked as it runs
 
 A source file or a backup is refused if a label is blank or repeated. A board or a backup in today's
-format isn't opened if one of its reviewed cards has a problem.
+format isn't opened if one of its reviewed cards has a problem, or its own codes break their limits.
 
 ## Limits
 
 A browser keeps one board, of about 5 MB at most, and the page says if it can't be saved. With 3,000
 strings in six languages, a move took about half a second and an update about a second and a half.
-Two people's boards aren't merged, so share work by worksheets. A copy of the page from before the
-check on `%g` can't open a board or a backup that this one has saved.
+Flipping a switch in Placeholders took about a second, or over two with 20 codes that begin with a
+common letter. Two people's boards aren't merged, so share work by worksheets. A copy of the page from before the
+check on `%g` can't open a board or a backup that this one has saved. One from before Placeholders drops
+the choice when it saves, or can't open the board if a review passes only under that choice.
 
 - **A returned file that gives no wording is trusted** to be for today's. That's any file in lines or
   JSON, and a sheet that doesn't name both its translation's column and a wording's. So an export from
@@ -249,8 +266,9 @@ check on `%g` can't open a board or a backup that this one has saved.
 - **A style can't tell a code from words that look like one.** With Square brackets on, `[sighs]` has to
   stay as it is, and with Numbered on, `%50 indirim` has the placeholder `%50`.
 - **Mixed styles compete for the same signs.** With Printf on, `%1st` has `%1s` and not Numbered's `%1`,
-  `%s%` and `%ld%` aren't Percent names, and `%%1` has no placeholder. A source such as `%a%%b%` counts
-  as having a `%%`. With Square brackets on, `[[b]` has no tag, and `[{name}]` is one placeholder,
+  `%s%` and `%ld%` aren't Percent names though the `%dx%` in `%dx%d` is one, and `%%1` has no placeholder.
+  A source such as `%a%%b%` counts as having a `%%`.
+  With Square brackets on, `[[b]` has no tag, and `[{name}]` is one placeholder,
   brackets and all. A code of your own isn't found by itself inside another placeholder, or if it begins
   at the second half of a `%%` or a `[[` that's plain text.
 - **In a file of lines, `\n`, `\r` and `\t` are escapes,** so write a backslash code such as `\n[1]` as
@@ -264,3 +282,5 @@ In site/src, rules/ and formats/ are plain functions, store.stet holds the saved
 draws it. It uses Stet's look, sortable, data_table, code_view, diff_view, undo, uploads, icons,
 dialog, toasts, tabs, menus, tooltips, shortcuts and MultiSelect. It leaves panes, since the one
 split view stacks on a phone and has nothing to resize, and tree_view, since labels needn't form a tree.
+Your own codes don't use MultiSelect, since it ends an entry at a comma or a semicolon, and a code such
+as `&hero;` has to be taken exactly.
