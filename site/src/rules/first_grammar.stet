@@ -85,25 +85,10 @@ spec fn is_placeholder(text: [u8], at: Int, end: Int) -> Bool {
 // A placeholder is still one when it's cut out of its text.
 proof fn stands_alone(text: [u8], at: Int, end: Int) {
   claim if is_placeholder(text, at, end) { is_placeholder(text[at..end], 0, end - at) }
-
-  prove if is_printf(text, at, end) { is_printf(text[at..end], 0, end - at) }
 }
 
 proof fn same_placeholders(text: [u8], at: Int, end: Int) {
   claim grammar.is_placeholder(text, at, end, first_three) == is_placeholder(text, at, end)
-
-  prove is_braces(text, at, end) == grammar.is_code(text, at, end, :braces, first_three)
-  prove is_printf(text, at, end) == grammar.is_code(text, at, end, :printf, first_three)
-  prove (is_tag(text, at, end, '<', '>') or is_tag(text, at, end, '[', ']'))
-    == grammar.is_code(text, at, end, :tags, first_three)
-}
-
-// At most one of them starts at a place, so the first is also the longest.
-proof fn has_one_end(text: [u8], at: Int, end: Int, other: Int) {
-  claim if is_placeholder(text, at, end) and is_placeholder(text, at, other) { end == other }
-
-  prove if is_braces(text, at, end) and is_braces(text, at, other) { end == other }
-  prove if is_printf(text, at, end) and is_printf(text, at, other) { end == other }
 }
 
 proof fn same_reading(text: [u8], at: Int, sign: u8) {
@@ -114,8 +99,8 @@ proof fn same_reading(text: [u8], at: Int, sign: u8) {
   if 0 <= at < text.size {
     (was, now) = (step_end(text, at), grammar.step_end(text, at, first_three))
     same_placeholders(text, at, was)
-    same_placeholders(text, at, now)
-    has_one_end(text, at, was, now)
+
+    // At most one of the three starts at a place, so the first is also the longest.
     prove was == now
     same_reading(text, was, sign)
   }
@@ -136,8 +121,6 @@ proof fn same_plain_codes(text: [u8]) {
   prove every found in placeholders_from(text, 0) {
     grammar.is_code(found, 0, found.size, :printf, first_three) == (found[0] == '%')
       and grammar.is_code(found, 0, found.size, :braces, first_three) == (found[0] == '{')
-  } by {
-    told_by_opener(found)
   }
 }
 

@@ -254,6 +254,12 @@ fn positions_for(entries: [Entry], language: Str, offers: [Offer]) -> List<Int?>
     .filter(at => may_have_changed(entries[at], language, offers))
   heirs = pair(gone, open.map(at => entries[at].source)).heirs
 
+  // A string that may have changed has no row of its own.
+  prove every at in open {
+    source = entries[at].source
+    every other in offers { other.label != source.label or other.source != source.text }
+  }
+
   offers.map(offer => {
     by_label = entries.find_where(entry => entry.source.label == offer.label)
     if offer.string() is some(source) and gone.find(source) is some(j) {

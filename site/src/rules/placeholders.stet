@@ -120,6 +120,8 @@ pub fn stray_count(text: Str, sign: Sign, choice: Choice) -> Int {
   var count = 0, at = 0
   while at < text.size {
     invariant 0 <= count <= at <= text.size
+
+    // Those that have been counted and those that are still to come make up the whole.
     invariant count + grammar.strays_from(text, at, byte_of(sign), choice)
       == grammar.strays_from(text, 0, byte_of(sign), choice)
 
@@ -228,7 +230,6 @@ fn placeholder_end(text: [u8], at: Int, choice: Choice) -> Int? {
   var longest = at
   if openers.has(text[at]) {
     for style in choice.styles {
-      invariant longest == at or grammar.is_placeholder(text, at, longest, choice)
       invariant every done: Style {
         _rest.has(done) or every end: Int {
           end <= longest or not grammar.is_code(text, at, end, done, choice)
