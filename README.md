@@ -144,10 +144,10 @@ returns, and only checking a string's reviews again is also proved to end withou
 
 **Reviews and exports**
 
-- A card in Reviewed or Seen in game has exactly its source's placeholders, each as many times, in
-  any order, as the board's present choice finds them. So does one that's kept for a removed string or
-  lane. It isn't blank, is within its limit, and passes the check on stray signs. Any draft
-  that meets those can be reviewed. Only a reviewed card can be moved to Seen in game.
+- A card in Reviewed or Seen in game has exactly its source's placeholders, each as many times, in any
+  order, as the board's present choice finds them. So does one that's kept for a removed string or lane.
+  It isn't blank, is within its limit, and passes the check on stray signs. Any draft that meets those
+  can be reviewed. Only a reviewed card can be moved to Seen in game.
 - A text's placeholders, its stray signs and the kinds of code that it has are just those that
   grammar.stet describes, for any choice and however they touch. While Braces is on, and none of your
   own codes has a `{`, a plain `{name}` anywhere in a source is in every translation that passes.
@@ -244,9 +244,10 @@ format isn't opened if one of its reviewed cards has a problem, or its own codes
 A browser keeps one board, of about 5 MB at most, and the page says if it can't be saved. With 3,000
 strings in six languages, a move took about half a second and an update about a second and a half.
 Flipping a switch in Placeholders took about a second, or over two with 20 codes that begin with a
-common letter. Two people's boards aren't merged, so share work by worksheets. A copy of the page from before the
-check on `%g` can't open a board or a backup that this one has saved. One from before Placeholders drops
-the choice when it saves, or can't open the board if a review passes only under that choice.
+common letter. Two people's boards aren't merged, so share work by worksheets. A copy of the page from
+before the check on `%g` can't open a board or a backup that this one has saved. One from before
+Placeholders drops the choice when it saves, or can't open the board if a review passes only under that
+choice.
 
 - **A returned file that gives no wording is trusted** to be for today's. That's any file in lines or
   JSON, and a sheet that doesn't name both its translation's column and a wording's. So an export from
@@ -266,11 +267,10 @@ the choice when it saves, or can't open the board if a review passes only under 
 - **A style can't tell a code from words that look like one.** With Square brackets on, `[sighs]` has to
   stay as it is, and with Numbered on, `%50 indirim` has the placeholder `%50`.
 - **Mixed styles compete for the same signs.** With Printf on, `%1st` has `%1s` and not Numbered's `%1`,
-  `%s%` and `%ld%` aren't Percent names though the `%dx%` in `%dx%d` is one, and `%%1` has no placeholder.
-  A source such as `%a%%b%` counts as having a `%%`.
-  With Square brackets on, `[[b]` has no tag, and `[{name}]` is one placeholder,
-  brackets and all. A code of your own isn't found by itself inside another placeholder, or if it begins
-  at the second half of a `%%` or a `[[` that's plain text.
+  `%s%` and `%ld%` aren't Percent names though the `%dx%` in `%dx%d` is one, and `%%1` has no
+  placeholder. A source such as `%a%%b%` counts as having a `%%`. With Square brackets on, `[[b]` has no
+  tag, and `[{name}]` is one placeholder, brackets and all. A code of your own isn't found by itself
+  inside another placeholder, or if it begins at the second half of a `%%` or a `[[` that's plain text.
 - **In a file of lines, `\n`, `\r` and `\t` are escapes,** so write a backslash code such as `\n[1]` as
   `\\n[1]` there.
 - **A code in a tag that's inside another's brackets doesn't count** for stray signs. So a translation

@@ -279,6 +279,8 @@ pub fn Board.annotate(edit self, id: CardId, limit: Limit?, note: Str) {
 }
 
 pub fn Board.take_translations(edit self, language: Str, offers: [Offer], shown: [Replacement]) {
+  claim keeps_all_but_entries(old self, self)
+
   take_as_previewed(edit @entries, language, offers, shown, @choice)
 }
 

@@ -10,6 +10,8 @@ pub type Entry { pub readonly source: Source, pub readonly cards: Map<Text, Card
 pub Entry is Json {
   version = 3
   fn upgrade(take old: EntryV2) -> Entry {
+    claim is_rechecked(Entry { source: old.source, cards: old.cards }, first_three, result)
+
     Entry { source: old.source, cards: old.cards }.rechecked(first_three)
   }
 }

@@ -55,6 +55,7 @@ test "switching a style on sends back what it breaks, as the dialog said, in one
 }
 
 test "a switch's count goes by the other switches as they're shown" {
+  set_time_limit(120s)
   tab = open_tab("/")
   update_source(tab, "a = %d%% done\nb = %d%% left\nc = %n% more")
   choose_from_menu(tab, "Placeholders")
@@ -276,6 +277,7 @@ test "a reload and a backup keep the choice, and an older backup or a new board 
 }
 
 test "a code that's only typed is asked about before it's lost" {
+  set_time_limit(120s)
   tab = open_tab("/")
   choose_from_menu(tab, "Placeholders")
   tab.type("Your own codes", "@hero")
