@@ -87,6 +87,24 @@ the backup was edited by hand.
 - An update's preview names each style that's off but would change the placeholders of a string that's
   listed as Added or Reworded, with an example from the file. It switches nothing on.
 
+### Replacing a word
+
+A lane's **Replace** swaps one piece of text for another in that lane's Drafted, Reviewed and Seen in game
+cards, whatever the search and the filters show. It leaves alone the source, the other lanes, and the
+translations that are kept for removed or blank strings. The whole replacement is one step for Undo.
+
+- **Find** is plain text, on one line. It matches exactly, with its letter case and its spaces, even inside
+  a word or a placeholder. Matches are taken from left to right and don't overlap, and what's put in isn't
+  searched again. **Replace with** may be empty, to take the text out.
+- The preview lists each card that would change, in the source's order, with its text before and after. It
+  follows other tabs. If one changes that list at the last moment, or takes the lane away, nothing is replaced.
+- A card keeps its stage, with two exceptions, which the preview counts and marks. A Reviewed or Seen in game
+  card whose new text has a problem, such as a damaged placeholder or too many characters, goes back to
+  Drafted with that text. A card that's left blank goes back to Untranslated.
+- A reworded card that still has its old translation gets the swap in that, and it still counts as written
+  for the earlier wording, so Review all leaves it. An old translation beside a newer draft isn't changed,
+  and nor is that of a card that's left blank.
+
 ### A sheet's headings
 
 | Column | Headings, in any letter case |
@@ -128,8 +146,8 @@ the backup was edited by hand.
 - A returned row for today's wording replaces a draft. Unless that draft is the row's "draft so far",
   the preview says so and shows both texts. If another tab changes such a draft at the last moment,
   nothing is added.
-- A draft may have problems. Only Reviewed and Seen in game are refused, and editing a card's text or
-  lowering its limit below its length sends it back to Drafted, even during a rename.
+- A draft may have problems. Only Reviewed and Seen in game are refused, and changing a card's text in the
+  editor or lowering its limit below its length sends it back to Drafted, even during a rename.
 - A limit counts characters as a reader would, with placeholders as they're written. A file that
   gives no limit or note leaves the old one, which can be cleared in the editor.
 - A blank source string gets no card, and is exported as it is.
