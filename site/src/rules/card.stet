@@ -34,6 +34,53 @@ pub fn Card.with_text(self, text: Str) -> Card {
   Card { stage: :drafted, text, earlier: @earlier }
 }
 
+// Some plain text to find in a translation, and what to put in its place.
+pub data Swap { find: Text, replacement: Text }
+
+// The card once a swap has been made in it. Unlike typing, that leaves it the same translation.
+pub fn Card.swapped(self, swap: Swap, source: Source, choice: Choice) -> Card {
+  claim is_swapped(self, swap, source, choice, result)
+
+  // No card gains a stage, and no new text is left reviewed unless it passes the checks.
+  claim if result.stage.is_approved {
+    result.stage == @stage and (result == self or source.accepts(result.text, choice))
+  }
+
+  // A translation of an earlier wording never comes to pass for one of today's.
+  claim if result.stage != :untranslated and @written_for(source) != source.text {
+    result.written_for(source) == @written_for(source)
+  }
+
+  text = @text.replace(swap.find, swap.replacement)
+  if @stage == :untranslated or text == @text { return self }
+  if is_blank(text) { return Card { earlier: @earlier } }
+
+  // If the old translation didn't follow, the text would seem to be a new one, for Review all.
+  var earlier = @earlier
+  if @has_old_text() and edit earlier is some(kept) { kept.translation = text }
+
+  is_sent_back = @stage.is_approved and not source.accepts(text, choice)
+  Card { stage: if is_sent_back { :drafted } else { @stage }, text, earlier }
+}
+
+// What a swap owes to a card.
+pub spec fn is_swapped(was: Card, swap: Swap, source: Source, choice: Choice, now: Card) -> Bool {
+  text = was.text.replace(swap.find, swap.replacement)
+  if was.stage == :untranslated or text == was.text {
+    now == was
+  } else if is_blank(text) {
+    is_moved(was, :untranslated, now)
+  } else {
+    now.text == text
+      and now.stage == (if source.accepts(text, choice) { was.stage } else { :drafted })
+      and if was.earlier is some(earlier) and earlier.translation == was.text {
+        now.earlier?.source == earlier.source and now.earlier?.translation == text
+      } else {
+        now.earlier == was.earlier
+      }
+  }
+}
+
 // Why the card can't move to a stage, or none if it can.
 pub fn Card.refusal(self, source: Source, to: Stage, choice: Choice) -> Refusal? {
   claim (result is none) == match to {
