@@ -1,9 +1,9 @@
 // All that's known about one game's translations.
 import json { Json }
-import ./card { Card, Refusal, Stage, is_moved }
+import ./card { Card, Refusal, Stage, Swap, is_moved, is_swapped }
 import ./changes { Change }
 import ./entry { Entry, carries, is_rechecked, keeps_other_lanes }
-import ./offers { Offer, Replacement, take_as_previewed }
+import ./offers { Offer, PreviewOutdated, Replacement, take_as_previewed }
 import ./placeholders { Sign, reserves, stray_count }
 import ./source { Limit, Source, is_blank }
 import ./styles { Choice, CodeRefusal, Edits, is_edited, most_codes }
@@ -282,6 +282,79 @@ pub fn Board.take_translations(edit self, language: Str, offers: [Offer], shown:
   claim keeps_all_but_entries(old self, self)
 
   take_as_previewed(edit @entries, language, offers, shown, @choice)
+}
+
+// One card that a swap changes.
+pub data Rewrite { source: Source, before: Card, after: Card }
+
+fn rewrite_of(entry: Entry, language: Str, swap: Swap, choice: Choice) -> Rewrite? {
+  if is_blank(entry.source.text) { return none }
+  before = entry.card(language)
+  after = before.swapped(swap, entry.source, choice)
+  if after == before { none } else { Rewrite { source: entry.source, before, after } }
+}
+
+// What a swap would do to a lane. One that has been taken away has no cards to change.
+pub fn Board.rewrites(self, lane: Language, swap: Swap) -> List<Rewrite> {
+  // It has just the cards whose text would change, in the source's order.
+  spec changing = @entries.filter(entry => would_change(entry, lane.code, swap))
+  claim if @languages.has(lane) {
+    result.size == changing.size and every i in 0..result.size {
+      Rewrite { source, before, after } = result[i]
+      source == changing[i].source
+        and before == changing[i].card(lane.code)
+        and is_swapped(before, swap, source, @choice, after)
+    }
+  } else {
+    result.is_empty()
+  }
+
+  if not @languages.has(lane) { return [] }
+  @entries.filter_map(entry => rewrite_of(entry, lane.code, swap, @choice))
+}
+
+spec fn would_change(entry: Entry, language: Str, swap: Swap) -> Bool {
+  card = entry.card(language)
+  not is_blank(entry.source.text)
+    and card.stage is :drafted | :reviewed | :seen
+    and card.text.replace(swap.find, swap.replacement) != card.text
+}
+
+// Makes a swap throughout a lane, unless what that would do has changed since `shown` was
+// previewed.
+pub fn Board.replace(edit self, lane: Language, swap: Swap, shown: [Rewrite]) {
+  claim succeeds == ((old self).rewrites(lane, swap) == shown)
+  claim if fails { identical(self, old self) }
+
+  // No source string changes, nor another lane, nor what's kept for removed strings.
+  claim keeps_all_but_entries(old self, self)
+  claim every i in 0..@entries.size { keeps_other_lanes((old @entries)[i], @entries[i], lane.code) }
+
+  // Only the cards that were shown change, and each ends up just as it was shown.
+  claim every i in 0..@entries.size {
+    (was, now) = ((old @entries)[i], @entries[i])
+    identical(now, was) or any rewrite in shown { is_rewritten(was, now, lane.code, rewrite) }
+  }
+
+  claim every rewrite in shown {
+    fails or any i in 0..@entries.size {
+      is_rewritten((old @entries)[i], @entries[i], lane.code, rewrite)
+    }
+  }
+
+  if @rewrites(lane, swap) != shown { fail PreviewOutdated {} }
+  if shown.is_empty() { return }
+  for edit entry in @entries {
+    if rewrite_of(entry, lane.code, swap, @choice) is not none {
+      entry.swap(lane.code, swap, @choice)
+    }
+  }
+}
+
+spec fn is_rewritten(was: Entry, now: Entry, language: Str, rewrite: Rewrite) -> Bool {
+  rewrite.source == was.source
+    and rewrite.before == was.card(language)
+    and rewrite.after == now.card(language)
 }
 
 // The next card in the lane that isn't ready, going round to the top if need be.

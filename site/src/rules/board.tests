@@ -1,3 +1,4 @@
+import ./card { Earlier }
 import ./helpers { strings }
 import ./styles { Style }
 import ./update { updated }
@@ -70,4 +71,76 @@ test "codes from two tabs can't add up to more than 20" {
   expect board.choose(Edits { added: ["@hero"] }) fails :too_many
   board.choose(Edits { added: ["@hero"], removed: ["@0"] })
   expect board.choice.codes.size == 20
+}
+
+const french = Language { code: "fr", name: "fr" }
+const to_passeur = Swap { find: "batelier", replacement: "passeur" }
+
+// Every string of this file is reviewed as "Le batelier", in French and in German.
+fn board_of_bateliers(file: Str) -> Board {
+  var board = updated(Board(languages: setup_of("fr de").languages), strings(file))
+  for at in 0..board.entries.size {
+    for code in ["fr", "de"] { review(edit board, at, code, "Le batelier") }
+  }
+
+  board
+}
+
+fn texts_in(entries: [Entry], code: Str) -> List<Text> {
+  entries.map(entry => entry.card(code).text)
+}
+
+test "replacing leaves the source, other lanes, and what's kept for removed or blank strings" {
+  var board = board_of_bateliers("a=One b=Two c=Three d=batelier")
+  board = updated(board, strings("d=batelier c= a=One"))
+  shown = board.rewrites(french, to_passeur)
+  expect shown.map(rewrite => rewrite.source.label) == ["d", "a"]
+
+  board.replace(french, to_passeur, shown)
+  expect texts_in(board.entries, "fr") == ["Le passeur", "Le batelier", "Le passeur"]
+  expect texts_in(board.entries, "de") == ["Le batelier", "Le batelier", "Le batelier"]
+  expect texts_in(board.shelf, "fr") == ["Le batelier"]
+  expect board.sources() == strings("d=batelier c= a=One")
+}
+
+test "replacing is refused if another tab has changed what the preview showed" {
+  var board = board_of_bateliers("a=One b=Two")
+  board = updated(board, strings("a=One b=Two c=Three"))
+  shown = board.rewrites(french, to_passeur)
+  id = CardId.of(board.entries[0], french)
+  match each("retyped", "moved", "added", "removed", "limited", "styled", "lane") {
+    "retyped" => review(edit board, 0, "fr", "Un batelier")
+    "moved" => board.move(id, :drafted)
+    "added" => review(edit board, 2, "fr", "Un batelier")
+    "removed" => board = updated(board, strings("a=One c=Three"))
+    "limited" => board.annotate(id, 5, "")
+    "styled" => board.choose(Edits { added: ["passeur"] })
+    else => board.configure(setup_of("fr de"), setup_of("de"))
+  }
+
+  before = copy board
+  expect board.replace(french, to_passeur, shown) fails PreviewOutdated {}
+  expect board == before
+}
+
+test "replacing keeps another tab's work on cards that the preview didn't list" {
+  var board = board_of_bateliers("a=One")
+  board = updated(board, strings("a=One b=Two"))
+  shown = board.rewrites(french, to_passeur)
+  review(edit board, 1, "fr", "Deux")
+  review(edit board, 0, "de", "Eins")
+  board.replace(french, to_passeur, shown)
+  expect texts_in(board.entries, "fr") == ["Le passeur", "Deux"]
+  expect texts_in(board.entries, "de") == ["Eins", ""]
+}
+
+test "Review all still leaves a translation of an earlier wording after a word is replaced in it" {
+  var board = updated(board_of_bateliers("a=Stay"), strings("a=Leave"))
+  board.replace(french, to_passeur, board.rewrites(french, to_passeur))
+  board.review_all("fr", copy board.entries)
+  expect board.exported("fr") == strings("a=Leave")
+
+  board = updated(board, strings("a=Run"))
+  expect board.entries[0].card("fr").earlier
+    == Earlier { source: "Stay", translation: "Le passeur" }
 }
