@@ -11,6 +11,7 @@ import ./views/handoff { Handoff }
 import ./views/keys
 import ./views/new_source { NewSource }
 import ./views/placeholder_choice { PlaceholderChoice }
+import ./views/replacing { Replacing }
 import ./views/settings { Settings }
 import ./views/top_bar { TopBar }
 import ./views/welcome { NothingYet, Welcome }
@@ -42,6 +43,7 @@ view OpenDialog() {
     :editor(id) => <Editor key={id} id={id}/>
     :handoff(language) => <Handoff language={language}/>
     :export(language) => <Export language={language}/>
+    :replace(language) => <Replacing language={language}/>
     :new_source(first_text) => <NewSource first_text={first_text}/>
     :settings => <Settings is_new={false}/>
     :placeholders => <PlaceholderChoice/>

@@ -6,6 +6,7 @@ pub type Dialog =
   | new_source(first_text: Text)
   | export(Language)
   | handoff(Language)
+  | replace(Language)
   | settings
   | placeholders
   | new_board

@@ -3,8 +3,8 @@
 import storage
 import extra/undo { History }
 import ./formats/formats { Format, StringFile }
-import ./rules/board { Board, CardId, Setup }
-import ./rules/card { Stage }
+import ./rules/board { Board, CardId, Language, Rewrite, Setup }
+import ./rules/card { Stage, Swap }
 import ./rules/entry { Entry }
 import ./rules/offers { Offer, Replacement }
 import ./rules/source { Limit }
@@ -112,6 +112,11 @@ pub fn choose_format(choice: Format) { @saved_format.set(choice.name) }
 // Fails if another tab has saved a draft that the preview hadn't yet heard of.
 pub fn take_translations(language: Str, offers: [Offer], shown: [Replacement]) {
   change(board => board.take_translations(language, offers, shown))
+}
+
+// Fails if another tab has made a change that the preview hadn't yet heard of.
+pub fn replace(lane: Language, swap: Swap, shown: [Rewrite]) {
+  change(board => board.replace(lane, swap, shown))
 }
 
 pub fn configure(shown: Setup, edited: Setup) { change(board => board.configure(shown, edited)) }

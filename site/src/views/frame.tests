@@ -11,6 +11,8 @@ test "however a field is left, what was typed is either saved or asked about" {
     ("Edit menu.quit in French", "Note"),
     ("Paste new source", "Source strings"),
     ("French worksheet", "Returned translations"),
+    ("Replace in French", "Find"),
+    ("Replace in French", "Replace with"),
     ("Start your own", "Game"),
   )
   is_saved_when_left = field is "Limit" | "Note"

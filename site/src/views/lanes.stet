@@ -58,6 +58,13 @@ view Lane(language: Language, entries: List<Entry>) {
       <div class="row end">
         <button
           class="ghost small"
+          aria-label="Replace in {language.name}"
+          on.click={dialogs.open(:replace(language))}
+        >
+          <Icon name={icons.replace}/>"Replace"
+        </button>
+        <button
+          class="ghost small"
           aria-label="{language.name} worksheet"
           on.click={dialogs.open(:handoff(language))}
         >
