@@ -4,8 +4,9 @@ import extra/data_table
 import widgets/toasts
 import ../dialogs
 import ../rules/board { Language, Rewrite }
-import ../rules/card { Swap }
+import ../rules/card { Stage, Swap }
 import ../store
+import ./card_face { Problems }
 import ./frame { Frame }
 import ./game_text { GameText }
 
@@ -44,6 +45,7 @@ pub view Replacing(language: Language) {
     </p>
     if not @rewrites.is_empty() { <Preview rewrites={@rewrites}/> }
     <div class="frame-buttons">
+      <Setbacks rewrites={@rewrites}/>
       <button class="primary" disabled={@rewrites.is_empty()} on.click={apply()}>
         "Replace in {@rewrites.size.with_noun("card", "cards")}"
       </button>
@@ -67,6 +69,20 @@ view ExactField(label: Str, edit text: Text, ...input) {
   </label>
 }
 
+// The cards that would lose their stage may be on any page of the preview.
+view Setbacks(rewrites: List<Rewrite>) {
+  <p class="warning" role="status">
+    for stage in [Stage.drafted, Stage.untranslated] key stage {
+      count = rewrites.count(it => it.after.stage == stage and it.before.stage != stage)
+      if count > 0 {
+        <span class="setback">
+          "{count.with_noun("card", "cards")} would go back to {stage.title}."
+        </span>
+      }
+    }
+  </p>
+}
+
 data Row { position: Int, label: Text, before: Text, after: Text }
 Row is fields.Fields
 
@@ -86,12 +102,29 @@ view Preview(rewrites: List<Rewrite>) {
 
   <data_table.Table table={@table} label="Cards that would change">
     view cell(row, field) {
+      rewrite = rewrites.get(row.position) else return
       match field {
         "label" => <span class="label">{row.label}</span>
         "before" => <GameText text={row.before}/>
-        else => <GameText text={row.after}/>
+        else => <Outcome rewrite={rewrite}/>
       }
     }
   </data_table.Table>
   if rewrites.size > 10 { <data_table.Footer table={@table}/> }
+}
+
+view Outcome(rewrite: Rewrite) {
+  Rewrite { source, before, after } = rewrite
+
+  <div class="result">
+    <GameText text={after.text}/>
+    if after.stage == :untranslated {
+      <p class="problem">"No text is left"</p>
+    } else {
+      <Problems source={source} text={after.text}/>
+    }
+    if after.stage != before.stage {
+      <small class="warning">"Goes from {before.stage.title} back to {after.stage.title}"</small>
+    }
+  </div>
 }

@@ -46,6 +46,10 @@ fn preview(tab: BrowserTab) -> List<Text> {
 
 fn summary(tab: BrowserTab) -> List<Text> { tab.texts(css("dialog > [role=status]")) }
 
+fn warnings(tab: BrowserTab) -> List<Text> {
+  tab.texts(css("dialog :is(.problem, .result small, .setback)"))
+}
+
 // The labels in each French column.
 fn columns(tab: BrowserTab) -> List<Text> {
   Stage.all.map(stage => column(tab, "French", stage).join(" "))
@@ -71,6 +75,7 @@ test "a word is replaced as the preview showed, and each card stays in its colum
     "c | Merci, batelier | Merci, passeur",
   ]
   expect summary(tab) == ["3 cards would change."] and translations(tab) == with_batelier
+  expect warnings(tab).is_empty()
   tab.click("Replace in 3 cards")
   expect columns(tab) == ["e", "c", "b d", "a"] and translations(tab) == with_passeur
 
@@ -203,4 +208,44 @@ test "forty cards are all listed, a page at a time, and all replaced" {
   tab.click("Replace in 40 cards")
   tab.click(in_lane("French", ".stage > button.ghost"))
   expect translations(tab) == numbers.map(i => "passeur {i}")
+}
+
+test "the preview says which cards would lose their stage, and why" {
+  set_time_limit(120s)
+  tab = open_tab("/")
+  update_source(tab, "a = Hi \{nom}\nb [7] = The name\nc = A name\nd = Bye \{nom}")
+  translate(tab, "a", `Salut {nom}`, :seen)
+  translate(tab, "b", "Le nom", :reviewed)
+  translate(tab, "d", `Adieu {nom}`, :drafted)
+  translate(tab, "c", "Un nom", :reviewed)
+  start_replacing(tab, "nom", "titre")
+  expect warnings(tab) == [
+    `Has {titre} in place of {nom}`,
+    "Goes from Seen in game back to Drafted",
+    "1 character too long",
+    "Goes from Reviewed back to Drafted",
+    `Has {titre} in place of {nom}`,
+    "2 cards would go back to Drafted.",
+  ]
+  tab.click("Replace in 4 cards")
+  expect columns(tab) == ["", "a b d", "c", ""]
+  expect translations(tab) == [`Salut {titre}`, "Le titre", `Adieu {titre}`, "Un titre"]
+
+  start_replacing(tab, "Un titre", "")
+  expect warnings(tab) == [
+    "No text is left",
+    "Goes from Reviewed back to Untranslated",
+    "1 card would go back to Untranslated.",
+  ]
+  tab.click("Replace in 1 card")
+  expect columns(tab) == ["c", "a b d", "", ""]
+}
+
+test "a reworded card still shows its translation as the old one" {
+  set_time_limit(120s)
+  tab = open_tab("/")
+  start_replacing(tab, "lanterne", "lampe")
+  tab.click("Replace in 1 card")
+  expect tab.texts(in_lane("French", ".old .game-text"))
+    == [`Maintenez {button} pour allumer la lampe.`]
 }
