@@ -17,6 +17,7 @@ test "the page and its dialogs fit a phone" {
     "Edit otter.lost in French",
     "Export French",
     "French worksheet",
+    "Replace in French",
   ] {
     tab.click(button)
     expect not tab.overflows_horizontally(css("dialog"))
@@ -92,6 +93,7 @@ test "each dialog's main button is in sight in a low window" {
     "Edit otter.lost in French",
     "Export French",
     "French worksheet",
+    "Replace in French",
   ] {
     tab.click(button)
     expect shows_main_button(tab)
@@ -102,5 +104,28 @@ test "each dialog's main button is in sight in a low window" {
     choose_from_menu(tab, item)
     expect shows_main_button(tab)
     tab.click("Close")
+  }
+}
+
+test "a lane's buttons and a long preview of Replace fit a phone" {
+  set_time_limit(120s)
+  width = each(320, 390)
+  tab = open_tab("/")
+  tab.resize(width, 640)
+  buttons = tab.bounding_boxes(css(".lane > header button"))
+  expect buttons.size == 9
+  for box in buttons { expect box.x >= 0.0 and box.x + box.width <= F64(width) }
+
+  tab.click("Replace in French")
+  expect tab.is_focused("Find")
+  tab.type("Find", "n")
+  tab.type("Replace with", "W".repeat(40))
+  expect not tab.overflows_horizontally(css("dialog")) and shows_main_button(tab)
+  frame = tab.bounding_box(css("dialog"))
+  expect frame.x >= 0.0 and frame.x + frame.width <= F64(width)
+  texts = tab.bounding_boxes(css("dialog td .game-text"))
+  expect texts.size == 14
+  for box in texts {
+    expect box.x >= frame.x and box.x + box.width <= frame.x + frame.width
   }
 }
