@@ -349,6 +349,18 @@ pub fn Board.replace(edit self, lane: Language, swap: Swap, shown: [Rewrite]) {
       entry.swap(lane.code, swap, @choice)
     }
   }
+
+  prove every i in 0..@entries.size {
+    if rewrite_of((old @entries)[i], lane.code, swap, @choice) is some(rewrite) {
+      is_rewritten((old @entries)[i], @entries[i], lane.code, rewrite)
+    }
+  }
+
+  prove every rewrite in shown {
+    any i in 0..@entries.size {
+      rewrite_of((old @entries)[i], lane.code, swap, @choice) == rewrite
+    }
+  }
 }
 
 spec fn is_rewritten(was: Entry, now: Entry, language: Str, rewrite: Rewrite) -> Bool {
