@@ -19,7 +19,8 @@ A first visit shows a sample game. Press **Try an update** to see the idea, or *
    also sets the format for exports, and its Undo and Redo restore that.
 3. A lane's **Worksheet** is a spreadsheet of what's left, to send to a volunteer. Paste it back
    when it's filled in, even if the game has been updated since. Existing translations come in there too.
-4. **Export** gives a language's file for the game. **Board › Backup** saves the whole board.
+4. A lane's **Replace** swaps a word in all of its translations at once, after a preview.
+5. **Export** gives a language's file for the game. **Board › Backup** saves the whole board.
 
 A source can be flat or nested JSON, CSV or spreadsheet cells (label, text, limit, note), or lines:
 
@@ -196,6 +197,17 @@ returns, and only checking a string's reviews again is also proved to end withou
   lanes that were added or taken away in that dialog.
 - A lane's progress counts each stage's cards, and leaves out blank strings.
 
+**Replacing a word**
+
+- The list that the preview is given has just the lane's cards whose text would change, in the source's
+  order. Each has its text with the swap made, or none if that's blank. What a swap does to a text is
+  Stet's own `replace`.
+- Only the cards in that list change, and each ends up with the text and the stage that it has there.
+  Replacing is refused, and nothing changes, just if that list has changed since the preview.
+- It changes no source string, nothing in another lane, and nothing that's kept for a removed string.
+- A card keeps its stage if its new text passes the checks. Otherwise it's in Drafted, or in Untranslated
+  if it's blank. A translation of an earlier wording never comes to count as one of today's.
+
 **Updates**
 
 - After an update, the board has the file's strings, with any limits and notes that it gives.
@@ -247,6 +259,7 @@ returns, and only checking a string's reviews again is also proved to end withou
 - Which switches and codes count as edited, why a code is refused, the number beside each switch,
   which lanes' counts are shown, and the styles that an update's preview names.
 - The warning that codes have changed places.
+- That Replace takes its matches from left to right, with no overlap, and its count of the cards that go back.
 - Which cards Review all is given, suggestions, and the order of lanes after an edit.
 - Saving, Undo, two tabs at once, and asking before typing is lost.
 - All that the page draws, including that old translations, replaced drafts and guesses are visible,
@@ -262,10 +275,11 @@ format isn't opened if one of its reviewed cards has a problem, or its own codes
 A browser keeps one board, of about 5 MB at most, and the page says if it can't be saved. With 3,000
 strings in six languages, a move took about half a second and an update about a second and a half.
 Flipping a switch in Placeholders took about a second, or over two with 20 codes that begin with a
-common letter. Two people's boards aren't merged, so share work by worksheets. A copy of the page from
-before the check on `%g` can't open a board or a backup that this one has saved. One from before
-Placeholders drops the choice when it saves, or can't open the board if a review passes only under that
-choice.
+common letter. Replacing a word in all 3,000 cards of a lane took about half a second, and its preview a
+tenth of a second for each key. Two people's boards aren't merged, so share work by worksheets. A copy of
+the page from before the check on `%g` can't open a board or a backup that this one has saved. One from
+before Placeholders drops the choice when it saves, or can't open the board if a review passes only under
+that choice.
 
 - **A returned file that gives no wording is trusted** to be for today's. That's any file in lines or
   JSON, and a sheet that doesn't name both its translation's column and a wording's. So an export from
@@ -291,6 +305,8 @@ choice.
   inside another placeholder, or if it begins at the second half of a `%%` or a `[[` that's plain text.
 - **In a file of lines, `\n`, `\r` and `\t` are escapes,** so write a backslash code such as `\n[1]` as
   `\\n[1]` there.
+- **Replace tells apart characters that look alike,** such as a space and a no-break space, or `'` and `’`.
+  If it doesn't find one, copy it from the card. Its fields can't hold a line break.
 - **A code in a tag that's inside another's brackets doesn't count** for stray signs. So a translation
   passes though it adds a stray `}` to `[url=<a={0}>]`.
 
