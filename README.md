@@ -158,29 +158,36 @@ translations that are kept for removed or blank strings. The whole replacement i
 
 ## What's proved
 
-These hold for every input. The claims are in site/src/rules. They say what a call does if it
-returns, and only checking a string's reviews again is also proved to end without a panic.
+These hold for every input, and their claims are in site/src/rules. They share three gaps:
+
+- They're about strings and rows that have already been read, and an export before it's written. Reading
+  and writing files is only tested, and can alter a text or a label, as REVIEWS.md shows. Some rules need
+  each label to be unique, which is checked as a file is read.
+- A placeholder is whatever the board's choice finds. A code that it doesn't know, such as `<align=center>`
+  or `%o`, isn't checked.
+- They say what an action does if it finishes. That it never crashes is proved only for a few steps, such
+  as checking an older board's reviews.
 
 **Reviews and exports**
 
 - A card in Reviewed or Seen in game has exactly its source's placeholders, each as many times, in any
-  order, as the board's present choice finds them. So does one that's kept for a removed string or lane.
-  It isn't blank, is within its limit, and passes the check on stray signs. Any draft that meets those
-  can be reviewed. Only a reviewed card can be moved to Seen in game.
-- A text's placeholders, its stray signs and the kinds of code that it has are just those that
-  grammar.stet describes, for any choice and however they touch. While Braces is on, and none of your
-  own codes has a `{`, a plain `{name}` anywhere in a source is in every translation that passes.
-- With just the first three styles and no codes of your own, those are all as they were before there
-  was a choice. What each of the three takes is described once, for both.
+  order. It isn't blank, is within its limit, and passes the check on stray signs. That goes too for a card
+  that's kept for a removed string or lane.
+- Any draft that passes those checks can be reviewed. Only a reviewed card can be moved to Seen in game.
+- Placeholders and stray signs are found just as grammar.stet describes, for any choice of styles.
+- While Braces is on, and none of your own codes has a `{`, a plain `{name}` anywhere in a source is in
+  every translation that passes.
+- With just the first three styles and no codes of your own, a text is read as it was before there was a
+  choice. The proof uses today's description of those three styles for both readings.
 - An export has every string in order, with its reviewed text or else the original. So it always has
-  the source's placeholders, as the present choice finds them, and passes the check on stray signs.
+  the source's placeholders, and passes the check on stray signs.
 - A string that's read from an older board or backup keeps every card and its text. The only cards
   that move are those in Reviewed or Seen in game that have a problem, which go to Drafted.
 
 **Choosing placeholders**
 
-- Saving a choice changes just the switches and codes that it's told were edited. It's refused just if
-  that would make more than 20 codes, and then nothing changes.
+- Saving a choice changes just the switches and codes that were edited, though telling which those are is
+  only tested. It's refused just if there would be more than 20 codes, and then nothing changes.
 - It loses and alters no translation, and reviews no card. The only cards that move are those in
   Reviewed or Seen in game that now have a problem, and they all go to Drafted, kept ones included.
 - The count of a language's cards that would go back is the number that saving moves.
@@ -189,59 +196,68 @@ returns, and only checking a string's reviews again is also proved to end withou
 **Working on cards**
 
 - Moving or saving a card gives it the stage and the text that were asked for, and changes nothing
-  else. It's refused just when the checks forbid it or its string has changed, and then nothing changes.
+  else. But a blank text leaves it in Untranslated, and moving it there erases its text. A move or a save
+  is refused just when the checks forbid it or the string has changed, and then nothing changes.
 - A new limit or note changes only its own string, and sends back only the cards that no longer fit.
 - Of the cards that it's given, Review all reviews just the drafts that pass the checks, were written
-  for today's wording and haven't changed since. That it leaves none out is proved where labels differ.
+  for today's wording and haven't changed since they were shown. An old translation counts as written
+  for today's wording once it's been edited at all, other than by Replace.
 - Saving Game and languages changes the name only if it was edited, and adds or takes away just the
   lanes that were added or taken away in that dialog.
 - A lane's progress counts each stage's cards, and leaves out blank strings.
 
 **Replacing a word**
 
-- The list that the preview is given has just the lane's cards whose text would change, in the source's
-  order. Each has its text with the swap made, or none if that's blank. What a swap does to a text is
-  Stet's own `replace`.
+- The preview's list has just the lane's cards whose text would change, in the source's order, each with
+  its new text. How the matches are found in a text is only tested.
 - Only the cards in that list change, and each ends up with the text and the stage that it has there.
   Replacing is refused, and nothing changes, just if that list has changed since the preview.
 - It changes no source string, nothing in another lane, and nothing that's kept for a removed string.
 - A card keeps its stage if its new text passes the checks. Otherwise it's in Drafted, or in Untranslated
-  if it's blank. A translation of an earlier wording never comes to count as one of today's.
+  if it's blank. Replacing never makes an old translation count as written for today's wording.
 
 **Updates**
 
 - After an update, the board has the file's strings, with any limits and notes that it gives.
 - An unchanged or renamed string keeps its translations, and their stages too if they still fit. A
   reworded one's translations are drafts, with the old text kept. Each rename and rewording is listed
-  as one. This leaves out renames and rewordings whose text another string shares. For those, it's
-  proved that no two strings match each other better than what each was paired with, and that no
-  label's rewording is missed while its old text is left as removed and its new one as added.
+  as one.
+- That rule leaves out a rename or a rewording whose old or new text another string shares. There the
+  board has to guess which old string each new one was. It's proved that no two strings would match each
+  other better than the ones that they were given, and that a missed rewording never leaves both its old
+  text as removed and its new text as added. That the translations then follow the guess is only tested.
 - An old translation is kept with the wording that it was written for, through any later updates,
   moves and saves, until its card is reviewed. A newer draft takes its place at the next rewording.
-  This leaves out a string that's removed while all of its cards are untranslated.
+  This leaves out a string that's removed while all of its cards are untranslated. Replace can change an
+  old translation, and so can a returned row for an earlier wording.
 - The list of changes has each string whose label, text or limit changed, once and in the file's
-  order, and then the removed ones. Each change is of the kind that it says. While labels are unique,
-  a string that's in both files is listed only for a new limit.
+  order, and then the removed ones. Each change is of the kind that it says. A string with the same
+  label and text in both files is listed only for a new limit.
 - The renames that are listed as guesses are just those whose text another string on the board had.
-- A removed string that returns gets back the translations that were last kept for it, except in a lane
-  where a renamed or reworded string brings its own. It also gets back the limit and note that were last
-  kept, unless the file or a string with its label or text gives others.
 - A removed string's limit and note are kept. This leaves out one whose label or text is still in the file.
-- An update loses no card's current text, even of a string that was removed earlier, and never leaves
-  one reviewed for a wording that it wasn't reviewed for.
+- A removed string that returns with the same label and text gets back the translations that were last
+  kept for it, except in a lane where a renamed or reworded string brings its own. It also gets back its
+  limit and note, unless the file or a string with its label or text gives others.
+- After an update, every card's text is still on some card, or is kept for a removed string. No card is
+  left reviewed for a wording that it wasn't reviewed for.
 
 **Worksheets**
 
 - The strings that are chosen for a worksheet are exactly the lane's untranslated and drafted ones,
   in order, and the lane's count of what's left to do is their number.
+
+The rules below are proved of the step that turns a returned sheet's rows into drafts. Putting that step's
+answer on the board is only tested.
+
 - A returned sheet never gives, changes or takes away a review, and changes nothing in another lane.
 - It wipes no draft. A card changes only to the text of a filled-in row that has its label, or that
   has its wording if it has no row of its own.
-- A row for an earlier wording is marked as that, and such rows alone never replace a draft of today's.
-  They replace a draft of an earlier wording only if one of them has it as its "draft so far".
-- A draft is replaced only by a row that has it as its "draft so far", or else both texts are in the
-  list that the preview is given. That list has only the board's own drafts, with rows that didn't show
-  them. The sheet is refused, and nothing changes, just if that list has changed since the preview.
+- A row that gives an earlier wording can come in only as an old translation. Such rows never replace a
+  draft for today's wording by themselves, nor an old translation unless one has it as its "draft so far".
+  A row that gives no wording is trusted to be for today's.
+- If a row replaces a draft that isn't its "draft so far", both texts are in the preview's list of replaced
+  drafts, which has nothing else. The sheet is refused, and nothing changes, just if that list has changed
+  since the preview.
 - A filled-in row with a card's label and wording does reach that card, unless the card is reviewed,
   the label is repeated or the row is still the original. If every row is reported as skipped, nothing
   has changed.
