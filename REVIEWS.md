@@ -91,3 +91,76 @@ I saw each of these. README.md gives most of them as a rule or a limit.
 - **Copied cells can swallow a row.** If `b` is `"Wait` and `c` is `for me"`, `c` becomes part of `b`'s text.
 - **A first row can be misjudged.** `key,Rusty key` is dropped as headings, and `name,text` becomes a string.
 - **A sheet headed `key,German` is taken by the French lane,** with no warning.
+
+## 2027-01-08, a second review, at 983f43a
+
+I looked where the review above didn't, in the built page in Chromium, and don't repeat what it found. I tried:
+
+- The editor's suggestions, limit and note, adding languages, the tables' pages, and how rewordings are drawn.
+- Double clicks, double taps and Enter twice on a card, going Back to a tab after another had saved,
+  killing the browser just after a save, and opening backups.
+- 6,000 random texts under 60 choices of placeholders, against a reader of my own, and about 150 random
+  updates with edits, Undo and Redo. Every placeholder agreed, and no translation was lost or wrongly reviewed.
+- 10,000 random scraps as sources and returned sheets, and a worksheet of 52 odd strings sent out and back.
+- 3,000 equal texts all renamed, 5,000 Japanese strings, and a text of 20,000 words. No step took 3 s.
+
+Nothing crashed, and no proved rule failed.
+
+### Bugs, worst first
+
+**1. A suggestion shows an old translation beside a wording that it wasn't written for.**
+Start with `a = Leave`, and review `Quitter` for it. Update to this, and open `b` in French:
+
+    a = Delete my save
+    b = Delete my save
+
+- Right: `Quitter` is shown with `Leave`, or marked as old, or not offered. The board knows what it
+  translates, and `a`'s own card says so. README.md says an old translation is kept with its own wording.
+- Seen: "Similar to a: Delete my save", then `Quitter` and **Use**, with no mark. It looks just like a
+  reviewed translation of those very words. After Use, Save draft and Review all, the export has
+  `b = Quitter`, while Review all rightly leaves the same text in `a`.
+- It also happens if `a` is reworded, and a later update changes both its label and its text. Then that
+  suggestion is all that the page shows of the old translation, and `Leave` is nowhere.
+
+**2. A Lines export drops backslashes from the game's own originals.**
+Paste this source, in which every backslash is doubled, as README.md asks for `\n[1]`. Export it untranslated.
+
+    hello = \\C[2]Hello, \\n[1]
+    path = Saved in C:\\Games\\
+
+- Right: those two lines, since the original is the fallback.
+- Seen: `hello = \C[2]Hello, \\n[1]` and `path = Saved in C:\Games\`, with no warning. One line now has both
+  spellings. A game that reads escapes gets the unknown `\C` and `\G` and a backslash that ends a line, and
+  one that doesn't gets other text than it gave. No `\u` is involved, unlike in bug 2 above.
+
+**3. Copied cells are split at a comma in their first label, and not at their tabs.**
+Paste `Yes, please⇥Yes please␊Quit⇥Quit` as a source, where ⇥ is a tab.
+
+- Right: two strings. README.md takes spreadsheet cells with no headings, and the same two rows are read
+  correctly in the other order.
+- Seen: it's refused with "Line 2: This row has no cell for its text", though line 2 has one.
+- If every label has a comma, it's misread and accepted. `Yes, sir⇥Aye␊No, sir⇥Nay` gives the labels `Yes`
+  and `No`, with the texts ` sir⇥Aye` and ` sir⇥Nay`. Returned rows with those labels are "not on the board".
+
+### More gaps for the owner to decide
+
+I saw each of these.
+
+- **Of two returned rows for one string, the first is lost,** as when two volunteers' sheets are pasted together.
+  With `a,Leave,Quitter` and `a,Leave,Partir` under a worksheet's headings, the preview says "2 to be drafted:
+  a, a". Only `Partir` comes in, and `Quitter` isn't shown as replaced.
+- **A rename with two candidates isn't marked as a guess.** `menu.back = Back` (Retour) becomes
+  `armor.back = Back` and `nav.return = Back`. The armor is exported as `Retour`.
+- **A blank string that's filled in can lose its limit and note.** `hint1 [10] =`, with a note, becomes
+  `hint1 = Go north` and a new blank `hint2`. That counts as a rename, so `hint2` gets both, and `hint1` neither.
+- **A sheet that has only English is taken as a translation.** Under `key,en`, each row that differs from the
+  board's source is drafted in French, and Review all accepts it.
+- **A game that isn't written in English can't use its own sheet** if that has an English column. With Japanese
+  sources, each row of `keys,ja,en,fr` comes in as "written for an earlier wording", which is its English.
+- **A worksheet leaves out the old translation once there's a newer draft.** After `Leave` (Quitter) becomes
+  `Delete my save` and is drafted as `Supprimer`, the row has `Supprimer` beside `Leave`, and no `Quitter`.
+- **A comment in a file replaces a note that was typed in the editor,** even `# ---- Main menu ----`. The
+  preview says only "No label, text or limit has changed."
+- **Use, on a suggestion, wipes what was typed** without asking, and Ctrl+Z doesn't bring it back.
+- **A card that another tab rewords during a drag is still reviewed when it's dropped,** with its old translation.
+- **The format for exports isn't in a backup, and a crash can lose it.** A JSON game then exports as Lines.
