@@ -1,4 +1,4 @@
-import ../rules/board { Language }
+import ../rules/board { Board, Language }
 import ./worksheet
 
 const menu = [Source { label: "menu.go", text: "Go, go" }, Source { label: "bye", text: "Bye" }]
@@ -227,7 +227,7 @@ test "any JSON list is refused, as a source or as translations" (
   list = items.map(pick => list_items[pick % list_items.size]).join(",{gap}")
   file = "{if has_mark { byte_order_mark } else { "\n" }}[{gap}{list}{gap}]\n"
   expect complaint(file) == list_refusal
-  expect worksheet.read(file, Language { code: "fr", name: "French" }) fails Mistake {
+  expect worksheet.read(file, Language { code: "fr", name: "French" }, Board()) fails Mistake {
     line: none,
     ..,
   }

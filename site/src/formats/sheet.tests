@@ -1,4 +1,4 @@
-import ../rules/board { Language }
+import ../rules/board { Board, Language }
 import ../rules/entry { Entry }
 import ../rules/offers { Offer, take_offers }
 import ./formats
@@ -73,7 +73,10 @@ fn text_in(file: Str) -> Text {
 }
 
 fn translation_in(file: Str, code: Str, name: Str) -> Text {
-  offers = worksheet.read(file, Language { code, name }) catch mistake { return mistake.message }
+  offers = worksheet.read(file, Language { code, name }, Board()) catch mistake {
+    return mistake.message
+  }
+
   offers[0].translation
 }
 
@@ -100,7 +103,7 @@ test "a row counts as today's only if its sheet shows no other wording, and it's
   _ = take_offers(
     edit entries,
     "fr",
-    worksheet.read(file, Language { code: "fr", name: "French" }),
+    worksheet.read(file, Language { code: "fr", name: "French" }, Board()),
     first_three,
   )
 
@@ -132,7 +135,7 @@ test "Indonesian, whose code is id, isn't mixed up with a column of ids" {
     "id,en,id\nquit,Quit,Keluar",
   )
   source: Text? = if file.contains(",Quit,") { "Quit" } else { none }
-  expect worksheet.read(file, Language { code: "id", name: "Indonesian" })
+  expect worksheet.read(file, Language { code: "id", name: "Indonesian" }, Board())
     == [Offer { label: "quit", source, translation: "Keluar" }]
 }
 

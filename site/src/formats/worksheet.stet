@@ -27,18 +27,18 @@ fn cells(entry: Entry, language: Str) -> List<Text> {
 }
 
 // Reads a filled-in worksheet, or else a translated file in any of the source's formats.
-pub fn read(pasted: Str, language: Language) -> List<Offer> {
+pub fn read(pasted: Str, language: Language, board: Board) -> List<Offer> {
   text = pasted.trim_prefix(byte_order_mark)
   if formats.cell_separator(text) is some(separator)
       and read_sheet(sheet.read_rows(text, separator), language) is some(offers) {
-    return offers
+    return restore_line_ends(offers, board, language.code)
   }
 
   formats.read(text).sources.map(line => Offer { label: line.label, translation: line.text })
 }
 
 // Pasting turns every line end into "\n". This puts back the board's own in what the rows quote.
-pub fn restore_line_ends(take offers: List<Offer>, board: Board, language: Str) -> List<Offer> {
+fn restore_line_ends(take offers: List<Offer>, board: Board, language: Str) -> List<Offer> {
   sent = Set.of(board.entries.flat_map(entry => [entry.source.text, entry.card(language).text]))
   originals = Map.of(sent.keys(), text => (with_plain_line_ends(text), text))
   for edit offer in offers {

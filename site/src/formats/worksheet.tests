@@ -21,31 +21,31 @@ test "a source that looks like a formula comes back as it went" {
   text = each("=1+1", "+5 health", "-Hi, @you", "'Tis", "'=x", "007", "One\n\"two\"")
   worksheet = write(updated(Board(), [Source { label: "a", text }]), "fr")
   expect not worksheet.contains(",=")
-  expect read(worksheet, french) == [Offer { label: "a", source: text, translation: "" }]
+  expect read(worksheet, french, Board()) == [Offer { label: "a", source: text, translation: "" }]
 }
 
 test "a game's own translated file can be read too" {
   file = each("a = Oui\nb = Non", `{"a": "Oui", "b": "Non"}`, "keys,de,fr\na,Ja,Oui\nb,Nein,Non")
-  expect read(file, french)
+  expect read(file, french, Board())
     == [Offer { label: "a", translation: "Oui" }, Offer { label: "b", translation: "Non" }]
 }
 
-expect read("Key,Id,English(en),French(fr)\nmenu.quit,1001,Quit,Quitter", french)
+expect read("Key,Id,English(en),French(fr)\nmenu.quit,1001,Quit,Quitter", french, Board())
   == [Offer { label: "menu.quit", source: "Quit", translation: "Quitter" }]
 
-expect read("keys,en,de,fr\na,Yes,Ja,Oui\nb,No,Nein,No", french) == [
+expect read("keys,en,de,fr\na,Yes,Ja,Oui\nb,No,Nein,No", french, Board()) == [
   Offer { label: "a", source: "Yes", translation: "Oui" },
   Offer { label: "b", source: "No", translation: "No", is_still_original: true },
 ]
 
-expect read("label,source,translation\ngo,Go,Go", french)
+expect read("label,source,translation\ngo,Go,Go", french, Board())
   == [Offer { label: "go", source: "Go", translation: "Go" }]
 
 test "the English lane's own column isn't taken for the wording" {
   english = Language { code: "en", name: "English" }
-  expect read("key,{each("en", "English", "English(en)")}\na,Exit", english)
+  expect read("key,{each("en", "English", "English(en)")}\na,Exit", english, Board())
     == [Offer { label: "a", translation: "Exit" }]
-  expect read("key,en,original\na,Exit,Sortie", english)
+  expect read("key,en,original\na,Exit,Sortie", english, Board())
     == [Offer { label: "a", source: "Sortie", translation: "Exit" }]
 }
 
@@ -114,7 +114,7 @@ test "a worksheet that comes back drafts the lines that were filled in, and no o
   }
 
   var entries = copy sent.entries
-  _ = take_offers(edit entries, "fr", read(returned, french), first_three)
+  _ = take_offers(edit entries, "fr", read(returned, french, sent), first_three)
   expect entries == expected.entries
 }
 
@@ -152,7 +152,7 @@ test "a sheet's rows reach the same strings whether it comes back before an upda
     if i < twins.size { entry.move("fr", :reviewed, first_three) }
   }
 
-  offers = read(filled_in(write(board, "fr")), french)
+  offers = read(filled_in(write(board, "fr")), french, board)
   for i, (_, is_sent_back) in twins {
     if is_sent_back { editable(edit board)[i].move("fr", :drafted, first_three) }
   }
@@ -164,5 +164,5 @@ test "a sheet's rows reach the same strings whether it comes back before an upda
   expect late.entries == updated(board, file).entries
 }
 
-expect read("label\tsource\ttranslation\na\t\"Run!\"\t\"Cours !\"", french)
+expect read("label\tsource\ttranslation\na\t\"Run!\"\t\"Cours !\"", french, Board())
   == [Offer { label: "a", source: `"Run!"`, translation: `"Cours !"` }]

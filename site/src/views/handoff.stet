@@ -65,8 +65,8 @@ data Reading { offers: List<Offer> = [], mistake: Mistake? = none }
 
 fn reading_of(text: Str, board: Board, language: Language) -> Reading {
   if text.is_blank() { return Reading {} }
-  offers = worksheet.read(text, language) catch mistake { return Reading { mistake } }
-  Reading { offers: worksheet.restore_line_ends(offers, board, language.code) }
+  offers = worksheet.read(text, language, board) catch mistake { return Reading { mistake } }
+  Reading { offers }
 }
 
 const most_named = 6
