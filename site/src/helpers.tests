@@ -1,4 +1,4 @@
-import test_tabs { BrowserTab, css, role }
+import test_tabs { BrowserTab, css, open_tab, role }
 import ./rules/card { Stage }
 
 // A target for something in one language's lane.
@@ -27,4 +27,34 @@ pub fn switch_styles(tab: BrowserTab, titles: [Str]) {
   choose_from_menu(tab, "Placeholders")
   for title in titles { tab.click(title) }
   tab.click("Save")
+}
+
+// Opens a board that has a French lane, and then takes this source.
+pub fn open_own_board(source: Str) -> BrowserTab {
+  tab = open_tab("/")
+  tab.store(:unsent, "board", `{"game":"Ferry","languages":[{"code":"fr","name":"French"}]}`)
+  tab.reload()
+  update_source(tab, source)
+  tab
+}
+
+// Brings a file back to the French lane, and returns what the preview said.
+pub fn return_file(tab: BrowserTab, file: Str) -> List<Text> {
+  tab.click("French worksheet")
+  tab.paste("Returned translations", file)
+  outcomes = tab.texts(css(".outcome"))
+  tab.click(css("dialog .primary"))
+  outcomes
+}
+
+pub fn review_all_french(tab: BrowserTab) {
+  tab.click("Review all in French")
+  tab.click("Mark reviewed")
+}
+
+pub fn french_export(tab: BrowserTab) -> Text {
+  tab.click("Export French")
+  tab.click(css("dialog .primary"))
+  tab.click("Close")
+  tab.downloads().last()?.text() else panic("nothing was downloaded")
 }

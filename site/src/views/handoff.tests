@@ -1,5 +1,8 @@
+import csv
 import test_tabs { BrowserTab, css, open_tab }
-import ../helpers { column, in_lane, update_source }
+import ../helpers {
+  column, french_export, in_lane, open_own_board, return_file, review_all_french, update_source,
+}
 import ../sample/sample { version_3 }
 
 with test_tabs
@@ -180,4 +183,37 @@ test "replaced drafts that don't fit on one page are on the next" {
   first_page = tab.texts(css("dialog td .label"))
   tab.click("Next page")
   expect first_page + tab.texts(css("dialog td .label")) == numbers.map(i => "k{i}")
+}
+
+test "the game's own sheet keeps its apostrophes" {
+  set_time_limit(120s)
+  tab = open_own_board("keys,en\nzoom,'+' to zoom\nradio,'80s hits")
+  sheet = each(
+    "keys,en,fr\nzoom,'+' to zoom,'+' pour zoomer\nradio,'80s hits,'80s : les tubes",
+    "keys,fr\nzoom,'+' pour zoomer\nradio,'80s : les tubes",
+  )
+  expect return_file(tab, sheet) == ["2 to be drafted: zoom, radio"]
+  expect tab.count(css(".old")) == 0
+  review_all_french(tab)
+  expect french_export(tab) == "label,text\r\nzoom,'+' pour zoomer\r\nradio,'80s : les tubes\r\n"
+}
+
+test "a worksheet's translations lose only a copy of its own apostrophe" {
+  set_time_limit(120s)
+  tab = open_own_board("hp = -5 HP\nradio = '80s hits\nsigns = Keys")
+  tab.click("French worksheet")
+  tab.click("Download 3 lines")
+  tab.click("Close")
+  expect csv.rows(tab.downloads()[0].text(), ',').map(row => row[1])
+    == ["source", "'-5 HP", "''80s hits", "Keys"]
+
+  // Some spreadsheets hide the apostrophe that begins a cell.
+  mark = each("'", "")
+  rows = [
+    "hp,{mark}-5 HP,{mark}-5 PV",
+    "radio,{mark}'80s hits,'80s : les tubes",
+    `signs,Keys,"Touches : '-','+','='"`,
+  ]
+  expect return_file(tab, headings + rows.join("\n")) == ["3 to be drafted: hp, radio, signs"]
+  expect tab.texts(css(".translation")) == ["-5 PV", "'80s : les tubes", "Touches : '-','+','='"]
 }
