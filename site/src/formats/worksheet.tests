@@ -166,3 +166,82 @@ test "a sheet's rows reach the same strings whether it comes back before an upda
 
 expect read("label\tsource\ttranslation\na\t\"Run!\"\t\"Cours !\"", french, Board())
   == [Offer { label: "a", source: `"Run!"`, translation: `"Cours !"` }]
+
+// Texts that are made of these have apostrophes wherever a worksheet might add one of its own.
+const scraps = ["'", "-", "'+", "=", "80s", "07", "a", ",", ";", " ", "\n", "\"", "'-a"]
+
+type Scrap = Int where 0 <= it < scraps.size
+type Scraps = List<Scrap> where it.size <= 4
+
+fn joined(picks: [Scrap]) -> Text { picks.map(pick => scraps[pick]).join("") + "é" }
+
+fn sheet_of(rows: [List<Text>]) -> Text {
+  var file = ""
+  for row in rows { csv.add_exact_row(edit file, row, ',') }
+  file
+}
+
+test "every cell of a game's own sheet comes in as it was written" (
+  label: Scraps,
+  wording: Scraps,
+  typed: Scraps,
+) {
+  row: List<Text> = [joined(label), joined(wording), joined(typed) + "!"]
+  file = sheet_of([["key", "en", each("fr", "translation")], row])
+  expect read(file, french, Board())
+    == [Offer { label: row[0], source: row[1], translation: row[2] }]
+}
+
+data Awkward { label: Scraps, wording: Scraps, draft: Scraps, typed: Scraps }
+type AwkwardLines = List<Awkward> where 1 <= it.size <= 3
+
+fn apostrophes_before(char: Char, text: Str) -> Int {
+  chars = text.char_list()
+  List.filled_by(chars.size - 1, i => i).count(i => chars[i] == '\'' and chars[i + 1] == char)
+}
+
+test "a worksheet's rows come back as they were, but for copies of its own apostrophes" (
+  drawn: AwkwardLines,
+) {
+  lines = Map.of(drawn, line => (joined(line.label), line)).values()
+  var board =
+    updated(Board(), lines.map(it => Source { label: joined(it.label), text: joined(it.wording) }))
+  for i, edit entry in editable(edit board) { entry.write("fr", joined(lines[i].draft)) }
+
+  // A volunteer types a translation, or copies a cell. Some spreadsheets hide a first apostrophe.
+  (copied, hides) = (each(none, some(1), some(5)), each(false, true))
+  sent = csv.rows(write(board, "fr"), ',')[1..]
+  var rows: List<List<Text>> = [headings]
+  for i, row in sent {
+    var cells = row.map(cell => Text(cell))
+    for (at, text) in [(0, lines[i].label), (1, lines[i].wording), (5, lines[i].draft)] {
+      if hides and starts_with_mark(cells[at], joined(text)) { cells[at] = row[at][1..] }
+    }
+
+    cells[2] = if copied is some(at) { row[at] } else { joined(lines[i].typed) }
+    rows.push(cells)
+  }
+
+  for i, offer in read(sheet_of(rows), french, board) {
+    (wording, draft) = (joined(lines[i].wording), joined(lines[i].draft))
+    expect (offer.label, offer.source, offer.draft) == (joined(lines[i].label), wording, draft)
+    if copied is some(at) {
+      expect offer.translation == if at == 1 { wording } else { draft }
+      continue
+    }
+
+    typed = joined(lines[i].typed)
+    expect offer.translation.replace("'", "") == typed.replace("'", "")
+    for char in typed.char_list() {
+      is_marked = apostrophes_before(char, sent[i][1]) > apostrophes_before(char, wording)
+        or apostrophes_before(char, sent[i][5]) > apostrophes_before(char, draft)
+      expect is_marked
+        or apostrophes_before(char, offer.translation) == apostrophes_before(char, typed)
+    }
+  }
+}
+
+fn starts_with_mark(cell: Str, text: Str) -> Bool {
+  apostrophes = ascii_set("'")
+  cell.bytes.skip(0, apostrophes) > text.bytes.skip(0, apostrophes)
+}
