@@ -129,6 +129,18 @@ translations that are kept for removed or blank strings. The whole replacement i
 - The first row is headings if it has a label's heading, and either that comes first, or another
   names the text, or the third cell is a word, where a string would have its limit.
 
+### Apostrophes in a returned sheet
+
+A worksheet puts an apostrophe before anything that a spreadsheet would take for a formula or change as a
+number, as in `'-5 HP` and `''80s hits`. A returned sheet is a worksheet if it has a `source` column. Any
+other is the game's own, and keeps every apostrophe.
+
+- In a worksheet, a translation loses an apostrophe only if the worksheet added one before the same
+  character in that row's source or draft. It also has to stand where a worksheet could have put it, such
+  as at the start, or after a comma or a line break.
+- A label, a wording or a draft matches the board's whether it comes back as the worksheet wrote it, with
+  its first added apostrophe hidden, or exactly as the board has it.
+
 ## Rules beyond the brief
 
 - **Text counts for more than a label.** If a label takes over the text of a string that has gone or
@@ -307,6 +319,9 @@ that choice.
 - **Quotes in copied cells can be misread.** A quotation that opens in one cell and closes at the end of
   a later one joins them, even across rows. A program that quotes only some plain cells, and not the
   first, has those quotes taken as text. CSV with commas has neither problem.
+- **An apostrophe that looks like the worksheet's is taken for it.** Beside `-5 HP`, a translation that's
+  meant to begin `'-` has to be typed in the editor. A spreadsheet that hides apostrophes makes
+  `'+' to zoom` look like a marked `+' to zoom`, and it's read so once the board has forgotten that wording.
 - **A card keeps just one old translation.** If a reworded string gets half a new draft and is reworded
   again, that takes the place of the last reviewed text. An old translation doesn't return if its string
   is removed while all of its cards are untranslated.

@@ -1,9 +1,10 @@
 // A worksheet is a spreadsheet of just the lines that one language has left to do.
-import csv
 import ../rules/board { Board, Language }
 import ../rules/entry { Entry }
 import ../rules/offers { Offer }
 import ./formats { byte_order_mark }
+import ./line_ends
+import ./marks
 import ./sheet
 
 const headings: List<Text> = [
@@ -11,7 +12,7 @@ const headings: List<Text> = [
 ]
 
 pub fn write(board: Board, language: Str) -> Text {
-  var writer = csv.Writer.for_people(',', columns: List.filled(headings.size, :words))
+  var writer = marks.writer(headings.size)
   writer.write_row(headings)
   for entry in board.left_to_do(language) { writer.write_row(cells(entry, language)) }
 
@@ -30,7 +31,7 @@ fn cells(entry: Entry, language: Str) -> List<Text> {
 pub fn read(pasted: Str, language: Language, board: Board) -> List<Offer> {
   text = pasted.trim_prefix(byte_order_mark)
   if formats.cell_separator(text) is some(separator)
-      and read_sheet(sheet.read_rows(text, separator), language) is some(offers) {
+      and read_sheet(sheet.read_rows(text, separator), language, board) is some(offers) {
     return restore_line_ends(offers, board, language.code)
   }
 
@@ -40,23 +41,21 @@ pub fn read(pasted: Str, language: Language, board: Board) -> List<Offer> {
 // Pasting turns every line end into "\n". This puts back the board's own in what the rows quote.
 fn restore_line_ends(take offers: List<Offer>, board: Board, language: Str) -> List<Offer> {
   sent = Set.of(board.entries.flat_map(entry => [entry.source.text, entry.card(language).text]))
-  originals = Map.of(sent.keys(), text => (with_plain_line_ends(text), text))
+  originals = Map.of(sent.keys(), text => (line_ends.plain(text), text))
   for edit offer in offers {
     if offer.source is some(source) and not sent.has(source) {
-      offer.source = originals.get(with_plain_line_ends(source)) else source
+      offer.source = originals.get(line_ends.plain(source)) else source
     }
 
     if not sent.has(offer.draft) {
-      offer.draft = originals.get(with_plain_line_ends(offer.draft)) else offer.draft
+      offer.draft = originals.get(line_ends.plain(offer.draft)) else offer.draft
     }
   }
 
   offers
 }
 
-fn with_plain_line_ends(text: Str) -> Text { text.replace("\r\n", "\n").replace("\r", "\n") }
-
-fn read_sheet(rows: [sheet.Row], language: Language) -> List<Offer>? {
+fn read_sheet(rows: [sheet.Row], language: Language, board: Board) -> List<Offer>? {
   header = try rows.first()
   label = try header.column(sheet.label_headings)
   translation = translation_column(header, label, language) else {
@@ -70,13 +69,16 @@ fn read_sheet(rows: [sheet.Row], language: Language) -> List<Offer>? {
   // A game's own sheet has the wording under some other heading, such as "English(en)".
   original = if source is none { header.without(translation).text_column() } else { none }
   wording = if source is none { original } else { source }
-  rows[1..].map(row => Offer {
-    label: csv.unescape_formula(row.cell(label)),
-    source: wording.map(column => csv.unescape_formula(row.cell(column))),
-    translation: csv.unescape_formula(row.cell(translation)),
-    draft: csv.unescape_formula(row.cell(draft)),
+  offers = rows[1..].map(row => Offer {
+    label: row.cell(label),
+    source: wording.map(column => row.cell(column)),
+    translation: row.cell(translation),
+    draft: row.cell(draft),
     is_still_original: original is not none and row.cell(translation) == row.cell(original),
   })
+
+  // Only a worksheet has marks, and a game's own sheet has no such column.
+  if source is none { offers } else { marks.unmark(offers, board, language.code) }
 }
 
 fn translation_column(header: sheet.Row, label: Int, language: Language) -> Int? {

@@ -1,3 +1,4 @@
+import csv
 import ../rules/board { editable }
 import ../rules/card { Earlier, Stage }
 import ../rules/offers { take_offers }
@@ -244,4 +245,34 @@ test "a worksheet's rows come back as they were, but for copies of its own apost
 fn starts_with_mark(cell: Str, text: Str) -> Bool {
   apostrophes = ascii_set("'")
   cell.bytes.skip(0, apostrophes) > text.bytes.skip(0, apostrophes)
+}
+
+test "labels that differ only by an apostrophe each get their own row" {
+  board = updated(Board(), ["-a", "'-a"].map(label => Source { label, text: "Go" }))
+  (first, second) = each(("'-a", "''-a"), ("-a", "'-a"))
+  file = "label,source,translation\n{first},Go,Va\n{second},Go,Allez"
+  expect read(file, french, board).map(offer => offer.label) == ["-a", "'-a"]
+}
+
+test "a hidden apostrophe doesn't cost a row its own, though its string has changed since" {
+  sent = updated(Board(), [Source { label: "a", text: "'+' to zoom" }])
+  (label, text) = each(("b", "'+' to zoom"), ("a", "Pinch to zoom"))
+  file = "label,source,translation\na,'+' to zoom,'+' pour zoomer"
+  expect read(file, french, updated(sent, [Source { label, text }]))
+    == [Offer { label: "a", source: "'+' to zoom", translation: "'+' pour zoomer" }]
+}
+
+test "whatever its cells hold, a translation loses nothing but apostrophes" (
+  source: Text,
+  draft: Text,
+  typed: Text,
+) {
+  translation = "{each("'", "")}{typed}{each(",'", "")}"
+  file = sheet_of([headings, ["a", source, translation, "", "", draft]])
+  expect read(file, french, Board())[0].translation.replace("'", "") == translation.replace("'", "")
+}
+
+test "a wording that has gained an apostrophe of its own is another wording" {
+  board = updated(Board(), [Source { label: "a", text: "'Tis Jo's" }])
+  expect read("label,source,translation\na,Tis Jo's,Va", french, board)[0].source == "Tis Jo's"
 }
