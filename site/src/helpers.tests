@@ -58,3 +58,9 @@ pub fn french_export(tab: BrowserTab) -> Text {
   tab.click("Close")
   tab.downloads().last()?.text() else panic("nothing was downloaded")
 }
+
+pub fn review(tab: BrowserTab, label: Str, translation: Str) {
+  tab.click("Edit {label} in French")
+  tab.type("Translation", translation)
+  tab.click("Mark reviewed")
+}

@@ -1,5 +1,5 @@
 import test_tabs { BrowserTab, css, open_tab }
-import ../helpers { column, update_source }
+import ../helpers { column, french_export, open_own_board, review, update_source }
 
 with test_tabs
 
@@ -98,4 +98,26 @@ test "Undo and Redo of anything else leave a format that was chosen since" {
     tab.click(button)
     expect offered_format(tab) == format
   }
+}
+
+test "a Lines export has commas, semicolons and spaces as themselves" {
+  set_time_limit(120s)
+  last_two = "wait;long = Wait\nintro = \u{3000}Once\n"
+  tab = open_own_board("quit = Quit\nYes, please = Yes, please\n{last_two}")
+  review(tab, "Yes, please", "Oui, merci")
+  review(tab, "quit", "Quitter ")
+  expect french_export(tab) == "quit = Quitter \nYes, please = Oui, merci\n{last_two}"
+  tab.click("Export French")
+  expect tab.count(css("dialog .alert")) == 0
+}
+
+test "the dialog names a label that a Lines export has to respell" {
+  set_time_limit(120s)
+  tab = open_own_board(`{"a=b": "Sum"}`)
+  tab.click("Export French")
+  expect tab.count(css("dialog .alert")) == 0
+  tab.click("Lines")
+  expect tab.texts(css("dialog .alert .label")) == ["a=b"]
+  tab.click("Download fr.txt")
+  expect tab.downloads()[0].text() == `a\u003db = Sum` + "\n"
 }
