@@ -244,3 +244,51 @@ test "lines that would look like a JSON list are written so that they don't" {
   sources = [Source { label: `["a`, text: `b"]` }]
   expect read(write(sources, :lines)).sources == sources
 }
+
+// None of these has an escape of its own.
+const signs = [
+  "a",
+  "é",
+  " ",
+  "\u{a0}",
+  "\u{3000}",
+  "\u{c}",
+  ",",
+  ";",
+  "=",
+  "[",
+  "]",
+  "\"",
+  "#",
+  "/",
+  `{`,
+]
+
+type Signs = List<u8> where it.size <= 3
+type SignLines = List<(Signs, Signs)> where 1 <= it.size <= 3
+
+fn signs_of(picks: [u8]) -> Text { picks.map(pick => signs[pick % signs.size]).join("") }
+
+fn labels_in_lines(file: Str) -> List<Text>? {
+  found = read(file) catch _ { return none }
+  if found.format == :lines { found.sources.map(source => source.label) } else { none }
+}
+
+test "a Lines export respells no text, and only a label that couldn't be read back" (
+  picks: SignLines,
+) {
+  strings = Map.of(picks, pick => (signs_of(pick.0), signs_of(pick.1)))
+  sources =
+    strings.map((label, text) => Source { label, text }).filter(it => not it.label.is_blank())
+  if sources.is_empty() { return }
+
+  (file, labels) = (write(sources, :lines), sources.map(source => source.label))
+  expect labels_in_lines(file) == labels
+  for i, source in sources {
+    var written = file.split('\n').list().map(line => Text(line))
+    expect written[i].ends_with(" = {source.text}")
+    written[i] = "{source.label} = {source.text}"
+    as_itself = written.join("\n")
+    expect file == as_itself or labels_in_lines(as_itself) != labels
+  }
+}
