@@ -40,6 +40,13 @@ In cells with tabs between them, a cell keeps its outer quotes unless there's a 
 doubled quote between them. If the file's very first cell is in quotes, or it has commas or semicolons
 between its cells, outer quotes are always dropped, as in any CSV.
 
+### A Lines export
+
+It has commas, semicolons and spaces of any kind as themselves, even at a text's ends. A line break or a
+tab is written as `\n`, `\r` or `\t`. A label gets a `\u` code only if it couldn't otherwise be read back, and
+the Export dialog then names it. That's one that has `=` or ` [`, begins like a comment, or has a plain space at
+either end. It's also the file's very first label, if that has a comma or a semicolon or would begin JSON.
+
 ### Placeholders
 
 **Board › Placeholders** says what this game's placeholders look like. The choice is saved with the board
@@ -336,6 +343,8 @@ that choice.
   inside another placeholder, or if it begins at the second half of a `%%` or a `[[` that's plain text.
 - **In a file of lines, `\n`, `\r` and `\t` are escapes,** so write a backslash code such as `\n[1]` as
   `\\n[1]` there.
+- **Reading lines takes the plain spaces off a text's ends,** even in the page's own export. To keep one in a
+  source, write it as `\u0020`, as Start from the current list does.
 - **Replace tells apart characters that look alike,** such as a space and a no-break space, or `'` and `’`.
   If it doesn't find one, copy it from the card. Its fields can't hold a line break.
 - **A code in a tag that's inside another's brackets doesn't count** for stray signs. So a translation

@@ -147,8 +147,9 @@ dialog.frame.broad { width: min(76rem, 100vw - 1rem) }
 .change-counts { --gap: 0.35rem }
 .change-counts .kind { font-size: 0.85rem }
 
-.alert.style-hints { display: block; overflow-wrap: anywhere }
-.style-hints ul { margin-block: 0.25rem 0 }
+.alert:is(.style-hints, .respelled) { display: block; overflow-wrap: anywhere }
+:is(.style-hints, .respelled) ul { margin-block: 0.25rem 0 }
+.respelled ul { max-height: 6rem; overflow-y: auto; white-space: pre-wrap }
 .alert.unreadable { flex-wrap: wrap; align-items: center }
 
 .filters { display: flex; flex-wrap: wrap; gap: 0.5rem }

@@ -61,7 +61,7 @@ pub fn check_labels(sources: [Source]) {
 
 pub fn write(sources: [Source], format: Format) -> Text {
   match format {
-    :lines => lines.write(sources)
+    :lines => lines.write_for_game(sources).text
     :json => json_file.write_flat(sources)
     :nested_json => json_file.write_nested(sources)
     :csv => sheet.write(sources)

@@ -83,11 +83,20 @@ test "what's written reads back the same" (picks: List<(List<u8>, List<u8>)>, fo
     strings.map((label, text) => Source { label, text }).filter(it => not it.label.is_blank())
   if sources.is_empty() { return }
 
+  expect read(lines.write(sources)).sources == sources
+
+  // A Lines export has a text's outer spaces as themselves, and reading takes those off.
+  spaces = ascii_set(if format == :lines { " " } else { "" })
+  expected = sources.map(it => Source {
+    ..it,
+    text: it.text.trim_start_chars(spaces).trim_end_chars(spaces),
+  })
+
   // Nesting gathers the strings of a group together, and gives each a path.
   found = read(write(sources, format)).sources
   expect found.map(it => Source { ..it, path: none }).sorted_by(it => it.label)
-    == sources.sorted_by(it => it.label)
-  expect format == :nested_json or found == sources
+    == expected.sorted_by(it => it.label)
+  expect format == :nested_json or found == expected
 }
 
 type Notes = List<List<u8>> where 1 <= it.size <= 3
@@ -98,7 +107,7 @@ test "the current list reads back with every note as it was" (notes: Notes, has_
     Source { label: "k{i}", text: "Go", note }
   })
 
-  expect read(write(sources, :lines)).sources == sources
+  expect read(lines.write(sources)).sources == sources
 }
 
 test "nested JSON keeps a label whole if it can't be split" {
@@ -274,7 +283,7 @@ fn labels_in_lines(file: Str) -> List<Text>? {
   if found.format == :lines { found.sources.map(source => source.label) } else { none }
 }
 
-test "a Lines export respells no text, and only a label that couldn't be read back" (
+test "a Lines export respells only a label that couldn't be read back, and names it" (
   picks: SignLines,
 ) {
   strings = Map.of(picks, pick => (signs_of(pick.0), signs_of(pick.1)))
@@ -283,12 +292,14 @@ test "a Lines export respells no text, and only a label that couldn't be read ba
   if sources.is_empty() { return }
 
   (file, labels) = (write(sources, :lines), sources.map(source => source.label))
-  expect labels_in_lines(file) == labels
+  respelled = lines.write_for_game(sources).respelled
+  expect labels_in_lines(file) == labels and read(lines.write(sources)).sources == sources
   for i, source in sources {
     var written = file.split('\n').list().map(line => Text(line))
     expect written[i].ends_with(" = {source.text}")
     written[i] = "{source.label} = {source.text}"
     as_itself = written.join("\n")
     expect file == as_itself or labels_in_lines(as_itself) != labels
+    expect respelled.has(source.label) == (file != as_itself)
   }
 }

@@ -73,46 +73,75 @@ fn read_escape(text: Str) -> (Char, Int) {
   }
 }
 
-pub fn write(sources: [Source]) -> Text {
+// Writes a list that reads back just as it is.
+pub fn write(sources: [Source]) -> Text { write_lines(sources, Spelling { guards_ends: true }) }
+
+// `respelled` has the labels that are written with a \u, which the game may not find.
+pub data GameFile { text: Text, respelled: List<Text> = [] }
+
+// Writes the labels and texts for a game, which may not know \u.
+pub fn write_for_game(sources: [Source]) -> GameFile {
+  spelling = Spelling {}
+  text = write_lines(sources.map(it => Source { label: it.label, text: it.text }), spelling)
+  var respelled = List<Text>()
+  for i, line in text.lines() {
+    label = sources[i].label
+    if not line.starts_with("{escape(label, spelling)} = ") { respelled.push(label) }
+  }
+
+  GameFile { text, respelled }
+}
+
+// Which characters are written with a \u: those in `syntax`, and with `guards_ends`, a first or
+// last one that a reader would trim.
+data Spelling { syntax: Text = "", guards_ends: Bool = false }
+
+fn write_lines(sources: [Source], spelling: Spelling) -> Text {
   var file = ""
   for source in sources {
-    if not source.note.is_empty() { file.add(write_note(source.note)) }
+    if not source.note.is_empty() { file.add(write_note(source.note, spelling)) }
+    syntax = syntax_in(source.label, is_first_line: file.is_empty())
+    label = escape(source.label, Spelling { syntax, guards_ends: true })
     limit = if source.limit is some(most) { " [{most}]" } else { "" }
-    file.add("{escape_label(source.label)}{limit} = {escape(source.text, "")}\n")
+    file.add("{label}{limit} = {escape(source.text, spelling)}\n")
   }
 
   // A label and a text can add up to a JSON list, as in ["a = b"].
   if json_file.is_list(file) { `\u005b` + file[1..] } else { file }
 }
 
-fn write_note(note: Str) -> Text {
+fn write_note(note: Str, spelling: Spelling) -> Text {
   if not has_line_break(note) and note == note.trim() { return "# {note}\n" }
-  note.split('\n').list().map(line => "{own_line_mark} {escape(line, "")}\n").join("")
+  note.split('\n').list().map(line => "{own_line_mark} {escape(line, spelling)}\n").join("")
 }
 
-// A game may not read escapes in labels, so they're used only for what would be taken for the
-// syntax of this format or another.
-fn escape_label(label: Str) -> Text {
-  var syntax = "=,;"
+// What a reader would take for the syntax of this format, or on the first line, of another.
+fn syntax_in(label: Str, is_first_line: Bool) -> Text {
+  var syntax = "="
   if label.contains(" [") { syntax.add("[") }
-  if comment(label) is not none or label.starts_with("\{") { syntax.add("#/\{") }
-  escape(label, syntax)
+  if comment(label) is not none { syntax.add("#/") }
+  if is_first_line {
+    syntax.add(if label.starts_with("\{") { ",;\{" } else { ",;" })
+  }
+
+  syntax
 }
 
-fn escape(text: Str, syntax: Str) -> Text {
+fn escape(text: Str, spelling: Spelling) -> Text {
   chars = text.char_list()
   var parts = List<Text>()
 
   // This goes backward, since whether a backslash needs doubling depends on what follows it.
   for i, char in reverse chars {
-    would_be_trimmed = char.is_space() and (i == 0 or i == chars.size - 1)
+    is_guarded =
+      spelling.guards_ends and (i == 0 or i == chars.size - 1) and "{char}".trim().is_empty()
     would_escape = parts.last() is some(next) and escape_letters.has(next[0])
     parts.push(match char {
       '\n' => `\n`
       '\r' => `\r`
       '\t' => `\t`
       '\\' if would_escape => `\\`
-      _ if would_be_trimmed or syntax.contains("{char}") => "\\u{Int(char).hex(4)}"
+      _ if is_guarded or spelling.syntax.contains("{char}") => "\\u{Int(char).hex(4)}"
       else => "{char}"
     })
   }

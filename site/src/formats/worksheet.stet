@@ -35,7 +35,14 @@ pub fn read(pasted: Str, language: Language, board: Board) -> List<Offer> {
     return restore_line_ends(offers, board, language.code)
   }
 
-  formats.read(text).sources.map(line => Offer { label: line.label, translation: line.text })
+  // An export in lines has its originals with their outer spaces, which reading takes off.
+  file = formats.read(text)
+  trimmed = Map.of(board.entries, entry => (entry.source.label, Text(entry.source.text.trim())))
+  file.sources.map(line => Offer {
+    label: line.label,
+    translation: line.text,
+    is_still_original: file.format == :lines and trimmed.get(line.label) == line.text,
+  })
 }
 
 // Pasting turns every line end into "\n". This puts back the board's own in what the rows quote.

@@ -1,7 +1,7 @@
 import csv
 import ../rules/board { editable }
 import ../rules/card { Earlier, Stage }
-import ../rules/offers { take_offers }
+import ../rules/offers { preview, take_offers }
 import ../rules/source { Source }
 import ../rules/update { updated }
 import ../sample/sample { sample_board }
@@ -275,4 +275,11 @@ test "whatever its cells hold, a translation loses nothing but apostrophes" (
 test "a wording that has gained an apostrophe of its own is another wording" {
   board = updated(Board(), [Source { label: "a", text: "'Tis Jo's" }])
   expect read("label,source,translation\na,Tis Jo's,Va", french, board)[0].source == "Tis Jo's"
+}
+
+test "an export that comes back untranslated drafts nothing, whatever spaces its originals have" {
+  board = updated(Board(), [Source { label: "a", text: each(" Go", "Go ", "\tGo", "\u{3000}Go") }])
+  file = formats.write(board.exported("fr"), each(formats.Format.all))
+  expect preview(board.entries, "fr", read(file, french, board), first_three).outcomes
+    == [:untranslated]
 }

@@ -2,13 +2,15 @@
 import icons { Icon }
 import extra/code_view
 import ../formats/formats { Format }
+import ../formats/lines
 import ../rules/board { Language }
 import ../store
 import ./frame { Frame }
 
 pub view Export(language: Language) {
   live format = store.format
-  live file = formats.write(store.board.exported(language.code), @format)
+  live strings = store.board.exported(language.code)
+  live file = formats.write(@strings, @format)
   live file_name = "{language.code}.{@format.extension}"
   live tally = store.board.tally(language.code)
 
@@ -26,6 +28,9 @@ pub view Export(language: Language) {
         }
       </div>
     </div>
+    if @format == :lines {
+      <Respelled labels={lines.write_for_game(@strings).respelled}/>
+    }
     <code_view.Code text={@file} title={@file_name} wrap={true}/>
     <div class="frame-buttons">
       <button
@@ -36,4 +41,17 @@ pub view Export(language: Language) {
       </button>
     </div>
   </Frame>
+}
+
+view Respelled(labels: List<Text>) {
+  if labels.is_empty() { return }
+
+  <div class="alert warning respelled" role="alert">
+    <p>
+      "A line can't hold these labels as they are, so they're written with \\u codes. If your game doesn't read those, it won't find them."
+    </p>
+    <ul>
+      for label in labels { <li class="label">{label}</li> }
+    </ul>
+  </div>
 }
