@@ -1,5 +1,5 @@
 import test_tabs { BrowserTab, css, open_tab }
-import ../helpers { column, french_export, open_own_board, review, update_source }
+import ../helpers { choose_from_menu, column, french_export, open_own_board, review, update_source }
 
 with test_tabs
 
@@ -120,4 +120,35 @@ test "the dialog names a label that a Lines export has to respell" {
   expect tab.texts(css("dialog .alert .label")) == ["a=b"]
   tab.click("Download fr.txt")
   expect tab.downloads()[0].text() == `a\u003db = Sum` + "\n"
+}
+
+const hello = `hello = \\C[2]Hello, \\n[1]` + "\n"
+const doubled_source = hello + `path = Saved in C:\\Games\\` + "\n"
+
+test "a game that doubles its backslashes gets them doubled, after a reload and a backup too" {
+  set_time_limit(120s)
+  tab = open_own_board(doubled_source)
+  expect french_export(tab) == doubled_source
+  review(tab, "path", `Sauvé dans C:\Games\`)
+  tab.reload()
+  translated = hello + `path = Sauvé dans C:\\Games\\` + "\n"
+  expect french_export(tab) == translated
+
+  choose_from_menu(tab, "Backup")
+  tab.click("Save a backup")
+  other = open_tab("/", browser: "laptop")
+  other.add_file("board.json", "application/json", tab.downloads()[2].body)
+  choose_from_menu(other, "Backup")
+  other.drop_files(css(".drop-zone"), ["board.json"])
+  expect french_export(other) == translated
+}
+
+test "backslashes follow the last source, and its Undo" {
+  set_time_limit(120s)
+  tab = open_own_board(hello)
+  mixed = `hello = \C[2]Hello, \\n[1]` + "\n"
+  update_source(tab, mixed)
+  expect french_export(tab) == mixed
+  tab.click("Undo")
+  expect french_export(tab) == hello
 }
