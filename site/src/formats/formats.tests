@@ -1,4 +1,5 @@
 import ../rules/board { Board, Language }
+import ../rules/update { updated }
 import ./worksheet
 
 const menu = [Source { label: "menu.go", text: "Go, go" }, Source { label: "bye", text: "Bye" }]
@@ -302,4 +303,27 @@ test "a Lines export respells only a label that couldn't be read back, and names
     expect file == as_itself or labels_in_lines(as_itself) != labels
     expect respelled.has(source.label) == (file != as_itself)
   }
+}
+
+// A game spells a backslash in one of these ways, or else only as part of an escape.
+const doubled_words = [`\\`, `\\n`, `\\C[2]`, `\\u0041`, `\n`, `\t`, "n", "é"]
+const sparing_words = [`\C[2]`, `\G`, `\\n`, `\n`, "n", "é"]
+
+type Words = List<u8> where 1 <= it.size <= 4
+type WordLines = List<(Words, Words)> where 1 <= it.size <= 3
+
+test "a file of lines is exported just as it was pasted, however its game spells a backslash" (
+  picks: WordLines,
+  is_doubled: Bool,
+) {
+  words = if is_doubled { doubled_words[..] } else { sparing_words[..] }
+  var file = ""
+  for i, (in_label, in_text) in picks {
+    label = in_label.map(pick => words[pick % words.size]).join("")
+    text = in_text.map(pick => words[pick % words.size]).join("")
+    file.add("k{i}{label} = {text}\n")
+  }
+
+  board = updated(Board(), read(each("", "# See \\\\docs\\menu\n") + file).sources)
+  expect write(board.exported("fr"), :lines) == file
 }
