@@ -47,6 +47,11 @@ tab is written as `\n`, `\r` or `\t`. A label gets a `\u` code only if it couldn
 the Export dialog then names it. That's one that has `=` or ` [`, begins like a comment, or has a plain space at
 either end. It's also the file's very first label, if that has a comma or a semicolon or would begin JSON.
 
+If the last source was lines with a doubled backslash, and no single one outside an escape, the export
+doubles every backslash, in its labels too. Comments don't count either way. That's saved with the board and
+in its backup. Otherwise a backslash is doubled only where it would begin an escape, as it is for an older
+board until its next source.
+
 ### Placeholders
 
 **Board › Placeholders** says what this game's placeholders look like. The choice is saved with the board
@@ -314,7 +319,7 @@ common letter. Replacing a word in all 3,000 cards of a lane took about half a s
 tenth of a second for each key. Two people's boards aren't merged, so share work by worksheets. A copy of
 the page from before the check on `%g` can't open a board or a backup that this one has saved. One from
 before Placeholders drops the choice when it saves, or can't open the board if a review passes only under
-that choice.
+that choice. One from before backslashes could be doubled forgets that when it saves.
 
 - **A returned file that gives no wording is trusted** to be for today's. That's any file in lines or
   JSON, and a sheet that doesn't name both its translation's column and a wording's. So an export from

@@ -9,7 +9,6 @@ import ./rules/entry { Entry }
 import ./rules/offers { Offer, Replacement }
 import ./rules/source { Limit }
 import ./rules/styles { Edits }
-import ./rules/update { updated }
 import ./sample/sample
 
 // How things stood, and how many of this visit's updates had led to that.
@@ -100,7 +99,7 @@ pub fn annotate(id: CardId, limit: Limit?, note: Str) {
 }
 
 pub fn take_source(file: StringFile) {
-  before = save_change(board => board = updated(board, file.sources))
+  before = save_change(board => board = file.applied_to(board))
   if before.board == @board and before.format == file.format { return }
   @history.record(before)
   @updates += 1

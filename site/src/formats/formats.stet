@@ -1,6 +1,8 @@
 // Tells what format a list of strings is in, and reads and writes each.
 import csv
+import ../rules/board { Board }
 import ../rules/source { Source }
+import ../rules/update { updated }
 import ./json_file
 import ./lines
 import ./mistake { Mistake }
@@ -13,7 +15,14 @@ pub table Format | title: Str    | extension: Str {
   csv            | "CSV"         | "csv"
 }
 
-pub data StringFile { format: Format, sources: List<Source> }
+pub data StringFile { format: Format, sources: List<Source>, doubles_backslashes: Bool = false }
+
+// The board once this is its source.
+pub fn StringFile.applied_to(self, board: Board) -> Board {
+  var next = updated(board, @sources)
+  next.doubles_backslashes = @doubles_backslashes
+  next
+}
 
 pub const byte_order_mark = "\u{feff}"
 
@@ -25,7 +34,8 @@ pub fn read(pasted: Str) -> StringFile fails Mistake {
   } else if cell_separator(text) is some(separator) {
     StringFile { format: :csv, sources: sheet.read(text, separator) }
   } else {
-    StringFile { format: :lines, sources: lines.read(text) }
+    doubles_backslashes = lines.has_only_doubled_backslashes(text)
+    StringFile { format: :lines, sources: lines.read(text), doubles_backslashes }
   }
 
   if file.sources.is_empty() { fail Mistake { message: "There are no strings in this." } }
@@ -59,9 +69,9 @@ pub fn check_labels(sources: [Source]) {
   }
 }
 
-pub fn write(sources: [Source], format: Format) -> Text {
+pub fn write(sources: [Source], format: Format, doubles_backslashes: Bool = false) -> Text {
   match format {
-    :lines => lines.write_for_game(sources).text
+    :lines => lines.write_for_game(sources, doubles_backslashes).text
     :json => json_file.write_flat(sources)
     :nested_json => json_file.write_nested(sources)
     :csv => sheet.write(sources)

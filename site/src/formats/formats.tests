@@ -1,5 +1,4 @@
 import ../rules/board { Board, Language }
-import ../rules/update { updated }
 import ./worksheet
 
 const menu = [Source { label: "menu.go", text: "Go, go" }, Source { label: "bye", text: "Bye" }]
@@ -84,7 +83,8 @@ test "what's written reads back the same" (picks: List<(List<u8>, List<u8>)>, fo
     strings.map((label, text) => Source { label, text }).filter(it => not it.label.is_blank())
   if sources.is_empty() { return }
 
-  expect read(lines.write(sources)).sources == sources
+  doubles_backslashes = each(false, true)
+  expect read(lines.write(sources, doubles_backslashes)).sources == sources
 
   // A Lines export has a text's outer spaces as themselves, and reading takes those off.
   spaces = ascii_set(if format == :lines { " " } else { "" })
@@ -94,7 +94,7 @@ test "what's written reads back the same" (picks: List<(List<u8>, List<u8>)>, fo
   })
 
   // Nesting gathers the strings of a group together, and gives each a path.
-  found = read(write(sources, format)).sources
+  found = read(write(sources, format, doubles_backslashes)).sources
   expect found.map(it => Source { ..it, path: none }).sorted_by(it => it.label)
     == expected.sorted_by(it => it.label)
   expect format == :nested_json or found == expected
@@ -324,6 +324,13 @@ test "a file of lines is exported just as it was pasted, however its game spells
     file.add("k{i}{label} = {text}\n")
   }
 
-  board = updated(Board(), read(each("", "# See \\\\docs\\menu\n") + file).sources)
-  expect write(board.exported("fr"), :lines) == file
+  board = read(each("", "# See \\\\docs\\menu\n") + file).applied_to(Board())
+  expect write(board.exported("fr"), :lines, board.doubles_backslashes) == file
+}
+
+test "only lines that have a doubled backslash, and no single one, ask for them all to be doubled" {
+  doubling = read(`a = C:\\Go\n\u00e9`).applied_to(Board())
+  file =
+    each(`a = Go\n`, `a = \\ \G`, `a = \\ \u00`, `a = \\\`, `a\b = \\`, `{"a": "\\\\"}`, `a,\\`)
+  expect doubling.doubles_backslashes and not read(file).applied_to(doubling).doubles_backslashes
 }

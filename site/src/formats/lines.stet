@@ -73,15 +73,35 @@ fn read_escape(text: Str) -> (Char, Int) {
   }
 }
 
+// Whether a file has a doubled backslash, and no single one outside an escape. Its comments don't
+// count, since the game doesn't read them.
+pub fn has_only_doubled_backslashes(file: Str) -> Bool {
+  var has_doubled = false
+  for line in file.lines() {
+    if comment(line) is not none { continue }
+    var rest = line
+    while rest.find('\\') is some(at) {
+      (_, size) = read_escape(rest[at..])
+      if size == 1 { return false }
+      if rest[at..].starts_with(`\\`) { has_doubled = true }
+      rest = rest[at + size..]
+    }
+  }
+
+  has_doubled
+}
+
 // Writes a list that reads back just as it is.
-pub fn write(sources: [Source]) -> Text { write_lines(sources, Spelling { guards_ends: true }) }
+pub fn write(sources: [Source], doubles_backslashes: Bool = false) -> Text {
+  write_lines(sources, Spelling { guards_ends: true, doubles_backslashes })
+}
 
 // `respelled` has the labels that are written with a \u, which the game may not find.
 pub data GameFile { text: Text, respelled: List<Text> = [] }
 
 // Writes the labels and texts for a game, which may not know \u.
-pub fn write_for_game(sources: [Source]) -> GameFile {
-  spelling = Spelling {}
+pub fn write_for_game(sources: [Source], doubles_backslashes: Bool = false) -> GameFile {
+  spelling = Spelling { doubles_backslashes }
   text = write_lines(sources.map(it => Source { label: it.label, text: it.text }), spelling)
   var respelled = List<Text>()
   for i, line in text.lines() {
@@ -93,15 +113,16 @@ pub fn write_for_game(sources: [Source]) -> GameFile {
 }
 
 // Which characters are written with a \u: those in `syntax`, and with `guards_ends`, a first or
-// last one that a reader would trim.
-data Spelling { syntax: Text = "", guards_ends: Bool = false }
+// last one that a reader would trim. Without `doubles_backslashes`, one is doubled only if it would
+// begin an escape.
+data Spelling { syntax: Text = "", guards_ends: Bool = false, doubles_backslashes: Bool }
 
 fn write_lines(sources: [Source], spelling: Spelling) -> Text {
   var file = ""
   for source in sources {
     if not source.note.is_empty() { file.add(write_note(source.note, spelling)) }
     syntax = syntax_in(source.label, is_first_line: file.is_empty())
-    label = escape(source.label, Spelling { syntax, guards_ends: true })
+    label = escape(source.label, Spelling { ..spelling, syntax, guards_ends: true })
     limit = if source.limit is some(most) { " [{most}]" } else { "" }
     file.add("{label}{limit} = {escape(source.text, spelling)}\n")
   }
@@ -140,7 +161,7 @@ fn escape(text: Str, spelling: Spelling) -> Text {
       '\n' => `\n`
       '\r' => `\r`
       '\t' => `\t`
-      '\\' if would_escape => `\\`
+      '\\' if would_escape or spelling.doubles_backslashes => `\\`
       _ if is_guarded or spelling.syntax.contains("{char}") => "\\u{Int(char).hex(4)}"
       else => "{char}"
     })

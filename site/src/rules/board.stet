@@ -21,6 +21,8 @@ pub type Board {
   pub changes: List<Change> = [],
   pub is_sample: Bool = false,
   pub readonly choice: Choice = Choice {},
+  // Whether the last source was lines that had every backslash doubled.
+  pub doubles_backslashes: Bool = false,
 }
   // Nothing can put a card in Reviewed or Seen in game, or leave it there, unless it passes the
   // checks with the placeholders that the game has now.

@@ -10,7 +10,7 @@ import ./frame { Frame }
 pub view Export(language: Language) {
   live format = store.format
   live strings = store.board.exported(language.code)
-  live file = formats.write(@strings, @format)
+  live file = formats.write(@strings, @format, store.board.doubles_backslashes)
   live file_name = "{language.code}.{@format.extension}"
   live tally = store.board.tally(language.code)
 

@@ -4,7 +4,6 @@ import ../formats/formats { StringFile }
 import ../formats/mistake { Mistake }
 import ../rules/changes
 import ../rules/effects { Hint, hints }
-import ../rules/update { updated }
 import ../formats/lines
 import ../store
 import ./change_table { ChangeCounts, ChangeTable }
@@ -34,7 +33,10 @@ pub view NewSource(first_text: Str) {
     <div class="halves">
       <PasteField label="Source strings" text={edit @text} mistake={@mistake}>
         if @text.is_blank() and not store.board.entries.is_empty() {
-          <button class="small" on.click={@text = lines.write(store.board.sources())}>
+          <button
+            class="small"
+            on.click={@text = lines.write(store.board.sources(), store.board.doubles_backslashes)}
+          >
             "Start from the current list"
           </button>
         }
@@ -61,7 +63,7 @@ pub view NewSource(first_text: Str) {
 }
 
 view Preview(file: StringFile) {
-  live next = updated(store.board, file.sources)
+  live next = file.applied_to(store.board)
   live guesses = changes.guesses(@next.changes, store.board.sources())
 
   if @next.version == store.board.version {
