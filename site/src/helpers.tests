@@ -29,11 +29,18 @@ pub fn switch_styles(tab: BrowserTab, titles: [Str]) {
   tab.click("Save")
 }
 
+pub fn open_board(saved: Str) -> BrowserTab {
+  tab = open_tab("/")
+  tab.store(:unsent, "board", saved)
+  tab.reload()
+  tab
+}
+
+pub const empty_board = `{"game":"Ferry","languages":[{"code":"fr","name":"French"}]}`
+
 // Opens a board that has a French lane, and then takes this source.
 pub fn open_own_board(source: Str) -> BrowserTab {
-  tab = open_tab("/")
-  tab.store(:unsent, "board", `{"game":"Ferry","languages":[{"code":"fr","name":"French"}]}`)
-  tab.reload()
+  tab = open_board(empty_board)
   update_source(tab, source)
   tab
 }

@@ -1,5 +1,5 @@
 import test_tabs { css, open_tab, role }
-import ../helpers { column, in_lane, update_source }
+import ../helpers { column, empty_board, in_lane, open_board, review, update_source }
 import ../sample/sample { version_3 }
 
 with test_tabs
@@ -140,4 +140,43 @@ test "a note keeps its two lines through the current list, and through the edito
   tab.click("French worksheet")
   tab.click("Download 1 line")
   expect tab.downloads()[1].text().contains("\"One\nTwo!\"")
+}
+
+const windows_file = "label,text\r\nsign,\"Keep\r\nout\"\r\ngo,Go\r\n"
+
+// The page saved this after it had opened that file, before it looked past line ends.
+const windows_board = `{"game":"Ferry","languages":[{"code":"fr","name":"French"}],"entries":[`
+  + `{"stet_version":3,"source":{"label":"sign","text":"Keep\r\nout","note":""},`
+  + `"cards":{"fr":{"stage":"reviewed","text":"Interdit"}}},`
+  + `{"stet_version":3,"source":{"label":"go","text":"Go","note":""},"cards":{}}],"version":1}`
+
+test "a file that was opened is the same file when it's pasted" {
+  set_time_limit(120s)
+  is_saved = each(false, true)
+  tab = open_board(if is_saved { windows_board } else { empty_board })
+  tab.add_file("en.csv", "text/csv", windows_file.bytes)
+  if not is_saved {
+    tab.click("Paste new source")
+    tab.drop_files(css(".paste"), ["en.csv"])
+    tab.click("Update the board")
+    review(tab, "sign", "Interdit")
+  }
+
+  for is_pasted in [true, false] {
+    tab.click("Paste new source")
+    if is_pasted {
+      tab.paste("Source strings", windows_file)
+    } else {
+      tab.drop_files(css(".paste"), ["en.csv"])
+    }
+
+    expect tab.is_visible("No label, text or limit has changed.")
+    tab.click("Update the board")
+  }
+
+  tab.click("Paste new source")
+  tab.paste("Source strings", windows_file.replace("sign", "door"))
+  expect tab.texts(css("dialog .change-counts .kind")) == ["1 renamed"]
+  tab.click("Update the board")
+  expect column(tab, "French", :reviewed) == ["door"]
 }
