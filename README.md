@@ -161,6 +161,9 @@ other is the game's own, and keeps every apostrophe.
   whole and ties taken in order. But a label that's in both files is taken as reworded if a string
   that's left over can be the renamed one. The preview marks a rename as a guess if another string
   on the board had the same text.
+- In CSV or cells, a text that differs from the board's only in its line ends is the same text, and the
+  board keeps its own. That goes for renames, for strings that return, and for returned sheets, so a file is
+  the same whether it's opened or pasted. In lines and JSON, a `\r` that's written out does count.
 - A string whose label and text both change is one removed and one added. The editor suggests the
   old translation if the words are similar.
 - A removed string's translations, limit and note are kept, and return if its label and text do. If it
@@ -350,6 +353,8 @@ that choice. One from before backslashes could be doubled forgets that when it s
   `\\n[1]` there.
 - **Reading lines takes the plain spaces off a text's ends,** even in the page's own export. To keep one in a
   source, write it as `\u0020`, as Start from the current list does.
+- **A sheet can't change just a text's line ends.** Use lines or JSON for that. Line ends in a label or a
+  note are taken as they come.
 - **Replace tells apart characters that look alike,** such as a space and a no-break space, or `'` and `’`.
   If it doesn't find one, copy it from the card. Its fields can't hold a line break.
 - **A code in a tag that's inside another's brackets doesn't count** for stray signs. So a translation

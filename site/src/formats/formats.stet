@@ -4,6 +4,7 @@ import ../rules/board { Board }
 import ../rules/source { Source }
 import ../rules/update { updated }
 import ./json_file
+import ./line_ends
 import ./lines
 import ./mistake { Mistake }
 import ./sheet
@@ -19,7 +20,8 @@ pub data StringFile { format: Format, sources: List<Source>, doubles_backslashes
 
 // The board once this is its source.
 pub fn StringFile.applied_to(self, board: Board) -> Board {
-  var next = updated(board, @sources)
+  sources = if @format == :csv { line_ends.restore_in_source(@sources, board) } else { @sources }
+  var next = updated(board, sources)
   next.doubles_backslashes = @doubles_backslashes
   next
 }

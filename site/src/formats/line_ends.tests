@@ -115,3 +115,9 @@ test "the same returned sheet drafts nothing more, however it came before and co
   again = worksheet.read(arriving(file, is_pasted), french, board)
   expect preview(board.entries, "fr", again, first_three).outcomes.all(it => not it.is_taken)
 }
+
+test "in lines and JSON, other line ends are another text" {
+  board = reviewed("a,\"Keep\r\nout\"", false)
+  later = taking(board, each(`a = Keep\nout`, `{"a": "Keep\nout"}`), true)
+  expect later.entries[0].source.text == "Keep\nout" and later.entries[0].is_outdated("fr")
+}

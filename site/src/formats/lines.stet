@@ -18,7 +18,7 @@ pub fn comment(line: Str) -> Str? {
 
 pub fn read(file: Str) -> List<Source> {
   var sources = List<Source>(), note: Text? = none
-  for index, line in file.lines() {
+  for index, line in lines_of(file) {
     if line.trim().strip_prefix(own_line_mark) is some(more) {
       add_to_note(edit note, "\n", unescape(more.trim()))
     } else if comment(line) is some(more) {
@@ -30,6 +30,11 @@ pub fn read(file: Str) -> List<Source> {
   }
 
   sources
+}
+
+// A lone carriage return ends a line too, as it does once the file is pasted.
+fn lines_of(file: Str) -> List<Str> {
+  file.lines().flat_map(line => line.trim_end().split('\r').list())
 }
 
 fn add_to_note(edit note: Text?, gap: Str, more: Str) {
@@ -77,7 +82,7 @@ fn read_escape(text: Str) -> (Char, Int) {
 // count, since the game doesn't read them.
 pub fn has_only_doubled_backslashes(file: Str) -> Bool {
   var has_doubled = false
-  for line in file.lines() {
+  for line in lines_of(file) {
     if comment(line) is not none { continue }
     var rest = line
     while rest.find('\\') is some(at) {

@@ -74,7 +74,7 @@ fn readings(cell: Str) -> List<Text> {
 }
 
 fn reading_as(cell: Str, wanted: Str) -> Text? {
-  readings(cell).first_where(text => line_ends.plain(text) == line_ends.plain(wanted))
+  readings(cell).first_where(text => line_ends.are_alike(text, wanted))
 }
 
 fn likeliest(cell: Str, known: Set<Text>) -> Text {

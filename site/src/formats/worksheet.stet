@@ -32,34 +32,19 @@ pub fn read(pasted: Str, language: Language, board: Board) -> List<Offer> {
   text = pasted.trim_prefix(byte_order_mark)
   if formats.cell_separator(text) is some(separator)
       and read_sheet(sheet.read_rows(text, separator), language, board) is some(offers) {
-    return restore_line_ends(offers, board, language.code)
+    return line_ends.restore_in_rows(offers, board, language.code)
   }
 
   // An export in lines has its originals with their outer spaces, which reading takes off.
   file = formats.read(text)
   trimmed = Map.of(board.entries, entry => (entry.source.label, Text(entry.source.text.trim())))
-  file.sources.map(line => Offer {
+  offers = file.sources.map(line => Offer {
     label: line.label,
     translation: line.text,
     is_still_original: file.format == :lines and trimmed.get(line.label) == line.text,
   })
-}
 
-// Pasting turns every line end into "\n". This puts back the board's own in what the rows quote.
-fn restore_line_ends(take offers: List<Offer>, board: Board, language: Str) -> List<Offer> {
-  sent = Set.of(board.entries.flat_map(entry => [entry.source.text, entry.card(language).text]))
-  originals = Map.of(sent.keys(), text => (line_ends.plain(text), text))
-  for edit offer in offers {
-    if offer.source is some(source) and not sent.has(source) {
-      offer.source = originals.get(line_ends.plain(source)) else source
-    }
-
-    if not sent.has(offer.draft) {
-      offer.draft = originals.get(line_ends.plain(offer.draft)) else offer.draft
-    }
-  }
-
-  offers
+  if file.format == :csv { line_ends.restore_in_rows(offers, board, language.code) } else { offers }
 }
 
 fn read_sheet(rows: [sheet.Row], language: Language, board: Board) -> List<Offer>? {
