@@ -1,5 +1,5 @@
 import test_tabs { css, open_tab, role }
-import ../helpers { column, in_lane, update_source }
+import ../helpers { column, in_lane, open_own_board, review, update_source }
 
 with test_tabs
 
@@ -180,4 +180,20 @@ test "a reload asks before it throws typing away" {
   tab.type("Translation", "Sonnez")
   tab.reload()
   expect tab.browser_messages() == ["Leave site?"]
+}
+
+test "a suggestion is beside the wording that it was written for, and is marked if it's old" {
+  set_time_limit(120s)
+  tab = open_own_board("a = Leave")
+  review(tab, "a", "Quitter")
+  for (source, label) in [
+    ("a = Delete my save\nb = Delete my save", "b"),
+    ("c = Delete my save now", "c"),
+  ] {
+    update_source(tab, source)
+    tab.click("Edit {label} in French")
+    expect tab.texts(css(".suggestion > div"))
+      == ["Similar to a, which used to say: Leave Old translation Quitter"]
+    tab.click("Close")
+  }
 }
