@@ -7,9 +7,18 @@ import ./entry { Entry }
 const most_suggested = 3
 const least_percent_shared = 50
 
+// `wording` is what the translation was written for. It's old if its string has been reworded
+// since.
+pub data Suggestion { label: Text, wording: Text, translation: Text, is_old: Bool }
+
 // Translated strings whose words are like this card's, with the closest first. Ahead of those goes
 // any translation that this very string has on the shelf, since there's no other way to reach it.
-pub fn suggestions(board: Board, id: CardId) -> List<Entry> {
+pub fn suggestions(board: Board, id: CardId) -> List<Suggestion> {
+  claim every suggestion in result {
+    (any entry in board.entries { is_true_to(suggestion, entry, id.language.code) })
+      or (any entry in board.shelf { is_true_to(suggestion, entry, id.language.code) })
+  }
+
   wanted = words(id.source_text)
   var found = List<(Int, Entry)>()
   for entry in board.entries.filter(it => not id.is_for(it)) + board.shelf {
@@ -20,7 +29,19 @@ pub fn suggestions(board: Board, id: CardId) -> List<Entry> {
 
   found.sort_by(((percent, entry)) => (not id.is_for(entry), -percent))
   found.truncate(most_suggested)
-  found.map(((_, entry)) => entry)
+  found.map(((_, entry)) => suggestion_from(entry, id.language.code))
+}
+
+fn suggestion_from(entry: Entry, language: Str) -> Suggestion {
+  (source, card) = (entry.source, entry.card(language))
+  Suggestion { label: source.label, wording: source.text, translation: card.text, is_old: false }
+}
+
+spec fn is_true_to(suggestion: Suggestion, entry: Entry, language: Str) -> Bool {
+  (source, card) = (entry.source, entry.card(language))
+  (suggestion.label, suggestion.translation) == (source.label, card.text)
+    and suggestion.wording == card.written_for(source)
+    and suggestion.is_old == (suggestion.wording != source.text)
 }
 
 fn words(text: Str) -> Set<Text> {

@@ -11,7 +11,7 @@ test "the closest translated strings are suggested, but never the card itself" {
   )
   for edit entry in editable(edit board)[..4] { entry.write("fr", "Texte") }
   id = CardId.of(board.entries[0], french)
-  expect suggestions(board, id).map(entry => entry.source.label) == ["c", "b"]
+  expect suggestions(board, id).map(it => it.label) == ["c", "b"]
 }
 
 // What's suggested for a string that was removed, and has come back as another's rewording.
@@ -22,7 +22,7 @@ fn suggested_on_return(text: Str, twins: Int) -> List<Text> {
   board = updated(updated(board, strings(others)), strings("a=Other {others}"))
   editable(edit board)[0].write("fr", "Autre")
   board = updated(board, strings("a={text} {others}"))
-  suggestions(board, CardId.of(board.entries[0], french)).map(entry => entry.card("fr").text)
+  suggestions(board, CardId.of(board.entries[0], french)).map(it => it.translation)
 }
 
 expect suggested_on_return("Back", 3).has("For a")

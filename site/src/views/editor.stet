@@ -97,16 +97,16 @@ view Original(source: Source, card: Card) {
 }
 
 view Suggestions(id: CardId, on.pick: Text) {
-  for i, entry in similar.suggestions(store.board, id) key i {
-    translation = entry.card(id.language.code).text
+  for i, suggestion in similar.suggestions(store.board, id) key i {
+    (label, translation) = (suggestion.label, suggestion.translation)
     <div class="suggestion">
       <div>
-        <small class="muted">"Similar to {entry.source.label}: {entry.source.text}"</small>
+        <small class="muted">"Similar to {label}: {suggestion.wording}"</small>
         <GameText text={translation}/>
       </div>
       <button
         class="small"
-        aria-label="Use the translation of {entry.source.label}"
+        aria-label="Use the translation of {label}"
         on.click={on.pick(translation)}
       >
         "Use"

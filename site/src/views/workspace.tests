@@ -1,4 +1,5 @@
 import test_tabs { css, open_tab, role }
+import ../helpers { open_own_board, review, update_source }
 
 with test_tabs
 
@@ -28,4 +29,25 @@ test "the table has a string in every language, and opens its cards" {
     == ["Seen in game Épuisé", "Drafted Leider ausverkauft", "Untranslated"]
   tab.click(css("td [data-stage=drafted]"))
   expect tab.is_visible(role(:dialog, "shop.sold in German"))
+}
+
+test "wherever a translation is beside today's wording, it's marked as old just if it is" {
+  set_time_limit(120s)
+  tab = open_own_board("a = Leave")
+  review(tab, "a", "Quitter")
+  is_old = each(true, false)
+  wording = if is_old { "Delete my save" } else { "Leave" }
+  update_source(tab, "a = {wording}\nb = {wording}")
+  for (button, place) in [
+    ("All strings", "tr"),
+    ("Cards", ".string-card"),
+    ("Edit a in French", "dialog"),
+    ("Edit b in French", ".suggestion"),
+  ] {
+    tab.click(button)
+    shown = tab.texts(css(place))
+    expect shown.count(text => text.contains("Old translation Quitter"))
+      == if is_old { 1 } else { 0 }
+    if button.starts_with("Edit") { tab.click("Close") }
+  }
 }
