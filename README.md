@@ -166,6 +166,8 @@ other is the game's own, and keeps every apostrophe.
   the same whether it's opened or pasted. In lines and JSON, a `\r` that's written out does count.
 - A string whose label and text both change is one removed and one added. The editor suggests the
   old translation if the words are similar.
+- A suggestion is shown beside the wording that it was written for. If its string has been reworded since,
+  it's marked "Old translation", as it is on its card, in its editor and in All strings.
 - A removed string's translations, limit and note are kept, and return if its label and text do. If it
   returns as a rename or a rewording of a string on the board, that string's own come first, as the brief
   asks. The removed ones fill the gaps, and any translations that are left over are suggested in the editor.
@@ -229,6 +231,8 @@ These hold for every input, and their claims are in site/src/rules. They share t
 - Of the cards that it's given, Review all reviews just the drafts that pass the checks, were written
   for today's wording and haven't changed since they were shown. An old translation counts as written
   for today's wording once it's been edited at all, other than by Replace.
+- Each suggestion is a translation that the board has, with the wording that it was written for, and counts
+  as old just if its string has another wording now.
 - Saving Game and languages changes the name only if it was edited, and adds or takes away just the
   lanes that were added or taken away in that dialog.
 - A lane's progress counts each stage's cards, and leaves out blank strings.
@@ -303,7 +307,7 @@ answer on the board is only tested.
   which lanes' counts are shown, and the styles that an update's preview names.
 - The warning that codes have changed places.
 - That Replace takes its matches from left to right, with no overlap, and its count of the cards that go back.
-- Which cards Review all is given, suggestions, and the order of lanes after an edit.
+- Which cards Review all is given, which translations are suggested, and the order of lanes after an edit.
 - Saving, Undo, two tabs at once, and asking before typing is lost.
 - All that the page draws, including that old translations, replaced drafts and guesses are visible,
   and that each control calls the right rule.

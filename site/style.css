@@ -65,7 +65,7 @@ p { margin-block: 0 }
 .length.over { color: var(--bad); font-weight: 700 }
 .problem { display: flex; padding: 0; gap: 0.35rem; color: var(--bad); font-size: 0.8rem; overflow-wrap: anywhere }
 .problem svg { flex: none; margin-top: 0.15em }
-.old { padding-inline-start: 0.5rem; border-inline-start: 2px solid #eeb044 }
+.old { display: block; padding-inline-start: 0.5rem; border-inline-start: 2px solid #eeb044 }
 .old small { display: block; color: var(--caution); font-size: 0.7rem; font-weight: 600 }
 
 /* A rewording is one line, so it needs no frame, and no talk of paragraphs. */

@@ -127,6 +127,8 @@ pub spec fn keeps_other_lanes(was: Entry, now: Entry, language: Str) -> Bool {
 
 // Whether a card's text was written for another wording. It wasn't if that has since been put back.
 pub fn Entry.is_outdated(self, language: Str) -> Bool {
+  claim result == (@card(language).written_for(@source) != @source.text)
+
   card = @card(language)
   card.has_old_text() and card.earlier?.source != @source.text
 }

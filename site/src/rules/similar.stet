@@ -22,6 +22,8 @@ pub fn suggestions(board: Board, id: CardId) -> List<Suggestion> {
   wanted = words(id.source_text)
   var found = List<(Int, Entry)>()
   for entry in board.entries.filter(it => not id.is_for(it)) + board.shelf {
+    invariant every pair in found { board.entries.has(pair.1) or board.shelf.has(pair.1) }
+
     if entry.card(id.language.code).stage == :untranslated { continue }
     percent = percent_shared(wanted, words(entry.source.text))
     if id.is_for(entry) or percent >= least_percent_shared { found.push((percent, entry)) }
@@ -34,7 +36,9 @@ pub fn suggestions(board: Board, id: CardId) -> List<Suggestion> {
 
 fn suggestion_from(entry: Entry, language: Str) -> Suggestion {
   (source, card) = (entry.source, entry.card(language))
-  Suggestion { label: source.label, wording: source.text, translation: card.text, is_old: false }
+  is_old = entry.is_outdated(language)
+  wording = if is_old and card.earlier is some(earlier) { earlier.source } else { source.text }
+  Suggestion { label: source.label, wording, translation: card.text, is_old }
 }
 
 spec fn is_true_to(suggestion: Suggestion, entry: Entry, language: Str) -> Bool {

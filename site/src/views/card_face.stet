@@ -8,7 +8,7 @@ import ../rules/source { Source, length }
 import ../store
 import ./change_table { KindBadge }
 import ./filter
-import ./game_text { GameText, Rewording }
+import ./game_text { GameText, OldTranslation, Rewording }
 import ./lanes { StageIcon }
 import ./moving
 import ./wording
@@ -40,7 +40,7 @@ pub view CardFace(entry: Entry, language: Language) {
       }
     </div>
     if @card.earlier is some(earlier) {
-      <p class="old"><small>"Old translation"</small><GameText text={earlier.translation}/></p>
+      <OldTranslation text={earlier.translation}/>
     }
     if @card.stage != :untranslated {
       if not @card.has_old_text() { <p class="translation"><GameText text={@card.text}/></p> }

@@ -9,7 +9,7 @@ import ../rules/similar
 import ../rules/source { Limit, Source, has_line_break }
 import ../store
 import ./frame { Frame }
-import ./game_text { GameText, Rewording }
+import ./game_text { GameText, OldTranslation, Rewording }
 import ./lanes { StageIcon }
 import ./leaving { AskBeforeLeaving }
 import ./translation_field { TranslationField }
@@ -101,8 +101,13 @@ view Suggestions(id: CardId, on.pick: Text) {
     (label, translation) = (suggestion.label, suggestion.translation)
     <div class="suggestion">
       <div>
-        <small class="muted">"Similar to {label}: {suggestion.wording}"</small>
-        <GameText text={translation}/>
+        if suggestion.is_old {
+          <small class="muted">"Similar to {label}, which used to say: {suggestion.wording}"</small>
+          <OldTranslation text={translation}/>
+        } else {
+          <small class="muted">"Similar to {label}: {suggestion.wording}"</small>
+          <GameText text={translation}/>
+        }
       </div>
       <button
         class="small"

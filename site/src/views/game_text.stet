@@ -16,6 +16,11 @@ pub view GameText(text: Str) {
   </span>
 }
 
+// A translation of an earlier wording, marked as one.
+pub view OldTranslation(text: Str) {
+  <span class="old"><small>"Old translation"</small><GameText text={text}/></span>
+}
+
 // Shows which words of a string were changed.
 pub view Rewording(before: Str, after: Str) {
   <diff_view.Prose

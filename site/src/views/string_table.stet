@@ -5,7 +5,7 @@ import ../dialogs
 import ../rules/board { CardId, Language }
 import ../rules/entry { Entry }
 import ../store
-import ./game_text { GameText }
+import ./game_text { GameText, OldTranslation }
 import ./lanes { StageIcon }
 
 // `translations` is only for the search to read.
@@ -64,6 +64,10 @@ view Translation(entry: Entry, language: Language) {
     <span class="stage-name">
       <StageIcon stage={@card.stage}/><span class="sr-only">"{@card.stage.title} "</span>
     </span>
-    <GameText text={@card.text}/>
+    if entry.is_outdated(language.code) {
+      <OldTranslation text={@card.text}/>
+    } else {
+      <GameText text={@card.text}/>
+    }
   </button>
 }
