@@ -1,7 +1,8 @@
 import csv
 import test_tabs { BrowserTab, css, open_tab }
 import ../helpers {
-  column, french_export, in_lane, open_own_board, return_file, review_all_french, update_source,
+  column, french_export, open_board, in_lane, open_own_board, return_file, review_all_french,
+  update_source,
 }
 import ../sample/sample { version_3 }
 
@@ -216,4 +217,31 @@ test "a worksheet's translations lose only a copy of its own apostrophe" {
   ]
   expect return_file(tab, headings + rows.join("\n")) == ["3 to be drafted: hp, radio, signs"]
   expect tab.texts(css(".translation")) == ["-5 PV", "'80s : les tubes", "Touches : '-','+','='"]
+}
+
+test "a sheet that has only another language, or only ids, is refused" {
+  set_time_limit(120s)
+  lanes = `[{"code":"fr","name":"French"},{"code":"id","name":"Indonesian"}]`
+  tab = open_board("\{\"game\":\"Ferry\",\"languages\":{lanes}}")
+  update_source(tab, "a = Leave")
+
+  tab.click("French worksheet")
+  for heading in ["keys,de", "key,German", "key,en"] {
+    tab.type("Returned translations", "{heading}\na,Verlassen")
+    expect tab.is_disabled("Add 0 drafts")
+    expect tab.has_text(css("dialog .alert"), "Head the right one “translation”.")
+  }
+
+  for heading in ["keys,fr", "key,text", "key,traduction"] {
+    tab.type("Returned translations", "{heading}\na,Quitter")
+    expect tab.texts(css(".outcome")) == ["1 to be drafted: a"]
+  }
+
+  tab.click("Add 1 draft")
+  tab.click("Indonesian worksheet")
+  tab.type("Returned translations", "Key,Id,English\na,1042,Leave")
+  expect tab.has_text(css("dialog .alert"), "Head the right one “translation”.")
+  tab.type("Returned translations", "keys,en,id\na,Leave,Keluar")
+  tab.click("Add 1 draft")
+  expect tab.texts(css(".translation")) == ["Quitter", "Keluar"]
 }
