@@ -1,6 +1,8 @@
+import unicode
 import ../rules/board { Board, Language }
 import ../rules/entry { Entry }
 import ../rules/offers { Offer, take_offers }
+import ../languages
 import ./formats
 import ./worksheet
 import ../rules/styles { first_three }
@@ -32,6 +34,8 @@ table Heading | text: Str            | content: Content {
   voice       | "Voice (English)"    | :other
 }
 
+const foreign_headings: List<Heading> = [:en, :english, :spaced, :german, :indonesian]
+
 type Headings = List<Heading> where it.size <= 5
 
 test "a sheet's text comes from the right column, or the sheet is refused" (
@@ -58,7 +62,9 @@ test "a sheet's text comes from the right column, or the sheet is refused" (
   if not named.is_empty() {
     expect named.any(n => found == "{n}")
   } else if left is [only] {
-    expect found == "{only}"
+    heading = columns[only - 1].0
+    is_foreign = is_returned and foreign_headings.any(it => it.text == heading)
+    expect found == if is_foreign { foreign_refusal(heading) } else { "{only}" }
   } else {
     expect found == refusal(if is_returned { "translation" } else { "text" })
   }
@@ -66,6 +72,10 @@ test "a sheet's text comes from the right column, or the sheet is refused" (
 
 fn refusal(heading: Str) -> Text {
   "It isn't clear which column to read. Head the right one “{heading}”."
+}
+
+fn foreign_refusal(heading: Str) -> Text {
+  "“{heading.trim()}” is another language's column. Head the right one “translation”."
 }
 
 fn text_in(file: Str) -> Text {
@@ -146,3 +156,38 @@ test "a first row that could be a string still is one" {
   expect text_in(each("item.key,Key", "note,Key", "item.key,Key,9,note", "item.key,Key,,Brass"))
     == "Key"
 }
+
+test "a lane takes a lone column of its own language, and never one of another" {
+  own_lanes: List<Language> = [languages.named("Klingon"), languages.named("Võro")]
+  known = languages.matching("") + own_lanes
+  (lane, language) = (each(known), each(known))
+  heading =
+    each(language.name, language.code, " {unicode.upper(language.name)} ", "Text ({language.code})")
+
+  file = "key,note,{heading}\na,Short,Words"
+  found = worksheet.read(file, lane, Board(languages: own_lanes)) catch mistake {
+    expect lane != language and mistake.message.ends_with("“translation”.")
+    return
+  }
+
+  expect lane == language and found == [Offer { label: "a", translation: "Words" }]
+}
+
+type Id = u16?
+type Ids = List<Id> where 1 <= it.size <= 4
+
+test "an id column of nothing but digits is never the text" (ids: Ids, first: u16) {
+  (more, text) =
+    each(("", none), (",English", none), (",text", some("Keluar")), (",id", some("Keluar")))
+  rest = if more.is_empty() { "" } else { ",Keluar" }
+  var file = "Key,Id{more}\nfirst,{first}{rest}\n"
+  for i, id in ids {
+    file.add("k{i},{id.map(number => "{number}") else ""}{rest}\n")
+  }
+
+  found = translation_in(file, "id", "Indonesian")
+  expect if text is some(wanted) { found == wanted } else { found.ends_with("“translation”.") }
+}
+
+expect translation_in("keys,en,id\nten,Ten,10\nquit,Quit,Keluar", "id", "Indonesian") == "10"
+expect translation_in("keys,en,id\nquit,Quit,", "id", "Indonesian") == ""
