@@ -134,10 +134,14 @@ translations that are kept for removed or blank strings. The whole replacement i
   read, and those in the table come before those with a code in brackets.
 - If no heading names the text, every column with a label's, a limit's or a note's heading is set
   aside. If just one is left, it's the text, and otherwise the sheet is refused.
+- A returned sheet is refused, too, if that one column is headed by another language's name or code. That's
+  any language that the page offers or the board has a lane for, including English. One that it doesn't
+  know, such as `Deutsch` or `en_US`, is taken as the lane's text.
 - A row whose translation equals its wording is skipped as still the original, unless that wording is
   under `source`.
 - `Indonesian(id)` is a language, and never a label. A plain `id` is the Indonesian lane's text only
   if it isn't the label's column, nothing else names the text, and no heading has a code in brackets.
+  It's never the text if it has nothing but digits, leaving aside blank cells.
 - The first row is headings if it has a label's heading, and either that comes first, or another
   names the text, or the third cell is a word, where a string would have its limit.
 

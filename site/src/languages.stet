@@ -2,7 +2,7 @@
 import text_search
 import ./rules/board { Language }
 
-const common = [
+pub const common = [
   ("ar", "Arabic"), ("ca", "Catalan"), ("zh-Hans", "Chinese (Simplified)"),
   ("zh-Hant", "Chinese (Traditional)"), ("cs", "Czech"), ("da", "Danish"), ("nl", "Dutch"),
   ("en", "English"), ("fi", "Finnish"), ("fr", "French"), ("de", "German"), ("el", "Greek"),

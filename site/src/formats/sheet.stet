@@ -1,5 +1,7 @@
 // Strings as CSV, or as cells that were copied from a spreadsheet.
 import csv
+import text_search
+import ../rules/board { Language }
 import ../rules/source { Source }
 import ./mistake { Mistake, read_limit }
 
@@ -31,6 +33,12 @@ pub fn Row.has_codes(self) -> Bool { @cells.any(cell => code_in(cell) is not non
 fn code_in(heading: Str) -> Text? {
   (_, code) = (try heading.trim().strip_suffix(")")).cut_last('(')
   (try code).trim().lower_ascii()
+}
+
+// Whether a heading is a language's name or code, or ends in its code.
+pub fn names_language(heading: Str, language: Language) -> Bool {
+  [language.name, language.code].any(name => text_search.equals_no_case(name, heading.trim()))
+    or code_in(heading) == language.code.lower_ascii()
 }
 
 pub fn Row.text_column(self) -> Int? { @column(text_headings) else @coded_column("en") }

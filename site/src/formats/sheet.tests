@@ -159,7 +159,7 @@ test "a first row that could be a string still is one" {
 
 test "a lane takes a lone column of its own language, and never one of another" {
   own_lanes: List<Language> = [languages.named("Klingon"), languages.named("Võro")]
-  known = languages.matching("") + own_lanes
+  known = languages.common + own_lanes
   (lane, language) = (each(known), each(known))
   heading =
     each(language.name, language.code, " {unicode.upper(language.name)} ", "Text ({language.code})")

@@ -1,10 +1,12 @@
 // A worksheet is a spreadsheet of just the lines that one language has left to do.
+import ../languages
 import ../rules/board { Board, Language }
 import ../rules/entry { Entry }
 import ../rules/offers { Offer }
 import ./formats { byte_order_mark }
 import ./line_ends
 import ./marks
+import ./mistake { Mistake }
 import ./sheet
 
 const headings: List<Text> = [
@@ -50,9 +52,8 @@ pub fn read(pasted: Str, language: Language, board: Board) -> List<Offer> {
 fn read_sheet(rows: [sheet.Row], language: Language, board: Board) -> List<Offer>? {
   header = try rows.first()
   label = try header.column(sheet.label_headings)
-  translation = translation_column(header, label, language) else {
-    // Read as a source, a sheet with a choice of columns would give its English.
-    if header.is_header() { _ = header.only_column_left("translation") }
+  translation = translation_column(header, rows[1..], label, language) else {
+    if header.is_header() { check_column_left(header, language, board) }
     return none
   }
 
@@ -73,7 +74,24 @@ fn read_sheet(rows: [sheet.Row], language: Language, board: Board) -> List<Offer
   if source is none { offers } else { marks.unmark(offers, board, language.code) }
 }
 
-fn translation_column(header: sheet.Row, label: Int, language: Language) -> Int? {
+// A sheet that doesn't name its translation is read as a source, which would take any language.
+fn check_column_left(header: sheet.Row, language: Language, board: Board) {
+  heading = header.cell(header.only_column_left("translation"))
+  others = (languages.common + board.languages).filter(other => other.code != language.code)
+  if others.any(other => sheet.names_language(heading, other)) {
+    fail Mistake {
+      line: header.line,
+      message: "“{heading.trim()}” is another language's column. Head the right one “translation”.",
+    }
+  }
+}
+
+fn translation_column(
+  header: sheet.Row,
+  rows: [sheet.Row],
+  label: Int,
+  language: Language,
+) -> Int? {
   (code, name) = (language.code.lower_ascii(), language.name.lower_ascii())
   if not sheet.label_headings.has(code) {
     return header.column(["translation", code, name]) else header.coded_column(code)
@@ -82,5 +100,17 @@ fn translation_column(header: sheet.Row, label: Int, language: Language) -> Int?
   // Indonesian's code is "id", which more often heads the labels, or a column of numbers.
   named = header.column(["translation", name]) else header.coded_column(code)
   if named is not none or header.has_codes() { return named }
-  header.without(label).column([code])
+  var others = header.without(label)
+  while others.column([code]) is some(column) {
+    if not has_only_digits(rows, column) { return column }
+    others = others.without(column)
+  }
+
+  none
+}
+
+// A column that's all blank may be one that nobody has filled in yet.
+fn has_only_digits(rows: [sheet.Row], column: Int) -> Bool {
+  cells = rows.map(row => Text(row.cell(column).trim())).join("")
+  not cells.is_empty() and cells.bytes.all(byte => byte.is_digit())
 }
