@@ -1,5 +1,7 @@
 import test_tabs { css, open_tab, role }
-import ../helpers { column, empty_board, in_lane, open_board, review, update_source }
+import ../helpers {
+  column, empty_board, in_lane, open_board, open_own_board, review, update_source,
+}
 import ../sample/sample { version_3 }
 
 with test_tabs
@@ -179,4 +181,17 @@ test "a file that was opened is the same file when it's pasted" {
   expect tab.texts(css("dialog .change-counts .kind")) == ["1 renamed"]
   tab.click("Update the board")
   expect column(tab, "French", :reviewed) == ["door"]
+}
+
+test "a blank string that's filled in keeps its limit and note" {
+  set_time_limit(120s)
+  tab = open_own_board("# Keep it short\nhint1 [10] =")
+  tab.click("Paste new source")
+  tab.paste("Source strings", "hint1 = Go north\nhint2 =")
+  expect tab.texts(css("td .label")) == ["hint1", "hint2"]
+  expect tab.texts(css("td .kind")) == ["Reworded", "Added"]
+  tab.click("Update the board")
+  tab.click("Paste new source")
+  tab.click("Start from the current list")
+  expect tab.value("Source strings") == "# Keep it short\nhint1 [10] = Go north\nhint2 = \n"
 }
