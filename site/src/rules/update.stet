@@ -4,7 +4,7 @@ import ./card { is_carried }
 import ./changes { is_listed }
 import ./entry { Entry }
 import ./pairing { Pairing, pair }
-import ./source { Source }
+import ./source { Source, is_blank }
 
 pub fn updated(board: Board, file: [Source]) -> Board {
   // The board has the file's strings, in the file's order.
@@ -95,6 +95,14 @@ pub fn updated(board: Board, file: [Source]) -> Board {
       if is_plainly_heir(board.entries, j, file, i) {
         is_listed(board.entries[j].source, result.entries[i].source, news)
       }
+    }
+  }
+
+  // A blank text says nothing of which string it was, so it takes no label from one that stays.
+  claim every change in news {
+    if change.kind == :renamed and is_blank(change.source.text) and change.was is some(was) {
+      not is_in_both(was.label, board.entries, file)
+        and not is_in_both(change.source.label, board.entries, file)
     }
   }
 
@@ -216,13 +224,26 @@ spec fn is_plainly_heir(entries: [Entry], j: Int, file: [Source], i: Int) -> Boo
   (was, now) = (entries[j].source, file[i])
   has_own_label = (every k in 0..entries.size { k == j or entries[k].source.label != was.label })
     and (every k in 0..file.size { k == i or file[k].label != now.label })
-  has_own_text = (every k in 0..entries.size { k == j or entries[k].source.text != now.text })
-    and (every k in 0..file.size { k == i or file[k].text != was.text })
+  is_new_text_own = every k in 0..entries.size { k == j or entries[k].source.text != now.text }
+  is_old_text_own = every k in 0..file.size { k == i or file[k].text != was.text }
+  has_label_that_stays =
+    is_in_both(was.label, entries, file) or is_in_both(now.label, entries, file)
 
   is_unchanged = was.is_same_string(now) and has_own_label
-  is_renamed = was.text == now.text and has_own_text
-  is_reworded = was.label == now.label and has_own_label and has_own_text
+  is_renamed = was.text == now.text
+    and is_new_text_own
+    and is_old_text_own
+    and not (is_blank(now.text) and has_label_that_stays)
+  is_reworded = was.label == now.label
+    and has_own_label
+    and (is_new_text_own or is_blank(now.text))
+    and (is_old_text_own or is_blank(was.text))
   is_unchanged or is_renamed or is_reworded
+}
+
+spec fn is_in_both(label: Str, entries: [Entry], file: [Source]) -> Bool {
+  (any entry in entries { entry.source.label == label })
+    and (any source in file { source.label == label })
 }
 
 // Whether `source` isn't on the board, and the shelf's entry `k` is how it last left.

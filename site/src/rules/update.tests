@@ -125,3 +125,26 @@ test "pasting a file again changes nothing" (
   once = updated(finished(crowded(first)), strings(crowded(second)))
   expect updated(once, strings(crowded(second))) == once
 }
+
+// Half of the texts are blank, and no two labels share any other.
+fn with_blanks(picks: [(Pick, Pick)]) -> List<Source> {
+  Map.of(picks, pick => pick).map((label, text) => Source {
+    label: "k{label}",
+    text: if text < 3 { "" } else { "T{label}.{text}" },
+  })
+}
+
+test "where only blank texts are shared, a label that stays keeps its own note, and gives it to none" (
+  first: List<(Pick, Pick)>,
+  second: List<(Pick, Pick)>,
+) {
+  (before, after) = (with_blanks(first), with_blanks(second))
+  board = updated(Board(), before.map(source => Source { ..source, note: source.label }))
+  for source in updated(board, after).sources() {
+    if before.any(it => it.label == source.label) {
+      expect source.note == source.label
+    } else {
+      expect not after.any(it => it.label == source.note)
+    }
+  }
+}
