@@ -165,6 +165,8 @@ other is the game's own, and keeps every apostrophe.
   whole and ties taken in order. But a label that's in both files is taken as reworded if a string
   that's left over can be the renamed one. The preview marks a rename as a guess if another string
   on the board had the same text.
+- A blank text makes no rename if either label is in both files. So a blank string that's filled in keeps
+  its limit and note. If neither label is, a blank string is renamed like any other.
 - In CSV or cells, a text that differs from the board's only in its line ends is the same text, and the
   board keeps its own. That goes for renames, for strings that return, and for returned sheets, so a file is
   the same whether it's opened or pasted. In lines and JSON, a `\r` that's written out does count.
@@ -257,10 +259,13 @@ These hold for every input, and their claims are in site/src/rules. They share t
 - An unchanged or renamed string keeps its translations, and their stages too if they still fit. A
   reworded one's translations are drafts, with the old text kept. Each rename and rewording is listed
   as one.
-- That rule leaves out a rename or a rewording whose old or new text another string shares. There the
-  board has to guess which old string each new one was. It's proved that no two strings would match each
-  other better than the ones that they were given, and that a missed rewording never leaves both its old
-  text as removed and its new text as added. That the translations then follow the guess is only tested.
+- A blank text is never listed as a rename if either label is in both files. It doesn't keep a string from
+  being listed as reworded, either.
+- The rule on keeping translations leaves out a rename or a rewording whose old or new text another string
+  shares. There the board has to guess which old string each new one was. It's proved that no two strings
+  would match each other better than the ones that they were given, and that a missed rewording never leaves
+  both its old text as removed and its new text as added. That the translations then follow the guess is only
+  tested.
 - An old translation is kept with the wording that it was written for, through any later updates,
   moves and saves, until its card is reviewed. A newer draft takes its place at the next rewording.
   This leaves out a string that's removed while all of its cards are untranslated. Replace can change an

@@ -1,5 +1,5 @@
 // Describes what a new source file changed.
-import ./pairing { Pairing }
+import ./pairing { Pairing, can_rename }
 import ./source { Source }
 
 pub table Kind | title: Str  | counted: Str {
@@ -21,7 +21,7 @@ pub fn list(
   shelved: [Source],
   pairing: Pairing,
 ) -> List<Change> {
-  proved require pairing.is_settled(before, after, 1)
+  proved require pairing.has_likely_pairs(before, after) and pairing.pairs_unchanged(before, after)
   claim result == listing(before, after, shelved, pairing)
   claim every i in 0..after.size {
     if pairing.origins[i] is some(j) { is_listed(before[j], after[i], result) }
@@ -101,7 +101,7 @@ spec fn listing(
   shelved: [Source],
   pairing: Pairing,
 ) -> List<Change> {
-  require pairing.is_one_to_one(before, after, 1)
+  require pairing.has_likely_pairs(before, after)
 
   range_list(0, after.size).flat_map(i => news_of(after[i], before, shelved, pairing.origins[i]))
     + range_list(0, before.size).flat_map(j => removal_of(before[j], pairing.heirs[j]))
@@ -133,7 +133,7 @@ spec fn is_true(change: Change, before: [Source], after: [Source], shelved: [Sou
   if change.was is some(was) {
     before.has(was) and after.has(now) and match change.kind {
       :reworded => was.label == now.label and was.text != now.text
-      :renamed => was.label != now.label and was.text == now.text
+      :renamed => was.label != now.label and can_rename(was, now, before, after)
       :limited => was.is_same_string(now) and was.limit != now.limit
       else => false
     }

@@ -1,35 +1,95 @@
 // Works out which string of the old list each string of the new list used to be.
-import ./source { Source }
+import ./source { Source, is_blank }
+
+// What a string is matched by. A blank text says nothing of which string it is, so if its label is
+// in both lists, it's tied to that label and makes no rename.
+data Key { label: Text, text: Text, is_tied: Bool }
+
+fn keys(list: [Source], other: [Source]) -> List<Key> {
+  claim result.size == list.size
+  claim every i in 0..list.size {
+    stays = any source in other { source.label == list[i].label }
+    result[i]
+      == Key { label: list[i].label, text: list[i].text, is_tied: is_blank(list[i].text) and stays }
+  }
+
+  list.map(source => Key {
+    label: source.label,
+    text: source.text,
+    is_tied: is_blank(source.text) and other.any(it => it.label == source.label),
+  })
+}
 
 // Text counts for more than a label, so that when numbered lines shift by one, each translation
 // follows its own line.
-pub fn closeness(a: Source, b: Source) -> Int {
-  (if a.text == b.text { 2 } else { 0 }) + (if a.label == b.label { 1 } else { 0 })
+fn closeness(a: Key, b: Key) -> Int {
+  if a.label == b.label {
+    return if a.text == b.text { 3 } else { 1 }
+  }
+
+  if a.text == b.text and not a.is_tied and not b.is_tied { 2 } else { 0 }
 }
 
 // `origins` has each new string's place in the old list, and `heirs` is the reverse.
 pub data Pairing { origins: List<Size?>, heirs: List<Size?> }
 
 pub fn pair(before: [Source], after: [Source]) -> Pairing {
-  claim result.is_settled(before, after, 1)
+  claim result.is_settled(keys(before, after), keys(after, before), 1)
+  claim result.has_likely_pairs(before, after) and result.pairs_unchanged(before, after)
   claim every i in 0..after.size {
-    every j in 0..before.size { not result.misses_rewording(before, after, j, i) }
+    every j in 0..before.size {
+      not result.misses_rewording(keys(before, after), keys(after, before), j, i)
+    }
   }
 
+  (old_keys, new_keys) = (keys(before, after), keys(after, before))
   var pairing = Pairing {
     origins: List.filled(after.size, none),
     heirs: List.filled(before.size, none),
   }
 
-  pairing.add_pairs(before, after, 3)
-  pairing.add_clear_renames(before, after)
-  pairing.add_pairs(before, after, 2)
-  pairing.add_rewordings(before, after)
+  pairing.add_pairs(old_keys, new_keys, 3)
+  pairing.add_clear_renames(old_keys, new_keys)
+  pairing.add_pairs(old_keys, new_keys, 2)
+  pairing.add_rewordings(old_keys, new_keys)
   pairing
 }
 
+// Each string has at most one partner, which has its label or could be a rename of it.
+pub spec fn Pairing.has_likely_pairs(self, before: [Source], after: [Source]) -> Bool {
+  @origins.size == after.size
+    and @heirs.size == before.size
+    and (every i in 0..after.size {
+      if @origins[i] is some(j) {
+        j < before.size
+          and @heirs[j] == i
+          and (before[j].label == after[i].label or can_rename(before[j], after[i], before, after))
+      }
+    })
+    and (every j in 0..before.size {
+      if @heirs[j] is some(i) { i < after.size and @origins[i] == j }
+    })
+}
+
+pub spec fn can_rename(was: Source, now: Source, before: [Source], after: [Source]) -> Bool {
+  has_label_that_stays = (any source in after { source.label == was.label })
+    or (any source in before { source.label == now.label })
+  was.text == now.text and not (is_blank(now.text) and has_label_that_stays)
+}
+
+// A string that's in both lists is paired with itself, or with a repeat of itself.
+pub spec fn Pairing.pairs_unchanged(self, before: [Source], after: [Source]) -> Bool {
+  every i in 0..after.size {
+    every j in 0..before.size {
+      not before[j].is_same_string(after[i])
+        or (@origins[i] is some(k) and before[k].is_same_string(after[i]))
+        or (@heirs[j] is some(k) and before[j].is_same_string(after[k]))
+    }
+  }
+}
+
 // Each string has at most one partner, whose closeness is at least `least`.
-pub spec fn Pairing.is_one_to_one(self, before: [Source], after: [Source], least: Int) -> Bool {
+spec fn Pairing.is_one_to_one(self, before: [Key], after: [Key], least: Int) -> Bool {
   @origins.size == after.size
     and @heirs.size == before.size
     and (every i in 0..after.size {
@@ -43,18 +103,18 @@ pub spec fn Pairing.is_one_to_one(self, before: [Source], after: [Source], least
 }
 
 // No two strings that are at least this close are closer to each other than to their partners.
-pub spec fn Pairing.is_settled(self, before: [Source], after: [Source], least: Int) -> Bool {
+spec fn Pairing.is_settled(self, before: [Key], after: [Key], least: Int) -> Bool {
   @is_one_to_one(before, after, least) and @has_no_better_pair(before, after, least)
 }
 
-spec fn Pairing.has_no_better_pair(self, before: [Source], after: [Source], least: Int) -> Bool {
+spec fn Pairing.has_no_better_pair(self, before: [Key], after: [Key], least: Int) -> Bool {
   every i in 0..after.size { @has_no_better_origin(before, after, i, least) }
 }
 
 spec fn Pairing.has_no_better_origin(
   self,
-  before: [Source],
-  after: [Source],
+  before: [Key],
+  after: [Key],
   i: Int,
   least: Int,
 ) -> Bool {
@@ -68,17 +128,22 @@ spec fn Pairing.has_no_better_origin(
 
 // Whether a label's text changed and that wasn't taken as a rewording, though a string with its old
 // text is left as removed and one with its new text as added.
-spec fn Pairing.misses_rewording(self, before: [Source], after: [Source], j: Int, i: Int) -> Bool {
+spec fn Pairing.misses_rewording(self, before: [Key], after: [Key], j: Int, i: Int) -> Bool {
   (was, now) = (before[j], after[i])
   was.label == now.label
     and not (@origins[i] is some(k) and before[k].label == now.label)
     and not (@heirs[j] is some(k) and after[k].label == was.label)
-    and (any k in 0..before.size { @heirs[k] is none and before[k].text == was.text })
-    and (any k in 0..after.size { @origins[k] is none and after[k].text == now.text })
+    and (any k in 0..before.size { @heirs[k] is none and can_stand_in(before[k], was) })
+    and (any k in 0..after.size { @origins[k] is none and can_stand_in(after[k], now) })
+}
+
+// Whether `twin` could take the place of `key` in a rename.
+spec fn can_stand_in(twin: Key, key: Key) -> Bool {
+  twin.text == key.text and (key.is_tied or not twin.is_tied)
 }
 
 // Pairs the strings that are still free and have this closeness.
-fn Pairing.add_pairs(edit self, before: [Source], after: [Source], wanted: Int) {
+fn Pairing.add_pairs(edit self, before: [Key], after: [Key], wanted: Int) {
   proved require @is_one_to_one(before, after, wanted)
   proved require @has_no_better_pair(before, after, wanted + 1)
   claim @is_settled(before, after, wanted)
@@ -96,7 +161,7 @@ fn Pairing.add_pairs(edit self, before: [Source], after: [Source], wanted: Int) 
 }
 
 // Pairs the renames that are each other's best guess, so that a worse one can't get there first.
-fn Pairing.add_clear_renames(edit self, before: [Source], after: [Source]) {
+fn Pairing.add_clear_renames(edit self, before: [Key], after: [Key]) {
   proved require @is_settled(before, after, 3)
   claim @is_one_to_one(before, after, 2) and @has_no_better_pair(before, after, 3)
 
@@ -110,7 +175,7 @@ fn Pairing.add_clear_renames(edit self, before: [Source], after: [Source]) {
   }
 }
 
-fn Pairing.add_rewordings(edit self, before: [Source], after: [Source]) {
+fn Pairing.add_rewordings(edit self, before: [Key], after: [Key]) {
   proved require @is_settled(before, after, 2)
   claim @is_settled(before, after, 1)
   claim every i in 0..after.size {
@@ -133,7 +198,7 @@ fn Pairing.add_rewordings(edit self, before: [Source], after: [Source]) {
 
 // Pairs two strings that have the same label. If either has been taken for a rename, a free string
 // with its text has to be there to take its place.
-fn Pairing.try_rewording(edit self, before: [Source], after: [Source], j: Size, i: Size) {
+fn Pairing.try_rewording(edit self, before: [Key], after: [Key], j: Size, i: Size) {
   proved require j < before.size and i < after.size and before[j].label == after[i].label
   proved require @is_one_to_one(before, after, 1) and @has_no_better_pair(before, after, 2)
   claim @is_one_to_one(before, after, 1) and @has_no_better_pair(before, after, 2)
@@ -167,7 +232,7 @@ fn Pairing.try_rewording(edit self, before: [Source], after: [Source], j: Size, 
 
 // Several strings may have the same text but different translations, as "Back" does on a button and
 // on a piece of armor. Then the one whose label is most alike is the best guess.
-fn best_match(others: [Source], partners: [Size?], source: Source, wanted: Int) -> Size? {
+fn best_match(others: [Key], partners: [Size?], source: Key, wanted: Int) -> Size? {
   proved require partners.size == others.size
   claim if result is some(j) {
     j < others.size and partners[j] is none and closeness(others[j], source) == wanted

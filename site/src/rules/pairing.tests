@@ -78,3 +78,10 @@ test "numbered lines keep their order when they shift, though their texts repeat
 
   expect origins(lists[0], lists[1]) == List.filled_by(24, i => i)
 }
+
+test "a blank text makes a rename only if neither label is in both lists" {
+  expect origins("a=", "a=Go b=") == [0, -1]
+  expect origins("a= b=Go", "b=") == [1]
+  expect origins("a=\u{3000} b=Go", "a=Go b=\u{3000}") == [1, -1]
+  expect origins("a= b=", "a=Go c=") == [0, 1]
+}
