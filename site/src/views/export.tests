@@ -152,3 +152,17 @@ test "backslashes follow the last source, and its Undo" {
   tab.click("Undo")
   expect french_export(tab) == hello
 }
+
+fn start_from_list(tab: BrowserTab) -> Text {
+  tab.click("Paste new source")
+  tab.click("Start from the current list")
+  tab.value("Source strings")
+}
+
+test "a JSON game's export is still JSON after an update from the current list" {
+  set_time_limit(120s)
+  tab = open_own_board(`{"a": "Sail"}`)
+  tab.type("Source strings", start_from_list(tab) + "b = Row")
+  tab.click("Update the board")
+  expect french_export(tab).words().list().join("") == `{"a":"Sail","b":"Row"}`
+}
