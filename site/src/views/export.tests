@@ -166,3 +166,39 @@ test "a JSON game's export is still JSON after an update from the current list" 
   tab.click("Update the board")
   expect french_export(tab).words().list().join("") == `{"a":"Sail","b":"Row"}`
 }
+
+test "the current list changes nothing, whatever the game's format and backslashes" {
+  set_time_limit(120s)
+  tab = open_own_board(each(doubled_source, `a = \C[2]Go`, `{"ui": {"go": " \\Go "}}`, `a,\\Go`))
+  tab.reload()
+  exported = french_export(tab)
+  _ = start_from_list(tab)
+  expect tab.is_visible("No label, text or limit has changed.")
+  tab.click("Update the board")
+  expect french_export(tab) == exported and tab.is_disabled("Undo")
+}
+
+test "an edited list leaves the export's backslashes as they were, however it spells its own" {
+  set_time_limit(120s)
+  (first, typed) = each((`a = \\G`, `b = \G`), (`a = Go`, `b = \\G`))
+  tab = open_own_board(first)
+  tab.type("Source strings", start_from_list(tab) + typed)
+  tab.click("Update the board")
+  expect french_export(tab).lines() == [first, if first == `a = Go` { `b = \G` } else { `b = \\G` }]
+}
+
+test "a file that takes the current list's place sets the format as usual" {
+  set_time_limit(120s)
+  tab = open_own_board(`{"a": "Sail"}`)
+  tab.add_file("en.txt", "text/plain", "a = Sail".bytes)
+  _ = start_from_list(tab)
+  is_opened = each(true, false)
+  if is_opened {
+    tab.drop_files(css(".paste"), ["en.txt"])
+  } else {
+    tab.type("Source strings", "a,Sail")
+  }
+
+  tab.click("Update the board")
+  expect offered_format(tab) == if is_opened { "Lines" } else { "CSV" }
+}
