@@ -16,7 +16,9 @@ A first visit shows a sample game. Press **Try an update** to see the idea, or *
 1. **Paste new source** takes the game's whole list, and previews the changes.
 2. Click a card to translate it. Drag it, or press its button, to move it through Untranslated,
    Drafted, Reviewed and Seen in game. Undo takes back the last 50 changes of this visit. An update
-   also sets the format for exports, and its Undo and Redo restore that.
+   also sets the format for exports, and its Undo and Redo restore that. But one that begins with **Start
+   from the current list**, and is still lines, leaves the format and the export's backslashes as they were.
+   That lasts until the dialog closes or a file is opened in it, even if the list is pasted over.
 3. A lane's **Worksheet** is a spreadsheet of what's left, to send to a volunteer. Paste it back
    when it's filled in, even if the game has been updated since. Existing translations come in there too.
 4. A lane's **Replace** swaps a word in all of its translations at once, after a preview.

@@ -7,8 +7,9 @@ import ./rules/board { Board, CardId, Language, Rewrite, Setup }
 import ./rules/card { Stage, Swap }
 import ./rules/entry { Entry }
 import ./rules/offers { Offer, Replacement }
-import ./rules/source { Limit }
+import ./rules/source { Limit, Source }
 import ./rules/styles { Edits }
+import ./rules/update { updated }
 import ./sample/sample
 
 // How things stood, and how many of this visit's updates had led to that.
@@ -105,6 +106,9 @@ pub fn take_source(file: StringFile) {
   @updates += 1
   choose_format(file.format)
 }
+
+// The board's own list says nothing of the game's files, so this leaves exports as they're written.
+pub fn take_edited_list(list: [Source]) { change(board => board = updated(board, list)) }
 
 pub fn choose_format(choice: Format) { @saved_format.set(choice.name) }
 

@@ -19,26 +19,37 @@ fn reading_of(text: Str) -> Reading {
 
 pub view NewSource(first_text: Str) {
   var text: Text = first_text
+  var began_with_list = false
 
   live reading = reading_of(@text)
   live mistake: Mistake? = if @reading is :refused(found) { found } else { none }
 
+  fn start_from_list() {
+    @text = lines.write(store.board.sources(), store.board.doubles_backslashes)
+    @began_with_list = true
+  }
+
   fn apply() {
     :strings(file) = @reading else return
-    store.take_source(file)
+    if @began_with_list and file.format == :lines {
+      store.take_edited_list(file.sources)
+    } else {
+      store.take_source(file)
+    }
+
     dialogs.close()
   }
 
   <Frame title="New source file" has_unsaved_work={@text != first_text} is_wide={true}>
     <div class="halves">
-      <PasteField label="Source strings" text={edit @text} mistake={@mistake}>
+      <PasteField
+        label="Source strings"
+        text={edit @text}
+        mistake={@mistake}
+        on.open={@began_with_list = false}
+      >
         if @text.is_blank() and not store.board.entries.is_empty() {
-          <button
-            class="small"
-            on.click={@text = lines.write(store.board.sources(), store.board.doubles_backslashes)}
-          >
-            "Start from the current list"
-          </button>
+          <button class="small" on.click={start_from_list()}>"Start from the current list"</button>
         }
       </PasteField>
       <div class="stack">

@@ -6,7 +6,7 @@ import widgets/toasts
 import ../formats/mistake { Mistake }
 
 // `children` go beside the button that opens a file.
-pub view PasteField(label: Str, edit text: Text, mistake: Mistake?, children: view()) {
+pub view PasteField(label: Str, edit text: Text, mistake: Mistake?, on.open, children: view()) {
   live marks: List<code_view.Mark> = if mistake?.line is some(line)
       and @text.lines().get(line - 1) is some(wrong) {
     [code_view.Mark { line, start: 0, end: wrong.size }]
@@ -20,6 +20,7 @@ pub view PasteField(label: Str, edit text: Text, mistake: Mistake?, children: vi
     file = files.first() else return
     if await Files.read_text(file) is some(loaded) {
       @text = loaded
+      await on.open()
     } else {
       toasts.show("That file isn't UTF-8 text. Save it as UTF-8 and try again.", kind: :error)
     }
