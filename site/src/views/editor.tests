@@ -1,4 +1,4 @@
-import test_tabs { css, open_tab, role }
+import test_tabs { BrowserTab, css, open_tab, role, wait }
 import ../helpers { column, in_lane, open_own_board, review, update_source }
 
 with test_tabs
@@ -196,4 +196,26 @@ test "a suggestion is beside the wording that it was written for, and is marked 
       == ["Similar to a, which used to say: Leave Old translation Quitter"]
     tab.click("Close")
   }
+}
+
+// Clicks as a mouse does, which stays where it is while the page answers the press.
+fn click_in_place(tab: BrowserTab, button: Str) {
+  tab.hover(button)
+  tab.pointer_down()
+  wait(100ms)
+  tab.pointer_up()
+}
+
+test "one click saves a string's first note and its card" {
+  set_time_limit(120s)
+  tab = open_own_board("tip = Row")
+  tab.click("Edit tip in French")
+  tab.type("Translation", "Ramez")
+  tab.click("Limit and note, for every language")
+  tab.type("Note", "An order")
+  (button, stage) = each(("Mark reviewed", Stage.reviewed), ("Save draft", Stage.drafted))
+  click_in_place(tab, button)
+  expect column(tab, "French", stage) == ["tip"]
+  tab.click("Edit tip in French")
+  expect tab.texts(css(".note")) == ["An order"]
 }
