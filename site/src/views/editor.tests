@@ -219,3 +219,38 @@ test "one click saves a string's first note and its card" {
   tab.click("Edit tip in French")
   expect tab.texts(css(".note")) == ["An order"]
 }
+
+test "no control moves or changes as the limit or the note is left" {
+  set_time_limit(5m)
+  (source, field, typed) = each(
+    ("tip = Row", "Note", "An order"),
+    ("# An order\ntip = Row", "Note", ""),
+    ("# An order\ntip = Row", "Note", "A very long order. ".repeat(8)),
+    ("#| An\n#| order\ntip = Row", "Note", "An order"),
+    ("#| An\n#| order\ntip = Row", "Note", "An\norder\n\n\n\n\n"),
+    ("tip = Row", "Limit", "3"),
+    ("tip [9] = Row", "Limit", ""),
+    ("tip [9] = Row", "Limit", "3x"),
+  )
+  tab = open_own_board(source)
+  review(tab, "tip", "Ramez")
+  tab.click("Edit tip in French")
+  tab.click("Limit and note, for every language")
+  tab.type(field, typed)
+
+  controls = css("dialog :is(button, summary, input, textarea):not(.toast *)")
+  before = (tab.texts(controls), tab.bounding_boxes(controls))
+  tab.focus("Translation")
+  expect (tab.texts(controls), tab.bounding_boxes(controls)) == before
+}
+
+test "one click raises the limit and reviews a draft that then fits" {
+  set_time_limit(120s)
+  tab = open_own_board("tip [3] = Row")
+  tab.click("Edit tip in French")
+  tab.type("Translation", "Ramez")
+  tab.click("Limit and note, for every language")
+  tab.type("Limit", "10")
+  click_in_place(tab, "Mark reviewed")
+  expect column(tab, "French", :reviewed) == ["tip"] and tab.texts(css(".length")) == ["5/10"]
+}
