@@ -188,6 +188,8 @@ other is the game's own, and keeps every apostrophe.
   editor or lowering its limit below its length sends it back to Drafted, even during a rename.
 - A limit counts characters as a reader would, with placeholders as they're written. A file that
   gives no limit or note leaves the old one, which can be cleared in the editor.
+- The editor shows a limit or a note as it's typed, and saves it as its field is left. So one click on
+  Mark reviewed or Save draft saves the card as well. They're two steps for Undo.
 - A blank source string gets no card, and is exported as it is.
 - If the saved board can't be read, the page shows the sample, and a warning that offers the saved
   data as a file, unchanged. The warning goes at the next change that's saved.

@@ -1,4 +1,5 @@
 // The dialog in which one card is translated and reviewed.
+import browser
 import icons { Icon }
 import widgets/toasts
 import ../dialogs
@@ -17,11 +18,33 @@ import ./wording
 
 var opens_next = false
 
+// What's in the field for the limit or the note, before it's saved.
+type Typing = nothing | limit(Text) | note(Text)
+
+// The string as it will be once that's saved.
+fn Typing.applied_to(self, source: Source) -> Source {
+  match self {
+    :nothing => source
+    :note(typed) => Source { ..source, note: typed.trim() }
+    :limit(typed) if typed.is_blank() => Source { ..source, limit: none }
+    :limit(typed) => {
+      number = typed.trim().to_int() else return source
+      Source { ..source, limit: Limit.of(number) else return source }
+    }
+  }
+}
+
 pub view Editor(id: CardId) {
+  var typing = Typing.nothing
+
   live found: Entry? = store.board.entry(id)
 
   // If another tab takes the string away, the dialog stays, so that what was typed can be copied.
-  live entry = @found else Entry(Source { label: id.label, text: id.source_text })
+  live saved = @found else Entry(Source { label: id.label, text: id.source_text })
+
+  // The press on a button saves a limit or a note. That's shown already, so that nothing moves from
+  // under the pointer before the click is over.
+  live entry = @saved.carried(@typing.applied_to(@saved.source))
   live card = @entry.card(id.language.code)
 
   var first_text = @card.text
@@ -53,7 +76,7 @@ pub view Editor(id: CardId) {
     <Original source={@entry.source} card={@card}/>
     <TranslationField source={@entry.source} text={edit @text}/>
     <Suggestions id={id} on.pick={@text = value}/>
-    <LimitAndNote id={id} source={@entry.source}/>
+    <LimitAndNote id={id} source={@saved.source} typing={edit @typing}/>
     <div class="frame-buttons">
       <label><input type="checkbox" checked={edit @opens_next}/>"Then open the next card"</label>
       <button on.click={save(:drafted)}>
@@ -121,8 +144,10 @@ view Suggestions(id: CardId, on.pick: Text) {
 }
 
 // Each field is saved as it's left, so that the dialog's own buttons can't lose it.
-view LimitAndNote(id: CardId, source: Source) {
-  var is_typing = false
+view LimitAndNote(id: CardId, source: Source, edit typing: Typing) {
+  // A field of one line would run a note's lines together. A taller one stays, lest the buttons
+  // move.
+  var had_lines = has_line_break(source.note)
 
   fn annotate(limit: Limit?, note: Str) {
     store.annotate(id, limit, note.trim()) catch refusal {
@@ -132,26 +157,38 @@ view LimitAndNote(id: CardId, source: Source) {
 
   <details>
     <summary>"Limit and note, for every language"</summary>
-    <div class="annotations" on.input={@is_typing = true} on.focusout={@is_typing = false}>
-      <label>
+    <div class="annotations" on.focusout={@typing = :nothing}>
+      <label on.input={@typing = :limit(typed_in("limit"))}>
         "Limit"
         <input
+          id="limit"
           inputmode="numeric"
           placeholder="None"
           value={source.limit}
           on.change={annotate(value, source.note)}
         />
       </label>
-      <label>
+      <label on.input={@typing = :note(typed_in("note"))}>
         "Note"
-        // A field of one line would run a note's lines together.
-        if has_line_break(source.note) {
-          <textarea value={source.note} on.change={annotate(source.limit, value)}></textarea>
+        if @had_lines or has_line_break(source.note) {
+          <textarea
+            id="note"
+            value={source.note}
+            on.change={annotate(source.limit, value)}
+          ></textarea>
         } else {
-          <input value={source.note} on.change={annotate(source.limit, value)}/>
+          <input id="note" value={source.note} on.change={annotate(source.limit, value)}/>
         }
       </label>
     </div>
-    if @is_typing { <AskBeforeLeaving/> }
+    if @typing != :nothing { <AskBeforeLeaving/> }
   </details>
+}
+
+// A handler on the field itself would put its saved value back at each key.
+fn typed_in(id: HtmlName) -> Text {
+  field = document.get_element_by_id(id) else panic("the field that was typed in has gone")
+  field.as<HTMLInputElement>()?.value
+    else field.as<HTMLTextAreaElement>()?.value
+    else panic("it isn't a field")
 }

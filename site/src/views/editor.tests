@@ -238,7 +238,9 @@ test "no control moves or changes as the limit or the note is left" {
   tab.click("Limit and note, for every language")
   tab.type(field, typed)
 
-  controls = css("dialog :is(button, summary, input, textarea):not(.toast *)")
+  // These are the editor's own, and not those of the notice that says why a limit isn't valid.
+  controls =
+    css("dialog :is(.field, details, .frame-buttons) :is(button, summary, input, textarea)")
   before = (tab.texts(controls), tab.bounding_boxes(controls))
   tab.focus("Translation")
   expect (tab.texts(controls), tab.bounding_boxes(controls)) == before
