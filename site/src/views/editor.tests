@@ -1,5 +1,8 @@
+import csv
 import test_tabs { BrowserTab, css, open_tab, role, wait }
-import ../helpers { column, in_lane, open_own_board, review, update_source }
+import ../helpers {
+  column, in_lane, open_own_board, return_file, review, review_all_french, update_source,
+}
 
 with test_tabs
 
@@ -255,4 +258,29 @@ test "one click raises the limit and reviews a draft that then fits" {
   tab.type("Limit", "10")
   click_in_place(tab, "Mark reviewed")
   expect column(tab, "French", :reviewed) == ["tip"] and tab.texts(css(".length")) == ["5/10"]
+}
+
+test "a wording that's changed back has a plain draft" {
+  set_time_limit(120s)
+  tab = open_own_board("a = Leave")
+  review(tab, "a", "Quitter")
+  update_source(tab, "a = Go")
+  update_source(tab, "a = Leave\nb = Stay")
+  expect column(tab, "French", :drafted) == ["a"] and tab.texts(css(".translation")) == ["Quitter"]
+  tab.click("Edit a in French")
+  expect tab.value("Translation") == "Quitter"
+  for words in ["What was reworded", "Old translation"] {
+    expect not tab.has_text(css("body"), words)
+  }
+
+  tab.click("Close")
+
+  tab.click("French worksheet")
+  tab.click("Download 2 lines")
+  tab.click("Close")
+  expect csv.rows(tab.downloads()[0].text(), ',')[1] == ["a", "Leave", "", "", "", "Quitter", ""]
+
+  _ = return_file(tab, "b = Rester")
+  review_all_french(tab)
+  expect column(tab, "French", :reviewed) == ["a", "b"]
 }
