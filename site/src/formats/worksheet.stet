@@ -26,7 +26,8 @@ pub fn write(board: Board, language: Str) -> Text {
 fn cells(entry: Entry, language: Str) -> List<Text> {
   (source, card) = (entry.source, entry.card(language))
   limit = if source.limit is some(most) { "{most}" } else { "" }
-  [source.label, source.text, "", limit, source.note, card.text, card.earlier?.source else ""]
+  earlier = entry.earlier(language)?.source else ""
+  [source.label, source.text, "", limit, source.note, card.text, earlier]
 }
 
 // Reads a filled-in worksheet, or else a translated file in any of the source's formats.

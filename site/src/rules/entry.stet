@@ -133,6 +133,21 @@ pub fn Entry.is_outdated(self, language: Str) -> Bool {
   card.has_old_text() and card.earlier?.source != @source.text
 }
 
+// The earlier wording and its translation, to show beside a card.
+pub fn Entry.earlier(self, language: Str) -> Earlier? {
+  // Nothing is said to be reworded that reads as it did, and nothing else is hidden.
+  spec kept = @card(language).earlier
+  claim result == if kept?.source == @source.text { none } else { kept }
+
+  // A text that was written for another wording is always shown as the old translation.
+  spec wording = @card(language).written_for(@source)
+  claim if wording != @source.text {
+    result?.source == wording and result?.translation == @card(language).text
+  }
+
+  @card(language).earlier
+}
+
 // A translation of an earlier wording is left out, since someone has to look at it first.
 pub fn Entry.can_be_reviewed_in_bulk(self, language: Str, choice: Choice) -> Bool {
   claim result

@@ -33,13 +33,13 @@ pub view CardFace(entry: Entry, language: Language) {
       if @card.stage == :reviewed { <MoveButton id={@id} to={:seen}/> }
     </header>
     <div class="source">
-      if @card.earlier is some(earlier) {
+      if entry.earlier(language.code) is some(earlier) {
         <Rewording before={earlier.source} after={entry.source.text}/>
       } else {
         <GameText text={entry.source.text}/>
       }
     </div>
-    if @card.earlier is some(earlier) {
+    if entry.earlier(language.code) is some(earlier) {
       <OldTranslation text={earlier.translation}/>
     }
     if @card.stage != :untranslated {

@@ -4,7 +4,7 @@ import icons { Icon }
 import widgets/toasts
 import ../dialogs
 import ../rules/board { CardId }
-import ../rules/card { Card, Stage }
+import ../rules/card { Card, Earlier, Stage }
 import ../rules/entry { Entry }
 import ../rules/similar
 import ../rules/source { Limit, Source, has_line_break }
@@ -73,7 +73,7 @@ pub view Editor(id: CardId) {
         "Another tab has saved “{@card.text}”. Saving here will replace it."
       </p>
     }
-    <Original source={@entry.source} card={@card}/>
+    <Original source={@entry.source} card={@card} earlier={@entry.earlier(id.language.code)}/>
     <TranslationField source={@entry.source} text={edit @text}/>
     <Suggestions id={id} on.pick={@text = value}/>
     <LimitAndNote id={id} source={@saved.source} typing={edit @typing}/>
@@ -99,7 +99,7 @@ pub view Editor(id: CardId) {
   </Frame>
 }
 
-view Original(source: Source, card: Card) {
+view Original(source: Source, card: Card, earlier: Earlier?) {
   <div class="speech dark">
     <span class="stage-name" data-stage={card.stage}>
       <StageIcon stage={card.stage}/>{card.stage.title}
@@ -109,12 +109,12 @@ view Original(source: Source, card: Card) {
   if not source.note.is_empty() {
     <p class="note muted"><Icon name={icons.message_square}/>" {source.note}"</p>
   }
-  if card.earlier is some(earlier) {
+  if earlier is some(was) {
     <div class="old">
       <small>"What was reworded"</small>
-      <Rewording before={earlier.source} after={source.text}/>
+      <Rewording before={was.source} after={source.text}/>
       <small>"Old translation"</small>
-      <GameText text={earlier.translation}/>
+      <GameText text={was.translation}/>
     </div>
   }
 }
