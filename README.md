@@ -174,6 +174,9 @@ other is the game's own, and keeps every apostrophe.
   the same whether it's opened or pasted. In lines and JSON, a `\r` that's written out does count.
 - A string whose label and text both change is one removed and one added. The editor suggests the
   old translation if the words are similar.
+- If a wording is changed back to the one that a card's translation was written for, the card stays in
+  Drafted as a plain draft, which Review all takes. It shows no rewording and no old translation, and its
+  worksheet row has no earlier source. A newer draft that was written in between is the old translation.
 - A suggestion is shown beside the wording that it was written for. If its string has been reworded since,
   it's marked "Old translation", as it is on its card, in its editor and in All strings.
 - A removed string's translations, limit and note are kept, and return if its label and text do. If it
@@ -241,6 +244,8 @@ These hold for every input, and their claims are in site/src/rules. They share t
 - Of the cards that it's given, Review all reviews just the drafts that pass the checks, were written
   for today's wording and haven't changed since they were shown. An old translation counts as written
   for today's wording once it's been edited at all, other than by Replace.
+- The earlier wording that's given for a card, its editor and its worksheet row is never today's. If the
+  card's text was written for another wording, it's that one, with that text as the old translation.
 - Each suggestion is a translation that the board has, with the wording that it was written for, and counts
   as old just if its string has another wording now.
 - Saving Game and languages changes the name only if it was edited, and adds or takes away just the

@@ -145,7 +145,8 @@ pub fn Entry.earlier(self, language: Str) -> Earlier? {
     result?.source == wording and result?.translation == @card(language).text
   }
 
-  @card(language).earlier
+  earlier = try @card(language).earlier
+  if earlier.source == @source.text { none } else { earlier }
 }
 
 // A translation of an earlier wording is left out, since someone has to look at it first.

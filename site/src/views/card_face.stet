@@ -43,7 +43,9 @@ pub view CardFace(entry: Entry, language: Language) {
       <OldTranslation text={earlier.translation}/>
     }
     if @card.stage != :untranslated {
-      if not @card.has_old_text() { <p class="translation"><GameText text={@card.text}/></p> }
+      if not entry.is_outdated(language.code) {
+        <p class="translation"><GameText text={@card.text}/></p>
+      }
       <Problems source={entry.source} text={@card.text}/>
     }
   </article>
