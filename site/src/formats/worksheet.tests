@@ -283,3 +283,13 @@ test "an export that comes back untranslated drafts nothing, whatever spaces its
   expect preview(board.entries, "fr", read(file, french, board), first_three).outcomes
     == [:untranslated]
 }
+
+test "a sheet whose apostrophes were hidden reads the same once its drafts have been replaced" {
+  var board = updated(Board(), [Source { label: "a", text: "'+' to zoom" }])
+  editable(edit board)[0].write("fr", "'+' pour zoomer")
+  file = sheet_of([headings, ["a", "'+' to zoom", "'+' pour agrandir", "", "", "'+' pour zoomer"]])
+  first = read(file, french, board)
+  _ = take_offers(edit editable(edit board), "fr", first, first_three)
+  expect board.entries[0].card("fr").text == "'+' pour agrandir"
+  expect read(file, french, board) == first
+}
