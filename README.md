@@ -358,7 +358,8 @@ that choice. One from before backslashes could be doubled forgets that when it s
   first, has those quotes taken as text. CSV with commas has neither problem.
 - **An apostrophe that looks like the worksheet's is taken for it.** Beside `-5 HP`, a translation that's
   meant to begin `'-` has to be typed in the editor. A spreadsheet that hides apostrophes makes
-  `'+' to zoom` look like a marked `+' to zoom`, and it's read so once the board has forgotten that wording.
+  `'+' to zoom` look like a marked `+' to zoom`. It's read so if the board no longer has that wording or
+  draft, and no row's source shows that they were hidden.
 - **A card keeps just one old translation.** If a reworded string gets half a new draft and is reworded
   again, that takes the place of the last reviewed text. An old translation doesn't return if its string
   is removed while all of its cards are untranslated.

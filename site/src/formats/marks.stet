@@ -16,6 +16,11 @@ pub fn unmark(rows: [Offer], board: Board, language: Str) -> List<Offer> {
   strings = Map.of(board.entries, it => (it.source.label, (it.source.text, it.card(language).text)))
   known = known_texts(board, language)
   shows_marks = rows.any(row => row.label.starts_with("'") and not strings.has(row.label))
+  hides_marks = rows.any(row => {
+    (wording, _) = strings.get(row.label) else return false
+    row.source == wording and begins_with_mark(wording)
+  })
+
   rows.map(row => {
     source_cell = row.source else return row
 
@@ -25,11 +30,11 @@ pub fn unmark(rows: [Offer], board: Board, language: Str) -> List<Offer> {
     if shows_marks { labels.sort_by(label => marked(label) != row.label) }
     label = labels.first_where(label => reading_as(source_cell, strings[label].0) is not none)
       else labels.first()
-      else likeliest(row.label, known)
+      else likeliest(row.label, known, hides_marks)
 
     (wording, text) = strings.get(label) else ("", "")
-    source = reading_as(source_cell, wording) else likeliest(source_cell, known)
-    draft = reading_as(row.draft, text) else likeliest(row.draft, known)
+    source = reading_as(source_cell, wording) else likeliest(source_cell, known, hides_marks)
+    draft = reading_as(row.draft, text) else likeliest(row.draft, known, hides_marks)
     translation = without_copied_marks(row.translation, [source, draft])
     Offer { ..row, label, source, translation, draft }
   })
@@ -56,14 +61,14 @@ fn marked(text: Str) -> Text {
   rows[0][1]
 }
 
+fn begins_with_mark(text: Str) -> Bool { marks_in(marked(text).char_list(), text).has(0) }
+
 // The texts that a worksheet would have written as this cell, if its first mark may be hidden.
 fn originals(cell: Str) -> List<Text> {
   (shown, hidden) = (csv.unescape_formula(cell), csv.unescape_formula("'{cell}"))
   var found = List<Text>()
   if marked(shown) == cell { found.push(shown) }
-  if marked(hidden) == "'{cell}" and marks_in("'{cell}".char_list(), hidden).has(0) {
-    found.push(hidden)
-  }
+  if marked(hidden) == "'{cell}" and begins_with_mark(hidden) { found.push(hidden) }
 
   found
 }
@@ -77,11 +82,11 @@ fn reading_as(cell: Str, wanted: Str) -> Text? {
   readings(cell).first_where(text => line_ends.are_alike(text, wanted))
 }
 
-fn likeliest(cell: Str, known: Set<Text>) -> Text {
+// If the board doesn't know the text, it goes by whether the sheet is seen to hide marks.
+fn likeliest(cell: Str, known: Set<Text>, hides_marks: Bool) -> Text {
   if not cell.has('\'') { return cell }
-  readings(cell).first_where(text => known.has(line_ends.plain(text)))
-    else originals(cell).first()
-    else cell
+  guess = if hides_marks { originals(cell).last() } else { originals(cell).first() }
+  readings(cell).first_where(text => known.has(line_ends.plain(text))) else guess else cell
 }
 
 // An apostrophe is a copy if it stands where a mark could, and before the same character as a mark
