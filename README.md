@@ -203,8 +203,9 @@ other is the game's own, and keeps every apostrophe.
 These hold for every input, and their claims are in site/src/rules. They share three gaps:
 
 - They're about strings and rows that have already been read, and an export before it's written. Reading
-  and writing files is only tested, and can alter a text or a label, as REVIEWS.md shows. Some rules need
-  each label to be unique, which is checked as a file is read.
+  and writing files is only tested, and so is matching a cell's apostrophes and line ends to the board's.
+  Limits says where that can alter a text. Some rules need each label to be unique, which is checked as a
+  file is read.
 - A placeholder is whatever the board's choice finds. A code that it doesn't know, such as `<align=center>`
   or `%o`, isn't checked.
 - They say what an action does if it finishes. That it never crashes is proved only for a few steps, such
@@ -244,8 +245,9 @@ These hold for every input, and their claims are in site/src/rules. They share t
 - Of the cards that it's given, Review all reviews just the drafts that pass the checks, were written
   for today's wording and haven't changed since they were shown. An old translation counts as written
   for today's wording once it's been edited at all, other than by Replace.
-- The earlier wording that's given for a card, its editor and its worksheet row is never today's. If the
-  card's text was written for another wording, it's that one, with that text as the old translation.
+- The earlier wording that's worked out for a card is never today's. If the card's text was written for
+  another wording, it's that one, with that text as the old translation. That the card, its editor and its
+  worksheet row show it is only tested.
 - Each suggestion is a translation that the board has, with the wording that it was written for, and counts
   as old just if its string has another wording now.
 - Saving Game and languages changes the name only if it was edited, and adds or takes away just the
@@ -268,8 +270,8 @@ These hold for every input, and their claims are in site/src/rules. They share t
 - An unchanged or renamed string keeps its translations, and their stages too if they still fit. A
   reworded one's translations are drafts, with the old text kept. Each rename and rewording is listed
   as one.
-- A blank text is never listed as a rename if either label is in both files. It doesn't keep a string from
-  being listed as reworded, either.
+- A blank text is never listed as a rename if either label is in both files. A string that's filled in or
+  made blank is listed as reworded, however many others are blank, unless another has its other text.
 - The rule on keeping translations leaves out a rename or a rewording whose old or new text another string
   shares. There the board has to guess which old string each new one was. It's proved that no two strings
   would match each other better than the ones that they were given, and that a missed rewording never leaves
@@ -317,6 +319,8 @@ answer on the board is only tested.
   whether it's blank.
 - Reading and writing every kind of file, including a worksheet's cells, older boards and backups,
   which columns of a sheet are read, and which of its rows are still the original.
+- Which apostrophes a returned sheet loses, that the same file moves no card whether it's opened or pasted,
+  how a Lines export is spelled, and that the current list leaves the export's format alone.
 - The guess among strings with the same text, that a file with no limit or note leaves the old one,
   and that a renamed or reworded string's own come before those that were kept.
 - That a returned row finds a string that has since been renamed or reworded, and which outcome
@@ -326,7 +330,8 @@ answer on the board is only tested.
 - The warning that codes have changed places.
 - That Replace takes its matches from left to right, with no overlap, and its count of the cards that go back.
 - Which cards Review all is given, which translations are suggested, and the order of lanes after an edit.
-- Saving, Undo, two tabs at once, and asking before typing is lost.
+- Saving, Undo, two tabs at once, asking before typing is lost, and that nothing in the editor moves as a
+  limit or a note is saved.
 - All that the page draws, including that old translations, replaced drafts and guesses are visible,
   and that each control calls the right rule.
 
@@ -341,7 +346,9 @@ A browser keeps one board, of about 5 MB at most, and the page says if it can't 
 strings in six languages, a move took about half a second and an update about a second and a half.
 Flipping a switch in Placeholders took about a second, or over two with 20 codes that begin with a
 common letter. Replacing a word in all 3,000 cards of a lane took about half a second, and its preview a
-tenth of a second for each key. Two people's boards aren't merged, so share work by worksheets. A copy of
+tenth of a second for each key. With an apostrophe and a Windows line end in each of 3,000 strings, the
+preview of a returned worksheet took about a second, and so did that of renaming them all.
+Two people's boards aren't merged, so share work by worksheets. A copy of
 the page from before the check on `%g` can't open a board or a backup that this one has saved. One from
 before Placeholders drops the choice when it saves, or can't open the board if a review passes only under
 that choice. One from before backslashes could be doubled forgets that when it saves.
@@ -360,6 +367,8 @@ that choice. One from before backslashes could be doubled forgets that when it s
   meant to begin `'-` has to be typed in the editor. A spreadsheet that hides apostrophes makes
   `'+' to zoom` look like a marked `+' to zoom`. It's read so if the board no longer has that wording or
   draft, and no row's source shows that they were hidden.
+- **A worksheet marks an old translation only by its "earlier source".** That's filled in until the card is
+  reviewed, so it's also there beside a newer draft that was written for today's wording.
 - **A card keeps just one old translation.** If a reworded string gets half a new draft and is reworded
   again, that takes the place of the last reviewed text. An old translation doesn't return if its string
   is removed while all of its cards are untranslated.
@@ -375,7 +384,8 @@ that choice. One from before backslashes could be doubled forgets that when it s
 - **In a file of lines, `\n`, `\r` and `\t` are escapes,** so write a backslash code such as `\n[1]` as
   `\\n[1]` there.
 - **Reading lines takes the plain spaces off a text's ends,** even in the page's own export. To keep one in a
-  source, write it as `\u0020`, as Start from the current list does.
+  source, write it as `\u0020`, as Start from the current list does. A returned line that's the original
+  without those spaces is skipped as still the original.
 - **A sheet can't change just a text's line ends.** Use lines or JSON for that. Line ends in a label or a
   note are taken as they come.
 - **Replace tells apart characters that look alike,** such as a space and a no-break space, or `'` and `’`.
