@@ -29,11 +29,19 @@ pub fn switch_styles(tab: BrowserTab, titles: [Str]) {
   tab.click("Save")
 }
 
+// Opens the page in a browser that has saved this board.
 pub fn open_board(saved: Str) -> BrowserTab {
   tab = open_tab("/")
   tab.store(:unsent, "board", saved)
   tab.reload()
   tab
+}
+
+// Opens a file in the Backup dialog. A board that has work on it then asks before it's replaced.
+pub fn open_backup(tab: BrowserTab, file: [u8]) {
+  tab.add_file("board.json", "application/json", file)
+  choose_from_menu(tab, "Backup")
+  tab.drop_files(css(".drop-zone"), ["board.json"])
 }
 
 pub const empty_board = `{"game":"Ferry","languages":[{"code":"fr","name":"French"}]}`
@@ -66,8 +74,20 @@ pub fn french_export(tab: BrowserTab) -> Text {
   tab.downloads().last()?.text() else panic("nothing was downloaded")
 }
 
-pub fn review(tab: BrowserTab, label: Str, translation: Str) {
-  tab.click("Edit {label} in French")
-  tab.type("Translation", translation)
-  tab.click("Mark reviewed")
+// Types a card's translation in its editor, and takes the card to a stage.
+pub fn translate(tab: BrowserTab, label: Str, text: Str, to: Stage, language: Str = "French") {
+  tab.click("Edit {label} in {language}")
+  tab.type("Translation", text)
+  tab.click(if to == :drafted { "Save draft" } else { "Mark reviewed" })
+  if to == :seen { tab.click("Move {label} in {language} to Seen in game") }
+}
+
+// Types these in the open dialog's list of languages, and leaves that field.
+pub fn add_languages(tab: BrowserTab, typed: [Str]) {
+  for name in typed {
+    tab.type(css("#languages"), name)
+    tab.press("enter")
+  }
+
+  tab.focus("Game")
 }

@@ -1,5 +1,5 @@
 import test_tabs { BrowserTab, css, open_tab }
-import ../helpers { choose_from_menu, column, update_source }
+import ../helpers { choose_from_menu, column, open_backup, open_board, update_source }
 
 with test_tabs
 
@@ -13,42 +13,29 @@ test "a backup rescues work that a full browser couldn't save" {
   full.click("Save a backup")
 
   other = open_tab("/", browser: "laptop")
-  other.add_file("board.json", "application/json", full.downloads()[0].body)
-  choose_from_menu(other, "Backup")
-  other.drop_files(css(".drop-zone"), ["board.json"])
+  open_backup(other, full.downloads()[0].body)
   expect other.texts(css(".ready")) == ["8 of 13 ready", "6 of 13 ready", "3 of 13 ready"]
 }
 
 test "a file that isn't a backup leaves the board alone" {
   tab = open_tab("/")
-  tab.add_file("en.json", "application/json", `{"a": "Hi"}`.bytes)
-  choose_from_menu(tab, "Backup")
-  tab.drop_files(css(".drop-zone"), ["en.json"])
+  open_backup(tab, `{"a": "Hi"}`.bytes)
   expect tab.is_visible("That file isn't a board's backup, or it's damaged.")
   expect column(tab, "German", :seen) == ["menu.start", "menu.quit"]
 }
 
 test "a saved board that can't be read is reported, and offered as a file" {
-  tab = open_tab("/")
-  tab.store(:unsent, "board", "damaged")
-  tab.reload()
+  tab = open_board("damaged")
   expect tab.has_text(css(".alert"), "couldn't be read")
   tab.click("Download the unreadable board")
   expect tab.downloads().map(file => file.text()) == ["damaged"]
 }
 
-fn open_saved(board: Str, is_backup: Bool) -> BrowserTab {
+// Brings in a board both ways that it can arrive: from the browser's storage, and in a backup.
+fn open_either_way(board: Str) -> BrowserTab {
+  if each(false, true) { return open_board(board) }
   tab = open_tab("/")
-  if is_backup {
-    file = "\{\"translation_update_board\":{board}}"
-    tab.add_file("board.json", "application/json", file.bytes)
-    choose_from_menu(tab, "Backup")
-    tab.drop_files(css(".drop-zone"), ["board.json"])
-  } else {
-    tab.store(:unsent, "board", board)
-    tab.reload()
-  }
-
+  open_backup(tab, "\{\"translation_update_board\":{board}}")
   tab
 }
 
@@ -65,7 +52,7 @@ const old_board = `{"game":"Ferry","languages":[{"code":"fr","name":"French"}],"
 
 test "an old board or backup opens with its broken codes back in Drafted" {
   set_time_limit(120s)
-  tab = open_saved(old_board, each(true, false))
+  tab = open_either_way(old_board)
   expect column(tab, "French", :drafted) == ["done"]
   expect column(tab, "French", :reviewed) == ["quit"]
   expect tab.texts(css(".problem")) == ["Stray % (write %% for a percent sign)"]
@@ -92,7 +79,7 @@ test "an old board or backup opens with its dropped codes back in Drafted" {
 
   // Before the check on stray signs, a string had no version.
   board = board_with_fewer_codes.replace(`"stet_version":2,`, each(`"stet_version":2,`, ""))
-  tab = open_saved(board, each(true, false))
+  tab = open_either_way(board)
   expect column(tab, "French", :drafted) == ["far"]
   expect column(tab, "French", :reviewed) == ["quit"]
   expect tab.texts(css(".problem")) == ["Missing %g"]
@@ -111,9 +98,7 @@ test "whatever keeps a board from being read, its file has just what was saved" 
     board_with_fewer_codes.replace(`"stet_version":2`, `"stet_version":3`),
     "\u{feff} Épuisé \u{1f6a2}\r\n\\n\"\n",
   )
-  tab = open_tab("/")
-  tab.store(:unsent, "board", saved)
-  tab.reload()
+  tab = open_board(saved)
 
   // A change that can't be saved leaves the old data there, so it's still offered.
   if each(false, true) {

@@ -1,7 +1,7 @@
 import csv
 import test_tabs { BrowserTab, css, open_tab, role, wait }
 import ../helpers {
-  column, in_lane, open_own_board, return_file, review, review_all_french, update_source,
+  column, in_lane, open_own_board, return_file, review_all_french, translate, update_source,
 }
 
 with test_tabs
@@ -31,9 +31,7 @@ test "what's over the limit is marked, and can be saved only as a draft" {
 
 test "the old translation stays in sight while a new one is drafted" {
   tab = open_tab("/")
-  tab.click("Edit tip.lantern in French")
-  tab.type("Translation", `Touchez {button}.`)
-  tab.click("Save draft")
+  translate(tab, "tip.lantern", `Touchez {button}.`, :drafted)
   tab.click("Edit tip.lantern in French")
   expect tab.texts(css("dialog del")) == ["Hold"] and tab.texts(css("dialog ins")) == ["Tap"]
   expect tab.has_text(css("dialog .old"), `Maintenez {button} pour allumer la lanterne.`)
@@ -95,9 +93,7 @@ test "someone who is typing hears that another tab has saved the same card" {
   (first, second) = (open_tab("/"), open_tab("/"))
   first.click("Edit tip.fog in French")
   first.type("Translation", "Sonne")
-  second.click("Edit tip.fog in French")
-  second.type("Translation", "Sonnez")
-  second.click("Save draft")
+  translate(second, "tip.fog", "Sonnez", :drafted)
   expect first.is_visible("Another tab has saved “Sonnez”. Saving here will replace it.")
   expect first.value("Translation") == "Sonne"
 }
@@ -115,9 +111,7 @@ test "a string that returns as a rewording has its translations back, or else su
   tab = open_tab("/")
   update_source(tab, "bye = Farewell")
   update_source(tab, "menu.quit = Leave")
-  tab.click("Edit menu.quit in French")
-  tab.type("Translation", "Partir")
-  tab.click("Save draft")
+  translate(tab, "menu.quit", "Partir", :drafted)
 
   update_source(tab, "menu.quit = Quit")
   expect column(tab, "German", :seen) == ["menu.quit"]
@@ -132,9 +126,7 @@ test "a reviewed card can be sent back, and one that's emptied is untranslated" 
   tab.click("Edit hud.fare in French")
   tab.click("Back to draft")
   expect column(tab, "French", :drafted).has("hud.fare")
-  tab.click("Edit hud.fare in French")
-  tab.type("Translation", "")
-  tab.click("Save draft")
+  translate(tab, "hud.fare", "", :drafted)
   expect column(tab, "French", :untranslated).has("hud.fare")
 }
 
@@ -188,7 +180,7 @@ test "a reload asks before it throws typing away" {
 test "a suggestion is beside the wording that it was written for, and is marked if it's old" {
   set_time_limit(120s)
   tab = open_own_board("a = Leave")
-  review(tab, "a", "Quitter")
+  translate(tab, "a", "Quitter", :reviewed)
   for (source, label) in [
     ("a = Delete my save\nb = Delete my save", "b"),
     ("c = Delete my save now", "c"),
@@ -236,7 +228,7 @@ test "no control moves or changes as the limit or the note is left" {
     ("tip [9] = Row", "Limit", "3x"),
   )
   tab = open_own_board(source)
-  review(tab, "tip", "Ramez")
+  translate(tab, "tip", "Ramez", :reviewed)
   tab.click("Edit tip in French")
   tab.click("Limit and note, for every language")
   tab.type(field, typed)
@@ -263,7 +255,7 @@ test "one click raises the limit and reviews a draft that then fits" {
 test "a wording that's changed back has a plain draft" {
   set_time_limit(120s)
   tab = open_own_board("a = Leave")
-  review(tab, "a", "Quitter")
+  translate(tab, "a", "Quitter", :reviewed)
   update_source(tab, "a = Go")
   update_source(tab, "a = Leave\nb = Stay")
   expect column(tab, "French", :drafted) == ["a"] and tab.texts(css(".translation")) == ["Quitter"]

@@ -1,5 +1,7 @@
 import test_tabs { BrowserTab, css, open_tab }
-import ../helpers { choose_from_menu, column, french_export, open_own_board, review, update_source }
+import ../helpers {
+  choose_from_menu, column, french_export, open_backup, open_own_board, translate, update_source,
+}
 
 with test_tabs
 
@@ -104,8 +106,8 @@ test "a Lines export has commas, semicolons and spaces as themselves" {
   set_time_limit(120s)
   last_two = "wait;long = Wait\nintro = \u{3000}Once\n"
   tab = open_own_board("quit = Quit\nYes, please = Yes, please\n{last_two}")
-  review(tab, "Yes, please", "Oui, merci")
-  review(tab, "quit", "Quitter ")
+  translate(tab, "Yes, please", "Oui, merci", :reviewed)
+  translate(tab, "quit", "Quitter ", :reviewed)
   expect french_export(tab) == "quit = Quitter \nYes, please = Oui, merci\n{last_two}"
   tab.click("Export French")
   expect tab.count(css("dialog .alert")) == 0
@@ -129,7 +131,7 @@ test "a game that doubles its backslashes gets them doubled, after a reload and 
   set_time_limit(120s)
   tab = open_own_board(doubled_source)
   expect french_export(tab) == doubled_source
-  review(tab, "path", `Sauvé dans C:\Games\`)
+  translate(tab, "path", `Sauvé dans C:\Games\`, :reviewed)
   tab.reload()
   translated = hello + `path = Sauvé dans C:\\Games\\` + "\n"
   expect french_export(tab) == translated
@@ -137,9 +139,7 @@ test "a game that doubles its backslashes gets them doubled, after a reload and 
   choose_from_menu(tab, "Backup")
   tab.click("Save a backup")
   other = open_tab("/", browser: "laptop")
-  other.add_file("board.json", "application/json", tab.downloads()[2].body)
-  choose_from_menu(other, "Backup")
-  other.drop_files(css(".drop-zone"), ["board.json"])
+  open_backup(other, tab.downloads()[2].body)
   expect french_export(other) == translated
 }
 

@@ -1,5 +1,5 @@
 import test_tabs { open_tab }
-import ../helpers { choose_from_menu }
+import ../helpers { choose_from_menu, translate }
 
 with test_tabs
 
@@ -42,9 +42,7 @@ test "a reload asks about the board only if it couldn't be saved" {
   is_full = each(true, false)
   tab = open_tab("/")
   tab.set_storage_full(is_full)
-  tab.click("Edit tip.fog in French")
-  tab.type("Translation", "Sonnez")
-  tab.click("Save draft")
+  translate(tab, "tip.fog", "Sonnez", :drafted)
   choose_from_menu(tab, "Backup")
   tab.click("Save a backup")
   expect tab.downloads().size == 1 and tab.browser_messages().is_empty()

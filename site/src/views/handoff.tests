@@ -1,8 +1,8 @@
 import csv
 import test_tabs { BrowserTab, css, open_tab }
 import ../helpers {
-  column, french_export, open_board, in_lane, open_own_board, return_file, review_all_french,
-  update_source,
+  column, french_export, in_lane, open_board, open_own_board, return_file, review_all_french,
+  translate, update_source,
 }
 import ../sample/sample { version_3 }
 
@@ -112,12 +112,6 @@ test "a game's old sheet doesn't pass for today's" {
   expect column(tab, "French", :drafted) == ["quit"]
 }
 
-fn write_draft(tab: BrowserTab, label: Str, text: Str) {
-  tab.click("Edit {label} in French")
-  tab.type("Translation", text)
-  tab.click("Save draft")
-}
-
 // Each replaced draft's label, text and replacement.
 fn replaced_by(tab: BrowserTab, file: Str) -> List<Text> {
   tab.type("Returned translations", file)
@@ -130,7 +124,7 @@ test "the preview shows a draft that a row would replace without having seen it"
   set_time_limit(120s)
   tab = open_tab("/")
   update_source(tab, "quit = Quit\ngo = Go")
-  write_draft(tab, "quit", "Quitter le jeu")
+  translate(tab, "quit", "Quitter le jeu", :drafted)
   tab.click("French worksheet")
   for file in ["{headings}quit,Quit,Sortir,Quitter le jeu", "go = Partir"] {
     expect replaced_by(tab, file).is_empty() and tab.count(css("dialog .alert")) == 0
@@ -165,7 +159,7 @@ test "the preview shows a draft that another tab saves while it's open" {
   (developer, translator) = (open_tab("/"), open_tab("/"))
   developer.click("French worksheet")
   expect replaced_by(developer, "tip.fog = Sonnez").is_empty()
-  write_draft(translator, "tip.fog", "La cloche")
+  translate(translator, "tip.fog", "La cloche", :drafted)
   expect developer.texts(css("dialog td .game-text")) == ["La cloche", "Sonnez"]
   developer.click("Add 1 draft")
   expect translator.texts(css(".translation")).has("Sonnez")

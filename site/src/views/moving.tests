@@ -1,5 +1,5 @@
 import test_tabs { BrowserTab, css, open_tab }
-import ../helpers { column, in_lane, update_source }
+import ../helpers { column, in_lane, translate, update_source }
 
 with test_tabs
 
@@ -99,9 +99,7 @@ test "Review all leaves a draft that another tab rewrote while it was asking" {
   set_time_limit(120s)
   (reviewer, translator) = (open_tab("/"), open_tab("/"))
   reviewer.click("Review all in Ukrainian")
-  translator.click("Edit menu.quit in Ukrainian")
-  translator.type("Translation", "Вихід")
-  translator.click("Save draft")
+  translate(translator, "menu.quit", "Вихід", :drafted, language: "Ukrainian")
   reviewer.click("Mark reviewed")
   expect column(reviewer, "Ukrainian", :drafted) == ["menu.quit"]
 }

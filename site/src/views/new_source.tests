@@ -1,6 +1,6 @@
 import test_tabs { css, open_tab, role }
 import ../helpers {
-  column, empty_board, in_lane, open_board, open_own_board, review, update_source,
+  column, empty_board, in_lane, open_board, open_own_board, translate, update_source,
 }
 import ../sample/sample { version_3 }
 
@@ -82,9 +82,7 @@ test "a rename is marked as a guess if another string had its text, and keeps it
   set_time_limit(120s)
   tab = open_tab("/")
   update_source(tab, "l1 = Ready\nl2 = Ready\nquit = Quit")
-  tab.click("Edit l1 in French")
-  tab.type("Translation", "Prête")
-  tab.click("Mark reviewed")
+  translate(tab, "l1", "Prête", :reviewed)
 
   tab.click("Paste new source")
   tab.type("Source strings", "l1 = Ready\nl2 = Ready\nexit = Quit")
@@ -161,7 +159,7 @@ test "a file that was opened is the same file when it's pasted" {
     tab.click("Paste new source")
     tab.drop_files(css(".paste"), ["en.csv"])
     tab.click("Update the board")
-    review(tab, "sign", "Interdit")
+    translate(tab, "sign", "Interdit", :reviewed)
   }
 
   for is_pasted in [true, false] {

@@ -1,13 +1,10 @@
 import test_tabs { BrowserTab, css, open_tab }
-import ../helpers { choose_from_menu, column, in_lane, switch_styles, update_source }
+import ../helpers {
+  add_languages, choose_from_menu, column, in_lane, open_backup, switch_styles, translate,
+  update_source,
+}
 
 with test_tabs
-
-fn review(tab: BrowserTab, label: Str, language: Str, text: Str) {
-  tab.click("Edit {label} in {language}")
-  tab.type("Translation", text)
-  tab.click("Mark reviewed")
-}
 
 fn switched_on(tab: BrowserTab) -> List<Text> {
   choose_from_menu(tab, "Placeholders")
@@ -24,9 +21,9 @@ test "switching a style on sends back what it breaks, as the dialog said, in one
   set_time_limit(120s)
   tab = open_tab("/")
   update_source(tab, "a = Hi [player]\nb = Leave")
-  review(tab, "a", "French", "Salut [joueur]")
-  review(tab, "b", "French", "Partir")
-  review(tab, "a", "German", "Hallo [player]")
+  translate(tab, "a", "Salut [joueur]", :reviewed)
+  translate(tab, "b", "Partir", :reviewed)
+  translate(tab, "a", "Hallo [player]", :reviewed, language: "German")
   for language in ["French", "German"] { tab.click("Move a in {language} to Seen in game") }
 
   choose_from_menu(tab, "Placeholders")
@@ -71,11 +68,12 @@ test "cards that are kept for a removed string or lane go back too" {
   set_time_limit(120s)
   tab = open_tab("/")
   choose_from_menu(tab, "Game and languages")
-  add_language(tab, "Polish")
+  add_languages(tab, ["Polish"])
+  tab.click("Save")
   update_source(tab, "a = Hi [player]\nc = Bye [player]")
-  review(tab, "c", "French", "Adieu")
-  review(tab, "a", "French", "Salut [player]")
-  review(tab, "a", "Polish", "Cześć")
+  translate(tab, "c", "Adieu", :reviewed)
+  translate(tab, "a", "Salut [player]", :reviewed)
+  translate(tab, "a", "Cześć", :reviewed, language: "Polish")
   update_source(tab, "a = Hi [player]")
   choose_from_menu(tab, "Game and languages")
   tab.press_in(css("#languages"), "backspace")
@@ -92,17 +90,11 @@ test "cards that are kept for a removed string or lane go back too" {
 
   update_source(tab, "z = Hi [player]\nc = Bye [player]")
   choose_from_menu(tab, "Game and languages")
-  add_language(tab, "Polish")
+  add_languages(tab, ["Polish"])
+  tab.click("Save")
   expect column(tab, "French", :drafted) == ["c"] and column(tab, "French", :reviewed) == ["z"]
   expect column(tab, "Polish", :drafted) == ["z"]
   expect tab.texts(css(".translation")) == ["Adieu", "Salut [player]", "Cześć"]
-}
-
-fn add_language(tab: BrowserTab, name: Str) {
-  tab.type(css("#languages"), name)
-  tab.press("enter")
-  tab.focus("Game")
-  tab.click("Save")
 }
 
 test "saving keeps another tab's switch, and checks its review" {
@@ -112,7 +104,7 @@ test "saving keeps another tab's switch, and checks its review" {
   choose_from_menu(here, "Placeholders")
   here.click("Dollar names")
   switch_styles(there, ["Numbered"])
-  review(there, "a", "French", "Salut")
+  translate(there, "a", "Salut", :reviewed)
   expect here.is_checked("Numbered") and here.is_visible("1 card would go back.")
   here.click("Save")
   for tab in [here, there] {
@@ -175,7 +167,7 @@ test "a code of your own is counted, checked and can be taken away again" {
   set_time_limit(120s)
   tab = open_tab("/")
   update_source(tab, "a = @hero2 meets @hero and @Hero")
-  review(tab, "a", "French", "@hero2 rencontre @héros")
+  translate(tab, "a", "@hero2 rencontre @héros", :reviewed)
   choose_from_menu(tab, "Placeholders")
   add_code(tab, "@hero2")
   tab.type("Your own codes", "@hero")
@@ -224,12 +216,6 @@ test "two tabs' codes are both kept, but not past 20" {
   expect listed_codes(there) == codes[1..] + ["@hero"]
 }
 
-fn open_backup(tab: BrowserTab, name: Str, file: [u8]) {
-  tab.add_file(name, "application/json", file)
-  choose_from_menu(tab, "Backup")
-  tab.drop_files(css(".drop-zone"), [name])
-}
-
 fn saved_choice(tab: BrowserTab) -> List<Text> {
   choose_from_menu(tab, "Placeholders")
   codes = listed_codes(tab)
@@ -261,9 +247,9 @@ test "a reload and a backup keep the choice, and an older backup or a new board 
   tab.click("Close")
 
   other = open_tab("/", browser: "laptop")
-  open_backup(other, "board.json", tab.downloads()[0].body)
+  open_backup(other, tab.downloads()[0].body)
   expect saved_choice(other) == chosen
-  open_backup(other, "older.json", older_backup)
+  open_backup(other, older_backup)
   other.click("Replace")
   expect saved_choice(other) == first_titles
   expect column(other, "French", :seen) == ["a"] and column(other, "French", :reviewed) == ["b"]

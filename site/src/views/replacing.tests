@@ -1,15 +1,8 @@
 import test_tabs { BrowserTab, css, open_tab }
-import ../helpers { column, in_lane, update_source }
+import ../helpers { column, in_lane, translate, update_source }
 import ../rules/card { Stage }
 
 with test_tabs
-
-fn translate(tab: BrowserTab, label: Str, text: Str, to: Stage, language: Str = "French") {
-  tab.click("Edit {label} in {language}")
-  tab.type("Translation", text)
-  tab.click(if to == :drafted { "Save draft" } else { "Mark reviewed" })
-  if to == :seen { tab.click("Move {label} in {language} to Seen in game") }
-}
 
 const ferry_file = """
   a = The ferryman waits

@@ -1,20 +1,14 @@
-import test_tabs { BrowserTab, css, open_tab }
-import ../helpers { choose_from_menu, column }
+import test_tabs { css, open_tab }
+import ../helpers { add_languages, choose_from_menu, column }
 
 with test_tabs
-
-fn add_language(tab: BrowserTab, typed: Str) {
-  tab.type(css("#languages"), typed)
-  tab.press("enter")
-}
 
 test "a developer starts her own board" {
   tab = open_tab("/")
   tab.click("Start your own")
   expect tab.is_disabled("Create the board")
   tab.type("Game", "Moss")
-  for typed in ["polish", "PL", "Welsh"] { add_language(tab, typed) }
-  tab.focus("Game")
+  add_languages(tab, ["polish", "PL", "Welsh"])
   tab.click("Create the board")
   expect tab.is_visible("This board has no strings yet.") and tab.count(css(".welcome")) == 0
   tab.paste("Source strings", "a = Grow\nspacer =")
@@ -32,8 +26,7 @@ test "a language that's taken away comes back with its translations" {
   tab.click("Save")
   expect tab.texts(css(".lane h2")) == ["French", "German"]
   choose_from_menu(tab, "Game and languages")
-  add_language(tab, "Ukrainian")
-  tab.focus("Game")
+  add_languages(tab, ["Ukrainian"])
   tab.click("Save")
   expect column(tab, "Ukrainian", :reviewed) == ["menu.start", "menu.settings"]
 }
@@ -53,8 +46,7 @@ test "saving a new name keeps a lane that another tab has just added" {
   (naming, adding) = (open_tab("/"), open_tab("/"))
   choose_from_menu(naming, "Game and languages")
   choose_from_menu(adding, "Game and languages")
-  add_language(adding, "Polish")
-  adding.focus("Game")
+  add_languages(adding, ["Polish"])
   adding.click("Save")
   naming.type("Game", "Moss")
   naming.click("Save")

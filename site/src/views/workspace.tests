@@ -1,5 +1,5 @@
 import test_tabs { css, open_tab, role }
-import ../helpers { open_own_board, review, update_source }
+import ../helpers { open_own_board, translate, update_source }
 
 with test_tabs
 
@@ -34,7 +34,7 @@ test "the table has a string in every language, and opens its cards" {
 test "wherever a translation is beside today's wording, it's marked as old just if it is" {
   set_time_limit(120s)
   tab = open_own_board("a = Leave")
-  review(tab, "a", "Quitter")
+  translate(tab, "a", "Quitter", :reviewed)
   is_old = each(true, false)
   wording = if is_old { "Delete my save" } else { "Leave" }
   update_source(tab, "a = {wording}\nb = {wording}")
