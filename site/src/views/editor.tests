@@ -276,3 +276,17 @@ test "a wording that's changed back has a plain draft" {
   review_all_french(tab)
   expect column(tab, "French", :reviewed) == ["a", "b"]
 }
+
+test "just the three closest translations are suggested, with the closest first" {
+  set_time_limit(120s)
+  tab = open_own_board(
+    "a = Open the door\nb = Open the gate\nc = Open the door now\nd = Shut the door\ne = Open the door"
+  )
+  for label in ["a", "b", "c", "d"] { translate(tab, label, "Texte {label}", :drafted) }
+  tab.click("Edit e in French")
+  expect tab.texts(css(".suggestion > div")) == [
+    "Similar to a: Open the door Texte a",
+    "Similar to c: Open the door now Texte c",
+    "Similar to b: Open the gate Texte b",
+  ]
+}

@@ -202,3 +202,17 @@ test "a file that takes the current list's place sets the format as usual" {
   tab.click("Update the board")
   expect offered_format(tab) == if is_opened { "Lines" } else { "CSV" }
 }
+
+test "Undo of an edited list leaves a format that was chosen since" {
+  set_time_limit(120s)
+  tab = open_own_board(`{"a": "Sail"}`)
+  tab.type("Source strings", start_from_list(tab) + "b = Row")
+  tab.click("Update the board")
+  expect column(tab, "French", :untranslated) == ["a", "b"]
+  tab.click("Export French")
+  tab.click("CSV")
+  tab.click("Close")
+  tab.click("Undo")
+  expect column(tab, "French", :untranslated) == ["a"] and offered_format(tab) == "CSV"
+  expect french_export(tab) == "label,text\r\na,Sail\r\n"
+}

@@ -239,3 +239,13 @@ test "a sheet that has only another language, or only ids, is refused" {
   tab.click("Add 1 draft")
   expect tab.texts(css(".translation")) == ["Quitter", "Keluar"]
 }
+
+test "the preview names six rows of an outcome, and counts them all" {
+  set_time_limit(120s)
+  labels = ["a", "b", "c", "d", "e", "f", "g"]
+  tab = open_own_board(labels.map(label => "{label} = Line {label}").join("\n"))
+  tab.click("French worksheet")
+  tab.paste("Returned translations", labels.map(label => "{label} = Ligne {label}").join("\n"))
+  expect tab.texts(css(".outcome")) == ["7 to be drafted: a, b, c, d, e, f, …"]
+  expect tab.texts(css("dialog .primary")) == ["Add 7 drafts"]
+}

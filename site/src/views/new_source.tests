@@ -1,6 +1,6 @@
 import test_tabs { css, open_tab, role }
 import ../helpers {
-  column, empty_board, in_lane, open_board, open_own_board, translate, update_source,
+  column, empty_board, french_export, in_lane, open_board, open_own_board, translate, update_source,
 }
 import ../sample/sample { version_3 }
 
@@ -192,4 +192,17 @@ test "a blank string that's filled in keeps its limit and note" {
   tab.click("Paste new source")
   tab.click("Start from the current list")
   expect tab.value("Source strings") == "# Keep it short\nhint1 [10] = Go north\nhint2 = \n"
+}
+
+test "a JSON source may have comments, which are neither notes nor exported" {
+  set_time_limit(120s)
+  tab = open_board(empty_board)
+  tab.click("Paste new source")
+  tab.paste("Source strings", "\{\n  // The menu\n  \"a\": \"Sail\" /* a verb */\n}")
+  expect tab.is_visible("JSON, 1 string")
+  tab.click("Update the board")
+  tab.click("Edit a in French")
+  expect tab.count(css(".note")) == 0
+  tab.click("Close")
+  expect french_export(tab) == "\{\n  \"a\": \"Sail\"\n}\n"
 }

@@ -1,7 +1,7 @@
 import test_tabs { BrowserTab, css, open_tab }
 import ../helpers {
-  add_languages, choose_from_menu, column, in_lane, open_backup, switch_styles, translate,
-  update_source,
+  add_languages, choose_from_menu, column, empty_board, in_lane, open_backup, open_board,
+  switch_styles, translate, update_source,
 }
 
 with test_tabs
@@ -289,4 +289,23 @@ test "an update's preview names a style that's off, and switches nothing on" {
   }
 
   expect tab.is_visible("1 added")
+}
+
+test "a code of your own checks the line breaks that a CSV has written out" {
+  set_time_limit(120s)
+  tab = open_board(empty_board)
+  tab.click("Paste new source")
+  tab.paste("Source strings", "label,text\n" + `a,Hello\nWorld`)
+  expect tab.texts(css(".style-hints li")) == [`Backslash codes: \nWorld in a`]
+  tab.click("Update the board")
+  choose_from_menu(tab, "Placeholders")
+  add_code(tab, `\n`)
+  tab.click("Save")
+  expect switched_on(tab) == first_titles
+
+  tab.click("Edit a in French")
+  tab.type("Translation", "Bonjour le monde")
+  expect tab.texts(css(".verdict")) == [`Missing \n`]
+  tab.type("Translation", `Bonjour\nle monde`)
+  expect tab.texts(css(".verdict")) == ["Passes the checks"]
 }

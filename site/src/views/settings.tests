@@ -1,5 +1,5 @@
 import test_tabs { css, open_tab }
-import ../helpers { add_languages, choose_from_menu, column }
+import ../helpers { add_languages, choose_from_menu, column, open_board, update_source }
 
 with test_tabs
 
@@ -53,4 +53,15 @@ test "saving a new name keeps a lane that another tab has just added" {
   for tab in [naming, adding] {
     expect tab.texts(css("h1, .lane h2")) == ["Moss", "French", "German", "Ukrainian", "Polish"]
   }
+}
+
+test "a board that has strings but no lanes asks for a language" {
+  set_time_limit(120s)
+  tab = open_board(`{"game":"Ferry"}`)
+  update_source(tab, "a = Sail")
+  expect tab.is_visible("The strings are in. Each language that you add gets a lane.")
+  tab.click("Add a language")
+  add_languages(tab, ["French"])
+  tab.click("Save")
+  expect column(tab, "French", :untranslated) == ["a"]
 }

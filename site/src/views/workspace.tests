@@ -51,3 +51,23 @@ test "wherever a translation is beside today's wording, it's marked as old just 
     if button.starts_with("Edit") { tab.click("Close") }
   }
 }
+
+test "a removed string that returns is shown as restored, and is no longer said to be kept" {
+  set_time_limit(120s)
+  both = "a = Sail\nb = Row"
+  tab = open_own_board(both)
+  translate(tab, "b", "Ramez", :reviewed)
+  update_source(tab, "a = Sail")
+  tab.click("What changed")
+  expect tab.has_text(css("main"), "being kept for 1 removed string.")
+  tab.click("Cards")
+
+  tab.click("Paste new source")
+  tab.paste("Source strings", both)
+  expect tab.texts(css("dialog .change-counts .kind")) == ["1 restored"]
+  tab.click("Update the board")
+  expect tab.texts(css(".stage[data-stage=reviewed] :is(.label, .kind, .translation)"))
+    == ["b", "Restored", "Ramez"]
+  tab.click("What changed")
+  expect tab.is_visible("Source version 3") and not tab.has_text(css("main"), "being kept")
+}
