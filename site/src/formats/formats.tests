@@ -1,4 +1,5 @@
-import ../rules/board { Board, Language }
+import ../rules/board { Board }
+import ../rules/helpers { french, joined }
 import ./worksheet
 
 const menu = [Source { label: "menu.go", text: "Go, go" }, Source { label: "bye", text: "Bye" }]
@@ -52,33 +53,30 @@ test "a file with a mistake is refused, with the reason" {
   expect complaint("label,text\na,\"Hi\nb,Bye").starts_with("Line 2: A quotation mark")
 }
 
-fn awkward(picks: [u8]) -> Text {
-  parts = [
-    "a",
-    "n",
-    "u0041",
-    "é",
-    " ",
-    "\n",
-    "\r",
-    "\t",
-    "\\",
-    "\"",
-    "=",
-    "[",
-    "]",
-    "#",
-    "/",
-    ",",
-    ";",
-    ".",
-    `{`,
-  ]
-  picks.map(pick => parts[pick % parts.size]).join("")
-}
+const awkward = [
+  "a",
+  "n",
+  "u0041",
+  "é",
+  " ",
+  "\n",
+  "\r",
+  "\t",
+  "\\",
+  "\"",
+  "=",
+  "[",
+  "]",
+  "#",
+  "/",
+  ",",
+  ";",
+  ".",
+  `{`,
+]
 
 test "what's written reads back the same" (picks: List<(List<u8>, List<u8>)>, format: Format) {
-  strings = Map.of(picks, pick => (awkward(pick.0), awkward(pick.1)))
+  strings = Map.of(picks, pick => (joined(awkward, pick.0), joined(awkward, pick.1)))
   sources =
     strings.map((label, text) => Source { label, text }).filter(it => not it.label.is_blank())
   if sources.is_empty() { return }
@@ -104,7 +102,7 @@ type Notes = List<List<u8>> where 1 <= it.size <= 3
 
 test "the current list reads back with every note as it was" (notes: Notes, has_bars: Bool) {
   sources = List.filled_by(notes.size, i => {
-    note = awkward(notes[i]).replace("a", if has_bars { "|" } else { "a" })
+    note = joined(awkward, notes[i]).replace("a", if has_bars { "|" } else { "a" })
     Source { label: "k{i}", text: "Go", note }
   })
 
@@ -237,10 +235,7 @@ test "any JSON list is refused, as a source or as translations" (
   list = items.map(pick => list_items[pick % list_items.size]).join(",{gap}")
   file = "{if has_mark { byte_order_mark } else { "\n" }}[{gap}{list}{gap}]\n"
   expect complaint(file) == list_refusal
-  expect worksheet.read(file, Language { code: "fr", name: "French" }, Board()) fails Mistake {
-    line: none,
-    ..,
-  }
+  expect worksheet.read(file, french, Board()) fails Mistake { line: none, .. }
 }
 
 test "a label may still begin with a bracket" {
@@ -277,8 +272,6 @@ const signs = [
 type Signs = List<u8> where it.size <= 3
 type SignLines = List<(Signs, Signs)> where 1 <= it.size <= 3
 
-fn signs_of(picks: [u8]) -> Text { picks.map(pick => signs[pick % signs.size]).join("") }
-
 fn labels_in_lines(file: Str) -> List<Text>? {
   found = read(file) catch _ { return none }
   if found.format == :lines { found.sources.map(source => source.label) } else { none }
@@ -287,7 +280,7 @@ fn labels_in_lines(file: Str) -> List<Text>? {
 test "a Lines export respells only a label that couldn't be read back, and names it" (
   picks: SignLines,
 ) {
-  strings = Map.of(picks, pick => (signs_of(pick.0), signs_of(pick.1)))
+  strings = Map.of(picks, pick => (joined(signs, pick.0), joined(signs, pick.1)))
   sources =
     strings.map((label, text) => Source { label, text }).filter(it => not it.label.is_blank())
   if sources.is_empty() { return }
@@ -319,9 +312,7 @@ test "a file of lines is exported just as it was pasted, however its game spells
   words = if is_doubled { doubled_words[..] } else { sparing_words[..] }
   var file = ""
   for i, (in_label, in_text) in picks {
-    label = in_label.map(pick => words[pick % words.size]).join("")
-    text = in_text.map(pick => words[pick % words.size]).join("")
-    file.add("k{i}{label} = {text}\n")
+    file.add("k{i}{joined(words, in_label)} = {joined(words, in_text)}\n")
   }
 
   board = read(each("", "# See \\\\docs\\menu\n") + file).applied_to(Board())

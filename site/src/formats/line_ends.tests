@@ -1,11 +1,10 @@
 import csv
-import ../rules/board { Board, Language, editable }
-import ../rules/offers { preview, take_offers }
+import ../rules/board { Board }
+import ../rules/helpers { bring_back, french, set_card }
+import ../rules/offers { preview }
 import ../rules/styles { first_three }
 import ./formats
 import ./worksheet
-
-const french = Language { code: "fr", name: "French" }
 
 // With so few words, many strings differ only in their line ends.
 table Ending | text: Str {
@@ -43,10 +42,7 @@ fn taking(board: Board, file: Str, is_pasted: Bool) -> Board {
 
 fn reviewed(file: Str, is_pasted: Bool) -> Board {
   var board = taking(Board(), file, is_pasted)
-  for i, edit entry in editable(edit board) {
-    entry.write("fr", "Texte {i}")
-    entry.move("fr", :reviewed, first_three)
-  }
+  for at in 0..board.entries.size { set_card(edit board, at, "Texte {at}", :reviewed) }
 
   board
 }
@@ -103,8 +99,7 @@ test "the same returned sheet drafts nothing more, however it came before and co
   }
 
   offers = worksheet.read(arriving(file, was_pasted), french, board)
-  outcomes = take_offers(edit editable(edit board), "fr", offers, first_three).outcomes
-  for i, outcome in outcomes {
+  for i, outcome in bring_back(edit board, offers) {
     is_drafted = i % 2 == 0 or headings.has("source")
     expect outcome == if is_drafted { :drafted } else { :untranslated }
     if is_drafted {

@@ -1,6 +1,7 @@
 import unicode
 import ../rules/board { Board, Language }
 import ../rules/entry { Entry }
+import ../rules/helpers { french }
 import ../rules/offers { Offer, take_offers }
 import ../languages
 import ./formats
@@ -110,12 +111,7 @@ test "a row counts as today's only if its sheet shows no other wording, and it's
 
   file = "key,{columns.map(column => column.0).join(",")}\nquit,{cells.join(",")}"
   var entries: List<Entry> = [Entry(Source { label: "quit", text: "Save and quit" })]
-  _ = take_offers(
-    edit entries,
-    "fr",
-    worksheet.read(file, Language { code: "fr", name: "French" }, Board()),
-    first_three,
-  )
+  _ = take_offers(edit entries, "fr", worksheet.read(file, french, Board()), first_three)
 
   shows_wording = columns.any(column => column.1 == :original)
   is_drafted = is_translated or has_source or (is_old and not shows_wording)

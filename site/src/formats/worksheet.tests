@@ -1,13 +1,11 @@
 import csv
-import ../rules/board { editable }
+import ../rules/helpers { bring_back, french, joined, set_card }
 import ../rules/card { Earlier, Stage }
 import ../rules/offers { preview, take_offers }
 import ../rules/source { Source }
 import ../rules/update { updated }
 import ../sample/sample { sample_board }
 import ../rules/styles { first_three }
-
-const french = Language { code: "fr", name: "French" }
 
 test "a worksheet has only what's left to do" {
   rows = csv.rows(write(sample_board(), "fr"), ',')
@@ -62,7 +60,7 @@ type Lines = List<Line> where it.size <= 8
 fn Line.is_left(self) -> Bool { @wording >= 2 and @french is :untranslated | :drafted }
 
 fn board_of(lines: [Line]) -> Board {
-  var board = Board()
+  var entries = List<Entry>()
   for i, line in lines {
     var entry = Entry(Source { label: "{i}", text: wordings[line.wording], limit: 9, note: "n{i}" })
     for (language, stage) in [("fr", line.french), ("de", line.german)] {
@@ -76,10 +74,10 @@ fn board_of(lines: [Line]) -> Board {
       entry.move(language, stage, first_three)
     }
 
-    editable(edit board).push(entry)
+    entries.push(entry)
   }
 
-  board
+  Board().with_strings(entries, [])
 }
 
 test "any board's worksheet has the lines that are left, as many as its button says" (
@@ -111,7 +109,7 @@ test "a worksheet that comes back drafts the lines that were filled in, and no o
   }
 
   for i, line in lines {
-    if line.is_left() and line.is_filled_in { editable(edit expected)[i].write("fr", "new{i}") }
+    if line.is_left() and line.is_filled_in { set_card(edit expected, i, "new{i}", :drafted) }
   }
 
   var entries = copy sent.entries
@@ -148,20 +146,20 @@ test "a sheet's rows reach the same strings whether it comes back before an upda
   // These are reviewed when the sheet goes out, so they have no rows. Some are sent back later.
   finished = List.filled_by(twins.size, i => Source { label: "twin{i}", text: "T{twins[i].0}" })
   var board = updated(Board(), finished + sources_of(first))
-  for i, edit entry in editable(edit board) {
-    if i < twins.size + drafted { entry.write("fr", "old {entry.source.label}") }
-    if i < twins.size { entry.move("fr", :reviewed, first_three) }
+  for i, source in board.sources() {
+    stage: Stage = if i < twins.size { :reviewed } else { :drafted }
+    if i < twins.size + drafted { set_card(edit board, i, "old {source.label}", stage) }
   }
 
   offers = read(filled_in(write(board, "fr")), french, board)
   for i, (_, is_sent_back) in twins {
-    if is_sent_back { editable(edit board)[i].move("fr", :drafted, first_three) }
+    if is_sent_back { set_card(edit board, i, "old twin{i}", :drafted) }
   }
 
   file = finished + sources_of(second)
   var late = updated(board, file)
-  _ = take_offers(edit editable(edit late), "fr", offers, first_three)
-  _ = take_offers(edit editable(edit board), "fr", offers, first_three)
+  _ = bring_back(edit late, offers)
+  _ = bring_back(edit board, offers)
   expect late.entries == updated(board, file).entries
 }
 
@@ -171,10 +169,10 @@ expect read("label\tsource\ttranslation\na\t\"Run!\"\t\"Cours !\"", french, Boar
 // Texts that are made of these have apostrophes wherever a worksheet might add one of its own.
 const scraps = ["'", "-", "'+", "=", "80s", "07", "a", ",", ";", " ", "\n", "\"", "'-a"]
 
-type Scrap = Int where 0 <= it < scraps.size
-type Scraps = List<Scrap> where it.size <= 4
+type Scraps = List<u8> where it.size <= 4
 
-fn joined(picks: [Scrap]) -> Text { picks.map(pick => scraps[pick]).join("") + "é" }
+// Its last letter keeps it from being blank.
+fn cell_of(picks: [u8]) -> Text { joined(scraps, picks) + "é" }
 
 fn sheet_of(rows: [List<Text>]) -> Text {
   var file = ""
@@ -187,7 +185,7 @@ test "every cell of a game's own sheet comes in as it was written" (
   wording: Scraps,
   typed: Scraps,
 ) {
-  row: List<Text> = [joined(label), joined(wording), joined(typed) + "!"]
+  row: List<Text> = [cell_of(label), cell_of(wording), cell_of(typed) + "!"]
   file = sheet_of([["key", "en", each("fr", "translation")], row])
   expect read(file, french, Board())
     == [Offer { label: row[0], source: row[1], translation: row[2] }]
@@ -204,10 +202,12 @@ fn apostrophes_before(char: Char, text: Str) -> Int {
 test "a worksheet's rows come back as they were, but for copies of its own apostrophes" (
   drawn: AwkwardLines,
 ) {
-  lines = Map.of(drawn, line => (joined(line.label), line)).values()
-  var board =
-    updated(Board(), lines.map(it => Source { label: joined(it.label), text: joined(it.wording) }))
-  for i, edit entry in editable(edit board) { entry.write("fr", joined(lines[i].draft)) }
+  lines = Map.of(drawn, line => (cell_of(line.label), line)).values()
+  var board = updated(
+    Board(),
+    lines.map(it => Source { label: cell_of(it.label), text: cell_of(it.wording) }),
+  )
+  for i, line in lines { set_card(edit board, i, cell_of(line.draft), :drafted) }
 
   // A volunteer types a translation, or copies a cell. Some spreadsheets hide a first apostrophe.
   (copied, hides) = (each(none, some(1), some(5)), each(false, true))
@@ -216,22 +216,22 @@ test "a worksheet's rows come back as they were, but for copies of its own apost
   for i, row in sent {
     var cells = row.map(cell => Text(cell))
     for (at, text) in [(0, lines[i].label), (1, lines[i].wording), (5, lines[i].draft)] {
-      if hides and starts_with_mark(cells[at], joined(text)) { cells[at] = row[at][1..] }
+      if hides and starts_with_mark(cells[at], cell_of(text)) { cells[at] = row[at][1..] }
     }
 
-    cells[2] = if copied is some(at) { row[at] } else { joined(lines[i].typed) }
+    cells[2] = if copied is some(at) { row[at] } else { cell_of(lines[i].typed) }
     rows.push(cells)
   }
 
   for i, offer in read(sheet_of(rows), french, board) {
-    (wording, draft) = (joined(lines[i].wording), joined(lines[i].draft))
-    expect (offer.label, offer.source, offer.draft) == (joined(lines[i].label), wording, draft)
+    (wording, draft) = (cell_of(lines[i].wording), cell_of(lines[i].draft))
+    expect (offer.label, offer.source, offer.draft) == (cell_of(lines[i].label), wording, draft)
     if copied is some(at) {
       expect offer.translation == if at == 1 { wording } else { draft }
       continue
     }
 
-    typed = joined(lines[i].typed)
+    typed = cell_of(lines[i].typed)
     expect offer.translation.replace("'", "") == typed.replace("'", "")
     for char in typed.char_list() {
       is_marked = apostrophes_before(char, sent[i][1]) > apostrophes_before(char, wording)
@@ -286,10 +286,10 @@ test "an export that comes back untranslated drafts nothing, whatever spaces its
 
 test "a sheet whose apostrophes were hidden reads the same once its drafts have been replaced" {
   var board = updated(Board(), [Source { label: "a", text: "'+' to zoom" }])
-  editable(edit board)[0].write("fr", "'+' pour zoomer")
+  set_card(edit board, 0, "'+' pour zoomer", :drafted)
   file = sheet_of([headings, ["a", "'+' to zoom", "'+' pour agrandir", "", "", "'+' pour zoomer"]])
   first = read(file, french, board)
-  _ = take_offers(edit editable(edit board), "fr", first, first_three)
+  _ = bring_back(edit board, first)
   expect board.entries[0].card("fr").text == "'+' pour agrandir"
   expect read(file, french, board) == first
 }

@@ -1,10 +1,7 @@
 import ./card { Earlier }
-import ./helpers { strings }
+import ./helpers { french, german, set_card, strings }
 import ./styles { Style }
 import ./update { updated }
-
-// Lets the tests of other files set cards up directly.
-pub fn editable(board: Board) -> edit List<Entry> { board.entries }
 
 test "Review all goes on past a draft that has a problem" {
   var board = Board { entries: strings("a=Yes b=%s c=No").map(source => Entry(source)) }
@@ -37,22 +34,18 @@ fn switching(style: Style, is_on: Bool) -> Edits {
   Edits { switched: Map.of([style], it => (it, is_on)) }
 }
 
-fn review(edit board: Board, at: Int, code: Str, text: Str) {
-  board.save(CardId.of(board.entries[at], Language { code, name: code }), text, :reviewed)
-}
-
 test "a new choice sends back the cards that it breaks, even kept ones, and going back reviews none" {
   var board = updated(Board(), strings("a=Hi[player] c=Bye[player]"))
-  review(edit board, 0, "fr", "Salut[player]")
-  review(edit board, 0, "pl", "Cześć")
-  review(edit board, 1, "fr", "Adieu")
+  set_card(edit board, 0, "Salut[player]", :reviewed)
+  set_card(edit board, 0, "Hallo", :reviewed, language: german)
+  set_card(edit board, 1, "Adieu", :reviewed)
   board = updated(board, strings("a=Hi[player]"))
   board.choose(switching(:square_brackets, true))
   if each(false, true) { board.choose(switching(:square_brackets, false)) }
 
   board = updated(board, strings("z=Hi[player] c=Bye[player]"))
   expect board.entries[0].card("fr") == Card { stage: :reviewed, text: "Salut[player]" }
-  expect board.entries[0].card("pl") == Card { stage: :drafted, text: "Cześć" }
+  expect board.entries[0].card("de") == Card { stage: :drafted, text: "Hallo" }
   expect board.entries[1].card("fr") == Card { stage: :drafted, text: "Adieu" }
   expect board.exported("fr") == strings("z=Salut[player] c=Bye[player]")
 }
@@ -60,7 +53,7 @@ test "a new choice sends back the cards that it breaks, even kept ones, and goin
 test "switching a style off can break a card too" {
   var board = updated(Board(), strings("a=[[b]"))
   board.choose(switching(:square_brackets, true))
-  review(edit board, 0, "fr", "Texte")
+  set_card(edit board, 0, "Texte", :reviewed)
   board.choose(switching(:square_brackets, false))
   expect board.entries[0].card("fr") == Card { stage: :drafted, text: "Texte" }
 }
@@ -73,14 +66,15 @@ test "codes from two tabs can't add up to more than 20" {
   expect board.choice.codes.size == 20
 }
 
-const french = Language { code: "fr", name: "fr" }
 const to_passeur = Swap { find: "batelier", replacement: "passeur" }
 
 // Every string of this file is reviewed as "Le batelier", in French and in German.
 fn board_of_bateliers(file: Str) -> Board {
-  var board = updated(Board(languages: setup_of("fr de").languages), strings(file))
+  var board = updated(Board(languages: [french, german]), strings(file))
   for at in 0..board.entries.size {
-    for code in ["fr", "de"] { review(edit board, at, code, "Le batelier") }
+    for language in [french, german] {
+      set_card(edit board, at, "Le batelier", :reviewed, language)
+    }
   }
 
   board
@@ -109,13 +103,13 @@ test "replacing is refused if another tab has changed what the preview showed" {
   shown = board.rewrites(french, to_passeur)
   id = CardId.of(board.entries[0], french)
   match each("retyped", "moved", "added", "removed", "limited", "styled", "lane") {
-    "retyped" => review(edit board, 0, "fr", "Un batelier")
+    "retyped" => set_card(edit board, 0, "Un batelier", :reviewed)
     "moved" => board.move(id, :drafted)
-    "added" => review(edit board, 2, "fr", "Un batelier")
+    "added" => set_card(edit board, 2, "Un batelier", :reviewed)
     "removed" => board = updated(board, strings("a=One c=Three"))
     "limited" => board.annotate(id, 5, "")
     "styled" => board.choose(Edits { added: ["passeur"] })
-    else => board.configure(setup_of("fr de"), setup_of("de"))
+    else => board.configure(board.setup(), Setup { languages: [german] })
   }
 
   before = copy board
@@ -127,8 +121,8 @@ test "replacing keeps another tab's work on cards that the preview didn't list" 
   var board = board_of_bateliers("a=One")
   board = updated(board, strings("a=One b=Two"))
   shown = board.rewrites(french, to_passeur)
-  review(edit board, 1, "fr", "Deux")
-  review(edit board, 0, "de", "Eins")
+  set_card(edit board, 1, "Deux", :reviewed)
+  set_card(edit board, 0, "Eins", :reviewed, language: german)
   board.replace(french, to_passeur, shown)
   expect texts_in(board.entries, "fr") == ["Le passeur", "Deux"]
   expect texts_in(board.entries, "de") == ["Eins", ""]

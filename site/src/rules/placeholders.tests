@@ -1,4 +1,4 @@
-import ./helpers { flipping }
+import ./helpers { flipping, joined }
 import ./styles { Code, first_three }
 
 test "braces, printf codes and tags are placeholders" {
@@ -58,7 +58,7 @@ test "the pieces of any text join up to make it again" (
   flipped: List<Style>,
   codes: List<Code>,
 ) {
-  parts: List<Text> = [
+  signs = [
     `{`,
     `}`,
     "%",
@@ -79,8 +79,7 @@ test "the pieces of any text join up to make it again" (
     ".",
     `\`,
   ]
-  all_parts = parts + codes.map(code => Text(code))
-  text = picks.map(pick => all_parts[pick % all_parts.size]).join("")
+  text = joined(signs + codes.map(code => code[..]), picks)
   for choice in [first_three, Choice { ..flipping(flipped), codes }] {
     expect pieces(text, choice).map(piece => piece.text).join("") == text
   }

@@ -1,15 +1,12 @@
-import ./board { Language, editable }
-import ./helpers { strings }
+import ./helpers { french, set_card, strings }
 import ./update { updated }
-
-const french = Language { code: "fr", name: "French" }
 
 test "the closest translated strings are suggested, but never the card itself" {
   var board = updated(
     Board(),
     strings("a=Open-the-door b=Shut-the-door c=OPEN-the-door! d=The-end e=Open-the-door"),
   )
-  for edit entry in editable(edit board)[..4] { entry.write("fr", "Texte") }
+  for at in 0..4 { set_card(edit board, at, "Texte", :drafted) }
   id = CardId.of(board.entries[0], french)
   expect suggestions(board, id).map(it => it.label) == ["c", "b"]
 }
@@ -18,9 +15,9 @@ test "the closest translated strings are suggested, but never the card itself" {
 fn suggested_on_return(text: Str, twins: Int) -> List<Text> {
   others = List.filled_by(twins, i => "twin{i}={text}").join(" ")
   var board = updated(Board(), strings("a={text} {others}"))
-  for edit entry in editable(edit board) { entry.write("fr", "For {entry.source.label}") }
+  for at, source in board.sources() { set_card(edit board, at, "For {source.label}", :drafted) }
   board = updated(updated(board, strings(others)), strings("a=Other {others}"))
-  editable(edit board)[0].write("fr", "Autre")
+  set_card(edit board, 0, "Autre", :drafted)
   board = updated(board, strings("a={text} {others}"))
   suggestions(board, CardId.of(board.entries[0], french)).map(it => it.translation)
 }

@@ -1,16 +1,11 @@
-import ./board { editable }
+import ./board { CardId }
 import ./card { Card, Earlier }
-import ./helpers { strings }
-import ./styles { first_three }
+import ./helpers { french, german, set_card, strings }
 
 // Each string's French is its text in lower case, and has been seen in the game.
 fn finished(text: Str) -> Board {
   var board = updated(Board(), strings(text))
-  for edit entry in editable(edit board) {
-    entry.write("fr", entry.source.text.lower_ascii())
-    entry.move("fr", :reviewed, first_three)
-    entry.move("fr", :seen, first_three)
-  }
+  for at, source in strings(text) { set_card(edit board, at, source.text.lower_ascii(), :seen) }
 
   board
 }
@@ -46,7 +41,7 @@ test "strings that were left out by mistake come back translated" {
 test "a string that returns as a rewording or a rename gets its translations back too" {
   var board =
     updated(updated(finished("a=Yes"), strings("z=Bye")), strings(each("a=Other", "b=Yes")))
-  editable(edit board)[0].write("de", "Ja")
+  set_card(edit board, 0, "Ja", :drafted, language: german)
   back = updated(board, strings("a=Yes"))
   expect back.entries[0].card("fr") == Card { stage: :seen, text: "yes" }
   expect back.entries[0].card("de").text == "Ja"
@@ -55,13 +50,13 @@ test "a string that returns as a rewording or a rename gets its translations bac
 
 test "a removed translation stays on the shelf while another has its place" {
   var board = updated(updated(finished("a=Yes"), strings("z=Bye")), strings("a=Other"))
-  editable(edit board)[0].write("fr", "Autre")
+  set_card(edit board, 0, "Autre", :drafted)
   for file in ["a=Yes", "z=Bye", "a=Yes"] { board = updated(board, strings(file)) }
   expect board.entries[0].card("fr").earlier == Earlier { source: "Other", translation: "Autre" }
   expect board.shelf.map(entry => entry.card("fr").text) == ["yes"]
 
   // It doesn't slip in later, when someone has erased that other on purpose.
-  editable(edit board)[0].move("fr", :untranslated, first_three)
+  board.move(CardId.of(board.entries[0], french), :untranslated)
   expect updated(board, strings("a=Yes")) == board
 }
 
@@ -75,7 +70,7 @@ test "a limit and a note last until a file gives others" {
 test "a removed string's limit and note return with it, even as a rename or a rewording" {
   tiny = Source { label: "a", text: "Quit", limit: 4, note: "Tiny button" }
   var board = updated(Board(), [tiny])
-  editable(edit board)[0].write("fr", each("", "Fin"))
+  set_card(edit board, 0, each("", "Fin"), :drafted)
   for file in ["z=Bye", each("z=Bye", "b=Quit", "a=Other"), "a=Quit"] {
     board = updated(board, strings(file))
   }
@@ -92,9 +87,9 @@ test "a reworded string's own limit comes before the one that was kept" {
 
 test "a limit that's kept by itself doesn't hide a translation that was kept earlier" {
   var board = updated(updated(finished("a=Yes"), strings("z=Bye")), strings("a=Other"))
-  editable(edit board)[0].write("fr", "Autre")
+  set_card(edit board, 0, "Autre", :drafted)
   board = updated(board, [Source { label: "a", text: "Yes", limit: 9 }])
-  editable(edit board)[0].move("fr", :untranslated, first_three)
+  board.move(CardId.of(board.entries[0], french), :untranslated)
   for file in ["z=Bye", "a=Yes"] { board = updated(board, strings(file)) }
   expect board.entries[0].card("fr").text == "yes" and board.entries[0].source.limit == 9
 }
