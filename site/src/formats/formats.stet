@@ -3,6 +3,7 @@ import csv
 import ../rules/board { Board }
 import ../rules/source { Source }
 import ../rules/update { updated }
+import ./cells
 import ./json_file
 import ./line_ends
 import ./lines
@@ -34,14 +35,13 @@ pub fn read(pasted: Str) -> StringFile fails Mistake {
     (sources, is_nested) = json_file.read(text)
     StringFile { format: if is_nested { :nested_json } else { :json }, sources }
   } else if cell_separator(text) is some(separator) {
-    StringFile { format: :csv, sources: sheet.read(text, separator) }
+    StringFile { format: :csv, sources: sheet.read(cells.read_rows(text, separator)) }
   } else {
     doubles_backslashes = lines.has_only_doubled_backslashes(text)
     StringFile { format: :lines, sources: lines.read(text), doubles_backslashes }
   }
 
-  if file.sources.is_empty() { fail Mistake { message: "There are no strings in this." } }
-  check_labels(file.sources)
+  check_strings(file.sources)
   file
 }
 
@@ -59,6 +59,11 @@ pub fn cell_separator(text: Str) -> csv.Separator? {
 
 fn bracketed_number(text: Str) -> Int? {
   (try (try text.trim().strip_prefix("[")).strip_suffix("]")).trim().to_int()
+}
+
+pub fn check_strings(sources: [Source]) {
+  if sources.is_empty() { fail Mistake { message: "There are no strings in this." } }
+  check_labels(sources)
 }
 
 pub fn check_labels(sources: [Source]) {

@@ -25,7 +25,7 @@ test "a source that looks like a formula comes back as it went" {
 
 test "a game's own translated file can be read too" {
   file = each("a = Oui\nb = Non", `{"a": "Oui", "b": "Non"}`, "keys,de,fr\na,Ja,Oui\nb,Nein,Non")
-  expect read(file, french, Board())
+  expect read(byte_order_mark.repeat(each(0, 1, 2)) + file, french, Board())
     == [Offer { label: "a", translation: "Oui" }, Offer { label: "b", translation: "Non" }]
 }
 
@@ -212,7 +212,7 @@ test "a worksheet's rows come back as they were, but for copies of its own apost
   // A volunteer types a translation, or copies a cell. Some spreadsheets hide a first apostrophe.
   (copied, hides) = (each(none, some(1), some(5)), each(false, true))
   sent = csv.rows(write(board, "fr"), ',')[1..]
-  var rows: List<List<Text>> = [headings]
+  var rows: List<List<Text>> = [headings.of_worksheet]
   for i, row in sent {
     var cells = row.map(cell => Text(cell))
     for (at, text) in [(0, lines[i].label), (1, lines[i].wording), (5, lines[i].draft)] {
@@ -268,7 +268,7 @@ test "whatever its cells hold, a translation loses nothing but apostrophes" (
   typed: Text,
 ) {
   translation = "{each("'", "")}{typed}{each(",'", "")}"
-  file = sheet_of([headings, ["a", source, translation, "", "", draft]])
+  file = sheet_of([headings.of_worksheet, ["a", source, translation, "", "", draft]])
   expect read(file, french, Board())[0].translation.replace("'", "") == translation.replace("'", "")
 }
 
@@ -287,7 +287,10 @@ test "an export that comes back untranslated drafts nothing, whatever spaces its
 test "a sheet whose apostrophes were hidden reads the same once its drafts have been replaced" {
   var board = updated(Board(), [Source { label: "a", text: "'+' to zoom" }])
   set_card(edit board, 0, "'+' pour zoomer", :drafted)
-  file = sheet_of([headings, ["a", "'+' to zoom", "'+' pour agrandir", "", "", "'+' pour zoomer"]])
+  file = sheet_of([
+    headings.of_worksheet,
+    ["a", "'+' to zoom", "'+' pour agrandir", "", "", "'+' pour zoomer"],
+  ])
   first = read(file, french, board)
   _ = bring_back(edit board, first)
   expect board.entries[0].card("fr").text == "'+' pour agrandir"

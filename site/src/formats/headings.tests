@@ -1,9 +1,9 @@
 import unicode
-import ../rules/board { Board, Language }
+import ../rules/board { Board }
 import ../rules/entry { Entry }
 import ../rules/helpers { french }
 import ../rules/offers { Offer, take_offers }
-import ../languages
+import ../rules/source { Source }
 import ./formats
 import ./worksheet
 import ../rules/styles { first_three }
