@@ -1,6 +1,6 @@
 import ../rules/board { Board }
 import ../rules/helpers { french, joined }
-import ./worksheet
+import ./returned
 
 const menu = [Source { label: "menu.go", text: "Go, go" }, Source { label: "bye", text: "Bye" }]
 
@@ -235,7 +235,7 @@ test "any JSON list is refused, as a source or as translations" (
   list = items.map(pick => list_items[pick % list_items.size]).join(",{gap}")
   file = "{if has_mark { byte_order_mark } else { "\n" }}[{gap}{list}{gap}]\n"
   expect complaint(file) == list_refusal
-  expect worksheet.read(file, french, Board()) fails Mistake { line: none, .. }
+  expect returned.read(file, french, Board()) fails Mistake { line: none, .. }
 }
 
 test "a label may still begin with a bracket" {

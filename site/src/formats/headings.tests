@@ -5,7 +5,7 @@ import ../rules/helpers { french }
 import ../rules/offers { Offer, take_offers }
 import ../rules/source { Source }
 import ./formats
-import ./worksheet
+import ./returned
 import ../rules/styles { first_three }
 
 type Content = label | limit | note | original | french | other
@@ -84,7 +84,7 @@ fn text_in(file: Str) -> Text {
 }
 
 fn translation_in(file: Str, code: Str, name: Str) -> Text {
-  offers = worksheet.read(file, Language { code, name }, Board()) catch mistake {
+  offers = returned.read(file, Language { code, name }, Board()) catch mistake {
     return mistake.message
   }
 
@@ -111,7 +111,7 @@ test "a row counts as today's only if its sheet shows no other wording, and it's
 
   file = "key,{columns.map(column => column.0).join(",")}\nquit,{cells.join(",")}"
   var entries: List<Entry> = [Entry(Source { label: "quit", text: "Save and quit" })]
-  _ = take_offers(edit entries, "fr", worksheet.read(file, french, Board()), first_three)
+  _ = take_offers(edit entries, "fr", returned.read(file, french, Board()), first_three)
 
   shows_wording = columns.any(column => column.1 == :original)
   is_drafted = is_translated or has_source or (is_old and not shows_wording)
@@ -141,7 +141,7 @@ test "Indonesian, whose code is id, isn't mixed up with a column of ids" {
     "id,en,id\nquit,Quit,Keluar",
   )
   source: Text? = if file.contains(",Quit,") { "Quit" } else { none }
-  expect worksheet.read(file, Language { code: "id", name: "Indonesian" }, Board())
+  expect returned.read(file, Language { code: "id", name: "Indonesian" }, Board())
     == [Offer { label: "quit", source, translation: "Keluar" }]
 }
 
@@ -161,7 +161,7 @@ test "a lane takes a lone column of its own language, and never one of another" 
     each(language.name, language.code, " {unicode.upper(language.name)} ", "Text ({language.code})")
 
   file = "key,note,{heading}\na,Short,Words"
-  found = worksheet.read(file, lane, Board(languages: own_lanes)) catch mistake {
+  found = returned.read(file, lane, Board(languages: own_lanes)) catch mistake {
     expect lane != language and mistake.message.ends_with("“translation”.")
     return
   }

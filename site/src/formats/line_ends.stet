@@ -1,7 +1,6 @@
 // A cell's line ends depend on how its file arrived, since pasting turns each of them into "\n". So
 // a cell that differs from one of the board's texts only in those is given the board's.
 import ../rules/board { Board }
-import ../rules/offers { Offer }
 import ../rules/pairing { pair }
 import ../rules/source { Source, has_line_break }
 
@@ -48,27 +47,4 @@ fn past_strings(board: Board) -> List<Source> {
   }
 
   past + board.shelf.map(entry => entry.source)
-}
-
-pub fn restore_in_rows(take rows: List<Offer>, board: Board, language: Str) -> List<Offer> {
-  strings = Map.of(board.entries, it => (it.source.label, (it.source.text, it.card(language).text)))
-  sent = Set.of(strings.values().flat_map(((wording, draft)) => [wording, draft]))
-  by_plain = Map.of(sent.keys(), text => (plain(text), text))
-  for edit row in rows {
-    (wording, draft) = strings.get(row.label) else ("", "")
-    row.source = row.source.map(cell => quoted(cell, wording, sent, by_plain))
-    row.draft = quoted(row.draft, draft, sent, by_plain)
-
-    // A translation is left as it was written, unless it's no news.
-    if row.source is none and are_alike(row.translation, wording) { row.translation = wording }
-    if are_alike(row.translation, draft) { row.translation = draft }
-  }
-
-  rows
-}
-
-// The board's text that a cell quotes. That's its own string's, unless the string has been renamed.
-fn quoted(cell: Str, own: Str, sent: Set<Text>, by_plain: Map<Text, Text>) -> Text {
-  if are_alike(cell, own) { return own }
-  if sent.has(cell) { cell } else { by_plain.get(plain(cell)) else cell }
 }

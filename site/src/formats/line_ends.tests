@@ -4,7 +4,7 @@ import ../rules/helpers { bring_back, french, set_card }
 import ../rules/offers { preview }
 import ../rules/styles { first_three }
 import ./formats
-import ./worksheet
+import ./returned
 
 // With so few words, many strings differ only in their line ends.
 table Ending | text: Str {
@@ -98,7 +98,7 @@ test "the same returned sheet drafts nothing more, however it came before and co
     csv.add_exact_row(edit file, ["k{i}", translation, cell.text()][..headings.size], ',')
   }
 
-  offers = worksheet.read(arriving(file, was_pasted), french, board)
+  offers = returned.read(arriving(file, was_pasted), french, board)
   for i, outcome in bring_back(edit board, offers) {
     is_drafted = i % 2 == 0 or headings.has("source")
     expect outcome == if is_drafted { :drafted } else { :untranslated }
@@ -107,7 +107,7 @@ test "the same returned sheet drafts nothing more, however it came before and co
     }
   }
 
-  again = worksheet.read(arriving(file, is_pasted), french, board)
+  again = returned.read(arriving(file, is_pasted), french, board)
   expect preview(board.entries, "fr", again, first_three).outcomes.all(it => not it.is_taken)
 }
 

@@ -1,11 +1,13 @@
 import csv
+import ../rules/board { Language }
 import ../rules/helpers { bring_back, french, joined, set_card }
 import ../rules/card { Earlier, Stage }
-import ../rules/offers { preview, take_offers }
+import ../rules/offers { Offer, preview, take_offers }
 import ../rules/source { Source }
 import ../rules/update { updated }
 import ../sample/sample { sample_board }
 import ../rules/styles { first_three }
+import ./returned { read }
 
 test "a worksheet has only what's left to do" {
   rows = csv.rows(write(sample_board(), "fr"), ',')
@@ -34,7 +36,7 @@ expect read("Key,Id,English(en),French(fr)\nmenu.quit,1001,Quit,Quitter", french
 
 expect read("keys,en,de,fr\na,Yes,Ja,Oui\nb,No,Nein,No", french, Board()) == [
   Offer { label: "a", source: "Yes", translation: "Oui" },
-  Offer { label: "b", source: "No", translation: "No", is_still_original: true },
+  Offer { label: "b", source: "No", translation: "No", repeats_game_wording: true },
 ]
 
 expect read("label,source,translation\ngo,Go,Go", french, Board())
@@ -101,11 +103,11 @@ test "a worksheet that comes back drafts the lines that were filled in, and no o
   lines: Lines,
 ) {
   sent = board_of(lines)
-  var returned = "", expected = copy sent
+  var filled = "", expected = copy sent
   for row in csv.rows(write(sent, "fr"), ',') {
     var cells = copy row
     if row[0].to_int() is some(i) and lines[i].is_filled_in { cells[2] = "new{i}" }
-    csv.add_exact_row(edit returned, cells, ',')
+    csv.add_exact_row(edit filled, cells, ',')
   }
 
   for i, line in lines {
@@ -113,7 +115,7 @@ test "a worksheet that comes back drafts the lines that were filled in, and no o
   }
 
   var entries = copy sent.entries
-  _ = take_offers(edit entries, "fr", read(returned, french, sent), first_three)
+  _ = take_offers(edit entries, "fr", read(filled, french, sent), first_three)
   expect entries == expected.entries
 }
 

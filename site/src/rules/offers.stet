@@ -13,8 +13,15 @@ pub data Offer {
   source: Text? = none,
   translation: Text,
   draft: Text = "",
-  // Whether it's from a game's own sheet, and just repeats the wording there.
-  is_still_original: Bool = false,
+  // Whether it's from a game's own sheet, and has the same cell for its translation and its
+  // wording.
+  repeats_game_wording: Bool = false,
+}
+
+// A game's own file has the original wherever there was no translation. That's the row's wording
+// if it gives one, and otherwise today's. A worksheet leaves such a row blank.
+fn Offer.is_still_original(self, today: Source) -> Bool {
+  @repeats_game_wording or (@source is none and @translation == today.text)
 }
 
 // The string as it was when the row was sent out.
@@ -170,7 +177,7 @@ spec fn is_draft_of(card: Card, offer: Offer, source: Source) -> Bool {
   card.stage == :drafted
     and card.text == offer.translation
     and not is_blank(card.text)
-    and not offer.is_still_original
+    and not offer.repeats_game_wording
     and if is_stale(offer, source) {
       card.earlier?.source == offer.source and card.earlier?.translation == card.text
     }
@@ -223,7 +230,7 @@ spec fn is_plainly_for(offers: [Offer], k: Int, entries: [Entry], i: Int) -> Boo
   (offer, source) = (offers[k], entries[i].source)
   is_game_file = every other in offers { other.source is none }
   not is_blank(offer.translation)
-    and not offer.is_still_original
+    and not offer.repeats_game_wording
     and offer.label == source.label
     and (offer.source == source.text or (is_game_file and offer.translation != source.text))
     and (every j in 0..offers.size { j == k or offers[j].label != offer.label })
@@ -287,10 +294,7 @@ fn take_offer(edit entry: Entry, language: Str, offer: Offer, choice: Choice) ->
   claim keeps_reviews(old entry, entry)
 
   (card, text) = (entry.card(language), offer.translation)
-
-  // A game's own file has the original wherever there was no translation.
-  is_fallback = offer.is_still_original or (offer.source is none and text == entry.source.text)
-  if is_blank(text) or is_fallback { return :untranslated }
+  if is_blank(text) or offer.is_still_original(entry.source) { return :untranslated }
   if text == card.text { return :unchanged }
   if card.stage.is_approved { return :protected }
 

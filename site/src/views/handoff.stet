@@ -3,6 +3,7 @@ import icons { Icon }
 import widgets/toasts
 import ../dialogs
 import ../formats/mistake { Mistake }
+import ../formats/returned
 import ../formats/worksheet
 import ../rules/board { Board, Language }
 import ../rules/offers { Offer, Outcome, preview }
@@ -65,7 +66,7 @@ data Reading { offers: List<Offer> = [], mistake: Mistake? = none }
 
 fn reading_of(text: Str, board: Board, language: Language) -> Reading {
   if text.is_blank() { return Reading {} }
-  offers = worksheet.read(text, language, board) catch mistake { return Reading { mistake } }
+  offers = returned.read(text, language, board) catch mistake { return Reading { mistake } }
   Reading { offers }
 }
 
