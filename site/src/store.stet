@@ -2,7 +2,8 @@
 // of them is one step for Undo.
 import storage
 import extra/undo { History }
-import ./formats/formats { Format, StringFile }
+import ./formats/formats { StringFile }
+import ./formats/spelling { Backslashes, Format, Spelling }
 import ./rules/board { Board, CardId, Language, Rewrite, Setup }
 import ./rules/card { Stage, Swap }
 import ./rules/entry { Entry }
@@ -31,10 +32,13 @@ live saved = storage.slot(
 
 live saved_format = storage.slot("format", Text(""))
 
-// The format for exports.
-pub live format = Format.from_name(@saved_format.value) else Format.lines
+live format = Format.from_name(@saved_format.value) else Format.lines
 
 pub live board = @saved.value
+
+// How exports are written.
+pub live spelling = Spelling { format: @format, backslashes: Backslashes.of(@board) }
+
 pub live choice = @board.choice
 pub live has_save_failed = @saved.has_failed
 pub live is_unreadable = @saved.is_unreadable
@@ -101,10 +105,10 @@ pub fn annotate(id: CardId, limit: Limit?, note: Str) {
 
 pub fn take_source(file: StringFile) {
   before = save_change(board => board = file.applied_to(board))
-  if before.board == @board and before.format == file.format { return }
+  if before.board == @board and before.format == file.spelling.format { return }
   @history.record(before)
   @updates += 1
-  choose_format(file.format)
+  choose_format(file.spelling.format)
 }
 
 // The board's own list says nothing of the game's files, so this leaves exports as they're written.

@@ -9,21 +9,20 @@ import ./line_ends
 import ./lines
 import ./mistake { Mistake }
 import ./sheet
+import ./spelling { Backslashes, Format, GameFile, Spelling }
 
-pub table Format | title: Str    | extension: Str {
-  lines          | "Lines"       | "txt"
-  json           | "JSON"        | "json"
-  nested_json    | "Nested JSON" | "json"
-  csv            | "CSV"         | "csv"
-}
-
-pub data StringFile { format: Format, sources: List<Source>, doubles_backslashes: Bool = false }
+pub data StringFile { sources: List<Source>, spelling: Spelling }
 
 // The board once this is its source.
 pub fn StringFile.applied_to(self, board: Board) -> Board {
-  sources = if @format == :csv { line_ends.restore_in_source(@sources, board) } else { @sources }
+  sources = if @spelling.format == :csv {
+    line_ends.restore_in_source(@sources, board)
+  } else {
+    @sources
+  }
+
   var next = updated(board, sources)
-  next.doubles_backslashes = @doubles_backslashes
+  @spelling.backslashes.save_on(edit next)
   next
 }
 
@@ -31,18 +30,21 @@ pub const byte_order_mark = "\u{feff}"
 
 pub fn read(pasted: Str) -> StringFile fails Mistake {
   text = pasted.trim_prefix(byte_order_mark)
-  file = if is_json(text) {
-    (sources, is_nested) = json_file.read(text)
-    StringFile { format: if is_nested { :nested_json } else { :json }, sources }
-  } else if cell_separator(text) is some(separator) {
-    StringFile { format: :csv, sources: sheet.read(cells.read_rows(text, separator)) }
-  } else {
-    doubles_backslashes = lines.has_only_doubled_backslashes(text)
-    StringFile { format: :lines, sources: lines.read(text), doubles_backslashes }
-  }
+  (sources, format) = read_strings(text)
+  check_strings(sources)
+  backslashes: Backslashes = if format == :lines { lines.backslashes_in(text) } else { :sparing }
+  StringFile { sources, spelling: Spelling { format, backslashes } }
+}
 
-  check_strings(file.sources)
-  file
+fn read_strings(text: Str) -> (List<Source>, Format) {
+  if is_json(text) {
+    (sources, is_nested) = json_file.read(text)
+    (sources, if is_nested { :nested_json } else { :json })
+  } else if cell_separator(text) is some(separator) {
+    (sheet.read(cells.read_rows(text, separator)), :csv)
+  } else {
+    (lines.read(text), :lines)
+  }
 }
 
 fn is_json(text: Str) -> Bool { text.trim().starts_with("\{") or json_file.is_list(text) }
@@ -76,11 +78,11 @@ pub fn check_labels(sources: [Source]) {
   }
 }
 
-pub fn write(sources: [Source], format: Format, doubles_backslashes: Bool = false) -> Text {
-  match format {
-    :lines => lines.write_for_game(sources, doubles_backslashes).text
-    :json => json_file.write_flat(sources)
-    :nested_json => json_file.write_nested(sources)
-    :csv => sheet.write(sources)
+pub fn write_export(sources: [Source], spelling: Spelling) -> GameFile {
+  match spelling.format {
+    :lines => lines.write_export(sources, spelling.backslashes)
+    :json => GameFile { text: json_file.write_flat(sources) }
+    :nested_json => GameFile { text: json_file.write_nested(sources) }
+    :csv => GameFile { text: sheet.write(sources) }
   }
 }

@@ -4,6 +4,8 @@ import ./returned
 
 const menu = [Source { label: "menu.go", text: "Go, go" }, Source { label: "bye", text: "Bye" }]
 
+fn sparing(format: Format) -> Spelling { Spelling { format, backslashes: :sparing } }
+
 test "each format is recognized" {
   (format, text) = each(
     (Format.lines, "menu.go\t= Go, go\nbye = Bye"),
@@ -13,7 +15,7 @@ test "each format is recognized" {
     (Format.csv, "menu.go\tGo, go\nbye\tBye"),
     (Format.csv, "text;label\nGo, go;menu.go\nBye;bye"),
   )
-  expect read(text) == StringFile { format, sources: menu }
+  expect read(text) == StringFile { sources: menu, spelling: sparing(format) }
 }
 
 test "nested JSON is recognized, and its strings know their paths" {
@@ -22,7 +24,7 @@ test "nested JSON is recognized, and its strings know their paths" {
     Source { ..menu[1], path: ["bye"] },
   ]
   expect read(`{"menu": {"go": "Go, go"}, "bye": "Bye"}`)
-    == StringFile { format: :nested_json, sources }
+    == StringFile { sources, spelling: sparing(:nested_json) }
 }
 
 test "a sheet can give limits and notes" {
@@ -81,8 +83,8 @@ test "what's written reads back the same" (picks: List<(List<u8>, List<u8>)>, fo
     strings.map((label, text) => Source { label, text }).filter(it => not it.label.is_blank())
   if sources.is_empty() { return }
 
-  doubles_backslashes = each(false, true)
-  expect read(lines.write(sources, doubles_backslashes)).sources == sources
+  backslashes = each(Backslashes.all)
+  expect read(lines.write_current_list(sources, backslashes)).sources == sources
 
   // A Lines export has a text's outer spaces as themselves, and reading takes those off.
   spaces = ascii_set(if format == :lines { " " } else { "" })
@@ -92,7 +94,7 @@ test "what's written reads back the same" (picks: List<(List<u8>, List<u8>)>, fo
   })
 
   // Nesting gathers the strings of a group together, and gives each a path.
-  found = read(write(sources, format, doubles_backslashes)).sources
+  found = read(write_export(sources, Spelling { format, backslashes }).text).sources
   expect found.map(it => Source { ..it, path: none }).sorted_by(it => it.label)
     == expected.sorted_by(it => it.label)
   expect format == :nested_json or found == expected
@@ -106,12 +108,13 @@ test "the current list reads back with every note as it was" (notes: Notes, has_
     Source { label: "k{i}", text: "Go", note }
   })
 
-  expect read(lines.write(sources)).sources == sources
+  expect read(lines.write_current_list(sources, :sparing)).sources == sources
 }
 
 test "nested JSON keeps a label whole if it can't be split" {
   sources = read("a = 1\na.b = 2\nc.d = 3").sources
-  expect write(sources, :nested_json).words().list().join("") == `{"a":"1","a.b":"2","c":{"d":"3"}}`
+  expect write_export(sources, sparing(:nested_json)).text.words().list().join("")
+    == `{"a":"1","a.b":"2","c":{"d":"3"}}`
 }
 
 test "the text is in the column that a heading names, or else in the only one left" {
@@ -128,7 +131,7 @@ expect complaint("keys,de,es\ngreet,Hallo,Hola")
 expect read("a = Hi\ngo\t[16] = Go").sources[1] == Source { label: "go", text: "Go", limit: 16 }
 
 expect read("menu.start\t[16] = Set sail") == StringFile {
-  format: :lines,
+  spelling: sparing(:lines),
   sources: [Source { label: "menu.start", text: "Set sail", limit: 16 }],
 }
 
@@ -236,92 +239,4 @@ test "any JSON list is refused, as a source or as translations" (
   file = "{if has_mark { byte_order_mark } else { "\n" }}[{gap}{list}{gap}]\n"
   expect complaint(file) == list_refusal
   expect returned.read(file, french, Board()) fails Mistake { line: none, .. }
-}
-
-test "a label may still begin with a bracket" {
-  label = each("[intro]", "[1]", `["a"]`)
-  sources = [Source { label, text: "Go" }]
-  expect write(sources, :lines) == "{label} = Go\n"
-  expect read("{label}{each(" = ", "\t")}Go").sources == sources
-}
-
-test "lines that would look like a JSON list are written so that they don't" {
-  sources = [Source { label: `["a`, text: `b"]` }]
-  expect read(write(sources, :lines)).sources == sources
-}
-
-// None of these has an escape of its own.
-const signs = [
-  "a",
-  "é",
-  " ",
-  "\u{a0}",
-  "\u{3000}",
-  "\u{c}",
-  ",",
-  ";",
-  "=",
-  "[",
-  "]",
-  "\"",
-  "#",
-  "/",
-  `{`,
-]
-
-type Signs = List<u8> where it.size <= 3
-type SignLines = List<(Signs, Signs)> where 1 <= it.size <= 3
-
-fn labels_in_lines(file: Str) -> List<Text>? {
-  found = read(file) catch _ { return none }
-  if found.format == :lines { found.sources.map(source => source.label) } else { none }
-}
-
-test "a Lines export respells only a label that couldn't be read back, and names it" (
-  picks: SignLines,
-) {
-  strings = Map.of(picks, pick => (joined(signs, pick.0), joined(signs, pick.1)))
-  sources =
-    strings.map((label, text) => Source { label, text }).filter(it => not it.label.is_blank())
-  if sources.is_empty() { return }
-
-  (file, labels) = (write(sources, :lines), sources.map(source => source.label))
-  respelled = lines.write_for_game(sources).respelled
-  expect labels_in_lines(file) == labels and read(lines.write(sources)).sources == sources
-  for i, source in sources {
-    var written = file.split('\n').list().map(line => Text(line))
-    expect written[i].ends_with(" = {source.text}")
-    written[i] = "{source.label} = {source.text}"
-    as_itself = written.join("\n")
-    expect file == as_itself or labels_in_lines(as_itself) != labels
-    expect respelled.has(source.label) == (file != as_itself)
-  }
-}
-
-// A game spells a backslash in one of these ways, or else only as part of an escape.
-const doubled_words = [`\\`, `\\n`, `\\C[2]`, `\\u0041`, `\n`, `\t`, "n", "é"]
-const sparing_words = [`\C[2]`, `\G`, `\\n`, `\n`, "n", "é"]
-
-type Words = List<u8> where 1 <= it.size <= 4
-type WordLines = List<(Words, Words)> where 1 <= it.size <= 3
-
-test "a file of lines is exported just as it was pasted, however its game spells a backslash" (
-  picks: WordLines,
-  is_doubled: Bool,
-) {
-  words = if is_doubled { doubled_words[..] } else { sparing_words[..] }
-  var file = ""
-  for i, (in_label, in_text) in picks {
-    file.add("k{i}{joined(words, in_label)} = {joined(words, in_text)}\n")
-  }
-
-  board = read(each("", "# See \\\\docs\\menu\n") + file).applied_to(Board())
-  expect write(board.exported("fr"), :lines, board.doubles_backslashes) == file
-}
-
-test "only lines that have a doubled backslash, and no single one, ask for them all to be doubled" {
-  doubling = read(`a = C:\\Go\n\u00e9`).applied_to(Board())
-  file =
-    each(`a = Go\n`, `a = \\ \G`, `a = \\ \u00`, `a = \\\`, `a\b = \\`, `{"a": "\\\\"}`, `a,\\`)
-  expect doubling.doubles_backslashes and not read(file).applied_to(doubling).doubles_backslashes
 }

@@ -34,7 +34,7 @@ test "a nested export has the shape of its source" (paths: Paths, is_edited_as_l
   file = `{"ui":` + object_of(paths.map(path => path), "T") + `,"app.name":"Ferry"}`
   var board = board_from(file) else return
   if is_edited_as_lines {
-    board = updated(board, lines.read(lines.write(board.sources())))
+    board = updated(board, lines.read(lines.write_current_list(board.sources(), :sparing)))
   }
 
   expect export_of(board) == file

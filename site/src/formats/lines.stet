@@ -8,6 +8,7 @@ import scan
 import ../rules/source { Source, has_line_break }
 import ./json_file
 import ./mistake { Mistake, read_limit }
+import ./spelling { Backslashes, GameFile }
 
 const escape_letters = "nrtu\\"
 const own_line_mark = "#|"
@@ -78,67 +79,67 @@ fn read_escape(text: Str) -> (Char, Int) {
   }
 }
 
-// Whether a file has a doubled backslash, and no single one outside an escape. Its comments don't
-// count, since the game doesn't read them.
-pub fn has_only_doubled_backslashes(file: Str) -> Bool {
+// A file doubles its backslashes if it has a doubled one, and no single one outside an escape. Its
+// comments don't count, since the game doesn't read them.
+pub fn backslashes_in(file: Str) -> Backslashes {
   var has_doubled = false
   for line in lines_of(file) {
     if comment(line) is not none { continue }
     var rest = line
     while rest.find('\\') is some(at) {
       (_, size) = read_escape(rest[at..])
-      if size == 1 { return false }
+      if size == 1 { return :sparing }
       if rest[at..].starts_with(`\\`) { has_doubled = true }
       rest = rest[at + size..]
     }
   }
 
-  has_doubled
+  if has_doubled { :doubled } else { :sparing }
 }
 
-// Writes a list that reads back just as it is.
-pub fn write(sources: [Source], doubles_backslashes: Bool = false) -> Text {
-  write_lines(sources, Spelling { guards_ends: true, doubles_backslashes })
+// Writes the board's own list, with its limits and notes, so that it reads back just as it is.
+pub fn write_current_list(sources: [Source], backslashes: Backslashes) -> Text {
+  write_lines(sources, Guards { outer_spaces: true }, backslashes).text
 }
 
-// `respelled` has the labels that are written with a \u, which the game may not find.
-pub data GameFile { text: Text, respelled: List<Text> = [] }
-
-// Writes the labels and texts for a game, which may not know \u.
-pub fn write_for_game(sources: [Source], doubles_backslashes: Bool = false) -> GameFile {
-  spelling = Spelling { doubles_backslashes }
-  text = write_lines(sources.map(it => Source { label: it.label, text: it.text }), spelling)
-  var respelled = List<Text>()
-  for i, line in text.lines() {
-    label = sources[i].label
-    if not line.starts_with("{escape(label, spelling)} = ") { respelled.push(label) }
-  }
-
-  GameFile { text, respelled }
+// Writes the labels and texts for a game, which may not know \u, so no text has one.
+pub fn write_export(sources: [Source], backslashes: Backslashes) -> GameFile {
+  strings = sources.map(source => Source { label: source.label, text: source.text })
+  write_lines(strings, Guards {}, backslashes)
 }
 
-// Which characters are written with a \u: those in `syntax`, and with `guards_ends`, a first or
-// last one that a reader would trim. Without `doubles_backslashes`, one is doubled only if it would
-// begin an escape.
-data Spelling { syntax: Text = "", guards_ends: Bool = false, doubles_backslashes: Bool }
+// Which of a field's characters are written with a \u, lest a reader take them for `syntax` or trim
+// them off.
+data Guards { syntax: Text = "", outer_spaces: Bool = false }
 
-fn write_lines(sources: [Source], spelling: Spelling) -> Text {
-  var file = ""
+fn write_lines(sources: [Source], for_texts: Guards, backslashes: Backslashes) -> GameFile {
+  var file = "", respelled = List<Text>()
   for source in sources {
-    if not source.note.is_empty() { file.add(write_note(source.note, spelling)) }
+    if not source.note.is_empty() { file.add(write_note(source.note, backslashes)) }
     syntax = syntax_in(source.label, is_first_line: file.is_empty())
-    label = escape(source.label, Spelling { ..spelling, syntax, guards_ends: true })
+    label = escape(source.label, Guards { syntax, outer_spaces: true }, backslashes)
+    if label.has_code { respelled.push(source.label) }
     limit = if source.limit is some(most) { " [{most}]" } else { "" }
-    file.add("{label}{limit} = {escape(source.text, spelling)}\n")
+    file.add("{label.text}{limit} = {escape(source.text, for_texts, backslashes).text}\n")
   }
 
   // A label and a text can add up to a JSON list, as in ["a = b"].
-  if json_file.is_list(file) { `\u005b` + file[1..] } else { file }
+  if json_file.is_list(file) {
+    file = `\u005b` + file[1..]
+    if respelled.first() != sources[0].label { respelled.insert(0, sources[0].label) }
+  }
+
+  GameFile { text: file, respelled }
 }
 
-fn write_note(note: Str, spelling: Spelling) -> Text {
+fn write_note(note: Str, backslashes: Backslashes) -> Text {
   if not has_line_break(note) and note == note.trim() { return "# {note}\n" }
-  note.split('\n').list().map(line => "{own_line_mark} {escape(line, spelling)}\n").join("")
+  note.split('\n')
+    .list()
+    .map(
+      line => "{own_line_mark} {escape(line, Guards { outer_spaces: true }, backslashes).text}\n"
+    )
+    .join("")
 }
 
 // What a reader would take for the syntax of this format, or on the first line, of another.
@@ -153,24 +154,30 @@ fn syntax_in(label: Str, is_first_line: Bool) -> Text {
   syntax
 }
 
-fn escape(text: Str, spelling: Spelling) -> Text {
+// `has_code` says whether any character was written with a \u.
+data Escaped { text: Text, has_code: Bool }
+
+fn escape(text: Str, guards: Guards, backslashes: Backslashes) -> Escaped {
   chars = text.char_list()
-  var parts = List<Text>()
+  var parts = List<Text>(), has_code = false
 
   // This goes backward, since whether a backslash needs doubling depends on what follows it.
   for i, char in reverse chars {
     is_guarded =
-      spelling.guards_ends and (i == 0 or i == chars.size - 1) and "{char}".trim().is_empty()
+      guards.outer_spaces and (i == 0 or i == chars.size - 1) and "{char}".trim().is_empty()
     would_escape = parts.last() is some(next) and escape_letters.has(next[0])
     parts.push(match char {
       '\n' => `\n`
       '\r' => `\r`
       '\t' => `\t`
-      '\\' if would_escape or spelling.doubles_backslashes => `\\`
-      _ if is_guarded or spelling.syntax.contains("{char}") => "\\u{Int(char).hex(4)}"
+      '\\' if would_escape or backslashes == :doubled => `\\`
+      _ if is_guarded or guards.syntax.contains("{char}") => {
+        has_code = true
+        "\\u{Int(char).hex(4)}"
+      }
       else => "{char}"
     })
   }
 
-  parts.reversed().join("")
+  Escaped { text: parts.reversed().join(""), has_code }
 }

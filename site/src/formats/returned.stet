@@ -20,7 +20,11 @@ pub fn read(pasted: Str, language: Language, board: Board) -> List<Offer> fails 
 
   file = formats.read(text)
   rows = file.sources.map(offer_of)
-  if file.format == :lines { quotes.restore_in_lines(rows, board, language.code) } else { rows }
+  if file.spelling.format == :lines {
+    quotes.restore_in_lines(rows, board, language.code)
+  } else {
+    rows
+  }
 }
 
 // Returns the rows as they're written, and whether they're a worksheet's.

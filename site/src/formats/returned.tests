@@ -2,6 +2,7 @@ import ../rules/helpers { french }
 import ../rules/offers { preview }
 import ../rules/styles { first_three }
 import ../rules/update { updated }
+import ./spelling { Format, Spelling }
 
 test "a game's own translated file can be read too" {
   file = each("a = Oui\nb = Non", `{"a": "Oui", "b": "Non"}`, "keys,de,fr\na,Ja,Oui\nb,Nein,Non")
@@ -33,7 +34,8 @@ expect read("label\tsource\ttranslation\na\t\"Run!\"\t\"Cours !\"", french, Boar
 
 test "an export that comes back untranslated drafts nothing, whatever spaces its originals have" {
   board = updated(Board(), [Source { label: "a", text: each(" Go", "Go ", "\tGo", "\u{3000}Go") }])
-  file = formats.write(board.exported("fr"), each(formats.Format.all))
+  spelling = Spelling { format: each(Format.all), backslashes: :sparing }
+  file = formats.write_export(board.exported("fr"), spelling).text
   expect preview(board.entries, "fr", read(file, french, board), first_three).outcomes
     == [:untranslated]
 }

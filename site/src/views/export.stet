@@ -1,18 +1,22 @@
 // The dialog that gives one language's file for the game.
 import icons { Icon }
 import extra/code_view
-import ../formats/formats { Format }
-import ../formats/lines
+import ../formats/formats
+import ../formats/spelling { Format }
 import ../rules/board { Language }
 import ../store
 import ./frame { Frame }
 
 pub view Export(language: Language) {
-  live format = store.format
+  live format = store.spelling.format
   live strings = store.board.exported(language.code)
-  live file = formats.write(@strings, @format, store.board.doubles_backslashes)
+  live file = formats.write_export(@strings, store.spelling)
   live file_name = "{language.code}.{@format.extension}"
   live tally = store.board.tally(language.code)
+
+  fn download() {
+    Files.download(Files.from_bytes(@file_name, "application/octet-stream", @file.text))
+  }
 
   <Frame title="Export {language.name}">
     <p class="summary">
@@ -28,15 +32,10 @@ pub view Export(language: Language) {
         }
       </div>
     </div>
-    if @format == :lines {
-      <Respelled labels={lines.write_for_game(@strings).respelled}/>
-    }
-    <code_view.Code text={@file} title={@file_name} wrap={true}/>
+    <Respelled labels={@file.respelled}/>
+    <code_view.Code text={@file.text} title={@file_name} wrap={true}/>
     <div class="frame-buttons">
-      <button
-        class="primary"
-        on.click={Files.download(Files.from_bytes(@file_name, "application/octet-stream", @file))}
-      >
+      <button class="primary" on.click={download()}>
         <Icon name={icons.download}/>"Download {@file_name}"
       </button>
     </div>

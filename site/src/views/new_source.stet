@@ -25,13 +25,13 @@ pub view NewSource(first_text: Str) {
   live mistake: Mistake? = if @reading is :refused(found) { found } else { none }
 
   fn start_from_list() {
-    @text = lines.write(store.board.sources(), store.board.doubles_backslashes)
+    @text = lines.write_current_list(store.board.sources(), store.spelling.backslashes)
     @began_with_list = true
   }
 
   fn apply() {
     :strings(file) = @reading else return
-    if @began_with_list and file.format == :lines {
+    if @began_with_list and file.spelling.format == :lines {
       store.take_edited_list(file.sources)
     } else {
       store.take_source(file)
@@ -63,7 +63,7 @@ pub view NewSource(first_text: Str) {
     <div class="frame-buttons">
       if @reading is :strings(file) {
         <p class="muted">
-          "{file.format.title}, {file.sources.size.with_noun("string", "strings")}"
+          "{file.spelling.format.title}, {file.sources.size.with_noun("string", "strings")}"
         </p>
       }
       <button class="primary" disabled={@reading is not :strings(_)} on.click={apply()}>
