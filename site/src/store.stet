@@ -2,18 +2,17 @@
 // of them is one step for Undo.
 import storage
 import extra/undo { History }
-import ./formats/formats { StringFile }
+import ./formats/incoming { Incoming }
 import ./formats/spelling { Backslashes, Format, Spelling }
 import ./rules/board { Board, CardId, Language, Rewrite, Setup }
 import ./rules/card { Stage, Swap }
 import ./rules/entry { Entry }
 import ./rules/offers { Offer, Replacement }
-import ./rules/source { Limit, Source }
+import ./rules/source { Limit }
 import ./rules/styles { Edits }
-import ./rules/update { updated }
 import ./sample/sample
 
-// How things stood, and how many of this visit's updates had led to that.
+// How things stood, and how many of this visit's updates had set the format by then.
 data Step { board: Board, format: Format, updates: Int }
 
 var history = History<Step>.new(max_steps: 50)
@@ -63,7 +62,10 @@ fn save_change<E>(make_change: pure fn(edit Board) fails E) -> Step fails E {
 }
 
 fn change<E>(make_change: pure fn(edit Board) fails E) fails E {
-  before = save_change(make_change)
+  record_if_changed(save_change(make_change))
+}
+
+fn record_if_changed(before: Step) {
   if before.board != @board { @history.record(before) }
 }
 
@@ -103,16 +105,17 @@ pub fn annotate(id: CardId, limit: Limit?, note: Str) {
   change(board => board.annotate(id, limit, note))
 }
 
-pub fn take_source(file: StringFile) {
-  before = save_change(board => board = file.applied_to(board))
-  if before.board == @board and before.format == file.spelling.format { return }
-  @history.record(before)
-  @updates += 1
-  choose_format(file.spelling.format)
+// A source that changes only the format is a step too.
+pub fn take_source(source: Incoming) {
+  before = save_change(board => board = source.applied_to(board))
+  if source.spelling() is some(learned) and (before.board != @board or learned.format != @format) {
+    @history.record(before)
+    @updates += 1
+    choose_format(learned.format)
+  } else {
+    record_if_changed(before)
+  }
 }
-
-// The board's own list says nothing of the game's files, so this leaves exports as they're written.
-pub fn take_edited_list(list: [Source]) { change(board => board = updated(board, list)) }
 
 pub fn choose_format(choice: Format) { @saved_format.set(choice.name) }
 

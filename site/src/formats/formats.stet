@@ -1,30 +1,14 @@
 // Tells what format a list of strings is in, and reads and writes each.
 import csv
-import ../rules/board { Board }
 import ../rules/source { Source }
-import ../rules/update { updated }
 import ./cells
 import ./json_file
-import ./line_ends
 import ./lines
 import ./mistake { Mistake }
 import ./sheet
 import ./spelling { Backslashes, Format, GameFile, Spelling }
 
 pub data StringFile { sources: List<Source>, spelling: Spelling }
-
-// The board once this is its source.
-pub fn StringFile.applied_to(self, board: Board) -> Board {
-  sources = if @spelling.format == :csv {
-    line_ends.restore_in_source(@sources, board)
-  } else {
-    @sources
-  }
-
-  var next = updated(board, sources)
-  @spelling.backslashes.save_on(edit next)
-  next
-}
 
 pub const byte_order_mark = "\u{feff}"
 

@@ -1,9 +1,8 @@
 import csv
 import ../rules/board { Board }
-import ../rules/helpers { bring_back, french, set_card }
+import ../rules/helpers { bring_back, french, set_card, with_source }
 import ../rules/offers { preview }
 import ../rules/styles { first_three }
-import ./formats
 import ./returned
 
 // With so few words, many strings differ only in their line ends.
@@ -37,7 +36,7 @@ fn arriving(file: Str, is_pasted: Bool) -> Text {
 }
 
 fn taking(board: Board, file: Str, is_pasted: Bool) -> Board {
-  formats.read(arriving(file, is_pasted)).applied_to(board)
+  with_source(board, arriving(file, is_pasted))
 }
 
 fn reviewed(file: Str, is_pasted: Bool) -> Board {

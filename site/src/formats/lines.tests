@@ -1,5 +1,5 @@
 import ../rules/board { Board }
-import ../rules/helpers { joined }
+import ../rules/helpers { joined, with_source }
 import ./formats
 
 test "labels, limits and notes are read" {
@@ -119,14 +119,13 @@ test "a file of lines is exported just as it was pasted, however its game spells
     file.add("k{i}{joined(words, in_label)} = {joined(words, in_text)}\n")
   }
 
-  board = formats.read(each("", "# See \\\\docs\\menu\n") + file).applied_to(Board())
+  board = with_source(Board(), each("", "# See \\\\docs\\menu\n") + file)
   expect write_export(board.exported("fr"), Backslashes.of(board)).text == file
 }
 
 test "only lines that have a doubled backslash, and no single one, ask for them all to be doubled" {
-  doubling = formats.read(`a = C:\\Go\n\u00e9`).applied_to(Board())
+  doubling = with_source(Board(), `a = C:\\Go\n\u00e9`)
   file =
     each(`a = Go\n`, `a = \\ \G`, `a = \\ \u00`, `a = \\\`, `a\b = \\`, `{"a": "\\\\"}`, `a,\\`)
-  expect doubling.doubles_backslashes
-    and not formats.read(file).applied_to(doubling).doubles_backslashes
+  expect doubling.doubles_backslashes and not with_source(doubling, file).doubles_backslashes
 }

@@ -1,3 +1,5 @@
+import ../formats/formats
+import ../formats/incoming { Incoming }
 import ./board { Board, CardId, Language }
 import ./card { Stage }
 import ./offers { Offer, Outcome, preview }
@@ -34,4 +36,9 @@ pub fn bring_back(edit board: Board, rows: [Offer]) -> List<Outcome> {
   report = preview(board.entries, "fr", rows, board.choice)
   board.take_translations("fr", rows, report.replaced)
   report.outcomes
+}
+
+// The board once this game's file is its source.
+pub fn with_source(board: Board, file: Str) -> Board {
+  Incoming { file: formats.read(file) }.applied_to(board)
 }

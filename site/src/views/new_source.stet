@@ -1,10 +1,11 @@
 // The dialog that takes a new source file, and shows what it would change before it's applied.
 import ../dialogs
 import ../formats/formats { StringFile }
+import ../formats/incoming { Incoming }
+import ../formats/lines
 import ../formats/mistake { Mistake }
 import ../rules/changes
 import ../rules/effects { Hint, hints }
-import ../formats/lines
 import ../store
 import ./change_table { ChangeCounts, ChangeTable }
 import ./frame { Frame }
@@ -31,12 +32,7 @@ pub view NewSource(first_text: Str) {
 
   fn apply() {
     :strings(file) = @reading else return
-    if @began_with_list and file.spelling.format == :lines {
-      store.take_edited_list(file.sources)
-    } else {
-      store.take_source(file)
-    }
-
+    store.take_source(Incoming { file, began_with_list: @began_with_list })
     dialogs.close()
   }
 
@@ -56,7 +52,7 @@ pub view NewSource(first_text: Str) {
         match @reading {
           :nothing => <FormatHelp/>
           :refused(found) => <p class="alert danger" role="alert">{found.sentence()}</p>
-          :strings(file) => <Preview file={file}/>
+          :strings(file) => <Preview source={Incoming { file, began_with_list: @began_with_list }}/>
         }
       </div>
     </div>
@@ -73,8 +69,8 @@ pub view NewSource(first_text: Str) {
   </Frame>
 }
 
-view Preview(file: StringFile) {
-  live next = file.applied_to(store.board)
+view Preview(source: Incoming) {
+  live next = source.applied_to(store.board)
   live guesses = changes.guesses(@next.changes, store.board.sources())
 
   if @next.version == store.board.version {
