@@ -79,7 +79,8 @@ test "a wording that's changed back is the same wording, whatever line ends its 
   is_pasted: Bool,
 ) {
   reworded = taking(reviewed(sheet_of([cell], "k"), was_pasted), "k0,Go", true)
-  expect not taking(reworded, sheet_of([cell], "k"), is_pasted).entries[0].is_outdated("fr")
+  entry = taking(reworded, sheet_of([cell], "k"), is_pasted).entries[0]
+  expect not entry.card("fr").is_outdated(entry.source)
 }
 
 test "the same returned sheet drafts nothing more, however it came before and comes now" (
@@ -113,5 +114,6 @@ test "the same returned sheet drafts nothing more, however it came before and co
 test "in lines and JSON, other line ends are another text" {
   board = reviewed("a,\"Keep\r\nout\"", false)
   later = taking(board, each(`a = Keep\nout`, `{"a": "Keep\nout"}`), true)
-  expect later.entries[0].source.text == "Keep\nout" and later.entries[0].is_outdated("fr")
+  entry = later.entries[0]
+  expect entry.source.text == "Keep\nout" and entry.card("fr").is_outdated(entry.source)
 }

@@ -18,6 +18,6 @@ pub fn write(board: Board, language: Str) -> Text {
 fn row_for(entry: Entry, language: Str) -> List<Text> {
   (source, card) = (entry.source, entry.card(language))
   limit = if source.limit is some(most) { "{most}" } else { "" }
-  earlier = entry.earlier(language)?.source else ""
+  earlier = card.old_translation(source)?.source else ""
   [source.label, source.text, "", limit, source.note, card.text, earlier]
 }

@@ -12,14 +12,41 @@ pub table Stage | title: Str     | is_approved: Bool {
 // How the source read before it was reworded, and the translation that was written for that.
 pub data Earlier { source: Text, translation: Text }
 
-// A reworded card keeps `earlier` until it's reviewed again.
+// A reworded card keeps `earlier` until it's reviewed again, even if a newer text is drafted or the
+// wording is put back. So ask the three methods below what it means now.
 pub data Card { stage: Stage = :untranslated, text: Text = "", earlier: Earlier? = none }
 
 pub type Refusal = has_problems(List<Problem>) | not_reviewed | string_changed
 
-// Whether the text is still the one from before the latest rewording.
-pub fn Card.has_old_text(self) -> Bool {
-  @earlier is some(earlier) and earlier.translation == @text
+// The wording that the card's text was written for, while its string is `source`.
+pub fn Card.wording(self, source: Source) -> Text {
+  claim result == @written_for(source)
+
+  if @earlier is some(earlier) and earlier.translation == @text {
+    earlier.source
+  } else {
+    source.text
+  }
+}
+
+// Whether the card's own text is an old translation.
+pub fn Card.is_outdated(self, source: Source) -> Bool {
+  claim result == (@written_for(source) != source.text)
+
+  @wording(source) != source.text
+}
+
+// The old translation to show, with its wording. It's either the card's own text, or beside it.
+pub fn Card.old_translation(self, source: Source) -> Earlier? {
+  // Nothing is said to be reworded that reads as it did, and nothing else is hidden.
+  claim result == if @earlier?.source == source.text { none } else { @earlier }
+
+  // A text that was written for another wording is always shown as the old translation.
+  spec wording = @written_for(source)
+  claim if wording != source.text { result?.source == wording and result?.translation == @text }
+
+  earlier = try @earlier
+  if earlier.source == source.text { none } else { earlier }
 }
 
 // The card once someone has typed `text` in it.
@@ -57,7 +84,7 @@ pub fn Card.swapped(self, swap: Swap, source: Source, choice: Choice) -> Card {
 
   // If the old translation didn't follow, the text would seem to be a new one, for Review all.
   var earlier = @earlier
-  if @has_old_text() and edit earlier is some(kept) { kept.translation = text }
+  if edit earlier is some(kept) and kept.translation == @text { kept.translation = text }
 
   is_sent_back = @stage.is_approved and not source.accepts(text, choice)
   Card { stage: if is_sent_back { :drafted } else { @stage }, text, earlier }
@@ -124,16 +151,10 @@ pub fn Card.carried(self, before: Source, after: Source) -> Card {
   }
 
   // After two rewordings, the translator needs the one that the text was written for.
-  written_for = if @earlier is some(earlier) and @has_old_text() {
-    earlier.source
-  } else {
-    before.text
-  }
-
   Card {
     stage: :drafted,
     text: @text,
-    earlier: Earlier { source: written_for, translation: @text },
+    earlier: Earlier { source: @wording(before), translation: @text },
   }
 }
 
@@ -153,7 +174,8 @@ pub spec fn is_carried(was: Card, before: Source, after: Source, now: Card) -> B
   }
 }
 
-// The wording that a card's text translates, while its string is `source`.
+// What the claims mean by the wording of a card's text. It's kept apart from Card.wording, which it
+// checks.
 pub spec fn Card.written_for(self, source: Source) -> Text {
   if @earlier is some(earlier) and earlier.translation == @text {
     earlier.source

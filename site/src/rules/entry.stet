@@ -125,30 +125,6 @@ pub spec fn keeps_other_lanes(was: Entry, now: Entry, language: Str) -> Bool {
     and every other: Text { other == language or now.card(other) == was.card(other) }
 }
 
-// Whether a card's text was written for another wording. It wasn't if that has since been put back.
-pub fn Entry.is_outdated(self, language: Str) -> Bool {
-  claim result == (@card(language).written_for(@source) != @source.text)
-
-  card = @card(language)
-  card.has_old_text() and card.earlier?.source != @source.text
-}
-
-// The earlier wording and its translation, to show beside a card.
-pub fn Entry.earlier(self, language: Str) -> Earlier? {
-  // Nothing is said to be reworded that reads as it did, and nothing else is hidden.
-  spec kept = @card(language).earlier
-  claim result == if kept?.source == @source.text { none } else { kept }
-
-  // A text that was written for another wording is always shown as the old translation.
-  spec wording = @card(language).written_for(@source)
-  claim if wording != @source.text {
-    result?.source == wording and result?.translation == @card(language).text
-  }
-
-  earlier = try @card(language).earlier
-  if earlier.source == @source.text { none } else { earlier }
-}
-
 // A translation of an earlier wording is left out, since someone has to look at it first.
 pub fn Entry.can_be_reviewed_in_bulk(self, language: Str, choice: Choice) -> Bool {
   claim result
@@ -157,7 +133,7 @@ pub fn Entry.can_be_reviewed_in_bulk(self, language: Str, choice: Choice) -> Boo
       and @source.accepts(@card(language).text, choice))
 
   card = @card(language)
-  card.stage == :drafted and not @is_outdated(language) and @source.accepts(card.text, choice)
+  card.stage == :drafted and not card.is_outdated(@source) and @source.accepts(card.text, choice)
 }
 
 // The entry once its string has become `source`.

@@ -49,9 +49,9 @@ test "the old translation stays beside the wording it was for, until the next re
   var entry = reviewed()
     .carried(Source { ..greeting, text: `Hey {name}` })
     .carried(Source { ..greeting, text: `Bye {name}` })
-  expect entry.card("fr").stage == :drafted and entry.is_outdated("fr")
+  expect entry.card("fr").stage == :drafted and entry.card("fr").is_outdated(entry.source)
   entry.write("fr", `Adieu {name}`)
-  expect not entry.is_outdated("fr")
+  expect not entry.card("fr").is_outdated(entry.source)
   expect entry.card("fr").earlier == Earlier { source: `Hi {name}`, translation: `Salut {name}` }
   entry.move("fr", :reviewed, first_three)
   expect entry.card("fr").earlier is none

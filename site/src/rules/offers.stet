@@ -299,7 +299,7 @@ fn take_offer(edit entry: Entry, language: Str, offer: Offer, choice: Choice) ->
   if card.stage.is_approved { return :protected }
 
   if offer.source is some(source) and source != entry.source.text {
-    improves_on_it = entry.is_outdated(language) and offer.draft == card.text
+    improves_on_it = card.is_outdated(entry.source) and offer.draft == card.text
     if card.stage == :drafted and not improves_on_it { return :protected }
     entry.write_outdated(language, Earlier { source, translation: text })
     return :outdated

@@ -36,9 +36,12 @@ pub fn suggestions(board: Board, id: CardId) -> List<Suggestion> {
 
 fn suggestion_from(entry: Entry, language: Str) -> Suggestion {
   (source, card) = (entry.source, entry.card(language))
-  is_old = entry.is_outdated(language)
-  wording = if is_old and card.earlier is some(earlier) { earlier.source } else { source.text }
-  Suggestion { label: source.label, wording, translation: card.text, is_old }
+  Suggestion {
+    label: source.label,
+    wording: card.wording(source),
+    translation: card.text,
+    is_old: card.is_outdated(source),
+  }
 }
 
 spec fn is_true_to(suggestion: Suggestion, entry: Entry, language: Str) -> Bool {

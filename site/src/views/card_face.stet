@@ -15,6 +15,7 @@ import ./wording
 
 pub view CardFace(entry: Entry, language: Language) {
   live card = entry.card(language.code)
+  live old_translation = @card.old_translation(entry.source)
   live id = CardId.of(entry, language)
 
   <article
@@ -33,17 +34,17 @@ pub view CardFace(entry: Entry, language: Language) {
       if @card.stage == :reviewed { <MoveButton id={@id} to={:seen}/> }
     </header>
     <div class="source">
-      if entry.earlier(language.code) is some(earlier) {
+      if @old_translation is some(earlier) {
         <Rewording before={earlier.source} after={entry.source.text}/>
       } else {
         <GameText text={entry.source.text}/>
       }
     </div>
-    if entry.earlier(language.code) is some(earlier) {
+    if @old_translation is some(earlier) {
       <OldTranslation text={earlier.translation}/>
     }
     if @card.stage != :untranslated {
-      if not entry.is_outdated(language.code) {
+      if not @card.is_outdated(entry.source) {
         <p class="translation"><GameText text={@card.text}/></p>
       }
       <Problems source={entry.source} text={@card.text}/>

@@ -4,7 +4,7 @@ import icons { Icon }
 import widgets/toasts
 import ../dialogs
 import ../rules/board { CardId }
-import ../rules/card { Card, Earlier, Stage }
+import ../rules/card { Card, Stage }
 import ../rules/entry { Entry }
 import ../rules/similar
 import ../rules/source { Limit, Source, has_line_break }
@@ -73,7 +73,7 @@ pub view Editor(id: CardId) {
         "Another tab has saved “{@card.text}”. Saving here will replace it."
       </p>
     }
-    <Original source={@entry.source} card={@card} earlier={@entry.earlier(id.language.code)}/>
+    <Original source={@entry.source} card={@card}/>
     <TranslationField source={@entry.source} text={edit @text}/>
     <Suggestions id={id} on.pick={@text = value}/>
     <LimitAndNote id={id} source={@saved.source} typing={edit @typing}/>
@@ -99,7 +99,7 @@ pub view Editor(id: CardId) {
   </Frame>
 }
 
-view Original(source: Source, card: Card, earlier: Earlier?) {
+view Original(source: Source, card: Card) {
   <div class="speech dark">
     <span class="stage-name" data-stage={card.stage}>
       <StageIcon stage={card.stage}/>{card.stage.title}
@@ -109,7 +109,7 @@ view Original(source: Source, card: Card, earlier: Earlier?) {
   if not source.note.is_empty() {
     <p class="note muted"><Icon name={icons.message_square}/>" {source.note}"</p>
   }
-  if earlier is some(was) {
+  if card.old_translation(source) is some(was) {
     <div class="old">
       <small>"What was reworded"</small>
       <Rewording before={was.source} after={source.text}/>

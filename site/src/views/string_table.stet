@@ -64,7 +64,7 @@ view Translation(entry: Entry, language: Language) {
     <span class="stage-name">
       <StageIcon stage={@card.stage}/><span class="sr-only">"{@card.stage.title} "</span>
     </span>
-    if entry.is_outdated(language.code) {
+    if @card.is_outdated(entry.source) {
       <OldTranslation text={@card.text}/>
     } else {
       <GameText text={@card.text}/>
