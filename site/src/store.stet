@@ -1,13 +1,14 @@
-// The board, which is saved in the browser. It changes only through the functions here, and each
-// of them is one step for Undo.
+// The board, which is saved in the browser. It changes only through the functions here. Each change
+// to it is one step for Undo, but a call that leaves it as it was isn't, and nor is choosing a
+// format.
 import storage
 import extra/undo { History }
 import ./formats/incoming { Incoming }
 import ./formats/spelling { Backslashes, Format, Spelling }
-import ./rules/board { Board, CardId, Language, Rewrite, Setup }
-import ./rules/card { Stage, Swap }
+import ./rules/board { Board, CardId, Language, ReplacedCard, Setup }
+import ./rules/card { Replacement, Stage }
 import ./rules/entry { Entry }
-import ./rules/offers { Offer, Replacement }
+import ./rules/offers { Offer, OverwrittenDraft }
 import ./rules/source { Limit }
 import ./rules/styles { Edits }
 import ./sample/sample
@@ -86,7 +87,7 @@ fn go_to(step: Step) {
   @updates = step.updates
 }
 
-// This and the next three fail with a card.Refusal.
+// This and the next two fail with a card.Refusal.
 pub fn move(id: CardId, to: Stage) {
   change(board => board.move(id, to))
   @last_moved = id
@@ -97,12 +98,13 @@ pub fn save(id: CardId, text: Str, to: Stage) {
   @last_moved = id
 }
 
-pub fn review_all(language: Str, shown: [Entry]) {
-  change(board => board.review_all(language, shown))
-}
-
 pub fn annotate(id: CardId, limit: Limit?, note: Str) {
   change(board => board.annotate(id, limit, note))
+}
+
+// Passes over any draft that has changed since it was shown.
+pub fn review_all(language: Str, shown: [Entry]) {
+  change(board => board.review_all(language, shown))
 }
 
 // A source that changes only the format is a step too.
@@ -120,13 +122,13 @@ pub fn take_source(source: Incoming) {
 pub fn choose_format(choice: Format) { @saved_format.set(choice.name) }
 
 // Fails if another tab has saved a draft that the preview hadn't yet heard of.
-pub fn take_translations(language: Str, offers: [Offer], shown: [Replacement]) {
+pub fn take_translations(language: Str, offers: [Offer], shown: [OverwrittenDraft]) {
   change(board => board.take_translations(language, offers, shown))
 }
 
 // Fails if another tab has made a change that the preview hadn't yet heard of.
-pub fn replace(lane: Language, swap: Swap, shown: [Rewrite]) {
-  change(board => board.replace(lane, swap, shown))
+pub fn replace(lane: Language, replacement: Replacement, shown: [ReplacedCard]) {
+  change(board => board.replace(lane, replacement, shown))
 }
 
 pub fn configure(shown: Setup, edited: Setup) { change(board => board.configure(shown, edited)) }

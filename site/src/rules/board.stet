@@ -1,9 +1,9 @@
 // All that's known about one game's translations.
 import json { Json }
-import ./card { Card, Refusal, Stage, Swap, is_moved, is_swapped }
+import ./card { Card, Refusal, Replacement, Stage, is_moved, is_replaced }
 import ./changes { Change }
 import ./entry { Entry, carries, is_rechecked, keeps_other_lanes }
-import ./offers { Offer, PreviewOutdated, Replacement, take_as_previewed }
+import ./offers { Offer, OverwrittenDraft, take_as_previewed }
 import ./placeholders { Sign, reserves, stray_count }
 import ./source { Limit, Source, is_blank }
 import ./styles { Choice, CodeRefusal, Edits, is_edited, most_codes }
@@ -280,52 +280,65 @@ pub fn Board.annotate(edit self, id: CardId, limit: Limit?, note: Str) {
   entry = entry.carried(Source { ..copy entry.source, limit, note })
 }
 
-pub fn Board.take_translations(edit self, language: Str, offers: [Offer], shown: [Replacement]) {
+pub fn Board.take_translations(
+  edit self,
+  language: Str,
+  offers: [Offer],
+  shown: [OverwrittenDraft],
+) {
   claim keeps_all_but_entries(old self, self)
 
   take_as_previewed(edit @entries, language, offers, shown, @choice)
 }
 
-// One card that a swap changes.
-pub data Rewrite { source: Source, before: Card, after: Card }
+// One card that a replacement changes.
+pub data ReplacedCard { source: Source, before: Card, after: Card }
 
-fn rewrite_of(entry: Entry, language: Str, swap: Swap, choice: Choice) -> Rewrite? {
+fn replaced_card(
+  entry: Entry,
+  language: Str,
+  replacement: Replacement,
+  choice: Choice,
+) -> ReplacedCard? {
   if is_blank(entry.source.text) { return none }
   before = entry.card(language)
-  after = before.swapped(swap, entry.source, choice)
-  if after == before { none } else { Rewrite { source: entry.source, before, after } }
+  after = before.replaced(replacement, entry.source, choice)
+  if after == before { none } else { ReplacedCard { source: entry.source, before, after } }
 }
 
-// What a swap would do to a lane. One that has been taken away has no cards to change.
-pub fn Board.rewrites(self, lane: Language, swap: Swap) -> List<Rewrite> {
+// What a replacement would do to a lane. One that has been taken away has no cards to change.
+pub fn Board.replace_preview(self, lane: Language, replacement: Replacement) -> List<ReplacedCard> {
   // It has just the cards whose text would change, in the source's order.
-  spec changing = @entries.filter(entry => would_change(entry, lane.code, swap))
+  spec changing = @entries.filter(entry => would_change(entry, lane.code, replacement))
   claim if @languages.has(lane) {
     result.size == changing.size and every i in 0..result.size {
-      Rewrite { source, before, after } = result[i]
+      ReplacedCard { source, before, after } = result[i]
       source == changing[i].source
         and before == changing[i].card(lane.code)
-        and is_swapped(before, swap, source, @choice, after)
+        and is_replaced(before, replacement, source, @choice, after)
     }
   } else {
     result.is_empty()
   }
 
   if not @languages.has(lane) { return [] }
-  @entries.filter_map(entry => rewrite_of(entry, lane.code, swap, @choice))
+  @entries.filter_map(entry => replaced_card(entry, lane.code, replacement, @choice))
 }
 
-spec fn would_change(entry: Entry, language: Str, swap: Swap) -> Bool {
+spec fn would_change(entry: Entry, language: Str, replacement: Replacement) -> Bool {
   card = entry.card(language)
   not is_blank(entry.source.text)
     and card.stage is :drafted | :reviewed | :seen
-    and card.text.replace(swap.find, swap.replacement) != card.text
+    and card.text.replace(replacement.find, replacement.put_in) != card.text
 }
 
-// Makes a swap throughout a lane, unless what that would do has changed since `shown` was
+// Another tab has changed what the replacement would do.
+pub data CardsChanged {}
+
+// Makes a replacement throughout a lane, unless what that would do has changed since `shown` was
 // previewed.
-pub fn Board.replace(edit self, lane: Language, swap: Swap, shown: [Rewrite]) {
-  claim succeeds == ((old self).rewrites(lane, swap) == shown)
+pub fn Board.replace(edit self, lane: Language, replacement: Replacement, shown: [ReplacedCard]) {
+  claim succeeds == ((old self).replace_preview(lane, replacement) == shown)
   claim if fails { identical(self, old self) }
 
   // No source string changes, nor another lane, nor what's kept for removed strings.
@@ -335,40 +348,40 @@ pub fn Board.replace(edit self, lane: Language, swap: Swap, shown: [Rewrite]) {
   // Only the cards that were shown change, and each ends up just as it was shown.
   claim every i in 0..@entries.size {
     (was, now) = ((old @entries)[i], @entries[i])
-    identical(now, was) or any rewrite in shown { is_rewritten(was, now, lane.code, rewrite) }
+    identical(now, was) or any listed in shown { is_as_listed(was, now, lane.code, listed) }
   }
 
-  claim every rewrite in shown {
+  claim every listed in shown {
     fails or any i in 0..@entries.size {
-      is_rewritten((old @entries)[i], @entries[i], lane.code, rewrite)
+      is_as_listed((old @entries)[i], @entries[i], lane.code, listed)
     }
   }
 
-  if @rewrites(lane, swap) != shown { fail PreviewOutdated {} }
+  if @replace_preview(lane, replacement) != shown { fail CardsChanged {} }
   if shown.is_empty() { return }
   for edit entry in @entries {
-    if rewrite_of(entry, lane.code, swap, @choice) is not none {
-      entry.swap(lane.code, swap, @choice)
+    if replaced_card(entry, lane.code, replacement, @choice) is not none {
+      entry.replace(lane.code, replacement, @choice)
     }
   }
 
   prove every i in 0..@entries.size {
-    if rewrite_of((old @entries)[i], lane.code, swap, @choice) is some(rewrite) {
-      is_rewritten((old @entries)[i], @entries[i], lane.code, rewrite)
+    if replaced_card((old @entries)[i], lane.code, replacement, @choice) is some(listed) {
+      is_as_listed((old @entries)[i], @entries[i], lane.code, listed)
     }
   }
 
-  prove every rewrite in shown {
+  prove every listed in shown {
     any i in 0..@entries.size {
-      rewrite_of((old @entries)[i], lane.code, swap, @choice) == rewrite
+      replaced_card((old @entries)[i], lane.code, replacement, @choice) == listed
     }
   }
 }
 
-spec fn is_rewritten(was: Entry, now: Entry, language: Str, rewrite: Rewrite) -> Bool {
-  rewrite.source == was.source
-    and rewrite.before == was.card(language)
-    and rewrite.after == now.card(language)
+spec fn is_as_listed(was: Entry, now: Entry, language: Str, listed: ReplacedCard) -> Bool {
+  listed.source == was.source
+    and listed.before == was.card(language)
+    and listed.after == now.card(language)
 }
 
 // The next card in the lane that isn't ready, going round to the top if need be.

@@ -66,7 +66,7 @@ test "codes from two tabs can't add up to more than 20" {
   expect board.choice.codes.size == 20
 }
 
-const to_passeur = Swap { find: "batelier", replacement: "passeur" }
+const to_passeur = Replacement { find: "batelier", put_in: "passeur" }
 
 // Every string of this file is reviewed as "Le batelier", in French and in German.
 fn board_of_bateliers(file: Str) -> Board {
@@ -87,8 +87,8 @@ fn texts_in(entries: [Entry], code: Str) -> List<Text> {
 test "replacing leaves the source, other lanes, and what's kept for removed or blank strings" {
   var board = board_of_bateliers("a=One b=Two c=Three d=batelier")
   board = updated(board, strings("d=batelier c= a=One"))
-  shown = board.rewrites(french, to_passeur)
-  expect shown.map(rewrite => rewrite.source.label) == ["d", "a"]
+  shown = board.replace_preview(french, to_passeur)
+  expect shown.map(listed => listed.source.label) == ["d", "a"]
 
   board.replace(french, to_passeur, shown)
   expect texts_in(board.entries, "fr") == ["Le passeur", "Le batelier", "Le passeur"]
@@ -100,7 +100,7 @@ test "replacing leaves the source, other lanes, and what's kept for removed or b
 test "replacing is refused if another tab has changed what the preview showed" {
   var board = board_of_bateliers("a=One b=Two")
   board = updated(board, strings("a=One b=Two c=Three"))
-  shown = board.rewrites(french, to_passeur)
+  shown = board.replace_preview(french, to_passeur)
   id = CardId.of(board.entries[0], french)
   match each("retyped", "moved", "added", "removed", "limited", "styled", "lane") {
     "retyped" => set_card(edit board, 0, "Un batelier", :reviewed)
@@ -113,14 +113,14 @@ test "replacing is refused if another tab has changed what the preview showed" {
   }
 
   before = copy board
-  expect board.replace(french, to_passeur, shown) fails PreviewOutdated {}
+  expect board.replace(french, to_passeur, shown) fails CardsChanged {}
   expect board == before
 }
 
 test "replacing keeps another tab's work on cards that the preview didn't list" {
   var board = board_of_bateliers("a=One")
   board = updated(board, strings("a=One b=Two"))
-  shown = board.rewrites(french, to_passeur)
+  shown = board.replace_preview(french, to_passeur)
   set_card(edit board, 1, "Deux", :reviewed)
   set_card(edit board, 0, "Eins", :reviewed, language: german)
   board.replace(french, to_passeur, shown)
@@ -130,7 +130,7 @@ test "replacing keeps another tab's work on cards that the preview didn't list" 
 
 test "Review all still leaves a translation of an earlier wording after a word is replaced in it" {
   var board = updated(board_of_bateliers("a=Stay"), strings("a=Leave"))
-  board.replace(french, to_passeur, board.rewrites(french, to_passeur))
+  board.replace(french, to_passeur, board.replace_preview(french, to_passeur))
   board.review_all("fr", copy board.entries)
   expect board.exported("fr") == strings("a=Leave")
 

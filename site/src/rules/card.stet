@@ -62,11 +62,12 @@ pub fn Card.with_text(self, text: Str) -> Card {
 }
 
 // Some plain text to find in a translation, and what to put in its place.
-pub data Swap { find: Text, replacement: Text }
+pub data Replacement { find: Text, put_in: Text }
 
-// The card once a swap has been made in it. Unlike typing, that leaves it the same translation.
-pub fn Card.swapped(self, swap: Swap, source: Source, choice: Choice) -> Card {
-  claim is_swapped(self, swap, source, choice, result)
+// The card once a replacement has been made in it. Unlike typing, that leaves it the same
+// translation.
+pub fn Card.replaced(self, replacement: Replacement, source: Source, choice: Choice) -> Card {
+  claim is_replaced(self, replacement, source, choice, result)
 
   // No card gains a stage, and no new text is left reviewed unless it passes the checks.
   claim if result.stage.is_approved {
@@ -78,7 +79,7 @@ pub fn Card.swapped(self, swap: Swap, source: Source, choice: Choice) -> Card {
     result.written_for(source) == @written_for(source)
   }
 
-  text = @text.replace(swap.find, swap.replacement)
+  text = @text.replace(replacement.find, replacement.put_in)
   if @stage == :untranslated or text == @text { return self }
   if is_blank(text) { return Card { earlier: @earlier } }
 
@@ -90,9 +91,15 @@ pub fn Card.swapped(self, swap: Swap, source: Source, choice: Choice) -> Card {
   Card { stage: if is_sent_back { :drafted } else { @stage }, text, earlier }
 }
 
-// What a swap owes to a card.
-pub spec fn is_swapped(was: Card, swap: Swap, source: Source, choice: Choice, now: Card) -> Bool {
-  text = was.text.replace(swap.find, swap.replacement)
+// What a replacement owes to a card.
+pub spec fn is_replaced(
+  was: Card,
+  replacement: Replacement,
+  source: Source,
+  choice: Choice,
+  now: Card,
+) -> Bool {
+  text = was.text.replace(replacement.find, replacement.put_in)
   if was.stage == :untranslated or text == was.text {
     now == was
   } else if is_blank(text) {

@@ -35,7 +35,7 @@ pub fn list(
   // A string that's in both lists is never said to be added, reworded, renamed or removed.
   claim if has_own_labels(before) and has_own_labels(after) {
     every change in result {
-      change.kind == :limited or not is_in_both(change.source, before, after)
+      change.kind == :limited or not is_string_in_both(change.source, before, after)
     }
   }
 
@@ -163,7 +163,7 @@ spec fn is_kept_or_listed(was: Source, after: [Source], changes: [Change]) -> Bo
   }
 }
 
-spec fn is_in_both(source: Source, before: [Source], after: [Source]) -> Bool {
+spec fn is_string_in_both(source: Source, before: [Source], after: [Source]) -> Bool {
   has_string(before, source) and has_string(after, source)
 }
 

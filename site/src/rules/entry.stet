@@ -1,6 +1,6 @@
 // An entry is a string with its cards in every language.
 import json { Json }
-import ./card { Card, Earlier, Stage, Swap, is_carried, is_moved }
+import ./card { Card, Earlier, Replacement, Stage, is_carried, is_moved }
 import ./source { Source }
 import ./styles { Choice, first_three }
 
@@ -98,11 +98,11 @@ pub fn Entry.write_outdated(edit self, language: Str, earlier: Earlier) {
   @cards[language] = Card { stage: :drafted, text: earlier.translation, earlier }
 }
 
-pub fn Entry.swap(edit self, language: Str, swap: Swap, choice: Choice) {
+pub fn Entry.replace(edit self, language: Str, replacement: Replacement, choice: Choice) {
   claim keeps_other_lanes(old self, self, language)
-  claim @card(language) == (old self).card(language).swapped(swap, old @source, choice)
+  claim @card(language) == (old self).card(language).replaced(replacement, old @source, choice)
 
-  @cards[language] = @card(language).swapped(swap, @source, choice)
+  @cards[language] = @card(language).replaced(replacement, @source, choice)
 }
 
 // Fails with a card.Refusal.

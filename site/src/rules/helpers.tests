@@ -34,7 +34,7 @@ pub fn set_card(edit board: Board, at: Int, text: Str, to: Stage, language: Lang
 // Previews returned rows and adds them to the French lane. Returns what became of each.
 pub fn bring_back(edit board: Board, rows: [Offer]) -> List<Outcome> {
   report = preview(board.entries, "fr", rows, board.choice)
-  board.take_translations("fr", rows, report.replaced)
+  board.take_translations("fr", rows, report.overwritten)
   report.outcomes
 }
 

@@ -38,10 +38,10 @@ pub table Outcome | is_taken: Bool | explanation: Str {
 }
 
 // The draft of the string with this label gives way to a row that didn't show it.
-pub data Replacement { label: Text, draft: Text, row: Offer }
+pub data OverwrittenDraft { label: Text, draft: Text, row: Offer }
 
 // What became of each row, and the drafts that someone has to be warned about.
-pub data Report { outcomes: List<Outcome>, replaced: List<Replacement> }
+pub data Report { outcomes: List<Outcome>, overwritten: List<OverwrittenDraft> }
 
 pub fn take_offers(
   edit entries: List<Entry>,
@@ -65,12 +65,12 @@ pub fn take_offers(
 
   // A draft is replaced only by a row that showed it, or else both are reported.
   claim every i in 0..entries.size {
-    loses_no_draft_unseen((old entries)[i], entries[i], language, offers, result.replaced)
+    loses_no_draft_unseen((old entries)[i], entries[i], language, offers, result.overwritten)
   }
 
   // Nothing is reported but a draft that's on the board, and a row for it that didn't show it.
-  claim every replaced in result.replaced {
-    any was in old entries { is_unseen_draft(replaced, was, language, offers) }
+  claim every overwritten in result.overwritten {
+    any was in old entries { is_unseen_draft(overwritten, was, language, offers) }
   }
 
   // A row that's filled in for a string as it stands does reach its card, unless that's reviewed.
@@ -88,7 +88,7 @@ pub fn take_offers(
 
   positions = positions_for(entries, language, offers)
   cards = entries.map(entry => entry.card(language))
-  var outcomes = List<Outcome>(), replaced = List<Replacement>()
+  var outcomes = List<Outcome>(), overwritten = List<OverwrittenDraft>()
   for k, row in offers {
     at = positions[k] else {
       outcomes.push(:unknown)
@@ -102,11 +102,11 @@ pub fn take_offers(
     draft = cards[at].text
     is_unseen = cards[at].stage == :drafted and draft != row.draft and draft != row.translation
     if outcome.is_taken and is_unseen {
-      replaced.push(Replacement { label: entries[at].source.label, draft, row })
+      overwritten.push(OverwrittenDraft { label: entries[at].source.label, draft, row })
     }
   }
 
-  Report { outcomes, replaced }
+  Report { outcomes, overwritten }
 }
 
 // What taking the offers would do.
@@ -115,17 +115,18 @@ pub fn preview(entries: List<Entry>, language: Str, offers: [Offer], choice: Cho
   take_offers(edit rehearsed, language, offers, choice)
 }
 
-pub data PreviewOutdated {}
+// Another tab has changed a draft that the rows would overwrite.
+pub data DraftsChanged {}
 
 // Takes the offers, unless the drafts that they replace have changed since `shown` was previewed.
 pub fn take_as_previewed(
   edit entries: List<Entry>,
   language: Str,
   offers: [Offer],
-  shown: [Replacement],
+  shown: [OverwrittenDraft],
   choice: Choice,
 ) {
-  claim succeeds == (preview(old entries, language, offers, choice).replaced == shown)
+  claim succeeds == (preview(old entries, language, offers, choice).overwritten == shown)
   claim if fails { identical(entries, old entries) }
 
   // No draft is replaced that neither its row nor the preview showed.
@@ -143,7 +144,10 @@ pub fn take_as_previewed(
   }
 
   var taken = copy entries
-  if take_offers(edit taken, language, offers, choice).replaced != shown { fail PreviewOutdated {} }
+  if take_offers(edit taken, language, offers, choice).overwritten != shown {
+    fail DraftsChanged {}
+  }
+
   entries = taken
 }
 
@@ -203,18 +207,24 @@ spec fn loses_no_draft_unseen(
   now: Entry,
   language: Str,
   offers: [Offer],
-  shown: [Replacement],
+  shown: [OverwrittenDraft],
 ) -> Bool {
   (draft, text) = (was.card(language).text, now.card(language).text)
   was.card(language).stage != :drafted or text == draft or any row in offers {
     is_meant_for(row, was.source, offers)
       and row.translation == text
-      and (row.draft == draft or shown.has(Replacement { label: was.source.label, draft, row }))
+      and (row.draft == draft
+        or shown.has(OverwrittenDraft { label: was.source.label, draft, row }))
   }
 }
 
-spec fn is_unseen_draft(replaced: Replacement, was: Entry, language: Str, offers: [Offer]) -> Bool {
-  Replacement { label, draft, row } = replaced
+spec fn is_unseen_draft(
+  overwritten: OverwrittenDraft,
+  was: Entry,
+  language: Str,
+  offers: [Offer],
+) -> Bool {
+  OverwrittenDraft { label, draft, row } = overwritten
   label == was.source.label
     and was.card(language).stage == :drafted
     and draft == was.card(language).text

@@ -88,9 +88,9 @@ test "each row that replaces a draft it didn't show is reported, with the board'
     offer("d", "Go", "Va"),
     offer("d", "Go", "Allez"),
   ]
-  expect take_offers(edit entries, "fr", rows, first_three).replaced == [
-    Replacement { label: "a", draft: "Mine", row: rows[1] },
-    Replacement { label: "z", draft: "Mine", row: rows[2] },
+  expect take_offers(edit entries, "fr", rows, first_three).overwritten == [
+    OverwrittenDraft { label: "a", draft: "Mine", row: rows[1] },
+    OverwrittenDraft { label: "z", draft: "Mine", row: rows[2] },
   ]
 }
 
@@ -98,9 +98,9 @@ test "a draft that's saved between the preview and the press isn't replaced" {
   var entries = entries_of("a=Yes")
   entries[0].write("fr", each("", "Ouais"))
   offers = [offer("a", "Yes", "Oui")]
-  shown = preview(entries, "fr", offers, first_three).replaced
+  shown = preview(entries, "fr", offers, first_three).overwritten
 
   entries[0].write("fr", "Si")
-  expect take_as_previewed(edit entries, "fr", offers, shown, first_three) fails PreviewOutdated {}
+  expect take_as_previewed(edit entries, "fr", offers, shown, first_three) fails DraftsChanged {}
   expect entries[0].card("fr").text == "Si"
 }

@@ -101,8 +101,8 @@ pub fn updated(board: Board, file: [Source]) -> Board {
   // A blank text says nothing of which string it was, so it takes no label from one that stays.
   claim every change in news {
     if change.kind == :renamed and is_blank(change.source.text) and change.was is some(was) {
-      not is_in_both(was.label, board.entries, file)
-        and not is_in_both(change.source.label, board.entries, file)
+      not is_label_in_both(was.label, board.entries, file)
+        and not is_label_in_both(change.source.label, board.entries, file)
     }
   }
 
@@ -227,7 +227,7 @@ spec fn is_plainly_heir(entries: [Entry], j: Int, file: [Source], i: Int) -> Boo
   is_new_text_own = every k in 0..entries.size { k == j or entries[k].source.text != now.text }
   is_old_text_own = every k in 0..file.size { k == i or file[k].text != was.text }
   has_label_that_stays =
-    is_in_both(was.label, entries, file) or is_in_both(now.label, entries, file)
+    is_label_in_both(was.label, entries, file) or is_label_in_both(now.label, entries, file)
 
   is_unchanged = was.is_same_string(now) and has_own_label
   is_renamed = was.text == now.text
@@ -241,7 +241,7 @@ spec fn is_plainly_heir(entries: [Entry], j: Int, file: [Source], i: Int) -> Boo
   is_unchanged or is_renamed or is_reworded
 }
 
-spec fn is_in_both(label: Str, entries: [Entry], file: [Source]) -> Bool {
+spec fn is_label_in_both(label: Str, entries: [Entry], file: [Source]) -> Bool {
   (any entry in entries { entry.source.label == label })
     and (any source in file { source.label == label })
 }

@@ -11,7 +11,7 @@ import ./filter
 import ./game_text { GameText, OldTranslation, Rewording }
 import ./lanes { StageIcon }
 import ./moving
-import ./wording
+import ./messages
 
 pub view CardFace(entry: Entry, language: Language) {
   live card = entry.card(language.code)
@@ -69,7 +69,7 @@ view MoveButton(id: CardId, to: Stage) {
 
 pub view Problems(source: Source, text: Str) {
   for i, problem in source.problems(text, store.choice) key i {
-    <p class="problem"><Icon name={icons.triangle_alert}/>{wording.describe(problem)}</p>
+    <p class="problem"><Icon name={icons.triangle_alert}/>{messages.describe(problem)}</p>
   }
 }
 

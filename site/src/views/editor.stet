@@ -14,7 +14,7 @@ import ./game_text { GameText, OldTranslation, Rewording }
 import ./lanes { StageIcon }
 import ./leaving { AskBeforeLeaving }
 import ./translation_field { TranslationField }
-import ./wording
+import ./messages
 
 var opens_next = false
 
@@ -54,7 +54,7 @@ pub view Editor(id: CardId) {
 
   fn save(to: Stage) {
     store.save(id, @text, to) catch refusal {
-      toasts.show(wording.explain(refusal), kind: :warning)
+      toasts.show(messages.explain(refusal), kind: :warning)
       return
     }
 
@@ -67,7 +67,7 @@ pub view Editor(id: CardId) {
 
   <Frame title="{id.label} in {id.language.name}" has_unsaved_work={@text != @first_text}>
     if @found is none {
-      <p class="alert warning" role="alert">{wording.explain(:string_changed)}</p>
+      <p class="alert warning" role="alert">{messages.explain(:string_changed)}</p>
     } else if @card.text != @first_text {
       <p class="alert warning" role="alert">
         "Another tab has saved “{@card.text}”. Saving here will replace it."
@@ -151,7 +151,7 @@ view LimitAndNote(id: CardId, source: Source, edit typing: Typing) {
 
   fn annotate(limit: Limit?, note: Str) {
     store.annotate(id, limit, note.trim()) catch refusal {
-      toasts.show(wording.explain(refusal), kind: :warning)
+      toasts.show(messages.explain(refusal), kind: :warning)
     }
   }
 

@@ -10,7 +10,7 @@ import ../rules/offers { Offer, Outcome, preview }
 import ../store
 import ./frame { Frame }
 import ./paste_field { PasteField }
-import ./replaced_drafts { ReplacedDrafts }
+import ./overwritten_drafts { OverwrittenDrafts }
 
 pub view Handoff(language: Language) {
   var text = ""
@@ -26,7 +26,7 @@ pub view Handoff(language: Language) {
   }
 
   fn apply() {
-    store.take_translations(language.code, @reading.offers, @report.replaced) catch _ {
+    store.take_translations(language.code, @reading.offers, @report.overwritten) catch _ {
       toasts.show("Another tab has just changed a draft. Check the preview again.", kind: :warning)
       return
     }
@@ -53,7 +53,7 @@ pub view Handoff(language: Language) {
       <p class="alert danger" role="alert">{mistake.sentence()}</p>
     }
     <Outcomes offers={@reading.offers} outcomes={@report.outcomes}/>
-    if not @report.replaced.is_empty() { <ReplacedDrafts replaced={@report.replaced}/> }
+    if not @report.overwritten.is_empty() { <OverwrittenDrafts overwritten={@report.overwritten}/> }
     <div class="frame-buttons">
       <button class="primary" disabled={@taken == 0} on.click={apply()}>
         "Add {@taken.with_noun("draft", "drafts")}"

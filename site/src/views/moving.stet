@@ -5,7 +5,7 @@ import ../rules/board { CardId, Language }
 import ../rules/card { Stage }
 import ../rules/entry { Entry }
 import ../store
-import ./wording
+import ./messages
 
 pub action move(id: CardId, to: Stage) {
   skip if running
@@ -17,7 +17,7 @@ pub action move(id: CardId, to: Stage) {
 
   store.move(id, to) catch refusal {
     toasts.show(
-      "{id.label} can't move to {to.title}. {wording.explain(refusal)}",
+      "{id.label} can't move to {to.title}. {messages.explain(refusal)}",
       kind: :warning,
       duration: 8s,
     )

@@ -3,8 +3,8 @@ import fields
 import extra/data_table
 import widgets/toasts
 import ../dialogs
-import ../rules/board { Language, Rewrite }
-import ../rules/card { Stage, Swap }
+import ../rules/board { Language, ReplacedCard }
+import ../rules/card { Replacement, Stage }
 import ../store
 import ./card_face { Problems }
 import ./frame { Frame }
@@ -12,13 +12,13 @@ import ./game_text { GameText }
 
 pub view Replacing(language: Language) {
   var find = ""
-  var replacement = ""
+  var put_in = ""
 
-  live swap = Swap { find: @find, replacement: @replacement }
-  live rewrites = store.board.rewrites(language, @swap)
+  live replacement = Replacement { find: @find, put_in: @put_in }
+  live cards = store.board.replace_preview(language, @replacement)
 
   fn apply() {
-    store.replace(language, @swap, @rewrites) catch _ {
+    store.replace(language, @replacement, @cards) catch _ {
       toasts.show("Another tab has just changed a card. Check the preview again.", kind: :warning)
       return
     }
@@ -28,26 +28,26 @@ pub view Replacing(language: Language) {
 
   <Frame
     title="Replace in {language.name}"
-    has_unsaved_work={not @find.is_empty() or not @replacement.is_empty()}
+    has_unsaved_work={not @find.is_empty() or not @put_in.is_empty()}
   >
     <div class="swap">
       <ExactField label="Find" text={edit @find} autofocus/>
-      <ExactField label="Replace with" text={edit @replacement}/>
+      <ExactField label="Replace with" text={edit @put_in}/>
     </div>
     <p class="muted" role="status">
       if @find.is_empty() {
         "Type the text to find. It matches exactly, with its letter case and its spaces."
-      } else if @rewrites.is_empty() {
+      } else if @cards.is_empty() {
         "Nothing would change."
       } else {
-        "{@rewrites.size.with_noun("card", "cards")} would change."
+        "{@cards.size.with_noun("card", "cards")} would change."
       }
     </p>
-    if not @rewrites.is_empty() { <Preview rewrites={@rewrites}/> }
+    if not @cards.is_empty() { <Preview cards={@cards}/> }
     <div class="frame-buttons">
-      <Setbacks rewrites={@rewrites}/>
-      <button class="primary" disabled={@rewrites.is_empty()} on.click={apply()}>
-        "Replace in {@rewrites.size.with_noun("card", "cards")}"
+      <Setbacks cards={@cards}/>
+      <button class="primary" disabled={@cards.is_empty()} on.click={apply()}>
+        "Replace in {@cards.size.with_noun("card", "cards")}"
       </button>
     </div>
   </Frame>
@@ -70,10 +70,10 @@ view ExactField(label: Str, edit text: Text, ...input) {
 }
 
 // The cards that would lose their stage may be on any page of the preview.
-view Setbacks(rewrites: List<Rewrite>) {
+view Setbacks(cards: List<ReplacedCard>) {
   <p class="warning" role="status">
     for stage in [Stage.drafted, Stage.untranslated] key stage {
-      count = rewrites.count(it => it.after.stage == stage and it.before.stage != stage)
+      count = cards.count(it => it.after.stage == stage and it.before.stage != stage)
       if count > 0 {
         <span class="setback">
           "{count.with_noun("card", "cards")} would go back to {stage.title}."
@@ -86,9 +86,9 @@ view Setbacks(rewrites: List<Rewrite>) {
 data Row { position: Int, label: Text, before: Text, after: Text }
 Row is fields.Fields
 
-view Preview(rewrites: List<Rewrite>) {
-  live rows = List.filled_by(rewrites.size, position => {
-    Rewrite { source, before, after } = rewrites[position]
+view Preview(cards: List<ReplacedCard>) {
+  live rows = List.filled_by(cards.size, position => {
+    ReplacedCard { source, before, after } = cards[position]
     Row { position, label: source.label, before: before.text, after: after.text }
   })
 
@@ -102,19 +102,19 @@ view Preview(rewrites: List<Rewrite>) {
 
   <data_table.Table table={@table} label="Cards that would change">
     view cell(row, field) {
-      rewrite = rewrites.get(row.position) else return
+      listed = cards.get(row.position) else return
       match field {
         "label" => <span class="label">{row.label}</span>
         "before" => <GameText text={row.before}/>
-        else => <Outcome rewrite={rewrite}/>
+        else => <Outcome listed={listed}/>
       }
     }
   </data_table.Table>
-  if rewrites.size > 10 { <data_table.Footer table={@table}/> }
+  if cards.size > 10 { <data_table.Footer table={@table}/> }
 }
 
-view Outcome(rewrite: Rewrite) {
-  Rewrite { source, before, after } = rewrite
+view Outcome(listed: ReplacedCard) {
+  ReplacedCard { source, before, after } = listed
 
   <div class="result">
     <GameText text={after.text}/>

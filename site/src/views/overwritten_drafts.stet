@@ -1,22 +1,22 @@
-// Warns of the drafts that a returned file would replace, and shows each beside its replacement.
+// Warns of the drafts that a returned file would overwrite, and shows each beside its new text.
 import fields
 import extra/data_table
-import ../rules/offers { Replacement }
+import ../rules/offers { OverwrittenDraft }
 import ./game_text { GameText }
 
 data Row { position: Int, label: Text, draft: Text, translation: Text }
 Row is fields.Fields
 
 // A string that was renamed after its sheet went out has both its labels.
-fn row_for(position: Int, replaced: Replacement) -> Row {
-  (sent, now) = (replaced.row.label, replaced.label)
+fn row_for(position: Int, overwritten: OverwrittenDraft) -> Row {
+  (sent, now) = (overwritten.row.label, overwritten.label)
   label: Text = if sent == now { now } else { "{sent} → {now}" }
-  Row { position, label, draft: replaced.draft, translation: replaced.row.translation }
+  Row { position, label, draft: overwritten.draft, translation: overwritten.row.translation }
 }
 
-pub view ReplacedDrafts(replaced: List<Replacement>) {
-  live count = Set.of(replaced.map(it => it.label)).size
-  live rows = List.filled_by(replaced.size, position => row_for(position, replaced[position]))
+pub view OverwrittenDrafts(overwritten: List<OverwrittenDraft>) {
+  live count = Set.of(overwritten.map(it => it.label)).size
+  live rows = List.filled_by(overwritten.size, position => row_for(position, overwritten[position]))
 
   live columns = [
     data_table.column("label", "Label", cell_class: "wrap"),
@@ -38,5 +38,5 @@ pub view ReplacedDrafts(replaced: List<Replacement>) {
       }
     }
   </data_table.Table>
-  if replaced.size > 10 { <data_table.Footer table={@table}/> }
+  if overwritten.size > 10 { <data_table.Footer table={@table}/> }
 }
