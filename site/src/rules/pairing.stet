@@ -20,21 +20,28 @@ fn keys(list: [Source], other: [Source]) -> List<Key> {
   })
 }
 
-// Text counts for more than a label, so that when numbered lines shift by one, each translation
-// follows its own line.
-fn closeness(a: Key, b: Key) -> Int {
+// The ways that two strings can match. Text counts for more than a label, so that when numbered
+// lines shift by one, each translation follows its own line.
+table Match   | closeness: Int {
+  unrelated   | 0
+  same_label  | 1
+  same_text   | 2
+  same_string | 3
+}
+
+fn match_of(a: Key, b: Key) -> Match {
   if a.label == b.label {
-    return if a.text == b.text { 3 } else { 1 }
+    return if a.text == b.text { :same_string } else { :same_label }
   }
 
-  if a.text == b.text and not a.is_tied and not b.is_tied { 2 } else { 0 }
+  if a.text == b.text and not a.is_tied and not b.is_tied { :same_text } else { :unrelated }
 }
 
 // `origins` has each new string's place in the old list, and `heirs` is the reverse.
 pub data Pairing { origins: List<Size?>, heirs: List<Size?> }
 
 pub fn pair(before: [Source], after: [Source]) -> Pairing {
-  claim result.is_settled(keys(before, after), keys(after, before), 1)
+  claim result.is_settled(keys(before, after), keys(after, before), :same_label)
   claim result.has_likely_pairs(before, after) and result.pairs_unchanged(before, after)
   claim every i in 0..after.size {
     every j in 0..before.size {
@@ -48,9 +55,9 @@ pub fn pair(before: [Source], after: [Source]) -> Pairing {
     heirs: List.filled(before.size, none),
   }
 
-  pairing.add_pairs(old_keys, new_keys, 3)
+  pairing.add_pairs(old_keys, new_keys, :same_string)
   pairing.add_clear_renames(old_keys, new_keys)
-  pairing.add_pairs(old_keys, new_keys, 2)
+  pairing.add_pairs(old_keys, new_keys, :same_text)
   pairing.add_rewordings(old_keys, new_keys)
   pairing
 }
@@ -88,13 +95,15 @@ pub spec fn Pairing.pairs_unchanged(self, before: [Source], after: [Source]) -> 
   }
 }
 
-// Each string has at most one partner, whose closeness is at least `least`.
-spec fn Pairing.is_one_to_one(self, before: [Key], after: [Key], least: Int) -> Bool {
+// Each string has at most one partner, which matches it at least as closely as `least`.
+spec fn Pairing.is_one_to_one(self, before: [Key], after: [Key], least: Match) -> Bool {
   @origins.size == after.size
     and @heirs.size == before.size
     and (every i in 0..after.size {
       if @origins[i] is some(j) {
-        j < before.size and @heirs[j] == i and closeness(before[j], after[i]) >= least
+        j < before.size
+          and @heirs[j] == i
+          and match_of(before[j], after[i]).closeness >= least.closeness
       }
     })
     and (every j in 0..before.size {
@@ -103,12 +112,19 @@ spec fn Pairing.is_one_to_one(self, before: [Key], after: [Key], least: Int) -> 
 }
 
 // No two strings that are at least this close are closer to each other than to their partners.
-spec fn Pairing.is_settled(self, before: [Key], after: [Key], least: Int) -> Bool {
+spec fn Pairing.is_settled(self, before: [Key], after: [Key], least: Match) -> Bool {
   @is_one_to_one(before, after, least) and @has_no_better_pair(before, after, least)
 }
 
-spec fn Pairing.has_no_better_pair(self, before: [Key], after: [Key], least: Int) -> Bool {
+spec fn Pairing.has_no_better_pair(self, before: [Key], after: [Key], least: Match) -> Bool {
   every i in 0..after.size { @has_no_better_origin(before, after, i, least) }
+}
+
+// The strings that match more closely than this have been paired already.
+spec fn Pairing.is_done_above(self, before: [Key], after: [Key], level: Match) -> Bool {
+  every closer: Match {
+    closer.closeness <= level.closeness or @has_no_better_pair(before, after, closer)
+  }
 }
 
 spec fn Pairing.has_no_better_origin(
@@ -116,13 +132,13 @@ spec fn Pairing.has_no_better_origin(
   before: [Key],
   after: [Key],
   i: Int,
-  least: Int,
+  least: Match,
 ) -> Bool {
   every j in 0..before.size {
-    close = closeness(before[j], after[i])
-    close < least
-      or (@origins[i] is some(k) and closeness(before[k], after[i]) >= close)
-      or (@heirs[j] is some(k) and closeness(before[j], after[k]) >= close)
+    close = match_of(before[j], after[i]).closeness
+    close < least.closeness
+      or (@origins[i] is some(k) and match_of(before[k], after[i]).closeness >= close)
+      or (@heirs[j] is some(k) and match_of(before[j], after[k]).closeness >= close)
   }
 }
 
@@ -142,15 +158,15 @@ spec fn can_stand_in(twin: Key, key: Key) -> Bool {
   twin.text == key.text and (key.is_tied or not twin.is_tied)
 }
 
-// Pairs the strings that are still free and have this closeness.
-fn Pairing.add_pairs(edit self, before: [Key], after: [Key], wanted: Int) {
+// Pairs the strings that are still free and match in this way.
+fn Pairing.add_pairs(edit self, before: [Key], after: [Key], wanted: Match) {
   proved require @is_one_to_one(before, after, wanted)
-  proved require @has_no_better_pair(before, after, wanted + 1)
+  proved require @is_done_above(before, after, wanted)
   claim @is_settled(before, after, wanted)
 
   for i, source in after {
     invariant @is_one_to_one(before, after, wanted)
-    invariant @has_no_better_pair(before, after, wanted + 1)
+    invariant @is_done_above(before, after, wanted)
     invariant every k in 0..i { @has_no_better_origin(before, after, k, wanted) }
 
     if @origins[i] is none and best_match(before, @heirs, source, wanted) is some(j) {
@@ -162,13 +178,14 @@ fn Pairing.add_pairs(edit self, before: [Key], after: [Key], wanted: Int) {
 
 // Pairs the renames that are each other's best guess, so that a worse one can't get there first.
 fn Pairing.add_clear_renames(edit self, before: [Key], after: [Key]) {
-  proved require @is_settled(before, after, 3)
-  claim @is_one_to_one(before, after, 2) and @has_no_better_pair(before, after, 3)
+  proved require @is_settled(before, after, :same_string)
+  claim @is_one_to_one(before, after, :same_text)
+    and @has_no_better_pair(before, after, :same_string)
 
   for i, source in after {
     if @origins[i] is none
-        and best_match(before, @heirs, source, 2) is some(j)
-        and best_match(after, @origins, before[j], 2) == i {
+        and best_match(before, @heirs, source, :same_text) is some(j)
+        and best_match(after, @origins, before[j], :same_text) == i {
       @origins[i] = j
       @heirs[j] = i
     }
@@ -176,15 +193,16 @@ fn Pairing.add_clear_renames(edit self, before: [Key], after: [Key]) {
 }
 
 fn Pairing.add_rewordings(edit self, before: [Key], after: [Key]) {
-  proved require @is_settled(before, after, 2)
-  claim @is_settled(before, after, 1)
+  proved require @is_settled(before, after, :same_text)
+  claim @is_settled(before, after, :same_label)
   claim every i in 0..after.size {
     every j in 0..before.size { not @misses_rewording(before, after, j, i) }
   }
 
   for i, now in after {
     // No rewording is made at the cost of a rename.
-    invariant @is_one_to_one(before, after, 1) and @has_no_better_pair(before, after, 2)
+    invariant @is_one_to_one(before, after, :same_label)
+      and @has_no_better_pair(before, after, :same_text)
     invariant every k in 0..i {
       every j in 0..before.size { not @misses_rewording(before, after, j, k) }
     }
@@ -200,8 +218,10 @@ fn Pairing.add_rewordings(edit self, before: [Key], after: [Key]) {
 // with its text has to be there to take its place.
 fn Pairing.try_rewording(edit self, before: [Key], after: [Key], j: Size, i: Size) {
   proved require j < before.size and i < after.size and before[j].label == after[i].label
-  proved require @is_one_to_one(before, after, 1) and @has_no_better_pair(before, after, 2)
-  claim @is_one_to_one(before, after, 1) and @has_no_better_pair(before, after, 2)
+  proved require @is_one_to_one(before, after, :same_label)
+    and @has_no_better_pair(before, after, :same_text)
+  claim @is_one_to_one(before, after, :same_label)
+    and @has_no_better_pair(before, after, :same_text)
   claim not @misses_rewording(before, after, j, i)
   claim every new in 0..after.size {
     every k in 0..before.size {
@@ -214,12 +234,12 @@ fn Pairing.try_rewording(edit self, before: [Key], after: [Key], j: Size, i: Siz
   var old_twin = j, new_twin = i
   if heir is some(k) {
     if after[k].label == before[j].label { return }
-    old_twin = best_match(before, @heirs, after[k], 2) else return
+    old_twin = best_match(before, @heirs, after[k], :same_text) else return
   }
 
   if origin is some(k) {
     if before[k].label == after[i].label { return }
-    new_twin = best_match(after, @origins, before[k], 2) else return
+    new_twin = best_match(after, @origins, before[k], :same_text) else return
   }
 
   @heirs[old_twin] = heir
@@ -232,19 +252,19 @@ fn Pairing.try_rewording(edit self, before: [Key], after: [Key], j: Size, i: Siz
 
 // Several strings may have the same text but different translations, as "Back" does on a button and
 // on a piece of armor. Then the one whose label is most alike is the best guess.
-fn best_match(others: [Key], partners: [Size?], source: Key, wanted: Int) -> Size? {
+fn best_match(others: [Key], partners: [Size?], source: Key, wanted: Match) -> Size? {
   proved require partners.size == others.size
   claim if result is some(j) {
-    j < others.size and partners[j] is none and closeness(others[j], source) == wanted
+    j < others.size and partners[j] is none and match_of(others[j], source) == wanted
   } else {
     every j in 0..others.size {
-      partners[j] is not none or closeness(others[j], source) != wanted
+      partners[j] is not none or match_of(others[j], source) != wanted
     }
   }
 
   var best: Size? = none, best_likeness = 0
   for j, candidate in others {
-    if partners[j] is not none or closeness(candidate, source) != wanted { continue }
+    if partners[j] is not none or match_of(candidate, source) != wanted { continue }
     if candidate.label == source.label { return j }
     likeness = label_likeness(candidate.label, source.label)
     if best is none or likeness > best_likeness { (best, best_likeness) = (j, likeness) }

@@ -108,6 +108,14 @@ pub fn updated(board: Board, file: [Source]) -> Board {
 
   before = board.sources()
   pairing = pair(before, file)
+
+  // The pairing finds each string that anyone would say is an old one's heir.
+  prove every i in 0..file.size {
+    every j in 0..board.entries.size {
+      if is_plainly_heir(board.entries, j, file, i) { pairing.origins[i] == j }
+    }
+  }
+
   entries = List.filled_by(file.size, i => next_entry(board, pairing.origins[i], file[i]))
   shelved = board.shelf.map(entry => entry.source)
   changed = changes.list(before, entries.map(entry => entry.source), shelved, pairing)
