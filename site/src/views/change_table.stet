@@ -3,9 +3,7 @@ import fields
 import extra/data_table
 import ../rules/changes { Change, Kind }
 import ./game_text { GameText, Rewording }
-
-data Row { position: Int, kind: Kind, label: Text, text: Text }
-Row is fields.Fields
+import ./list_table { ListTable }
 
 pub view KindBadge(kind: Kind) {
   <span class="kind" data-kind={kind}>{kind.title}</span>
@@ -22,31 +20,29 @@ pub view ChangeCounts(changes: List<Change>) {
   </div>
 }
 
-pub view ChangeTable(changes: List<Change>, guesses: List<Change> = []) {
-  live rows = List.filled_by(changes.size, position => {
-    change = changes[position]
-    Row { position, kind: change.kind, label: change.source.label, text: change.source.text }
-  })
+data Cells { label: Text, kind: Kind, text: Text }
+Cells is fields.Fields
 
+fn cells_of(change: Change) -> Cells {
+  Cells { label: change.source.label, kind: change.kind, text: change.source.text }
+}
+
+pub view ChangeTable(changes: List<Change>, guesses: List<Change> = []) {
   live columns = [
     data_table.column("label", "Label", cell_class: "wrap"),
     data_table.column("kind", "Change", cell_class: "card-top"),
     data_table.column("text", "Text", cell_class: "wrap"),
   ]
 
-  live table = data_table.table(@rows, row => "{row.position}", @columns)
-
-  <data_table.Table table={@table} label="Changes">
-    view cell(row, field) {
-      change = changes.get(row.position) else return
+  <ListTable label="Changes" items={changes} cells_of={cells_of} columns={@columns}>
+    view cell(change, field) {
       match field {
         "label" => <Label change={change}/>
         "kind" => <KindBadge kind={change.kind}/>
         else => <Wording change={change} is_guess={guesses.has(change)}/>
       }
     }
-  </data_table.Table>
-  if changes.size > 10 { <data_table.Footer table={@table}/> }
+  </ListTable>
 }
 
 view Label(change: Change) {

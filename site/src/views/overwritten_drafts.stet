@@ -3,40 +3,38 @@ import fields
 import extra/data_table
 import ../rules/offers { OverwrittenDraft }
 import ./game_text { GameText }
+import ./list_table { ListTable }
 
-data Row { position: Int, label: Text, draft: Text, translation: Text }
-Row is fields.Fields
+data Cells { label: Text, draft: Text, translation: Text }
+Cells is fields.Fields
+
+fn cells_of(item: OverwrittenDraft) -> Cells {
+  Cells { label: label_of(item), draft: item.draft, translation: item.row.translation }
+}
 
 // A string that was renamed after its sheet went out has both its labels.
-fn row_for(position: Int, overwritten: OverwrittenDraft) -> Row {
-  (sent, now) = (overwritten.row.label, overwritten.label)
-  label: Text = if sent == now { now } else { "{sent} → {now}" }
-  Row { position, label, draft: overwritten.draft, translation: overwritten.row.translation }
+fn label_of(item: OverwrittenDraft) -> Text {
+  if item.row.label == item.label { item.label } else { "{item.row.label} → {item.label}" }
 }
 
 pub view OverwrittenDrafts(overwritten: List<OverwrittenDraft>) {
   live count = Set.of(overwritten.map(it => it.label)).size
-  live rows = List.filled_by(overwritten.size, position => row_for(position, overwritten[position]))
-
   live columns = [
     data_table.column("label", "Label", cell_class: "wrap"),
     data_table.column("draft", "Draft on the board", cell_class: "wrap"),
     data_table.column("translation", "Replaced by", cell_class: "wrap"),
   ]
 
-  live table = data_table.table(@rows, row => "{row.position}", @columns)
-
   <p class="alert warning" role="alert">
     "This replaces {@count.with_noun("draft", "drafts")} that the translator may not have seen."
   </p>
-  <data_table.Table table={@table} label="Replaced drafts">
-    view cell(row, field) {
+  <ListTable label="Replaced drafts" items={overwritten} cells_of={cells_of} columns={@columns}>
+    view cell(item, field) {
       match field {
-        "label" => <span class="label">{row.label}</span>
-        "draft" => <GameText text={row.draft}/>
-        else => <GameText text={row.translation}/>
+        "label" => <span class="label">{label_of(item)}</span>
+        "draft" => <GameText text={item.draft}/>
+        else => <GameText text={item.row.translation}/>
       }
     }
-  </data_table.Table>
-  if overwritten.size > 10 { <data_table.Footer table={@table}/> }
+  </ListTable>
 }

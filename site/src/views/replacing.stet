@@ -9,6 +9,7 @@ import ../store
 import ./card_face { Problems }
 import ./frame { Frame }
 import ./game_text { GameText }
+import ./list_table { ListTable }
 
 pub view Replacing(language: Language) {
   var find = ""
@@ -83,34 +84,29 @@ view Setbacks(cards: List<ReplacedCard>) {
   </p>
 }
 
-data Row { position: Int, label: Text, before: Text, after: Text }
-Row is fields.Fields
+data Cells { label: Text, before: Text, after: Text }
+Cells is fields.Fields
+
+fn cells_of(listed: ReplacedCard) -> Cells {
+  Cells { label: listed.source.label, before: listed.before.text, after: listed.after.text }
+}
 
 view Preview(cards: List<ReplacedCard>) {
-  live rows = List.filled_by(cards.size, position => {
-    ReplacedCard { source, before, after } = cards[position]
-    Row { position, label: source.label, before: before.text, after: after.text }
-  })
-
   live columns = [
     data_table.column("label", "Label", sortable: false, cell_class: "wrap"),
     data_table.column("before", "Before", sortable: false, cell_class: "wrap"),
     data_table.column("after", "After", sortable: false, cell_class: "wrap"),
   ]
 
-  live table = data_table.table(@rows, row => "{row.position}", @columns)
-
-  <data_table.Table table={@table} label="Cards that would change">
-    view cell(row, field) {
-      listed = cards.get(row.position) else return
+  <ListTable label="Cards that would change" items={cards} cells_of={cells_of} columns={@columns}>
+    view cell(listed, field) {
       match field {
-        "label" => <span class="label">{row.label}</span>
-        "before" => <GameText text={row.before}/>
+        "label" => <span class="label">{listed.source.label}</span>
+        "before" => <GameText text={listed.before.text}/>
         else => <Outcome listed={listed}/>
       }
     }
-  </data_table.Table>
-  if cards.size > 10 { <data_table.Footer table={@table}/> }
+  </ListTable>
 }
 
 view Outcome(listed: ReplacedCard) {
