@@ -1,17 +1,14 @@
 // What a card shows on the board.
-import icons { Icon }
 import ../dialogs
 import ../rules/board { CardId, Language }
 import ../rules/card { Stage }
 import ../rules/entry { Entry }
-import ../rules/source { Source, length }
 import ../store
-import ./change_table { KindBadge }
+import ./badges { KindBadge, StageIcon }
+import ./checks { Length, Problems }
 import ./filter
 import ./game_text { GameText, OldTranslation, Rewording }
-import ./lanes { StageIcon }
 import ./moving
-import ./messages
 
 pub view CardFace(entry: Entry, language: Language) {
   live card = entry.card(language.code)
@@ -65,16 +62,4 @@ view MoveButton(id: CardId, to: Stage) {
   >
     <StageIcon stage={to}/>
   </button>
-}
-
-pub view Problems(source: Source, text: Str) {
-  for i, problem in source.problems(text, store.choice) key i {
-    <p class="problem"><Icon name={icons.triangle_alert}/>{messages.describe(problem)}</p>
-  }
-}
-
-pub view Length(source: Source, text: Str) {
-  if source.limit is some(limit) {
-    <span class="length" class.over={not source.fits(text)}>"{length(text)}/{limit}"</span>
-  }
 }

@@ -2,12 +2,9 @@
 import fields
 import extra/data_table
 import ../rules/changes { Change, Kind }
+import ./badges { KindBadge }
 import ./game_text { GameText, Rewording }
 import ./list_table { ListTable }
-
-pub view KindBadge(kind: Kind) {
-  <span class="kind" data-kind={kind}>{kind.title}</span>
-}
 
 pub view ChangeCounts(changes: List<Change>) {
   <div class="row change-counts">

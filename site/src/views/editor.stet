@@ -9,9 +9,9 @@ import ../rules/entry { Entry }
 import ../rules/similar
 import ../rules/source { Limit, Source, has_line_break }
 import ../store
+import ./badges { StageIcon }
 import ./frame { Frame }
 import ./game_text { GameText, OldTranslation, Rewording }
-import ./lanes { StageIcon }
 import ./leaving { AskBeforeLeaving }
 import ./translation_field { TranslationField }
 import ./messages

@@ -6,6 +6,7 @@ import ../rules/board { CardId, Language, at_stage }
 import ../rules/card { Stage }
 import ../rules/entry { Entry }
 import ../store
+import ./badges { StageIcon }
 import ./card_face { CardFace }
 import ./filter
 import ./moving
@@ -120,15 +121,6 @@ fn moved_first(take column: List<Entry>, language: Language) -> List<Entry> {
   }
 
   column
-}
-
-pub view StageIcon(stage: Stage) {
-  match stage {
-    :untranslated => <Icon name={icons.circle_dashed}/>
-    :drafted => <Icon name={icons.pencil_line}/>
-    :reviewed => <Icon name={icons.circle_check}/>
-    :seen => <Icon name={icons.gamepad_2}/>
-  }
 }
 
 view Progress(language: Language) {

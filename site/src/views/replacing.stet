@@ -6,7 +6,7 @@ import ../dialogs
 import ../rules/board { Language, ReplacedCard }
 import ../rules/card { Replacement, Stage }
 import ../store
-import ./card_face { Problems }
+import ./checks { Problems }
 import ./frame { Frame }
 import ./game_text { GameText }
 import ./list_table { ListTable }

@@ -5,8 +5,8 @@ import ../dialogs
 import ../rules/board { CardId, Language }
 import ../rules/entry { Entry }
 import ../store
+import ./badges { StageIcon }
 import ./game_text { GameText, OldTranslation }
-import ./lanes { StageIcon }
 
 // `translations` is only for the search to read.
 data Row { position: Int, label: Text, source: Text, translations: Text }

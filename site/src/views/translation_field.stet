@@ -5,7 +5,7 @@ import unicode
 import ../rules/placeholders
 import ../rules/source { Source, is_blank }
 import ../store
-import ./card_face { Length, Problems }
+import ./checks { Length, Problems }
 
 pub view TranslationField(source: Source, edit text: Text) {
   live wanted = placeholders.find(source.text, store.choice)
