@@ -290,3 +290,15 @@ test "just the three closest translations are suggested, with the closest first"
     "Similar to b: Open the gate Texte b",
   ]
 }
+
+test "a limit is saved as its field reads it, and one that can't be read is explained" {
+  set_time_limit(120s)
+  (typed, length) = each(("1,000", "0/1000"), ("１０", "0/10"), ("3x", "0/9"))
+  tab = open_own_board("tip [9] = Row")
+  tab.click("Edit tip in French")
+  tab.click("Limit and note, for every language")
+  tab.type("Limit", typed)
+  tab.focus("Translation")
+  expect tab.texts(css("dialog .length")) == [length]
+  expect tab.has_text(css("body"), "Limit: This isn't valid.") == (typed == "3x")
+}
