@@ -1,7 +1,48 @@
 import test_tabs { BrowserTab, css, open_tab }
-import ./helpers { choose_from_menu }
+import ./helpers { add_languages, choose_from_menu, column, translate }
 
 with test_tabs
+
+test "the example in README.md runs as it's shown" {
+  set_time_limit(120s)
+  tab = open_tab("/")
+  tab.click("Start your own")
+  tab.type("Game", "Moss")
+  add_languages(tab, ["French"])
+  tab.click("Create the board")
+
+  greeting = `greeting = Hello, {player}!`
+  counts = css("dialog .change-counts .kind")
+  tab.paste("Source strings", "menu.start [16] = Set sail\nmenu.quit = Quit\n{greeting}")
+  expect tab.texts(counts) == ["3 added"]
+  tab.click("Update the board")
+  expect column(tab, "French", :untranslated) == ["menu.start", "menu.quit", "greeting"]
+
+  translate(tab, "menu.start", "Lever l'ancre", :reviewed)
+  translate(tab, "menu.quit", "Quitter", :reviewed)
+  tab.click("Edit greeting in French")
+  tab.type("Translation", `Bonjour, {joueur} !`)
+  expect tab.is_visible(`Has {joueur} in place of {player}`) and tab.is_disabled("Mark reviewed")
+  tab.type("Translation", `Bonjour, {player} !`)
+  tab.click("Mark reviewed")
+
+  tab.click("Paste new source")
+  tab.paste("Source strings", "menu.play [16] = Set sail\nmenu.quit = Save and quit\n{greeting}")
+  expect tab.texts(counts) == ["1 reworded", "1 renamed"]
+  expect tab.texts(css(".workloads :is(dt, dd)")) == ["French", "0 → 1 to do"]
+  expect tab.texts(css("td :is(.label, .kind)"))
+    == ["menu.start → menu.play", "Renamed", "menu.quit", "Reworded"]
+  tab.click("Update the board")
+  expect column(tab, "French", :reviewed) == ["greeting", "menu.play"]
+  expect column(tab, "French", :drafted) == ["menu.quit"]
+  expect tab.texts(css(".old")) == ["Old translation Quitter"]
+
+  tab.click("Export French")
+  expect tab.is_visible("This has 2 reviewed translations. The original stands in for 1 more.")
+  tab.click("Download fr.txt")
+  expect tab.downloads()[0].text().lines()
+    == ["menu.play = Lever l'ancre", "menu.quit = Save and quit", `greeting = Bonjour, {player} !`]
+}
 
 test "the page and its dialogs fit a phone" {
   set_time_limit(120s)
