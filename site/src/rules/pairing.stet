@@ -209,6 +209,12 @@ fn Pairing.add_rewordings(edit self, before: [Key], after: [Key]) {
 
     if @origins[i] is some(k) and before[k].label == now.label { continue }
     for j, was in before {
+      invariant every k in 0..i {
+        every other in 0..before.size { not @misses_rewording(before, after, other, k) }
+      }
+
+      invariant every other in 0..j { not @misses_rewording(before, after, other, i) }
+
       if was.label == now.label { @try_rewording(before, after, j, i) }
     }
   }
